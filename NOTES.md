@@ -1,0 +1,35 @@
+# Notes
+
+## Open questions
+- **Is there a join between two chapters?** We assume not. A recitation lies within one chapter, so one that runs on into the next is recorded as two.
+- **Which stretches are "the longest two"?** We take the two neighbors that have the most verses between them. A tie goes to the earlier chapter, and then to the earlier verse.
+- **Are two stretches neighbors if there are unheard verses between them?** Stretches that touch always come first. Only when none touch do we suggest crossing a gap, and then one of at most three verses, so that the recitation stays short.
+- **May a senior see other students' records?** We assume so, since a listener has to know what to ask for.
+- **Do the students have email?** We assume not. A teacher hands each a code on paper, and so could use that code to sign in as them.
+
+## Rules that always hold
+### Who may do what
+| | Student | Senior | Teacher |
+|-|-|-|-|
+| See their own record | yes | yes | has none |
+| See other students' records, and the register | | yes | yes |
+| Record someone else's recitation | | yes | yes |
+| Strike out an entry that they made | | yes | yes |
+| Strike out another listener's entry | | | yes |
+| Enter and correct chapters | | | yes |
+| Add people, appoint seniors and close accounts | | | yes |
+
+Nobody joins by themselves, and someone who isn't signed in sees nothing.
+
+### Entries
+- Nobody records their own recitation.
+- Only a teacher or an appointed senior records one, and it carries their name and the time.
+- Only a teacher can strike out another listener's entry.
+- An entry is never rewritten or erased. It can be struck out once, and then says who did that.
+- An entry that stands has only verses that its chapter has.
+- A chapter that has entries isn't removed.
+
+### Stretches and joins
+- A verse counts as heard only if an entry that stands includes it.
+- Two neighboring verses are joined only if a single entry that stands includes both. Ranges that merely touch stay separate.
+- The suggested recitation would unite the longest two neighboring stretches, and no shorter one would.
