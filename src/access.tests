@@ -1,56 +1,49 @@
 import server/access_test { Customer }
 import server/scenarios { anonymous }
 import server/two_worlds
-import ./account { joined, signed_in }
+import ./account { signed_in }
 import ./main { play }
-import ./people { invited }
+import ./people { enrolled }
 
-// This fails if a user can see or change what's another's, or use what's only for staff. It finds
-// each export by itself, so keep it when you replace the example. If the app is meant to share
-// something, list that here.
-test "each route keeps users apart" with scenarios {
+// This finds each export by itself, and fails if a student can see or change what's another's, or
+// if anyone can use what's only for a higher role.
+test "each route keeps students apart" with scenarios {
   set_time_limit(5m)
-  access_test.run(play, set_up_users, [
-    :shared("/_calls/account/join"),
-    :shared("/_calls/reset/*"),
+  access_test.run(play, set_up_student, [
+    :shared("/_calls/account/choose_password"),
     :shared("/_calls/chapters/list"),
   ])
 }
 
-// The test above lets a `:shared` route send anything. This one plays a scene twice, changing only
-// a secret, and fails if any route then sends an outsider something different. Copy it for each
-// thing that your app hides, such as a private title or a bid.
-test "only staff can tell what a member's email address is" with scenarios {
+// This plays a scene twice, changing only a secret, and fails if any route then sends an outsider
+// something different.
+test "only a teacher can tell what someone's username is" with scenarios {
   set_time_limit(5m)
   two_worlds.run(play, worlds => {
-    (admin, (bo, _)) = (signed_in("admin"), invited("bo"))
+    (teacher, (bilal, _)) = (signed_in("teacher"), enrolled("Bilal", :senior))
     _ = worlds.secretly_either(
-      owner: admin,
-      outsiders: [bo, anonymous()],
-      () => admin.post_call(Server.people.invite("Ann", "ann@example.com", :member)),
-      () => admin.post_call(Server.people.invite("Ann", "amy@example.com", :member)),
+      owner: teacher,
+      outsiders: [bilal, anonymous()],
+      () => teacher.post_call(Server.people.add("Yusuf", "yusuf1", :student)),
+      () => teacher.post_call(Server.people.add("Yusuf", "yusuf2", :student)),
     )
   })
 }
 
-// List what a lower role may use after `except`, so that a route that's added later is refused too.
-const only_for_admins = """
-  /_calls/people/* except /_calls/people/list /_calls/people/invite /_calls/people/withdraw
-  /_calls/people/set_disabled
-  """
+const only_for_teachers = "/_calls/people/* /_calls/chapters/* except /_calls/chapters/list"
 
-// This is called for each of two users, on one server. If the test can't make an export work, it
-// prints a line to add here, and a release waits for that.
-fn set_up_users(name: Str) -> Customer {
-  (user, signed_out, admin) = (joined(name), joined("old-{name}"), signed_in("admin"))
+// This is called for each of two students, on one server.
+fn set_up_student(name: Str) -> Customer {
+  (teacher, (student, _)) = (signed_in("teacher"), enrolled(name))
+  (senior, _) = enrolled("senior-{name}", :senior)
+  (leaver, leaver_id) = enrolled("left-{name}", :senior)
+  (signed_out, _) = enrolled("old-{name}")
   expect signed_out.post("/_calls/sign_out", "").status() == 204
-  ((clerk, _), (leaver, leaver_id)) =
-    (invited("clerk-{name}", :staff), invited("left-{name}", :staff))
   Customer {
-    people: [user],
-    staff: [copy admin, copy clerk],  // They may see every user's data.
+    people: [student],
+    staff: [copy teacher, copy senior],  // They may see every student's record.
     staff_only: ["/_calls/people/*", "/_calls/chapters/add"],
-    refused: [(signed_out, "/_calls/account/my_name"), (clerk, only_for_admins)],
-    leavers: [(leaver, admin.new_call(Server.people.set_disabled(leaver_id, true)))],
+    refused: [(signed_out, "/_calls/account/me"), (senior, only_for_teachers)],
+    leavers: [(leaver, teacher.new_call(Server.people.set_closed(leaver_id, true)))],
   }
 }

@@ -7,7 +7,7 @@ import ../share/quran { Chapter }
 import ./roles { Role }
 
 // A form shows the message that follows each `where`.
-pub type UserName = Text
+pub type Name = Text
   where not it.is_blank() and it.char_count() <= 100, "Enter a name of up to 100 characters."
 
 pub data ChapterIndexes { number: store.Index<Int> }
@@ -17,45 +17,41 @@ pub ChapterIndexes is store.Indexes<Text, Chapter> {
 }
 
 pub type State {
-  // By user id. Show these to others, and not email addresses.
-  pub names: store.Table<Text, UserName> = store.Table(),
+  pub names: store.Table<Text, Name> = store.Table(),  // by account id
   pub chapters: store.Table<Text, Chapter, store.InMemory, ChapterIndexes> = store.Table(),
 }
 
 pub State is store.Tables
 
+pub fn State.name_of(self, account_id: Str) -> Name { @names.get(account_id) else "Unknown" }
+
 pub const database = saved_state.Database<State>.new()
 
-// Users sign in with an email address that they've shown is theirs. Their session is in a cookie.
+// `top_role` lets one teacher close the account of another who has left.
 pub const store_options: saved_state.Options = saved_state.Options {
   members: members.Options {
     token_transport: :cookie,
-    names: :confirmed_emails,
-    // So that an admin who leaves can be removed by another. Any admin can then demote or disable
-    // the rest, so say that in your README.
-    top_role: Role.admin.rank(),
+    names: :words,
+    top_role: Role.teacher.rank(),
   },
 }
 
 pub State is saved_state.Stored {
   keeps_members = true
-  keeps_jobs = true
-  staff_role = Role.staff.rank()  // The lowest rank for an export that takes `Staff`.
+  staff_role = Role.teacher.rank()  // The lowest rank for an export that takes `Staff`.
 
-  // This runs after every change, whichever mutation, job or sign-up made it. If a rule is broken,
-  // nothing is saved. To add a rule, copy one of these, and test it in state.tests.
+  // This runs after every change, and nothing is saved if a rule is broken. Each is also proved of
+  // every mutation.
   fn rules(before: State, after: State, edit tx: saved_state.Tx) {
-    // A new table won't compile until it's listed here. Give it a rule, or write `name: _`.
     State { names, chapters } = after
+    is_teacher = tx.role >= Role.teacher.rank()
 
-    only_own_name = names.all_changes(before.names, (member_id, _, _) => member_id == tx.user_id)
-    tx.guard_rule(
-      "only staff can set someone else's name",
-      only_own_name or tx.role >= Role.staff.rank(),
-    )
+    names_by_teacher = names.all_changes(before.names, (_, _, _) => is_teacher)
+    kept_names = tx.keeps_rule("only a teacher names people", names_by_teacher)
+    proved require kept_names
 
-    only_staff = chapters.all_changes(before.chapters, (_, _, _) => tx.role >= Role.staff.rank())
-    kept_chapters = tx.keeps_rule("only staff change the chapters", only_staff)
+    chapters_by_teacher = chapters.all_changes(before.chapters, (_, _, _) => is_teacher)
+    kept_chapters = tx.keeps_rule("only a teacher changes the chapters", chapters_by_teacher)
     proved require kept_chapters
   }
 }

@@ -1,23 +1,26 @@
 // These tests break each rule in `State.rules` on purpose. The mutations never do, so nothing else
-// would notice if a rule were weakened or removed. The same works for a rule that you add.
+// would notice if a rule were weakened or removed.
+import ./chapters { al_mulk }
 
-// Returns whether the rules let `user_id` make this edit to an empty State.
-fn is_allowed(user_id: Str, role: Int = 0, make_edit: fn(edit State)) -> Bool {
-  before = State {}
-  var after = copy before, tx = saved_state.fake_tx(user_id, Moment.epoch(), role)
+// Returns the rule that this edit breaks, if any.
+fn broken_rule(user_id: Str, role: Role, make_edit: fn(edit State)) -> Text? {
+  var before = State {}
+  before.chapters.insert("mulk", al_mulk)
+  var after = copy before, tx = saved_state.fake_tx(user_id, Moment.epoch(), role.rank())
   make_edit(edit after)
   saved_state.run_rules(before, after, edit tx)
-  tx.broken_rule is none  // It's an Error, whose text() is the rule's message, or else its name.
+  tx.broken_rule.map(rule => "{rule.text()}")
 }
 
-test "only staff can set someone else's name" {
-  expect is_allowed("ann", current => current.names.put("ann", "Ann"))
-  expect not is_allowed("bo", current => current.names.put("ann", "Ann"))
-  expect is_allowed("bo", Role.staff.rank(), current => current.names.put("ann", "Ann"))
+test "only a teacher names people" {
+  expect broken_rule("idris", :teacher, db => db.names.put("yusuf", "Yusuf")) is none
+  expect broken_rule("yusuf", each(:student, :senior), db => db.names.put("yusuf", "Idris"))
+    == "only a teacher names people"
 }
 
-test "only staff change the chapters" {
-  mulk = Chapter { number: 67, name: "Al-Mulk", verse_count: 30 }
-  expect is_allowed("ann", Role.staff.rank(), current => current.chapters.put("mulk", mulk))
-  expect not is_allowed("bo", current => current.chapters.put("mulk", mulk))
+test "only a teacher changes the chapters" {
+  longer = Chapter { ..al_mulk, verse_count: 31 }
+  expect broken_rule("idris", :teacher, db => db.chapters.put("mulk", longer)) is none
+  expect broken_rule("bilal", each(:student, :senior), db => db.chapters.put("mulk", longer))
+    == "only a teacher changes the chapters"
 }

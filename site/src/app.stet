@@ -6,7 +6,7 @@ import ./layout { Layout }
 import ./account_screen
 import ./chapters_screen
 import ./people_screen
-import ./reset_screens
+import ./welcome_screen
 import ./sign_in { SignInForm }
 
 // The page's settings, which an ordinary app leaves as they are.
