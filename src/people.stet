@@ -19,13 +19,7 @@ pub data Person { key id: Text, name: Name, username: Text, role: Role, standing
 
 // If the role went to whoever came first, a stranger could take over a new server.
 pub fn add_first_teacher() {
-  members.add_admin_from_env_with(
-    "TEACHER_USERNAME",
-    "TEACHER_PASSWORD",
-    database,
-    Role.teacher.rank(),
-    (draft, teacher) => { draft.state.names.insert(teacher.id, "Teacher") },
-  )
+  members.add_admin_from_env("TEACHER_USERNAME", "TEACHER_PASSWORD", database, Role.teacher.rank())
 }
 
 export query list(_: Staff) -> List<Person> {

@@ -23,7 +23,8 @@ pub type State {
 
 pub State is store.Tables
 
-pub fn State.name_of(self, account_id: Str) -> Name { @names.get(account_id) else "Unknown" }
+// Only the first teacher, who comes from the server's settings, starts without a name.
+pub fn State.name_of(self, account_id: Str) -> Name { @names.get(account_id) else "Teacher" }
 
 pub const database = saved_state.Database<State>.new()
 
