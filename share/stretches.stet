@@ -1,0 +1,82 @@
+// How the recitations of one chapter add up to unbroken stretches.
+import json { Json }
+import ./quran { max_verses }
+
+pub type Verse = Int where 1 <= it <= max_verses, "Enter the number of a verse."
+
+// A run of verses, which includes both of its ends.
+pub data Span { first: Verse, last: Verse }
+  where first <= last, "The last verse can't come before the first."
+
+pub Span is Json
+
+pub fn Span.length(self) -> Int { @last - @first + 1 }
+
+pub fn Span.has(self, verse: Int) -> Bool { @first <= verse <= @last }
+
+// Whether a single one of the spans has all of the verses from `from` to `to`.
+pub spec fn one_has(spans: [Span], from: Int, to: Int) -> Bool {
+  any span in spans { span.first <= from and to <= span.last }
+}
+
+pub spec fn are_in_order(spans: [Span]) -> Bool {
+  every j in 0..spans.size {
+    every i in 0..j { spans[i].last < spans[j].first }
+  }
+}
+
+pub fn stretches_of(recited: [Span]) -> List<Span> {
+  // A verse is in a stretch exactly if it has been recited.
+  claim every verse: Int {
+    one_has(result, verse, verse) == one_has(recited, verse, verse)
+  }
+
+  // A verse is joined to the next exactly if a single recitation had both.
+  claim every verse: Int {
+    one_has(result, verse, verse + 1) == one_has(recited, verse, verse + 1)
+  }
+
+  // No verse is in two stretches, so none is counted twice.
+  claim are_in_order(result)
+
+  by_start = recited.sorted_by(span => span.first)
+  var stretches = List<Span>()
+  for done, span in by_start {
+    invariant are_in_order(stretches)
+    invariant every stretch in stretches { done > 0 and stretch.first <= by_start[done - 1].first }
+    invariant every verse: Int {
+      one_has(stretches, verse, verse) == one_has(by_start[..done], verse, verse)
+    }
+
+    invariant every verse: Int {
+      one_has(stretches, verse, verse + 1) == one_has(by_start[..done], verse, verse + 1)
+    }
+
+    add_at_end(edit stretches, span)
+  }
+
+  stretches
+}
+
+// A recitation continues the latest stretch only if they share a verse.
+fn add_at_end(edit stretches: List<Span>, span: Span) {
+  proved require are_in_order(stretches)
+  proved require every stretch in stretches { stretch.first <= span.first }
+  claim are_in_order(stretches)
+  claim every stretch in stretches { stretch.first <= span.first }
+  claim every verse: Int {
+    one_has(stretches, verse, verse)
+      == (one_has(old stretches, verse, verse) or span.first <= verse <= span.last)
+  }
+
+  claim every verse: Int {
+    one_has(stretches, verse, verse + 1)
+      == (one_has(old stretches, verse, verse + 1) or span.first <= verse < span.last)
+  }
+
+  if stretches.last() is some(latest) and span.first <= latest.last {
+    stretches[stretches.size - 1] = Span { first: latest.first, last: max(latest.last, span.last) }
+  } else {
+    stretches.push(span)
+  }
+}
