@@ -1,0 +1,132 @@
+// The joins between a student's stretches, and which of them to recite next.
+import ./quran { Chapter }
+import ./stretches { Span, are_in_order, one_has, stretches_of }
+
+// What has been heard from one student in one chapter.
+pub data Progress { key chapter_id: Text, chapter: Chapter, stretches: List<Span> }
+
+pub fn Progress.verses_heard(self) -> Int { @stretches.sum(stretch => stretch.length()) }
+
+pub fn Progress.is_whole(self) -> Bool {
+  @stretches.any(stretch => stretch.length() == @chapter.verse_count)
+}
+
+// A stretch and the next one in its chapter.
+pub data Join { chapter_id: Text, chapter: Chapter, before: Span, after: Span }
+  where before.last < after.first
+
+// The number of unheard verses between the two, which is 0 if they touch.
+pub fn Join.gap(self) -> Int { @after.first - @before.last - 1 }
+
+// The shortest recitation that would unite the two.
+pub fn Join.bridge(self) -> Span { Span { first: @before.last, last: @after.first } }
+
+pub fn Join.united(self) -> Span { Span { first: @before.first, last: @after.last } }
+
+// To cross a wider gap is to learn a new passage, which isn't a short recitation.
+const widest_gap = 3
+
+fn Progress.neighbors(self) -> List<Join> {
+  claim every join in result {
+    join.chapter_id == @chapter_id and join.gap() <= widest_gap and any i in 1..@stretches.size {
+      join.before == @stretches[i - 1] and join.after == @stretches[i]
+    }
+  }
+
+  claim every i in 1..@stretches.size {
+    if 0 <= @stretches[i].first - @stretches[i - 1].last - 1 <= widest_gap {
+      any join in result {
+        join.before == @stretches[i - 1] and join.after == @stretches[i]
+      }
+    }
+  }
+
+  var joins = List<Join>()
+  for at in 1..@stretches.size {
+    (before, after) = (@stretches[at - 1], @stretches[at])
+    if 0 <= after.first - before.last - 1 <= widest_gap {
+      joins.push(Join { chapter_id: @chapter_id, chapter: @chapter, before, after })
+    }
+  }
+
+  joins
+}
+
+// The joins that nobody has heard yet.
+pub fn Progress.open_joins(self) -> List<Join> {
+  // There's one exactly where two neighboring verses have both been heard, but aren't joined.
+  claim if are_in_order(@stretches) {
+    every verse: Int {
+      (any join in result { join.before.last == verse })
+        == (one_has(@stretches, verse, verse)
+          and one_has(@stretches, verse + 1, verse + 1)
+          and not one_has(@stretches, verse, verse + 1))
+    }
+  }
+
+  claim every join in result { join.after.first == join.before.last + 1 }
+
+  @neighbors().filter(join => join.gap() == 0)
+}
+
+// Returns the join to recite next. Of two that are as good, it's the earlier.
+pub fn suggest(record: [Progress]) -> Join? {
+  // It's between a stretch of the student's and the next one, and takes at most five verses.
+  claim if result is some(join) {
+    join.after.first - join.before.last < 5 and any progress in record {
+      progress.chapter_id == join.chapter_id and any i in 1..progress.stretches.size {
+        join.before == progress.stretches[i - 1] and join.after == progress.stretches[i]
+      }
+    }
+  }
+
+  // If any two stretches touch, it's between two that touch and have at least as many verses.
+  claim every progress in record {
+    every i in 1..progress.stretches.size {
+      (before, after) = (progress.stretches[i - 1], progress.stretches[i])
+      if before.last + 1 == after.first {
+        result is some(join)
+          and join.before.last + 1 == join.after.first
+          and join.after.last - join.before.first >= after.last - before.first
+      }
+    }
+  }
+
+  neighbors = record.flat_map(progress => progress.neighbors())
+  touching = neighbors.filter(join => join.gap() == 0)
+  longest(if touching.is_empty() { neighbors } else { touching })
+}
+
+fn longest(joins: [Join]) -> Join? { joins.max_by(join => join.united().length()) }
+
+// One more recitation unites two neighboring stretches exactly if it includes their bridge. So the
+// suggestion works, and nothing shorter would.
+pub proof fn only_the_bridge_unites(
+  recited: [Span],
+  join: Join,
+  at: Size,
+  next: Span,
+  with_next: [Span],
+) {
+  require with_next == recited + [next]
+  require stretches_of(recited).get(at) == join.before
+  require stretches_of(recited).get(at + 1) == join.after
+  claim (next.first <= join.bridge().first and join.bridge().last <= next.last)
+    == (every verse in join.before.first..join.after.last {
+      one_has(stretches_of(with_next), verse, verse + 1)
+    })
+
+  (earlier, edge) = (stretches_of(recited), join.before.last)
+  prove every verse: Int {
+    one_has(stretches_of(with_next), verse, verse + 1)
+      == (one_has(earlier, verse, verse + 1) or next.first <= verse < next.last)
+  }
+
+  prove every verse in join.before.first..join.after.last {
+    one_has(earlier, verse, verse + 1) == (verse < edge or verse >= join.after.first)
+  }
+
+  prove one_has(stretches_of(with_next), edge, edge + 1) == (next.first <= edge < next.last)
+  prove one_has(stretches_of(with_next), join.after.first - 1, join.after.first)
+    == (next.first < join.after.first <= next.last)
+}
