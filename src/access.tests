@@ -1,9 +1,12 @@
 import server/access_test { Customer }
 import server/scenarios { anonymous }
 import server/two_worlds
+import ../share/quran { Chapter }
 import ./account { signed_in }
 import ./main { play }
 import ./people { enrolled }
+import ./chapters
+import ./entries
 
 // This finds each export by itself, and fails if a student can see or change what's another's, or
 // if anyone can use what's only for a higher role.
@@ -34,15 +37,23 @@ const only_for_teachers = "/_calls/people/* /_calls/chapters/* except /_calls/ch
 
 // This is called for each of two students, on one server.
 fn set_up_student(name: Str) -> Customer {
-  (teacher, (student, _)) = (signed_in("teacher"), enrolled(name))
+  (teacher, (student, student_id)) = (signed_in("teacher"), enrolled(name))
   (senior, _) = enrolled("senior-{name}", :senior)
   (leaver, leaver_id) = enrolled("left-{name}", :senior)
   (signed_out, _) = enrolled("old-{name}")
   expect signed_out.post("/_calls/sign_out", "").status() == 204
+
+  number = teacher.send(Server.chapters.list()).size + 1
+  chapter_id =
+    teacher.send(Server.chapters.add(Chapter { number, name: "Chapter", verse_count: 7 }))
+  for listener in [copy teacher, copy senior, copy leaver] {
+    _ = listener.send(Server.entries.record(student_id, chapter_id, 2, 5))
+  }
+
   Customer {
     people: [student],
     staff: [copy teacher, copy senior],  // They may see every student's record.
-    staff_only: ["/_calls/people/*", "/_calls/chapters/add"],
+    staff_only: ["/_calls/people/*", "/_calls/chapters/add", "/_calls/entries/record"],
     refused: [(signed_out, "/_calls/account/me"), (senior, only_for_teachers)],
     leavers: [(leaver, teacher.new_call(Server.people.set_closed(leaver_id, true)))],
   }

@@ -62,7 +62,7 @@ export mutation new_code(staff: Staff, edit _db: State, edit tx: Tx, id: Text) -
     fail calls.invalid("That account is closed. Reopen it first.")
   }
 
-  if is_teacher(member) and not member.invited {
+  if roles.is_teacher(member.role) and not member.invited {
     fail calls.forbidden("A teacher's password can't be replaced.")
   }
 
@@ -81,7 +81,10 @@ fn give_code(staff: Staff, edit tx: Tx, username: Str, role: Role) -> ShownOnce 
 
 // If a teacher could be made a student, another could then replace their password.
 export mutation set_senior(staff: Staff, edit _db: State, edit tx: Tx, id: Text, is_senior: Bool) {
-  if is_teacher(find(tx, id)) { fail calls.forbidden("A teacher's role can't be changed.") }
+  if roles.is_teacher(find(tx, id).role) {
+    fail calls.forbidden("A teacher's role can't be changed.")
+  }
+
   role = if is_senior { Role.senior } else { Role.student }
   members.set_role(edit tx, id, role.rank(), members.as_staff(staff), database)
 }
@@ -102,5 +105,3 @@ export mutation set_closed(staff: Staff, edit _db: State, edit tx: Tx, id: Text,
 fn find(tx: Tx, id: Str) -> Member {
   tx.members.get(id) else fail calls.not_found("There's no such person.")
 }
-
-fn is_teacher(member: Member) -> Bool { roles.with_rank(member.role) is :teacher }

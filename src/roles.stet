@@ -17,3 +17,7 @@ pub fn with_rank(rank: Int) -> Role {
   if rank >= Role.teacher.rank() { return :teacher }
   if rank >= Role.senior.rank() { :senior } else { :student }
 }
+
+pub fn is_listener(rank: Int) -> Bool { with_rank(rank) is :senior | :teacher }
+
+pub fn is_teacher(rank: Int) -> Bool { with_rank(rank) is :teacher }

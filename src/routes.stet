@@ -3,8 +3,10 @@ import server/backend
 import server/http
 import ./account
 import ./chapters
+import ./entries
 import ./people
 import ./state { database }
+import ./students
 
 pub fn config() -> http.Config {
   http.Config {
@@ -16,7 +18,9 @@ pub fn config() -> http.Config {
 pub fn add(edit router: backend.Router) {
   account.add_routes(edit router)
   chapters.add_routes(edit router)
+  entries.add_routes(edit router)
   people.add_routes(edit router)
+  students.add_routes(edit router)
   backend.add_sign_out(edit router, database)
 }
 

@@ -1,9 +1,11 @@
 // What the server saves, and the rules that it follows. Rows are held in memory, and each change is
 // synced to a log on disk before the reply is sent.
 import server/members
+import server/private_rows { Private }
 import server/saved_state
 import server/store
 import ../share/quran { Chapter }
+import ../share/stretches { Span }
 import ./roles { Role }
 
 // A form shows the message that follows each `where`.
@@ -16,15 +18,32 @@ pub ChapterIndexes is store.Indexes<Text, Chapter> {
   fn add_keys(edit self, _id: Text, chapter: Chapter) { @number.add_unique(chapter.number) }
 }
 
+// One recitation that was heard without a slip. Its row's owner is the student who recited.
+pub data Entry { chapter_id: Text, verses: Span, listener_id: Text, heard_at: Moment }
+
+pub data EntryIndexes { student: store.Index<Text>, chapter: store.Index<Text> }
+
+pub EntryIndexes is store.Indexes<Text, Private<Entry>> {
+  fn add_keys(edit self, _id: Text, stored: Private<Entry>) {
+    @student.add(stored.owner)
+    @chapter.add(stored.read_for_index(@chapter).chapter_id)
+  }
+}
+
 pub type State {
   pub names: store.Table<Text, Name> = store.Table(),  // by account id
   pub chapters: store.Table<Text, Chapter, store.InMemory, ChapterIndexes> = store.Table(),
+  pub entries: store.Table<Text, Private<Entry>, store.InMemory, EntryIndexes> = store.Table(),
 }
 
 pub State is store.Tables
 
 // Only the first teacher, who comes from the server's settings, starts without a name.
 pub fn State.name_of(self, account_id: Str) -> Name { @names.get(account_id) else "Teacher" }
+
+pub fn State.chapter_of(self, chapter_id: Str) -> Chapter {
+  @chapters.get(chapter_id) else panic("a chapter that has entries isn't removed")
+}
 
 pub const database = saved_state.Database<State>.new()
 
@@ -44,8 +63,8 @@ pub State is saved_state.Stored {
   // This runs after every change, and nothing is saved if a rule is broken. Each is also proved of
   // every mutation.
   fn rules(before: State, after: State, edit tx: saved_state.Tx) {
-    State { names, chapters } = after
-    is_teacher = tx.role >= Role.teacher.rank()
+    State { names, chapters, entries } = after
+    is_teacher = roles.is_teacher(tx.role)
 
     names_by_teacher = names.all_changes(before.names, (_, _, _) => is_teacher)
     kept_names = tx.keeps_rule("only a teacher names people", names_by_teacher)
@@ -54,5 +73,35 @@ pub State is saved_state.Stored {
     chapters_by_teacher = chapters.all_changes(before.chapters, (_, _, _) => is_teacher)
     kept_chapters = tx.keeps_rule("only a teacher changes the chapters", chapters_by_teacher)
     proved require kept_chapters
+
+    not_their_own = entries.all_new_values(before.entries, row => row.owner, id => id != tx.user_id)
+    kept_not_their_own = tx.keeps_rule("nobody records their own recitation", not_their_own)
+    proved require kept_not_their_own
+
+    is_signed = entries.all_new_values(
+      before.entries,
+      row => (inside(row).listener_id, inside(row).heard_at),
+      ((listener_id, heard_at)) => roles.is_listener(tx.role)
+        and listener_id == tx.user_id
+        and heard_at == tx.now,
+    )
+    kept_signed = tx.keeps_rule("only a listener records, under their name and the time", is_signed)
+    proved require kept_signed
+
+    verses_exist = entries.all_new_values(
+      before.entries,
+      row => (inside(row).chapter_id, inside(row).verses.last),
+      ((chapter_id, last)) => chapters.get(chapter_id) is some(chapter)
+        and last <= chapter.verse_count,
+    )
+    kept_verses = tx.keeps_rule("an entry has only verses that its chapter has", verses_exist)
+    proved require kept_verses
   }
+}
+
+// The rules read every student's entries. A claim in main.stet keeps other code from using this.
+fn inside(stored: Private<Entry>) -> read Entry {
+  from stored
+
+  stored.read(private_rows.read_as(stored.owner)) else never
 }

@@ -2,10 +2,24 @@
 // would notice if a rule were weakened or removed.
 import ./chapters { al_mulk }
 
-// Returns the rule that this edit breaks, if any.
+fn heard_by(listener_id: Str, last: Int = 10) -> Entry {
+  Entry {
+    chapter_id: "mulk",
+    verses: Span { first: 1, last },
+    listener_id,
+    heard_at: Moment.epoch(),
+  }
+}
+
+fn State.put_for_yusuf(edit self, id: Str, entry: Entry) {
+  @entries.put(id, Private("yusuf", entry))
+}
+
+// Returns the rule that this edit breaks, if any. Beforehand, Bilal has heard Yusuf once.
 fn broken_rule(user_id: Str, role: Role, make_edit: fn(edit State)) -> Text? {
   var before = State {}
   before.chapters.insert("mulk", al_mulk)
+  before.put_for_yusuf("old", heard_by("bilal"))
   var after = copy before, tx = saved_state.fake_tx(user_id, Moment.epoch(), role.rank())
   make_edit(edit after)
   saved_state.run_rules(before, after, edit tx)
@@ -23,4 +37,28 @@ test "only a teacher changes the chapters" {
   expect broken_rule("idris", :teacher, db => db.chapters.put("mulk", longer)) is none
   expect broken_rule("bilal", each(:student, :senior), db => db.chapters.put("mulk", longer))
     == "only a teacher changes the chapters"
+}
+
+test "nobody records their own recitation" {
+  expect broken_rule(
+    "yusuf",
+    each(:senior, :teacher),
+    db => db.put_for_yusuf("new", heard_by("yusuf")),
+  ) == "nobody records their own recitation"
+}
+
+test "only a listener records, under their name and the time" {
+  rule = "only a listener records, under their name and the time"
+  entry = heard_by("zayd")
+  postdated = Entry { ..entry, heard_at: entry.heard_at + 1h }
+  expect broken_rule("zayd", :senior, db => db.put_for_yusuf("new", entry)) is none
+  expect broken_rule("zayd", :student, db => db.put_for_yusuf("new", entry)) == rule
+  expect broken_rule("idris", :teacher, db => db.put_for_yusuf("new", entry)) == rule
+  expect broken_rule("zayd", :senior, db => db.put_for_yusuf("new", postdated)) == rule
+}
+
+test "an entry has only verses that its chapter has" {
+  entry = each(heard_by("bilal", last: 31), Entry { ..heard_by("bilal"), chapter_id: "other" })
+  expect broken_rule("bilal", :senior, db => db.put_for_yusuf("new", entry))
+    == "an entry has only verses that its chapter has"
 }

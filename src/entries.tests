@@ -1,0 +1,105 @@
+import server/scenarios { TestClient, anonymous }
+import ./account { signed_in }
+import ./chapters { al_mulk, ya_sin }
+import ./main { play }
+import ./people { enrolled }
+import ./students
+
+with scenarios
+
+// Bilal is a senior, and Yusuf is a student. `mulk` and `yasin` are the ids of two chapters.
+pub data School {
+  teacher: TestClient,
+  bilal: TestClient,
+  bilal_id: Text,
+  yusuf: TestClient,
+  yusuf_id: Text,
+  mulk: Text,
+  yasin: Text,
+}
+
+pub fn School.new() -> School {
+  teacher = signed_in("teacher")
+  (bilal, bilal_id) = enrolled("Bilal", :senior)
+  (yusuf, yusuf_id) = enrolled("Yusuf")
+  mulk = teacher.send(Server.chapters.add(al_mulk))
+  yasin = teacher.send(Server.chapters.add(ya_sin))
+  School { teacher, bilal, bilal_id, yusuf, yusuf_id, mulk, yasin }
+}
+
+// Has the listener record Yusuf in Al-Mulk, and returns the entry's id.
+pub fn School.hear(self, listener: TestClient, first: Verse, last: Verse) -> Text {
+  listener.send(Server.entries.record(@yusuf_id, @mulk, first, last))
+}
+
+// Yusuf's stretches as the server gives them to him, such as "Al-Mulk 1-10".
+pub fn School.stretches(self) -> List<Text> {
+  @yusuf.send(Server.students.record(@yusuf_id)).chapters.flat_map(progress => {
+    progress.stretches.map(it => "{progress.chapter.name} {it.first}-{it.last}")
+  })
+}
+
+test "touching ranges stay separate until one recitation crosses the join" {
+  play(() => {
+    school = School()
+    _ = school.hear(school.teacher, 1, 10)
+    _ = school.hear(school.bilal, 11, 30)
+    expect school.stretches() == ["Al-Mulk 1-10", "Al-Mulk 11-30"]
+    _ = school.hear(school.bilal, 10, 11)
+    expect school.stretches() == ["Al-Mulk 1-30"]
+  })
+}
+
+test "a recitation by another student, or from another chapter, joins nothing" {
+  play(() => {
+    school = School()
+    for (first, last) in [(1, 10), (11, 20)] { _ = school.hear(school.teacher, first, last) }
+    _ = school.teacher.send(Server.entries.record(school.bilal_id, school.mulk, 10, 11))
+    _ = school.teacher.send(Server.entries.record(school.yusuf_id, school.yasin, 10, 11))
+    expect school.stretches() == ["Ya-Sin 10-11", "Al-Mulk 1-10", "Al-Mulk 11-20"]
+  })
+}
+
+test "nobody records their own recitation, and only a listener records another's" {
+  play(() => {
+    school = School()
+    of_bilal = Server.entries.record(school.bilal_id, school.mulk, 1, 5)
+    expect school.bilal.send(of_bilal) fails e and e.message.starts_with("Nobody records their own")
+    expect school.hear(school.yusuf, 1, 5) fails e and e.kind is :forbidden
+    expect school.yusuf.send(of_bilal) fails e
+      and e.message == "That's only for teachers and appointed seniors."
+    expect anonymous().send(of_bilal) fails e and e.kind is :signed_out
+  })
+}
+
+test "a range has to run forward, within its chapter" {
+  play(() => {
+    school = School()
+    expect school.hear(school.bilal, 25, 31) fails e and e.message == "Al-Mulk ends at verse 30."
+    expect school.hear(school.bilal, 9, 8) fails e and e.field == "last"
+    expect school.bilal.send(Server.entries.record(school.yusuf_id, "other", 1, 2)) fails e
+      and e.kind is :not_found
+    _ = school.hear(school.bilal, 30, 30)
+    expect school.stretches() == ["Al-Mulk 30-30"]
+  })
+}
+
+test "only a student who is still at the school can be recorded" {
+  play(() => {
+    (school, (_, teacher_id)) = (School(), enrolled("Idris", :teacher))
+    expect school.bilal.send(Server.entries.record(teacher_id, school.mulk, 1, 5)) fails e
+      and e.message == "Only students have a record."
+    expect school.bilal.send(Server.entries.record("nobody", school.mulk, 1, 5)) fails e
+      and e.kind is :not_found
+    school.teacher.send(Server.people.set_closed(school.yusuf_id, true))
+    expect school.hear(school.bilal, 1, 5) fails e and e.message.contains("has been closed")
+  })
+}
+
+test "a student can't see another's record" {
+  play(() => {
+    school = School()
+    expect school.yusuf.send(Server.students.record(school.bilal_id)) fails e
+      and e.message == "You can only see your own record."
+  })
+}
