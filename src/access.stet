@@ -49,3 +49,31 @@ pub fn check_may_record(tx: Tx, student_id: Str) {
     fail calls.invalid("That student's account has been closed.")
   }
 }
+
+// Returns why this person can't strike the entry out, or none if they can. The lists ask this too,
+// so the page offers only what the server would allow.
+pub fn strike_refusal(user_id: Str, rank: Int, entry: Entry) -> Str? {
+  // The rules would all hold if every strike were refused, so this says exactly when one isn't.
+  claim (result is none)
+    == (roles.with_rank(rank) is :teacher
+      or (roles.with_rank(rank) is :senior and entry.listener_id == user_id))
+
+  strike_rules(roles.with_rank(rank), is_its_listener: entry.listener_id == user_id)
+}
+
+table strike_rules(role: roles.Role, is_its_listener: Bool) -> Str? {
+  :teacher | _     => none
+  :senior  | true  => none
+  :senior  | false => "Only a teacher can strike out another listener's entry."
+  :student | _     => "Only a teacher can strike that entry out."
+}
+
+// Returns the student's id too.
+pub fn entry_to_strike(db: State, user: User, tx: Tx, id: Str) -> (Text, Entry) {
+  if db.entries.get(id) is some(stored) and open(user, stored) is some(entry) {
+    if strike_refusal(tx.user_id, tx.role, entry) is some(reason) { fail calls.forbidden(reason) }
+    return (stored.owner, entry)
+  }
+
+  fail calls.not_found("That entry isn't one that you can see.")
+}

@@ -1,10 +1,12 @@
-// Recording the recitations that were heard without a slip.
+// Recording the recitations that were heard without a slip, and striking them out.
 import calls
-import server/backend { Tx }
+import server/backend { Tx, User }
 import server/private_rows { Private }
 import ../share/stretches { Span, Verse }
 import ./access
-import ./state { Entry, State }
+import ./state { Entry, State, Strike }
+
+pub type Reason = state.Reason
 
 // Returns the entry's id.
 export mutation record(
@@ -35,4 +37,15 @@ export mutation record(
 
   db.entries.insert(id, Private(student_id, entry))
   id
+}
+
+// An entry's verses never change, so its id is enough to say what the person saw.
+export mutation strike_out(user: User, edit db: State, edit tx: Tx, id: Text, reason: Reason) {
+  (student_id, entry) = access.entry_to_strike(db, user, tx, id)
+  if entry.strike is some(earlier) {
+    fail calls.invalid("{db.name_of(earlier.by_id)} has already struck that entry out.")
+  }
+
+  strike = Strike { by_id: tx.user_id, at: tx.now, reason }
+  db.entries.put(id, Private(student_id, Entry { ..entry, strike }))
 }

@@ -103,3 +103,48 @@ test "a student can't see another's record" {
       and e.message == "You can only see your own record."
   })
 }
+
+// ## Striking out
+
+test "a join comes apart once every entry that crossed it is struck out" {
+  play(() => {
+    school = School()
+    ids = [(1, 10), (11, 30), (10, 11), (8, 12)].map(
+      ((first, last)) => school.hear(school.bilal, first, last)
+    )
+    school.bilal.send(Server.entries.strike_out(ids[2], ""))
+    expect school.stretches() == ["Al-Mulk 1-30"]
+    school.teacher.send(Server.entries.strike_out(ids[3], "He was prompted."))
+    expect school.stretches() == ["Al-Mulk 1-10", "Al-Mulk 11-30"]
+    expect school.bilal.send(Server.entries.strike_out(ids[3], "")) fails e
+      and e.message == "Teacher has already struck that entry out."
+  })
+}
+
+test "only a teacher strikes out another listener's entry" {
+  play(() => {
+    (school, (zayd, _)) = (School(), enrolled("Zayd", :senior))
+    for listener in [copy school.teacher, zayd] {
+      striking = Server.entries.strike_out(school.hear(listener, 1, 10), "")
+      expect school.bilal.send(striking) fails e
+        and e.message == "Only a teacher can strike out another listener's entry."
+      expect school.yusuf.send(striking) fails e and e.kind is :forbidden
+      school.teacher.send(striking)
+    }
+
+    expect school.stretches().is_empty()
+  })
+}
+
+test "a senior whose appointment has ended loses its rights, and their entries stand" {
+  play(() => {
+    school = School()
+    id = school.hear(school.bilal, 1, 10)
+    school.teacher.send(Server.people.set_senior(school.bilal_id, false))
+    expect school.hear(school.bilal, 11, 20) fails e and e.kind is :forbidden
+    expect school.bilal.send(Server.entries.strike_out(id, "")) fails e and e.kind is :not_found
+    expect school.bilal.send(Server.students.record(school.yusuf_id)) fails e
+      and e.kind is :forbidden
+    expect school.stretches() == ["Al-Mulk 1-10"]
+  })
+}

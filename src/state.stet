@@ -18,8 +18,19 @@ pub ChapterIndexes is store.Indexes<Text, Chapter> {
   fn add_keys(edit self, _id: Text, chapter: Chapter) { @number.add_unique(chapter.number) }
 }
 
-// One recitation that was heard without a slip. Its row's owner is the student who recited.
-pub data Entry { chapter_id: Text, verses: Span, listener_id: Text, heard_at: Moment }
+pub type Reason = Text where it.char_count() <= 200, "Keep the reason to 200 characters."
+
+pub data Strike { by_id: Text, at: Moment, reason: Reason }
+
+// One recitation that was heard without a slip. Its row's owner is the student who recited. It
+// *stands* until it's struck out.
+pub data Entry {
+  chapter_id: Text,
+  verses: Span,
+  listener_id: Text,
+  heard_at: Moment,
+  strike: Strike? = none,
+}
 
 pub data EntryIndexes { student: store.Index<Text>, chapter: store.Index<Text> }
 
@@ -96,6 +107,27 @@ pub State is saved_state.Stored {
     )
     kept_verses = tx.keeps_rule("an entry has only verses that its chapter has", verses_exist)
     proved require kept_verses
+
+    only_struck = entries.all_changes(before.entries, (_, old_row, new_row) => {
+      previous = old_row else return true
+      current = new_row else return false
+      current.owner == previous.owner
+        and Entry { ..inside(current), strike: none } == inside(previous)
+    })
+
+    kept_only_struck =
+      tx.keeps_rule("an entry never changes, but to be struck out once", only_struck)
+    proved require kept_only_struck
+
+    may_strike = entries.all_changes(before.entries, (_, _, new_row) => {
+      row = new_row else return true
+      strike = inside(row).strike else return true
+      is_their_entry = roles.is_listener(tx.role) and inside(row).listener_id == tx.user_id
+      strike.by_id == tx.user_id and (is_teacher or is_their_entry)
+    })
+
+    kept_strikes = tx.keeps_rule("only a teacher strikes out another listener's entry", may_strike)
+    proved require kept_strikes
   }
 }
 

@@ -15,11 +15,13 @@ fn State.put_for_yusuf(edit self, id: Str, entry: Entry) {
   @entries.put(id, Private("yusuf", entry))
 }
 
-// Returns the rule that this edit breaks, if any. Beforehand, Bilal has heard Yusuf once.
+// Returns the rule that this edit breaks, if any. Beforehand, Bilal has heard Yusuf twice,
+// and has struck out one of those entries.
 fn broken_rule(user_id: Str, role: Role, make_edit: fn(edit State)) -> Text? {
   var before = State {}
   before.chapters.insert("mulk", al_mulk)
   before.put_for_yusuf("old", heard_by("bilal"))
+  before.put_for_yusuf("struck", struck_by("bilal"))
   var after = copy before, tx = saved_state.fake_tx(user_id, Moment.epoch(), role.rank())
   make_edit(edit after)
   saved_state.run_rules(before, after, edit tx)
@@ -61,4 +63,35 @@ test "an entry has only verses that its chapter has" {
   entry = each(heard_by("bilal", last: 31), Entry { ..heard_by("bilal"), chapter_id: "other" })
   expect broken_rule("bilal", :senior, db => db.put_for_yusuf("new", entry))
     == "an entry has only verses that its chapter has"
+}
+
+fn struck_by(by_id: Str) -> Entry {
+  Entry { ..heard_by("bilal"), strike: Strike { by_id, at: Moment.epoch(), reason: "" } }
+}
+
+test "an entry never changes, but to be struck out once" {
+  rule = "an entry never changes, but to be struck out once"
+  expect broken_rule("idris", :teacher, db => db.entries.remove("old")) == rule
+  expect broken_rule("idris", :teacher, db => db.put_for_yusuf("old", heard_by("bilal", last: 11)))
+    == rule
+  expect broken_rule(
+    "idris",
+    :teacher,
+    db => db.entries.put("old", Private("zayd", heard_by("bilal"))),
+  ) == rule
+  expect broken_rule("idris", :teacher, db => db.put_for_yusuf("struck", heard_by("bilal"))) == rule
+  expect broken_rule("idris", :teacher, db => db.put_for_yusuf("struck", struck_by("idris")))
+    == rule
+}
+
+test "only a teacher strikes out another listener's entry" {
+  expect broken_rule("idris", :teacher, db => db.put_for_yusuf("old", struck_by("idris"))) is none
+  expect broken_rule("bilal", :senior, db => db.put_for_yusuf("old", struck_by("bilal"))) is none
+  (user_id, role, signed_as) = each(
+    ("zayd", Role.senior, "zayd"),
+    ("bilal", Role.student, "bilal"),
+    ("idris", Role.teacher, "bilal"),
+  )
+  expect broken_rule(user_id, role, db => db.put_for_yusuf("old", struck_by(signed_as)))
+    == "only a teacher strikes out another listener's entry"
 }
