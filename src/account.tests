@@ -28,3 +28,15 @@ test "signing in takes the right password, which its owner can change" with scen
     expect tab.is_visible("Your password has been changed.")
   })
 }
+
+test "signing out clears every tab of a shared computer" with scenarios, test_tabs {
+  play(() => {
+    tab = open_tab("/people")
+    sign_in_by_form(tab, "teacher", "a-password")
+    expect tab.title() == "People"
+    other = open_tab("/account")
+    other.click("Your account")
+    other.click("Sign out")
+    expect tab.is_visible("Sign in") and not tab.is_visible("People")
+  })
+}

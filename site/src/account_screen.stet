@@ -1,15 +1,15 @@
-// A user's own account.
+// Where people change their own password.
 import ../../src/account
-import ./layout { Field, Layout }
+import ./layout { Field, Shell }
 
-view AccountScreen() at "/account" in Layout {
-  live me = await Server.account.me()
+view AccountScreen() at "/account" in Shell {
   var is_changed = false
 
-  <title>"Your account"</title>
-  <h1>{@me.name}</h1>
+  <title>"Your password"</title>
+  <h1>"Your password"</h1>
   <form
     class="card"
+    style.max-width="26rem"
     on.submit={
       @is_changed = false
       await Server.account.change_password(form)

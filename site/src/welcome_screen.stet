@@ -1,11 +1,15 @@
 // Where someone chooses a password, with the code on their slip.
 import ../../src/account
-import ./layout { Field, Layout }
+import ./layout { Entrance, Field, Layout }
 
 view WelcomeScreen() at "/welcome" in Layout {
+  <title>"Choose a password"</title>
+  <Entrance><PasswordForm/></Entrance>
+}
+
+view PasswordForm() {
   var is_set = false
 
-  <title>"Choose a password"</title>
   <div class="card stack sign-in">
     <h2>"Choose a password"</h2>
     if @is_set {
