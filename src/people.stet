@@ -1,6 +1,7 @@
 // What teachers do to other people's accounts. Boarders may have no email, so each person gets a
 // code on paper, with which they choose their own password.
-import calls
+import calls { Edit }
+import fields
 import server/backend { ShownOnce, Staff, Tx }
 import server/members { Member }
 import server/password_reset
@@ -16,6 +17,8 @@ pub type Username = Text
 pub type Standing = active | waiting | closed
 
 pub data Person { key id: Text, name: Name, username: Text, role: Role, standing: Standing }
+
+pub Person is fields.Fields
 
 // If the role went to whoever came first, a stranger could take over a new server.
 pub fn add_first_teacher() {
@@ -77,6 +80,13 @@ fn give_code(staff: Staff, edit tx: Tx, username: Str, role: Role) -> ShownOnce 
     password_reset.invite_by_hand(edit tx, username, members.as_staff(staff), database)
   members.set_role(edit tx, member.id, role.rank(), members.as_staff(staff), database)
   backend.show_once(code)
+}
+
+export mutation rename(_: Staff, edit db: State, edit tx: Tx, id: Text, name: Edit<Name>) -> Name {
+  member = find(tx, id)
+  new_name = name.over(db.name_of(member.id))
+  db.names.put(member.id, new_name)
+  new_name
 }
 
 // If a teacher could be made a student, another could then replace their password.

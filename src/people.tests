@@ -17,8 +17,9 @@ pub fn enrolled(name: Str, role: Role = :student) -> (TestClient, Text) {
 test "a student chooses a password with the code on their slip, which works once" with test_tabs {
   play(() => {
     office = signed_in("teacher").open_tab("/people")
-    office.type("Name", "Yusuf Diallo")
-    office.type("Username", "yusuf")
+    office.click("Add a person")
+    office.type("Full name", "Yusuf Diallo")
+    office.type("Username to sign in with", "yusuf")
     office.click("Add")
     code = office.texts(css(".slip .code"))[0]
 
@@ -31,6 +32,31 @@ test "a student chooses a password with the code on their slip, which works once
     sign_in_by_form(tab, "yusuf", "my-own-password")
     expect not tab.is_visible("Sign in")
     expect anonymous().send(Server.account.choose_password(code, "a-third-password")) fails _
+  })
+}
+
+test "a teacher appoints, renames, closes and reopens a student" with test_tabs {
+  play(() => {
+    ((yusuf, _), tab) = (enrolled("Yusuf"), signed_in("teacher").open_tab("/people"))
+    tab.click("Manage Yusuf")
+    tab.click("Appoint as a senior")
+    tab.click("Manage Yusuf")
+    tab.click("Change name")
+    tab.type("Full name", "Yusuf Diallo")
+    tab.click("Save")
+    expect tab.texts(css("tbody tr:last-child td"))[..4]
+      == ["Yusuf Diallo", "Yusuf", "Senior", "Active"]
+
+    for label in ["Manage Yusuf Diallo", "Close account", "Close it"] { tab.click(label) }
+    expect yusuf.send(Server.account.me()) fails e and e.kind is :signed_out
+    expect tab.texts(css(".status")) == ["Active", "Closed"]
+
+    for label in ["Manage Yusuf Diallo", "Reopen account"] { tab.click(label) }
+    for label in ["Manage Yusuf Diallo", "Give a new code", "Make a code", "Done"] {
+      tab.click(label)
+    }
+
+    expect tab.texts(css(".status")) == ["Active", "Waiting to use their code"]
   })
 }
 

@@ -36,8 +36,12 @@ pub view Shell(children: view()) in Layout {
       <a class="brand" href="/"><Mark/>"Joining the Passages"</a>
       if @me.role is :teacher {
         <nav>
-          <a href="/" aria-current={if @section == "" { "page" }}><Icon name={icons.book_open}/>"Chapters"</a>
-          <a href="/people" aria-current={if @section == "people" { "page" }}><Icon name={icons.user_cog}/>"People"</a>
+          <a href="/" aria-current={if @section == "" { "page" }}>
+            <Icon name={icons.book_open}/>"Chapters"
+          </a>
+          <a href="/people" aria-current={if @section == "people" { "page" }}>
+            <Icon name={icons.user_cog}/>"People"
+          </a>
         </nav>
       }
       <AccountMenu name={@me.name}/>
