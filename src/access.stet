@@ -37,6 +37,17 @@ pub fn entries_of(db: State, user: User, student_id: Str) -> List<Entry> {
   rows.filter_map(stored => copy open(user, stored))
 }
 
+// The furthest that any entry which stands has reached in a chapter, or 0.
+pub fn last_verse_heard(db: State, user: User, chapter_id: Str) -> Int {
+  rows = db.entries.all_with_key(it => it.chapter, chapter_id).values()
+  ends = rows.map(stored => {
+    entry = open(user, stored) else fail calls.forbidden("You can only see your own record.")
+    if entry.strike is none { Int(entry.verses.last) } else { 0 }
+  })
+
+  ends.max() else 0
+}
+
 pub fn check_may_record(tx: Tx, student_id: Str) {
   if student_id == tx.user_id {
     fail calls.forbidden("Nobody records their own recitation. Ask another listener to hear you.")

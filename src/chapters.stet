@@ -1,10 +1,14 @@
 // The chapters that the school is learning.
-import calls
+import calls { Edit, Seen }
+import fields
 import server/backend { Staff, Tx, User }
 import ../share/quran { Chapter }
+import ./access
 import ./state { State }
 
 pub data ListedChapter { key id: Text, chapter: Chapter }
+
+pub ListedChapter is fields.Fields
 
 // Gives them in the Quran's order.
 export query list(_: User, db: State) -> List<ListedChapter> {
@@ -19,6 +23,37 @@ export mutation add(_: Staff, edit db: State, edit tx: Tx, chapter: Chapter) -> 
   check_number_is_free(db, id, chapter)
   db.chapters.insert(id, chapter)
   id
+}
+
+// allow(mass-assignment): a teacher sets all of a chapter.
+export mutation update(staff: Staff, edit db: State, id: Text, change: Edit<Chapter>) -> Chapter {
+  chapter = change.over(find(db, id))
+  check_number_is_free(db, id, chapter)
+  last_heard = access.last_verse_heard(db, User.of_staff(staff), id)
+  if chapter.verse_count < last_heard {
+    fail calls.invalid(
+      "An entry goes up to verse {last_heard}. If it's wrong, strike it out first.",
+      field: "verse_count",
+    )
+  }
+
+  db.chapters.put(id, chapter)
+  chapter
+}
+
+export mutation remove(_: Staff, edit db: State, seen: Seen<ListedChapter>) {
+  id = seen.value.id
+  chapter = db.chapters.get(id) else return
+  seen.check_unchanged(ListedChapter { id, chapter })
+  if db.entries.count_by(it => it.chapter, id) > 0 {
+    fail calls.invalid("{chapter.name} has entries, so it can't be removed.")
+  }
+
+  db.chapters.remove(id)
+}
+
+pub fn find(db: State, id: Str) -> Chapter {
+  db.chapters.get(id) else fail calls.not_found("That chapter has been removed.")
 }
 
 fn check_number_is_free(db: State, id: Str, chapter: Chapter) {

@@ -1,16 +1,66 @@
 import test_tabs { css }
 import server/scenarios
 import ./account { signed_in }
+import ./entries { School }
 import ./main { play }
 
 pub const al_mulk = Chapter { number: 67, name: "Al-Mulk", verse_count: 30 }
 pub const ya_sin = Chapter { number: 36, name: "Ya-Sin", verse_count: 83 }
 
-test "chapters are listed in the Quran's order" with scenarios, test_tabs {
+test "a teacher adds, corrects and removes chapters, which are listed in the Quran's order"
+    with scenarios, test_tabs {
   play(() => {
     teacher = signed_in("teacher")
-    for chapter in [al_mulk, ya_sin] { _ = teacher.send(Server.chapters.add(chapter)) }
-    expect teacher.open_tab("/").texts(css("li")) == ["36. Ya-Sin", "67. Al-Mulk"]
+    _ = teacher.send(Server.chapters.add(al_mulk))
+    tab = teacher.open_tab("/")
+    tab.click("Add a chapter")
+    tab.type("Number in the Quran", "36")
+    tab.type("Name", "Yaseen")
+    tab.type("Verse count", "0")
+    tab.click("Add")
+    expect tab.is_visible("Enter a count from 1 to 300.")
+    tab.type("Verse count", "38")
+    tab.click("Add")
+
+    tab.click("Edit Yaseen")
+    tab.type("Verse count", "83")
+    tab.click("Save")
+    expect tab.texts(css("td:not(:last-child)")) == ["Yaseen", "36", "83", "Al-Mulk", "67", "30"]
+    expect tab.is_visible("2 chapters, with 113 verses")
+
+    tab.click("Remove Al-Mulk")
+    tab.click("Remove")
+    expect tab.is_visible("1 chapter, with 83 verses")
+  })
+}
+
+test "a chapter can't be removed from under an entry, or cut short of one that stands"
+    with scenarios {
+  play(() => {
+    school = School()
+    entry_id = school.hear(school.bilal, 20, 25)
+    shorten =
+      Server.chapters.update(school.mulk, Edit.of(al_mulk, Chapter { ..al_mulk, verse_count: 24 }))
+    expect school.teacher.send(shorten) fails e and e.message.contains("goes up to verse 25")
+    school.teacher.send(Server.entries.strike_out(entry_id, ""))
+    _ = school.hear(school.bilal, 20, 24)
+    listed = ListedChapter { id: school.mulk, chapter: school.teacher.send(shorten) }
+    expect school.teacher.send(Server.chapters.remove(Seen.of(listed))) fails e
+      and e.message == "Al-Mulk has entries, so it can't be removed."
+  })
+}
+
+test "a correction from an old screen doesn't undo a newer one" with scenarios {
+  play(() => {
+    teacher = signed_in("teacher")
+    id = teacher.send(Server.chapters.add(al_mulk))
+    _ = teacher.send(Server.chapters.update(id, Edit.of(al_mulk, Chapter {
+      ..al_mulk,
+      verse_count: 31,
+    })))
+
+    rename = Server.chapters.update(id, Edit.of(al_mulk, Chapter { ..al_mulk, name: "Tabarak" }))
+    expect teacher.send(rename) fails e and e.code == "changed_elsewhere"
   })
 }
 

@@ -4,6 +4,7 @@ import server/backend { Tx, User }
 import server/private_rows { Private }
 import ../share/stretches { Span, Verse }
 import ./access
+import ./chapters
 import ./state { Entry, State, Strike }
 
 pub type Reason = state.Reason
@@ -18,7 +19,7 @@ export mutation record(
   last: Verse,
 ) -> Text {
   access.check_may_record(tx, student_id)
-  chapter = db.chapters.get(chapter_id) else fail calls.not_found("That chapter has been removed.")
+  chapter = chapters.find(db, chapter_id)
   if last < first {
     fail calls.invalid("The last verse can't come before the first.", field: "last")
   }

@@ -108,6 +108,17 @@ pub State is saved_state.Stored {
     kept_verses = tx.keeps_rule("an entry has only verses that its chapter has", verses_exist)
     proved require kept_verses
 
+    verses_stay = chapters.all_changes(before.chapters, (id, old_chapter, new_chapter) => {
+      chapter = new_chapter else return entries.count_by(it => it.chapter, id) == 0
+      old_chapter is none or entries.all_with_key(it => it.chapter, id).values().all(row => {
+        inside(row).strike is not none or inside(row).verses.last <= chapter.verse_count
+      })
+    })
+
+    kept_verses_stay =
+      tx.keeps_rule("a chapter keeps the verses that its entries need", verses_stay)
+    proved require kept_verses_stay
+
     only_struck = entries.all_changes(before.entries, (_, old_row, new_row) => {
       previous = old_row else return true
       current = new_row else return false

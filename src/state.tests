@@ -65,6 +65,15 @@ test "an entry has only verses that its chapter has" {
     == "an entry has only verses that its chapter has"
 }
 
+test "a chapter keeps the verses that its entries need" {
+  rule = "a chapter keeps the verses that its entries need"
+  (of_ten, of_nine) =
+    (Chapter { ..al_mulk, verse_count: 10 }, Chapter { ..al_mulk, verse_count: 9 })
+  expect broken_rule("idris", :teacher, db => db.chapters.put("mulk", of_ten)) is none
+  expect broken_rule("idris", :teacher, db => db.chapters.put("mulk", of_nine)) == rule
+  expect broken_rule("idris", :teacher, db => db.chapters.remove("mulk")) == rule
+}
+
 fn struck_by(by_id: Str) -> Entry {
   Entry { ..heard_by("bilal"), strike: Strike { by_id, at: Moment.epoch(), reason: "" } }
 }

@@ -1,14 +1,78 @@
-// The chapters that the school is learning.
-import ../../src/chapters
+// Where teachers enter the chapters that the school is learning.
+import calls
+import icons { Icon }
+import extra/data_table { DataTable }
+import widgets/dialog
+import ../../src/account
+import ../../src/chapters { ListedChapter }
+import ./chapter_dialogs { EditChapterDialog, NewChapterDialog }
 import ./layout { Shell }
 
 view ChaptersScreen() at "/" in Shell {
   live listed = await Server.chapters.list()
+  live me = await Server.account.me()
+  live is_teacher = @me.role is :teacher
+  live columns = [
+    data_table.column("chapter.name", "Chapter"),
+    data_table.column("chapter.number", "Number"),
+    data_table.column("chapter.verse_count", "Verses"),
+    data_table.actions_column("Change", width: 140),
+  ]
+  live table = data_table.table(@listed, row => row.id, @columns, default_sort: "chapter.number")
+  var is_adding = false
+  var editing_id: Text? = none
 
+  <title>"Chapters"</title>
   <header>
-    <h1>"Chapters"</h1>
+    <hgroup>
+      <h1>"Chapters"</h1>
+      verse_count = @listed.sum(row => row.chapter.verse_count)
+      <p>
+        "{@listed.size.with_noun("chapter", "chapters")}, with {verse_count.with_noun("verse", "verses")}"
+      </p>
+    </hgroup>
+    if @is_teacher {
+      <button class="primary" on.click={@is_adding = true}>
+        <Icon name={icons.plus}/>"Add a chapter"
+      </button>
+    }
   </header>
-  <ul class="list">
-    for row in @listed { <li>"{row.chapter.number}. {row.chapter.name}"</li> }
-  </ul>
+  <DataTable
+    table={@table}
+    label="Chapters"
+    empty="Add the chapters that your students are learning."
+  >
+    view cell(row, field) {
+      if field != "actions" {
+        "{@table.cell_text(row, field)}"
+      } else if @is_teacher {
+        <ChapterButtons listed={row} on.edit={@editing_id = row.id}/>
+      }
+    }
+  </DataTable>
+
+  if @is_adding { <NewChapterDialog on.close={@is_adding = false}/> }
+  if @listed.first_where(row => row.id == @editing_id) is some(row) {
+    <EditChapterDialog listed={row} on.close={@editing_id = none}/>
+  }
+}
+
+view ChapterButtons(listed: ListedChapter, on.edit) {
+  live name = listed.chapter.name
+  live decision = calls.deciding_on(listed)
+
+  <button class="ghost icon" aria-label="Edit {@name}" on.click={on.edit()}>
+    <Icon name={icons.pencil}/>
+  </button>
+  <button
+    class="ghost icon"
+    aria-label="Remove {@name}"
+    on.click={
+      if await dialog.confirm("Remove {@name}?", accept: "Remove", is_destructive: true) {
+        await Server.chapters.remove(@decision.seen)
+      }
+    }
+  >
+    <Icon name={icons.trash}/>
+  </button>
 }
