@@ -3,6 +3,7 @@ import calls { Edit, Seen }
 import fields
 import server/backend { Staff, Tx, User }
 import ../share/quran { Chapter }
+import ../share/standard_chapters { Portion, standard_chapter }
 import ./access
 import ./state { State }
 
@@ -25,6 +26,15 @@ export mutation add(_: Staff, edit db: State, edit tx: Tx, chapter: Chapter) -> 
   id
 }
 
+// Leaves alone any chapter that's already here.
+export mutation add_portion(_: Staff, edit db: State, edit tx: Tx, portion: Portion) {
+  for number in portion.first..=portion.last {
+    if db.chapters.find(it => it.number, number) is none {
+      db.chapters.insert(tx.new_id(), standard_chapter(number))
+    }
+  }
+}
+
 // allow(mass-assignment): a teacher sets all of a chapter.
 export mutation update(staff: Staff, edit db: State, id: Text, change: Edit<Chapter>) -> Chapter {
   chapter = change.over(find(db, id))
@@ -41,6 +51,7 @@ export mutation update(staff: Staff, edit db: State, id: Text, change: Edit<Chap
   chapter
 }
 
+// allow(mass-assignment): what was seen is only compared.
 export mutation remove(_: Staff, edit db: State, seen: Seen<ListedChapter>) {
   id = seen.value.id
   chapter = db.chapters.get(id) else return

@@ -64,6 +64,18 @@ test "a correction from an old screen doesn't undo a newer one" with scenarios {
   })
 }
 
+test "adding a whole juz keeps what the teacher has already entered" with scenarios, test_tabs {
+  play(() => {
+    teacher = signed_in("teacher")
+    _ = teacher.send(Server.chapters.add(Chapter { number: 67, name: "Tabarak", verse_count: 31 }))
+    tab = teacher.open_tab("/")
+    tab.click("Add several")
+    tab.click("Juz Tabarak")
+    expect tab.is_visible("11 chapters, with 432 verses")
+    expect tab.texts(css("td:first-child"))[..2] == ["Tabarak", "Al-Qalam"]
+  })
+}
+
 test "a chapter isn't entered twice" with scenarios {
   play(() => {
     teacher = signed_in("teacher")

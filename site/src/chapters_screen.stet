@@ -3,6 +3,8 @@ import calls
 import icons { Icon }
 import extra/data_table { DataTable }
 import widgets/dialog
+import widgets/menus
+import ../../share/standard_chapters { Portion }
 import ../../src/account
 import ../../src/chapters { ListedChapter }
 import ./chapter_dialogs { EditChapterDialog, NewChapterDialog }
@@ -32,6 +34,7 @@ view ChaptersScreen() at "/" in Shell {
       </p>
     </hgroup>
     if @is_teacher {
+      <PortionMenu/>
       <button class="primary" on.click={@is_adding = true}>
         <Icon name={icons.plus}/>"Add a chapter"
       </button>
@@ -55,6 +58,17 @@ view ChaptersScreen() at "/" in Shell {
   if @listed.first_where(row => row.id == @editing_id) is some(row) {
     <EditChapterDialog listed={row} on.close={@editing_id = none}/>
   }
+}
+
+view PortionMenu() {
+  <menus.Menu>
+    view label() { "Add several" <Icon name={icons.chevron_down}/> }
+    for portion in Portion.all {
+      <menus.MenuItem on.click={Server.chapters.add_portion(portion)}>
+        {portion.title}
+      </menus.MenuItem>
+    }
+  </menus.Menu>
 }
 
 view ChapterButtons(listed: ListedChapter, on.edit) {
