@@ -1,5 +1,6 @@
 // Scenes run the real main on a simulated network, disk and clock.
 import server/scenarios
+import ./students { mid_term }  // so that stet eval has it
 
 // Starts the server, which has one teacher, and runs a scene.
 pub fn play(scene: fn()) {

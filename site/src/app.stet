@@ -5,6 +5,7 @@ import ./layout { Entrance, Layout }
 import ./account_screen
 import ./chapters_screen
 import ./people_screen
+import ./record_screen
 import ./welcome_screen
 import ./sign_in { SignInForm }
 

@@ -1,0 +1,65 @@
+// The join that's suggested, and the list of those that nobody has heard.
+import ../../share/joins { Join }
+import ./wording { range }
+
+pub view Suggestion(join: Join, children: view()) {
+  <aside class="suggestion" aria-label="Recite next">
+    <div class="stack">
+      <hgroup>
+        <p class="eyebrow">"Recite next"</p>
+        <h2>{wording.bridge(join)}</h2>
+      </hgroup>
+      <p class="why">
+        "These {wording.verses(join.bridge().length())}, in one clean recitation, would "
+        if join.united().length() == join.chapter.verse_count {
+          "make the whole chapter one stretch."
+        } else {
+          "make one stretch of {wording.verses(join.united().length())}."
+        }
+        if join.gap() > 0 {
+          " That takes learning {join.gap().with_noun("new verse", "new verses")}."
+        }
+      </p>
+      children()
+    </div>
+    <Bridge join={join}/>
+  </aside>
+}
+
+// The two stretches, and between them a bead for each verse to recite.
+view Bridge(join: Join) {
+  <div
+    class="bridge"
+    role="img"
+    aria-label="It unites {range(join.before)} and {range(join.after)}"
+  >
+    <span class="bank">{range(join.before)}</span>
+    <span class="crossing">
+      for verse in join.before.last..=join.after.first {
+        <span class="stone" class.new={join.before.last < verse < join.after.first}>"{verse}"</span>
+      }
+    </span>
+    <span class="bank">{range(join.after)}</span>
+  </div>
+}
+
+// Those that would unite the most come first.
+pub view OpenJoins(joins: [Join], buttons: view(Join)) {
+  live in_order = joins.sorted_by(join => -join.united().length())
+
+  <h2>"Joins nobody has heard"</h2>
+  if joins.is_empty() { <p class="empty">"No join is waiting to be heard."</p> }
+  <ul class="list open-joins">
+    for join in @in_order key "{join.chapter_id} {join.before.last}" {
+      <li>
+        <div>
+          <strong>
+            <bdi>{join.chapter.name}</bdi> " {join.before.last} into {join.after.first}"
+          </strong>
+          <small>"Unites {range(join.before)} and {range(join.after)}"</small>
+        </div>
+        buttons(join)
+      </li>
+    }
+  </ul>
+}

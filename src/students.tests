@@ -1,0 +1,80 @@
+// These read back what a student's record shows. Every answer was worked out by hand.
+import test_tabs { css }
+import server/scenarios { becomes_true }
+import ./entries { School }
+import ./main { play }
+import ../share/standard_chapters { standard_chapter }
+import ./chapters
+
+with scenarios, test_tabs
+
+// Yusuf has Ya-Sin 1–6, 7–12 and 40–60, Al-Mulk 1–3, 4–15 and 16–27, and all of Al-Ikhlas. An
+// entry that crossed from Al-Mulk 15 into 16 has been struck out.
+pub fn mid_term() -> School {
+  school = School()
+  ikhlas = school.teacher.send(Server.chapters.add(standard_chapter(112)))
+  _ = school.teacher.send(Server.entries.record(school.yusuf_id, ikhlas, 1, 4))
+  for (first, last) in [(1, 6), (7, 12), (40, 60)] {
+    _ = school.teacher.send(Server.entries.record(school.yusuf_id, school.yasin, first, last))
+  }
+
+  for (first, last) in [(16, 27), (1, 3), (4, 10), (8, 15)] {
+    _ = school.hear(school.bilal, first, last)
+  }
+
+  school.teacher.send(
+    Server.entries.strike_out(school.hear(school.bilal, 14, 30), "He was prompted.")
+  )
+  school
+}
+
+test "a student sees their stretches, their unheard joins and what to recite next" {
+  play(() => {
+    school = mid_term()
+    tab = school.yusuf.open_tab("/students/{school.yusuf_id}")
+    expect tab.texts(css(".stats dd")) == ["64", "3", "21 verses", "1"]
+    expect tab.texts(css(".chapter h3")) == ["36 Ya-Sin", "67 Al-Mulk"]
+    expect tab.texts(css(".chapter small"))
+      == ["33 of 83 verses", "1–6 · 7–12 · 40–60", "27 of 30 verses", "1–3 · 4–15 · 16–27"]
+    expect tab.texts(css(".whole-chapters a")) == ["Al-Ikhlas"]
+    expect tab.texts(css(".open-joins strong"))
+      == ["Al-Mulk 15 into 16", "Al-Mulk 3 into 4", "Ya-Sin 6 into 7"]
+    expect tab.texts(css(".open-joins small"))[0] == "Unites 4–15 and 16–27"
+
+    expect tab.texts(css(".suggestion h2")) == ["Al-Mulk 15–16"]
+    expect tab.is_visible(
+      "These 2 verses, in one clean recitation, would make one stretch of 24 verses."
+    )
+    expect tab.texts(css(".bank")) == ["4–15", "16–27"] and tab.texts(css(".stone")) == ["15", "16"]
+  })
+}
+
+test "a chapter's strip is drawn to scale" {
+  play(() => {
+    school = School()
+    for (first, last) in [(4, 15), (16, 18)] { _ = school.hear(school.bilal, first, last) }
+    tab = school.yusuf.open_tab("/students/{school.yusuf_id}")
+    expect tab.attribute(css(".bar:first-child"), "style") == "left: 10%; width: 40%;"
+    expect tab.attribute(css(".mark"), "style") == "left: 50%;"
+  })
+}
+
+test "an open record follows what's heard, from nothing to a whole chapter" {
+  play(() => {
+    school = School()
+    tab = school.yusuf.open_tab("/students/{school.yusuf_id}")
+    expect tab.texts(css(".stats dd")) == ["0", "0", "0 verses", "0"]
+
+    for (first, last) in [(1, 10), (13, 30)] { _ = school.hear(school.bilal, first, last) }
+    expect becomes_true(5s, () => tab.is_visible("Al-Mulk 10–13"))
+    expect tab.has_text(
+      css(".why"),
+      "the whole chapter one stretch. That takes learning 2 new verses.",
+    )
+    expect tab.texts(css(".stone.new")) == ["11", "12"]
+
+    _ = school.hear(school.bilal, 10, 13)
+    expect becomes_true(5s, () => tab.texts(css(".stats dd")) == ["30", "0", "30 verses", "1"])
+    expect tab.count(css(".suggestion")) == 0
+  })
+}
