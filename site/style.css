@@ -5,6 +5,7 @@
 /* Green is for what's joined, and amber is only ever for a join that nobody has heard. */
 :root {
   --font-heading: "Iowan Old Style", "Palatino Linotype", Palatino, Georgia, "Liberation Serif", serif;
+  --font-size: 0.9375rem;
   --radius: 0.625rem;
   --background: light-dark(#fbf8f1, #141613);
   --card: light-dark(#fff, #1d201c);
@@ -17,7 +18,8 @@
 
 h1 { font-size: 2.125rem }
 h2 { font-size: 1.4rem }
-h1, h2, h3 { overflow-wrap: anywhere }
+h3 { font-size: 1.2rem }
+h1, h2, h3 { font-family: var(--font-heading); overflow-wrap: anywhere }
 
 .brand { font-family: var(--font-heading); font-size: 1.2rem }
 .brand svg { flex: none; width: 2.2em; height: 1em }

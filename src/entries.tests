@@ -1,3 +1,4 @@
+import test_tabs { css }
 import server/scenarios { TestClient, anonymous }
 import ./account { signed_in }
 import ./chapters { al_mulk, ya_sin }
@@ -67,7 +68,7 @@ test "nobody records their own recitation, and only a listener records another's
     expect school.bilal.send(of_bilal) fails e and e.message.starts_with("Nobody records their own")
     expect school.hear(school.yusuf, 1, 5) fails e and e.kind is :forbidden
     expect school.yusuf.send(of_bilal) fails e
-      and e.message == "That's only for teachers and appointed seniors."
+      and e.message == "Only a teacher or an appointed senior can record a recitation."
     expect anonymous().send(of_bilal) fails e and e.kind is :signed_out
   })
 }
@@ -146,5 +147,46 @@ test "a senior whose appointment has ended loses its rights, and their entries s
     expect school.bilal.send(Server.students.record(school.yusuf_id)) fails e
       and e.kind is :forbidden
     expect school.stretches() == ["Al-Mulk 1-10"]
+  })
+}
+
+// ## Through the page
+
+test "a senior records a range, is warned that it only touches, and then hears the join"
+    with test_tabs {
+  play(() => {
+    school = School()
+    _ = school.hear(school.teacher, 1, 10)
+    tab = school.bilal.open_tab("/students/{school.yusuf_id}")
+    tab.click("Record a recitation")
+    tab.type("Chapter", "mulk")
+    tab.press("enter")
+    tab.type("From verse", "11")
+    tab.type("To verse", "31")
+    tab.click("Record")
+    expect tab.is_visible("Al-Mulk ends at verse 30.")
+    tab.type("To verse", "20")
+    expect tab.texts(css(".effect p"))
+      == ["This begins a new stretch.", "The join from 10 into 11 stays unheard."]
+    tab.click("Record")
+    expect school.stretches() == ["Al-Mulk 1-10", "Al-Mulk 11-20"]
+
+    tab.click(each("I heard this", "Heard Al-Mulk 10–11"))
+    expect tab.value("Chapter") == "67 Al-Mulk"
+    expect tab.texts(css(".effect p")) == ["This unites 1–10 and 11–20."]
+    tab.click("Record")
+    expect school.stretches() == ["Al-Mulk 1-20"] and tab.count(css("dialog")) == 0
+  })
+}
+
+test "a senior isn't offered a way to record on their own record" with test_tabs {
+  play(() => {
+    school = School()
+    for verse in [1, 2] {
+      _ = school.teacher.send(Server.entries.record(school.bilal_id, school.mulk, verse, verse))
+    }
+
+    tab = school.bilal.open_tab("/students/{school.bilal_id}")
+    expect tab.is_visible("Recite next") and tab.count(css("main button")) == 0
   })
 }

@@ -10,7 +10,6 @@
 }
 
 .chapter:hover { border-color: var(--heard) }
-h3 { font-size: 1.15rem }
 
 .strip { position: relative; height: 0.8rem; border-radius: 1rem; background: var(--unheard) }
 .bar { position: absolute; inset-block: 0; min-width: 3px; border-radius: 1rem; background: var(--heard) }

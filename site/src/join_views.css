@@ -55,3 +55,5 @@
 }
 
 .stone.new { border: 2px dashed var(--open-join); background: var(--card); color: inherit }
+
+.suggestion button { border-color: var(--open-join); background: var(--card) }

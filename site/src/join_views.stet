@@ -2,7 +2,7 @@
 import ../../share/joins { Join }
 import ./wording { range }
 
-pub view Suggestion(join: Join, children: view()) {
+pub view Suggestion(join: Join, may_record: Bool, on.record: Join) {
   <aside class="suggestion" aria-label="Recite next">
     <div class="stack">
       <hgroup>
@@ -20,7 +20,9 @@ pub view Suggestion(join: Join, children: view()) {
           " That takes learning {join.gap().with_noun("new verse", "new verses")}."
         }
       </p>
-      children()
+      if may_record {
+        <div><button on.click={on.record(join)}>"I heard this"</button></div>
+      }
     </div>
     <Bridge join={join}/>
   </aside>
@@ -44,7 +46,7 @@ view Bridge(join: Join) {
 }
 
 // Those that would unite the most come first.
-pub view OpenJoins(joins: [Join], buttons: view(Join)) {
+pub view OpenJoins(joins: [Join], may_record: Bool, on.record: Join) {
   live in_order = joins.sorted_by(join => -join.united().length())
 
   <h2>"Joins nobody has heard"</h2>
@@ -58,7 +60,15 @@ pub view OpenJoins(joins: [Join], buttons: view(Join)) {
           </strong>
           <small>"Unites {range(join.before)} and {range(join.after)}"</small>
         </div>
-        buttons(join)
+        if may_record {
+          <button
+            class="small"
+            aria-label="Heard {wording.bridge(join)}"
+            on.click={on.record(join)}
+          >
+            "Heard"
+          </button>
+        }
       </li>
     }
   </ul>

@@ -2,15 +2,19 @@
 import icons { Icon }
 import ../../share/joins { Progress, suggest }
 import ../../src/account
+import ../../src/chapters
 import ../../src/students
 import ./chapter_strip { ChapterStrip }
 import ./join_views { OpenJoins, Suggestion }
 import ./layout { Shell }
+import ./recording_dialog { Prefill, RecordingDialog, prefill_for }
 import ./wording
 
 view RecordScreen(student_id: Text) at "/students/{student_id}" in Shell {
   live record = await Server.students.record(student_id)
   live me = await Server.account.me()
+  live all_chapters = await Server.chapters.list()
+  var recording: Prefill? = none
 
   <title>{@record.name}</title>
   <header>
@@ -24,14 +28,40 @@ view RecordScreen(student_id: Text) at "/students/{student_id}" in Shell {
         }
       </p>
     </hgroup>
+    if @record.may_record {
+      <button class="primary" on.click={@recording = Prefill {}}>
+        <Icon name={icons.ear}/>"Record a recitation"
+      </button>
+    }
   </header>
 
-  if suggest(@record.chapters) is some(join) { <Suggestion join={join}/> }
+  if suggest(@record.chapters) is some(join) {
+    <Suggestion
+      join={join}
+      may_record={@record.may_record}
+      on.record={@recording = prefill_for(value)}
+    />
+  }
   <Totals chapters={@record.chapters}/>
   <div class="columns">
     <section class="wide"><Chapters student_id={student_id} chapters={@record.chapters}/></section>
-    <section><OpenJoins joins={@record.chapters.flat_map(it => it.open_joins())}/></section>
+    <section>
+      <OpenJoins
+        joins={@record.chapters.flat_map(it => it.open_joins())}
+        may_record={@record.may_record}
+        on.record={@recording = prefill_for(value)}
+      />
+    </section>
   </div>
+
+  if @recording is some(prefill) {
+    <RecordingDialog
+      record={@record}
+      chapters={@all_chapters}
+      prefill={prefill}
+      on.close={@recording = none}
+    />
+  }
 }
 
 view Totals(chapters: [Progress]) {

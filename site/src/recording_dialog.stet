@@ -1,0 +1,112 @@
+// The form in which a listener records a clean recitation.
+import calls
+import editing { Draft }
+import text_search
+import widgets/combobox
+import widgets/dialog
+import widgets/toasts
+import ../../share/joins { Join }
+import ../../share/stretches { Span, Verse }
+import ../../src/chapters { ListedChapter }
+import ../../src/entries
+import ../../src/students { Record }
+import ./effect
+import ./layout { Field }
+import ./wording
+
+// What the form starts with.
+pub data Prefill { chapter_id: Text? = none, verses: Span? = none }
+
+pub fn prefill_for(join: Join) -> Prefill {
+  Prefill { chapter_id: join.chapter_id, verses: join.bridge() }
+}
+
+data Heard { chapter_id: Text?, first: Verse, last: Verse }
+
+pub view RecordingDialog(record: Record, chapters: [ListedChapter], prefill: Prefill, on.close) {
+  var draft = Draft<Heard>.blank().preset((edit new) => {
+    new.chapter_id.set(prefill.chapter_id)
+    if prefill.verses is some(verses) {
+      new.first.set(verses.first)
+      new.last.set(verses.last)
+    }
+  })
+
+  action save(heard: Heard) {
+    skip if running
+
+    chapter_id = heard.chapter_id else fail calls.invalid("Choose a chapter.")
+    _ = await Server.entries.record(record.student_id, chapter_id, heard.first, heard.last)
+    toasts.show("Recorded for {record.name}.", kind: :success)
+    await on.close()
+  }
+
+  <dialog.Dialog aria-label="Record a clean recitation" on.close={on.close()}>
+    <form edits={edit @draft} key={record.student_id} on.submit={save(form)}>
+      <hgroup>
+        <h2>"{record.name} recited"</h2>
+        <p>"Record only what you heard in one go, from memory and without a slip."</p>
+      </hgroup>
+      <ChapterField
+        chapters={chapters}
+        initial_id={prefill.chapter_id}
+        chosen={edit @draft.chapter_id}
+      />
+      <div class="verse-range">
+        <Field
+          label="From verse"
+          inputmode="numeric"
+          value={edit @draft.first}
+          required
+          autofocus={prefill.chapter_id is not none}
+        />
+        <Field label="To verse" inputmode="numeric" value={edit @draft.last} required/>
+      </div>
+      <div class="stack effect" role="status">
+        if @draft.value() is some(heard) {
+          <Effect record={record} chapters={chapters} heard={heard}/>
+        }
+      </div>
+      <footer>
+        <button type="button" on.click={on.close()}>"Cancel"</button>
+        <button class="primary">"Record"</button>
+      </footer>
+    </form>
+  </dialog.Dialog>
+}
+
+view ChapterField(chapters: [ListedChapter], initial_id: Text?, edit chosen: Draft<Text?>) {
+  var search = ""
+  live options = chapters.map(it => combobox.Option {
+    value: it.id,
+    label: "{it.chapter.number} {it.chapter.name}",
+  })
+
+  <div>
+    <label>
+      "Chapter"
+      <combobox.SelectField
+        value={edit @chosen}
+        options={@options.filter(option => text_search.contains(option.label, @search))}
+        saved={@options.first_where(option => option.value == initial_id)}
+        mode={:auto_highlight}
+        on.search={@search = value}
+        placeholder="Type its name or number"
+        required
+      />
+    </label>
+  </div>
+}
+
+view Effect(record: Record, chapters: [ListedChapter], heard: Heard) {
+  live known =
+    record.chapters.first_where(it => it.chapter_id == heard.chapter_id)?.stretches else []
+
+  listed = chapters.first_where(it => it.id == heard.chapter_id) else return
+
+  if heard.first <= heard.last <= listed.chapter.verse_count {
+    verses = Span { first: heard.first, last: heard.last }
+    <p class="alert success">{effect.describe(@known, verses)}</p>
+    for warning in effect.missed_joins(@known, verses) { <p class="alert warning">{warning}</p> }
+  }
+}
