@@ -6,8 +6,8 @@ import server/private_rows { Private }
 import ./roles
 import ./state { Entry, State }
 
-pub fn check_is_listener(rank: Int) {
-  if not roles.is_listener(rank) {
+pub fn check_is_listener(user: User) {
+  if not roles.is_listener(user.role) {
     fail calls.forbidden("That's only for teachers and appointed seniors.")
   }
 }
@@ -31,6 +31,7 @@ pub fn check_may_see(db: State, user: User, student_id: Str) {
   if not db.names.has(student_id) { fail calls.not_found("There's no such student.") }
 }
 
+// Gives the oldest first.
 pub fn entries_of(db: State, user: User, student_id: Str) -> List<Entry> {
   check_may_see(db, user, student_id)
   rows = db.entries.all_with_key(it => it.student, student_id).values()

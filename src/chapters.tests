@@ -12,7 +12,7 @@ test "a teacher adds, corrects and removes chapters, which are listed in the Qur
   play(() => {
     teacher = signed_in("teacher")
     _ = teacher.send(Server.chapters.add(al_mulk))
-    tab = teacher.open_tab("/")
+    tab = teacher.open_tab("/chapters")
     tab.click("Add a chapter")
     tab.type("Number in the Quran", "36")
     tab.type("Name", "Yaseen")
@@ -68,7 +68,7 @@ test "adding a whole juz keeps what the teacher has already entered" with scenar
   play(() => {
     teacher = signed_in("teacher")
     _ = teacher.send(Server.chapters.add(Chapter { number: 67, name: "Tabarak", verse_count: 31 }))
-    tab = teacher.open_tab("/")
+    tab = teacher.open_tab("/chapters")
     tab.click("Add several")
     tab.click("Juz Tabarak")
     expect tab.is_visible("11 chapters, with 432 verses")

@@ -5,6 +5,7 @@ import ./account
 import ./chapters
 import ./entries
 import ./people
+import ./roster
 import ./state { database }
 import ./students
 
@@ -20,6 +21,7 @@ pub fn add(edit router: backend.Router) {
   chapters.add_routes(edit router)
   entries.add_routes(edit router)
   people.add_routes(edit router)
+  roster.add_routes(edit router)
   students.add_routes(edit router)
   backend.add_sign_out(edit router, database)
 }

@@ -28,7 +28,7 @@ spec fn were_heard_together(entries: [Entry], chapter_id: Str, from: Int, to: In
   }
 }
 
-fn progress_from(db: State, entries: [Entry]) -> List<Progress> {
+pub fn progress_from(db: State, entries: [Entry]) -> List<Progress> {
   // Two verses are joined exactly if a single entry that stands, in their chapter, has both.
   claim every progress in result {
     every verse: Int {

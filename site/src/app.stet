@@ -4,6 +4,7 @@ import site
 import ./layout { Entrance, Layout }
 import ./account_screen
 import ./chapters_screen
+import ./home_screen
 import ./people_screen
 import ./record_screen
 import ./welcome_screen

@@ -10,7 +10,7 @@ import ../../src/chapters { ListedChapter }
 import ./chapter_dialogs { EditChapterDialog, NewChapterDialog }
 import ./layout { Shell }
 
-view ChaptersScreen() at "/" in Shell {
+view ChaptersScreen() at "/chapters" in Shell {
   live listed = await Server.chapters.list()
   live me = await Server.account.me()
   live is_teacher = @me.role is :teacher

@@ -27,27 +27,43 @@ pub view Layout(children: view()) {
 // Goes around the screens that need an account.
 pub view Shell(children: view()) in Layout {
   live me = await Server.account.me()
-  live section = router.segments().first() else ""
 
   task live { await Server.follow_changes() }
 
   <div class="shell">
     <header>
       <a class="brand" href="/"><Mark/>"Joining the Passages"</a>
-      if @me.role is :teacher {
-        <nav>
-          <a href="/" aria-current={if @section == "" { "page" }}>
-            <Icon name={icons.book_open}/>"Chapters"
-          </a>
-          <a href="/people" aria-current={if @section == "people" { "page" }}>
-            <Icon name={icons.user_cog}/>"People"
-          </a>
-        </nav>
-      }
+      if @me.role is not :student { <ListenerLinks me={@me}/> }
       <AccountMenu name={@me.name}/>
     </header>
     <main class="flow">children()</main>
   </div>
+}
+
+view ListenerLinks(me: account.Me) {
+  live section = match router.segments() {
+    ["students", id, ..] if id == me.id => "mine"
+    [first, ..] => first
+    [] => "students"
+  }
+
+  <nav>
+    <a href="/" aria-current={if @section == "students" { "page" }}>
+      <Icon name={icons.users}/>"Students"
+    </a>
+    if me.role is :teacher {
+      <a href="/chapters" aria-current={if @section == "chapters" { "page" }}>
+        <Icon name={icons.book_open}/>"Chapters"
+      </a>
+      <a href="/people" aria-current={if @section == "people" { "page" }}>
+        <Icon name={icons.user_cog}/>"People"
+      </a>
+    } else {
+      <a href="/students/{me.id}" aria-current={if @section == "mine" { "page" }}>
+        <Icon name={icons.book_open}/>"My record"
+      </a>
+    }
+  </nav>
 }
 
 view AccountMenu(name: Str) {
