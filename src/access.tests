@@ -15,6 +15,7 @@ test "each route keeps students apart" with scenarios {
   access_test.run(play, set_up_student, [
     :shared("/_calls/account/choose_password"),
     :shared("/_calls/chapters/list"),
+    :shared("/_calls/chapters/one"),
   ])
 }
 
@@ -33,7 +34,8 @@ test "only a teacher can tell what someone's username is" with scenarios {
   })
 }
 
-const only_for_teachers = "/_calls/people/* /_calls/chapters/* except /_calls/chapters/list"
+const only_for_teachers =
+  "/_calls/people/* /_calls/chapters/* except /_calls/chapters/list /_calls/chapters/one"
 
 // This is called for each of two students, on one server.
 fn set_up_student(name: Str) -> Customer {

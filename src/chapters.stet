@@ -18,6 +18,8 @@ export query list(_: User, db: State) -> List<ListedChapter> {
     .map(row => ListedChapter { id: row.key(), chapter: row.value() })
 }
 
+export query one(_: User, db: State, id: Text) -> Chapter { find(db, id) }
+
 // allow(mass-assignment): a teacher sets all of a chapter.
 export mutation add(_: Staff, edit db: State, edit tx: Tx, chapter: Chapter) -> Text {
   id = tx.new_id()

@@ -78,3 +78,34 @@ test "an open record follows what's heard, from nothing to a whole chapter" {
     expect tab.count(css(".suggestion")) == 0
   })
 }
+
+test "a chapter's beads show which verses are heard, and which are joined" {
+  play(() => {
+    school = School()
+    for (first, last) in [(1, 3), (4, 5), (7, 7), (29, 30)] {
+      _ = school.hear(school.bilal, first, last)
+    }
+
+    tab = school.yusuf.open_tab("/")
+    tab.click(css(".chapter"))
+    expect tab.is_visible("8 of 30 verses heard, in 4 stretches")
+    expect tab.count(css(".bead")) == 30 and tab.count(css("main button")) == 0
+    expect tab.texts(css(".bead.heard")) == ["1", "2", "3", "4", "5", "7", "29", "30"]
+    expect tab.texts(css(".out-joined")) == ["1", "2", "4", "29"]
+    expect tab.texts(css(".in-joined")) == ["2", "3", "5", "30"]
+    expect tab.texts(css(".out-open")) == ["3"] and tab.texts(css(".in-open")) == ["4"]
+    expect tab.texts(css(".open-joins strong")) == ["Al-Mulk 3 into 4"]
+  })
+}
+
+test "a listener records by pressing two beads, in either order" {
+  play(() => {
+    school = School()
+    tab = school.bilal.open_tab("/students/{school.yusuf_id}/{school.mulk}")
+    expect tab.is_visible("None of its 30 verses heard yet")
+    for label in ["Verse 9", "Start again", "Verse 1", "Verse 12", "Record"] { tab.click(label) }
+    expect school.stretches() == ["Al-Mulk 1-12"]
+    for label in ["Verse 30", "Verse 12", "Record"] { tab.click(label) }
+    expect tab.is_visible("All 30 verses, joined from first to last")
+  })
+}
