@@ -5,6 +5,7 @@ import ./account
 import ./chapters
 import ./entries
 import ./people
+import ./register
 import ./roster
 import ./state { database }
 import ./students
@@ -21,6 +22,7 @@ pub fn add(edit router: backend.Router) {
   chapters.add_routes(edit router)
   entries.add_routes(edit router)
   people.add_routes(edit router)
+  register.add_routes(edit router)
   roster.add_routes(edit router)
   students.add_routes(edit router)
   backend.add_sign_out(edit router, database)

@@ -32,12 +32,20 @@ pub data Entry {
   strike: Strike? = none,
 }
 
-pub data EntryIndexes { student: store.Index<Text>, chapter: store.Index<Text> }
+pub data EntryIndexes {
+  student: store.Index<Text>,
+  chapter: store.Index<Text>,
+  student_and_chapter: store.Index<(Text, Text)>,
+  listener: store.Index<Text>,
+}
 
 pub EntryIndexes is store.Indexes<Text, Private<Entry>> {
   fn add_keys(edit self, _id: Text, stored: Private<Entry>) {
+    entry = stored.read_for_index(@chapter)
     @student.add(stored.owner)
-    @chapter.add(stored.read_for_index(@chapter).chapter_id)
+    @chapter.add(entry.chapter_id)
+    @student_and_chapter.add((stored.owner, entry.chapter_id))
+    @listener.add(entry.listener_id)
   }
 }
 

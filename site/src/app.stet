@@ -7,6 +7,7 @@ import ./chapters_screen
 import ./home_screen
 import ./people_screen
 import ./record_screen
+import ./register_screen
 import ./verses_screen
 import ./welcome_screen
 import ./sign_in { SignInForm }

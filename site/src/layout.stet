@@ -51,6 +51,9 @@ view ListenerLinks(me: account.Me) {
     <a href="/" aria-current={if @section == "students" { "page" }}>
       <Icon name={icons.users}/>"Students"
     </a>
+    <a href="/register" aria-current={if @section == "register" { "page" }}>
+      <Icon name={icons.scroll_text}/>"Register"
+    </a>
     if me.role is :teacher {
       <a href="/chapters" aria-current={if @section == "chapters" { "page" }}>
         <Icon name={icons.book_open}/>"Chapters"

@@ -3,16 +3,19 @@ import icons { Icon }
 import ../../share/joins { Progress, suggest }
 import ../../src/account
 import ../../src/chapters
+import ../../src/register
 import ../../src/students
 import ./chapter_strip { ChapterStrip }
+import ./entry_list { EntryList }
 import ./join_views { OpenJoins, Suggestion }
 import ./layout { Shell }
 import ./recording_dialog { Prefill, RecordingDialog, prefill_for }
 import ./wording
 
-view RecordScreen(student_id: Text) at "/students/{student_id}" in Shell {
+view RecordScreen(student_id: Text, edit cursor: Text = "") at "/students/{student_id}" in Shell {
   live record = await Server.students.record(student_id)
   live me = await Server.account.me()
+  live page = await Server.register.of_student(student_id, none, @cursor)
   live all_chapters = await Server.chapters.list()
   var recording: Prefill? = none
 
@@ -53,6 +56,10 @@ view RecordScreen(student_id: Text) at "/students/{student_id}" in Shell {
       />
     </section>
   </div>
+  <section>
+    <h2>"Entries"</h2>
+    <EntryList page={@page} cursor={edit @cursor}/>
+  </section>
 
   if @recording is some(prefill) {
     <RecordingDialog

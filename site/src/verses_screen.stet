@@ -2,8 +2,10 @@
 import icons { Icon }
 import ../../share/joins { Progress }
 import ../../src/chapters
+import ../../src/register
 import ../../src/students
 import ./beads { Beads }
+import ./entry_list { EntryList }
 import ./join_views { OpenJoins }
 import ./layout { Shell }
 import ./recording_dialog { Prefill, RecordingDialog, prefill_for }
@@ -12,8 +14,10 @@ import ./wording
 view VersesScreen(
   student_id: Text,
   chapter_id: Text,
+  edit cursor: Text = "",
 ) at "/students/{student_id}/{chapter_id}" in Shell {
   live record = await Server.students.record(student_id)
+  live page = await Server.register.of_student(student_id, chapter_id, @cursor)
   live all_chapters = await Server.chapters.list()
   live chapter = await Server.chapters.one(chapter_id)
   live progress = @record.chapters.first_where(it => it.chapter_id == chapter_id)
@@ -51,6 +55,10 @@ view VersesScreen(
       />
     </section>
   </div>
+  <section>
+    <h2>"Entries"</h2>
+    <EntryList page={@page} cursor={edit @cursor}/>
+  </section>
 
   if @recording is some(prefill) {
     <RecordingDialog

@@ -8,5 +8,8 @@ pub fn range(span: Span) -> Text {
 
 pub fn verses(count: Int) -> Text { count.with_noun("verse", "verses") }
 
-// What to recite to make a join, such as "Al-Mulk 12–13".
-pub fn bridge(join: Join) -> Text { "{join.chapter.name} {range(join.bridge())}" }
+// Such as "Al-Mulk 12–13".
+pub fn passage(chapter_name: Str, span: Span) -> Text { "{chapter_name} {range(span)}" }
+
+// What to recite to make a join.
+pub fn bridge(join: Join) -> Text { passage(join.chapter.name, join.bridge()) }

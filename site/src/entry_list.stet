@@ -1,0 +1,93 @@
+// A page of entries, from which those who may can strike one out.
+import locale
+import widgets/dialog
+import ../../src/entries
+import ../../src/register { EntryPage, ShownEntry }
+import ./layout { Field }
+import ./wording
+
+// The school's register names each student, and links to each listener's other entries.
+pub view EntryList(page: EntryPage, edit cursor: Text, is_register: Bool = false) {
+  // It's kept here, since newer entries may push its row off the page while the dialog is open.
+  var striking: ShownEntry? = none
+
+  if page.entries.is_empty() { <p class="empty">"There are no entries yet."</p> }
+  <ul class="list entries">
+    for entry in page.entries {
+      <EntryRow entry={entry} is_register={is_register} on.strike={@striking = entry}/>
+    }
+  </ul>
+  <div class="row">
+    if @cursor != "" { <button on.click={@cursor = ""}>"Newest entries"</button> }
+    if page.next is some(next) {
+      <button class="end" on.click={@cursor = next}>"Older entries"</button>
+    }
+  </div>
+  if @striking is some(entry) {
+    <StrikeDialog entry={entry} on.close={@striking = none}/>
+  }
+}
+
+fn passage(entry: ShownEntry) -> Text { wording.passage(entry.chapter.name, entry.verses) }
+
+view EntryRow(entry: ShownEntry, is_register: Bool, on.strike) {
+  <li tabindex="-1" class.struck={entry.strike is not none}>
+    <div>
+      <span class="what">
+        if is_register {
+          <a href="/students/{entry.student.id}">{entry.student.name}</a> " · "
+        }
+        <a href="/students/{entry.student.id}/{entry.chapter.id}">{passage(entry)}</a>
+      </span>
+      <small class="heard-by">
+        "Heard by "
+        if is_register {
+          <a href="/register?listener={entry.listener.id}">{entry.listener.name}</a>
+        } else {
+          {entry.listener.name}
+        }
+        " on {locale.date_time(entry.heard_at)}"
+      </small>
+      if entry.strike is some(strike) {
+        <small class="danger">
+          "Struck out by {strike.by_name} on {locale.moment_date(strike.at)}"
+          if not strike.reason.is_blank() { ": {strike.reason}" }
+        </small>
+      }
+    </div>
+    if entry.may_strike {
+      <button class="ghost small" aria-label="Strike out {passage(entry)}" on.click={on.strike()}>
+        "Strike out"
+      </button>
+    }
+  </li>
+}
+
+view StrikeDialog(entry: ShownEntry, on.close) {
+  <dialog.Dialog aria-label="Strike out an entry" on.close={on.close()}>
+    <form
+      key={entry.id}
+      on.submit={
+        await Server.entries.strike_out(entry.id, form)
+        on.close()
+      }
+    >
+      <hgroup>
+        <h2>"Strike out {passage(entry)}?"</h2>
+        <p>
+          "It will stay in {entry.student.name}'s record with a line through it, and any join that rests on it alone will come apart. This can't be undone."
+        </p>
+      </hgroup>
+      <Field
+        label="Reason, which the student will see (optional)"
+        name="reason"
+        autocomplete="off"
+        dir="auto"
+      />
+      <footer>
+        <button type="button" on.click={on.close()}>"Keep it"</button>
+        <button class="danger">"Strike it out"</button>
+      </footer>
+    </form>
+  </dialog.Dialog>
+}

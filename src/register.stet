@@ -1,0 +1,71 @@
+// Lists of entries, newest first. Those that have been struck out stay in them.
+import server/backend { User }
+import server/private_rows { Private }
+import ../share/stretches { Span }
+import ./access
+import ./state { Entry, State }
+
+pub data Named { id: Text, name: Text }
+pub data ShownStrike { by_name: Text, at: Moment, reason: Text }
+
+pub data ShownEntry {
+  key id: Text,
+  student: Named,
+  chapter: Named,
+  verses: Span,
+  listener: Named,
+  heard_at: Moment,
+  strike: ShownStrike?,
+  may_strike: Bool,
+}
+
+// `next` is the cursor for the following page, if there is one. The first page's is "".
+pub data EntryPage { entries: List<ShownEntry>, next: Text? }
+
+export query of_school(user: User, db: State, listener_id: Text?, cursor: Text) -> EntryPage {
+  access.check_is_listener(user)
+  page = match listener_id {
+    some(id) => db.entries
+      .all_with_key(it => it.listener, id)
+      .reversed()
+      .page(cursor, 30, (key, row) => shown(db, user, key, row))
+    none => db.entries.all().reversed().page(cursor, 30, (key, row) => shown(db, user, key, row))
+  }
+
+  EntryPage { entries: page.items, next: page.next }
+}
+
+export query of_student(
+  user: User,
+  db: State,
+  student_id: Text,
+  chapter_id: Text?,
+  cursor: Text,
+) -> EntryPage {
+  access.check_may_see(db, user, student_id)
+  rows = match chapter_id {
+    some(id) => db.entries.all_with_key(it => it.student_and_chapter, (student_id, id))
+    none => db.entries.all_with_key(it => it.student, student_id)
+  }
+
+  page = rows.reversed().page(cursor, 10, (key, row) => shown(db, user, key, row))
+  EntryPage { entries: page.items, next: page.next }
+}
+
+fn shown(db: State, user: User, id: Str, stored: Private<Entry>) -> ShownEntry? {
+  entry = try access.open(user, stored)
+  ShownEntry {
+    id,
+    student: Named { id: stored.owner, name: db.name_of(stored.owner) },
+    chapter: Named { id: entry.chapter_id, name: db.chapter_of(entry.chapter_id).name },
+    verses: entry.verses,
+    listener: Named { id: entry.listener_id, name: db.name_of(entry.listener_id) },
+    heard_at: entry.heard_at,
+    strike: entry.strike.map(it => ShownStrike {
+      by_name: db.name_of(it.by_id),
+      at: it.at,
+      reason: it.reason,
+    }),
+    may_strike: entry.strike is none and access.strike_refusal(user.id, user.role, entry) is none,
+  }
+}

@@ -1,0 +1,66 @@
+import test_tabs { css }
+import server/scenarios
+import ./entries { School }
+import ./main { play }
+import ./students { mid_term }
+
+with scenarios, test_tabs
+
+test "a student sees who heard each entry, and why one was struck out" {
+  play(() => {
+    school = mid_term()
+    _ = school.teacher.send(Server.entries.record(school.bilal_id, school.yasin, 70, 83))
+    tab = school.yusuf.open_tab("/")
+    expect tab.count(css(".entries li")) == 9 and tab.count(css(".entries button")) == 0
+    expect tab.texts(css(".struck .what")) == ["Al-Mulk 14–30"]
+    expect tab.texts(css(".struck small")) == [
+      "Heard by Bilal on Mar 1, 2027, 9:00 AM",
+      "Struck out by Teacher on Mar 1, 2027: He was prompted.",
+    ]
+    tab.click("Ya-Sin 1–6")
+    expect tab.texts(css(".what")) == ["Ya-Sin 40–60", "Ya-Sin 7–12", "Ya-Sin 1–6"]
+  })
+}
+
+test "a senior is offered only their own entries to strike out, and the join then reopens" {
+  play(() => {
+    school = School()
+    for (first, last) in [(1, 10), (11, 20)] { _ = school.hear(school.teacher, first, last) }
+    _ = school.hear(school.bilal, 10, 11)
+    expect school.teacher.open_tab("/register").count(css(".entries button")) == 3
+
+    tab = school.bilal.open_tab("/students/{school.yusuf_id}")
+    expect tab.count(css(".entries button")) == 1
+    tab.click("Strike out Al-Mulk 10–11")
+    tab.click("Strike it out")
+    expect tab.texts(css(".open-joins strong")) == ["Al-Mulk 10 into 11"]
+    expect tab.count(css(".entries button")) == 0
+  })
+}
+
+test "the register has every entry once, newest first, and can be narrowed to a listener" {
+  play(() => {
+    school = School()
+    _ = school.teacher.send(Server.entries.record(school.bilal_id, school.yasin, 1, 12))
+    for verse in 1..=30 { _ = school.hear(school.bilal, verse, verse) }
+    tab = school.teacher.open_tab("/register")
+    listed = tab.texts(css(".what"))
+    expect listed.first() == "Yusuf · Al-Mulk 30" and listed.last() == "Yusuf · Al-Mulk 1"
+    tab.click("Older entries")
+    expect tab.texts(css(".what")) == ["Bilal · Ya-Sin 1–12"]
+    tab.click("Newest entries")
+    expect tab.texts(css(".what")) == listed
+    tab.click("Only mine")
+    expect tab.texts(css(".what")) == ["Bilal · Ya-Sin 1–12"]
+  })
+}
+
+test "a student can't list anyone else's entries" {
+  play(() => {
+    school = School()
+    expect school.yusuf.open_tab("/register")
+      .is_visible("That's only for teachers and appointed seniors.")
+    expect school.yusuf.send(Server.register.of_student(school.bilal_id, none, "")) fails e
+      and e.kind is :forbidden
+  })
+}
