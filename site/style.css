@@ -21,6 +21,9 @@ h2 { font-size: 1.4rem }
 h3 { font-size: 1.2rem }
 h1, h2, h3 { font-family: var(--font-heading); overflow-wrap: anywhere }
 
+hgroup > p:first-child { margin-block-end: 0.4rem }
+.columns { --column-width: 18rem }
+
 .brand { font-family: var(--font-heading); font-size: 1.2rem }
 .brand svg { flex: none; width: 2.2em; height: 1em }
 

@@ -22,14 +22,14 @@ test "a teacher adds, corrects and removes chapters, which are listed in the Qur
     tab.type("Verse count", "38")
     tab.click("Add")
 
-    tab.click("Edit Yaseen")
+    tab.click("Change Yaseen")
+    tab.click("Edit")
     tab.type("Verse count", "83")
     tab.click("Save")
     expect tab.texts(css("td:not(:last-child)")) == ["Yaseen", "36", "83", "Al-Mulk", "67", "30"]
     expect tab.is_visible("2 chapters, with 113 verses")
 
-    tab.click("Remove Al-Mulk")
-    tab.click("Remove")
+    for label in ["Change Al-Mulk", "Remove", "Remove it"] { tab.click(label) }
     expect tab.is_visible("1 chapter, with 83 verses")
   })
 }

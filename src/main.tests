@@ -1,6 +1,7 @@
 // Scenes run the real main on a simulated network, disk and clock.
 import server/scenarios
-import ./students { mid_term }  // so that stet eval has it
+
+// These are for `stet eval`.
 
 // Starts the server, which has one teacher, and runs a scene.
 pub fn play(scene: fn()) {

@@ -39,7 +39,7 @@ li::before, li::after { content: ""; flex: 1; height: 0.45rem }
 .heard { background: var(--heard); color: var(--on-heard); font-weight: 600 }
 button.bead:hover, .bead[aria-pressed=true] { outline: 2px solid var(--foreground); outline-offset: 2px }
 
-.legend { --gap: 0.5rem 1.25rem; font-size: 0.85rem }
+.legend { --gap: 0.5rem 1rem; margin-block-start: 0.75rem; font-size: 0.85rem }
 .legend span { display: flex; align-items: center; gap: 0.4rem }
 .dot { width: 0.9rem; height: 0.9rem }
 .line { width: 1.6rem; height: 0.35rem }

@@ -11,15 +11,24 @@
 
 .chapter:hover { border-color: var(--heard) }
 
-.strip { position: relative; height: 0.8rem; border-radius: 1rem; background: var(--unheard) }
+.strip { position: relative; margin-block-start: 0.3rem; height: 0.8rem; border-radius: 1rem; background: var(--unheard) }
 .bar { position: absolute; inset-block: 0; min-width: 3px; border-radius: 1rem; background: var(--heard) }
 
+/* The pin is thin, and its head is above the strip, so that it can't hide a short stretch. */
 .mark {
   position: absolute;
-  inset-block: -0.3rem;
-  width: 4px;
+  inset-block: -0.3rem 0;
+  width: 2px;
   translate: -50%;
-  border-radius: 2px;
   background: var(--open-join);
-  outline: 2px solid var(--card);
+  outline: 1px solid var(--card);
+}
+
+.mark::before {
+  content: "";
+  position: absolute;
+  inset: -6px -4px auto;
+  height: 10px;
+  border-radius: 50%;
+  background: inherit;
 }

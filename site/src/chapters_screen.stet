@@ -18,7 +18,7 @@ view ChaptersScreen() at "/chapters" in Shell {
     data_table.column("chapter.name", "Chapter"),
     data_table.column("chapter.number", "Number"),
     data_table.column("chapter.verse_count", "Verses"),
-    data_table.actions_column("Change", width: 140),
+    data_table.actions_column("Change"),
   ]
   live table = data_table.table(@listed, row => row.id, @columns, default_sort: "chapter.number")
   var is_adding = false
@@ -49,7 +49,7 @@ view ChaptersScreen() at "/chapters" in Shell {
       if field != "actions" {
         "{@table.cell_text(row, field)}"
       } else if @is_teacher {
-        <ChapterButtons listed={row} on.edit={@editing_id = row.id}/>
+        <ChapterMenu listed={row} on.edit={@editing_id = row.id}/>
       }
     }
   </DataTable>
@@ -71,22 +71,21 @@ view PortionMenu() {
   </menus.Menu>
 }
 
-view ChapterButtons(listed: ListedChapter, on.edit) {
+view ChapterMenu(listed: ListedChapter, on.edit) {
   live name = listed.chapter.name
   live decision = calls.deciding_on(listed)
 
-  <button class="ghost icon" aria-label="Edit {@name}" on.click={on.edit()}>
-    <Icon name={icons.pencil}/>
-  </button>
-  <button
-    class="ghost icon"
-    aria-label="Remove {@name}"
-    on.click={
-      if await dialog.confirm("Remove {@name}?", accept: "Remove", is_destructive: true) {
-        await Server.chapters.remove(@decision.seen)
-      }
+  action remove() {
+    skip if running
+
+    if await dialog.confirm("Remove {@name}?", accept: "Remove it", is_destructive: true) {
+      await Server.chapters.remove(@decision.seen)
     }
-  >
-    <Icon name={icons.trash}/>
-  </button>
+  }
+
+  <menus.Menu class="ghost icon" aria-label="Change {@name}">
+    view label() { <Icon name={icons.ellipsis}/> }
+    <menus.MenuItem on.click={on.edit()}>"Edit"</menus.MenuItem>
+    <menus.MenuItem on.click={remove()}>"Remove"</menus.MenuItem>
+  </menus.Menu>
 }

@@ -3,3 +3,4 @@ li > div { overflow-wrap: anywhere }
 .what a { color: inherit; text-decoration: none }
 .what a:hover { text-decoration: underline }
 .struck .what { color: var(--muted-foreground); text-decoration: line-through var(--destructive) }
+.strike { color: var(--destructive) }

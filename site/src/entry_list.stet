@@ -4,7 +4,7 @@ import widgets/dialog
 import ../../src/entries
 import ../../src/register { EntryPage, ShownEntry }
 import ./layout { Field }
-import ./wording
+import ./wording { Passage }
 
 // The school's register names each student, and links to each listener's other entries.
 pub view EntryList(page: EntryPage, edit cursor: Text, is_register: Bool = false) {
@@ -28,8 +28,6 @@ pub view EntryList(page: EntryPage, edit cursor: Text, is_register: Bool = false
   }
 }
 
-fn passage(entry: ShownEntry) -> Text { wording.passage(entry.chapter.name, entry.verses) }
-
 view EntryRow(entry: ShownEntry, is_register: Bool, on.strike) {
   <li tabindex="-1" class.struck={entry.strike is not none}>
     <div>
@@ -37,9 +35,11 @@ view EntryRow(entry: ShownEntry, is_register: Bool, on.strike) {
         if is_register {
           <a href="/students/{entry.student.id}">{entry.student.name}</a> " · "
         }
-        <a href="/students/{entry.student.id}/{entry.chapter.id}">{passage(entry)}</a>
+        <a href="/students/{entry.student.id}/{entry.chapter.id}">
+          <Passage chapter_name={entry.chapter.name} span={entry.verses}/>
+        </a>
       </span>
-      <small class="heard-by">
+      <small>
         "Heard by "
         if is_register {
           <a href="/register?listener={entry.listener.id}">{entry.listener.name}</a>
@@ -49,14 +49,18 @@ view EntryRow(entry: ShownEntry, is_register: Bool, on.strike) {
         " on {locale.date_time(entry.heard_at)}"
       </small>
       if entry.strike is some(strike) {
-        <small class="danger">
+        <small class="strike">
           "Struck out by {strike.by_name} on {locale.moment_date(strike.at)}"
           if not strike.reason.is_blank() { ": {strike.reason}" }
         </small>
       }
     </div>
     if entry.may_strike {
-      <button class="ghost small" aria-label="Strike out {passage(entry)}" on.click={on.strike()}>
+      <button
+        class="ghost small"
+        aria-label="Strike out {wording.passage(entry.chapter.name, entry.verses)}"
+        on.click={on.strike()}
+      >
         "Strike out"
       </button>
     }
@@ -73,7 +77,7 @@ view StrikeDialog(entry: ShownEntry, on.close) {
       }
     >
       <hgroup>
-        <h2>"Strike out {passage(entry)}?"</h2>
+        <h2>"Strike out " <Passage chapter_name={entry.chapter.name} span={entry.verses}/> "?"</h2>
         <p>
           "It will stay in {entry.student.name}'s record with a line through it, and any join that rests on it alone will come apart. This can't be undone."
         </p>

@@ -7,7 +7,7 @@ import ../../src/account
 import ../../src/chapters
 import ../../src/roster { Summary }
 import ./layout { Shell }
-import ./wording
+import ./wording { Passage }
 
 view HomeScreen() at "/" in Shell {
   live me = await Server.account.me()
@@ -78,7 +78,7 @@ view StudentTable(ids: Set<Text>) {
     data_table.column("next", "Recite next", has_data: false),
     data_table.column("last_heard", "Last heard", searchable: false),
     data_table.column("open_joins", "Unheard joins", searchable: false),
-    data_table.column("verses_heard", "Verses heard", searchable: false),
+    data_table.column("verses_heard", "Verses heard", cell_class: "wide-only", searchable: false),
     data_table.column(
       "whole_chapters",
       "Whole chapters",
@@ -93,7 +93,9 @@ view StudentTable(ids: Set<Text>) {
       match field {
         "name" => <a class="row-link" href="/students/{student.id}">{student.name}</a>
         "next" => if student.suggestion is some(join) {
-          <span class="badge warning">{wording.bridge(join)}</span>
+          <span class="badge warning">
+            <Passage chapter_name={join.chapter.name} span={join.bridge()}/>
+          </span>
         } else {
           <span class="muted">"Nothing to join"</span>
         }

@@ -56,4 +56,7 @@
 
 .stone.new { border: 2px dashed var(--open-join); background: var(--card); color: inherit }
 
-.suggestion button { border-color: var(--open-join); background: var(--card) }
+.suggestion button { border: 1px solid var(--open-join); background: var(--card) }
+
+.open-joins li { flex-wrap: nowrap }
+.open-joins button { flex: none }

@@ -1,13 +1,14 @@
 // The join that's suggested, and the list of those that nobody has heard.
+import icons { Icon }
 import ../../share/joins { Join }
-import ./wording { range }
+import ./wording { Passage, range }
 
 pub view Suggestion(join: Join, may_record: Bool, on.record: Join) {
   <aside class="suggestion" aria-label="Recite next">
     <div class="stack">
       <hgroup>
         <p class="eyebrow">"Recite next"</p>
-        <h2>{wording.bridge(join)}</h2>
+        <h2><Passage chapter_name={join.chapter.name} span={join.bridge()}/></h2>
       </hgroup>
       <p class="why">
         "These {wording.verses(join.bridge().length())}, in one clean recitation, would "
@@ -63,10 +64,11 @@ pub view OpenJoins(joins: [Join], may_record: Bool, on.record: Join) {
         if may_record {
           <button
             class="small"
-            aria-label="Heard {wording.bridge(join)}"
+            aria-label="Record {wording.passage(join.chapter.name, join.bridge())}"
             on.click={on.record(join)}
           >
-            "Heard"
+            <Icon name={icons.ear}/>
+            "Record"
           </button>
         }
       </li>

@@ -38,6 +38,7 @@ view PeopleScreen() at "/people" in Shell {
   <DataTable table={@table} label="People">
     view cell(person, field) {
       match field {
+        "name" if person.role is not :teacher => <a href="/students/{person.id}">{person.name}</a>
         "role" => <span class="badge" class.primary={person.role is not :student}>
           {title_of(person.role)}
         </span>

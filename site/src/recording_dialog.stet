@@ -91,6 +91,7 @@ view ChapterField(chapters: [ListedChapter], initial_id: Text?, edit chosen: Dra
         saved={@options.first_where(option => option.value == initial_id)}
         mode={:auto_highlight}
         on.search={@search = value}
+        style.width="100%"
         placeholder="Type its name or number"
         required
       />

@@ -11,5 +11,7 @@ pub fn verses(count: Int) -> Text { count.with_noun("verse", "verses") }
 // Such as "Al-Mulk 12–13".
 pub fn passage(chapter_name: Str, span: Span) -> Text { "{chapter_name} {range(span)}" }
 
-// What to recite to make a join.
-pub fn bridge(join: Join) -> Text { passage(join.chapter.name, join.bridge()) }
+// The same, for the eye. Beside a name in Arabic, the range would otherwise be drawn as "13–12".
+pub view Passage(chapter_name: Str, span: Span) {
+  <span><bdi>{chapter_name}</bdi> " {range(span)}"</span>
+}
