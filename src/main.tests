@@ -1,9 +1,132 @@
 // Scenes run the real main on a simulated network, disk and clock.
-import server/scenarios
-
-// These are for `stet eval`.
+import calls { Edit }
+import tasks
+import test_tabs { css, open_tab }
+import server/scenarios { kill, start, wait }
+import ../share/quran { Chapter }
+import ./account { sign_in_by_form, signed_in }
+import ./chapters { al_mulk }
+import ./entries { School }
+import ./register
+import ./students { mid_term }
 
 // Starts the server, which has one teacher, and runs a scene.
 pub fn play(scene: fn()) {
   scenarios.run(main, settings: ["TEACHER_USERNAME=teacher", "TEACHER_PASSWORD=a-password"], scene)
+}
+
+// ## What happens between people, and when things go wrong
+
+test "listeners who record at the same time all count, and only one of two strikes does"
+    with scenarios {
+  play(() => {
+    school = School()
+    (listeners, doubtful) =
+      ([copy school.teacher, copy school.bilal], school.hear(school.bilal, 1, 30))
+    simulate(only: [], () => {
+      replies = tasks.map_index(6, i => {
+        if i < 2 {
+          return listeners[i].post_call(Server.entries.strike_out(doubtful, ""))
+        }
+
+        listeners[i % 2].post_call(
+          Server.entries.record(school.yusuf_id, school.mulk, i * 5, i * 5 + 5)
+        )
+      })
+
+      expect replies[..2].count(reply => reply.contains("has already struck that entry out")) == 1
+      expect school.stretches() == ["Al-Mulk 10-30"]
+    })
+  })
+}
+
+test "if a chapter is shortened just as its last verse is recorded, one of the two is refused"
+    with scenarios {
+  play(() => {
+    school = School()
+    shorten =
+      Server.chapters.update(school.mulk, Edit.of(al_mulk, Chapter { ..al_mulk, verse_count: 29 }))
+    simulate(only: [], () => {
+      replies = tasks.map_index(2, i => {
+        if i == 0 { return school.teacher.post_call(shorten) }
+        school.bilal.post_call(Server.entries.record(school.yusuf_id, school.mulk, 25, 30))
+      })
+
+      expect replies.map(reply => reply.status()).sorted() == [200, 400]
+    })
+  })
+}
+
+test "a recitation is saved once, whatever the network does" with scenarios, test_tabs {
+  play(() => {
+    school = School()
+    tab = school.bilal.open_tab("/students/{school.yusuf_id}/{school.mulk}")
+    for label in ["Verse 3", "Verse 9"] { tab.click(label) }
+    tab.set_network(each(:lost_request(1), :lost_reply(1), :repeat(5s)), only: "entries/record")
+    tab.click("Record")
+    wait(45s)
+    expect tab.texts(css(".what")) == ["Al-Mulk 3–9"] and tab.count(css("dialog")) == 0
+  })
+}
+
+test "a recitation is saved once, even if the server crashes or its disk fails" with scenarios {
+  play(() => {
+    school = School()
+    same_call = school.bilal.with_header("idempotency-key", "first-hearing")
+    _ = simulate(
+      () => same_call.post_call(Server.entries.record(school.yusuf_id, school.mulk, 1, 10))
+    )
+    _ = school.hear(same_call, 1, 10)
+    expect school.teacher.send(Server.register.of_school(none, "")).entries.size == 1
+  })
+}
+
+test "entries and strikes last through a restart" with scenarios {
+  play(() => {
+    school = mid_term()
+    before = school.teacher.send(Server.register.of_school(none, ""))
+    kill()
+    start([])
+    expect school.teacher.send(Server.register.of_school(none, "")) == before
+  })
+}
+
+test "an open form keeps its verses when the suggestion moves on, and the next starts afresh"
+    with scenarios, test_tabs {
+  play(() => {
+    school = mid_term()
+    tab = school.bilal.open_tab("/students/{school.yusuf_id}")
+    tab.click("I heard this")
+    _ = school.hear(school.teacher, 15, 16)
+    wait(5s)
+    expect tab.value("From verse") == "15" and tab.is_visible("This is revision within 4–27.")
+    tab.type("To verse", "29")
+    tab.click("Cancel")
+    tab.click("I heard this")
+    expect (tab.value("From verse"), tab.value("To verse")) == ("3", "4")
+  })
+}
+
+test "an entry that arrives after a senior's appointment has ended is refused"
+    with scenarios, test_tabs {
+  play(() => {
+    school = School()
+    tab = school.bilal.open_tab("/students/{school.yusuf_id}/{school.mulk}")
+    for label in ["Verse 3", "Verse 9"] { tab.click(label) }
+    tab.set_network(:late_request(2s), only: "entries/record")
+    tab.click("Record")
+    school.teacher.send(Server.people.set_senior(school.bilal_id, false))
+    wait(10s)
+    expect school.stretches().is_empty()
+    expect tab.is_visible("You can only see your own record.")
+      and not tab.screen().contains("Yusuf")
+  })
+}
+
+test "with no settings, the server starts and nobody can get in" with scenarios, test_tabs {
+  scenarios.run(main, () => {
+    tab = open_tab("/")
+    sign_in_by_form(tab, "teacher", "a-password")
+    expect tab.is_visible("Those details don't match an account.")
+  })
 }
