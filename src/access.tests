@@ -1,12 +1,12 @@
 import server/access_test { Customer }
 import server/scenarios { anonymous }
 import server/two_worlds
-import ../share/quran { Chapter }
 import ./account { signed_in }
+import ./chapters
+import ./entries { School }
 import ./main { play }
 import ./people { enrolled }
-import ./chapters
-import ./entries
+import ./roster
 
 // This finds each export by itself, and fails if a student can see or change what's another's, or
 // if anyone can use what's only for a higher role.
@@ -34,24 +34,37 @@ test "only a teacher can tell what someone's username is" with scenarios {
   })
 }
 
+test "a student can't tell what was heard from another, or by whom" with scenarios {
+  set_time_limit(5m)
+  two_worlds.run(play, worlds => {
+    (school, (zayd, _)) = (School(), enrolled("Zayd"))
+    _ = worlds.secretly_either(
+      owner: school.yusuf,
+      outsiders: [zayd, anonymous()],
+      () => school.teacher.post_call(Server.entries.record(school.yusuf_id, school.mulk, 1, 10)),
+      () => school.bilal.post_call(Server.entries.record(school.yusuf_id, school.yasin, 40, 83)),
+    )
+  })
+}
+
 const only_for_teachers =
   "/_calls/people/* /_calls/chapters/* except /_calls/chapters/list /_calls/chapters/one"
 
 // This is called for each of two students, on one server.
 fn set_up_student(name: Str) -> Customer {
   (teacher, (student, student_id)) = (signed_in("teacher"), enrolled(name))
-  (senior, _) = enrolled("senior-{name}", :senior)
+  (senior, senior_id) = enrolled("senior-{name}", :senior)
   (leaver, leaver_id) = enrolled("left-{name}", :senior)
   (signed_out, _) = enrolled("old-{name}")
   expect signed_out.post("/_calls/sign_out", "").status() == 204
 
-  number = teacher.send(Server.chapters.list()).size + 1
-  chapter_id =
-    teacher.send(Server.chapters.add(Chapter { number, name: "Chapter", verse_count: 7 }))
+  teacher.send(Server.chapters.add_portion(:tabarak))
+  chapter_id = copy teacher.send(Server.chapters.list())[0].id
   for listener in [copy teacher, copy senior, copy leaver] {
     _ = listener.send(Server.entries.record(student_id, chapter_id, 2, 5))
   }
 
+  _ = teacher.send(Server.roster.summaries(Set.of([student_id, senior_id])))
   Customer {
     people: [student],
     staff: [copy teacher, copy senior],  // They may see every student's record.
