@@ -1,5 +1,5 @@
 import test_tabs { BrowserTab, open_tab }
-import server/scenarios { TestClient, anonymous, as_user }
+import server/scenarios { TestClient, anonymous, as_user, wait }
 import ./main { play }
 import ./people { enrolled }
 
@@ -38,5 +38,15 @@ test "signing out clears every tab of a shared computer" with scenarios, test_ta
     other.click("Your account")
     other.click("Sign out")
     expect tab.is_visible("Sign in") and not tab.is_visible("People")
+  })
+}
+
+test "a session ends after twelve hours" with scenarios {
+  play(() => {
+    (bilal, _) = enrolled("Bilal", :senior)
+    wait(11h)
+    expect bilal.send(Server.account.me()).name == "Bilal"
+    wait(2h)
+    expect bilal.send(Server.account.me()) fails e and e.kind is :signed_out
   })
 }

@@ -62,12 +62,13 @@ test "a teacher appoints, renames, closes and reopens a student" with test_tabs 
 
 test "a code runs out after a week, and the teacher can give another" {
   play(() => {
-    teacher = signed_in("teacher")
-    old_code = teacher.send(Server.people.add("Yusuf", "yusuf", each(:student, :teacher)))
+    old_code =
+      signed_in("teacher").send(Server.people.add("Yusuf", "yusuf", each(:student, :teacher)))
     wait(169h)
     expect anonymous().send(Server.account.choose_password(old_code, "a-password")) fails e
       and e.message
         == "That code is wrong, used or over a week old. Ask your teacher for a new one."
+    teacher = signed_in("teacher")
     code = teacher.send(Server.people.new_code(teacher.send(Server.people.list())[1].id))
     anonymous().send(Server.account.choose_password(code, "a-password"))
   })

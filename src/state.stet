@@ -66,11 +66,13 @@ pub fn State.chapter_of(self, chapter_id: Str) -> Chapter {
 
 pub const database = saved_state.Database<State>.new()
 
-// `top_role` lets one teacher close the account of another who has left.
 pub const store_options: saved_state.Options = saved_state.Options {
   members: members.Options {
     token_transport: :cookie,
     names: :words,
+    // A senior's session that lingered on a shared computer would let a student record themselves.
+    lifetime: 12h,
+    // This lets one teacher close the account of another who has left.
     top_role: Role.teacher.rank(),
   },
 }
