@@ -2,6 +2,7 @@
 // code on paper, with which they choose their own password.
 import calls { Edit }
 import fields
+import unicode
 import server/backend { ShownOnce, Staff, Tx }
 import server/members { Member }
 import server/password_reset
@@ -53,6 +54,7 @@ export mutation add(
     fail calls.invalid("Someone already has that username.", field: "username")
   }
 
+  check_name_is_free(db, tx, name)
   member = members.add_account(edit tx, username, members.no_password(), database)
   db.names.put(member.id, name)
   give_code(staff, edit tx, username, role)
@@ -85,6 +87,7 @@ fn give_code(staff: Staff, edit tx: Tx, username: Str, role: Role) -> ShownOnce 
 export mutation rename(_: Staff, edit db: State, edit tx: Tx, id: Text, name: Edit<Name>) -> Name {
   member = find(tx, id)
   new_name = name.over(db.name_of(member.id))
+  check_name_is_free(db, tx, new_name, except_id: id)
   db.names.put(member.id, new_name)
   new_name
 }
@@ -109,6 +112,14 @@ export mutation set_closed(staff: Staff, edit _db: State, edit tx: Tx, id: Text,
     members.disable(edit tx, id, members.as_staff(staff), database)
   } else {
     members.enable(edit tx, id, members.as_staff(staff), database)
+  }
+}
+
+// Listeners go by names, and could credit a recitation to the wrong one of two namesakes.
+fn check_name_is_free(db: State, tx: Tx, name: Str, except_id: Str? = none) {
+  others = tx.members.list().items.filter(member => member.id != except_id and not member.disabled)
+  if others.any(other => unicode.name_key(db.name_of(other.id)) == unicode.name_key(name)) {
+    fail calls.invalid("Someone here already has that name. Add something to tell them apart.")
   }
 }
 

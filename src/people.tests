@@ -96,6 +96,20 @@ test "a username isn't given twice, even before its code has been used" {
   })
 }
 
+test "two people at the school can't be given the same name" {
+  play(() => {
+    (teacher, (_, yusuf_id), (_, zayd_id)) =
+      (signed_in("teacher"), enrolled("Yusuf"), enrolled("Zayd"))
+    add_namesake = Server.people.add("yusuf ", "yusuf2", :student)
+    expect teacher.send(add_namesake) fails e and e.message.contains("already has that name")
+    expect teacher.send(Server.people.rename(zayd_id, Edit.of("Zayd", "Yusuf"))) fails e
+      and e.message.contains("already has that name")
+    expect teacher.send(Server.people.rename(zayd_id, Edit.of("Zayd", "ZAYD"))) == "ZAYD"
+    teacher.send(Server.people.set_closed(yusuf_id, true))
+    _ = teacher.send(add_namesake)
+  })
+}
+
 test "a senior can't manage anyone's account" {
   play(() => {
     ((bilal, _), (_, id)) = (enrolled("Bilal", :senior), enrolled("Yusuf"))
