@@ -1,8 +1,10 @@
 // What the server saves, and the rules that it follows. Rows are held in memory, and each change is
 // synced to a log on disk before the reply is sent.
+part rules
+
 import server/members
 import server/private_rows { Private }
-import server/saved_state
+import server/saved_state { Tx }
 import server/store
 import ../share/quran { Chapter }
 import ../share/stretches { Span }
@@ -83,8 +85,8 @@ pub State is saved_state.Stored {
 
   // This runs after every change, and nothing is saved if a rule is broken. Each is also proved of
   // every mutation.
-  fn rules(before: State, after: State, edit tx: saved_state.Tx) {
-    State { names, chapters, entries } = after
+  fn rules(before: State, after: State, edit tx: Tx) {
+    State { names, chapters, entries: _ } = after
     is_teacher = roles.is_teacher(tx.role)
 
     names_by_teacher = names.all_changes(before.names, (_, _, _) => is_teacher)
@@ -95,66 +97,40 @@ pub State is saved_state.Stored {
     kept_chapters = tx.keeps_rule("only a teacher changes the chapters", chapters_by_teacher)
     proved require kept_chapters
 
-    not_their_own = entries.all_new_values(before.entries, row => row.owner, id => id != tx.user_id)
-    kept_not_their_own = tx.keeps_rule("nobody records their own recitation", not_their_own)
-    proved require kept_not_their_own
-
-    is_signed = entries.all_new_values(
-      before.entries,
-      row => (inside(row).listener_id, inside(row).heard_at),
-      ((listener_id, heard_at)) => roles.is_listener(tx.role)
-        and listener_id == tx.user_id
-        and heard_at == tx.now,
+    kept_others = tx.keeps_rule(
+      "nobody records their own recitation",
+      nobody_records_themselves(before, after, tx),
     )
-    kept_signed = tx.keeps_rule("only a listener records, under their name and the time", is_signed)
+    proved require kept_others
+
+    kept_signed = tx.keeps_rule(
+      "only a listener records, under their name and the time",
+      entries_are_signed(before, after, tx),
+    )
     proved require kept_signed
 
-    verses_exist = entries.all_new_values(
-      before.entries,
-      row => (inside(row).chapter_id, inside(row).verses.last),
-      ((chapter_id, last)) => chapters.get(chapter_id) is some(chapter)
-        and last <= chapter.verse_count,
+    kept_fit = tx.keeps_rule(
+      "an entry has only verses that its chapter has",
+      entries_fit_their_chapters(before, after),
     )
-    kept_verses = tx.keeps_rule("an entry has only verses that its chapter has", verses_exist)
+    proved require kept_fit
+
+    kept_verses = tx.keeps_rule(
+      "a chapter keeps the verses that its entries need",
+      chapters_keep_their_verses(before, after),
+    )
     proved require kept_verses
 
-    verses_stay = chapters.all_changes(before.chapters, (id, old_chapter, new_chapter) => {
-      chapter = new_chapter else return entries.count_by(it => it.chapter, id) == 0
-      old_chapter is none or entries.all_with_key(it => it.chapter, id).values().all(row => {
-        inside(row).strike is not none or inside(row).verses.last <= chapter.verse_count
-      })
-    })
+    kept_history = tx.keeps_rule(
+      "an entry never changes, but to be struck out once",
+      entries_are_only_struck(before, after),
+    )
+    proved require kept_history
 
-    kept_verses_stay =
-      tx.keeps_rule("a chapter keeps the verses that its entries need", verses_stay)
-    proved require kept_verses_stay
-
-    only_struck = entries.all_changes(before.entries, (_, old_row, new_row) => {
-      previous = old_row else return true
-      current = new_row else return false
-      current.owner == previous.owner
-        and Entry { ..inside(current), strike: none } == inside(previous)
-    })
-
-    kept_only_struck =
-      tx.keeps_rule("an entry never changes, but to be struck out once", only_struck)
-    proved require kept_only_struck
-
-    may_strike = entries.all_changes(before.entries, (_, _, new_row) => {
-      row = new_row else return true
-      strike = inside(row).strike else return true
-      is_their_entry = roles.is_listener(tx.role) and inside(row).listener_id == tx.user_id
-      strike.by_id == tx.user_id and (is_teacher or is_their_entry)
-    })
-
-    kept_strikes = tx.keeps_rule("only a teacher strikes out another listener's entry", may_strike)
+    kept_strikes = tx.keeps_rule(
+      "only a teacher strikes out another listener's entry",
+      strikes_are_allowed(before, after, tx),
+    )
     proved require kept_strikes
   }
-}
-
-// The rules read every student's entries. A claim in main.stet keeps other code from using this.
-fn inside(stored: Private<Entry>) -> read Entry {
-  from stored
-
-  stored.read(private_rows.read_as(stored.owner)) else never
 }

@@ -1,0 +1,61 @@
+// The tests behind `State.rules`. Each compares the State before a change with the State after it.
+part of state
+
+fn nobody_records_themselves(before: State, after: State, tx: Tx) -> Bool {
+  after.entries.all_new_values(
+    before.entries,
+    row => row.owner,
+    student_id => student_id != tx.user_id,
+  )
+}
+
+fn entries_are_signed(before: State, after: State, tx: Tx) -> Bool {
+  after.entries.all_new_values(
+    before.entries,
+    row => (inside(row).listener_id, inside(row).heard_at),
+    ((id, at)) => roles.is_listener(tx.role) and id == tx.user_id and at == tx.now,
+  )
+}
+
+fn entries_fit_their_chapters(before: State, after: State) -> Bool {
+  after.entries.all_new_values(
+    before.entries,
+    row => (inside(row).chapter_id, inside(row).verses.last),
+    ((id, last)) => after.chapters.get(id) is some(chapter) and last <= chapter.verse_count,
+  )
+}
+
+fn chapters_keep_their_verses(before: State, after: State) -> Bool {
+  after.chapters.all_changes(before.chapters, (id, old_chapter, new_chapter) => {
+    if old_chapter is none { return true }
+    chapter = new_chapter else return after.entries.count_by(it => it.chapter, id) == 0
+    after.entries.all_with_key(it => it.chapter, id).values().all(row => {
+      inside(row).strike is not none or inside(row).verses.last <= chapter.verse_count
+    })
+  })
+}
+
+fn entries_are_only_struck(before: State, after: State) -> Bool {
+  after.entries.all_changes(before.entries, (_, old_row, new_row) => {
+    previous = old_row else return true
+    current = new_row else return false
+    current.owner == previous.owner
+      and Entry { ..inside(current), strike: none } == inside(previous)
+  })
+}
+
+fn strikes_are_allowed(before: State, after: State, tx: Tx) -> Bool {
+  after.entries.all_changes(before.entries, (_, _, new_row) => {
+    row = new_row else return true
+    strike = inside(row).strike else return true
+    is_their_entry = roles.is_listener(tx.role) and inside(row).listener_id == tx.user_id
+    strike.by_id == tx.user_id and (roles.is_teacher(tx.role) or is_their_entry)
+  })
+}
+
+// The rules read every student's entries. A claim in main.stet keeps other code from using this.
+fn inside(stored: Private<Entry>) -> read Entry {
+  from stored
+
+  stored.read(private_rows.read_as(stored.owner)) else never
+}
