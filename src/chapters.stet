@@ -31,6 +31,10 @@ export mutation add(_: Staff, edit db: State, edit tx: Tx, chapter: Chapter) -> 
 // Leaves alone any chapter that's already here.
 export mutation add_portion(_: Staff, edit db: State, edit tx: Tx, portion: Portion) {
   for number in portion.first..=portion.last {
+    invariant every id: Text {
+      if (old db).chapters.row(id) is some(entered) { db.chapters.row(id) == entered }
+    }
+
     if db.chapters.find(it => it.number, number) is none {
       db.chapters.insert(tx.new_id(), standard_chapter(number))
     }

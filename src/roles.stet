@@ -21,3 +21,9 @@ pub fn with_rank(rank: Int) -> Role {
 pub fn is_listener(rank: Int) -> Bool { with_rank(rank) is :senior | :teacher }
 
 pub fn is_teacher(rank: Int) -> Bool { with_rank(rank) is :teacher }
+
+// The rules and the exports both call these, so neither would notice a slip in one.
+claim every role: Role {
+  is_listener(role.rank()) == (role is not :student)
+    and is_teacher(role.rank()) == (role is :teacher)
+}

@@ -3,9 +3,9 @@ import fields
 import server/backend { User }
 import ../share/joins { Join, suggest }
 import ./access
+import ./progress { progress_from }
 import ./roles
 import ./state { database, State }
-import ./students { progress_from }
 
 pub data Summary {
   key id: Text,
