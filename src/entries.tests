@@ -171,6 +171,7 @@ test "a senior records a range, is warned that it only touches, and then hears t
     tab.click("Record")
     expect school.stretches() == ["Al-Mulk 1-10", "Al-Mulk 11-20"]
 
+    expect tab.is_visible("Recorded 10 verses of Al-Mulk for Yusuf.")
     tab.click(each("I heard this", "Record Al-Mulk 10–11"))
     expect tab.value("Chapter") == "67 Al-Mulk"
     expect tab.texts(css(".effect p")) == ["This unites 1–10 and 11–20."]

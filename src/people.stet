@@ -12,7 +12,8 @@ import ./state { database, State }
 pub type Name = state.Name
 
 pub type Username = Text
-  where 1 <= it.size <= 64 and not it.has(' '), "Enter a short username, with no spaces."
+  where 1 <= it.size <= 64 and not it.has(' ') and not it.has('/'),
+    "Enter a short username, with no spaces or slashes."
 
 // Someone who is `waiting` has a code, and hasn't chosen a password with it yet.
 pub type Standing = active | waiting | closed

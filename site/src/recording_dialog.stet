@@ -35,9 +35,11 @@ pub view RecordingDialog(record: Record, chapters: [ListedChapter], prefill: Pre
   action save(heard: Heard) {
     skip if running
 
-    chapter_id = heard.chapter_id else fail calls.invalid("Choose a chapter.")
-    _ = await Server.entries.record(record.student_id, chapter_id, heard.first, heard.last)
-    toasts.show("Recorded for {record.name}.", kind: :success)
+    listed = chapters.first_where(it => it.id == heard.chapter_id)
+      else fail calls.invalid("Choose a chapter.")
+    _ = await Server.entries.record(record.student_id, listed.id, heard.first, heard.last)
+    count = wording.verses(heard.last - heard.first + 1)
+    toasts.show("Recorded {count} of {listed.chapter.name} for {record.name}.", kind: :success)
     await on.close()
   }
 
