@@ -47,6 +47,9 @@ test "a teacher appoints, renames, closes and reopens a student" with test_tabs 
     expect tab.texts(css("tbody tr:last-child td"))[..4]
       == ["Yusuf Diallo", "Yusuf", "Senior", "Active"]
 
+    for label in ["Manage Yusuf Diallo", "End their appointment"] { tab.click(label) }
+    expect yusuf.send(Server.account.me()).role is :student
+
     for label in ["Manage Yusuf Diallo", "Close account", "Close it"] { tab.click(label) }
     expect yusuf.send(Server.account.me()) fails e and e.kind is :signed_out
     expect tab.texts(css(".status")) == ["Active", "Closed"]

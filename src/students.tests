@@ -86,8 +86,9 @@ test "a chapter's beads show which verses are heard, and which are joined" {
       _ = school.hear(school.bilal, first, last)
     }
 
+    _ = school.teacher.send(Server.entries.record(school.yusuf_id, school.yasin, 1, 12))
     tab = school.yusuf.open_tab("/")
-    tab.click(css(".chapter"))
+    tab.click(css(".chapter:last-of-type"))
     expect tab.is_visible("8 of 30 verses heard, in 4 stretches")
     expect tab.count(css(".bead")) == 30 and tab.count(css("main button")) == 0
     expect tab.texts(css(".bead.heard")) == ["1", "2", "3", "4", "5", "7", "29", "30"]
