@@ -49,6 +49,17 @@ test "a student sees their stretches, their unheard joins and what to recite nex
   })
 }
 
+test "a long list of joins is cut short until it's asked for" {
+  play(() => {
+    school = School()
+    for verse in 1..=11 { _ = school.hear(school.bilal, verse, verse) }
+    tab = school.yusuf.open_tab("/")
+    expect tab.count(css(".open-joins li")) == 8
+    tab.click("Show all 10")
+    expect tab.count(css(".open-joins li")) == 10
+  })
+}
+
 test "a chapter's strip is drawn to scale" {
   play(() => {
     school = School()

@@ -46,14 +46,18 @@ view Bridge(join: Join) {
   </div>
 }
 
+const joins_at_first = 8
+
 // Those that would unite the most come first.
 pub view OpenJoins(joins: [Join], may_record: Bool, on.record: Join) {
   live in_order = joins.sorted_by(join => -join.united().length())
+  var shows_all = false
+  live shown = if @shows_all { joins.size } else { min(joins.size, joins_at_first) }
 
   <h2>"Joins nobody has heard"</h2>
   if joins.is_empty() { <p class="empty">"No join is waiting to be heard."</p> }
   <ul class="list open-joins">
-    for join in @in_order key "{join.chapter_id} {join.before.last}" {
+    for join in @in_order[..@shown] key "{join.chapter_id} {join.before.last}" {
       <li>
         <div>
           <strong>
@@ -74,4 +78,7 @@ pub view OpenJoins(joins: [Join], may_record: Bool, on.record: Join) {
       </li>
     }
   </ul>
+  if @shown < joins.size {
+    <button on.click={@shows_all = true}>"Show all {joins.size}"</button>
+  }
 }
