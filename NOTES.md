@@ -33,3 +33,13 @@ Nobody joins by themselves, and someone who isn't signed in sees nothing.
 - A verse counts as heard only if an entry that stands includes it.
 - Two neighboring verses are joined only if a single entry that stands includes both. Ranges that merely touch stay separate.
 - The suggested recitation would unite the longest two neighboring stretches, and no shorter one would.
+
+## Other rules
+- An entry is dated when it's saved, and can't be backdated. Striking it out is final, and the student sees who did it and any reason.
+- A senior whose appointment ends can no longer strike out their entries, which still stand.
+- A student can be recorded before they've ever signed in, but not once their account is closed. They then leave the list of students, and their record stays, with a link from People.
+- Each chapter has its own number, from 1 to 114, and up to 300 verses. Adding a juz uses the Kufan counts (Hafs), and leaves alone any chapter that's already there.
+- A teacher's role never changes, and a student doesn't become a teacher.
+- A person can't be given the name of someone whose account is open.
+- A code works once, within a week. A new code ends the old one, and the person's password.
+- A session lasts twelve hours, since computers are shared.
