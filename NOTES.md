@@ -2,7 +2,7 @@
 
 ## Open questions
 - **Is there a join between two chapters?** We assume not. A recitation lies within one chapter, so one that runs on into the next is recorded as two.
-- **Which stretches are "the longest two"?** We take the two neighbors that have the most verses between them. A tie goes to the earlier chapter, and then to the earlier verse.
+- **Which stretches are "the longest two"?** We take the two neighbors whose lengths add up to the most. Unheard verses between them don't count. A tie goes to the earlier chapter, and then to the earlier verse.
 - **Are two stretches neighbors if there are unheard verses between them?** Stretches that touch always come first. Only when none touch do we suggest crossing a gap, and then one of at most three verses, so that the recitation stays short.
 - **May a senior see other students' records?** We assume so, since a listener has to know what to ask for.
 - **Do the students have email?** We assume not. A teacher hands each a code on paper, and so could use that code to sign in as them.

@@ -97,7 +97,10 @@ pub fn suggest(record: [Progress]) -> Join? {
   longest(if touching.is_empty() { neighbors } else { touching })
 }
 
-fn longest(joins: [Join]) -> Join? { joins.max_by(join => join.united().length()) }
+// The verses in a gap haven't been heard, so they make neither stretch longer.
+fn longest(joins: [Join]) -> Join? {
+  joins.max_by(join => join.before.length() + join.after.length())
+}
 
 // One more recitation unites two neighboring stretches exactly if it includes their bridge. So the
 // suggestion works, and nothing shorter would.

@@ -43,3 +43,17 @@ test "there's no join between chapters, or in an empty record" {
   expect suggested([mulk([span(1, 30)]), qalam([span(31, 40)])]) == "nothing"
   expect suggested([mulk([])]) == "nothing" and suggested([]) == "nothing"
 }
+
+test "among short gaps the longest two stretches win, and the unheard verses don't count" {
+  expect suggested([mulk([span(1, 4), span(8, 11), span(20, 24), span(26, 29)])]) == "Al-Mulk 24-26"
+  expect suggested([mulk([span(1, 4), span(6, 9), span(18, 22), span(26, 29)])]) == "Al-Mulk 22-26"
+  expect suggested([mulk([span(1, 4), span(8, 11)]), qalam([span(1, 5), span(7, 10)])])
+    == "Al-Qalam 5-7"
+}
+
+test "a tie between short gaps goes to the earlier, whichever is wider" {
+  expect suggested([mulk([span(1, 4), span(6, 9), span(20, 23), span(27, 30)])]) == "Al-Mulk 4-6"
+  expect suggested([mulk([span(1, 4), span(8, 11), span(20, 23), span(25, 28)])]) == "Al-Mulk 4-8"
+  expect suggested([mulk([span(20, 23), span(25, 28)]), qalam([span(1, 4), span(8, 11)])])
+    == "Al-Mulk 23-25"
+}
