@@ -28,9 +28,12 @@ const widest_gap = 3
 
 fn Progress.neighbors(self) -> List<Join> {
   claim every join in result {
-    join.chapter_id == @chapter_id and join.gap() <= widest_gap and any i in 1..@stretches.size {
-      join.before == @stretches[i - 1] and join.after == @stretches[i]
-    }
+    join.chapter_id == @chapter_id
+      and join.chapter == @chapter
+      and join.gap() <= widest_gap
+      and any i in 1..@stretches.size {
+        join.before == @stretches[i - 1] and join.after == @stretches[i]
+      }
   }
 
   claim every i in 1..@stretches.size {
@@ -69,37 +72,52 @@ pub fn Progress.open_joins(self) -> List<Join> {
   @neighbors().filter(join => join.gap() == 0)
 }
 
-// Returns the join to recite next. Of two that are as good, it's the earlier.
+// Returns the join to recite next.
 pub fn suggest(record: [Progress]) -> Join? {
-  // It's between a stretch of the student's and the next one, and takes at most five verses.
-  claim if result is some(join) {
-    join.after.first - join.before.last < 5 and any progress in record {
-      progress.chapter_id == join.chapter_id and any i in 1..progress.stretches.size {
-        join.before == progress.stretches[i - 1] and join.after == progress.stretches[i]
-      }
-    }
-  }
+  claim is_the_suggestion(result, record)
 
-  // If any two stretches touch, it's between two that touch and have at least as many verses.
-  claim every progress in record {
-    every i in 1..progress.stretches.size {
-      (before, after) = (progress.stretches[i - 1], progress.stretches[i])
-      if before.last + 1 == after.first {
-        result is some(join)
-          and join.before.last + 1 == join.after.first
-          and join.after.last - join.before.first >= after.last - before.first
-      }
-    }
-  }
-
-  neighbors = record.flat_map(progress => progress.neighbors())
-  touching = neighbors.filter(join => join.gap() == 0)
-  longest(if touching.is_empty() { neighbors } else { touching })
+  // The verses in a gap haven't been heard, so they make neither stretch longer.
+  record.flat_map(progress => progress.neighbors()).max_by(join => {
+    heard = join.before.length() + join.after.length()
+    (join.gap() == 0, heard, -join.chapter.number, -join.before.first)
+  })
 }
 
-// The verses in a gap haven't been heard, so they make neither stretch longer.
-fn longest(joins: [Join]) -> Join? {
-  joins.max_by(join => join.before.length() + join.after.length())
+pub spec fn is_the_suggestion(suggestion: Join?, record: [Progress]) -> Bool {
+  // It's between a stretch of the student's and the next one, and takes at most five verses.
+  is_theirs = if suggestion is some(join) {
+    join.after.first - join.before.last < 5 and any progress in record {
+      progress.chapter_id == join.chapter_id
+        and progress.chapter == join.chapter
+        and any i in 1..progress.stretches.size {
+          join.before == progress.stretches[i - 1] and join.after == progress.stretches[i]
+        }
+    }
+  }
+
+  // If five verses would unite any two neighbors, there's a suggestion that's at least as good.
+  is_theirs and every progress in record {
+    every i in 1..progress.stretches.size {
+      (before, after) = (progress.stretches[i - 1], progress.stretches[i])
+      if 0 < after.first - before.last < 5 {
+        suggestion is some(join) and is_as_good(join, progress.chapter, before, after)
+      }
+    }
+  }
+}
+
+// Stretches that touch come first, then the longest two, then the earlier chapter and verse.
+spec fn is_as_good(join: Join, chapter: Chapter, before: Span, after: Span) -> Bool {
+  touches = join.before.last + 1 == join.after.first
+  if touches != (before.last + 1 == after.first) { return touches }
+  lead = verses_in_both(join.before, join.after) - verses_in_both(before, after)
+  if lead != 0 { return lead > 0 }
+  if join.chapter.number != chapter.number { return join.chapter.number < chapter.number }
+  join.before.first <= before.first
+}
+
+spec fn verses_in_both(before: Span, after: Span) -> Int {
+  (before.last - before.first + 1) + (after.last - after.first + 1)
 }
 
 // One more recitation unites two neighboring stretches exactly if it includes their bridge. So the

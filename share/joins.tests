@@ -57,3 +57,8 @@ test "a tie between short gaps goes to the earlier, whichever is wider" {
   expect suggested([mulk([span(20, 23), span(25, 28)]), qalam([span(1, 4), span(8, 11)])])
     == "Al-Mulk 23-25"
 }
+
+test "a tie goes to the earlier chapter, whatever order the record is in" {
+  expect suggested([qalam([span(1, 5), span(6, 10)]), mulk([span(11, 15), span(16, 20)])])
+    == "Al-Mulk 15-16"
+}
