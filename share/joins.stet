@@ -1,13 +1,24 @@
 // The joins between a student's stretches, and which of them to recite next.
-import ./quran { Chapter }
-import ./stretches { Span, are_in_order, one_has, stretches_of }
+import ./quran { Chapter, max_verses }
+import ./stretches { Span, are_in_order, lengths_add_up, one_has, stretches_of, verses_up_to }
 
 // What has been heard from one student in one chapter.
 pub data Progress { key chapter_id: Text, chapter: Chapter, stretches: List<Span> }
 
-pub fn Progress.verses_heard(self) -> Int { @stretches.sum(stretch => stretch.length()) }
+pub fn Progress.verses_heard(self) -> Int {
+  // Each verse that has been heard counts once.
+  claim if are_in_order(@stretches) { result == verses_up_to(@stretches, max_verses) }
+
+  proof if are_in_order(@stretches) { lengths_add_up(@stretches, @stretches.size, max_verses) }
+  @stretches.sum(stretch => stretch.length())
+}
 
 pub fn Progress.is_whole(self) -> Bool {
+  // A single stretch has every verse from the first to the last.
+  claim if @stretches.all(stretch => stretch.last <= @chapter.verse_count) {
+    result == one_has(@stretches, 1, @chapter.verse_count)
+  }
+
   @stretches.any(stretch => stretch.length() == @chapter.verse_count)
 }
 
@@ -44,6 +55,12 @@ fn Progress.neighbors(self) -> List<Join> {
     }
   }
 
+  claim if are_in_order(@stretches) {
+    every j in 0..result.size {
+      every i in 0..j { result[i].before.last < result[j].before.last }
+    }
+  }
+
   var joins = List<Join>()
   for at in 1..@stretches.size {
     (before, after) = (@stretches[at - 1], @stretches[at])
@@ -67,7 +84,16 @@ pub fn Progress.open_joins(self) -> List<Join> {
     }
   }
 
-  claim every join in result { join.after.first == join.before.last + 1 }
+  claim every join in result {
+    join.after.first == join.before.last + 1 and join.chapter_id == @chapter_id
+  }
+
+  // None is listed twice.
+  claim if are_in_order(@stretches) {
+    every j in 0..result.size {
+      every i in 0..j { result[i].before.last < result[j].before.last }
+    }
+  }
 
   @neighbors().filter(join => join.gap() == 0)
 }
