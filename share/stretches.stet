@@ -83,7 +83,11 @@ fn add_at_end(edit stretches: List<Span>, span: Span) {
 
 // How many of the verses from 1 to `last` are in any of the spans.
 pub spec fn verses_up_to(spans: [Span], last: Int) -> Int {
-  if last < 1 { 0 } else { verses_up_to(spans, last - 1) + Int(one_has(spans, last, last)) }
+  if last < 1 {
+    0
+  } else {
+    verses_up_to(spans, last - 1) + Int(one_has(spans, last, last))
+  }
 }
 
 // If `count` stretches have begun by a verse, the verses heard up to it are their lengths, less
@@ -93,8 +97,9 @@ pub proof fn lengths_add_up(stretches: [Span], count: Int, verse: Int) {
   require are_in_order(stretches) and 0 <= count <= stretches.size and verse >= 0
   require count == 0 or stretches[count - 1].first <= verse
   require count == stretches.size or verse < stretches[count].first
-  claim verses_up_to(stretches, verse) == stretches[..count].sum(stretch => stretch.length())
-    - if count == 0 { 0 } else { max(stretches[count - 1].last - verse, 0) }
+  claim verses_up_to(stretches, verse)
+    == stretches[..count].sum(stretch => stretch.length())
+      - if count == 0 { 0 } else { max(stretches[count - 1].last - verse, 0) }
 
   if verse > 0 {
     begins_here = count > 0 and stretches[count - 1].first == verse

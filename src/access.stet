@@ -31,8 +31,22 @@ pub fn check_may_see(db: State, user: User, student_id: Str) {
   if not db.names.has(student_id) { fail calls.not_found("There's no such student.") }
 }
 
+pub spec fn may_read(db: State, user: User, student_id: Str) -> Bool {
+  db.names.row(student_id) is not none
+    and (student_id == user.id or roles.with_rank(user.role) is not :student)
+}
+
 // Gives the oldest first.
 pub fn entries_of(db: State, user: User, student_id: Str) -> List<Entry> {
+  claim succeeds == may_read(db, user, student_id)
+  claim if succeeds {
+    every entry in result { db.saved_for(student_id).has(entry) }
+  }
+
+  claim if succeeds {
+    every entry in db.saved_for(student_id) { result.has(entry) }
+  }
+
   check_may_see(db, user, student_id)
   rows = db.entries.all_with_key(it => it.student, student_id).values()
   rows.filter_map(stored => copy open(user, stored))

@@ -13,31 +13,46 @@ spec fn were_heard_together(entries: [Entry], chapter_id: Str, from: Int, to: In
   }
 }
 
-pub fn progress_from(db: State, entries: [Entry]) -> List<Progress> {
+// Whether one chapter's stretches are what the entries add up to.
+spec fn follows_from(progress: Progress, entries: [Entry]) -> Bool {
   // Two verses are joined exactly if a single entry that stands, in their chapter, has both.
-  claim every progress in result {
-    every verse: Int {
-      one_has(progress.stretches, verse, verse + 1)
-        == were_heard_together(entries, progress.chapter_id, verse, verse + 1)
-    }
+  has_the_joins = every verse: Int {
+    one_has(progress.stretches, verse, verse + 1)
+      == were_heard_together(entries, progress.chapter_id, verse, verse + 1)
   }
 
   // A verse is heard exactly if such an entry has it, and it's then in just one stretch.
-  claim every progress in result {
-    every verse: Int {
-      one_has(progress.stretches, verse, verse)
-        == were_heard_together(entries, progress.chapter_id, verse, verse)
-    }
+  has_the_verses = every verse: Int {
+    one_has(progress.stretches, verse, verse)
+      == were_heard_together(entries, progress.chapter_id, verse, verse)
   }
 
-  claim every progress in result { are_in_order(progress.stretches) }
+  has_the_joins and has_the_verses and are_in_order(progress.stretches)
+}
 
-  // No chapter that has been begun is left out.
-  claim every entry in entries {
+pub spec fn is_record_of(chapters: [Progress], entries: [Entry]) -> Bool {
+  leaves_none_out = every entry in entries {
     if entry.strike is none {
-      any progress in result { progress.chapter_id == entry.chapter_id }
+      any progress in chapters { progress.chapter_id == entry.chapter_id }
     }
   }
+
+  leaves_none_out and every progress in chapters { follows_from(progress, entries) }
+}
+
+// Whether each chapter is listed once, as the teacher entered it, and in the Quran's order.
+pub spec fn are_listed_once(chapters: [Progress], db: State) -> Bool {
+  every j, later in chapters {
+    db.chapters.row(later.chapter_id) == later.chapter and every i in 0..j {
+      chapters[i].chapter_id != later.chapter_id
+        and chapters[i].chapter.number <= later.chapter.number
+    }
+  }
+}
+
+pub fn progress_from(db: State, entries: [Entry]) -> List<Progress> {
+  claim is_record_of(result, entries)
+  claim are_listed_once(result, db)
 
   chapters = recited_by_chapter(entries).map((chapter_id, recited) => Progress {
     chapter_id,
@@ -50,6 +65,11 @@ pub fn progress_from(db: State, entries: [Entry]) -> List<Progress> {
 
 fn recited_by_chapter(entries: [Entry]) -> Map<Text, List<Span>> {
   claim is_grouped(result, entries)
+  claim every chapter_id, spans in result {
+    every from: Int, to: Int {
+      one_has(spans, from, to) == were_heard_together(entries, chapter_id, from, to)
+    }
+  }
 
   var recited = Map<Text, List<Span>>()
   for done, entry in entries {

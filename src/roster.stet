@@ -1,11 +1,12 @@
 // The listeners' list of students.
 import fields
 import server/backend { User }
-import ../share/joins { Join, suggest }
+import ../share/joins { Join, is_the_suggestion, suggest }
 import ./access
 import ./progress { progress_from }
 import ./roles
 import ./state { database, State }
+import ./students
 
 pub data Summary {
   key id: Text,
@@ -28,13 +29,42 @@ export query student_ids(user: User) -> Set<Text> {
 }
 
 export query summaries(user: User, db: State, ids: Set<Text>) -> List<Summary> {
+  claim succeeds
+    == (roles.with_rank(user.role) is not :student
+      and every id in ids { db.names.row(id) is not none })
+  claim if succeeds {
+    result.size == ids.size and every id in ids { result.any(it => it.id == id) }
+  }
+
+  claim if succeeds {
+    every summary in result { sums_up_their_record(summary, db, user) }
+  }
+
   access.check_is_listener(user)
   var found = List<Summary>()
   for id in ids { found.push(summarize(db, user, id)) }
   found
 }
 
+// Whether a line of the list agrees with the record that its link leads to.
+spec fn sums_up_their_record(summary: Summary, db: State, user: User) -> Bool {
+  record = students.record(user, db, summary.id) catch _ { return false }
+  standing = db.saved_for(summary.id).filter(entry => entry.strike is none)
+  summary.name == record.name
+    and summary.verses_heard == record.chapters.sum(it => it.verses_heard())
+    and summary.whole_chapters == record.chapters.count(it => it.is_whole())
+    and summary.open_joins == record.chapters.sum(it => it.open_joins().size)
+    and is_the_suggestion(summary.suggestion, record.chapters)
+    and match summary.last_heard {
+      some(at) => standing.any(entry => entry.heard_at == at)
+      none => standing.is_empty()
+    }
+}
+
 fn summarize(db: State, user: User, id: Str) -> Summary {
+  claim succeeds == access.may_read(db, user, id)
+  claim if succeeds { result.id == id and sums_up_their_record(result, db, user) }
+
   entries = access.entries_of(db, user, id)
   chapters = progress_from(db, entries)
   Summary {

@@ -66,6 +66,12 @@ pub fn State.chapter_of(self, chapter_id: Str) -> Chapter {
   @chapters.get(chapter_id) else panic("a chapter that has entries isn't removed")
 }
 
+// All of a student's entries, and nobody else's. This goes by each row's owner, and not by an
+// index.
+pub spec fn State.saved_for(self, student_id: Str) -> [Entry] {
+  @entries.entries().filter(((_, row)) => row.owner == student_id).map(((_, row)) => inside(row))
+}
+
 pub const database = saved_state.Database<State>.new()
 
 pub const store_options: saved_state.Options = saved_state.Options {

@@ -2,13 +2,22 @@
 import server/backend { User }
 import ../share/joins { Progress }
 import ./access
-import ./progress { progress_from }
+import ./progress { are_listed_once, is_record_of, progress_from }
 import ./state { State }
 
 // `chapters` has those that they've begun, in the Quran's order.
 pub data Record { student_id: Text, name: Text, chapters: List<Progress>, may_record: Bool }
 
 export query record(user: User, db: State, student_id: Text) -> Record {
+  claim succeeds == access.may_read(db, user, student_id)
+  claim if succeeds {
+    result.student_id == student_id and db.names.row(student_id) == result.name
+  }
+
+  // It's worked out from all of that student's entries, and nobody else's.
+  claim if succeeds { is_record_of(result.chapters, db.saved_for(student_id)) }
+  claim if succeeds { are_listed_once(result.chapters, db) }
+
   entries = access.entries_of(db, user, student_id)
   Record {
     student_id,
