@@ -1,8 +1,10 @@
 // Lists of entries, newest first. Those that have been struck out stay in them.
 import server/backend { User }
 import server/private_rows { Private }
+import server/store
 import ../share/stretches { Span }
 import ./access
+import ./roles
 import ./state { Entry, State }
 
 pub data Named { id: Text, name: Text }
@@ -23,16 +25,21 @@ pub data ShownEntry {
 pub data EntryPage { entries: List<ShownEntry>, next: Text? }
 
 export query of_school(user: User, db: State, listener_id: Text?, cursor: Text) -> EntryPage {
+  claim succeeds == (roles.with_rank(user.role) is not :student)
+  claim if succeeds {
+    every entry in result.entries { is_shown_as_saved(entry, db) }
+  }
+
   access.check_is_listener(user)
   page = match listener_id {
     some(id) => db.entries
       .all_with_key(it => it.listener, id)
       .reversed()
-      .page(cursor, 30, (key, row) => shown(db, user, key, row))
-    none => db.entries.all().reversed().page(cursor, 30, (key, row) => shown(db, user, key, row))
+      .page(cursor, 30, (key, row) => some((copy key, copy row)))
+    none => db.entries.all().reversed().page(cursor, 30, (key, row) => some((copy key, copy row)))
   }
 
-  EntryPage { entries: page.items, next: page.next }
+  shown_page(db, user, page)
 }
 
 export query of_student(
@@ -42,14 +49,37 @@ export query of_student(
   chapter_id: Text?,
   cursor: Text,
 ) -> EntryPage {
+  claim succeeds == access.may_read(db, user, student_id)
+  claim if succeeds {
+    every entry in result.entries {
+      is_shown_as_saved(entry, db) and entry.student.id == student_id
+    }
+  }
+
   access.check_may_see(db, user, student_id)
   rows = match chapter_id {
     some(id) => db.entries.all_with_key(it => it.student_and_chapter, (student_id, id))
     none => db.entries.all_with_key(it => it.student, student_id)
   }
 
-  page = rows.reversed().page(cursor, 10, (key, row) => shown(db, user, key, row))
-  EntryPage { entries: page.items, next: page.next }
+  page = rows.reversed().page(cursor, 10, (key, row) => some((copy key, copy row)))
+  shown_page(db, user, page)
+}
+
+fn shown_page(db: State, user: User, page: store.Page<(Text, Private<Entry>)>) -> EntryPage {
+  entries = page.items.filter_map(((id, stored)) => shown(db, user, id, stored))
+  EntryPage { entries, next: page.next }
+}
+
+spec fn is_shown_as_saved(listed: ShownEntry, db: State) -> Bool {
+  (student_id, entry) = db.saved_entry(listed.id) else return false
+  listed.student.id == student_id
+    and listed.chapter.id == entry.chapter_id
+    and listed.verses == entry.verses
+    and listed.listener.id == entry.listener_id
+    and listed.heard_at == entry.heard_at
+    and listed.strike?.at == entry.strike?.at
+    and listed.strike?.reason == entry.strike?.reason
 }
 
 fn shown(db: State, user: User, id: Str, stored: Private<Entry>) -> ShownEntry? {

@@ -23,6 +23,8 @@ pub Summary is fields.Fields
 // Those who are still at the school. A page polls a query that reads the accounts, so this is kept
 // apart from `summaries`, which costs more and only runs again after a save.
 export query student_ids(user: User) -> Set<Text> {
+  claim succeeds == (roles.with_rank(user.role) is not :student)
+
   access.check_is_listener(user)
   everyone = database.members().list().items
   Set.of(everyone.filter(it => not it.disabled and not roles.is_teacher(it.role)).map(it => it.id))

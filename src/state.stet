@@ -72,6 +72,12 @@ pub spec fn State.saved_for(self, student_id: Str) -> [Entry] {
   @entries.entries().filter(((_, row)) => row.owner == student_id).map(((_, row)) => inside(row))
 }
 
+// An entry, with its student's id.
+pub spec fn State.saved_entry(self, id: Text) -> (Text, Entry)? {
+  row = try @entries.row(id)
+  (row.owner, inside(row))
+}
+
 pub const database = saved_state.Database<State>.new()
 
 pub const store_options: saved_state.Options = saved_state.Options {
