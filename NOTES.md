@@ -25,7 +25,7 @@ Nobody joins by themselves, and someone who isn't signed in sees nothing.
 - Nobody records their own recitation.
 - Only a teacher or an appointed senior records one, and it carries their name and the time.
 - Only a teacher can strike out another listener's entry.
-- An entry is never rewritten or erased. It can be struck out once, and then says who did that.
+- An entry is never rewritten or erased. It can be struck out once, and then says who did that, and when.
 - An entry that stands has only verses that its chapter has.
 - A chapter that has entries isn't removed.
 

@@ -1,5 +1,6 @@
 import test_tabs { css }
-import server/scenarios
+import server/scenarios { wait }
+import ./account { signed_in }
 import ./entries { School }
 import ./main { play }
 import ./students { mid_term }
@@ -62,5 +63,18 @@ test "a student can't list anyone else's entries" {
       .is_visible("That's only for teachers and appointed seniors.")
     expect school.yusuf.send(Server.register.of_student(school.bilal_id, none, "")) fails e
       and e.kind is :forbidden
+  })
+}
+
+test "an entry keeps the day it was heard, and its strike has the day it was struck out" {
+  play(() => {
+    school = School()
+    id = school.hear(school.bilal, 1, 10)
+    wait(48h)
+    signed_in("teacher").send(Server.entries.strike_out(id, "He was prompted."))
+    expect signed_in("Yusuf").open_tab("/").texts(css(".struck small")) == [
+      "Heard by Bilal on Mar 1, 2027, 9:00 AM",
+      "Struck out by Teacher on Mar 3, 2027: He was prompted.",
+    ]
   })
 }

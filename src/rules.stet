@@ -53,6 +53,14 @@ fn strikes_are_allowed(before: State, after: State, tx: Tx) -> Bool {
   })
 }
 
+fn strikes_are_dated(before: State, after: State, tx: Tx) -> Bool {
+  after.entries.all_new_values(
+    before.entries,
+    row => inside(row).strike?.at,
+    at => at is none or at == tx.now,
+  )
+}
+
 // The rules read every student's entries. A claim in main.stet keeps other code from using this.
 fn inside(stored: Private<Entry>) -> read Entry {
   from stored

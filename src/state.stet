@@ -144,5 +144,11 @@ pub State is saved_state.Stored {
       strikes_are_allowed(before, after, tx),
     )
     proved require kept_strikes
+
+    kept_dated = tx.keeps_rule(
+      "a strike carries the time that it was made",
+      strikes_are_dated(before, after, tx),
+    )
+    proved require kept_dated
   }
 }

@@ -104,3 +104,11 @@ test "only a teacher strikes out another listener's entry" {
   expect broken_rule(user_id, role, db => db.put_for_yusuf("old", struck_by(signed_as)))
     == "only a teacher strikes out another listener's entry"
 }
+
+test "a strike carries the time that it was made" {
+  strike = Strike { by_id: "bilal", at: Moment.epoch() + each(-1ms, 1ms), reason: "" }
+  misdated = Entry { ..heard_by("bilal"), strike }
+  id = each("old", "new")
+  expect broken_rule("bilal", each(:senior, :teacher), db => db.put_for_yusuf(id, misdated))
+    == "a strike carries the time that it was made"
+}
