@@ -12,6 +12,11 @@ pub fn check_is_listener(user: User) {
   }
 }
 
+// `Staff` has already refused anyone else, but only the proofs of `State.rules` know that.
+pub fn check_is_teacher(tx: Tx) {
+  if not roles.is_teacher(tx.role) { fail calls.forbidden("That's only for teachers.") }
+}
+
 fn may_see(user: User, student_id: Str) -> Bool {
   student_id == user.id or roles.is_listener(user.role)
 }

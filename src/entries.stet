@@ -38,6 +38,8 @@ export mutation record(
       and saved.chapter_id == chapter_id
       and saved.verses.first == first
       and saved.verses.last == last
+      and saved.listener_id == tx.user_id
+      and saved.heard_at == tx.now
       and saved.strike is none
   }
 

@@ -10,15 +10,29 @@ import server/compression
 import server/config
 import server/earlier_pages
 import server/http
+import server/members
 import server/private_rows
 import server/saved_state
 import ./access
+import ./account_changes
 import ./people
 import ./routes
 import ./state { database }
 
 // Only access.open and the rules can look inside a saved entry.
 claim never uses private_rows.read_as except [access.open, state.State.rules]
+
+// Each change to an account goes through a function that only a teacher's change can call. The
+// exceptions are the teacher in the settings, and people choosing their own passwords.
+claim never uses members.add_account except [account_changes.add]
+
+claim never uses members.as_staff except [
+  account_changes.add,
+  account_changes.replace_code,
+  account_changes.set_senior,
+  account_changes.close,
+  account_changes.reopen,
+]
 
 fn main() {
   system.private_file_modes()  // so that this machine's other users can't read what it saves

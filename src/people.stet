@@ -5,7 +5,8 @@ import fields
 import unicode
 import server/backend { ShownOnce, Staff, Tx }
 import server/members { Member }
-import server/password_reset
+import ./access
+import ./account_changes
 import ./roles { Role }
 import ./state { database, State }
 
@@ -51,18 +52,20 @@ export mutation add(
   username: Username,
   role: Role,
 ) -> ShownOnce {
+  access.check_is_teacher(tx)
   if tx.members.by_name(username) is not none {
     fail calls.invalid("Someone already has that username.", field: "username")
   }
 
   check_name_is_free(db, tx, name)
-  member = members.add_account(edit tx, username, members.no_password(), database)
-  db.names.put(member.id, name)
-  give_code(staff, edit tx, username, role)
+  (id, code) = account_changes.add(staff, edit tx, username, role)
+  db.names.put(id, name)
+  code
 }
 
 // For a lost code or a forgotten password, neither of which works afterward.
 export mutation new_code(staff: Staff, edit _db: State, edit tx: Tx, id: Text) -> ShownOnce {
+  access.check_is_teacher(tx)
   member = find(tx, id)
   if member.disabled {
     fail calls.invalid("That account is closed. Reopen it first.")
@@ -72,17 +75,7 @@ export mutation new_code(staff: Staff, edit _db: State, edit tx: Tx, id: Text) -
     fail calls.forbidden("A teacher's password can't be replaced.")
   }
 
-  // The library only gives a code to someone of a lower rank, and `give_code` puts their role back.
-  members.set_role(edit tx, id, Role.student.rank(), members.as_staff(staff), database)
-  members.set_password(edit tx, id, members.no_password(), members.as_staff(staff), database)
-  give_code(staff, edit tx, member.name, roles.with_rank(member.role))
-}
-
-fn give_code(staff: Staff, edit tx: Tx, username: Str, role: Role) -> ShownOnce {
-  (member, code) =
-    password_reset.invite_by_hand(edit tx, username, members.as_staff(staff), database)
-  members.set_role(edit tx, member.id, role.rank(), members.as_staff(staff), database)
-  backend.show_once(code)
+  account_changes.replace_code(staff, edit tx, id)
 }
 
 export mutation rename(_: Staff, edit db: State, edit tx: Tx, id: Text, name: Edit<Name>) -> Name {
@@ -95,24 +88,25 @@ export mutation rename(_: Staff, edit db: State, edit tx: Tx, id: Text, name: Ed
 
 // If a teacher could be made a student, another could then replace their password.
 export mutation set_senior(staff: Staff, edit _db: State, edit tx: Tx, id: Text, is_senior: Bool) {
+  access.check_is_teacher(tx)
   if roles.is_teacher(find(tx, id).role) {
     fail calls.forbidden("A teacher's role can't be changed.")
   }
 
-  role = if is_senior { Role.senior } else { Role.student }
-  members.set_role(edit tx, id, role.rank(), members.as_staff(staff), database)
+  account_changes.set_senior(staff, edit tx, id, is_senior)
 }
 
 // For someone who has left. They're signed out and can't sign in, and their entries stay.
 export mutation set_closed(staff: Staff, edit _db: State, edit tx: Tx, id: Text, is_closed: Bool) {
-  if id == staff.id {
+  access.check_is_teacher(tx)
+  if id == tx.user_id {
     fail calls.forbidden("Only another teacher can close your account.")
   }
 
   if is_closed {
-    members.disable(edit tx, id, members.as_staff(staff), database)
+    account_changes.close(staff, edit tx, id)
   } else {
-    members.enable(edit tx, id, members.as_staff(staff), database)
+    account_changes.reopen(staff, edit tx, id)
   }
 }
 

@@ -1,0 +1,66 @@
+// The only ways to change someone else's account, as the claims in main.stet ensure. `State.rules`
+// can't see most of these changes, so each caller has to prove that they're allowed.
+import server/backend { ShownOnce, Staff, Tx }
+import server/members
+import server/password_reset
+import ./roles { Role }
+import ./state { database }
+
+// Returns the new account's id, and its code.
+pub fn add(staff: Staff, edit tx: Tx, username: Str, role: Role) -> (Text, ShownOnce) {
+  proved require roles.is_teacher(tx.role)
+  claim if succeeds { was_given(tx, result.0, role) }
+
+  member = members.add_account(edit tx, username, members.no_password(), database)
+  (copy member.id, give_code(staff, edit tx, member.id, username, role))
+}
+
+pub fn replace_code(staff: Staff, edit tx: Tx, id: Str) -> ShownOnce {
+  proved require roles.is_teacher(tx.role)
+  proved require tx.members.get(id) is some(found)
+    and (found.invited or not roles.is_teacher(found.role))
+  claim if succeeds {
+    (old tx).members.get(id) is some(found) and was_given(tx, id, roles.with_rank(found.role))
+  }
+
+  member = tx.members.get(id) else never
+
+  // The library only gives a code to someone of a lower rank, and `give_code` puts their role back.
+  members.set_role(edit tx, id, Role.student.rank(), members.as_staff(staff), database)
+  members.set_password(edit tx, id, members.no_password(), members.as_staff(staff), database)
+  give_code(staff, edit tx, id, member.name, roles.with_rank(member.role))
+}
+
+fn give_code(staff: Staff, edit tx: Tx, id: Str, username: Str, role: Role) -> ShownOnce {
+  (_, code) = password_reset.invite_by_hand(edit tx, username, members.as_staff(staff), database)
+  members.set_role(edit tx, id, role.rank(), members.as_staff(staff), database)
+  backend.show_once(code)
+}
+
+pub fn set_senior(staff: Staff, edit tx: Tx, id: Str, is_senior: Bool) {
+  proved require roles.is_teacher(tx.role)
+  proved require tx.members.get(id) is some(member) and not roles.is_teacher(member.role)
+  claim if succeeds {
+    was_given(tx, id, if is_senior { :senior } else { :student })
+  }
+
+  role = if is_senior { Role.senior } else { Role.student }
+  members.set_role(edit tx, id, role.rank(), members.as_staff(staff), database)
+}
+
+pub fn close(staff: Staff, edit tx: Tx, id: Str) {
+  proved require roles.is_teacher(tx.role) and id != tx.user_id
+
+  members.disable(edit tx, id, members.as_staff(staff), database)
+}
+
+pub fn reopen(staff: Staff, edit tx: Tx, id: Str) {
+  proved require roles.is_teacher(tx.role)
+
+  members.enable(edit tx, id, members.as_staff(staff), database)
+}
+
+// Whether this is the latest role that the change has set.
+spec fn was_given(tx: Tx, id: Str, role: Role) -> Bool {
+  tx.members.new_roles().last() is some(given) and given.id == id and given.role == role.rank()
+}
