@@ -21,6 +21,9 @@
 
 Nobody joins by themselves, and someone who isn't signed in sees nothing.
 
+### Names
+- No two open accounts have the same name, whatever its case. An account isn't reopened until its name is free.
+
 ### Entries
 - Nobody records their own recitation.
 - Only a teacher or an appointed senior records one, and it carries their name and the time.
@@ -40,6 +43,6 @@ Nobody joins by themselves, and someone who isn't signed in sees nothing.
 - A student can be recorded before they've ever signed in, but not once their account is closed. They then leave the list of students, and their record stays, with a link from People.
 - Each chapter has its own number, from 1 to 114, and up to 300 verses. Adding a juz uses the Kufan counts (Hafs), and leaves alone any chapter that's already there.
 - A teacher's role never changes, and a student doesn't become a teacher.
-- A person can't be given the name of someone whose account is open.
+- If the server's settings add a teacher while someone is called "Teacher", the new one is "Teacher 2", and so on.
 - A code works once, within a week. A new code ends the old one, and the person's password.
 - A session lasts twelve hours, since computers are shared.

@@ -4,7 +4,7 @@ import server/backend { ShownOnce, Staff, Tx }
 import server/members
 import server/password_reset
 import ./roles { Role }
-import ./state { database }
+import ./state { database, State }
 
 // Returns the new account's id, and its code.
 pub fn add(staff: Staff, edit tx: Tx, username: Str, role: Role) -> (Text, ShownOnce) {
@@ -54,8 +54,9 @@ pub fn close(staff: Staff, edit tx: Tx, id: Str) {
   members.disable(edit tx, id, members.as_staff(staff), database)
 }
 
-pub fn reopen(staff: Staff, edit tx: Tx, id: Str) {
+pub fn reopen(staff: Staff, db: State, edit tx: Tx, id: Str) {
   proved require roles.is_teacher(tx.role)
+  proved require if db.has_no_namesake(tx, id) returns is_free { is_free }
 
   members.enable(edit tx, id, members.as_staff(staff), database)
 }

@@ -25,7 +25,26 @@ pub Person is fields.Fields
 
 // If the role went to whoever came first, a stranger could take over a new server.
 pub fn add_first_teacher() {
-  members.add_admin_from_env("TEACHER_USERNAME", "TEACHER_PASSWORD", database, Role.teacher.rank())
+  members.add_admin_from_env_with(
+    "TEACHER_USERNAME",
+    "TEACHER_PASSWORD",
+    database,
+    Role.teacher.rank(),
+    (draft, teacher) => { number_if_namesake(edit draft.state, draft.tx, teacher.id) },
+  )
+}
+
+// The settings give no name, so a second teacher from them would be another "Teacher".
+fn number_if_namesake(edit db: State, tx: Tx, id: Str) {
+  require roles.is_teacher(tx.role)
+
+  var name = db.name_of(id), number = 1
+  while is_name_taken(db, tx, name, id) {
+    number += 1
+    name = "Teacher {number}"
+  }
+
+  if number > 1 { db.names.put(id, name) }
 }
 
 export query list(_: Staff) -> List<Person> {
@@ -57,8 +76,8 @@ export mutation add(
     fail calls.invalid("Someone already has that username.", field: "username")
   }
 
-  check_name_is_free(db, tx, name)
   (id, code) = account_changes.add(staff, edit tx, username, role)
+  check_name_is_free(db, tx, name, id)
   db.names.put(id, name)
   code
 }
@@ -81,7 +100,7 @@ export mutation new_code(staff: Staff, edit _db: State, edit tx: Tx, id: Text) -
 export mutation rename(_: Staff, edit db: State, edit tx: Tx, id: Text, name: Edit<Name>) -> Name {
   member = find(tx, id)
   new_name = name.over(db.name_of(member.id))
-  check_name_is_free(db, tx, new_name, except_id: id)
+  check_name_is_free(db, tx, new_name, member.id)
   db.names.put(member.id, new_name)
   new_name
 }
@@ -97,25 +116,32 @@ export mutation set_senior(staff: Staff, edit _db: State, edit tx: Tx, id: Text,
 }
 
 // For someone who has left. They're signed out and can't sign in, and their entries stay.
-export mutation set_closed(staff: Staff, edit _db: State, edit tx: Tx, id: Text, is_closed: Bool) {
+export mutation set_closed(staff: Staff, edit db: State, edit tx: Tx, id: Text, is_closed: Bool) {
   access.check_is_teacher(tx)
   if id == tx.user_id {
     fail calls.forbidden("Only another teacher can close your account.")
   }
 
-  if is_closed {
-    account_changes.close(staff, edit tx, id)
-  } else {
-    account_changes.reopen(staff, edit tx, id)
+  if is_closed { return account_changes.close(staff, edit tx, id) }
+
+  name = db.name_of(find(tx, id).id)
+  if is_name_taken(db, tx, name, id) {
+    fail calls.invalid("Someone else is now called {name}. Change one of their names first.")
   }
+
+  account_changes.reopen(staff, db, edit tx, id)
 }
 
 // Listeners go by names, and could credit a recitation to the wrong one of two namesakes.
-fn check_name_is_free(db: State, tx: Tx, name: Str, except_id: Str? = none) {
-  others = tx.members.list().items.filter(member => member.id != except_id and not member.disabled)
-  if others.any(other => unicode.name_key(db.name_of(other.id)) == unicode.name_key(name)) {
+fn check_name_is_free(db: State, tx: Tx, name: Str, for_id: Str) {
+  if is_name_taken(db, tx, name, for_id) {
     fail calls.invalid("Someone here already has that name. Add something to tell them apart.")
   }
+}
+
+fn is_name_taken(db: State, tx: Tx, name: Str, for_id: Str) -> Bool {
+  others = tx.members.list().items.filter(member => member.id != for_id and not member.disabled)
+  others.any(other => unicode.name_key(db.name_of(other.id)) == unicode.name_key(name))
 }
 
 fn find(tx: Tx, id: Str) -> Member {

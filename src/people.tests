@@ -1,5 +1,5 @@
 import test_tabs { css, open_tab }
-import server/scenarios { TestClient, anonymous, wait }
+import server/scenarios { TestClient, anonymous, kill, start, wait }
 import ./account { sign_in_by_form, signed_in }
 import ./main { play }
 
@@ -110,6 +110,36 @@ test "two people at the school can't be given the same name" {
     expect teacher.send(Server.people.rename(zayd_id, Edit.of("Zayd", "ZAYD"))) == "ZAYD"
     teacher.send(Server.people.set_closed(yusuf_id, true))
     _ = teacher.send(add_namesake)
+  })
+}
+
+test "an account isn't reopened while someone else has its name" with test_tabs {
+  play(() => {
+    (teacher, (_, id)) = (signed_in("teacher"), enrolled("Yusuf"))
+    reopen = Server.people.set_closed(id, false)
+    teacher.send(reopen)  // He isn't his own namesake.
+    teacher.send(Server.people.set_closed(id, true))
+    _ = teacher.send(Server.people.add(each("YUSUF", " yusuf"), "yusuf2", :student))
+    tab = teacher.open_tab("/people")
+    for label in ["Manage Yusuf", "Reopen account"] { tab.click(label) }
+    expect tab.is_visible("Someone else is now called Yusuf. Change one of their names first.")
+    expect teacher.send(Server.people.list())[1].standing is :closed
+
+    _ = teacher.send(Server.people.rename(id, Edit.of("Yusuf", "Yusuf Diallo")))
+    teacher.send(reopen)
+    expect signed_in("Yusuf").send(Server.account.me()).id == id
+  })
+}
+
+test "each teacher who is added by the server's settings gets a name of their own" {
+  play(() => {
+    for username in ["second", "third", "third"] {
+      kill()
+      start(["TEACHER_USERNAME={username}"])
+    }
+
+    expect signed_in("third").send(Server.people.list()).map(person => person.name)
+      == ["Teacher", "Teacher 2", "Teacher 3"]
   })
 }
 

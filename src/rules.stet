@@ -1,6 +1,19 @@
 // The tests behind `State.rules`. Each compares the State before a change with the State after it.
 part of state
 
+fn new_names_are_free(before: State, after: State, tx: Tx) -> Bool {
+  after.names.all_changes(before.names, (id, _, _) => after.has_no_namesake(tx, id))
+}
+
+// No rule sees an account reopen, so `account_changes.reopen` requires this too.
+pub fn State.has_no_namesake(self, tx: Tx, id: Str) -> Bool {
+  tx.members.list().items.all(other => {
+    other.id == id
+      or other.disabled
+      or unicode.name_key(@name_of(other.id)) != unicode.name_key(@name_of(id))
+  })
+}
+
 fn nobody_records_themselves(before: State, after: State, tx: Tx) -> Bool {
   after.entries.all_new_values(
     before.entries,

@@ -2,6 +2,7 @@
 // synced to a log on disk before the reply is sent.
 part rules
 
+import unicode
 import server/members
 import server/private_rows { Private }
 import server/saved_state { Tx }
@@ -59,7 +60,7 @@ pub type State {
 
 pub State is store.Tables
 
-// Only the first teacher, who comes from the server's settings, starts without a name.
+// Only a teacher who comes from the server's settings can be without a name.
 pub fn State.name_of(self, account_id: Str) -> Name { @names.get(account_id) else "Teacher" }
 
 pub fn State.chapter_of(self, chapter_id: Str) -> Chapter {
@@ -104,6 +105,12 @@ pub State is saved_state.Stored {
     names_by_teacher = names.all_changes(before.names, (_, _, _) => is_teacher)
     kept_names = tx.keeps_rule("only a teacher names people", names_by_teacher)
     proved require kept_names
+
+    kept_free = tx.keeps_rule(
+      "nobody is given the name of an open account",
+      new_names_are_free(before, after, tx),
+    )
+    proved require kept_free
 
     chapters_by_teacher = chapters.all_changes(before.chapters, (_, _, _) => is_teacher)
     kept_chapters = tx.keeps_rule("only a teacher changes the chapters", chapters_by_teacher)

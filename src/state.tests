@@ -34,6 +34,17 @@ test "only a teacher names people" {
     == "only a teacher names people"
 }
 
+test "nobody is given the name of an open account" {
+  var before = State {}, tx = saved_state.fake_tx("idris", Moment.epoch(), Role.teacher.rank())
+  yusuf = members.add_account(edit tx, "yusuf", members.no_password(), database)
+  before.names.put(yusuf.id, "Yusuf")
+  var after = copy before
+  after.names.put("zayd", "YUSUF")
+  saved_state.run_rules(before, after, edit tx)
+  expect tx.broken_rule.map(rule => "{rule.text()}")
+    == "nobody is given the name of an open account"
+}
+
 test "only a teacher changes the chapters" {
   longer = Chapter { ..al_mulk, verse_count: 31 }
   expect broken_rule("idris", :teacher, db => db.chapters.put("mulk", longer)) is none
