@@ -18,6 +18,18 @@ pub fn config() -> http.Config {
 
 // A file's add_routes serves its queries and mutations.
 pub fn add(edit router: backend.Router) {
+  // Someone who isn't signed in can only sign in or out, or use a code.
+  claim before http.Router.adds(_, route, _) {
+    route.entry is :credential | :staff
+      or route.text is "POST /_calls/account/sign_in" | "POST /_calls/account/choose_password"
+        | "POST /_calls/sign_out"
+  }
+
+  // Only a teacher reaches the list of people, or anything else in that file.
+  claim before http.Router.adds(_, route, _) {
+    if route.text.contains("/people/") { route.entry is :staff }
+  }
+
   account.add_routes(edit router)
   chapters.add_routes(edit router)
   entries.add_routes(edit router)
