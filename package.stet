@@ -6,6 +6,7 @@ limits src/main.stet
   may read $BACKUP_SENT
   // `including` lets an operator link a subfolder to another disk, which they name in MORE_DATA.
   may edit ($DATA or data) including $MORE_DATA
+  nobody may use saved_state.Tx.skip_proof
   // These would let someone join, or change an account, without a teacher.
   nobody may use members.as_self, members.allowed_by_app
   nobody may use password_reset.request_code, password_reset.queue_code, server/backend_password_reset.request

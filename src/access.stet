@@ -59,6 +59,16 @@ pub fn entries_of(db: State, user: User, student_id: Str) -> List<Entry> {
 
 // The furthest that any entry which stands has reached in a chapter, or 0.
 pub fn last_verse_heard(db: State, user: User, chapter_id: Str) -> Int {
+  claim if succeeds {
+    every id: Text {
+      if db.saved_entry(id) is some((_, entry))
+          and entry.chapter_id == chapter_id
+          and entry.strike is none {
+        entry.verses.last <= result
+      }
+    }
+  }
+
   rows = db.entries.all_with_key(it => it.chapter, chapter_id).values()
   ends = rows.map(stored => {
     entry = open(user, stored) else fail calls.forbidden("You can only see your own record.")

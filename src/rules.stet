@@ -74,6 +74,18 @@ fn strikes_are_dated(before: State, after: State, tx: Tx) -> Bool {
   )
 }
 
+// Each entry's chapter exists, and has all of its verses unless it has been struck out.
+spec fn State.is_valid(self) -> Bool {
+  every id: Text {
+    if @entries.row(id) is some(row) {
+      @chapters.row(inside(row).chapter_id) is some(chapter)
+        and (inside(row).strike is not none or inside(row).verses.last <= chapter.verse_count)
+    }
+  }
+}
+
+pub proof fn new_state_is_valid() { claim State {}.is_valid() }
+
 // The rules read every student's entries. A claim in main.stet keeps other code from using this.
 fn inside(stored: Private<Entry>) -> read Entry {
   from stored

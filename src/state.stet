@@ -157,5 +157,10 @@ pub State is saved_state.Stored {
       strikes_are_dated(before, after, tx),
     )
     proved require kept_dated
+
+    // Those rules look only at what changed. This says that they leave no way to a bad entry.
+    if not tx.skips_proof {
+      proved require if before.is_valid() { after.is_valid() }
+    }
   }
 }
