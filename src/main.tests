@@ -1,12 +1,14 @@
 // Scenes run the real main on a simulated network, disk and clock.
 import calls { Edit }
+import sim
 import tasks
 import test_tabs { css, open_tab }
-import server/scenarios { kill, start, wait }
+import server/scenarios { Reply, kill, start, wait }
 import ../share/quran { Chapter }
 import ./account { sign_in_by_form, signed_in }
 import ./chapters { al_mulk }
 import ./entries { School }
+import ./people
 import ./register
 import ./students { mid_term }
 
@@ -17,26 +19,38 @@ pub fn play(scene: fn()) {
 
 // ## What happens between people, and when things go wrong
 
+// Makes the calls at about the same time. Even the shortest scene gets only some fifteen orders for
+// each choice that it makes, so this also chooses which call sets off first, and how soon the
+// others follow.
+fn race(count: Int, send: concurrent fn(Int) -> Reply) -> List<Reply> {
+  (leader, spacing) = (each(0..count), each(0ms, 1ms, 2ms, 5ms))
+  simulate(only: [], () => tasks.map_index(count, i => {
+    sim.sleep(spacing * (i - leader).floor_mod(count))
+    send(i)
+  }))
+}
+
 test "listeners who record at the same time all count, and only one of two strikes does"
     with scenarios {
   play(() => {
     school = School()
     (listeners, doubtful) =
       ([copy school.teacher, copy school.bilal], school.hear(school.bilal, 1, 30))
-    simulate(only: [], () => {
-      replies = tasks.map_index(6, i => {
-        if i < 2 {
-          return listeners[i].post_call(Server.entries.strike_out(doubtful, ""))
-        }
+    replies = race(6, i => {
+      if i < 2 {
+        return listeners[i].post_call(Server.entries.strike_out(doubtful, ""))
+      }
 
-        listeners[i % 2].post_call(
-          Server.entries.record(school.yusuf_id, school.mulk, i * 5, i * 5 + 5)
-        )
-      })
-
-      expect replies[..2].count(reply => reply.contains("has already struck that entry out")) == 1
-      expect school.stretches() == ["Al-Mulk 10-30"]
+      listeners[i % 2].post_call(
+        Server.entries.record(school.yusuf_id, school.mulk, i * 5, i * 5 + 5)
+      )
     })
+
+    expect replies[..2].count(reply => reply.contains("has already struck that entry out")) == 1
+    expect school.stretches() == ["Al-Mulk 10-30"]
+    entries = school.teacher.send(Server.register.of_school(none, "")).entries
+    expect entries.filter_map(entry => copy entry.strike?.by_name)
+      == [if replies[0].status() == 200 { "Teacher" } else { "Bilal" }]
   })
 }
 
@@ -46,14 +60,36 @@ test "if a chapter is shortened just as its last verse is recorded, one of the t
     school = School()
     shorten =
       Server.chapters.update(school.mulk, Edit.of(al_mulk, Chapter { ..al_mulk, verse_count: 29 }))
-    simulate(only: [], () => {
-      replies = tasks.map_index(2, i => {
-        if i == 0 { return school.teacher.post_call(shorten) }
-        school.bilal.post_call(Server.entries.record(school.yusuf_id, school.mulk, 25, 30))
-      })
-
-      expect replies.map(reply => reply.status()).sorted() == [200, 400]
+    replies = race(2, i => {
+      if i == 0 { return school.teacher.post_call(shorten) }
+      school.bilal.post_call(Server.entries.record(school.yusuf_id, school.mulk, 25, 30))
     })
+
+    expect replies.map(reply => reply.status()).sorted() == [200, 400]
+    verse_count = school.teacher.send(Server.chapters.one(school.mulk)).verse_count
+    if replies[0].status() == 200 {
+      expect verse_count == 29 and school.stretches().is_empty()
+    } else {
+      expect verse_count == 30 and school.stretches() == ["Al-Mulk 25-30"]
+    }
+  })
+}
+
+test "of three who take one name at the same time, just one gets it" with scenarios {
+  play(() => {
+    school = School()
+    school.teacher.send(Server.people.set_closed(school.yusuf_id, true))
+    replies = race(3, i => match i {
+      0 => school.teacher.post_call(Server.people.set_closed(school.yusuf_id, false))
+      1 => school.teacher.post_call(Server.people.add("Yusuf", "yusuf2", :student))
+      else =>
+        school.teacher.post_call(Server.people.rename(school.bilal_id, Edit.of("Bilal", "Yusuf")))
+    })
+
+    expect replies.map(reply => reply.status()).sorted() == [200, 400, 400]
+    everyone = school.teacher.send(Server.people.list())
+    expect everyone.count(it => it.name == "Yusuf" and it.standing is not :closed) == 1
+    expect everyone.any(it => it.username == "yusuf2") == (replies[1].status() == 200)
   })
 }
 
