@@ -1,0 +1,151 @@
+// Compares the real server with a plain model of NOTES.md, which shares none of its code.
+import calls { Edit }
+import concurrency_check { Timing }
+import tasks
+import server/scenarios
+import ../share/quran { Chapter }
+import ./account
+import ./chapters { al_mulk }
+import ./entries { School }
+import ./main { play }
+import ./people
+import ./students
+
+type Person = teacher | bilal | yusuf
+
+// With so few verses, ranges often touch or overlap. Al-Mulk has no verse 31.
+type LateVerse = Int where 23 <= it <= 31
+type FirstEntry = Int where 0 <= it < 3
+
+type Action =
+  | record(student: Person, first: LateVerse, last: LateVerse)
+  | strike_out(FirstEntry)
+  | set_senior(Person, Bool)
+  | cut_to_28_verses
+
+data Step { caller: Person, action: Action }
+type Steps = List<Step> where it.size <= 12
+
+data Heard { listener: Person, student: Person, first: Int, last: Int, stands: Bool = true }
+
+const first_entries: List<Heard> = [
+  Heard { listener: :teacher, student: :yusuf, first: 23, last: 24 },
+  Heard { listener: :bilal, student: :yusuf, first: 25, last: 26 },
+  Heard { listener: :bilal, student: :yusuf, first: 28, last: 28 },
+]
+
+data Model {
+  entries: List<Heard> = first_entries,
+  seniors: Set<Person> = Set.of([Person.bilal]),
+  verse_count: Int = 30,
+}
+
+// Returns whether the step is accepted.
+fn Model.apply(edit self, step: Step) -> Bool {
+  is_teacher = step.caller is :teacher
+  is_listener = is_teacher or @seniors.has(step.caller)
+  match step.action {
+    :record(student, first, last) => {
+      if not is_listener or student == step.caller or student is :teacher { return false }
+      if last < first or last > @verse_count { return false }
+      @entries.push(Heard { listener: step.caller, student, first, last })
+    }
+    :strike_out(at) => {
+      is_allowed = is_teacher or (is_listener and @entries[at].listener == step.caller)
+      if not is_allowed or not @entries[at].stands { return false }
+      @entries[at].stands = false
+    }
+    :set_senior(person, is_senior) => {
+      if not is_teacher or person is :teacher { return false }
+      _ = if is_senior { @seniors.add(person) } else { @seniors.swap_remove(person) }
+    }
+    :cut_to_28_verses => {
+      if not is_teacher or @entries.any(it => it.stands and it.last > 28) { return false }
+      if @verse_count != 30 { return false }  // It's a correction from an old screen.
+      @verse_count = 28
+    }
+  }
+
+  true
+}
+
+fn Model.stretches(self, student: Person) -> List<(Int, Int)> {
+  theirs = @entries.filter(it => it.stands and it.student == student)
+  var stretches = List<(Int, Int)>()
+  for verse in 1..=30 {
+    if theirs.any(it => it.first < verse <= it.last) {
+      stretches[stretches.size - 1].1 = verse
+    } else if theirs.any(it => it.first == verse) {
+      stretches.push((verse, verse))
+    }
+  }
+
+  stretches
+}
+
+// Returns whether the step was accepted.
+fn send(school: School, ids: [Text], entry_ids: [Text], step: Step) -> Bool {
+  client = client_of(school, step.caller)
+  reply = match step.action {
+    :record(student, first, last) =>
+      client.post_call(Server.entries.record(ids[Int(student)], school.mulk, first, last))
+    :strike_out(at) => client.post_call(Server.entries.strike_out(entry_ids[at], ""))
+    :set_senior(person, is_senior) =>
+      client.post_call(Server.people.set_senior(ids[Int(person)], is_senior))
+    :cut_to_28_verses => client.post_call(
+      Server.chapters.update(school.mulk, Edit.of(al_mulk, Chapter { ..al_mulk, verse_count: 28 }))
+    )
+  }
+
+  expect reply.status() is 200 | 400 | 403 | 404
+  reply.status() == 200
+}
+
+fn client_of(school: School, person: Person) -> scenarios.TestClient {
+  match person {
+    :teacher => school.teacher
+    :bilal => school.bilal
+    :yusuf => school.yusuf
+  }
+}
+
+// The history ends with the stretches that each student is shown, which the model has to have too.
+type Event = step(Step) | ends_with(Person, List<(Int, Int)>)
+
+test "whatever three computers send at once, the server agrees with the model" (
+  a: Steps,
+  b: Steps,
+  c: Steps,
+) with scenarios {
+  play(() => {
+    school = School()
+    ids = [school.teacher.send(Server.account.me()).id, copy school.bilal_id, copy school.yusuf_id]
+    entry_ids =
+      first_entries.map(it => school.hear(client_of(school, it.listener), it.first, it.last))
+    var history = simulate(only: [], () => tasks.map([a, b, c], steps => steps.map(step => {
+      concurrency_check.call(
+        Event.step(step),
+        Timing { gaps: [0ms, 1ms, 5ms] },
+        _ => send(school, ids, entry_ids, step),
+      )
+    })))
+
+    history.push([Person.bilal, :yusuf].map(student => {
+      record = client_of(school, student).send(Server.students.record(ids[Int(student)]))
+      stretches = record.chapters.flat_map(
+        progress => progress.stretches.map(it => (Int(it.first), Int(it.last)))
+      )
+      concurrency_check.call(Event.ends_with(student, stretches), Timing { gaps: [1s] }, _ => true)
+    }))
+
+    violation = concurrency_check.find_violation(
+      Model {},
+      concurrency_check.merge(history),
+      (edit model, call) => match call.request {
+        :step(step) => model.apply(step) == call.result
+        :ends_with(student, stretches) => model.stretches(student) == stretches
+      },
+    )
+    expect violation is none
+  })
+}
