@@ -47,6 +47,24 @@ test "a student can't tell what was heard from another, or by whom" with scenari
   })
 }
 
+// Both worlds of the last test have one entry, so it would miss a leak through a count or an id.
+test "a student can't tell whether another was heard, or had an entry struck out" with scenarios {
+  set_time_limit(5m)
+  is_a_strike = each(false, true)
+  two_worlds.run(play, worlds => {
+    (school, (zayd, zayd_id)) = (School(), enrolled("Zayd"))
+    _ = school.bilal.send(Server.entries.record(zayd_id, school.mulk, 1, 10))
+    earlier = school.hear(school.bilal, 1, 10)
+    _ = worlds.secretly(owner: school.yusuf, outsiders: [zayd, anonymous()], () => {
+      if is_a_strike {
+        return school.bilal.post_call(Server.entries.strike_out(earlier, "He was prompted."))
+      }
+
+      school.bilal.post_call(Server.entries.record(school.yusuf_id, school.mulk, 10, 20))
+    })
+  })
+}
+
 const only_for_teachers =
   "/_calls/people/* /_calls/chapters/* except /_calls/chapters/list /_calls/chapters/one"
 
