@@ -44,9 +44,9 @@ test "signing out clears every tab of a shared computer" with scenarios, test_ta
 test "a session ends after twelve hours" with scenarios {
   play(() => {
     (bilal, _) = enrolled("Bilal", :senior)
-    wait(11h)
+    wait(12h - 1m)
     expect bilal.send(Server.account.me()).name == "Bilal"
-    wait(2h)
+    wait(2m)
     expect bilal.send(Server.account.me()) fails e and e.kind is :signed_out
   })
 }

@@ -50,7 +50,7 @@ test "a chapter can't be removed from under an entry, or cut short of one that s
   })
 }
 
-test "a correction from an old screen doesn't undo a newer one" with scenarios {
+test "a correction or a removal from an old screen doesn't undo a newer correction" with scenarios {
   play(() => {
     teacher = signed_in("teacher")
     id = teacher.send(Server.chapters.add(al_mulk))
@@ -61,6 +61,8 @@ test "a correction from an old screen doesn't undo a newer one" with scenarios {
 
     rename = Server.chapters.update(id, Edit.of(al_mulk, Chapter { ..al_mulk, name: "Tabarak" }))
     expect teacher.send(rename) fails e and e.code == "changed_elsewhere"
+    remove_as_seen = Server.chapters.remove(Seen.of(ListedChapter { id, chapter: al_mulk }))
+    expect teacher.send(remove_as_seen) fails e and e.code == "changed_elsewhere"
   })
 }
 
@@ -82,5 +84,8 @@ test "a chapter isn't entered twice" with scenarios {
     _ = teacher.send(Server.chapters.add(al_mulk))
     expect teacher.send(Server.chapters.add(Chapter { ..al_mulk, name: "Tabarak" })) fails e
       and e.message == "Chapter 67 is already here, as Al-Mulk."
+    id = teacher.send(Server.chapters.add(ya_sin))
+    renumber = Server.chapters.update(id, Edit.of(ya_sin, Chapter { ..ya_sin, number: 67 }))
+    expect teacher.send(renumber) fails e and e.message == "Chapter 67 is already here, as Al-Mulk."
   })
 }

@@ -4,6 +4,7 @@ import ./account { signed_in }
 import ./chapters { al_mulk, ya_sin }
 import ./main { play }
 import ./people { enrolled }
+import ./roster
 import ./students
 
 with scenarios
@@ -94,6 +95,21 @@ test "only a student who is still at the school can be recorded" {
       and e.kind is :not_found
     school.teacher.send(Server.people.set_closed(school.yusuf_id, true))
     expect school.hear(school.bilal, 1, 5) fails e and e.message.contains("has been closed")
+  })
+}
+
+test "a student is recorded before ever signing in, and the record outlasts their account"
+    with test_tabs {
+  play(() => {
+    school = School()
+    _ = school.teacher.send(Server.people.add("Zayd", "zayd", :student))
+    id = copy school.teacher.send(Server.people.list())[3].id
+    expect school.bilal.send(Server.roster.student_ids()).has(id)
+    _ = school.bilal.send(Server.entries.record(id, school.mulk, 1, 5))
+    school.teacher.send(Server.people.set_closed(id, true))
+    tab = school.teacher.open_tab("/people")
+    tab.click("Zayd")
+    expect tab.texts(css(".chapter small")) == ["5 of 30 verses", "1–5"]
   })
 }
 

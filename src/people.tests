@@ -89,6 +89,46 @@ test "a new code replaces a forgotten password, and keeps the account" {
   })
 }
 
+test "a code lasts its whole week, and isn't used up by a password that's too short" {
+  play(() => {
+    code = signed_in("teacher").send(Server.people.add("Yusuf", "yusuf", :student))
+    wait(167h)
+    expect anonymous().send(Server.account.choose_password(code, "short")) fails e
+      and e.field == "password"
+    anonymous().send(Server.account.choose_password(code, "a-password"))
+    expect signed_in("yusuf").send(Server.account.me()).name == "Yusuf"
+  })
+}
+
+test "a new code ends one that was never used, and keeps the role" {
+  play(() => {
+    (teacher, role) = (signed_in("teacher"), each(Role.student, Role.senior, Role.teacher))
+    lost = teacher.send(Server.people.add("Yusuf", "yusuf", role))
+    code = teacher.send(Server.people.new_code(teacher.send(Server.people.list())[1].id))
+    expect anonymous().send(Server.account.choose_password(lost, "a-password")) fails e
+      and e.field == "code"
+    anonymous().send(Server.account.choose_password(code, "a-password"))
+    expect signed_in("yusuf").send(Server.account.me()).role == role
+  })
+}
+
+test "neither a password nor a code gets into a closed account" {
+  play(() => {
+    (teacher, (_, id)) = (signed_in("teacher"), enrolled("Bilal", :senior))
+    code = teacher.send(Server.people.add("Zayd", "zayd", :senior))
+    for person in teacher.send(Server.people.list())[1..] {
+      teacher.send(Server.people.set_closed(person.id, true))
+    }
+
+    expect anonymous().send(Server.account.sign_in("Bilal", "a-password")) fails e
+      and e.kind is :forbidden
+    expect anonymous().send(Server.account.choose_password(code, "a-password")) fails e
+      and e.field == "code"
+    expect teacher.send(Server.people.new_code(id)) fails e
+      and e.message == "That account is closed. Reopen it first."
+  })
+}
+
 test "a username isn't given twice, even before its code has been used" {
   play(() => {
     teacher = signed_in("teacher")

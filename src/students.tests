@@ -49,6 +49,20 @@ test "a student sees their stretches, their unheard joins and what to recite nex
   })
 }
 
+test "the record and the list of students both suggest the gap between the longest two" {
+  play(() => {
+    school = School()
+    for (first, last) in [(1, 4), (8, 11), (20, 24), (26, 29)] {
+      _ = school.hear(school.bilal, first, last)
+    }
+
+    tab = school.yusuf.open_tab("/")
+    expect tab.texts(css(".suggestion h2")) == ["Al-Mulk 24–26"]
+    expect tab.has_text(css(".why"), "one stretch of 10 verses. That takes learning 1 new verse.")
+    expect school.bilal.open_tab("/").texts(css("td .badge")) == ["Al-Mulk 24–26"]
+  })
+}
+
 test "a long list of joins is cut short until it's asked for" {
   play(() => {
     school = School()
