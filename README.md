@@ -10,19 +10,37 @@ Open http://127.0.0.1:8081 and sign in. Enter the chapters, or add a whole juz a
 The server is in src/, the page in site/, and the working out of stretches and joins in share/. Begin with share/stretches.stet, src/state.stet and src/access.stet. To check a change, run `stet prove --thorough` and `stet test --thorough --scripts`.
 
 ## What's proved
-These take Stet's store and its sign-in on trust.
-- **For every mutation:** Nobody records their own recitation. Only a teacher or a senior records one, under their own name. Only a teacher strikes out another listener's entry, or changes a chapter or a name. An entry never changes, but to be struck out once, and one that stands never has a verse that its chapter lacks.
-- **Given a student's entries,** a verse is heard exactly if one that stands has it, and is joined to the next exactly if a single one has both. Fetching those entries is only tested.
-- **An unheard join** is found exactly where two neighboring verses are heard but not joined.
-- **If any stretches touch,** the suggestion is for a touching pair with the most verses. A recitation unites the pair exactly if it includes the suggested verses.
-- **An export can open an entry** only for its student, a senior or a teacher.
+These take Stet's store and its accounts on trust, including who is signed in and with what role. They say nothing of a call that panics, which saves nothing.
+
+### Of every mutation, even one that's added later
+- **Entries.** Nobody records their own recitation. Only a teacher or a senior records one, under their own name and the time. An entry never changes, but to be struck out once, and the strike says who did that and when. Only a teacher strikes out another listener's entry.
+- **Chapters.** Only a teacher changes one. Starting from an empty school, every entry's chapter exists, and an entry that stands never has a verse that its chapter lacks. Data that's restored or edited outside the app isn't checked.
+- **Accounts.** Only a teacher adds a person, makes or ends a senior's appointment, gives a code, or closes or reopens an account. Nobody closes their own. A teacher can't be made a senior or a student, or be given a code once they have a password, and nobody's role is raised to teacher after they've been added. The proof stops at the calls to Stet's accounts, in src/account_changes.stet, and leaves out the teacher who comes from the settings.
+- **Names.** Only a teacher gives one. Nobody is given the name of another open account, and no account reopens while another that's open has its name.
+
+### Of the exports
+- **Who sees what.** Every export needs a sign-in, but for signing in or out and using a code. A student's record and entries go to that student, seniors and teachers, and are refused to anyone else. The register and the list of students go only to listeners, and the list of people only to teachers.
+- **A valid entry or strike is accepted,** and no other is. It's saved as it was sent, and changes no other entry. Only a student whose account is open can be recorded.
+- **A record** is worked out from all of that student's saved entries, and nobody else's. A verse is heard exactly if one that stands has it, and is joined to the next exactly if a single one has both. Each chapter that's been begun is there once, in order.
+- **The list of students** has a line for each one that the page asks for, whose totals and suggestion are those of their record. Choosing whom to ask for is only tested. "Last heard" is the time of an entry of theirs that stands, and that it's the latest is only tested.
+- **A listed entry** has the student, chapter, verses, listener, times and reason that were saved. The names shown, the order, the filters and that no entry is left out are only tested.
+
+### Of stretches and joins
+- **An unheard join** is found exactly where two neighboring verses are heard but not joined, and just once.
+- **A chapter's totals** count each heard verse once, and call it whole exactly if one stretch runs from its first verse to its last.
+- **There's a suggestion** exactly if five verses or fewer would unite two neighboring stretches. It's the best such pair: those that touch come first, then the longest two, then the earlier chapter and verse. A recitation unites the pair exactly if it includes the suggested verses.
+
+## What's checked as it runs
+- Each rule in `State.rules` is also checked at every change, which isn't saved if one is broken.
+- The store refuses two chapters with one number, and the types refuse a number, a count or a name that's out of range.
 
 ## What's only tested
-- Everything on the page, including its totals, lists and drawings.
-- Ties between suggestions, and which short gap is suggested when no stretches touch.
-- That a valid entry is accepted, and saved as it was sent.
-- Accounts, codes and appointments, and that no reply tells a student what another has recited.
-- Races, lost replies, crashes and restarts.
+- Everything on the page, including how it adds up and draws what's proved above.
+- What a code, a password and a closed account do, and how long codes and sessions last.
+- That a teacher's valid change to a chapter or a person is accepted, and that a teacher from the settings gets a name of their own.
+- That no reply or refusal tells a student whether another was heard, in what, or by whom. That doesn't cover timing, or the counter in an entry's id, which hints at how busy the whole school has been.
+- Races, each in over a hundred orders, and generated calls from three computers at once, against a plain model in src/model.tests.
+- Lost replies, crashes and restarts.
 - The standard verse counts, but only by their totals for the Quran and its last two juz.
 - Size. With `STUDENTS=300`, test/large_school.py makes 200,000 entries. The server took 90 MB, and 0.2 s to list the students.
 
