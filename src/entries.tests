@@ -207,3 +207,19 @@ test "a senior isn't offered a way to record on their own record" with test_tabs
     expect tab.is_visible("Recite next") and tab.count(css("main button")) == 0
   })
 }
+
+test "a listener who types An-Nas and presses Enter records An-Nas, and not An-Nasr"
+    with test_tabs {
+  play(() => {
+    school = School()
+    school.teacher.send(Server.chapters.add_portion(:amma))
+    tab = school.bilal.open_tab("/students/{school.yusuf_id}")
+    tab.click("Record a recitation")
+    tab.type("Chapter", "An-Nas")
+    tab.press("enter")
+    tab.type("From verse", "1")
+    tab.type("To verse", "3")
+    tab.click("Record")
+    expect school.stretches() == ["An-Nas 1-3"]
+  })
+}
