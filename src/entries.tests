@@ -223,3 +223,26 @@ test "a listener who types An-Nas and presses Enter records An-Nas, and not An-N
     expect school.stretches() == ["An-Nas 1-3"]
   })
 }
+
+test "Enter picks each chapter of the Quran by its number, its name, or its name with no article"
+    with test_tabs {
+  set_time_limit(5m)
+  play(() => {
+    (teacher, (_, id)) = (signed_in("teacher"), enrolled("Yusuf"))
+    teacher.send(Server.chapters.add_portion(:whole))
+    tab = teacher.open_tab("/students/{id}")
+    tab.click("Record a recitation")
+    var mistaken = List<Text>()
+    for listed in teacher.send(Server.chapters.list()) {
+      (number, name) = (listed.chapter.number, listed.chapter.name)
+      for typed in ["{number}", name, (name.cut('-').1 else name).lower_ascii()] {
+        tab.type("Chapter", typed)
+        tab.press("enter")
+        picked = tab.value("Chapter")
+        if picked != "{number} {name}" { mistaken.push("{typed} gave {picked}") }
+      }
+    }
+
+    expect mistaken == []
+  })
+}
