@@ -42,6 +42,7 @@ Nobody joins by themselves, and someone who isn't signed in sees nothing.
 - A senior whose appointment ends can no longer strike out their entries, which still stand.
 - A student can be recorded before they've ever signed in, but not once their account is closed. They then leave the list of students, and their record stays, with a link from People.
 - Each chapter has its own number, from 1 to 114, and up to 300 verses. Adding a juz uses the Kufan counts (Hafs), and leaves alone any chapter that's already there.
+- In the form for recording, Enter picks the chapter whose number or name was typed, with or without its article, before any whose name only contains those letters.
 - A teacher's role never changes, and a student doesn't become a teacher.
 - If the server's settings add a teacher while someone is called "Teacher", the new one is "Teacher 2", and so on.
 - A code works once, within a week. A new code ends the old one, and the person's password.

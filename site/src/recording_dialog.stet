@@ -1,7 +1,6 @@
 // The form in which a listener records a clean recitation.
 import calls
 import editing { Draft }
-import text_search
 import widgets/combobox
 import widgets/dialog
 import widgets/toasts
@@ -10,6 +9,7 @@ import ../../share/stretches { Span, Verse }
 import ../../src/chapters { ListedChapter }
 import ../../src/entries
 import ../../src/students { Record }
+import ./chapter_search
 import ./effect
 import ./layout { Field }
 import ./wording
@@ -79,18 +79,14 @@ pub view RecordingDialog(record: Record, chapters: [ListedChapter], prefill: Pre
 
 view ChapterField(chapters: [ListedChapter], initial_id: Text?, edit chosen: Draft<Text?>) {
   var search = ""
-  live options = chapters.map(it => combobox.Option {
-    value: it.id,
-    label: "{it.chapter.number} {it.chapter.name}",
-  })
 
   <div>
     <label>
       "Chapter"
       <combobox.SelectField
         value={edit @chosen}
-        options={@options.filter(option => text_search.contains(option.label, @search))}
-        saved={@options.first_where(option => option.value == initial_id)}
+        options={chapter_search.matches(chapters, @search).map(option_for)}
+        saved={chapters.first_where(it => it.id == initial_id).map(option_for)}
         mode={:auto_highlight}
         on.search={@search = value}
         style.width="100%"
@@ -99,6 +95,10 @@ view ChapterField(chapters: [ListedChapter], initial_id: Text?, edit chosen: Dra
       />
     </label>
   </div>
+}
+
+fn option_for(listed: ListedChapter) -> combobox.Option {
+  combobox.Option { value: listed.id, label: chapter_search.label(listed.chapter) }
 }
 
 view Effect(record: Record, chapters: [ListedChapter], heard: Heard) {
