@@ -153,6 +153,15 @@ test "two people at the school can't be given the same name" {
   })
 }
 
+test "a second space doesn't make a name another one" {
+  play(() => {
+    teacher = signed_in("teacher")
+    _ = teacher.send(Server.people.add("Yusuf Diallo", "yusuf", :student))
+    expect teacher.send(Server.people.add("Yusuf  Diallo", "yusuf2", :student)) fails e
+      and e.message.contains("already has that name")
+  })
+}
+
 test "an account isn't reopened while someone else has its name" with test_tabs {
   play(() => {
     (teacher, (_, id)) = (signed_in("teacher"), enrolled("Yusuf"))
