@@ -8,9 +8,7 @@ fn new_names_are_free(before: State, after: State, tx: Tx) -> Bool {
 // No rule sees an account reopen, so `account_changes.reopen` requires this too.
 pub fn State.has_no_namesake(self, tx: Tx, id: Str) -> Bool {
   tx.members.list().items.all(other => {
-    other.id == id
-      or other.disabled
-      or unicode.name_key(@name_of(other.id)) != unicode.name_key(@name_of(id))
+    other.id == id or other.disabled or as_seen(@name_of(other.id)) != as_seen(@name_of(id))
   })
 }
 
