@@ -22,7 +22,7 @@
 Nobody joins by themselves, and someone who isn't signed in sees nothing.
 
 ### Names
-- No two open accounts have the same name, whatever its case. An account isn't reopened until its name is free. Namesakes who were saved before this rule stay until a teacher renames one.
+- No two open accounts have the same name, whatever its case, its spacing or any characters that aren't drawn. Nobody is given a name that has nothing to see. An account isn't reopened until its name is free. Namesakes who were saved before this rule stay until a teacher renames one.
 
 ### Entries
 - Nobody records their own recitation.

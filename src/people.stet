@@ -2,13 +2,12 @@
 // code on paper, with which they choose their own password.
 import calls { Edit }
 import fields
-import unicode
 import server/backend { ShownOnce, Staff, Tx }
 import server/members { Member }
 import ./access
 import ./account_changes
 import ./roles { Role }
-import ./state { database, State }
+import ./state { as_seen, database, State }
 
 pub type Name = state.Name
 
@@ -77,7 +76,7 @@ export mutation add(
   }
 
   (id, code) = account_changes.add(staff, edit tx, username, role)
-  check_name_is_free(db, tx, name, id)
+  check_name(db, tx, name, id)
   db.names.put(id, name)
   code
 }
@@ -100,7 +99,7 @@ export mutation new_code(staff: Staff, edit _db: State, edit tx: Tx, id: Text) -
 export mutation rename(_: Staff, edit db: State, edit tx: Tx, id: Text, name: Edit<Name>) -> Name {
   member = find(tx, id)
   new_name = name.over(db.name_of(member.id))
-  check_name_is_free(db, tx, new_name, member.id)
+  check_name(db, tx, new_name, member.id)
   db.names.put(member.id, new_name)
   new_name
 }
@@ -133,7 +132,8 @@ export mutation set_closed(staff: Staff, edit db: State, edit tx: Tx, id: Text, 
 }
 
 // Listeners go by names, and could credit a recitation to the wrong one of two namesakes.
-fn check_name_is_free(db: State, tx: Tx, name: Str, for_id: Str) {
+fn check_name(db: State, tx: Tx, name: Str, for_id: Str) {
+  if as_seen(name).is_empty() { fail calls.invalid("Enter a name.") }
   if is_name_taken(db, tx, name, for_id) {
     fail calls.invalid("Someone here already has that name. Add something to tell them apart.")
   }
@@ -141,7 +141,8 @@ fn check_name_is_free(db: State, tx: Tx, name: Str, for_id: Str) {
 
 fn is_name_taken(db: State, tx: Tx, name: Str, for_id: Str) -> Bool {
   others = tx.members.list().items.filter(member => member.id != for_id and not member.disabled)
-  others.any(other => unicode.name_key(db.name_of(other.id)) == unicode.name_key(name))
+  seen = as_seen(name)
+  others.any(other => as_seen(db.name_of(other.id)) == seen)
 }
 
 fn find(tx: Tx, id: Str) -> Member {
