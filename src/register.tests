@@ -1,8 +1,10 @@
+import calls { Edit }
 import test_tabs { css }
 import server/scenarios { wait }
 import ./account { signed_in }
 import ./entries { School }
 import ./main { play }
+import ./people
 import ./students { mid_term }
 
 with scenarios, test_tabs
@@ -76,5 +78,16 @@ test "an entry keeps the day it was heard, and its strike has the day it was str
       "Heard by Bilal on Mar 1, 2027, 9:00 AM",
       "Struck out by Teacher on Mar 3, 2027: He was prompted.",
     ]
+  })
+}
+
+test "the register reads from student to chapter to verses, though the student's name is Arabic" {
+  play(() => {
+    school = School()
+    _ = school.teacher.send(Server.people.rename(school.yusuf_id, Edit.of("Yusuf", "يوسف")))
+    _ = school.hear(school.bilal, 1, 10)
+    tab = school.teacher.open_tab("/register")
+    student = tab.bounding_box(css(".what a", text: "يوسف"))
+    expect student.x < tab.bounding_box(css(".what bdi", text: "Al-Mulk")).x
   })
 }
