@@ -1,10 +1,13 @@
 // These read back what a student's record shows. Every answer was worked out by hand.
+import calls { Edit }
 import test_tabs { css }
 import server/scenarios { becomes_true }
 import ./entries { School }
 import ./main { play }
 import ../share/standard_chapters { standard_chapter }
-import ./chapters
+import ../share/quran { Chapter }
+import ./chapters { al_mulk }
+import ./people
 
 with scenarios, test_tabs
 
@@ -133,5 +136,33 @@ test "a listener records by pressing two beads, in either order" {
     expect school.stretches() == ["Al-Mulk 1-12"]
     for label in ["Verse 30", "Verse 12", "Record"] { tab.click(label) }
     expect tab.is_visible("All 30 verses, joined from first to last")
+  })
+}
+
+// Arabic turns around any numbers that follow it, so that verses 1–10 would read as "10–1".
+test "every screen draws a chapter's name and then its verses, whichever names are Arabic" {
+  set_time_limit(2m)
+  (student, chapter) = (each("Yusuf", "يوسف"), each("Al-Mulk", "الملك"))
+  play(() => {
+    school = School()
+    renamed = Edit.of(al_mulk, Chapter { ..al_mulk, name: chapter })
+    _ = school.teacher.send(Server.chapters.update(school.mulk, renamed))
+    _ = school.teacher.send(Server.people.rename(school.yusuf_id, Edit.of("Yusuf", student)))
+    _ = school.teacher.send(Server.people.rename(school.bilal_id, Edit.of("Bilal", "بلال")))
+    for (first, last) in [(1, 10), (11, 20)] { _ = school.hear(school.bilal, first, last) }
+
+    (tab, record) = (school.teacher.open_tab("/"), "/students/{school.yusuf_id}")
+    for (address, count) in [
+      ("/", 1),
+      ("/register", 2),
+      (record, 4),
+      ("{record}/{school.mulk}", 3),
+    ] {
+      tab.visit(address)
+      passages = tab.bounding_boxes(css(":is(span, strong):has(> bdi)", showing: chapter))
+      names = tab.bounding_boxes(css(":is(span, strong) > bdi", text: chapter))
+      expect passages.size == count
+      expect names.map(it => it.x.round()) == passages.map(it => it.x.round())
+    }
   })
 }
