@@ -5,7 +5,7 @@ A boarding school's record of Quran memorization, which tracks the joins between
 ## Starting it
     TEACHER_USERNAME=ustadh TEACHER_PASSWORD='a long password' stet run --watch
 
-Open http://127.0.0.1:8081 and sign in. Enter the chapters, or add a whole juz at once, and then add your students. Each gets a slip with a code for choosing their password, so nobody needs email. That command and the tests need Node 22.15 or later.
+Open http://127.0.0.1:8081 and sign in. Enter the chapters, or add a whole juz at once, and then add your students. Each gets a slip with a code for choosing their password, so nobody needs email. That command and the tests need Node 22.15 or later, and the tests also need Chromium.
 
 The server is in src/, the page in site/, and the working out of stretches and joins in share/. Begin with share/stretches.stet, src/state.stet and src/access.stet. To check a change, run `stet prove --thorough` and `stet test --thorough --scripts`.
 

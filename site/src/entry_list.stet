@@ -33,7 +33,7 @@ view EntryRow(entry: ShownEntry, is_register: Bool, on.strike) {
     <div>
       <span class="what">
         if is_register {
-          <a href="/students/{entry.student.id}">{entry.student.name}</a> " · "
+          <a href="/students/{entry.student.id}"><bdi>{entry.student.name}</bdi></a> " · "
         }
         <a href="/students/{entry.student.id}/{entry.chapter.id}">
           <Passage chapter_name={entry.chapter.name} span={entry.verses}/>
@@ -51,7 +51,7 @@ view EntryRow(entry: ShownEntry, is_register: Bool, on.strike) {
       if entry.strike is some(strike) {
         <small class="strike">
           "Struck out by {strike.by_name} on {locale.moment_date(strike.at)}"
-          if not strike.reason.is_blank() { ": {strike.reason}" }
+          if not strike.reason.is_blank() { ": " <bdi>{strike.reason}</bdi> }
         </small>
       }
     </div>

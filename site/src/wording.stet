@@ -11,7 +11,8 @@ pub fn verses(count: Int) -> Text { count.with_noun("verse", "verses") }
 // Such as "Al-Mulk 12–13".
 pub fn passage(chapter_name: Str, span: Span) -> Text { "{chapter_name} {range(span)}" }
 
-// The same, for the eye. Beside a name in Arabic, the range would otherwise be drawn as "13–12".
+// The same, for the eye. After any Arabic, whether that's the chapter's name or what comes before
+// it, the range would otherwise be drawn as "13–12".
 pub view Passage(chapter_name: Str, span: Span) {
-  <span><bdi>{chapter_name}</bdi> " {range(span)}"</span>
+  <span dir="ltr"><bdi>{chapter_name}</bdi> " {range(span)}"</span>
 }
