@@ -89,6 +89,22 @@ test "a new code replaces a forgotten password, and keeps the account" {
   })
 }
 
+test "on a slow network, a second slip doesn't take the place of the first" with test_tabs {
+  play(() => {
+    _ = (enrolled("Yusuf"), enrolled("Zayd"))
+    tab = signed_in("teacher").open_tab("/people")
+    tab.set_network(:late_request(3s), only: "people/new_code")
+    for name in ["Yusuf", "Zayd"] {
+      for label in ["Manage {name}", "Give a new code", "Make a code"] { tab.click(label) }
+    }
+
+    wait(10s)
+    expect tab.texts(css(".slip h2")) == ["For Yusuf"]
+    tab.click("Done")
+    expect tab.texts(css(".slip h2")) == ["For Zayd"]
+  })
+}
+
 test "a code lasts its whole week, and isn't used up by a password that's too short" {
   play(() => {
     code = signed_in("teacher").send(Server.people.add("Yusuf", "yusuf", :student))
