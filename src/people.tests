@@ -105,6 +105,39 @@ test "on a slow network, a second slip doesn't take the place of the first" with
   })
 }
 
+test "every code that's made is shown on its owner's slip, however the replies arrive"
+    with test_tabs {
+  (is_last_new, is_double_click) = (each(false, true), each(false, true))
+  play(() => {
+    _ = (enrolled("Yusuf"), enrolled("Zayd"), enrolled("Idris"))
+    tab = signed_in("teacher").open_tab("/people")
+    for name in ["Yusuf", "Zayd"] {
+      tab.set_network(:late_request(each(2s, 6s)), only: "people/new_code")
+      for label in ["Manage {name}", "Give a new code", "Make a code"] { tab.click(label) }
+    }
+
+    if is_last_new {
+      tab.click("Add a person")
+      for label in ["Full name", "Username to sign in with"] { tab.type(label, "Musa") }
+      tab.click("Add")
+    } else {
+      for label in ["Manage Idris", "Give a new code", "Make a code"] { tab.click(label) }
+    }
+
+    wait(20s)
+    var served = List<Text>()
+    while tab.count(css(".slip")) > 0 {
+      (code, username) = (tab.texts(css(".slip .code"))[0], tab.texts(css(".slip strong"))[1])
+      anonymous().send(Server.account.choose_password(code, "a-password"))
+      served.push(signed_in(username).send(Server.account.me()).name)
+      if is_double_click { tab.double_click("Done") } else { tab.click("Done") }
+      wait(1s)
+    }
+
+    expect served.sorted() == [if is_last_new { "Musa" } else { "Idris" }, "Yusuf", "Zayd"]
+  })
+}
+
 test "a code lasts its whole week, and isn't used up by a password that's too short" {
   play(() => {
     code = signed_in("teacher").send(Server.people.add("Yusuf", "yusuf", :student))
