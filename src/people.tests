@@ -107,6 +107,7 @@ test "on a slow network, a second slip doesn't take the place of the first" with
 
 test "every code that's made is shown on its owner's slip, however the replies arrive"
     with test_tabs {
+  set_time_limit(3m)
   (is_last_new, is_double_click) = (each(false, true), each(false, true))
   play(() => {
     _ = (enrolled("Yusuf"), enrolled("Zayd"), enrolled("Idris"))

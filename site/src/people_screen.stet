@@ -23,7 +23,9 @@ view PeopleScreen() at "/people" in Shell {
   live table = data_table.table(@everyone, person => person.id, @columns, default_sort: "name")
   var is_adding = false
   var renaming_id: Text? = none
-  var slip: Slip? = none
+
+  // A code is shown only once, so one that comes while a slip is open waits its turn.
+  var slips: List<Slip> = []
 
   <title>"People"</title>
   <header>
@@ -47,7 +49,7 @@ view PeopleScreen() at "/people" in Shell {
           person={person}
           is_me={person.id == @me.id}
           on.rename={@renaming_id = person.id}
-          on.slip={@slip = value}
+          on.slip={@slips.push(value)}
         />
         else => "{@table.cell_text(person, field)}"
       }
@@ -57,7 +59,7 @@ view PeopleScreen() at "/people" in Shell {
   if @is_adding {
     <AddPersonDialog
       on.slip={
-        @slip = value
+        @slips.push(value)
         @is_adding = false
       }
       on.close={@is_adding = false}
@@ -66,7 +68,9 @@ view PeopleScreen() at "/people" in Shell {
   if @everyone.first_where(it => it.id == @renaming_id) is some(person) {
     <RenameDialog person={person} on.close={@renaming_id = none}/>
   }
-  if @slip is some(slip) { <SlipDialog slip={slip} on.close={@slip = none}/> }
+  if @slips.first() is some(slip) {
+    <SlipDialog key={slip.code} slip={slip} on.close={@slips.retain(it => it != slip)}/>
+  }
 }
 
 view Standing(standing: people.Standing) {
