@@ -208,6 +208,15 @@ test "a senior isn't offered a way to record on their own record" with test_tabs
   })
 }
 
+test "a listener isn't offered a way to record a student whose account is closed" with test_tabs {
+  play(() => {
+    school = School()
+    school.teacher.send(Server.people.set_closed(school.yusuf_id, true))
+    tab = school.bilal.open_tab("/students/{school.yusuf_id}")
+    expect tab.texts(css("h1")) == ["Yusuf"] and tab.texts(css("main button")) == []
+  })
+}
+
 test "a listener who types An-Nas and presses Enter records An-Nas, and not An-Nasr"
     with test_tabs {
   play(() => {
