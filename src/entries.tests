@@ -4,6 +4,7 @@ import ./account { signed_in }
 import ./chapters { al_mulk, ya_sin }
 import ./main { play }
 import ./people { enrolled }
+import ./roles { Role }
 import ./roster
 import ./students
 
@@ -214,6 +215,29 @@ test "a listener isn't offered a way to record a student whose account is closed
     school.teacher.send(Server.people.set_closed(school.yusuf_id, true))
     tab = school.bilal.open_tab("/students/{school.yusuf_id}")
     expect tab.texts(css("h1")) == ["Yusuf"] and tab.texts(css("main button")) == []
+  })
+}
+
+test "both screens offer to record exactly whom the server would accept" with test_tabs {
+  play(() => {
+    (school, (_, id)) = (School(), enrolled("Zayd", each(Role.all)))
+    school.teacher.send(Server.people.set_closed(id, each(false, true)))
+    var mistaken = List<Text>()
+    for listener in [copy school.teacher, copy school.bilal, copy school.yusuf] {
+      for student_id in [copy id, copy school.bilal_id, copy school.yusuf_id] {
+        reply = listener.post_call(Server.entries.record(student_id, school.mulk, 1, 5))
+        for address in ["/students/{student_id}", "/students/{student_id}/{school.mulk}"] {
+          tab = listener.open_tab(address)
+          if tab.is_visible("Record a recitation") != (reply.status() == 200) {
+            mistaken.push("{tab.title()} got {reply.status()}")
+          }
+
+          tab.close()
+        }
+      }
+    }
+
+    expect mistaken == []
   })
 }
 
