@@ -2,6 +2,7 @@
 // themselves. Those that are only for teachers take `Staff` instead.
 import calls
 import server/backend { Tx, User }
+import server/members { Member }
 import server/private_rows { Private }
 import ./roles
 import ./state { Entry, State }
@@ -78,27 +79,24 @@ pub fn last_verse_heard(db: State, user: User, chapter_id: Str) -> Int {
   ends.max() else 0
 }
 
-// Returns why this person can't record that student, or none if they can.
-pub fn record_refusal(user_id: Str, rank: Int, student_id: Str) -> Str? {
-  record_rules(roles.with_rank(rank), is_their_own: student_id == user_id)
+// The page asks this too, so it offers only what the server would allow. `account` is the
+// student's.
+pub fn check_may_record(user_id: Str, rank: Int, student_id: Str, account: Member?) {
+  if record_rules(roles.with_rank(rank), is_their_own: student_id == user_id) is some(reason) {
+    fail calls.forbidden(reason)
+  }
+
+  student = account else fail calls.not_found("There's no such student.")
+  if roles.is_teacher(student.role) { fail calls.invalid("Only students have a record.") }
+  if student.disabled {
+    fail calls.invalid("That student's account has been closed.")
+  }
 }
 
 table record_rules(role: roles.Role, is_their_own: Bool) -> Str? {
   _                   | true  => "Nobody records their own recitation. Ask another listener to hear you."
   :student            | false => "Only a teacher or an appointed senior can record a recitation."
   :senior or :teacher | false => none
-}
-
-pub fn check_may_record(tx: Tx, student_id: Str) {
-  if record_refusal(tx.user_id, tx.role, student_id) is some(reason) {
-    fail calls.forbidden(reason)
-  }
-
-  student = tx.members.get(student_id) else fail calls.not_found("There's no such student.")
-  if roles.is_teacher(student.role) { fail calls.invalid("Only students have a record.") }
-  if student.disabled {
-    fail calls.invalid("That student's account has been closed.")
-  }
 }
 
 // Returns why this person can't strike the entry out, or none if they can. The lists ask this too,

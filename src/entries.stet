@@ -45,7 +45,7 @@ export mutation record(
 
   claim if succeeds { db.entries.differs_only_at((old db).entries, result) }
 
-  access.check_may_record(tx, student_id)
+  access.check_may_record(tx.user_id, tx.role, student_id, tx.members.get(student_id))
   chapter = chapters.find(db, chapter_id)
   if last < first {
     fail calls.invalid("The last verse can't come before the first.", field: "last")

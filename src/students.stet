@@ -1,12 +1,13 @@
 // A student's record.
+import calls
 import server/backend { User }
 import ../share/joins { Progress }
 import ./access
 import ./progress { are_listed_once, is_record_of, progress_from }
-import ./state { State }
+import ./state { database, State }
 
 // `chapters` has those that they've begun, in the Quran's order.
-pub data Record { student_id: Text, name: Text, chapters: List<Progress>, may_record: Bool }
+pub data Record { student_id: Text, name: Text, chapters: List<Progress> }
 
 export query record(user: User, db: State, student_id: Text) -> Record {
   claim succeeds == access.may_read(db, user, student_id)
@@ -19,10 +20,15 @@ export query record(user: User, db: State, student_id: Text) -> Record {
   claim if succeeds { are_listed_once(result.chapters, db) }
 
   entries = access.entries_of(db, user, student_id)
-  Record {
-    student_id,
-    name: db.name_of(student_id),
-    chapters: progress_from(db, entries),
-    may_record: access.record_refusal(user.id, user.role, student_id) is none,
+  Record { student_id, name: db.name_of(student_id), chapters: progress_from(db, entries) }
+}
+
+// A page polls a query that reads the accounts, so this is kept apart from `record`.
+export query may_record(user: User, student_id: Text) -> Bool {
+  account = database.members().get(student_id)
+  access.check_may_record(user.id, user.role, student_id, account) catch calls.CallError(_) {
+    return false
   }
+
+  true
 }

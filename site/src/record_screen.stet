@@ -14,6 +14,7 @@ import ./wording
 
 view RecordScreen(student_id: Text, edit cursor: Text = "") at "/students/{student_id}" in Shell {
   live record = await Server.students.record(student_id)
+  live may_record = await Server.students.may_record(student_id)
   live me = await Server.account.me()
   live page = await Server.register.of_student(student_id, none, @cursor)
   live all_chapters = await Server.chapters.list()
@@ -31,7 +32,7 @@ view RecordScreen(student_id: Text, edit cursor: Text = "") at "/students/{stude
         }
       </p>
     </hgroup>
-    if @record.may_record {
+    if @may_record {
       <button class="primary" on.click={@recording = Prefill {}}>
         <Icon name={icons.ear}/>"Record a recitation"
       </button>
@@ -39,11 +40,7 @@ view RecordScreen(student_id: Text, edit cursor: Text = "") at "/students/{stude
   </header>
 
   if suggest(@record.chapters) is some(join) {
-    <Suggestion
-      join={join}
-      may_record={@record.may_record}
-      on.record={@recording = prefill_for(value)}
-    />
+    <Suggestion join={join} may_record={@may_record} on.record={@recording = prefill_for(value)}/>
   }
   <Totals chapters={@record.chapters}/>
   <div class="columns">
@@ -51,7 +48,7 @@ view RecordScreen(student_id: Text, edit cursor: Text = "") at "/students/{stude
     <section>
       <OpenJoins
         joins={@record.chapters.flat_map(it => it.open_joins())}
-        may_record={@record.may_record}
+        may_record={@may_record}
         on.record={@recording = prefill_for(value)}
       />
     </section>

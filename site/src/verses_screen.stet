@@ -17,6 +17,7 @@ view VersesScreen(
   edit cursor: Text = "",
 ) at "/students/{student_id}/{chapter_id}" in Shell {
   live record = await Server.students.record(student_id)
+  live may_record = await Server.students.may_record(student_id)
   live page = await Server.register.of_student(student_id, chapter_id, @cursor)
   live all_chapters = await Server.chapters.list()
   live chapter = await Server.chapters.one(chapter_id)
@@ -31,7 +32,7 @@ view VersesScreen(
       <h1>{@chapter.name}</h1>
       <p class="summary">{summary(@progress)}</p>
     </hgroup>
-    if @record.may_record {
+    if @may_record {
       <button class="primary" on.click={@recording = Prefill { chapter_id }}>
         <Icon name={icons.ear}/>"Record a recitation"
       </button>
@@ -43,14 +44,14 @@ view VersesScreen(
       <h2>"Verse by verse"</h2>
       <Beads
         progress={@progress}
-        may_pick={@record.may_record}
+        may_pick={@may_record}
         on.pick={@recording = Prefill { chapter_id, verses: value }}
       />
     </section>
     <section>
       <OpenJoins
         joins={@progress.open_joins()}
-        may_record={@record.may_record}
+        may_record={@may_record}
         on.record={@recording = prefill_for(value)}
       />
     </section>
