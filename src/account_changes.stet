@@ -50,6 +50,7 @@ pub fn set_senior(staff: Staff, edit tx: Tx, id: Str, is_senior: Bool) {
 
 pub fn close(staff: Staff, edit tx: Tx, id: Str) {
   proved require roles.is_teacher(tx.role) and id != tx.user_id
+  claim members.set_role never called
 
   members.disable(edit tx, id, members.as_staff(staff), database)
 }
@@ -57,6 +58,7 @@ pub fn close(staff: Staff, edit tx: Tx, id: Str) {
 pub fn reopen(staff: Staff, db: State, edit tx: Tx, id: Str) {
   proved require roles.is_teacher(tx.role)
   proved require if db.has_no_namesake(tx, id) returns is_free { is_free }
+  claim members.set_role never called
 
   members.enable(edit tx, id, members.as_staff(staff), database)
 }
