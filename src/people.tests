@@ -139,6 +139,26 @@ test "every code that's made is shown on its owner's slip, however the replies a
   })
 }
 
+test "a slip that comes once the teacher has moved on waits for them, until they sign out"
+    with test_tabs {
+  play(() => {
+    _ = (enrolled("Yusuf"), enrolled("Idris", :teacher))
+    tab = signed_in("teacher").open_tab("/people")
+    tab.set_network(:late_request(3s), only: "people/new_code")
+    for label in ["Manage Yusuf", "Give a new code", "Make a code", "Register"] { tab.click(label) }
+    wait(10s)
+    if each(false, true) {
+      for label in ["Your account", "Sign out"] { tab.click(label) }
+      sign_in_by_form(tab, "Idris", "a-password")
+      tab.click("People")
+      expect tab.is_visible("Manage Yusuf") and tab.count(css(".slip")) == 0
+    } else {
+      tab.click("People")
+      expect tab.texts(css(".slip h2")) == ["For Yusuf"]
+    }
+  })
+}
+
 test "a code lasts its whole week, and isn't used up by a password that's too short" {
   play(() => {
     code = signed_in("teacher").send(Server.people.add("Yusuf", "yusuf", :student))
