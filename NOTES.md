@@ -46,4 +46,5 @@ Nobody joins by themselves, and someone who isn't signed in sees nothing.
 - A teacher's role never changes, and a student doesn't become a teacher.
 - If the server's settings add a teacher while someone is called "Teacher", the new one is "Teacher 2", and so on.
 - A code works once, within a week. A new code ends the old one, and the person's password.
+- A slip stays on People until the teacher closes it, signs out or reloads the page. Several are shown in turn.
 - A session lasts twelve hours, since computers are shared.

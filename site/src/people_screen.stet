@@ -10,6 +10,9 @@ import ../../src/roles { Role }
 import ./layout { Shell }
 import ./people_dialogs { AddPersonDialog, RenameDialog, Slip, SlipDialog }
 
+// A code is shown only once, so its slip waits here if another is open or the teacher has moved on.
+var slips: List<Slip> = []
+
 view PeopleScreen() at "/people" in Shell {
   live everyone = await Server.people.list()
   live me = await Server.account.me()
@@ -23,9 +26,6 @@ view PeopleScreen() at "/people" in Shell {
   live table = data_table.table(@everyone, person => person.id, @columns, default_sort: "name")
   var is_adding = false
   var renaming_id: Text? = none
-
-  // A code is shown only once, so one that comes while a slip is open waits its turn.
-  var slips: List<Slip> = []
 
   <title>"People"</title>
   <header>
