@@ -3,9 +3,11 @@
 ## Open questions
 - **Is there a join between two chapters?** We assume not. A recitation lies within one chapter, so one that runs on into the next is recorded as two.
 - **Which stretches are "the longest two"?** We take the two neighbors whose lengths add up to the most. Unheard verses between them don't count. A tie goes to the earlier chapter, and then to the earlier verse.
-- **Are two stretches neighbors if there are unheard verses between them?** Stretches that touch always come first. Only when none touch do we suggest crossing a gap, and then one of at most three verses, so that the recitation stays short.
+- **Are two stretches neighbors if there are unheard verses between them?** Stretches that touch always come first. Only when none touch do we suggest crossing a gap, and then one of at most three verses, so that the recitation stays short. So two single verses that touch are suggested before two stretches of forty with one verse between them.
 - **May a senior see other students' records?** We assume so, since a listener has to know what to ask for.
-- **Do the students have email?** We assume not. A teacher hands each a code on paper, and so could use that code to sign in as them.
+- **Do the students have email?** We assume not. A teacher hands each a code on paper, and so could use that code to sign in as them, and record under a senior's name.
+- **Should closing a teacher's account end the codes that they handed out?** We assume not, since the students still need them. So a teacher who has left can use a code that they kept, for the rest of its week, even one for a new teacher. Until this is settled, give a new code to everyone who is waiting when a teacher leaves.
+- **May a chapter that has entries be given another number and name?** We assume so, to let a teacher correct one. Its entries go with it, with no warning, so changing Al-Mulk into Al-Qalam credits everyone with Al-Qalam. Two chapters may also have one name.
 
 ## Rules that always hold
 ### Who may do what
@@ -22,7 +24,7 @@
 Nobody joins by themselves, and someone who isn't signed in sees nothing.
 
 ### Names
-- No two open accounts have the same name, whatever its case, its spacing or any characters that aren't drawn. Nobody is given a name that has nothing to see. An account isn't reopened until its name is free. Namesakes who were saved before this rule stay until a teacher renames one.
+- No two open accounts have the same name, whatever its case, its spacing or any characters that aren't drawn. Nobody is given a name that has nothing to see. An account isn't reopened until its name is free. Namesakes who are already saved stay until a teacher renames one. Accents and vowel marks tell names apart, and so do different letters that look alike, such as the Arabic and Persian yeh.
 
 ### Entries
 - Nobody records their own recitation.
@@ -40,7 +42,7 @@ Nobody joins by themselves, and someone who isn't signed in sees nothing.
 ## Other rules
 - An entry is dated when it's saved, and can't be backdated. Striking it out is final, and the student sees who did it and any reason.
 - A senior whose appointment ends can no longer strike out their entries, which still stand.
-- A student can be recorded before they've ever signed in, but not once their account is closed. They then leave the list of students, and their record stays, with a link from People.
+- A student can be recorded before they've ever signed in, but not once their account is closed, and the page doesn't offer it. They then leave the list of students, and their record stays, with a link from People.
 - Each chapter has its own number, from 1 to 114, and up to 300 verses. Adding a juz uses the Kufan counts (Hafs), and leaves alone any chapter that's already there.
 - In the form for recording, Enter picks the chapter whose number or name was typed, with or without its article, before any whose name only contains those letters.
 - A teacher's role never changes, and a student doesn't become a teacher.

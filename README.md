@@ -16,14 +16,15 @@ These take Stet's store and its accounts on trust, including who is signed in an
 - **Entries.** Nobody records their own recitation. Only a teacher or a senior records one, under their own name and the time. An entry never changes, but to be struck out once, and the strike says who did that and when. Only a teacher strikes out another listener's entry.
 - **Chapters.** Only a teacher changes one. Starting from an empty school, every entry's chapter exists, and an entry that stands never has a verse that its chapter lacks. Data that's restored or edited outside the app isn't checked.
 - **Accounts.** Only a teacher adds a person, makes or ends a senior's appointment, gives a code, or closes or reopens an account. Nobody closes their own. A teacher can't be made a senior or a student, or be given a code once they have a password, and nobody's role is raised to teacher after they've been added. The proof stops at the calls to Stet's accounts, in src/account_changes.stet, and leaves out the teacher who comes from the settings.
-- **Names.** Only a teacher gives one. Nobody is given the name of another open account, and no account reopens while another that's open has its name.
+- **Names.** Only a teacher gives one. Nobody is given the name of another open account, and no account reopens while another that's open has its name. Which spellings count as the same name is only tested.
 
-### Of the exports
+### Of the exports that it has today
+A query that's added later needs a sign-in too, but could still give away how many entries a student has. Only the tests look for that.
 - **Who sees what.** Every export needs a sign-in, but for signing in or out and using a code. A student's record and entries go to that student, seniors and teachers, and are refused to anyone else. The register and the list of students go only to listeners, and the list of people only to teachers.
 - **A valid entry or strike is accepted,** and no other is. It's saved as it was sent, and changes no other entry. Only a student whose account is open can be recorded.
 - **A record** is worked out from all of that student's saved entries, and nobody else's. A verse is heard exactly if one that stands has it, and is joined to the next exactly if a single one has both. Each chapter that's been begun is there once, in order.
 - **The list of students** has a line for each one that the page asks for, whose totals and suggestion are those of their record. Choosing whom to ask for is only tested. "Last heard" is the time of an entry of theirs that stands, and that it's the latest is only tested.
-- **A listed entry** has the student, chapter, verses, listener, times and reason that were saved. The names shown, the order, the filters and that no entry is left out are only tested.
+- **A listed entry** has the student, chapter, verses, listener, times and reason that were saved. Who struck it out, the names shown, the order, the filters and that no entry is left out are only tested.
 
 ### Of stretches and joins
 - **An unheard join** is found exactly where two neighboring verses are heard but not joined, and just once.
@@ -35,9 +36,9 @@ These take Stet's store and its accounts on trust, including who is signed in an
 - The store refuses two chapters with one number, and the types refuse a number, a count or a name that's out of range.
 
 ## What's only tested
-- Everything on the page, including how it adds up and draws what's proved above.
+- Everything on the page, including how it adds up and draws what's proved above, which chapter its picker finds, and whom it offers to record.
 - What a code, a password and a closed account do, and how long codes and sessions last.
-- That a teacher's valid change to a chapter or a person is accepted, and that a teacher from the settings gets a name of their own.
+- That a teacher's valid change to a chapter or a person is accepted and does what was asked, such as appointing a senior, and that a teacher from the settings gets a name of their own.
 - That no reply or refusal tells a student whether another was heard, in what, or by whom. That doesn't cover timing, or the counter in an entry's id, which hints at how busy the whole school has been.
 - Races, each in over a hundred orders, and generated calls from three computers at once, against a plain model in src/model.tests.
 - Lost replies, crashes and restarts.
