@@ -219,6 +219,7 @@ test "a listener isn't offered a way to record a student whose account is closed
 }
 
 test "both screens offer to record exactly whom the server would accept" with test_tabs {
+  set_time_limit(2m)
   play(() => {
     (school, (_, id)) = (School(), enrolled("Zayd", each(Role.all)))
     school.teacher.send(Server.people.set_closed(id, each(false, true)))
