@@ -1,11 +1,6 @@
 # Notes
 
 ## Open questions
-- **Is there a join between two chapters?** We assume not. A recitation lies within one chapter, so one that runs on into the next is recorded as two.
-- **Which stretches are "the longest two"?** We take the two neighbors whose lengths add up to the most. Unheard verses between them don't count. A tie goes to the earlier chapter, and then to the earlier verse.
-- **Are two stretches neighbors if there are unheard verses between them?** Stretches that touch always come first. Only when none touch do we suggest crossing a gap, and then one of at most three verses, so that the recitation stays short. So two single verses that touch are suggested before two stretches of forty with one verse between them.
-- **May a senior see other students' records?** We assume so, since a listener has to know what to ask for.
-- **Do the students have email?** We assume not. A teacher hands each a code on paper, and so could use that code to sign in as them, and record under a senior's name.
 - **Should closing a teacher's account end the codes that they handed out?** We assume not, since the students still need them. So a teacher who has left can use a code that they kept, for the rest of its week, even one for a new teacher. Until this is settled, give a new code to everyone who is waiting when a teacher leaves.
 - **May a chapter that has entries be given another number and name?** We assume so, to let a teacher correct one. Its entries go with it, with no warning, so changing Al-Mulk into Al-Qalam credits everyone with Al-Qalam. Two chapters may also have one name.
 
@@ -21,7 +16,7 @@
 | Enter and correct chapters | | | yes |
 | Add people, appoint seniors and close accounts | | | yes |
 
-Nobody joins by themselves, and someone who isn't signed in sees nothing.
+Nobody joins by themselves, and someone who isn't signed in sees nothing. A senior sees every student's record.
 
 ### Names
 - No two open accounts have the same name, whatever its case, its spacing or any characters that aren't drawn. Nobody is given a name that has nothing to see. An account isn't reopened until its name is free. Namesakes who are already saved stay until a teacher renames one. Accents and vowel marks tell names apart, and so do different letters that look alike, such as the Arabic and Persian yeh.
@@ -37,7 +32,10 @@ Nobody joins by themselves, and someone who isn't signed in sees nothing.
 ### Stretches and joins
 - A verse counts as heard only if an entry that stands includes it.
 - Two neighboring verses are joined only if a single entry that stands includes both. Ranges that merely touch stay separate.
+- A recitation lies within one chapter, for now, so one that runs on into the next is recorded as two.
 - The suggested recitation would unite the longest two neighboring stretches, and no shorter one would.
+- Stretches that touch come first, however short, and then those with a gap of up to three verses.
+- "The longest two" have the most heard verses between the two of them. The earliest pair wins a tie, by chapter and then by verse.
 
 ## Other rules
 - An entry is dated when it's saved, and can't be backdated. Striking it out is final, and the student sees who did it and any reason.
@@ -47,6 +45,7 @@ Nobody joins by themselves, and someone who isn't signed in sees nothing.
 - In the form for recording, Enter picks the chapter whose number or name was typed, with or without its article, before any whose name only contains those letters.
 - A teacher's role never changes, and a student doesn't become a teacher.
 - If the server's settings add a teacher while someone is called "Teacher", the new one is "Teacher 2", and so on.
+- Codes go on paper, and a teacher whose account is open is trusted with them.
 - A code works once, within a week. A new code ends the old one, and the person's password.
 - A slip stays on People until the teacher closes it, signs out or reloads the page. Several are shown in turn.
 - A session lasts twelve hours, since computers are shared.
