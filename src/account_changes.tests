@@ -1,5 +1,5 @@
 // What closing a teacher's account does to the codes that they gave.
-import server/scenarios { anonymous }
+import server/scenarios { TestClient, anonymous, kill, start }
 import ./account { signed_in }
 import ./main { play }
 import ./people { enrolled }
@@ -23,5 +23,94 @@ test "a teacher who has left can't get back in with a slip that they kept" {
     code = hamid.send(Server.people.add("Idris", "Idris", :teacher))
     signed_in("teacher").send(Server.people.set_closed(hamid_id, true))
     expect not use_code(code)
+  })
+}
+
+// The first teacher closes and reopens the accounts. Idris is a teacher too, once he's used a code.
+type Giver = teacher | hamid | idris
+type Holder = idris | bilal | yusuf
+type Account = hamid | idris | yusuf
+
+type Step =
+  | give_code(Giver, Holder)
+  | use_newest(Holder)
+  | close(Account)
+  | reopen(Account)
+  | restart
+
+type Steps = List<Step> where it.size <= 10
+
+data Slip { code: Text, giver: Text, holder: Text, works: Bool = true }
+
+// A plain model of the rules for codes, which has every slip that was ever made.
+data Model {
+  slips: List<Slip> = [],
+  closed: Set<Text> = Set(),
+  with_password: Set<Text> = Set.of(["teacher", "hamid"]),
+}
+
+fn Model.end_slips(edit self, is_ended: fn(Slip) -> Bool) {
+  for edit slip in @slips {
+    if is_ended(slip) { slip.works = false }
+  }
+}
+
+fn id_of(teacher: TestClient, username: Str) -> Text {
+  found = teacher.send(Server.people.list()).first_where(it => it.username == username)
+  found?.id else panic("nobody has that username")
+}
+
+// Takes the step on both the server and the model, if it's one that can be taken.
+fn Model.play(edit self, teacher: TestClient, step: Step) {
+  match step {
+    :give_code(by, to) => {
+      (giver, holder) = (by.name, to.name)
+      if @closed.has(giver) or @closed.has(holder) or not @with_password.has(giver) { return }
+      if to is :idris and @with_password.has(holder) { return }
+      code = signed_in(giver).send(Server.people.new_code(id_of(teacher, holder)))
+      @end_slips(slip => slip.holder == holder)
+      @slips.push(Slip { code, giver, holder })
+      _ = @with_password.swap_remove(holder)
+    }
+    :use_newest(holder) => {
+      slip = copy @slips.last_where(it => it.holder == holder.name) else return
+      expect use_code(slip.code) == slip.works
+      if slip.works { _ = @with_password.add(holder.name) }
+      @end_slips(it => it.holder == holder.name)
+    }
+    :close(account) => {
+      teacher.send(Server.people.set_closed(id_of(teacher, account.name), true))
+      _ = @closed.add(account.name)
+      @end_slips(slip => slip.giver == account.name or slip.holder == account.name)
+    }
+    :reopen(account) => {
+      teacher.send(Server.people.set_closed(id_of(teacher, account.name), false))
+      _ = @closed.swap_remove(account.name)
+    }
+    :restart => {
+      kill()
+      start([])
+    }
+  }
+}
+
+test "a code works until it's used or replaced, or its giver's or its holder's account is closed" (
+  steps: Steps,
+) {
+  set_time_limit(3m)
+  play(() => {
+    (teacher, (hamid, _)) = (signed_in("teacher"), enrolled("hamid", :teacher))
+    var model = Model {}
+    for (holder, role) in [("idris", Role.teacher), ("bilal", :senior), ("yusuf", :student)] {
+      code = hamid.send(Server.people.add(holder, holder, role))
+      model.slips.push(Slip { code, giver: "hamid", holder })
+    }
+
+    for step in steps { model.play(teacher, step) }
+
+    for slip in model.slips { expect use_code(slip.code) == slip.works }
+    for username in model.with_password {
+      if not model.closed.has(username) { _ = signed_in(username) }
+    }
   })
 }
