@@ -1,7 +1,6 @@
 # Notes
 
 ## Open questions
-- **Should closing a teacher's account end the codes that they handed out?** We assume not, since the students still need them. So a teacher who has left can use a code that they kept, for the rest of its week, even one for a new teacher. Until this is settled, give a new code to everyone who is waiting when a teacher leaves.
 - **May a chapter that has entries be given another number and name?** We assume so, to let a teacher correct one. Its entries go with it, with no warning, so changing Al-Mulk into Al-Qalam credits everyone with Al-Qalam. Two chapters may also have one name.
 
 ## Rules that always hold
@@ -20,6 +19,11 @@ Nobody joins by themselves, and someone who isn't signed in sees nothing. A seni
 
 ### Names
 - No two open accounts have the same name, whatever its case, its spacing or any characters that aren't drawn. Nobody is given a name that has nothing to see. An account isn't reopened until its name is free. Namesakes who are already saved stay until a teacher renames one. Accents and vowel marks tell names apart, and so do different letters that look alike, such as the Arabic and Persian yeh.
+
+### Codes
+- No code works once the account of the teacher who gave it has been closed, whoever it was for. It's refused in the same words as any wrong code, and reopening the account doesn't bring it back.
+- Codes that other teachers gave still work. If a code was replaced, what counts is who gave the newest.
+- A code from an earlier release, whose giver isn't known, ends when any teacher's account is closed.
 
 ### Entries
 - Nobody records their own recitation.

@@ -1,21 +1,27 @@
 // The only ways to change someone else's account, as the claims in main.stet ensure. `State.rules`
 // can't see most of these changes, so each caller has to prove that they're allowed.
 import server/backend { ShownOnce, Staff, Tx }
-import server/members
+import server/members { Member, Members }
 import server/password_reset
 import ./roles { Role }
 import ./state { database, State }
 
 // Returns the new account's id, and its code.
-pub fn add(staff: Staff, edit tx: Tx, username: Str, role: Role) -> (Text, ShownOnce) {
+pub fn add(
+  staff: Staff,
+  edit db: State,
+  edit tx: Tx,
+  username: Str,
+  role: Role,
+) -> (Text, ShownOnce) {
   proved require roles.is_teacher(tx.role)
   claim if succeeds { was_given(tx, result.0, role) }
 
   member = members.add_account(edit tx, username, members.no_password(), database)
-  (copy member.id, give_code(staff, edit tx, member.id, username, role))
+  (copy member.id, give_code(staff, edit db, edit tx, member.id, username, role))
 }
 
-pub fn replace_code(staff: Staff, edit tx: Tx, id: Str) -> ShownOnce {
+pub fn replace_code(staff: Staff, edit db: State, edit tx: Tx, id: Str) -> ShownOnce {
   proved require roles.is_teacher(tx.role)
   proved require tx.members.get(id) is some(found)
     and (found.invited or not roles.is_teacher(found.role))
@@ -28,12 +34,20 @@ pub fn replace_code(staff: Staff, edit tx: Tx, id: Str) -> ShownOnce {
   // The library only gives a code to someone of a lower rank, and `give_code` puts their role back.
   members.set_role(edit tx, id, Role.student.rank(), members.as_staff(staff), database)
   members.set_password(edit tx, id, members.no_password(), members.as_staff(staff), database)
-  give_code(staff, edit tx, id, member.name, roles.with_rank(member.role))
+  give_code(staff, edit db, edit tx, id, member.name, roles.with_rank(member.role))
 }
 
-fn give_code(staff: Staff, edit tx: Tx, id: Str, username: Str, role: Role) -> ShownOnce {
+fn give_code(
+  staff: Staff,
+  edit db: State,
+  edit tx: Tx,
+  id: Str,
+  username: Str,
+  role: Role,
+) -> ShownOnce {
   (_, code) = password_reset.invite_by_hand(edit tx, username, members.as_staff(staff), database)
   members.set_role(edit tx, id, role.rank(), members.as_staff(staff), database)
+  db.codes.put(id, :given_by(tx.user_id))
   backend.show_once(code)
 }
 
@@ -48,11 +62,28 @@ pub fn set_senior(staff: Staff, edit tx: Tx, id: Str, is_senior: Bool) {
   members.set_role(edit tx, id, role.rank(), members.as_staff(staff), database)
 }
 
-pub fn close(staff: Staff, edit tx: Tx, id: Str) {
-  proved require roles.is_teacher(tx.role) and id != tx.user_id
+pub fn close(staff: Staff, edit db: State, edit tx: Tx, leaver: Member) {
+  proved require roles.is_teacher(tx.role) and leaver.id != tx.user_id
   claim members.set_role never called
 
-  members.disable(edit tx, id, members.as_staff(staff), database)
+  for holder in losing_codes(db, tx.members, leaver) {
+    // Signing someone out everywhere is how the library ends their code.
+    members.end_sessions(edit tx, holder.id, members.as_staff(staff), database)
+    db.codes.put(holder.id, :ended)
+  }
+
+  members.disable(edit tx, leaver.id, members.as_staff(staff), database)
+}
+
+// Those whose unused codes end when the leaver's account is closed, which may include the leaver.
+pub fn losing_codes(db: State, accounts: Members, leaver: Member) -> List<Member> {
+  accounts.list().items.filter(
+    holder => holder.invited and match db.codes.get(holder.id) {
+      some(:given_by(teacher_id)) => leaver.id == teacher_id or leaver.id == holder.id
+      some(:ended) => false
+      none => roles.is_teacher(leaver.role) or leaver.id == holder.id
+    }
+  )
 }
 
 pub fn reopen(staff: Staff, db: State, edit tx: Tx, id: Str) {

@@ -23,6 +23,7 @@ test "a teacher who has left can't get back in with a slip that they kept" {
     code = hamid.send(Server.people.add("Idris", "Idris", :teacher))
     signed_in("teacher").send(Server.people.set_closed(hamid_id, true))
     expect not use_code(code)
+    expect anonymous().send(Server.account.choose_password(code, "short")) fails e and e.field == "code"
   })
 }
 

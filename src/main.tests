@@ -3,12 +3,12 @@ import calls { Edit }
 import sim
 import tasks
 import test_tabs { css, open_tab }
-import server/scenarios { Reply, kill, start, wait }
+import server/scenarios { Reply, anonymous, kill, start, wait }
 import ../share/quran { Chapter }
 import ./account { sign_in_by_form, signed_in }
 import ./chapters { al_mulk }
 import ./entries { School }
-import ./people
+import ./people { enrolled }
 import ./register
 import ./students { mid_term }
 
@@ -90,6 +90,30 @@ test "of three who take one name at the same time, just one gets it" with scenar
     everyone = school.teacher.send(Server.people.list())
     expect everyone.count(it => it.name == "Yusuf" and it.standing is not :closed) == 1
     expect everyone.any(it => it.username == "yusuf2") == (replies[1].status() == 200)
+  })
+}
+
+test "a code that's used, or given, just as its giver's account is closed doesn't work afterward"
+    with scenarios {
+  play(() => {
+    (teacher, (hamid, hamid_id)) = (signed_in("teacher"), enrolled("Hamid", :teacher))
+    code = hamid.send(Server.people.add("Idris", "idris", :teacher))
+    replies = race(3, i => match i {
+      0 => teacher.post_call(Server.people.set_closed(hamid_id, true))
+      1 => anonymous().post_call(Server.account.choose_password(code, "a-password"))
+      else => hamid.post_call(Server.people.add("Umar", "umar", :teacher))
+    })
+
+    expect replies[0].status() == 200 and replies[1].status() is 200 | 400
+    expect (teacher.send(Server.people.list())[2].standing is :active)
+      == (replies[1].status() == 200)
+    expect replies[2].status() is 200 | 401
+    if replies[2].status() == 200 {
+      late_code = replies[2].text_at("")
+      expect late_code.size == code.size
+      expect anonymous().send(Server.account.choose_password(late_code, "a-password")) fails e
+        and e.field == "code"
+    }
   })
 }
 

@@ -75,14 +75,14 @@ export mutation add(
     fail calls.invalid("Someone already has that username.", field: "username")
   }
 
-  (id, code) = account_changes.add(staff, edit tx, username, role)
+  (id, code) = account_changes.add(staff, edit db, edit tx, username, role)
   check_name(db, tx, name, id)
   db.names.put(id, name)
   code
 }
 
 // For a lost code or a forgotten password, neither of which works afterward.
-export mutation new_code(staff: Staff, edit _db: State, edit tx: Tx, id: Text) -> ShownOnce {
+export mutation new_code(staff: Staff, edit db: State, edit tx: Tx, id: Text) -> ShownOnce {
   access.check_is_teacher(tx)
   member = find(tx, id)
   if member.disabled {
@@ -93,7 +93,7 @@ export mutation new_code(staff: Staff, edit _db: State, edit tx: Tx, id: Text) -
     fail calls.forbidden("A teacher's password can't be replaced.")
   }
 
-  account_changes.replace_code(staff, edit tx, id)
+  account_changes.replace_code(staff, edit db, edit tx, id)
 }
 
 export mutation rename(_: Staff, edit db: State, edit tx: Tx, id: Text, name: Edit<Name>) -> Name {
@@ -114,16 +114,18 @@ export mutation set_senior(staff: Staff, edit _db: State, edit tx: Tx, id: Text,
   account_changes.set_senior(staff, edit tx, id, is_senior)
 }
 
-// For someone who has left. They're signed out and can't sign in, and their entries stay.
+// For someone who has left. They're signed out and can't sign in, any unused codes that they gave
+// end, and their entries stay.
 export mutation set_closed(staff: Staff, edit db: State, edit tx: Tx, id: Text, is_closed: Bool) {
   access.check_is_teacher(tx)
   if id == tx.user_id {
     fail calls.forbidden("Only another teacher can close your account.")
   }
 
-  if is_closed { return account_changes.close(staff, edit tx, id) }
+  member = find(tx, id)
+  if is_closed { return account_changes.close(staff, edit db, edit tx, member) }
 
-  name = db.name_of(find(tx, id).id)
+  name = db.name_of(member.id)
   if is_name_taken(db, tx, name, id) {
     fail calls.invalid("Someone else is now called {name}. Change one of their names first.")
   }

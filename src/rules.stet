@@ -12,6 +12,14 @@ pub fn State.has_no_namesake(self, tx: Tx, id: Str) -> Bool {
   })
 }
 
+fn codes_are_signed(before: State, after: State, tx: Tx) -> Bool {
+  after.codes.all_changes(before.codes, (_, _, new_code) => match new_code {
+    some(:given_by(id)) => roles.is_teacher(tx.role) and id == tx.user_id
+    some(:ended) => true
+    none => false
+  })
+}
+
 fn nobody_records_themselves(before: State, after: State, tx: Tx) -> Bool {
   after.entries.all_new_values(
     before.entries,

@@ -63,10 +63,15 @@ pub EntryIndexes is store.Indexes<Text, Private<Entry>> {
   }
 }
 
+// A person's newest code, which closing an account can end. One that an earlier release gave has no
+// row, so its giver isn't known.
+pub type Code = given_by(teacher_id: Text) | ended
+
 pub type State {
   pub names: store.Table<Text, Name> = store.Table(),  // by account id
   pub chapters: store.Table<Text, Chapter, store.InMemory, ChapterIndexes> = store.Table(),
   pub entries: store.Table<Text, Private<Entry>, store.InMemory, EntryIndexes> = store.Table(),
+  pub codes: store.Table<Text, Code> = store.Table(),  // by the id of the account that it opens
 }
 
 pub State is store.Tables
@@ -110,7 +115,7 @@ pub State is saved_state.Stored {
   // This runs after every change, and nothing is saved if a rule is broken. Each is also proved of
   // every mutation.
   fn rules(before: State, after: State, edit tx: Tx) {
-    State { names, chapters, entries: _ } = after
+    State { names, chapters, entries: _, codes: _ } = after
     is_teacher = roles.is_teacher(tx.role)
 
     names_by_teacher = names.all_changes(before.names, (_, _, _) => is_teacher)
@@ -122,6 +127,12 @@ pub State is saved_state.Stored {
       new_names_are_free(before, after, tx),
     )
     proved require kept_free
+
+    kept_givers = tx.keeps_rule(
+      "a code carries the name of the teacher who gave it",
+      codes_are_signed(before, after, tx),
+    )
+    proved require kept_givers
 
     chapters_by_teacher = chapters.all_changes(before.chapters, (_, _, _) => is_teacher)
     kept_chapters = tx.keeps_rule("only a teacher changes the chapters", chapters_by_teacher)

@@ -16,12 +16,13 @@ fn State.put_for_yusuf(edit self, id: Str, entry: Entry) {
 }
 
 // Returns the rule that this edit breaks, if any. Beforehand, Bilal has heard Yusuf twice,
-// and has struck out one of those entries.
+// and has struck out one of those entries. Yusuf's code has ended.
 fn broken_rule(user_id: Str, role: Role, make_edit: fn(edit State)) -> Text? {
   var before = State {}
   before.chapters.insert("mulk", al_mulk)
   before.put_for_yusuf("old", heard_by("bilal"))
   before.put_for_yusuf("struck", struck_by("bilal"))
+  before.codes.put("yusuf", :ended)
   var after = copy before, tx = saved_state.fake_tx(user_id, Moment.epoch(), role.rank())
   make_edit(edit after)
   saved_state.run_rules(before, after, edit tx)
@@ -50,6 +51,14 @@ expect as_seen("\u{fef3}\u{feee}\u{feb3}\u{fed2}") == as_seen("يوسف")
 
 expect as_seen(each("Abdal Aziz", "Abd Alaziz", "Abd al-Aziz", "Abd al Azīz"))
   != as_seen("Abd al Aziz")
+
+test "a code carries the name of the teacher who gave it" {
+  rule = "a code carries the name of the teacher who gave it"
+  expect broken_rule("idris", :teacher, db => db.codes.put("yusuf", :given_by("idris"))) is none
+  expect broken_rule("idris", :teacher, db => db.codes.put("yusuf", :given_by("hamid"))) == rule
+  expect broken_rule("bilal", :senior, db => db.codes.put("yusuf", :given_by("bilal"))) == rule
+  expect broken_rule("idris", :teacher, db => db.codes.remove("yusuf")) == rule
+}
 
 test "only a teacher changes the chapters" {
   longer = Chapter { ..al_mulk, verse_count: 31 }
