@@ -23,7 +23,7 @@ Nobody joins by themselves, and someone who isn't signed in sees nothing. A seni
 ### Codes
 - No code works once the account of the teacher who gave it has been closed, whoever it was for. It's refused in the same words as any wrong code, and reopening the account doesn't bring it back.
 - Codes that other teachers gave still work. If a code was replaced, what counts is who gave the newest.
-- A code from an earlier release, whose giver isn't known, ends when any teacher's account is closed.
+- A code from an earlier release, whose giver isn't known, ends when any teacher's account is closed. If one was closed before the upgrade, it ends as the server starts.
 
 ### Entries
 - Nobody records their own recitation.

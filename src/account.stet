@@ -1,5 +1,6 @@
 // Signing in, and a person's own account.
 import calls
+import error
 import server/backend { Password, Session, User }
 import server/backend_password_reset
 import ./roles { Role }
@@ -24,9 +25,15 @@ export mutation choose_password(edit session: Session, code: Text, password: Pas
     code.trim(),
     password,
     database,
-    (_, _) => {},
-  ) catch calls.CallError(refusal) {
-    if refusal.code != "bad-link" { fail refusal }
+    (draft, member) => {
+      if draft.state.has_ended_code(member.id) { fail error.forbidden(code: "ended") }
+    },
+  ) catch failure {
+    match failure {
+      calls.CallError(refusal) => if refusal.code != "bad-link" { fail refusal }
+      error.Error(other) => if other.code != "ended" { fail other }
+    }
+
     fail calls.invalid(
       "That code is wrong, used or over a week old. Ask your teacher for a new one.",
       field: "code",

@@ -3,6 +3,7 @@
 import server/backend { ShownOnce, Staff, Tx }
 import server/members { Member, Members }
 import server/password_reset
+import server/rules
 import ./roles { Role }
 import ./state { database, State }
 
@@ -84,6 +85,19 @@ pub fn losing_codes(db: State, accounts: Members, leaver: Member) -> List<Member
       none => roles.is_teacher(leaver.role) or leaver.id == holder.id
     }
   )
+}
+
+// An earlier release closed a teacher's account without ending any codes, and they may have given
+// any of those that are left. No teacher is calling, so this can't have the library end them, and
+// leaves it to `account.choose_password` to refuse them.
+pub fn end_codes_of_earlier_leavers() {
+  database.change(rules.no_caller(), (edit db, edit tx) => {
+    everyone = tx.members.list().items
+    if not everyone.any(it => it.disabled and roles.is_teacher(it.role)) { return }
+    for holder in everyone {
+      if holder.invited and not db.codes.has(holder.id) { db.codes.put(holder.id, :ended) }
+    }
+  })
 }
 
 pub fn reopen(staff: Staff, db: State, edit tx: Tx, id: Str) {
