@@ -51,5 +51,8 @@ Nobody joins by themselves, and someone who isn't signed in sees nothing. A seni
 - If the server's settings add a teacher while someone is called "Teacher", the new one is "Teacher 2", and so on.
 - Codes go on paper, and a teacher whose account is open is trusted with them.
 - A code works once, within a week. A new code ends the old one, and the person's password.
+- Before a teacher's account is closed, the page names the other open accounts whose codes will end. A code that's given while it's asking ends too, and doesn't hold up the closing.
+- Someone whose code was ended by a closing shows as "Needs a new code" until any teacher gives one, and can still be recorded. That includes someone whose own account was closed and reopened before they used their code.
+- Someone whose code has only run out still shows as waiting to use it, and is named when its giver's account is closed.
 - A slip stays on People until the teacher closes it, signs out or reloads the page. Several are shown in turn.
 - A session lasts twelve hours, since computers are shared.

@@ -1,4 +1,5 @@
 // What closing a teacher's account does to the codes that they gave.
+import test_tabs { BrowserTab, css }
 import client/new_token
 import server/rules
 import server/saved_state
@@ -6,7 +7,9 @@ import server/scenarios { TestClient, anonymous, kill, run_command, start }
 import server/store
 import ./account { signed_in }
 import ./main { play }
-import ./people { enrolled }
+import ./chapters { al_mulk }
+import ./entries
+import ./people { Standing, enrolled }
 
 with scenarios
 
@@ -21,6 +24,11 @@ fn use_code(code: Str) -> Bool {
   false
 }
 
+fn id_of(teacher: TestClient, username: Str) -> Text {
+  found = teacher.send(Server.people.list()).first_where(it => it.username == username)
+  found?.id else panic("nobody has that username")
+}
+
 test "a teacher who has left can't get back in with a slip that they kept" {
   play(() => {
     (hamid, hamid_id) = enrolled("Hamid", :teacher)
@@ -29,6 +37,67 @@ test "a teacher who has left can't get back in with a slip that they kept" {
     expect not use_code(code)
     expect anonymous().send(Server.account.choose_password(code, "short")) fails e
       and e.field == "code"
+  })
+}
+
+// Closes the account from People, and returns who the page first said would need a new code.
+fn close_on_page(tab: BrowserTab, name: Str) -> Text? {
+  for label in ["Manage {name}", "Close account"] { tab.click(label) }
+  question = tab.texts(css("dialog p"))[0]
+  tab.click("Close it")
+  (try question.cut_text("that they made. ").1).cut_text(" will need a new code").0
+}
+
+fn status_of(tab: BrowserTab, name: Str) -> Text {
+  tab.texts(css("tr:has([aria-label='Manage {name}']) .status"))[0]
+}
+
+test "closing a teacher's account names whose codes end, and any teacher can give them new ones"
+    with test_tabs {
+  play(() => {
+    (teacher, (hamid, _)) = (signed_in("teacher"), enrolled("Hamid", :teacher))
+    codes = [("Idris", Role.teacher), ("Bilal", :senior), ("Yusuf", :student)].map(
+      ((name, role)) => hamid.send(Server.people.add(name, name, role))
+    )
+    zayd_code = teacher.send(Server.people.add("Zayd", "Zayd", :student))
+    tab = teacher.open_tab("/people")
+    expect close_on_page(tab, "Hamid") == "Idris, Bilal, and Yusuf"
+    expect not codes.any(code => use_code(code))
+    for name in ["Idris", "Bilal", "Yusuf"] { expect status_of(tab, name) == "Needs a new code" }
+    expect status_of(tab, "Zayd") == "Waiting to use their code" and use_code(zayd_code)
+    mulk = teacher.send(Server.chapters.add(al_mulk))
+    _ = teacher.send(Server.entries.record(id_of(teacher, "Yusuf"), mulk, 1, 10))
+
+    for label in ["Manage Hamid", "Reopen account"] { tab.click(label) }
+    kill()
+    start([])
+    expect not codes.any(code => use_code(code))
+    for label in ["Manage Idris", "Give a new code", "Make a code"] { tab.click(label) }
+    code = tab.texts(css(".slip .code"))[0]
+    tab.click("Done")
+    expect status_of(tab, "Idris") == "Waiting to use their code" and use_code(code)
+    expect signed_in("Idris").send(Server.account.me()).role is :teacher
+    expect close_on_page(tab, "Hamid") is none
+  })
+}
+
+test "what counts is who gave the newest code, and a password that was chosen stays"
+    with test_tabs {
+  play(() => {
+    (teacher, (hamid, _)) = (signed_in("teacher"), enrolled("Hamid", :teacher))
+    expect use_code(hamid.send(Server.people.add("Umar", "Umar", :student)))
+    _ = hamid.send(Server.people.add("Salim", "Salim", :student))
+    salim_code = teacher.send(Server.people.new_code(id_of(teacher, "Salim")))
+    anas_first = teacher.send(Server.people.add("Anas", "Anas", :student))
+    (umar, tab) = (signed_in("Umar"), teacher.open_tab("/people"))
+    anas_second = hamid.send(Server.people.new_code(id_of(teacher, "Anas")))
+
+    expect close_on_page(tab, "Hamid") == "Anas"
+    for client in [umar, signed_in("Umar")] {
+      expect client.send(Server.account.me()).name == "Umar"
+    }
+
+    expect use_code(salim_code) and not use_code(anas_first) and not use_code(anas_second)
   })
 }
 
@@ -61,9 +130,10 @@ fn Model.end_slips(edit self, is_ended: fn(Slip) -> Bool) {
   }
 }
 
-fn id_of(teacher: TestClient, username: Str) -> Text {
-  found = teacher.send(Server.people.list()).first_where(it => it.username == username)
-  found?.id else panic("nobody has that username")
+fn Model.standing(self, username: Str) -> Standing {
+  if @closed.has(username) { return :closed }
+  if @with_password.has(username) { return :active }
+  if @slips.any(it => it.holder == username and it.works) { :waiting } else { :needs_a_new_code }
 }
 
 // Takes the step on both the server and the model, if it's one that can be taken.
@@ -85,6 +155,9 @@ fn Model.play(edit self, teacher: TestClient, step: Step) {
       @end_slips(it => it.holder == holder.name)
     }
     :close(account) => {
+      losers = @slips.filter(it => it.works and it.giver == account.name).map(it => it.holder)
+      named = teacher.send(Server.people.losing_codes(id_of(teacher, account.name)))
+      expect named.map(it => "{it}").sorted() == losers.sorted()
       teacher.send(Server.people.set_closed(id_of(teacher, account.name), true))
       _ = @closed.add(account.name)
       @end_slips(slip => slip.giver == account.name or slip.holder == account.name)
@@ -113,6 +186,10 @@ test "a code works until it's used or replaced, or its giver's or its holder's a
     }
 
     for step in steps { model.play(teacher, step) }
+
+    for person in teacher.send(Server.people.list()) {
+      expect person.standing == model.standing(person.username)
+    }
 
     for slip in model.slips { expect use_code(slip.code) == slip.works }
     for username in model.with_password {
@@ -181,6 +258,8 @@ test "a code whose giver isn't known ends when a teacher's account is closed, bu
   leaver = each("Hamid", "Bilal")
   play_upgrade("nobody", code => {
     teacher = signed_in("teacher")
+    expect teacher.send(Server.people.losing_codes(id_of(teacher, leaver))).has("Yusuf")
+      == (leaver == "Hamid")
     teacher.send(Server.people.set_closed(id_of(teacher, leaver), true))
     expect use_code(code) == (leaver == "Bilal")
   })
@@ -195,6 +274,8 @@ test "a code whose giver isn't known ends if a teacher's account was closed befo
       start([])
     }
 
+    yusuf = signed_in("teacher").send(Server.people.list()).first_where(it => it.name == "Yusuf")
+    expect (yusuf?.standing is some(:waiting)) == (leaver == "Bilal")
     expect use_code(code) == (leaver == "Bilal")
   })
 }

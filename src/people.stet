@@ -3,7 +3,7 @@
 import calls { Edit }
 import fields
 import server/backend { ShownOnce, Staff, Tx }
-import server/members { Member }
+import server/members { Member, Members }
 import ./access
 import ./account_changes
 import ./roles { Role }
@@ -15,8 +15,9 @@ pub type Username = Text
   where 1 <= it.size <= 64 and not it.has(' ') and not it.has('/'),
     "Enter a short username, with no spaces or slashes."
 
-// Someone who is `waiting` has a code, and hasn't chosen a password with it yet.
-pub type Standing = active | waiting | closed
+// Someone who is `waiting` has a code, and hasn't chosen a password with it yet. If closing an
+// account ends that code, they need a new one.
+pub type Standing = active | waiting | needs_a_new_code | closed
 
 pub data Person { key id: Text, name: Name, username: Text, role: Role, standing: Standing }
 
@@ -52,13 +53,23 @@ export query list(_: Staff) -> List<Person> {
     name: database.state().name_of(member.id),
     username: member.name,
     role: roles.with_rank(member.role),
-    standing: standing_of(member),
+    standing: standing_of(database.state(), member),
   })
 }
 
-fn standing_of(member: Member) -> Standing {
+fn standing_of(db: State, member: Member) -> Standing {
   if member.disabled { return :closed }
-  if member.invited { :waiting } else { :active }
+  if not member.invited { return :active }
+  if db.has_ended_code(member.id) { :needs_a_new_code } else { :waiting }
+}
+
+// The other people who would need a new code if this account were closed now.
+export query losing_codes(_: Staff, id: Text) -> List<Name> {
+  (db, accounts) = (database.state(), database.members())
+  account_changes
+    .losing_codes(db, accounts, find(accounts, id))
+    .filter(holder => holder.id != id and not holder.disabled)
+    .map(holder => db.name_of(holder.id))
 }
 
 // Returns their code.
@@ -84,7 +95,7 @@ export mutation add(
 // For a lost code or a forgotten password, neither of which works afterward.
 export mutation new_code(staff: Staff, edit db: State, edit tx: Tx, id: Text) -> ShownOnce {
   access.check_is_teacher(tx)
-  member = find(tx, id)
+  member = find(tx.members, id)
   if member.disabled {
     fail calls.invalid("That account is closed. Reopen it first.")
   }
@@ -97,7 +108,7 @@ export mutation new_code(staff: Staff, edit db: State, edit tx: Tx, id: Text) ->
 }
 
 export mutation rename(_: Staff, edit db: State, edit tx: Tx, id: Text, name: Edit<Name>) -> Name {
-  member = find(tx, id)
+  member = find(tx.members, id)
   new_name = name.over(db.name_of(member.id))
   check_name(db, tx, new_name, member.id)
   db.names.put(member.id, new_name)
@@ -107,7 +118,7 @@ export mutation rename(_: Staff, edit db: State, edit tx: Tx, id: Text, name: Ed
 // If a teacher could be made a student, another could then replace their password.
 export mutation set_senior(staff: Staff, edit _db: State, edit tx: Tx, id: Text, is_senior: Bool) {
   access.check_is_teacher(tx)
-  if roles.is_teacher(find(tx, id).role) {
+  if roles.is_teacher(find(tx.members, id).role) {
     fail calls.forbidden("A teacher's role can't be changed.")
   }
 
@@ -122,7 +133,7 @@ export mutation set_closed(staff: Staff, edit db: State, edit tx: Tx, id: Text, 
     fail calls.forbidden("Only another teacher can close your account.")
   }
 
-  member = find(tx, id)
+  member = find(tx.members, id)
   if is_closed { return account_changes.close(staff, edit db, edit tx, member) }
 
   name = db.name_of(member.id)
@@ -147,6 +158,6 @@ fn is_name_taken(db: State, tx: Tx, name: Str, for_id: Str) -> Bool {
   others.any(other => as_seen(db.name_of(other.id)) == seen)
 }
 
-fn find(tx: Tx, id: Str) -> Member {
-  tx.members.get(id) else fail calls.not_found("There's no such person.")
+fn find(accounts: Members, id: Str) -> Member {
+  accounts.get(id) else fail calls.not_found("There's no such person.")
 }

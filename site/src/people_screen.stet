@@ -1,6 +1,7 @@
 // The teachers' list of accounts.
 import calls
 import icons { Icon }
+import locale
 import extra/data_table { DataTable }
 import widgets/dialog
 import widgets/menus
@@ -77,6 +78,7 @@ view Standing(standing: people.Standing) {
   match standing {
     :active => <span class="status success">"Active"</span>
     :waiting => <span class="status">"Waiting to use their code"</span>
+    :needs_a_new_code => <span class="status danger">"Needs a new code"</span>
     :closed => <span class="status danger">"Closed"</span>
   }
 }
@@ -102,7 +104,14 @@ view PersonMenu(person: Person, is_me: Bool, on.rename, on.slip: Slip) {
   action close_account() {
     skip if running
 
-    detail = "They'll be signed out. Their record stays, and so do the entries that they made."
+    var detail = "They'll be signed out. Their record stays, and so do the entries that they made."
+    if @is_teacher {
+      names = await Server.people.losing_codes(person.id)
+      if not names.is_empty() {
+        detail += " {locale.list(names)} will need a new code, since this ends the one they have."
+      }
+    }
+
     if await dialog.confirm(
       "Close {person.name}'s account?",
       detail: detail,
@@ -121,7 +130,7 @@ view PersonMenu(person: Person, is_me: Bool, on.rename, on.slip: Slip) {
       </menus.MenuItem>
     }
     <menus.MenuItem on.click={on.rename()}>"Change name"</menus.MenuItem>
-    if person.standing is :waiting or not (@is_teacher or @is_closed) {
+    if person.standing is :waiting | :needs_a_new_code or not (@is_teacher or @is_closed) {
       <menus.MenuItem on.click={give_new_code()}>"Give a new code"</menus.MenuItem>
     }
     if @is_closed {
