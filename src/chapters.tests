@@ -1,10 +1,11 @@
-import test_tabs { css }
+import test_tabs { BrowserTab, css }
 import server/scenarios
 import ./account { signed_in }
 import ./entries { School }
 import ./main { play }
 
 pub const al_mulk = Chapter { number: 67, name: "Al-Mulk", verse_count: 30 }
+const al_qalam = Chapter { number: 68, name: "Al-Qalam", verse_count: 52 }
 pub const ya_sin = Chapter { number: 36, name: "Ya-Sin", verse_count: 83 }
 
 test "a teacher adds, corrects and removes chapters, which are listed in the Quran's order"
@@ -87,5 +88,24 @@ test "a chapter isn't entered twice" with scenarios {
     id = teacher.send(Server.chapters.add(ya_sin))
     renumber = Server.chapters.update(id, Edit.of(ya_sin, Chapter { ..ya_sin, number: 67 }))
     expect teacher.send(renumber) fails e and e.message == "Chapter 67 is already here, as Al-Mulk."
+  })
+}
+
+fn fill_in(tab: BrowserTab, chapter: Chapter) {
+  tab.type("Number in the Quran", "{chapter.number}")
+  tab.type("Name", chapter.name)
+  tab.type("Verse count", "{chapter.verse_count}")
+}
+
+test "saving the form doesn't by itself credit a student with another chapter"
+    with scenarios, test_tabs {
+  play(() => {
+    school = School()
+    _ = school.hear(school.bilal, 1, 30)
+    tab = school.teacher.open_tab("/chapters")
+    for label in ["Change Al-Mulk", "Edit"] { tab.click(label) }
+    fill_in(tab, al_qalam)
+    tab.click("Save")
+    expect school.stretches() == ["Al-Mulk 1-30"]
   })
 }
