@@ -1,5 +1,6 @@
 import test_tabs { BrowserTab, css }
-import server/scenarios
+import server/scenarios { Reply }
+import ../share/quran { ChapterName }
 import ./account { signed_in }
 import ./entries { School }
 import ./main { play }
@@ -107,5 +108,103 @@ test "saving the form doesn't by itself credit a student with another chapter"
     fill_in(tab, al_qalam)
     tab.click("Save")
     expect school.stretches() == ["Al-Mulk 1-30"]
+  })
+}
+
+// ## Any order of changes, against a plain model
+
+// With so few numbers and names, they often clash. A step picks a chapter by its place in the list.
+type Number = Int where 66 <= it <= 68
+type Place = Int where 0 <= it < 3
+
+table Spelling | typed: ChapterName {
+  mulk         | "Al-Mulk"
+  loud_mulk    | "AL-MULK"
+  qalam        | "Al-Qalam"
+  tabarak      | "Tabarak"
+}
+
+type Step =
+  | add(Number, Spelling)
+  | add_juz
+  | correct(Place, Number?, Spelling?)
+  | remove(Place)
+  | record(Place, is_struck: Bool)
+
+type Steps = List<Step> where it.size <= 10
+
+data Row { id: Text, chapter: Chapter, entry_count: Int = 0 }
+
+// Takes the step on the server. Returns what the chapters should then be, but for new ones' ids.
+fn play_step(school: School, take rows: List<Row>, step: Step) -> List<Row> {
+  teacher = school.teacher
+  match step {
+    :add(number, spelling) => {
+      chapter = Chapter { number, name: spelling.typed, verse_count: 30 }
+      is_allowed = rows.all(it => it.chapter.number != number)
+      expect was_saved(teacher.post_call(Server.chapters.add(chapter))) == is_allowed
+      if is_allowed { rows.push(Row { id: "", chapter }) }
+    }
+    :add_juz => {
+      missing = List
+        .filled_by(11, i => 67 + i)
+        .filter(number => rows.all(it => it.chapter.number != number))
+      expect was_saved(teacher.post_call(Server.chapters.add_portion(:tabarak)))
+      rows.append(missing.map(number => Row { id: "", chapter: standard_chapter(number) }))
+    }
+    :correct(place, number, spelling) => {
+      Row { id, chapter: was, entry_count } = copy rows.get(place) else return rows
+      now = Chapter {
+        number: number else was.number,
+        name: spelling?.typed else was.name,
+        verse_count: was.verse_count + 1,
+      }
+
+      is_allowed = rows.all(it => it.id == id or it.chapter.number != now.number)
+        and (entry_count == 0 or (now.number, now.name) == (was.number, was.name))
+      expect was_saved(teacher.post_call(Server.chapters.update(id, Edit.of(was, now))))
+        == is_allowed
+      if is_allowed { rows[place].chapter = now }
+    }
+    :remove(place) => {
+      Row { id, chapter, entry_count } = copy rows.get(place) else return rows
+      reply = teacher.post_call(Server.chapters.remove(Seen.of(ListedChapter { id, chapter })))
+      expect was_saved(reply) == (entry_count == 0)
+      if entry_count == 0 { _ = rows.remove(place) }
+    }
+    :record(place, is_struck) => {
+      row = copy rows.get(place) else return rows
+      id = school.bilal.send(Server.entries.record(school.yusuf_id, row.id, 1, 5))
+      if is_struck { teacher.send(Server.entries.strike_out(id, "")) }
+      rows[place].entry_count += 1
+    }
+  }
+
+  rows.sorted_by(it => it.chapter.number)
+}
+
+fn was_saved(reply: Reply) -> Bool {
+  expect reply.status() is 200 | 400
+  reply.status() == 200
+}
+
+test "whatever is done to the chapters, the server agrees with the model" (steps: Steps)
+    with scenarios {
+  set_time_limit(3m)
+  play(() => {
+    school = School()
+    var rows: List<Row> = [
+      Row { id: school.yasin, chapter: ya_sin },
+      Row { id: school.mulk, chapter: al_mulk },
+    ]
+    for step in [Step.record(1, is_struck: false)] + steps {
+      rows = play_step(school, rows, step)
+      listed = school.teacher.send(Server.chapters.list())
+      expect listed.map(it => it.chapter) == rows.map(it => it.chapter)
+      for place, edit row in rows {
+        if row.id.is_empty() { row.id = listed[place].id }
+        expect row.id == listed[place].id
+      }
+    }
   })
 }
