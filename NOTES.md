@@ -1,7 +1,7 @@
 # Notes
 
 ## Open questions
-- **May a chapter that has entries be given another number and name?** We assume so, to let a teacher correct one. Its entries go with it, with no warning, so changing Al-Mulk into Al-Qalam credits everyone with Al-Qalam. Two chapters may also have one name.
+None.
 
 ## Rules that always hold
 ### Who may do what
@@ -33,6 +33,9 @@ Nobody joins by themselves, and someone who isn't signed in sees nothing. A seni
 - An entry that stands has only verses that its chapter has.
 - A chapter that has entries isn't removed.
 
+### Chapters
+- A chapter's entries never come under another number or name unless a teacher confirmed it. That goes by the entries that it has when it's saved, even those that are struck out. Changing only the verse count, or a chapter with no entries, asks nothing.
+
 ### Stretches and joins
 - A verse counts as heard only if an entry that stands includes it.
 - Two neighboring verses are joined only if a single entry that stands includes both. Ranges that merely touch stay separate.
@@ -46,6 +49,7 @@ Nobody joins by themselves, and someone who isn't signed in sees nothing. A seni
 - A senior whose appointment ends can no longer strike out their entries, which still stand.
 - A student can be recorded before they've ever signed in, but not once their account is closed, and the page doesn't offer it. They then leave the list of students, and their record stays, with a link from People.
 - Each chapter has its own number, from 1 to 114, and up to 300 verses. Adding a juz uses the Kufan counts (Hafs), and leaves alone any chapter that's already there.
+- The question before a chapter is corrected gives its old and new number and name, and how many entries go with it, and says to add a different chapter instead. Even a change of case asks. Declining saves nothing, and leaves the form open. If another entry is made while the page is asking, it asks again.
 - In the form for recording, Enter picks the chapter whose number or name was typed, with or without its article, before any whose name only contains those letters.
 - A teacher's role never changes, and a student doesn't become a teacher.
 - If the server's settings add a teacher while someone is called "Teacher", the new one is "Teacher 2", and so on.

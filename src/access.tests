@@ -88,8 +88,8 @@ fn set_up_student(name: Str) -> Customer {
     staff: [copy teacher, copy senior],  // They may see every student's record.
     staff_only: [
       "/_calls/people/*", "/_calls/chapters/add", "/_calls/chapters/add_portion",
-      "/_calls/chapters/update", "/_calls/chapters/remove", "/_calls/entries/*",
-      "/_calls/register/of_school", "/_calls/roster/*",
+      "/_calls/chapters/entry_count", "/_calls/chapters/update", "/_calls/chapters/remove",
+      "/_calls/entries/*", "/_calls/register/of_school", "/_calls/roster/*",
     ],
     refused: [(signed_out, "/_calls/account/me"), (senior, only_for_teachers)],
     leavers: [(leaver, teacher.new_call(Server.people.set_closed(leaver_id, true)))],

@@ -20,6 +20,11 @@ export query list(_: User, db: State) -> List<ListedChapter> {
 
 export query one(_: User, db: State, id: Text) -> Chapter { find(db, id) }
 
+// This includes those that are struck out.
+export query entry_count(_: Staff, db: State, id: Text) -> Int {
+  db.entries.count_by(it => it.chapter, id)
+}
+
 // allow(mass-assignment): a teacher sets all of a chapter.
 export mutation add(_: Staff, edit db: State, edit tx: Tx, chapter: Chapter) -> Text {
   id = tx.new_id()
@@ -41,9 +46,18 @@ export mutation add_portion(_: Staff, edit db: State, edit tx: Tx, portion: Port
   }
 }
 
+// `confirmed_entries` is how many entries the teacher has agreed to put under another number or
+// name.
 // allow(mass-assignment): a teacher sets all of a chapter.
-export mutation update(staff: Staff, edit db: State, id: Text, change: Edit<Chapter>) -> Chapter {
-  chapter = change.over(find(db, id))
+export mutation update(
+  staff: Staff,
+  edit db: State,
+  id: Text,
+  change: Edit<Chapter>,
+  confirmed_entries: Int = 0,
+) -> Chapter {
+  saved = find(db, id)
+  chapter = change.over(saved)
   check_number_is_free(db, id, chapter)
   last_heard = access.last_verse_heard(db, User.of_staff(staff), id)
   if chapter.verse_count < last_heard {
@@ -51,6 +65,12 @@ export mutation update(staff: Staff, edit db: State, id: Text, change: Edit<Chap
       "An entry goes up to verse {last_heard}. If it's wrong, strike it out first.",
       field: "verse_count",
     )
+  }
+
+  count = entry_count(staff, db, id)
+  is_relabeled = chapter.number != saved.number or chapter.name != saved.name
+  if is_relabeled and count > 0 and count != confirmed_entries {
+    fail calls.invalid("That chapter has entries, so confirm the change.").with_code("unconfirmed")
   }
 
   db.chapters.put(id, chapter)

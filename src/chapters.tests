@@ -1,5 +1,5 @@
 import test_tabs { BrowserTab, css }
-import server/scenarios { Reply }
+import server/scenarios { Reply, wait }
 import ../share/quran { ChapterName }
 import ./account { signed_in }
 import ./entries { School }
@@ -111,11 +111,98 @@ test "saving the form doesn't by itself credit a student with another chapter"
   })
 }
 
+// What the page is asking the teacher to confirm, if anything.
+fn question(tab: BrowserTab) -> Text? { copy tab.texts(css("dialog p")).first() }
+
+test "a chapter that has entries gets another number and name only if the teacher confirms it"
+    with scenarios, test_tabs {
+  play(() => {
+    school = School()
+    for (first, last) in [(1, 10), (11, 20)] { _ = school.hear(school.bilal, first, last) }
+    school.teacher.send(Server.entries.strike_out(school.hear(school.bilal, 21, 30), ""))
+    _ = school.bilal.send(Server.entries.record(school.yusuf_id, school.yasin, 1, 5))
+    tab = school.teacher.open_tab("/chapters")
+    for label in ["Change Al-Mulk", "Edit"] { tab.click(label) }
+    fill_in(tab, al_qalam)
+    tab.click("Save")
+    expect question(tab)
+      == "Chapter 67, Al-Mulk, will become chapter 68, Al-Qalam, and its 3 entries will go with it. If that's a different chapter, add it instead."
+
+    tab.click("No, go back")
+    expect school.teacher.send(Server.chapters.one(school.mulk)) == al_mulk
+    expect school.stretches() == ["Ya-Sin 1-5", "Al-Mulk 1-10", "Al-Mulk 11-20"]
+    expect question(tab) is none and tab.value("Name") == "Al-Qalam"
+
+    tab.click("Save")
+    tab.set_network(each(:ok, :lost_reply(1)), only: "chapters/update")
+    tab.click("Yes, correct it")
+    wait(45s)
+    expect tab.count(css("dialog")) == 0
+    expect tab.texts(css("td:not(:last-child)")) == ["Ya-Sin", "36", "83", "Al-Qalam", "68", "52"]
+    expect school.stretches() == ["Ya-Sin 1-5", "Al-Qalam 1-10", "Al-Qalam 11-20"]
+  })
+}
+
+test "nothing is asked for only a verse count, or a chapter with no entries"
+    with scenarios, test_tabs {
+  play(() => {
+    school = School()
+    has_entry = each(false, true)
+    if has_entry { _ = school.hear(school.bilal, 1, 10) }
+    chapter = if has_entry { Chapter { ..al_mulk, verse_count: 31 } } else { al_qalam }
+    tab = school.teacher.open_tab("/chapters")
+    for label in ["Change Al-Mulk", "Edit"] { tab.click(label) }
+    fill_in(tab, chapter)
+    tab.click("Save")
+    expect tab.count(css("dialog")) == 0
+    expect school.teacher.send(Server.chapters.one(school.mulk)) == chapter
+  })
+}
+
+test "the question goes by the entries that there are at saving, and is asked again if more come"
+    with scenarios, test_tabs {
+  play(() => {
+    school = School()
+    tab = school.teacher.open_tab("/chapters")
+    for label in ["Change Al-Mulk", "Edit"] { tab.click(label) }
+    _ = school.hear(school.bilal, 1, 10)
+    tab.type("Number in the Quran", "76")
+    tab.click("Save")
+    expect question(tab)?.contains("chapter 76, Al-Mulk, and its 1 entry will") == true
+
+    _ = school.hear(school.bilal, 11, 20)
+    tab.click("Yes, correct it")
+    expect question(tab)?.contains("its 2 entries") == true
+    expect school.teacher.send(Server.chapters.one(school.mulk)) == al_mulk
+    tab.click("Yes, correct it")
+    expect school.teacher.send(Server.chapters.one(school.mulk)).number == 76
+  })
+}
+
+test "a confirmation doesn't undo a correction that was saved while the page was asking"
+    with scenarios, test_tabs {
+  play(() => {
+    school = School()
+    _ = school.hear(school.bilal, 1, 10)
+    tab = school.teacher.open_tab("/chapters")
+    for label in ["Change Al-Mulk", "Edit"] { tab.click(label) }
+    fill_in(tab, al_qalam)
+    tab.click("Save")
+    other = Chapter { ..al_mulk, name: "Tabarak" }
+    _ = school.teacher.send(Server.chapters.update(school.mulk, Edit.of(al_mulk, other), 1))
+    wait(each(0s, 5s))
+    tab.click("Yes, correct it")
+    expect school.teacher.send(Server.chapters.one(school.mulk)) == other
+    expect tab.is_visible("Edit chapter")
+  })
+}
+
 // ## Any order of changes, against a plain model
 
 // With so few numbers and names, they often clash. A step picks a chapter by its place in the list.
 type Number = Int where 66 <= it <= 68
 type Place = Int where 0 <= it < 3
+type Few = Int where 0 <= it <= 2
 
 table Spelling | typed: ChapterName {
   mulk         | "Al-Mulk"
@@ -127,7 +214,7 @@ table Spelling | typed: ChapterName {
 type Step =
   | add(Number, Spelling)
   | add_juz
-  | correct(Place, Number?, Spelling?)
+  | correct(Place, Number?, Spelling?, confirmed_entries: Few)
   | remove(Place)
   | record(Place, is_struck: Bool)
 
@@ -152,7 +239,7 @@ fn play_step(school: School, take rows: List<Row>, step: Step) -> List<Row> {
       expect was_saved(teacher.post_call(Server.chapters.add_portion(:tabarak)))
       rows.append(missing.map(number => Row { id: "", chapter: standard_chapter(number) }))
     }
-    :correct(place, number, spelling) => {
+    :correct(place, number, spelling, confirmed_entries) => {
       Row { id, chapter: was, entry_count } = copy rows.get(place) else return rows
       now = Chapter {
         number: number else was.number,
@@ -161,9 +248,10 @@ fn play_step(school: School, take rows: List<Row>, step: Step) -> List<Row> {
       }
 
       is_allowed = rows.all(it => it.id == id or it.chapter.number != now.number)
-        and (entry_count == 0 or (now.number, now.name) == (was.number, was.name))
-      expect was_saved(teacher.post_call(Server.chapters.update(id, Edit.of(was, now))))
-        == is_allowed
+        and ([0, confirmed_entries].has(entry_count)
+          or (now.number, now.name) == (was.number, was.name))
+      reply = teacher.post_call(Server.chapters.update(id, Edit.of(was, now), confirmed_entries))
+      expect was_saved(reply) == is_allowed
       if is_allowed { rows[place].chapter = now }
     }
     :remove(place) => {

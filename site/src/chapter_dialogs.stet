@@ -1,5 +1,7 @@
 // The forms that add a chapter and correct one.
+import calls { Edit, LateEdit }
 import editing { Draft }
+import form_state
 import widgets/dialog
 import ../../share/quran { Chapter }
 import ../../src/chapters { ListedChapter }
@@ -30,15 +32,26 @@ pub view NewChapterDialog(on.close) {
 pub view EditChapterDialog(listed: ListedChapter, on.close) {
   var draft = Draft.of(listed.chapter)
 
-  <dialog.Dialog aria-label="Edit chapter" on.close={on.close()}>
-    <form
-      edits={edit @draft}
-      key={listed.id}
-      on.submit={
-        await Server.chapters.update(listed.id, form)
-        on.close()
+  // Only the server knows what entries the chapter has by now, so it says when to ask.
+  action save(change: Edit<Chapter>) {
+    skip if running
+
+    var confirmed_entries = 0
+    loop {
+      await Server.chapters.update(listed.id, change, confirmed_entries) catch refusal {
+        if refusal.code != "unconfirmed" { fail refusal }
+        confirmed_entries = await Server.chapters.entry_count(listed.id)
+        if not await confirm_correction(change, confirmed_entries) { return }
+        continue
       }
-    >
+
+      on.close()
+      return
+    }
+  }
+
+  <dialog.Dialog aria-label="Edit chapter" on.close={on.close()}>
+    <form edits={edit @draft} key={listed.id} on.submit={save(form)}>
       <h2>"Edit chapter"</h2>
       <ChapterFields chapter={edit @draft}/>
       <footer>
@@ -47,6 +60,18 @@ pub view EditChapterDialog(listed: ListedChapter, on.close) {
       </footer>
     </form>
   </dialog.Dialog>
+}
+
+fn confirm_correction(change: Edit<Chapter>, entry_count: Int) -> Bool {
+  LateEdit { was, now } = form_state.for_later(change)
+  entries = entry_count.with_noun("entry", "entries")
+  await dialog.confirm(
+    "Is this still the same chapter?",
+    detail: "Chapter {was.number}, {was.name}, will become chapter {now.number}, {now.name}, and its {entries} will go with it. If that's a different chapter, add it instead.",
+    accept: "Yes, correct it",
+    decline: "No, go back",
+    is_destructive: true,
+  )
 }
 
 view ChapterFields(edit chapter: Draft<Chapter>) {
