@@ -111,6 +111,50 @@ test "saving the form doesn't by itself credit a student with another chapter"
   })
 }
 
+test "a chapter isn't given another's name, but its own can be respelled"
+    with scenarios, test_tabs {
+  play(() => {
+    teacher = signed_in("teacher")
+    refusal = "Chapter 67 is already called Al-Mulk."
+    mulk = teacher.send(Server.chapters.add(al_mulk))
+    expect teacher.send(Server.chapters.add(Chapter { ..al_qalam, name: "al-mulk" })) fails e
+      and (e.message, e.field) == (refusal, some("name"))
+
+    _ = teacher.send(Server.chapters.add(al_qalam))
+    tab = teacher.open_tab("/chapters")
+    for label in ["Change Al-Qalam", "Edit"] { tab.click(label) }
+    tab.type("Name", "AL-MULK")
+    tab.click("Save")
+    expect tab.texts(css(".field-error")) == [refusal]
+
+    respelled = Chapter { ..al_mulk, name: "AL-MULK" }
+    _ = teacher.send(Server.chapters.update(mulk, Edit.of(al_mulk, respelled)))
+    expect teacher.send(Server.chapters.list()).map(it => it.chapter) == [respelled, al_qalam]
+  })
+}
+
+test "a juz that would repeat a name adds nothing, and names the chapter that's in the way"
+    with scenarios, test_tabs {
+  play(() => {
+    teacher = signed_in("teacher")
+
+    // Al-Haqqah's name is only reached once two other chapters have been added.
+    right = standard_chapter(each(67, 69))
+    mistyped = Chapter { ..right, number: 76 }
+    id = teacher.send(Server.chapters.add(mistyped))
+    tab = teacher.open_tab("/chapters")
+    for label in ["Add several", "Juz Tabarak"] { tab.click(label) }
+    expect tab.is_visible(
+      "Nothing was added, because chapter 76 is already called {right.name}. Correct its number or its name first."
+    )
+    expect teacher.send(Server.chapters.list()).map(it => it.chapter) == [mistyped]
+
+    _ = teacher.send(Server.chapters.update(id, Edit.of(mistyped, right)))
+    for label in ["Add several", "Juz Tabarak"] { tab.click(label) }
+    expect tab.is_visible("11 chapters, with 431 verses")
+  })
+}
+
 // What the page is asking the teacher to confirm, if anything.
 fn question(tab: BrowserTab) -> Text? { copy tab.texts(css("dialog p")).first() }
 
