@@ -251,8 +251,13 @@ type Few = Int where 0 <= it <= 2
 table Spelling | typed: ChapterName {
   mulk         | "Al-Mulk"
   loud_mulk    | "AL-MULK"
+  pasted_mulk  | " Al-\u{200f}Mulk"
   qalam        | "Al-Qalam"
   tabarak      | "Tabarak"
+}
+
+fn look_alike(a: Str, b: Str) -> Bool {
+  a.replace("\u{200f}", "").trim().equals_no_case_ascii(b.replace("\u{200f}", "").trim())
 }
 
 type Step =
@@ -266,13 +271,17 @@ type Steps = List<Step> where it.size <= 10
 
 data Row { id: Text, chapter: Chapter, entry_count: Int = 0 }
 
+fn Row.clashes_with(self, other: Chapter) -> Bool {
+  @chapter.number == other.number or look_alike(@chapter.name, other.name)
+}
+
 // Takes the step on the server. Returns what the chapters should then be, but for new ones' ids.
 fn play_step(school: School, take rows: List<Row>, step: Step) -> List<Row> {
   teacher = school.teacher
   match step {
     :add(number, spelling) => {
       chapter = Chapter { number, name: spelling.typed, verse_count: 30 }
-      is_allowed = rows.all(it => it.chapter.number != number)
+      is_allowed = not rows.any(it => it.clashes_with(chapter))
       expect was_saved(teacher.post_call(Server.chapters.add(chapter))) == is_allowed
       if is_allowed { rows.push(Row { id: "", chapter }) }
     }
@@ -280,8 +289,10 @@ fn play_step(school: School, take rows: List<Row>, step: Step) -> List<Row> {
       missing = List
         .filled_by(11, i => 67 + i)
         .filter(number => rows.all(it => it.chapter.number != number))
-      expect was_saved(teacher.post_call(Server.chapters.add_portion(:tabarak)))
-      rows.append(missing.map(number => Row { id: "", chapter: standard_chapter(number) }))
+      added = missing.map(number => Row { id: "", chapter: standard_chapter(number) })
+      is_allowed = not added.any(new => rows.any(it => it.clashes_with(new.chapter)))
+      expect was_saved(teacher.post_call(Server.chapters.add_portion(:tabarak))) == is_allowed
+      if is_allowed { rows.append(added) }
     }
     :correct(place, number, spelling, confirmed_entries) => {
       Row { id, chapter: was, entry_count } = copy rows.get(place) else return rows
@@ -291,7 +302,7 @@ fn play_step(school: School, take rows: List<Row>, step: Step) -> List<Row> {
         verse_count: was.verse_count + 1,
       }
 
-      is_allowed = rows.all(it => it.id == id or it.chapter.number != now.number)
+      is_allowed = rows.all(it => it.id == id or not it.clashes_with(now))
         and ([0, confirmed_entries].has(entry_count)
           or (now.number, now.name) == (was.number, was.name))
       reply = teacher.post_call(Server.chapters.update(id, Edit.of(was, now), confirmed_entries))

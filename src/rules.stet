@@ -20,6 +20,18 @@ fn codes_are_signed(before: State, after: State, tx: Tx) -> Bool {
   })
 }
 
+// Chapters that already shared a name may keep it.
+fn new_chapter_names_are_free(before: State, after: State) -> Bool {
+  after.chapters.all_changes(before.chapters, (id, old_chapter, new_chapter) => {
+    chapter = new_chapter else return true
+    name = as_seen(chapter.name)
+    if old_chapter is some(previous) and as_seen(previous.name) == name { return true }
+    after.chapters.all().to_list().all(((other_id, other)) => {
+      other_id == id or as_seen(other.name) != name
+    })
+  })
+}
+
 fn nobody_records_themselves(before: State, after: State, tx: Tx) -> Bool {
   after.entries.all_new_values(
     before.entries,

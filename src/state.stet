@@ -140,6 +140,12 @@ pub State is saved_state.Stored {
     kept_chapters = tx.keeps_rule("only a teacher changes the chapters", chapters_by_teacher)
     proved require kept_chapters
 
+    kept_apart = tx.keeps_rule(
+      "no chapter is given the name of another",
+      new_chapter_names_are_free(before, after),
+    )
+    proved require kept_apart
+
     kept_others = tx.keeps_rule(
       "nobody records their own recitation",
       nobody_records_themselves(before, after, tx),

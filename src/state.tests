@@ -67,6 +67,14 @@ test "only a teacher changes the chapters" {
     == "only a teacher changes the chapters"
 }
 
+test "no chapter is given the name of another" {
+  other = Chapter { ..al_mulk, number: 68, name: "Al-Qalam" }
+  namesake = Chapter { ..other, name: each("Al-Mulk", " al-\u{200f}mulk") }
+  expect broken_rule("idris", :teacher, db => db.chapters.put("other", other)) is none
+  expect broken_rule("idris", :teacher, db => db.chapters.put("other", namesake))
+    == "no chapter is given the name of another"
+}
+
 test "nobody records their own recitation" {
   expect broken_rule(
     "yusuf",
