@@ -35,6 +35,7 @@ Nobody joins by themselves, and someone who isn't signed in sees nothing. A seni
 
 ### Chapters
 - A chapter's entries never come under another number or name unless a teacher confirmed it. That goes by the entries that it has when it's saved, even those that are struck out. Changing only the verse count, or a chapter with no entries, asks nothing.
+- No chapter is given the name of another, compared as people's names are. The refusal gives the other's number. Chapters that already share a name stay, and can still be corrected.
 
 ### Stretches and joins
 - A verse counts as heard only if an entry that stands includes it.
@@ -48,7 +49,7 @@ Nobody joins by themselves, and someone who isn't signed in sees nothing. A seni
 - An entry is dated when it's saved, and can't be backdated. Striking it out is final, and the student sees who did it and any reason.
 - A senior whose appointment ends can no longer strike out their entries, which still stand.
 - A student can be recorded before they've ever signed in, but not once their account is closed, and the page doesn't offer it. They then leave the list of students, and their record stays, with a link from People.
-- Each chapter has its own number, from 1 to 114, and up to 300 verses. Adding a juz uses the Kufan counts (Hafs), and leaves alone any chapter that's already there.
+- Each chapter has its own number, from 1 to 114, and up to 300 verses. Adding a juz uses the Kufan counts (Hafs), and leaves alone any chapter that's already there. If it would repeat a name, it adds nothing, and names a chapter that's in the way.
 - The question before a chapter is corrected gives its old and new number and name, and how many entries go with it, and says to add a different chapter instead. Even a change of case asks. Declining saves nothing, and leaves the form open. If another entry is made while the page is asking, it asks again.
 - In the form for recording, Enter picks the chapter whose number or name was typed, with or without its article, before any whose name only contains those letters.
 - A teacher's role never changes, and a student doesn't become a teacher.

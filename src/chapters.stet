@@ -5,7 +5,7 @@ import server/backend { Staff, Tx, User }
 import ../share/quran { Chapter }
 import ../share/standard_chapters { Portion, standard_chapter }
 import ./access
-import ./state { State }
+import ./state { as_seen, State }
 
 pub data ListedChapter { key id: Text, chapter: Chapter }
 
@@ -29,6 +29,7 @@ export query entry_count(_: Staff, db: State, id: Text) -> Int {
 export mutation add(_: Staff, edit db: State, edit tx: Tx, chapter: Chapter) -> Text {
   id = tx.new_id()
   check_number_is_free(db, id, chapter)
+  check_name_is_free(db, chapter.name)
   db.chapters.insert(id, chapter)
   id
 }
@@ -40,9 +41,15 @@ export mutation add_portion(_: Staff, edit db: State, edit tx: Tx, portion: Port
       if (old db).chapters.row(id) is some(entered) { db.chapters.row(id) == entered }
     }
 
-    if db.chapters.find(it => it.number, number) is none {
-      db.chapters.insert(tx.new_id(), standard_chapter(number))
+    if db.chapters.find(it => it.number, number) is not none { continue }
+    chapter = standard_chapter(number)
+    if called(db, chapter.name) is some(other) {
+      fail calls.invalid(
+        "Nothing was added, because chapter {other.number} is already called {other.name}. Correct its number or its name first."
+      )
     }
+
+    db.chapters.insert(tx.new_id(), chapter)
   }
 }
 
@@ -59,6 +66,7 @@ export mutation update(
   saved = find(db, id)
   chapter = change.over(saved)
   check_number_is_free(db, id, chapter)
+  if as_seen(chapter.name) != as_seen(saved.name) { check_name_is_free(db, chapter.name) }
   last_heard = access.last_verse_heard(db, User.of_staff(staff), id)
   if chapter.verse_count < last_heard {
     fail calls.invalid(
@@ -98,4 +106,15 @@ fn check_number_is_free(db: State, id: Str, chapter: Chapter) {
   if other_id != id {
     fail calls.invalid("Chapter {other.number} is already here, as {other.name}.", field: "number")
   }
+}
+
+fn check_name_is_free(db: State, name: Str) {
+  other = called(db, name) else return
+  fail calls.invalid("Chapter {other.number} is already called {other.name}.", field: "name")
+}
+
+// A chapter whose name a listener would take for this one.
+fn called(db: State, name: Str) -> Chapter? {
+  seen = as_seen(name)
+  db.chapters.all().values().first_where(it => as_seen(it.name) == seen)
 }

@@ -303,7 +303,8 @@ fn play_step(school: School, take rows: List<Row>, step: Step) -> List<Row> {
       }
 
       is_allowed = rows.all(it => it.id == id or not it.clashes_with(now))
-        and ([0, confirmed_entries].has(entry_count)
+        and (entry_count == 0
+          or entry_count == confirmed_entries
           or (now.number, now.name) == (was.number, was.name))
       reply = teacher.post_call(Server.chapters.update(id, Edit.of(was, now), confirmed_entries))
       expect was_saved(reply) == is_allowed
