@@ -1,21 +1,17 @@
 // What closing a teacher's account does to the codes that they gave.
 import test_tabs { BrowserTab, css }
-import client/new_token
-import server/rules
-import server/saved_state
-import server/scenarios { TestClient, anonymous, kill, run_command, start }
-import server/store
+import server/scenarios { TestClient, anonymous, kill, start }
 import ./account { signed_in }
-import ./main { play }
 import ./chapters { al_mulk }
 import ./entries
+import ./main { play }
 import ./people { Standing, enrolled }
 
 with scenarios
 
 // Chooses a password with the code, and returns whether it worked. Any refusal has to be the one
 // that a made-up code gets.
-fn use_code(code: Str) -> Bool {
+pub fn use_code(code: Str) -> Bool {
   reply = anonymous().post_call(Server.account.choose_password(code, "a-password"))
   if reply.status() == 200 { return true }
   made_up =
@@ -24,7 +20,7 @@ fn use_code(code: Str) -> Bool {
   false
 }
 
-fn id_of(teacher: TestClient, username: Str) -> Text {
+pub fn id_of(teacher: TestClient, username: Str) -> Text {
   found = teacher.send(Server.people.list()).first_where(it => it.username == username)
   found?.id else panic("nobody has that username")
 }
@@ -195,87 +191,5 @@ test "a code works until it's used or replaced, or its giver's or its holder's a
     for username in model.with_password {
       if not model.closed.has(username) { _ = signed_in(username) }
     }
-  })
-}
-
-// ## Codes from a release that didn't keep their givers
-
-type EarlierState { names: store.Table<Text, Text> = store.Table() }
-
-EarlierState is store.Tables
-
-EarlierState is saved_state.Stored {
-  keeps_members = true
-
-  fn rules(_before: EarlierState, _after: EarlierState, edit _tx: Tx) {}
-}
-
-// Saves what that release would have: Hamid is a teacher, Bilal a senior, and Yusuf is waiting with
-// a code, which this prints.
-fn earlier_release(closed_username: Str) -> u8 {
-  earlier = saved_state.Database<EarlierState>.new()
-  with saved_state.Store = earlier.open(state.store_options) {
-    password = members.hash_password("a-password", earlier)
-    Console.print(earlier.change(rules.no_caller(), (edit db, edit tx) => {
-      for (name, role) in [("Hamid", Role.teacher), ("Bilal", :senior)] {
-        id = copy members.add_account(edit tx, name, password, earlier).id
-        members.set_role(edit tx, id, role.rank(), members.allowed_by_app(), earlier)
-        if name == closed_username {
-          members.disable(edit tx, id, members.allowed_by_app(), earlier)
-        }
-
-        db.names.put(id, name)
-      }
-
-      (yusuf, code) =
-        password_reset.invite_by_hand(edit tx, "Yusuf", members.allowed_by_app(), earlier)
-      db.names.put(yusuf.id, "Yusuf")
-      new_token.any_token_text(code)
-    })) catch e {
-      panic("{e}")
-    }
-  }
-
-  0
-}
-
-// Starts today's server on that data, and gives the scene Yusuf's code.
-fn play_upgrade(closed_before: Str, scene: fn(Str)) {
-  scenarios.run(
-    main.main,
-    autostart: false,
-    settings: ["TEACHER_USERNAME=teacher", "TEACHER_PASSWORD=a-password"],
-    other_programs: name => earlier_release(name),
-    () => {
-      code = run_command("", program: closed_before).stdout
-      start([])
-      scene(code.trim())
-    },
-  )
-}
-
-test "a code whose giver isn't known ends when a teacher's account is closed, but not a senior's" {
-  leaver = each("Hamid", "Bilal")
-  play_upgrade("nobody", code => {
-    teacher = signed_in("teacher")
-    expect teacher.send(Server.people.losing_codes(id_of(teacher, leaver))).has("Yusuf")
-      == (leaver == "Hamid")
-    teacher.send(Server.people.set_closed(id_of(teacher, leaver), true))
-    expect use_code(code) == (leaver == "Bilal")
-  })
-}
-
-test "a code whose giver isn't known ends if a teacher's account was closed before the upgrade" {
-  leaver = each("Hamid", "Bilal")
-  play_upgrade(leaver, code => {
-    if each(false, true) {
-      teacher = signed_in("teacher")
-      teacher.send(Server.people.set_closed(id_of(teacher, leaver), false))
-      start([])
-    }
-
-    yusuf = signed_in("teacher").send(Server.people.list()).first_where(it => it.name == "Yusuf")
-    expect (yusuf?.standing is some(:waiting)) == (leaver == "Bilal")
-    expect use_code(code) == (leaver == "Bilal")
   })
 }
