@@ -14,14 +14,16 @@ These take Stet's store and its accounts on trust, including who is signed in an
 
 ### Of every mutation, even one that's added later
 - **Entries.** Nobody records their own recitation. Only a teacher or a senior records one, under their own name and the time. An entry never changes, but to be struck out once, and the strike says who did that and when. Only a teacher strikes out another listener's entry.
-- **Chapters.** Only a teacher changes one. Starting from an empty school, every entry's chapter exists, and an entry that stands never has a verse that its chapter lacks. Data that's restored or edited outside the app isn't checked.
+- **Chapters.** Only a teacher changes one, and none is given the name of another. Starting from an empty school, every entry's chapter exists, and an entry that stands never has a verse that its chapter lacks. Data that's restored or edited outside the app isn't checked.
 - **Accounts.** Only a teacher adds a person, makes or ends a senior's appointment, gives a code, or closes or reopens an account. Nobody closes their own. A teacher can't be made a senior or a student, or be given a code once they have a password, and nobody's role is raised to teacher after they've been added. The proof stops at the calls to Stet's accounts, in src/account_changes.stet, and leaves out the teacher who comes from the settings.
-- **Names.** Only a teacher gives one. Nobody is given the name of another open account, and no account reopens while another that's open has its name. Which spellings count as the same name is only tested.
+- **Codes.** Each is saved with the teacher who gave it. Closing an account marks as ended every unused code that its owner gave, and if they're a teacher, every one whose giver isn't known. It marks no other, but for their own. That a marked code is then refused, and stays so, is only tested.
+- **Names.** Only a teacher gives one. Nobody is given the name of another open account, and no account reopens while another that's open has its name. Which spellings count as the same name, for people or for chapters, is only tested.
 
 ### Of the exports that it has today
 A query that's added later needs a sign-in too, but could still give away how many entries a student has. Only the tests look for that.
 - **Who sees what.** Every export needs a sign-in, but for signing in or out and using a code. A student's record and entries go to that student, seniors and teachers, and are refused to anyone else. The register and the list of students go only to listeners, and the list of people only to teachers.
 - **A valid entry or strike is accepted,** and no other is. It's saved as it was sent, and changes no other entry. Only a student whose account is open can be recorded.
+- **A chapter's entries keep their number and name** when it's corrected, unless the call confirms exactly as many entries as it has, struck out or not. Adding a chapter or a juz changes none that's there. That the page only confirms once the teacher has agreed is only tested.
 - **A record** is worked out from all of that student's saved entries, and nobody else's. A verse is heard exactly if one that stands has it, and is joined to the next exactly if a single one has both. Each chapter that's been begun is there once, in order.
 - **The list of students** has a line for each one that the page asks for, whose totals and suggestion are those of their record. Choosing whom to ask for is only tested. "Last heard" is the time of an entry of theirs that stands, and that it's the latest is only tested.
 - **A listed entry** has the student, chapter, verses, listener, times and reason that were saved. Who struck it out, the names shown, the order, the filters and that no entry is left out are only tested.
@@ -37,7 +39,8 @@ A query that's added later needs a sign-in too, but could still give away how ma
 
 ## What's only tested
 - Everything on the page, including how it adds up and draws what's proved above, which chapter its picker finds, and whom it offers to record.
-- What a code, a password and a closed account do, and how long codes and sessions last.
+- What a code, a password and a closed account do, and how long codes and sessions last. Generated orders of giving, using, closing, reopening and restarting are compared with a plain model, which also checks who is named before a closing and who then needs a new code. So are generated changes to the chapters.
+- Starting on an earlier release's data, with codes whose giver isn't known and chapters that share a name.
 - That a teacher's valid change to a chapter or a person is accepted and does what was asked, such as appointing a senior, and that a teacher from the settings gets a name of their own.
 - That no reply or refusal tells a student whether another was heard, in what, or by whom. That doesn't cover timing, or the counter in an entry's id, which hints at how busy the whole school has been.
 - Races, each in over a hundred orders, and generated calls from three computers at once, against a plain model in src/model.tests.
@@ -57,4 +60,6 @@ For a hosting service, run `stet release --verify --target x86_64-linux-gnu` and
 - DATA is the folder that it saves in, which has to be on a disk that lasts. After the first start, set DATA_THERE=1, so that it won't start empty if that disk is missing. Back it up with `out/backup --from FOLDER --to NEW_FOLDER`, and never with cp.
 - TEACHER_USERNAME and TEACHER_PASSWORD add a teacher. A teacher's forgotten password can't be replaced, so another teacher adds a new account for them, or a new username here does.
 
-Teachers hand out the codes for choosing a password, so could sign in as a student, a senior or a teacher who hasn't used their code yet. Any teacher can close another's account.
+Teachers hand out the codes for choosing a password, so could sign in as a student, a senior or a teacher who hasn't used their code yet. Any teacher can close another's account, which ends the unused codes that they gave. A password that was already chosen stays, and nobody can tell who really chose it. So a teacher who used a code before they left can still sign in as that person. If in doubt, give a student or a senior a new code, or close that teacher's account too.
+
+A release from before codes had givers refuses the data once a code has been given or ended, so back it up before you upgrade.

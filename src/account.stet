@@ -20,15 +20,9 @@ export mutation sign_in(edit session: Session, username: Text, password: Passwor
 
 // The code comes from a teacher, and works once. This doesn't sign anyone in.
 export mutation choose_password(edit session: Session, code: Text, password: Password) by anyone {
-  backend_password_reset.finish(
-    session,
-    code.trim(),
-    password,
-    database,
-    (draft, member) => {
-      if draft.state.has_ended_code(member.id) { fail error.forbidden(code: "ended") }
-    },
-  ) catch failure {
+  backend_password_reset.finish(session, code.trim(), password, database, (draft, member) => {
+    if draft.state.has_ended_code(member.id) { fail error.forbidden(code: "ended") }
+  }) catch failure {
     match failure {
       calls.CallError(refusal) => if refusal.code != "bad-link" { fail refusal }
       error.Error(other) => if other.code != "ended" { fail other }

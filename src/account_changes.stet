@@ -5,7 +5,7 @@ import server/members { Member, Members }
 import server/password_reset
 import server/rules
 import ./roles { Role }
-import ./state { database, State }
+import ./state { Code, database, State }
 
 // Returns the new account's id, and its code.
 pub fn add(
@@ -17,6 +17,8 @@ pub fn add(
 ) -> (Text, ShownOnce) {
   proved require roles.is_teacher(tx.role)
   claim if succeeds { was_given(tx, result.0, role) }
+  claim if succeeds { db.codes.row(result.0) == Code.given_by((old tx).user_id) }
+  claim if succeeds { db.codes.differs_only_at((old db).codes, result.0) }
 
   member = members.add_account(edit tx, username, members.no_password(), database)
   (copy member.id, give_code(staff, edit db, edit tx, member.id, username, role))
@@ -29,6 +31,8 @@ pub fn replace_code(staff: Staff, edit db: State, edit tx: Tx, id: Str) -> Shown
   claim if succeeds {
     (old tx).members.get(id) is some(found) and was_given(tx, id, roles.with_rank(found.role))
   }
+
+  claim if succeeds { db.codes.row(id) == Code.given_by((old tx).user_id) }
 
   member = tx.members.get(id) else never
 
@@ -66,6 +70,22 @@ pub fn set_senior(staff: Staff, edit tx: Tx, id: Str, is_senior: Bool) {
 pub fn close(staff: Staff, edit db: State, edit tx: Tx, leaver: Member) {
   proved require roles.is_teacher(tx.role) and leaver.id != tx.user_id
   claim members.set_role never called
+
+  // Every unused code that they gave ends, and if they're a teacher, any whose giver isn't known.
+  claim if succeeds {
+    every holder in (old tx).members.list().items {
+      if holder.invited and may_have_given(old db, leaver, holder.id) {
+        db.has_ended_code(holder.id)
+      }
+    }
+  }
+
+  // Nobody else loses theirs.
+  claim every id: Text {
+    id == leaver.id
+      or may_have_given(old db, leaver, id)
+      or db.codes.row(id) == (old db).codes.row(id)
+  }
 
   for holder in losing_codes(db, tx.members, leaver) {
     // Signing someone out everywhere is how the library ends their code.
@@ -106,6 +126,11 @@ pub fn reopen(staff: Staff, db: State, edit tx: Tx, id: Str) {
   claim members.set_role never called
 
   members.enable(edit tx, id, members.as_staff(staff), database)
+}
+
+spec fn may_have_given(db: State, giver: Member, holder_id: Text) -> Bool {
+  code = db.codes.row(holder_id) else return roles.with_rank(giver.role) is :teacher
+  code == Code.given_by(giver.id)
 }
 
 // Whether this is the latest role that the change has set.

@@ -27,6 +27,8 @@ export query entry_count(_: Staff, db: State, id: Text) -> Int {
 
 // allow(mass-assignment): a teacher sets all of a chapter.
 export mutation add(_: Staff, edit db: State, edit tx: Tx, chapter: Chapter) -> Text {
+  claim if succeeds { keeps_chapters(old db, db) }
+
   id = tx.new_id()
   check_number_is_free(db, id, chapter)
   check_name_is_free(db, chapter.name)
@@ -36,10 +38,10 @@ export mutation add(_: Staff, edit db: State, edit tx: Tx, chapter: Chapter) -> 
 
 // Leaves alone any chapter that's already here.
 export mutation add_portion(_: Staff, edit db: State, edit tx: Tx, portion: Portion) {
+  claim if succeeds { keeps_chapters(old db, db) and adds_no_namesake(old db, db) }
+
   for number in portion.first..=portion.last {
-    invariant every id: Text {
-      if (old db).chapters.row(id) is some(entered) { db.chapters.row(id) == entered }
-    }
+    invariant keeps_chapters(old db, db) and adds_no_namesake(old db, db)
 
     if db.chapters.find(it => it.number, number) is not none { continue }
     chapter = standard_chapter(number)
@@ -53,6 +55,22 @@ export mutation add_portion(_: Staff, edit db: State, edit tx: Tx, portion: Port
   }
 }
 
+spec fn keeps_chapters(before: State, after: State) -> Bool {
+  every id: Text {
+    if before.chapters.row(id) is some(entered) { after.chapters.row(id) == entered }
+  }
+}
+
+spec fn adds_no_namesake(before: State, after: State) -> Bool {
+  every id: Text, other_id: Text {
+    if before.chapters.row(id) is none
+        and after.chapters.row(id) is some(added)
+        and after.chapters.row(other_id) is some(other) {
+      other_id == id or as_seen(other.name) != as_seen(added.name)
+    }
+  }
+}
+
 // `confirmed_entries` is how many entries the teacher has agreed to put under another number or
 // name.
 // allow(mass-assignment): a teacher sets all of a chapter.
@@ -63,6 +81,19 @@ export mutation update(
   change: Edit<Chapter>,
   confirmed_entries: Int = 0,
 ) -> Chapter {
+  // No entry comes under another number or name, unless all of its chapter's were confirmed. The
+  // store only counts up to 2^50.
+  spec is_confirmed = confirmed_entries > 0
+    and confirmed_entries == min((old db).entries.rows_with(it => it.chapter, id).size(), 1 << 50)
+  claim if succeeds {
+    every entry_id: Text {
+      if db.saved_entry(entry_id) is some((_, entry)) {
+        label(db, entry.chapter_id) == label(old db, entry.chapter_id)
+          or (entry.chapter_id == id and is_confirmed)
+      }
+    }
+  }
+
   saved = find(db, id)
   chapter = change.over(saved)
   check_number_is_free(db, id, chapter)
@@ -83,6 +114,11 @@ export mutation update(
 
   db.chapters.put(id, chapter)
   chapter
+}
+
+spec fn label(db: State, id: Text) -> (Int, Text)? {
+  chapter = try db.chapters.row(id)
+  (chapter.number, chapter.name)
 }
 
 // allow(mass-assignment): what was seen is only compared.

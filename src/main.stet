@@ -11,6 +11,7 @@ import server/config
 import server/earlier_pages
 import server/http
 import server/members
+import server/password_reset
 import server/private_rows
 import server/saved_state
 import ./access
@@ -33,6 +34,10 @@ claim never uses members.as_staff except [
   account_changes.close,
   account_changes.reopen,
 ]
+
+// No code is made without a note of its giver, and no account is closed without ending its codes.
+claim never uses password_reset.invite_by_hand except [account_changes.give_code]
+claim never uses members.disable except [account_changes.close]
 
 fn main() {
   system.private_file_modes()  // so that this machine's other users can't read what it saves

@@ -75,13 +75,17 @@ test "if a chapter is shortened just as its last verse is recorded, one of the t
   })
 }
 
-test "a confirmed renaming that races with a new entry is saved, or else asks again" with scenarios {
+test "a confirmed renaming that races with a new entry is saved, or else asks again"
+    with scenarios {
   play(() => {
     school = School()
     _ = school.hear(school.bilal, 1, 10)
     change = Edit.of(al_mulk, Chapter { ..al_mulk, name: "Tabarak" })
     replies = race(2, i => {
-      if i == 0 { return school.teacher.post_call(Server.chapters.update(school.mulk, change, 1)) }
+      if i == 0 {
+        return school.teacher.post_call(Server.chapters.update(school.mulk, change, 1))
+      }
+
       school.bilal.post_call(Server.entries.record(school.yusuf_id, school.mulk, 11, 20))
     })
 

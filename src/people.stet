@@ -66,8 +66,7 @@ fn standing_of(db: State, member: Member) -> Standing {
 // The other people who would need a new code if this account were closed now.
 export query losing_codes(_: Staff, id: Text) -> List<Name> {
   (db, accounts) = (database.state(), database.members())
-  account_changes
-    .losing_codes(db, accounts, find(accounts, id))
+  account_changes.losing_codes(db, accounts, find(accounts, id))
     .filter(holder => holder.id != id and not holder.disabled)
     .map(holder => db.name_of(holder.id))
 }
@@ -134,7 +133,9 @@ export mutation set_closed(staff: Staff, edit db: State, edit tx: Tx, id: Text, 
   }
 
   member = find(tx.members, id)
-  if is_closed { return account_changes.close(staff, edit db, edit tx, member) }
+  if is_closed {
+    return account_changes.close(staff, edit db, edit tx, member)
+  }
 
   name = db.name_of(member.id)
   if is_name_taken(db, tx, name, id) {

@@ -26,7 +26,8 @@ fn new_chapter_names_are_free(before: State, after: State) -> Bool {
     chapter = new_chapter else return true
     name = as_seen(chapter.name)
     if old_chapter is some(previous) and as_seen(previous.name) == name { return true }
-    after.chapters.all().to_list().all(((other_id, other)) => {
+    after.chapters.all().keys().all(other_id => {
+      other = after.chapters.get(other_id) else return true
       other_id == id or as_seen(other.name) != name
     })
   })

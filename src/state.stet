@@ -79,7 +79,9 @@ pub State is store.Tables
 // Only a teacher who comes from the server's settings can be without a name.
 pub fn State.name_of(self, account_id: Str) -> Name { @names.get(account_id) else "Teacher" }
 
-pub fn State.has_ended_code(self, account_id: Str) -> Bool { @codes.get(account_id) is some(:ended) }
+pub fn State.has_ended_code(self, account_id: Str) -> Bool {
+  @codes.get(account_id) is some(:ended)
+}
 
 pub fn State.chapter_of(self, chapter_id: Str) -> Chapter {
   @chapters.get(chapter_id) else panic("a chapter that has entries isn't removed")
