@@ -1,6 +1,7 @@
 #!/usr/bin/env python3
 """Has each student recite the whole Quran to the built server, ten verses at a time, and checks
-the listeners' list. To try a larger school, set STUDENTS."""
+the listeners' list. It then corrects the busiest chapter, and closes the account of the teacher who
+gave every code. To try a larger school, set STUDENTS."""
 import http.client
 import json
 import os
@@ -45,8 +46,13 @@ def sign_in_once_started():
 
 def check_school(teacher):
     teacher.call("chapters/add_portion", portion="whole")
+    code = teacher.call("people/add", name="Hamid", username="hamid", role="teacher")
+    teacher.call("account/choose_password", code=code, password=TEACHER["password"])
+    hamid = Client()
+    hamid.call("account/sign_in", username="hamid", password=TEACHER["password"])
+    hamid_id = hamid.call("account/me")["id"]
     for number in range(STUDENTS):
-        teacher.call("people/add", name=f"Student {number}", username=f"s{number}", role="student")
+        hamid.call("people/add", name=f"Student {number}", username=f"s{number}", role="student")
 
     passages = [
         {"chapter_id": row["id"], "first": first, "last": min(first + 9, row["chapter"]["verse_count"])}
@@ -70,6 +76,20 @@ def check_school(teacher):
     # Every verse has been heard, and no join. Nineteen chapters have ten verses or fewer.
     figures = [(row["verses_heard"], row["open_joins"], row["whole_chapters"]) for row in summaries]
     assert figures == [(6236, len(passages) - 114, 19)] * STUDENTS, figures
+
+    teacher = Client(teacher.cookie)
+    baqarah = teacher.call("chapters/list")[1]
+    entry_count = teacher.call("chapters/entry_count", id=baqarah["id"])
+    assert entry_count == 29 * STUDENTS, entry_count
+    change = {"was": baqarah["chapter"], "now": baqarah["chapter"] | {"name": "Al-Baqara"}}
+    teacher.call("chapters/update", id=baqarah["id"], change=change, confirmed_entries=entry_count)
+
+    started = time.monotonic()
+    assert len(teacher.call("people/losing_codes", id=hamid_id)) == STUDENTS
+    teacher.call("people/set_closed", id=hamid_id, is_closed=True)
+    print(f"{STUDENTS} codes were ended in {time.monotonic() - started:.3f} s")
+    standings = [person["standing"] for person in teacher.call("people/list")]
+    assert standings == ["active", "closed"] + ["needs_a_new_code"] * STUDENTS, standings
 
 
 settings = {
