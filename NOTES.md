@@ -1,7 +1,8 @@
 # Notes
 
 ## Open questions
-None.
+- **Does a teacher who was closed before the upgrade count, for codes whose giver isn't known?** We assume so, since they may have given one. If any teacher's account is closed when the upgraded server first starts, everyone who is still waiting needs a new code, and nobody is asked first.
+- **Should a listener be stopped if a chapter is corrected while they're recording in it?** We assume not. The entry goes under the chapter's number and name as they are when it's saved, and if it's the chapter's first, nobody was asked.
 
 ## Rules that always hold
 ### Who may do what
@@ -23,7 +24,7 @@ Nobody joins by themselves, and someone who isn't signed in sees nothing. A seni
 ### Codes
 - No code works once the account of the teacher who gave it has been closed, whoever it was for. It's refused in the same words as any wrong code, and reopening the account doesn't bring it back.
 - Codes that other teachers gave still work. If a code was replaced, what counts is who gave the newest.
-- A code from an earlier release, whose giver isn't known, ends when any teacher's account is closed. If one was closed before the upgrade, it ends as the server starts.
+- A code from an earlier release, whose giver isn't known, ends when any teacher's account is closed.
 
 ### Entries
 - Nobody records their own recitation.
@@ -58,6 +59,7 @@ Nobody joins by themselves, and someone who isn't signed in sees nothing. A seni
 - A code works once, within a week. A new code ends the old one, and the person's password.
 - Before a teacher's account is closed, the page names the other open accounts whose codes will end. A code that's given while it's asking ends too, and doesn't hold up the closing.
 - Someone whose code was ended by a closing shows as "Needs a new code" until any teacher gives one, and can still be recorded. That includes someone whose own account was closed and reopened before they used their code.
+- A code that ended at the upgrade is refused like any wrong one, except that a password that's too short is refused first.
 - Someone whose code has only run out still shows as waiting to use it, and is named when its giver's account is closed.
 - A slip stays on People until the teacher closes it, signs out or reloads the page. Several are shown in turn.
 - A session lasts twelve hours, since computers are shared.
