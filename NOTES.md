@@ -1,8 +1,7 @@
 # Notes
 
 ## Open questions
-- **Does a teacher who was closed before the upgrade count, for codes whose giver isn't known?** We assume so, since they may have given one. If any teacher's account is closed when the upgraded server first starts, everyone who is still waiting needs a new code, and nobody is asked first.
-- **Should a listener be stopped if a chapter is corrected while they're recording in it?** We assume not. The entry goes under the chapter's number and name as they are when it's saved, and if it's the chapter's first, nobody was asked.
+There are none.
 
 ## Rules that always hold
 ### Who may do what
@@ -24,35 +23,43 @@ Nobody joins by themselves, and someone who isn't signed in sees nothing. A seni
 ### Codes
 - No code works once the account of the teacher who gave it has been closed, whoever it was for. It's refused in the same words as any wrong code, and reopening the account doesn't bring it back.
 - Codes that other teachers gave still work. If a code was replaced, what counts is who gave the newest.
-- A code from an earlier release, whose giver isn't known, ends when any teacher's account is closed.
+- A code from an earlier release, whose giver isn't known, ends when any teacher's account is closed. If one is already closed when the upgraded server first starts, it ends then, and nobody is asked first.
 
 ### Entries
 - Nobody records their own recitation.
 - Only a teacher or an appointed senior records one, and it carries their name and the time.
 - Only a teacher can strike out another listener's entry.
 - An entry is never rewritten or erased. It can be struck out once, and then says who did that, and when.
-- An entry that stands has only verses that its chapter has.
-- A chapter that has entries isn't removed.
+- A recitation may end in a later chapter, and is then one entry with every verse on the way. It runs forward, by chapter number, and 114 doesn't lead to 1. If a chapter on the way hasn't been entered, it's refused, with the first missing number.
+- A recording goes by the chapters as they are when it's saved. A listener isn't stopped if one is corrected while they're filling in the form.
+- An entry that stands has only verses that its chapters have.
+- An entry counts as one of every chapter that it included when it was recorded, even once it's struck out. A chapter that has entries isn't removed.
 
 ### Chapters
+- No change to the chapters adds a verse to an entry that stands, takes one from it, or breaks its run.
+- So while an entry that stands includes a chapter along with another, that chapter's number can't change, even if confirmed. If the entry runs on past its last verse, nor can its verse count, up or down. The refusal says how many entries are in the way, and gives the student and verses of one.
+- Any other chapter's count can change, but not to below the last verse that an entry which stands has in it.
 - A chapter's entries never come under another number or name unless a teacher confirmed it. That goes by the entries that it has when it's saved, even those that are struck out. Changing only the verse count, or a chapter with no entries, asks nothing.
 - No chapter is given the name of another, compared as people's names are. The refusal gives the other's number. Chapters that already share a name stay, and can still be corrected.
 
 ### Stretches and joins
 - A verse counts as heard only if an entry that stands includes it.
-- Two neighboring verses are joined only if a single entry that stands includes both. Ranges that merely touch stay separate.
-- A recitation lies within one chapter, for now, so one that runs on into the next is recorded as two.
-- The suggested recitation would unite the longest two neighboring stretches, and no shorter one would.
-- Stretches that touch come first, however short, and then those with a gap of up to three verses.
+- A chapter's last verse and verse 1 of the next number are neighbors like any others.
+- Two neighboring verses are joined only if a single entry that stands includes both, within a chapter or between two. Ranges that merely touch stay separate, and so do chapters that were heard separately.
+- A stretch runs on across chapters, and its length counts all its verses. A chapter is whole if one stretch includes all of it.
+- The suggestion can always be recorded as one entry, which would unite the longest two neighboring stretches, and no shorter one would.
+- Stretches that touch come first, however short, and then those with a gap of up to three verses. A gap may take in a whole short chapter, but never one that hasn't been entered.
 - "The longest two" have the most heard verses between the two of them. The earliest pair wins a tie, by chapter and then by verse.
 
 ## Other rules
+- An entry that runs on is shown as "Al-Mulk 21 to Al-Qalam 5". The register and the record list it once, and each of its chapters lists it too. It's struck out whole.
+- A record shows where each stretch that crosses chapters begins and ends, and each chapter shows whether it's joined to those beside it. The totals, the list of students and the form's preview all count the joins between chapters.
 - An entry is dated when it's saved, and can't be backdated. Striking it out is final, and the student sees who did it and any reason.
 - A senior whose appointment ends can no longer strike out their entries, which still stand.
-- A student can be recorded before they've ever signed in, but not once their account is closed, and the page doesn't offer it. They then leave the list of students, and their record stays, with a link from People.
+- A student can be recorded before they've ever signed in, but not once their account is closed, and the page doesn't offer it. They then leave the list of students, and their record stays, with a link from People, and says that their account is closed.
 - Each chapter has its own number, from 1 to 114, and up to 300 verses. Adding a juz uses the Kufan counts (Hafs), and leaves alone any chapter that's already there. If it would repeat a name, it adds nothing, and names a chapter that's in the way.
 - The question before a chapter is corrected gives its old and new number and name, and how many entries go with it, and says to add a different chapter instead. Even a change of case asks. Declining saves nothing, and leaves the form open. If another entry is made while the page is asking, it asks again.
-- In the form for recording, Enter picks the chapter whose number or name was typed, with or without its article, before any whose name only contains those letters.
+- In the form for recording, Enter picks the chapter whose number or name was typed, with or without its article, before any whose name only contains those letters. It ignores hyphens, spaces and apostrophes. The form shows each chosen chapter's last verse.
 - A teacher's role never changes, and a student doesn't become a teacher.
 - If the server's settings add a teacher while someone is called "Teacher", the new one is "Teacher 2", and so on.
 - Codes go on paper, and a teacher whose account is open is trusted with them.
