@@ -269,7 +269,8 @@ test "Enter picks each chapter of the Quran by its number, its name, or its name
     var mistaken = List<Text>()
     for listed in teacher.send(Server.chapters.list()) {
       (number, name) = (listed.chapter.number, listed.chapter.name)
-      for typed in ["{number}", name, (name.cut('-').1 else name).lower_ascii()] {
+      letters = name.replace("-", "").replace(" ", "").replace("'", "")
+      for typed in ["{number}", name, letters, (name.cut('-').1 else name).lower_ascii()] {
         tab.type("Chapter", typed)
         tab.press("enter")
         picked = tab.value("Chapter")

@@ -8,14 +8,35 @@ pub fn label(chapter: Chapter) -> Text { "{chapter.number} {chapter.name}" }
 // Enter picks the first, so a chapter that's been named in full comes before any that only contain
 // those letters, as Al-Ahqaf does Qaf. The rest stay in their order.
 pub fn matches(chapters: [ListedChapter], typed: Str) -> List<ListedChapter> {
-  wanted = text_search.fold(typed.trim())
-  found = chapters.filter(it => text_search.contains(label(it.chapter), wanted))
-  found.sorted_by(it => distance(it.chapter, wanted))
+  wanted = letters(typed)
+  found = chapters.filter(it => letters(label(it.chapter)).contains(wanted))
+  found.sorted_by(it => distance(it.chapter, typed))
 }
 
-fn distance(chapter: Chapter, wanted: Str) -> Int {
-  name = text_search.fold(chapter.name.trim())
-  if wanted == name or wanted == "{chapter.number}" { return 0 }
-  is_without_article = name.ends_with("-{wanted}")
-  if is_without_article { 1 } else { 2 }
+// Two chapters' names may differ only in what's ignored, so the very spelling comes first.
+fn distance(chapter: Chapter, typed: Str) -> Int {
+  if text_search.fold(typed.trim()) == text_search.fold(chapter.name.trim()) { return 0 }
+  (wanted, name) = (letters(typed), words(chapter.name))
+  if wanted == name.join("") or wanted == "{chapter.number}" { return 1 }
+  for skipped in 1..name.size {
+    if wanted == name[skipped..].join("") { return 2 }  // It was typed without its article.
+  }
+
+  3
+}
+
+fn letters(text: Str) -> Text { words(text).join("") }
+
+// A phone curls an apostrophe as it's typed, and a pasted name may have a scholar's ʿ or ʾ.
+fn words(text: Str) -> List<Text> {
+  var spaced = ""
+  for character in text_search.fold(text).chars {
+    match character {
+      '\'' | '`' | '‘' | '’' | 'ʼ' | 'ʻ' | 'ʿ' | 'ʾ' => {}
+      '-' | '‐' | '‑' | '–' | '\u{a0}' => spaced.push(' ')
+      else => spaced.push_char(character)
+    }
+  }
+
+  spaced.words().list().map(word => Text(word))
 }

@@ -17,3 +17,26 @@ expect numbers_found(each("Qaf", "qaf ", " QĀF")) == [50, 46]
 expect numbers_found("الحج") == [22, 15]
 expect numbers_found("114") == [114, 67]
 expect numbers_found("Yunus").is_empty()
+
+// Finds among chapters with these names, and gives the names.
+fn names_found(names: [Str], typed: Str) -> List<Text> {
+  listed = names.map(name => ListedChapter {
+    id: name,
+    chapter: Chapter { number: 1, name, verse_count: 7 },
+  })
+
+  matches(listed, typed).map(it => it.id)
+}
+
+test "hyphens, spaces and apostrophes are ignored, in the name and in what's typed" {
+  expect names_found(["Ya-Sin", "Yunus"], each("yasin", "ya sin", "ya‑sin", "ya'sin", "1 ya-sin"))
+    == ["Ya-Sin"]
+  name = each("An-Nazi'at", "An Nazi’at", "An-Nāziʿāt", "Annaziat")
+  expect names_found([name, "An-Naba"], each("naziat", "nazi’at", "an-nazi at")) == [name]
+}
+
+test "a name that's typed in full still comes first" {
+  expect names_found(["An-Nasr", "An Nas"], each("annas", "nas", "an-nas")) == ["An Nas", "An-Nasr"]
+  expect names_found(["Al-Alaq", "Al-A'la"], "ala") == ["Al-A'la", "Al-Alaq"]
+  expect names_found(["Al-Mulk", "Al Mulk"], "al mulk") == ["Al Mulk", "Al-Mulk"]
+}
