@@ -4,6 +4,7 @@ import server/backend { User }
 import ../share/joins { Progress }
 import ./access
 import ./progress { are_listed_once, is_record_of, progress_from }
+import ./roles
 import ./state { database, State }
 
 // `chapters` has those that they've begun, in the Quran's order.
@@ -31,4 +32,12 @@ export query may_record(user: User, student_id: Text) -> Bool {
   }
 
   true
+}
+
+// This reads the accounts too. Whether a teacher's is closed is only for the list of people.
+export query is_closed(user: User, student_id: Text) -> Bool {
+  access.check_may_see(database.state(), user, student_id)
+  database.members().get(student_id) is some(account)
+    and account.disabled
+    and not roles.is_teacher(account.role)
 }

@@ -7,7 +7,7 @@ import ./main { play }
 import ../share/standard_chapters { standard_chapter }
 import ../share/quran { Chapter }
 import ./chapters { al_mulk }
-import ./people
+import ./people { enrolled }
 
 with scenarios, test_tabs
 
@@ -136,6 +136,30 @@ test "a listener records by pressing two beads, in either order" {
     expect school.stretches() == ["Al-Mulk 1-12"]
     for label in ["Verse 30", "Verse 12", "Record"] { tab.click(label) }
     expect tab.is_visible("All 30 verses, joined from first to last")
+  })
+}
+
+const closed_notice = "This student's account is closed, so nothing more can be recorded."
+
+test "a closed student's record says so, until their account is reopened" {
+  play(() => {
+    school = School()
+    tab = school.bilal.open_tab("/students/{school.yusuf_id}{each("", "/{school.mulk}")}")
+    expect not tab.is_visible(closed_notice)
+    for is_closed in [true, false] {
+      school.teacher.send(Server.people.set_closed(school.yusuf_id, is_closed))
+      expect becomes_true(1m, () => tab.is_visible(closed_notice) == is_closed)
+    }
+  })
+}
+
+test "a student isn't told that another's account is closed, nor a senior that a teacher's is" {
+  play(() => {
+    (school, (_, idris_id)) = (School(), enrolled("Idris", :teacher))
+    expect school.yusuf.send(Server.students.is_closed(school.bilal_id)) fails e
+      and e.kind is :forbidden
+    school.teacher.send(Server.people.set_closed(idris_id, true))
+    expect not school.bilal.send(Server.students.is_closed(idris_id))
   })
 }
 

@@ -8,13 +8,14 @@ import ../../src/students
 import ./chapter_strip { ChapterStrip }
 import ./entry_list { EntryList }
 import ./join_views { OpenJoins, Suggestion }
-import ./layout { Shell }
+import ./layout { ClosedNotice, Shell }
 import ./recording_dialog { Prefill, RecordingDialog, prefill_for }
 import ./wording
 
 view RecordScreen(student_id: Text, edit cursor: Text = "") at "/students/{student_id}" in Shell {
   live record = await Server.students.record(student_id)
   live may_record = await Server.students.may_record(student_id)
+  live is_closed = await Server.students.is_closed(student_id)
   live me = await Server.account.me()
   live page = await Server.register.of_student(student_id, none, @cursor)
   live all_chapters = await Server.chapters.list()
@@ -39,6 +40,7 @@ view RecordScreen(student_id: Text, edit cursor: Text = "") at "/students/{stude
     }
   </header>
 
+  if @is_closed { <ClosedNotice/> }
   if suggest(@record.chapters) is some(join) {
     <Suggestion join={join} may_record={@may_record} on.record={@recording = prefill_for(value)}/>
   }

@@ -7,7 +7,7 @@ import ../../src/students
 import ./beads { Beads }
 import ./entry_list { EntryList }
 import ./join_views { OpenJoins }
-import ./layout { Shell }
+import ./layout { ClosedNotice, Shell }
 import ./recording_dialog { Prefill, RecordingDialog, prefill_for }
 import ./wording
 
@@ -18,6 +18,7 @@ view VersesScreen(
 ) at "/students/{student_id}/{chapter_id}" in Shell {
   live record = await Server.students.record(student_id)
   live may_record = await Server.students.may_record(student_id)
+  live is_closed = await Server.students.is_closed(student_id)
   live page = await Server.register.of_student(student_id, chapter_id, @cursor)
   live all_chapters = await Server.chapters.list()
   live chapter = await Server.chapters.one(chapter_id)
@@ -39,6 +40,7 @@ view VersesScreen(
     }
   </header>
 
+  if @is_closed { <ClosedNotice/> }
   <div class="columns">
     <section class="wide">
       <h2>"Verse by verse"</h2>
