@@ -1,4 +1,5 @@
 // The joins between a student's stretches, and which of them to recite next.
+import ./citations { Citation, Place }
 import ./quran { Chapter, max_verses }
 import ./stretches { Span, are_in_order, lengths_add_up, one_has, stretches_of, verses_up_to }
 
@@ -31,6 +32,11 @@ pub fn Join.gap(self) -> Int { @after.first - @before.last - 1 }
 
 // The shortest recitation that would unite the two.
 pub fn Join.bridge(self) -> Span { Span { first: @before.last, last: @after.first } }
+
+pub fn Join.citation(self) -> Citation {
+  from = Place { chapter_id: @chapter_id, chapter_name: @chapter.name, verse: @before.last }
+  Citation { from, to: Place { ..from, verse: @after.first } }
+}
 
 pub fn Join.united(self) -> Span { Span { first: @before.first, last: @after.last } }
 

@@ -5,6 +5,7 @@ import json { Json }
 pub const max_verses = 300
 
 pub type ChapterNumber = Int where 1 <= it <= 114, "Enter a number from 1 to 114."
+pub type Verse = Int where 1 <= it <= max_verses, "Enter the number of a verse."
 pub type VerseCount = Int where 1 <= it <= max_verses, "Enter a count from 1 to 300."
 
 pub type ChapterName = Text

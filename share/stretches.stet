@@ -1,14 +1,9 @@
 // How the recitations of one chapter add up to unbroken stretches.
-import json { Json }
-import ./quran { max_verses }
-
-pub type Verse = Int where 1 <= it <= max_verses, "Enter the number of a verse."
+import ./quran { Verse }
 
 // A run of verses, which includes both of its ends.
 pub data Span { first: Verse, last: Verse }
   where first <= last, "The last verse can't come before the first."
-
-pub Span is Json
 
 pub fn Span.length(self) -> Int { @last - @first + 1 }
 

@@ -63,7 +63,7 @@ pub fn last_verse_heard(db: State, user: User, chapter_id: Str) -> Int {
   claim if succeeds {
     every id: Text {
       if db.saved_entry(id) is some((_, entry))
-          and entry.chapter_id == chapter_id
+          and entry.verses.last_id() == chapter_id
           and entry.strike is none {
         entry.verses.last <= result
       }

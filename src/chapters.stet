@@ -88,8 +88,9 @@ export mutation update(
   claim if succeeds {
     every entry_id: Text {
       if db.saved_entry(entry_id) is some((_, entry)) {
-        label(db, entry.chapter_id) == label(old db, entry.chapter_id)
-          or (entry.chapter_id == id and is_confirmed)
+        every chapter_id in entry.verses.chapter_ids {
+          label(db, chapter_id) == label(old db, chapter_id) or (chapter_id == id and is_confirmed)
+        }
       }
     }
   }

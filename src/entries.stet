@@ -2,11 +2,11 @@
 import calls
 import server/backend { Tx, User }
 import server/private_rows { Private }
-import ../share/stretches { Span, Verse }
+import ../share/quran { Verse }
 import ./access
 import ./chapters
 import ./roles
-import ./state { Entry, State, Strike }
+import ./state { Entry, Range, State, Strike }
 
 pub type Reason = state.Reason
 
@@ -35,7 +35,7 @@ export mutation record(
   claim if succeeds {
     db.saved_entry(result) is some((owner, saved))
       and owner == student_id
-      and saved.chapter_id == chapter_id
+      and saved.verses.chapter_ids == [chapter_id]
       and saved.verses.first == first
       and saved.verses.last == last
       and saved.listener_id == tx.user_id
@@ -57,8 +57,7 @@ export mutation record(
 
   id = tx.new_id()
   entry = Entry {
-    chapter_id,
-    verses: Span { first, last },
+    verses: Range { chapter_ids: [chapter_id], first, last },
     listener_id: tx.user_id,
     heard_at: tx.now,
   }

@@ -7,7 +7,7 @@ import ./state { Entry, State }
 spec fn were_heard_together(entries: [Entry], chapter_id: Str, from: Int, to: Int) -> Bool {
   any entry in entries {
     entry.strike is none
-      and entry.chapter_id == chapter_id
+      and entry.verses.first_id() == chapter_id
       and entry.verses.first <= from
       and to <= entry.verses.last
   }
@@ -33,7 +33,7 @@ spec fn follows_from(progress: Progress, entries: [Entry]) -> Bool {
 pub spec fn is_record_of(chapters: [Progress], entries: [Entry]) -> Bool {
   leaves_none_out = every entry in entries {
     if entry.strike is none {
-      any progress in chapters { progress.chapter_id == entry.chapter_id }
+      any progress in chapters { progress.chapter_id == entry.verses.first_id() }
     }
   }
 
@@ -76,7 +76,7 @@ fn recited_by_chapter(entries: [Entry]) -> Map<Text, List<Span>> {
     invariant is_grouped(recited, entries[..done])
 
     if entry.strike is none {
-      recited.get_or_insert(entry.chapter_id, []).push(entry.verses)
+      recited.get_or_insert(entry.verses.first_id(), []).push(span_of(entry))
     }
   }
 
@@ -86,14 +86,16 @@ fn recited_by_chapter(entries: [Entry]) -> Map<Text, List<Span>> {
 spec fn is_grouped(recited: Map<Text, List<Span>>, entries: [Entry]) -> Bool {
   (every entry in entries {
     if entry.strike is none {
-      recited.get(entry.chapter_id) is some(spans) and spans.has(entry.verses)
+      recited.get(entry.verses.first_id()) is some(spans) and spans.has(span_of(entry))
     }
   })
     and every chapter_id, spans in recited {
       every span in spans {
         any entry in entries {
-          entry.strike is none and entry.chapter_id == chapter_id and entry.verses == span
+          entry.strike is none and entry.verses.first_id() == chapter_id and span_of(entry) == span
         }
       }
     }
 }
+
+fn span_of(entry: Entry) -> Span { Span { first: entry.verses.first, last: entry.verses.last } }

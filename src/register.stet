@@ -2,7 +2,7 @@
 import server/backend { User }
 import server/private_rows { Private }
 import server/store
-import ../share/stretches { Span }
+import ../share/citations { Citation }
 import ./access
 import ./roles
 import ./state { Entry, State }
@@ -13,8 +13,7 @@ pub data ShownStrike { by_name: Text, at: Moment, reason: Text }
 pub data ShownEntry {
   key id: Text,
   student: Named,
-  chapter: Named,
-  verses: Span,
+  verses: Citation,
   listener: Named,
   heard_at: Moment,
   strike: ShownStrike?,
@@ -74,8 +73,10 @@ fn shown_page(db: State, user: User, page: store.Page<(Text, Private<Entry>)>) -
 spec fn is_shown_as_saved(listed: ShownEntry, db: State) -> Bool {
   (student_id, entry) = db.saved_entry(listed.id) else return false
   listed.student.id == student_id
-    and listed.chapter.id == entry.chapter_id
-    and listed.verses == entry.verses
+    and listed.verses.from.chapter_id == entry.verses.first_id()
+    and listed.verses.from.verse == entry.verses.first
+    and listed.verses.to.chapter_id == entry.verses.last_id()
+    and listed.verses.to.verse == entry.verses.last
     and listed.listener.id == entry.listener_id
     and listed.heard_at == entry.heard_at
     and listed.strike?.at == entry.strike?.at
@@ -87,8 +88,7 @@ fn shown(db: State, user: User, id: Str, stored: Private<Entry>) -> ShownEntry? 
   ShownEntry {
     id,
     student: Named { id: stored.owner, name: db.name_of(stored.owner) },
-    chapter: Named { id: entry.chapter_id, name: db.chapter_of(entry.chapter_id).name },
-    verses: entry.verses,
+    verses: db.cite(entry.verses),
     listener: Named { id: entry.listener_id, name: db.name_of(entry.listener_id) },
     heard_at: entry.heard_at,
     strike: entry.strike.map(it => ShownStrike {

@@ -52,9 +52,15 @@ fn entries_are_signed(before: State, after: State, tx: Tx) -> Bool {
 fn entries_fit_their_chapters(before: State, after: State) -> Bool {
   after.entries.all_new_values(
     before.entries,
-    row => (inside(row).chapter_id, inside(row).verses.last),
-    ((id, last)) => after.chapters.get(id) is some(chapter) and last <= chapter.verse_count,
+    row => copy inside(row).verses,
+    verses => after.has_verses(verses),
   )
+}
+
+fn State.has_verses(self, verses: Range) -> Bool {
+  verses.chapter_ids.size == 1
+    and @chapters.get(verses.last_id()) is some(chapter)
+    and verses.last <= chapter.verse_count
 }
 
 fn chapters_keep_their_verses(before: State, after: State) -> Bool {
@@ -97,7 +103,8 @@ fn strikes_are_dated(before: State, after: State, tx: Tx) -> Bool {
 spec fn State.is_valid(self) -> Bool {
   every id: Text {
     if @entries.row(id) is some(row) {
-      @chapters.row(inside(row).chapter_id) is some(chapter)
+      inside(row).verses.chapter_ids.size == 1
+        and @chapters.row(inside(row).verses.last_id()) is some(chapter)
         and (inside(row).strike is not none or inside(row).verses.last <= chapter.verse_count)
     }
   }

@@ -7,8 +7,8 @@ import server/members
 import server/private_rows { Private }
 import server/saved_state { Tx }
 import server/store
-import ../share/quran { Chapter }
-import ../share/stretches { Span }
+import ../share/citations { Citation, Place }
+import ../share/quran { Chapter, Verse }
 import ./roles { Role }
 
 // A form shows the message that follows each `where`.
@@ -36,15 +36,48 @@ pub type Reason = Text where it.char_count() <= 200, "Keep the reason to 200 cha
 
 pub data Strike { by_id: Text, at: Moment, reason: Reason }
 
+// Every verse from `first`, in the first of these chapters, to `last`, in the last of them. It
+// lists those on the way too, since they may be renumbered once its entry is struck out.
+pub data Range { chapter_ids: List<Text>, first: Verse, last: Verse }
+  where chapter_ids.size > 1 or (chapter_ids.size == 1 and first <= last)
+
+pub fn Range.first_id(self) -> Str { @chapter_ids[0] }
+
+pub fn Range.last_id(self) -> Str { @chapter_ids[@chapter_ids.size - 1] }
+
 // One recitation that was heard without a slip. Its row's owner is the student who recited. It
 // *stands* until it's struck out.
-pub data Entry {
+pub data Entry { verses: Range, listener_id: Text, heard_at: Moment, strike: Strike? = none }
+
+pub Entry is store.Row {
+  version = 2
+
+  fn upgrade(take old: EntryV1) -> Entry {
+    Entry {
+      verses: Range {
+        chapter_ids: [old.chapter_id],
+        first: old.verses.first,
+        last: old.verses.last,
+      },
+      listener_id: old.listener_id,
+      heard_at: old.heard_at,
+      strike: old.strike,
+    }
+  }
+}
+
+// An entry as it was saved when a recitation lay within one chapter.
+data EntryV1 {
   chapter_id: Text,
-  verses: Span,
+  verses: VersesV1,
   listener_id: Text,
   heard_at: Moment,
   strike: Strike? = none,
 }
+
+pub EntryV1 is store.Row
+
+data VersesV1 { first: Verse, last: Verse } where first <= last
 
 pub data EntryIndexes {
   student: store.Index<Text>,
@@ -57,9 +90,11 @@ pub EntryIndexes is store.Indexes<Text, Private<Entry>> {
   fn add_keys(edit self, _id: Text, stored: Private<Entry>) {
     entry = stored.read_for_index(@chapter)
     @student.add(stored.owner)
-    @chapter.add(entry.chapter_id)
-    @student_and_chapter.add((stored.owner, entry.chapter_id))
     @listener.add(entry.listener_id)
+    for chapter_id in entry.verses.chapter_ids {
+      @chapter.add(chapter_id)
+      @student_and_chapter.add((stored.owner, chapter_id))
+    }
   }
 }
 
@@ -85,6 +120,17 @@ pub fn State.has_ended_code(self, account_id: Str) -> Bool {
 
 pub fn State.chapter_of(self, chapter_id: Str) -> Chapter {
   @chapters.get(chapter_id) else panic("a chapter that has entries isn't removed")
+}
+
+pub fn State.cite(self, verses: Range) -> Citation {
+  Citation {
+    from: @place(verses.first_id(), verses.first),
+    to: @place(verses.last_id(), verses.last),
+  }
+}
+
+fn State.place(self, chapter_id: Str, verse: Verse) -> Place {
+  Place { chapter_id, chapter_name: @chapter_of(chapter_id).name, verse }
 }
 
 // All of a student's entries, and nobody else's. This goes by each row's owner, and not by an

@@ -4,8 +4,7 @@ import ./chapters { al_mulk }
 
 fn heard_by(listener_id: Str, last: Int = 10) -> Entry {
   Entry {
-    chapter_id: "mulk",
-    verses: Span { first: 1, last },
+    verses: Range { chapter_ids: ["mulk"], first: 1, last },
     listener_id,
     heard_at: Moment.epoch(),
   }
@@ -94,7 +93,11 @@ test "only a listener records, under their name and the time" {
 }
 
 test "an entry has only verses that its chapter has" {
-  entry = each(heard_by("bilal", last: 31), Entry { ..heard_by("bilal"), chapter_id: "other" })
+  entry = each(heard_by("bilal", last: 31), Entry {
+    ..heard_by("bilal"),
+    verses: Range { chapter_ids: ["other"], first: 1, last: 10 },
+  })
+
   expect broken_rule("bilal", :senior, db => db.put_for_yusuf("new", entry))
     == "an entry has only verses that its chapter has"
 }

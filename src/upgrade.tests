@@ -1,27 +1,42 @@
-// Today's server, on the data of a release that didn't keep who gave each code, and that let two
-// chapters have one name.
+// Today's server, on the data of a release that didn't keep who gave each code, that let two
+// chapters have one name, and whose entries each lay within one chapter.
 import calls { Edit }
 import client/new_token
 import server/members
 import server/password_reset
+import server/private_rows { Private }
 import server/rules
 import server/saved_state { Tx }
 import server/scenarios { run_command, start }
 import server/store
 import ../share/quran { Chapter }
+import ../share/standard_chapters { standard_chapter }
 import ./account { signed_in }
 import ./account_changes { id_of, use_code }
 import ./chapters
+import ./entries
 import ./main
 import ./people
+import ./register
 import ./roles { Role }
 import ./state
 
 with scenarios
 
+data EarlierVerses { first: Int, last: Int }
+
+data EarlierEntry {
+  chapter_id: Text,
+  verses: EarlierVerses,
+  listener_id: Text,
+  heard_at: Moment,
+  strike: state.Strike? = none,
+}
+
 type EarlierState {
   names: store.Table<Text, Text> = store.Table(),
   chapters: store.Table<Text, Chapter> = store.Table(),
+  entries: store.Table<Text, Private<EarlierEntry>> = store.Table(),
 }
 
 EarlierState is store.Tables
@@ -121,5 +136,74 @@ test "chapters that already share a name stay, and can still be corrected" {
     expect teacher.send(Server.chapters.add(Chapter { ..was, number: 71 })) fails e
       and e.message == "Chapter 68 is already called Al-Qalam."
     teacher.send(Server.chapters.add_portion(:tabarak))
+  })
+}
+
+// ## Entries from when a recitation lay within one chapter
+
+// Hamid has heard Yusuf in each of the last three chapters, and has struck out a fourth entry.
+fn release_with_entries() -> u8 {
+  earlier = saved_state.Database<EarlierState>.new()
+  with saved_state.Store = earlier.open(state.store_options) {
+    password = members.hash_password("a-password", earlier)
+    Console.print(earlier.change(rules.no_caller(), (edit db, edit tx) => {
+      id = copy members.add_account(edit tx, "Yusuf", password, earlier).id
+      db.names.put(id, "Yusuf")
+      db.names.put("hamid", "Hamid")
+      for number in 1..=114 { db.chapters.put("{number}", standard_chapter(number)) }
+      for (number, first, last) in [(112, 1, 4), (113, 1, 5), (114, 1, 6), (111, 2, 3)] {
+        entry = EarlierEntry {
+          chapter_id: "{number}",
+          verses: EarlierVerses { first, last },
+          listener_id: "hamid",
+          heard_at: Moment.epoch() + 1h,
+          strike: if number == 111 {
+            state.Strike { by_id: "hamid", at: Moment.epoch() + 2h, reason: "Prompted" }
+          } else {
+            none
+          },
+        }
+
+        db.entries.insert(tx.new_id(), Private(id, entry))
+      }
+
+      id
+    })) catch e {
+      panic("{e}")
+    }
+  }
+
+  0
+}
+
+// Starts today's server on that data, and gives the scene Yusuf's id.
+fn play_with_entries(scene: fn(Str)) {
+  scenarios.run(
+    main.main,
+    autostart: false,
+    settings: ["TEACHER_USERNAME=teacher", "TEACHER_PASSWORD=a-password"],
+    other_programs: _ => release_with_entries(),
+    () => {
+      id = run_command("", program: "earlier").stdout
+      start([])
+      scene(id.trim())
+    },
+  )
+}
+
+test "entries that an earlier release saved stay as they were, and can be struck out" {
+  play_with_entries(id => {
+    teacher = signed_in("teacher")
+    entries = teacher.send(Server.register.of_student(id, none, "")).entries
+    expect entries.map(it => it.verses.text())
+      == ["Al-Masad 2–3", "An-Nas 1–6", "Al-Falaq 1–5", "Al-Ikhlas 1–4"]
+    expect entries.all(it => it.listener.name == "Hamid" and it.heard_at == Moment.epoch() + 1h)
+    expect entries.filter_map(it => copy it.strike)
+      == [register.ShownStrike { by_name: "Hamid", at: Moment.epoch() + 2h, reason: "Prompted" }]
+
+    teacher.send(Server.entries.strike_out(entries[1].id, ""))
+    expect teacher.send(Server.register.of_student(id, "114", "")).entries
+        .map(it => it.strike?.by_name)
+      == [some("Teacher")]
   })
 }

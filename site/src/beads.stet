@@ -1,7 +1,8 @@
 // A chapter as a string of beads. Each verse is a bead, and a thread runs between two that are
 // joined.
 import ../../share/joins { Progress }
-import ../../share/stretches { Span, Verse }
+import ../../share/quran { Verse }
+import ../../share/stretches { Span }
 
 // What lies between a verse and the next.
 type Thread = joined | open | missing

@@ -1,5 +1,6 @@
 // What an entry would do to a chapter's stretches, in words, for a listener to read before saving.
-import ../../share/stretches { Span, Verse, stretches_of }
+import ../../share/quran { Verse }
+import ../../share/stretches { Span, stretches_of }
 import ./wording { range }
 
 pub fn describe(stretches: [Span], heard: Span) -> Text {

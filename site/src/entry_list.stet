@@ -35,8 +35,8 @@ view EntryRow(entry: ShownEntry, is_register: Bool, on.strike) {
         if is_register {
           <a href="/students/{entry.student.id}"><bdi>{entry.student.name}</bdi></a> " · "
         }
-        <a href="/students/{entry.student.id}/{entry.chapter.id}">
-          <Passage chapter_name={entry.chapter.name} span={entry.verses}/>
+        <a href="/students/{entry.student.id}/{entry.verses.from.chapter_id}">
+          <Passage citation={entry.verses}/>
         </a>
       </span>
       <small>
@@ -58,7 +58,7 @@ view EntryRow(entry: ShownEntry, is_register: Bool, on.strike) {
     if entry.may_strike {
       <button
         class="ghost small"
-        aria-label="Strike out {wording.passage(entry.chapter.name, entry.verses)}"
+        aria-label="Strike out {entry.verses.text()}"
         on.click={on.strike()}
       >
         "Strike out"
@@ -77,7 +77,7 @@ view StrikeDialog(entry: ShownEntry, on.close) {
       }
     >
       <hgroup>
-        <h2>"Strike out " <Passage chapter_name={entry.chapter.name} span={entry.verses}/> "?"</h2>
+        <h2>"Strike out " <Passage citation={entry.verses}/> "?"</h2>
         <p>
           "It will stay in {entry.student.name}'s record with a line through it, and any join that rests on it alone will come apart. This can't be undone."
         </p>

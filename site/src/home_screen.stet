@@ -94,7 +94,7 @@ view StudentTable(ids: Set<Text>) {
         "name" => <a class="row-link" href="/students/{student.id}">{student.name}</a>
         "next" => if student.suggestion is some(join) {
           <span class="badge warning">
-            <Passage chapter_name={join.chapter.name} span={join.bridge()}/>
+            <Passage citation={join.citation()}/>
           </span>
         } else {
           <span class="muted">"Nothing to join"</span>

@@ -8,7 +8,7 @@ pub view Suggestion(join: Join, may_record: Bool, on.record: Join) {
     <div class="stack">
       <hgroup>
         <p class="eyebrow">"Recite next"</p>
-        <h2><Passage chapter_name={join.chapter.name} span={join.bridge()}/></h2>
+        <h2><Passage citation={join.citation()}/></h2>
       </hgroup>
       <p class="why">
         "These {wording.verses(join.bridge().length())}, in one clean recitation, would "
@@ -68,7 +68,7 @@ pub view OpenJoins(joins: [Join], may_record: Bool, on.record: Join) {
         if may_record {
           <button
             class="small"
-            aria-label="Record {wording.passage(join.chapter.name, join.bridge())}"
+            aria-label="Record {join.citation().text()}"
             on.click={on.record(join)}
           >
             <Icon name={icons.ear}/>

@@ -5,7 +5,8 @@ import widgets/combobox
 import widgets/dialog
 import widgets/toasts
 import ../../share/joins { Join }
-import ../../share/stretches { Span, Verse }
+import ../../share/quran { Verse }
+import ../../share/stretches { Span }
 import ../../src/chapters { ListedChapter }
 import ../../src/entries
 import ../../src/students { Record }
