@@ -1,13 +1,21 @@
-// How the recitations of one chapter add up to unbroken stretches.
-import ./quran { Verse }
+// How a student's recitations add up to unbroken stretches.
+import ./quran { max_verses }
+
+pub const last_position = 114 * max_verses
+
+// A verse, by its place on the line of all the chapters (line.stet).
+pub type Position = Int where 1 <= it <= last_position
 
 // A run of verses, which includes both of its ends.
-pub data Span { first: Verse, last: Verse }
-  where first <= last, "The last verse can't come before the first."
+pub data Span { first: Position, last: Position } where first <= last
 
 pub fn Span.length(self) -> Int { @last - @first + 1 }
 
 pub fn Span.has(self, verse: Int) -> Bool { @first <= verse <= @last }
+
+pub fn Span.includes(self, other: Span) -> Bool { @first <= other.first and other.last <= @last }
+
+pub fn Span.overlaps(self, other: Span) -> Bool { @first <= other.last and other.first <= @last }
 
 // Whether a single one of the spans has all of the verses from `from` to `to`.
 pub spec fn one_has(spans: [Span], from: Int, to: Int) -> Bool {

@@ -1,4 +1,4 @@
-pub fn span(first: Verse, last: Verse) -> Span { Span { first, last } }
+pub fn span(first: Position, last: Position) -> Span { Span { first, last } }
 
 expect stretches_of([]).is_empty()
 
