@@ -52,6 +52,10 @@ pub fn lay_out(entered: fn(ChapterNumber) -> (Text, Chapter)?) -> Line {
   Line { chapters }
 }
 
+pub fn Line.whole_chapters(self, stretches: [Span]) -> Int {
+  @chapters.count((_, placed) => placed.is_whole_in(stretches))
+}
+
 pub fn Line.chapter_at(self, position: Int) -> Placed? {
   for _, placed in @chapters {
     if placed.span().has(position) { return placed }

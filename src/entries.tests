@@ -37,8 +37,11 @@ pub fn School.hear(self, listener: TestClient, first: Verse, last: Verse) -> Tex
 
 // Yusuf's stretches as the server gives them to him, such as "Al-Mulk 1-10".
 pub fn School.stretches(self) -> List<Text> {
-  @yusuf.send(Server.students.record(@yusuf_id)).chapters.flat_map(progress => {
-    progress.stretches.map(it => "{progress.chapter.name} {it.first}-{it.last}")
+  record = @yusuf.send(Server.students.record(@yusuf_id))
+  record.stretches.map(stretch => {
+    cited = record.line.cite(stretch)
+    if cited.runs_on() { return cited.text() }
+    "{cited.from.chapter_name} {cited.from.verse}-{cited.to.verse}"
   })
 }
 

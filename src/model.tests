@@ -132,9 +132,9 @@ test "whatever three computers send at once, the server agrees with the model" (
 
     history.push([Person.bilal, :yusuf].map(student => {
       record = client_of(school, student).send(Server.students.record(ids[Int(student)]))
-      stretches = record.chapters.flat_map(
-        progress => progress.stretches.map(it => (Int(it.first), Int(it.last)))
-      )
+      stretches = record.stretches
+        .map(it => record.line.cite(it))
+        .map(it => (Int(it.from.verse), Int(it.to.verse)))
       concurrency_check.call(Event.ends_with(student, stretches), Timing { gaps: [1s] }, _ => true)
     }))
 

@@ -1,9 +1,11 @@
 // The listeners' list of students.
 import fields
 import server/backend { User }
-import ../share/joins { Join, is_the_suggestion, suggest }
+import ../share/citations { Citation }
+import ../share/joins { open_joins, suggest, verses_heard }
+import ../share/line { Line }
 import ./access
-import ./progress { progress_from }
+import ./progress { line_of, stretches_from }
 import ./roles
 import ./state { database, State }
 import ./students
@@ -14,7 +16,7 @@ pub data Summary {
   verses_heard: Int,
   whole_chapters: Int,
   open_joins: Int,
-  suggestion: Join?,
+  suggestion: Citation?,
   last_heard: Moment?,
 }
 
@@ -43,8 +45,9 @@ export query summaries(user: User, db: State, ids: Set<Text>) -> List<Summary> {
   }
 
   access.check_is_listener(user)
+  line = line_of(db)
   var found = List<Summary>()
-  for id in ids { found.push(summarize(db, user, id)) }
+  for id in ids { found.push(summarize(db, line, user, id)) }
   found
 }
 
@@ -53,29 +56,30 @@ spec fn sums_up_their_record(summary: Summary, db: State, user: User) -> Bool {
   record = students.record(user, db, summary.id) catch _ { return false }
   standing = db.saved_for(summary.id).filter(entry => entry.strike is none)
   summary.name == record.name
-    and summary.verses_heard == record.chapters.sum(it => it.verses_heard())
-    and summary.whole_chapters == record.chapters.count(it => it.is_whole())
-    and summary.open_joins == record.chapters.sum(it => it.open_joins().size)
-    and is_the_suggestion(summary.suggestion, record.chapters)
+    and summary.verses_heard == verses_heard(record.stretches)
+    and summary.whole_chapters == record.line.whole_chapters(record.stretches)
+    and summary.open_joins == open_joins(record.stretches).size
+    and summary.suggestion == suggest(record.stretches).map(it => record.line.cite(it.bridge()))
     and match summary.last_heard {
       some(at) => standing.any(entry => entry.heard_at == at)
       none => standing.is_empty()
     }
 }
 
-fn summarize(db: State, user: User, id: Str) -> Summary {
+fn summarize(db: State, line: Line, user: User, id: Str) -> Summary {
+  proved require line == line_of(db)
   claim succeeds == access.may_read(db, user, id)
   claim if succeeds { result.id == id and sums_up_their_record(result, db, user) }
 
   entries = access.entries_of(db, user, id)
-  chapters = progress_from(db, entries)
+  stretches = stretches_from(line, entries)
   Summary {
     id,
     name: db.name_of(id),
-    verses_heard: chapters.sum(it => it.verses_heard()),
-    whole_chapters: chapters.count(it => it.is_whole()),
-    open_joins: chapters.sum(it => it.open_joins().size),
-    suggestion: suggest(chapters),
+    verses_heard: verses_heard(stretches),
+    whole_chapters: line.whole_chapters(stretches),
+    open_joins: open_joins(stretches).size,
+    suggestion: suggest(stretches).map(join => line.cite(join.bridge())),
     last_heard: entries.last_where(entry => entry.strike is none)?.heard_at,
   }
 }

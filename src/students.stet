@@ -1,14 +1,15 @@
 // A student's record.
 import calls
 import server/backend { User }
-import ../share/joins { Progress }
+import ../share/line { Line }
+import ../share/stretches { Span }
 import ./access
-import ./progress { are_listed_once, is_record_of, progress_from }
+import ./progress { is_record_of, line_of, stretches_from }
 import ./roles
 import ./state { database, State }
 
-// `chapters` has those that they've begun, in the Quran's order.
-pub data Record { student_id: Text, name: Text, chapters: List<Progress> }
+// Stretches only make sense on the line that they were worked out on, so the two are sent together.
+pub data Record { student_id: Text, name: Text, line: Line, stretches: List<Span> }
 
 export query record(user: User, db: State, student_id: Text) -> Record {
   claim succeeds == access.may_read(db, user, student_id)
@@ -17,11 +18,16 @@ export query record(user: User, db: State, student_id: Text) -> Record {
   }
 
   // It's worked out from all of that student's entries, and nobody else's.
-  claim if succeeds { is_record_of(result.chapters, db.saved_for(student_id)) }
-  claim if succeeds { are_listed_once(result.chapters, db) }
+  claim if succeeds {
+    is_record_of(result.stretches, result.line, db.saved_for(student_id))
+  }
+
+  claim if succeeds { result.line == line_of(db) }
 
   entries = access.entries_of(db, user, student_id)
-  Record { student_id, name: db.name_of(student_id), chapters: progress_from(db, entries) }
+  line = line_of(db)
+  stretches = stretches_from(line, entries)
+  Record { student_id, name: db.name_of(student_id), line, stretches }
 }
 
 // A page polls a query that reads the accounts, so this is kept apart from `record`.

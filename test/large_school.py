@@ -75,7 +75,7 @@ def check_school(teacher):
 
     # Every verse has been heard, and no join. Nineteen chapters have ten verses or fewer.
     figures = [(row["verses_heard"], row["open_joins"], row["whole_chapters"]) for row in summaries]
-    assert figures == [(6236, len(passages) - 114, 19)] * STUDENTS, figures
+    assert figures == [(6236, len(passages) - 1, 19)] * STUDENTS, figures
 
     teacher = Client(teacher.cookie)
     baqarah = teacher.call("chapters/list")[1]

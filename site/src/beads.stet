@@ -1,27 +1,33 @@
 // A chapter as a string of beads. Each verse is a bead, and a thread runs between two that are
 // joined.
-import ../../share/joins { Progress }
+import ../../share/line { Placed }
 import ../../share/quran { Verse }
 import ../../share/stretches { Span }
 
 // What lies between a verse and the next.
 type Thread = joined | open | missing
 
-fn is_heard(progress: Progress, verse: Int) -> Bool { progress.stretches.any(it => it.has(verse)) }
+fn is_heard(stretches: [Span], position: Int) -> Bool { stretches.any(it => it.has(position)) }
 
-fn thread_after(progress: Progress, verse: Int) -> Thread {
-  if progress.stretches.any(it => it.has(verse) and it.has(verse + 1)) { return :joined }
-  if is_heard(progress, verse) and is_heard(progress, verse + 1) { :open } else { :missing }
+fn thread_after(stretches: [Span], position: Int) -> Thread {
+  if stretches.any(it => it.has(position) and it.has(position + 1)) { return :joined }
+  if is_heard(stretches, position) and is_heard(stretches, position + 1) { :open } else { :missing }
 }
 
 // A listener picks a range by pressing its two ends, in either order.
-pub view Beads(progress: Progress, may_pick: Bool, on.pick: Span) {
+pub view Beads(placed: Placed, stretches: [Span], may_pick: Bool, on.pick: Span) {
+  // A thread may also lead in from the chapter before, or out to the next.
+  live near =
+    stretches.filter(it => it.last >= placed.offset and it.first <= placed.span().last + 1)
   var start: Verse? = none
 
   fn press(verse: Verse) {
     if @start is some(other) {
       @start = none
-      on.pick(Span { first: min(verse, other), last: max(verse, other) })
+      on.pick(Span {
+        first: placed.position(min(verse, other)),
+        last: placed.position(max(verse, other)),
+      })
     } else {
       @start = verse
     }
@@ -38,9 +44,10 @@ pub view Beads(progress: Progress, may_pick: Bool, on.pick: Span) {
     </p>
   }
   <ol class="beads">
-    for verse in 1..=progress.chapter.verse_count {
-      heard = is_heard(progress, verse)
-      <li class="in-{thread_after(progress, verse - 1).name} out-{thread_after(progress, verse).name}">
+    for verse in 1..=placed.chapter.verse_count {
+      at = placed.position(verse)
+      heard = is_heard(@near, at)
+      <li class="in-{thread_after(@near, at - 1).name} out-{thread_after(@near, at).name}">
         if may_pick {
           // The form has fields for the keyboard, which spares it a stop at every verse.
           <button

@@ -1,33 +1,41 @@
 // A chapter drawn to scale, with a bar for each stretch and a mark at each unheard join.
-import ../../share/joins { Progress }
+import ../../share/joins { Join, verses_heard }
+import ../../share/line { Placed }
+import ../../src/students { Record }
 import ./wording
 
-pub view ChapterStrip(student_id: Str, progress: Progress) {
-  live chapter = progress.chapter
+// `open_joins` is all of the record's.
+pub view ChapterStrip(record: Record, placed: Placed, open_joins: [Join]) {
+  live chapter = placed.chapter
+  live parts = placed.parts_of(record.stretches)
+  live joins = open_joins.filter(it => it.bridge().overlaps(placed.span()))
 
-  <a class="chapter" href="/students/{student_id}/{progress.chapter_id}">
+  <a class="chapter" href="/students/{record.student_id}/{placed.id}">
     <div class="row">
       <h3><span class="muted">"{@chapter.number} "</span><bdi>{@chapter.name}</bdi></h3>
       <small class="muted end">
-        "{progress.verses_heard()} of {wording.verses(@chapter.verse_count)}"
+        "{verses_heard(@parts)} of {wording.verses(@chapter.verse_count)}"
       </small>
     </div>
     <div class="strip" aria-hidden="true">
-      for stretch in progress.stretches key stretch.first {
+      for part in @parts key part.first {
         <span
           class="bar"
-          style.left="{percent(stretch.first - 1, progress)}%"
-          style.width="{percent(stretch.length(), progress)}%"
+          style.left="{percent(placed.verse_at(part.first) - 1, placed)}%"
+          style.width="{percent(part.length(), placed)}%"
         ></span>
       }
-      for join in progress.open_joins() key join.before.last {
-        <span class="mark" style.left="{percent(join.before.last, progress)}%"></span>
+      for join in @joins key join.before.last {
+        <span
+          class="mark"
+          style.left="{percent(placed.verse_at(join.before.last), placed)}%"
+        ></span>
       }
     </div>
-    <small class="muted ranges">{progress.stretches.map(wording.range).join(" · ")}</small>
+    <small class="muted ranges">{@parts.map(it => wording.range(placed, it)).join(" · ")}</small>
   </a>
 }
 
-fn percent(verses: Int, progress: Progress) -> F64 {
-  F64(verses) * 100.0 / F64(progress.chapter.verse_count)
+fn percent(verses: Int, placed: Placed) -> F64 {
+  F64(verses) * 100.0 / F64(placed.chapter.verse_count)
 }

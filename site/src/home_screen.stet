@@ -92,9 +92,9 @@ view StudentTable(ids: Set<Text>) {
     view cell(student, field) {
       match field {
         "name" => <a class="row-link" href="/students/{student.id}">{student.name}</a>
-        "next" => if student.suggestion is some(join) {
+        "next" => if student.suggestion is some(citation) {
           <span class="badge warning">
-            <Passage citation={join.citation()}/>
+            <Passage citation={citation}/>
           </span>
         } else {
           <span class="muted">"Nothing to join"</span>

@@ -1,18 +1,19 @@
 // The join that's suggested, and the list of those that nobody has heard.
 import icons { Icon }
 import ../../share/joins { Join }
-import ./wording { Passage, range }
+import ../../share/line { Line }
+import ./wording { Passage, only_chapter, part }
 
-pub view Suggestion(join: Join, may_record: Bool, on.record: Join) {
+pub view Suggestion(line: Line, join: Join, may_record: Bool, on.record: Join) {
   <aside class="suggestion" aria-label="Recite next">
     <div class="stack">
       <hgroup>
         <p class="eyebrow">"Recite next"</p>
-        <h2><Passage citation={join.citation()}/></h2>
+        <h2><Passage citation={line.cite(join.bridge())}/></h2>
       </hgroup>
       <p class="why">
         "These {wording.verses(join.bridge().length())}, in one clean recitation, would "
-        if join.united().length() == join.chapter.verse_count {
+        if only_chapter(line, join.united())?.span() == join.united() {
           "make the whole chapter one stretch."
         } else {
           "make one stretch of {wording.verses(join.united().length())}."
@@ -25,31 +26,35 @@ pub view Suggestion(join: Join, may_record: Bool, on.record: Join) {
         <div><button on.click={on.record(join)}>"I heard this"</button></div>
       }
     </div>
-    <Bridge join={join}/>
+    <Bridge line={line} join={join}/>
   </aside>
 }
 
 // The two stretches, and between them a bead for each verse to recite.
-view Bridge(join: Join) {
-  <div
-    class="bridge"
-    role="img"
-    aria-label="It unites {range(join.before)} and {range(join.after)}"
-  >
-    <span class="bank">{range(join.before)}</span>
+view Bridge(line: Line, join: Join) {
+  (before, after) = sides(line, join)
+
+  <div class="bridge" role="img" aria-label="It unites {before} and {after}">
+    <span class="bank">{before}</span>
     <span class="crossing">
-      for verse in join.before.last..=join.after.first {
-        <span class="stone" class.new={join.before.last < verse < join.after.first}>"{verse}"</span>
+      for at in join.before.last..=join.after.first {
+        <span class="stone" class.new={join.before.last < at < join.after.first}>
+          "{line.place(at).verse}"
+        </span>
       }
     </span>
-    <span class="bank">{range(join.after)}</span>
+    <span class="bank">{after}</span>
   </div>
+}
+
+fn sides(line: Line, join: Join) -> (Text, Text) {
+  (part(line, join.before, join.united()), part(line, join.after, join.united()))
 }
 
 const joins_at_first = 8
 
 // Those that would unite the most come first.
-pub view OpenJoins(joins: [Join], may_record: Bool, on.record: Join) {
+pub view OpenJoins(line: Line, joins: [Join], may_record: Bool, on.record: Join) {
   live in_order = joins.sorted_by(join => -join.united().length())
   var shows_all = false
   live shown = if @shows_all { joins.size } else { min(joins.size, joins_at_first) }
@@ -57,20 +62,20 @@ pub view OpenJoins(joins: [Join], may_record: Bool, on.record: Join) {
   <h2>"Joins nobody has heard"</h2>
   if joins.is_empty() { <p class="empty">"No join is waiting to be heard."</p> }
   <ul class="list open-joins">
-    for join in @in_order[..@shown] key "{join.chapter_id} {join.before.last}" {
+    for join in @in_order[..@shown] key join.before.last {
+      bridge = line.cite(join.bridge())
+      (before, after) = sides(line, join)
       <li>
         <div>
           <strong>
-            <bdi>{join.chapter.name}</bdi> " {join.before.last} into {join.after.first}"
+            <bdi>{bridge.from.chapter_name}</bdi> " {bridge.from.verse} into "
+            if bridge.runs_on() { <bdi>{bridge.to.chapter_name}</bdi> " " }
+            "{bridge.to.verse}"
           </strong>
-          <small>"Unites {range(join.before)} and {range(join.after)}"</small>
+          <small>"Unites {before} and {after}"</small>
         </div>
         if may_record {
-          <button
-            class="small"
-            aria-label="Record {join.citation().text()}"
-            on.click={on.record(join)}
-          >
+          <button class="small" aria-label="Record {bridge.text()}" on.click={on.record(join)}>
             <Icon name={icons.ear}/>
             "Record"
           </button>

@@ -1,10 +1,9 @@
 // One student's record, as they and their listeners see it.
 import icons { Icon }
-import ../../share/joins { Progress, suggest }
+import ../../share/joins { Join, open_joins, suggest, verses_heard }
 import ../../src/account
-import ../../src/chapters
 import ../../src/register
-import ../../src/students
+import ../../src/students { Record }
 import ./chapter_strip { ChapterStrip }
 import ./entry_list { EntryList }
 import ./join_views { OpenJoins, Suggestion }
@@ -18,7 +17,7 @@ view RecordScreen(student_id: Text, edit cursor: Text = "") at "/students/{stude
   live is_closed = await Server.students.is_closed(student_id)
   live me = await Server.account.me()
   live page = await Server.register.of_student(student_id, none, @cursor)
-  live all_chapters = await Server.chapters.list()
+  live joins = open_joins(@record.stretches)
   var recording: Prefill? = none
 
   <title>{@record.name}</title>
@@ -41,17 +40,23 @@ view RecordScreen(student_id: Text, edit cursor: Text = "") at "/students/{stude
   </header>
 
   if @is_closed { <ClosedNotice/> }
-  if suggest(@record.chapters) is some(join) {
-    <Suggestion join={join} may_record={@may_record} on.record={@recording = prefill_for(value)}/>
+  if suggest(@record.stretches) is some(join) {
+    <Suggestion
+      line={@record.line}
+      join={join}
+      may_record={@may_record}
+      on.record={@recording = prefill_for(@record.line, value.bridge())}
+    />
   }
-  <Totals chapters={@record.chapters}/>
+  <Totals record={@record} join_count={@joins.size}/>
   <div class="columns">
-    <section class="wide"><Chapters student_id={student_id} chapters={@record.chapters}/></section>
+    <section class="wide"><Chapters record={@record} joins={@joins}/></section>
     <section>
       <OpenJoins
-        joins={@record.chapters.flat_map(it => it.open_joins())}
+        line={@record.line}
+        joins={@joins}
         may_record={@may_record}
-        on.record={@recording = prefill_for(value)}
+        on.record={@recording = prefill_for(@record.line, value.bridge())}
       />
     </section>
   </div>
@@ -61,46 +66,43 @@ view RecordScreen(student_id: Text, edit cursor: Text = "") at "/students/{stude
   </section>
 
   if @recording is some(prefill) {
-    <RecordingDialog
-      record={@record}
-      chapters={@all_chapters}
-      prefill={prefill}
-      on.close={@recording = none}
-    />
+    <RecordingDialog record={@record} prefill={prefill} on.close={@recording = none}/>
   }
 }
 
-view Totals(chapters: [Progress]) {
-  live lengths = chapters.flat_map(it => it.stretches.map(stretch => stretch.length()))
+view Totals(record: Record, join_count: Int) {
+  live longest = record.stretches.map(stretch => stretch.length()).max() else 0
 
   <dl class="stats">
-    <div><dt>"Verses heard"</dt><dd>{chapters.sum(it => it.verses_heard()).with_commas()}</dd></div>
-    <div><dt>"Unheard joins"</dt><dd>"{chapters.sum(it => it.open_joins().size)}"</dd></div>
-    <div><dt>"Longest stretch"</dt><dd>{wording.verses(@lengths.max() else 0)}</dd></div>
-    <div><dt>"Whole chapters"</dt><dd>"{chapters.count(it => it.is_whole())}"</dd></div>
+    <div><dt>"Verses heard"</dt><dd>{verses_heard(record.stretches).with_commas()}</dd></div>
+    <div><dt>"Unheard joins"</dt><dd>"{join_count}"</dd></div>
+    <div><dt>"Longest stretch"</dt><dd>{wording.verses(@longest)}</dd></div>
+    <div><dt>"Whole chapters"</dt><dd>"{record.line.whole_chapters(record.stretches)}"</dd></div>
   </dl>
 }
 
 // Whole chapters take little room, since a student may have a hundred of them.
-view Chapters(student_id: Str, chapters: [Progress]) {
-  live whole = chapters.filter(it => it.is_whole())
+view Chapters(record: Record, joins: [Join]) {
+  live begun =
+    record.line.chapters.values().filter(it => not it.parts_of(record.stretches).is_empty())
+  live whole = @begun.filter(it => it.is_whole_in(record.stretches))
 
   <h2>"Unbroken stretches"</h2>
-  if chapters.is_empty() {
+  if @begun.is_empty() {
     <p class="empty">
       "Nothing has been heard yet. The first clean recitation begins the first stretch."
     </p>
   }
-  for progress in chapters if not progress.is_whole() {
-    <ChapterStrip student_id={student_id} progress={progress}/>
+  for placed in @begun if not placed.is_whole_in(record.stretches) {
+    <ChapterStrip record={record} placed={placed} open_joins={joins}/>
   }
   if not @whole.is_empty() {
     <h3>"Joined from first verse to last"</h3>
     <div class="row whole-chapters">
-      for progress in @whole {
-        <a class="button small" href="/students/{student_id}/{progress.chapter_id}">
+      for placed in @whole {
+        <a class="button small" href="/students/{record.student_id}/{placed.id}">
           <Icon name={icons.check} class="success"/>
-          {progress.chapter.name}
+          {placed.chapter.name}
         </a>
       }
     </div>

@@ -4,7 +4,8 @@ import editing { Draft }
 import widgets/combobox
 import widgets/dialog
 import widgets/toasts
-import ../../share/joins { Join }
+import ../../share/citations { Citation }
+import ../../share/line { Line }
 import ../../share/quran { Verse }
 import ../../share/stretches { Span }
 import ../../src/chapters { ListedChapter }
@@ -16,27 +17,30 @@ import ./layout { Field }
 import ./wording
 
 // What the form starts with.
-pub data Prefill { chapter_id: Text? = none, verses: Span? = none }
+pub data Prefill { chapter_id: Text? = none, verses: Citation? = none }
 
-pub fn prefill_for(join: Join) -> Prefill {
-  Prefill { chapter_id: join.chapter_id, verses: join.bridge() }
+pub fn prefill_for(line: Line, span: Span) -> Prefill {
+  verses = line.cite(span)
+  Prefill { chapter_id: verses.from.chapter_id, verses }
 }
 
 data Heard { chapter_id: Text?, first: Verse, last: Verse }
 
-pub view RecordingDialog(record: Record, chapters: [ListedChapter], prefill: Prefill, on.close) {
+pub view RecordingDialog(record: Record, prefill: Prefill, on.close) {
+  live chapters =
+    record.line.chapters.map((id, placed) => ListedChapter { id, chapter: placed.chapter })
   var draft = Draft<Heard>.blank().preset((edit new) => {
     new.chapter_id.set(prefill.chapter_id)
     if prefill.verses is some(verses) {
-      new.first.set(verses.first)
-      new.last.set(verses.last)
+      new.first.set(verses.from.verse)
+      new.last.set(verses.to.verse)
     }
   })
 
   action save(heard: Heard) {
     skip if running
 
-    listed = chapters.first_where(it => it.id == heard.chapter_id)
+    listed = @chapters.first_where(it => it.id == heard.chapter_id)
       else fail calls.invalid("Choose a chapter.")
     _ = await Server.entries.record(record.student_id, listed.id, heard.first, heard.last)
     count = wording.verses(heard.last - heard.first + 1)
@@ -51,7 +55,7 @@ pub view RecordingDialog(record: Record, chapters: [ListedChapter], prefill: Pre
         <p>"Record only what you heard in one go, from memory and without a slip."</p>
       </hgroup>
       <ChapterField
-        chapters={chapters}
+        chapters={@chapters}
         initial_id={prefill.chapter_id}
         chosen={edit @draft.chapter_id}
       />
@@ -67,7 +71,7 @@ pub view RecordingDialog(record: Record, chapters: [ListedChapter], prefill: Pre
       </div>
       <div class="stack effect" role="status">
         if @draft.value() is some(heard) {
-          <Effect record={record} chapters={chapters} heard={heard}/>
+          <Effect record={record} heard={heard}/>
         }
       </div>
       <footer>
@@ -102,15 +106,14 @@ fn option_for(listed: ListedChapter) -> combobox.Option {
   combobox.Option { value: listed.id, label: chapter_search.label(listed.chapter) }
 }
 
-view Effect(record: Record, chapters: [ListedChapter], heard: Heard) {
-  live known =
-    record.chapters.first_where(it => it.chapter_id == heard.chapter_id)?.stretches else []
+view Effect(record: Record, heard: Heard) {
+  placed = record.line.chapters.get(heard.chapter_id else return) else return
 
-  listed = chapters.first_where(it => it.id == heard.chapter_id) else return
-
-  if heard.first <= heard.last <= listed.chapter.verse_count {
-    verses = Span { first: heard.first, last: heard.last }
-    <p class="alert success">{effect.describe(@known, verses)}</p>
-    for warning in effect.missed_joins(@known, verses) { <p class="alert warning">{warning}</p> }
+  if heard.first <= heard.last <= placed.chapter.verse_count {
+    span = Span { first: placed.position(heard.first), last: placed.position(heard.last) }
+    <p class="alert success">{effect.describe(record.line, record.stretches, span)}</p>
+    for warning in effect.missed_joins(record.line, record.stretches, span) {
+      <p class="alert warning">{warning}</p>
+    }
   }
 }

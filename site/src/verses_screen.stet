@@ -1,6 +1,8 @@
 // One chapter of one student's record, verse by verse.
 import icons { Icon }
-import ../../share/joins { Progress }
+import ../../share/joins { open_joins, verses_heard }
+import ../../share/line { Placed }
+import ../../share/stretches { Span }
 import ../../src/chapters
 import ../../src/register
 import ../../src/students
@@ -20,18 +22,18 @@ view VersesScreen(
   live may_record = await Server.students.may_record(student_id)
   live is_closed = await Server.students.is_closed(student_id)
   live page = await Server.register.of_student(student_id, chapter_id, @cursor)
-  live all_chapters = await Server.chapters.list()
   live chapter = await Server.chapters.one(chapter_id)
-  live progress = @record.chapters.first_where(it => it.chapter_id == chapter_id)
-    else Progress { chapter_id, chapter: @chapter, stretches: [] }
   var recording: Prefill? = none
+
+  // If it has just been removed, the query for it is refused too.
+  placed = @record.line.chapters.get(chapter_id) else return
 
   <title>"{@chapter.name} · {@record.name}"</title>
   <header>
     <hgroup>
       <p><a href="/students/{student_id}">"← {@record.name}"</a></p>
       <h1>{@chapter.name}</h1>
-      <p class="summary">{summary(@progress)}</p>
+      <p class="summary">{summary(placed, @record.stretches)}</p>
     </hgroup>
     if @may_record {
       <button class="primary" on.click={@recording = Prefill { chapter_id }}>
@@ -45,16 +47,18 @@ view VersesScreen(
     <section class="wide">
       <h2>"Verse by verse"</h2>
       <Beads
-        progress={@progress}
+        placed={placed}
+        stretches={@record.stretches}
         may_pick={@may_record}
-        on.pick={@recording = Prefill { chapter_id, verses: value }}
+        on.pick={@recording = prefill_for(@record.line, value)}
       />
     </section>
     <section>
       <OpenJoins
-        joins={@progress.open_joins()}
+        line={@record.line}
+        joins={open_joins(@record.stretches).filter(it => it.bridge().overlaps(placed.span()))}
         may_record={@may_record}
-        on.record={@recording = prefill_for(value)}
+        on.record={@recording = prefill_for(@record.line, value.bridge())}
       />
     </section>
   </div>
@@ -64,18 +68,13 @@ view VersesScreen(
   </section>
 
   if @recording is some(prefill) {
-    <RecordingDialog
-      record={@record}
-      chapters={@all_chapters}
-      prefill={prefill}
-      on.close={@recording = none}
-    />
+    <RecordingDialog record={@record} prefill={prefill} on.close={@recording = none}/>
   }
 }
 
-fn summary(progress: Progress) -> Text {
-  total = wording.verses(progress.chapter.verse_count)
-  if progress.is_whole() { return "All {total}, joined from first to last" }
-  if progress.stretches.is_empty() { return "None of its {total} heard yet" }
-  "{progress.verses_heard()} of {total} heard, in {progress.stretches.size.with_noun("stretch", "stretches")}"
+fn summary(placed: Placed, stretches: [Span]) -> Text {
+  (total, parts) = (wording.verses(placed.chapter.verse_count), placed.parts_of(stretches))
+  if placed.is_whole_in(stretches) { return "All {total}, joined from first to last" }
+  if parts.is_empty() { return "None of its {total} heard yet" }
+  "{verses_heard(parts)} of {total} heard, in {parts.size.with_noun("stretch", "stretches")}"
 }

@@ -1,8 +1,25 @@
 // How verses are written on every screen.
 import ../../share/citations { Citation }
+import ../../share/line { Line, Placed }
 import ../../share/stretches { Span }
 
-pub fn range(span: Span) -> Text { citations.range(span.first, span.last) }
+// Such as "12–13", for a span that lies within the chapter.
+pub fn range(placed: Placed, span: Span) -> Text {
+  citations.range(placed.verse_at(span.first), placed.verse_at(span.last))
+}
+
+// Names a part of `whole`. Its chapters go without saying if all of `whole` lies in one.
+pub fn part(line: Line, span: Span, whole: Span) -> Text {
+  match only_chapter(line, whole) {
+    some(placed) => range(placed, span)
+    none => line.cite(span).text()
+  }
+}
+
+pub fn only_chapter(line: Line, span: Span) -> Placed? {
+  placed = try line.chapter_at(span.first)
+  if placed.span().includes(span) { placed } else { none }
+}
 
 pub fn verses(count: Int) -> Text { count.with_noun("verse", "verses") }
 
