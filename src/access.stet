@@ -5,7 +5,7 @@ import server/backend { Tx, User }
 import server/members { Member }
 import server/private_rows { Private }
 import ./roles
-import ./state { Entry, State }
+import ./state { Entry, Range, State }
 
 pub fn check_is_listener(user: User) {
   if not roles.is_listener(user.role) {
@@ -58,25 +58,23 @@ pub fn entries_of(db: State, user: User, student_id: Str) -> List<Entry> {
   rows.filter_map(stored => copy open(user, stored))
 }
 
-// The furthest that any entry which stands has reached in a chapter, or 0.
-pub fn last_verse_heard(db: State, user: User, chapter_id: Str) -> Int {
+// The student's id and the verses of each entry that stands and includes a chapter, oldest first.
+pub fn standing_in(db: State, user: User, chapter_id: Str) -> List<(Text, Range)> {
   claim if succeeds {
     every id: Text {
-      if db.saved_entry(id) is some((_, entry))
-          and entry.verses.last_id() == chapter_id
+      if db.saved_entry(id) is some((student_id, entry))
+          and entry.verses.chapter_ids.has(chapter_id)
           and entry.strike is none {
-        entry.verses.last <= result
+        result.has((student_id, entry.verses))
       }
     }
   }
 
   rows = db.entries.all_with_key(it => it.chapter, chapter_id).values()
-  ends = rows.map(stored => {
+  rows.filter_map(stored => {
     entry = open(user, stored) else fail calls.forbidden("You can only see your own record.")
-    if entry.strike is none { Int(entry.verses.last) } else { 0 }
+    if entry.strike is none { (stored.owner, entry.verses) } else { none }
   })
-
-  ends.max() else 0
 }
 
 // The page asks this too, so it offers only what the server would allow. `account` is the

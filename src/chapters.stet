@@ -97,9 +97,11 @@ export mutation update(
 
   saved = find(db, id)
   chapter = change.over(saved)
+  standing = access.standing_in(db, User.of_staff(staff), id)
   check_number_is_free(db, id, chapter)
   if as_seen(chapter.name) != as_seen(saved.name) { check_name_is_free(db, chapter.name) }
-  last_heard = access.last_verse_heard(db, User.of_staff(staff), id)
+  ending_here = standing.filter(((_, verses)) => verses.last_id() == id)
+  last_heard = ending_here.map(((_, verses)) => Int(verses.last)).max() else 0
   if chapter.verse_count < last_heard {
     fail calls.invalid(
       "An entry goes up to verse {last_heard}. If it's wrong, strike it out first.",

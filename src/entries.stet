@@ -10,7 +10,8 @@ import ./state { Entry, Range, State, Strike }
 
 pub type Reason = state.Reason
 
-// Returns the entry's id.
+// It runs from verse `first` of one chapter to verse `last` of the same one, or else of
+// `last_chapter_id`. Returns the entry's id.
 export mutation record(
   edit db: State,
   edit tx: Tx,
@@ -18,24 +19,26 @@ export mutation record(
   chapter_id: Text,
   first: Verse,
   last: Verse,
+  last_chapter_id: Text? = none,
 ) -> Text {
   // The rules would all hold if every entry were refused, so this says exactly when one isn't.
   spec is_a_student = (old tx).members.get(student_id) is some(student)
     and not student.disabled
     and roles.with_rank(student.role) is not :teacher
-  spec is_in_chapter =
-    (old db).chapters.row(chapter_id) is some(entered) and first <= last <= entered.verse_count
+  spec last_id = last_chapter_id else chapter_id
   claim succeeds
     == (roles.with_rank(tx.role) is not :student
       and student_id != tx.user_id
       and is_a_student
-      and is_in_chapter)
+      and can_be_recorded(old db, chapter_id, first, last_id, last))
 
   // It's saved as it was sent, and no other entry changes.
   claim if succeeds {
     db.saved_entry(result) is some((owner, saved))
       and owner == student_id
-      and saved.verses.chapter_ids == [chapter_id]
+      and db.has_verses(saved.verses)
+      and saved.verses.first_id() == chapter_id
+      and saved.verses.last_id() == last_id
       and saved.verses.first == first
       and saved.verses.last == last
       and saved.listener_id == tx.user_id
@@ -46,24 +49,57 @@ export mutation record(
   claim if succeeds { db.entries.differs_only_at((old db).entries, result) }
 
   access.check_may_record(tx.user_id, tx.role, student_id, tx.members.get(student_id))
-  chapter = chapters.find(db, chapter_id)
-  if last < first {
+  verses = range_between(db, chapter_id, first, last_chapter_id else chapter_id, last)
+  id = tx.new_id()
+  entry = Entry { verses, listener_id: tx.user_id, heard_at: tx.now }
+  db.entries.insert(id, Private(student_id, entry))
+  id
+}
+
+// Whether both ends are verses, it runs forward, and every chapter on the way has been entered.
+pub spec fn can_be_recorded(db: State, first_id: Text, first: Int, last_id: Text, last: Int) -> Bool {
+  opening = db.chapters.row(first_id) else return false
+  closing = db.chapters.row(last_id) else return false
+  first <= opening.verse_count
+    and last <= closing.verse_count
+    and (opening.number < closing.number or (first_id == last_id and first <= last))
+    and every number in opening.number..closing.number {
+      any id: Text { db.chapters.row(id)?.number == number }
+    }
+}
+
+fn range_between(db: State, first_id: Text, first: Verse, last_id: Text, last: Verse) -> Range {
+  (opening, closing) = (chapters.find(db, first_id), chapters.find(db, last_id))
+  if closing.number < opening.number {
+    fail calls.invalid(
+      "A recitation runs forward, and {closing.name} comes before {opening.name}.",
+      field: "last_chapter_id",
+    )
+  }
+
+  if first_id == last_id and last < first {
     fail calls.invalid("The last verse can't come before the first.", field: "last")
   }
 
-  if last > chapter.verse_count {
-    fail calls.invalid("{chapter.name} ends at verse {chapter.verse_count}.", field: "last")
+  if last > closing.verse_count {
+    fail calls.invalid("{closing.name} ends at verse {closing.verse_count}.", field: "last")
   }
 
-  id = tx.new_id()
-  entry = Entry {
-    verses: Range { chapter_ids: [chapter_id], first, last },
-    listener_id: tx.user_id,
-    heard_at: tx.now,
+  if first > opening.verse_count {
+    fail calls.invalid("{opening.name} ends at verse {opening.verse_count}.", field: "first")
   }
 
-  db.entries.insert(id, Private(student_id, entry))
-  id
+  var chapter_ids = List<Text>()
+  for number in opening.number..=closing.number {
+    (id, _) = db.chapters.find(it => it.number, number) else fail calls.invalid(
+      "Chapter {number} is on the way, and a teacher hasn't entered it yet.",
+      field: "last_chapter_id",
+    )
+
+    chapter_ids.push(id)
+  }
+
+  Range { chapter_ids, first, last }
 }
 
 // An entry's verses never change, so its id is enough to say what the person saw.

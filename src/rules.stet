@@ -57,20 +57,36 @@ fn entries_fit_their_chapters(before: State, after: State) -> Bool {
   )
 }
 
-fn State.has_verses(self, verses: Range) -> Bool {
-  verses.chapter_ids.size == 1
-    and @chapters.get(verses.last_id()) is some(chapter)
-    and verses.last <= chapter.verse_count
+// Whether its chapters follow one another, and have the verses at its two ends.
+pub fn State.has_verses(self, verses: Range) -> Bool {
+  opening = @chapters.get(verses.first_id()) else return false
+  closing = @chapters.get(verses.last_id()) else return false
+  for at, id in verses.chapter_ids {
+    chapter = @chapters.get(id) else return false
+    if chapter.number != opening.number + at { return false }
+  }
+
+  verses.first <= opening.verse_count and verses.last <= closing.verse_count
 }
 
 fn chapters_keep_their_verses(before: State, after: State) -> Bool {
   after.chapters.all_changes(before.chapters, (id, old_chapter, new_chapter) => {
-    if old_chapter is none { return true }
-    chapter = new_chapter else return after.entries.count_by(it => it.chapter, id) == 0
+    was = old_chapter else return true
+    now = new_chapter else return after.entries.count_by(it => it.chapter, id) == 0
     after.entries.all_with_key(it => it.chapter, id).values().all(row => {
-      inside(row).strike is not none or inside(row).verses.last <= chapter.verse_count
+      inside(row).strike is not none or survives(inside(row).verses, id, was, now)
     })
   })
+}
+
+// Whether it has the same verses, in one run, after one of its chapters is corrected.
+fn survives(verses: Range, chapter_id: Str, was: Chapter, now: Chapter) -> Bool {
+  if verses.runs_on() and now.number != was.number { return false }
+  if chapter_id == verses.last_id() {
+    verses.last <= now.verse_count
+  } else {
+    now.verse_count == was.verse_count
+  }
 }
 
 fn entries_are_only_struck(before: State, after: State) -> Bool {
@@ -99,13 +115,14 @@ fn strikes_are_dated(before: State, after: State, tx: Tx) -> Bool {
   )
 }
 
-// Each entry's chapter exists, and has all of its verses unless it has been struck out.
-spec fn State.is_valid(self) -> Bool {
+// Each entry's chapters exist. Unless it has been struck out, they follow one another and have all
+// of its verses.
+pub spec fn State.is_valid(self) -> Bool {
   every id: Text {
     if @entries.row(id) is some(row) {
-      inside(row).verses.chapter_ids.size == 1
-        and @chapters.row(inside(row).verses.last_id()) is some(chapter)
-        and (inside(row).strike is not none or inside(row).verses.last <= chapter.verse_count)
+      verses = inside(row).verses
+      (every chapter_id in verses.chapter_ids { @chapters.row(chapter_id) is not none })
+        and (inside(row).strike is not none or @has_verses(verses))
     }
   }
 }

@@ -41,6 +41,8 @@ pub data Strike { by_id: Text, at: Moment, reason: Reason }
 pub data Range { chapter_ids: List<Text>, first: Verse, last: Verse }
   where chapter_ids.size > 1 or (chapter_ids.size == 1 and first <= last)
 
+pub fn Range.runs_on(self) -> Bool { @chapter_ids.size > 1 }
+
 pub fn Range.first_id(self) -> Str { @chapter_ids[0] }
 
 pub fn Range.last_id(self) -> Str { @chapter_ids[@chapter_ids.size - 1] }
@@ -207,7 +209,7 @@ pub State is saved_state.Stored {
     proved require kept_signed
 
     kept_fit = tx.keeps_rule(
-      "an entry has only verses that its chapter has",
+      "an entry has only verses that its chapters have",
       entries_fit_their_chapters(before, after),
     )
     proved require kept_fit

@@ -1,5 +1,6 @@
 // These tests break each rule in `State.rules` on purpose. The mutations never do, so nothing else
 // would notice if a rule were weakened or removed.
+import ../share/standard_chapters { standard_chapter }
 import ./chapters { al_mulk }
 
 fn heard_by(listener_id: Str, last: Int = 10) -> Entry {
@@ -92,14 +93,14 @@ test "only a listener records, under their name and the time" {
   expect broken_rule("zayd", :senior, db => db.put_for_yusuf("new", postdated)) == rule
 }
 
-test "an entry has only verses that its chapter has" {
+test "an entry has only verses that its chapters have" {
   entry = each(heard_by("bilal", last: 31), Entry {
     ..heard_by("bilal"),
     verses: Range { chapter_ids: ["other"], first: 1, last: 10 },
   })
 
   expect broken_rule("bilal", :senior, db => db.put_for_yusuf("new", entry))
-    == "an entry has only verses that its chapter has"
+    == "an entry has only verses that its chapters have"
 }
 
 test "a chapter keeps the verses that its entries need" {
@@ -109,6 +110,61 @@ test "a chapter keeps the verses that its entries need" {
   expect broken_rule("idris", :teacher, db => db.chapters.put("mulk", of_ten)) is none
   expect broken_rule("idris", :teacher, db => db.chapters.put("mulk", of_nine)) == rule
   expect broken_rule("idris", :teacher, db => db.chapters.remove("mulk")) == rule
+}
+
+// Returns the rule that this edit by a teacher breaks, if any. Beforehand, chapters 67 to 69 have
+// been entered, and Yusuf has an entry from Al-Mulk 30 to Al-Haqqah 2.
+fn broken_by_teacher(is_struck: Bool = false, make_edit: fn(edit State)) -> Text? {
+  var before = State {}
+  for number in 67..=69 { before.chapters.insert("{number}", standard_chapter(number)) }
+  entry = running_on(["67", "68", "69"], 30, 2)
+  before.put_for_yusuf(
+    "old",
+    if is_struck { Entry { ..struck_by("idris"), verses: entry.verses } } else { entry },
+  )
+  var after = copy before, tx = saved_state.fake_tx("idris", Moment.epoch(), Role.teacher.rank())
+  make_edit(edit after)
+  saved_state.run_rules(before, after, edit tx)
+  tx.broken_rule.map(rule => "{rule.text()}")
+}
+
+fn running_on(chapter_ids: List<Text>, first: Verse, last: Verse) -> Entry {
+  Entry { ..heard_by("idris"), verses: Range { chapter_ids, first, last } }
+}
+
+test "an entry that runs on has chapters that follow one another, and ends that they have" {
+  expect broken_by_teacher(db => db.put_for_yusuf("new", running_on(["67", "68"], 30, 52))) is none
+  entry = each(
+    running_on(["67", "69"], 30, 1),
+    running_on(["68", "67"], 1, 30),
+    running_on(["67", "67"], 1, 30),
+    running_on(["67", "other", "69"], 30, 1),
+    running_on(["67", "68"], 31, 1),
+    running_on(["67", "68"], 1, 53),
+  )
+  expect broken_by_teacher(db => db.put_for_yusuf("new", entry))
+    == "an entry has only verses that its chapters have"
+}
+
+test "no change to a chapter alters or breaks an entry that runs on, until it's struck out" {
+  rule = "a chapter keeps the verses that its entries need"
+  (id, number, verse_count, is_harmless) = each(
+    ("67", 66, 30, false),
+    ("68", 76, 52, false),
+    ("69", 70, 52, false),
+    ("67", 67, 31, false),
+    ("68", 68, 51, false),
+    ("68", 68, 53, false),
+    ("69", 69, 1, false),
+    ("69", 69, 2, true),
+    ("69", 69, 60, true),
+    ("68", 68, 52, true),
+  )
+  corrected = Chapter { number, name: "Renamed", verse_count }
+  expect broken_by_teacher(db => db.chapters.put(id, corrected))
+    == if is_harmless { none } else { some(rule) }
+  expect broken_by_teacher(is_struck: true, db => db.chapters.put(id, corrected)) is none
+  expect broken_by_teacher(is_struck: each(false, true), db => db.chapters.remove(id)) == rule
 }
 
 fn struck_by(by_id: Str) -> Entry {
