@@ -2,10 +2,11 @@
 import calls { Edit, Seen }
 import fields
 import server/backend { Staff, Tx, User }
+import ../share/citations { isolated }
 import ../share/quran { Chapter }
 import ../share/standard_chapters { Portion, standard_chapter }
 import ./access
-import ./state { as_seen, State }
+import ./state { as_seen, Range, State }
 
 pub data ListedChapter { key id: Text, chapter: Chapter }
 
@@ -98,6 +99,26 @@ export mutation update(
   saved = find(db, id)
   chapter = change.over(saved)
   standing = access.standing_in(db, User.of_staff(staff), id)
+  if chapter.number != saved.number {
+    in_the_way = standing.filter(((_, verses)) => verses.runs_on())
+    check_none(
+      db,
+      in_the_way,
+      "Its number can't change while an entry runs on into it or out of it.",
+      "number",
+    )
+  }
+
+  if chapter.verse_count != saved.verse_count {
+    in_the_way = standing.filter(((_, verses)) => verses.last_id() != id)
+    check_none(
+      db,
+      in_the_way,
+      "Its verse count can't change while an entry runs on past its last verse.",
+      "verse_count",
+    )
+  }
+
   check_number_is_free(db, id, chapter)
   if as_seen(chapter.name) != as_seen(saved.name) { check_name_is_free(db, chapter.name) }
   ending_here = standing.filter(((_, verses)) => verses.last_id() == id)
@@ -117,6 +138,17 @@ export mutation update(
 
   db.chapters.put(id, chapter)
   chapter
+}
+
+fn check_none(db: State, in_the_way: [(Text, Range)], rule: Str, field: Str) {
+  (student_id, verses) = in_the_way.first() else return
+  example = "{isolated(db.name_of(student_id))}'s {db.cite(verses).text()}"
+  how_many = match in_the_way.size {
+    1 => "1 entry is in the way:"
+    count => "{count} entries are in the way, such as"
+  }
+
+  fail calls.invalid("{rule} {how_many} {example}.", field: field)
 }
 
 spec fn label(db: State, id: Text) -> (Int, Text)? {

@@ -5,6 +5,7 @@ import tasks
 import test_tabs { css, open_tab }
 import server/scenarios { Reply, anonymous, kill, start, wait }
 import ../share/quran { Chapter }
+import ../share/standard_chapters { standard_chapter }
 import ./account { sign_in_by_form, signed_in }
 import ./chapters { al_mulk }
 import ./entries { School }
@@ -71,6 +72,33 @@ test "if a chapter is shortened just as its last verse is recorded, one of the t
       expect verse_count == 29 and school.stretches().is_empty()
     } else {
       expect verse_count == 30 and school.stretches() == ["Al-Mulk 25-30"]
+    }
+  })
+}
+
+test "a recitation that races with a correction on its way goes by the chapters as they are at saving"
+    with scenarios {
+  play(() => {
+    (school, qalam) = (School(), standard_chapter(68))
+    qalam_id = school.teacher.send(Server.chapters.add(qalam))
+    haqqah_id = school.teacher.send(Server.chapters.add(standard_chapter(69)))
+    corrected = each(Chapter { ..qalam, number: 76 }, Chapter { ..qalam, verse_count: 53 })
+    replies = race(2, i => {
+      if i == 0 {
+        return school.teacher.post_call(Server.chapters.update(qalam_id, Edit.of(qalam, corrected)))
+      }
+
+      school.bilal.post_call(Server.entries.record(school.yusuf_id, school.mulk, 30, 1, haqqah_id))
+    })
+
+    lengths =
+      school.yusuf.send(Server.students.record(school.yusuf_id)).stretches.map(it => it.length())
+    if replies[0].status() != 200 {
+      expect replies[0].contains("1 entry is in the way") and lengths == [54]
+    } else if corrected.number == 76 {
+      expect replies[1].contains("Chapter 68 is on the way") and lengths.is_empty()
+    } else {
+      expect lengths == [55]
     }
   })
 }

@@ -1,9 +1,9 @@
 // Stretches, joins and recitations that run on from one chapter into the next. Every answer was
 // worked out by hand.
-import calls { Seen }
+import calls { Edit, Seen }
 import test_tabs { BrowserTab, css }
 import server/scenarios
-import ../share/quran { Verse }
+import ../share/quran { Chapter, Verse }
 import ../share/standard_chapters { standard_chapter }
 import ./chapters { ListedChapter, ya_sin }
 import ./entries { School }
@@ -193,5 +193,101 @@ test "a recitation runs forward, between verses, through chapters that have been
 test "a recitation doesn't run on from An-Nas into Al-Fatihah" {
   play(() => {
     expect hear(full_school(), 114, 6, 1, 1) fails e and e.field == "last_chapter_id"
+  })
+}
+
+// ## Correcting a chapter
+
+// Returns why the correction was refused, or none if it was saved.
+fn correct(school: School, was: Int, now: Chapter, confirmed_entries: Int = 0) -> Text? {
+  id = id_of(school, was)
+  change = Edit.of(school.teacher.send(Server.chapters.one(id)), now)
+  _ = school.teacher.send(Server.chapters.update(id, change, confirmed_entries)) catch e {
+    expect e.kind is :invalid
+    return e.message
+  }
+
+  none
+}
+
+const number_rule = "Its number can't change while an entry runs on into it or out of it."
+const count_rule = "Its verse count can't change while an entry runs on past its last verse."
+const asks_first = "That chapter has entries, so confirm the change."
+
+test "an entry that runs on holds its chapters' numbers and counts, until it's struck out" {
+  play(() => {
+    school = school_with([68, 69])
+    id = hear(school, 67, 30, 69, 2)
+    in_the_way = "1 entry is in the way: Yusuf's Al-Mulk 30 to Al-Haqqah 2."
+    for was in 67..=69 {
+      for (number, confirmed) in [(76, 0), (76, 1), (if was == 67 { 68 } else { 67 }, 1)] {
+        expect correct(school, was, Chapter { ..standard_chapter(was), number }, confirmed)
+          == "{number_rule} {in_the_way}"
+      }
+    }
+
+    for (was, verse_count) in [(67, 31), (68, 51), (68, 53)] {
+      expect correct(school, was, Chapter { ..standard_chapter(was), verse_count })
+        == "{count_rule} {in_the_way}"
+    }
+
+    (qalam, haqqah) = (standard_chapter(68), standard_chapter(69))
+    for verse_count in [60, 2] {
+      expect correct(school, 69, Chapter { ..haqqah, verse_count }) is none
+    }
+
+    expect correct(school, 69, Chapter { ..haqqah, verse_count: 1 })
+      == "An entry goes up to verse 2. If it's wrong, strike it out first."
+    expect correct(school, 68, Chapter { ..qalam, name: "Nun" }) == asks_first
+    expect school.teacher.send(Server.chapters.entry_count(id_of(school, 68))) == 1
+    expect school.stretches() == ["Al-Mulk 30 to Al-Haqqah 2"]
+
+    school.teacher.send(Server.entries.strike_out(id, ""))
+    expect correct(school, 68, Chapter { ..qalam, verse_count: 51 }) is none
+    moved = Chapter { ..qalam, number: 76 }
+    expect correct(school, 68, moved) == asks_first
+    expect correct(school, 68, moved, confirmed_entries: 1) is none
+    removal =
+      Server.chapters.remove(Seen.of(ListedChapter { id: id_of(school, 76), chapter: moved }))
+    expect school.teacher.send(removal) fails e
+      and e.message == "Al-Qalam has entries, so it can't be removed."
+
+    added = school.teacher.send(Server.chapters.add(Chapter { ..qalam, name: "Nun" }))
+    expect school.teacher.send(Server.chapters.entry_count(added)) == 0
+    tab = school.yusuf.open_tab("/students/{school.yusuf_id}/{added}")
+    expect tab.texts(css(".what")) == []
+    tab.visit("/students/{school.yusuf_id}/{id_of(school, 76)}")
+    expect tab.texts(css(".what")) == ["Al-Mulk 30 to Al-Haqqah 2"]
+  })
+}
+
+test "the form says how many entries are in the way, and leaves out those that aren't" {
+  play(() => {
+    school = school_with([68, 69])
+    school.teacher.send(Server.entries.strike_out(hear(school, 67, 1, 69, 1), ""))
+    for (from, first, to, last) in [(68, 1, 68, 52), (67, 30, 68, 52), (68, 50, 69, 3)] {
+      _ = hear(school, from, first, to, last)
+    }
+
+    tab = school.teacher.open_tab("/chapters")
+    for label in ["Change Al-Qalam", "Edit"] { tab.click(label) }
+    tab.type("Verse count", "53")
+    tab.click("Save")
+    expect tab.texts(css(".field-error"))
+      == ["{count_rule} 1 entry is in the way: Yusuf's Al-Qalam 50 to Al-Haqqah 3."]
+    tab.type("Number in the Quran", "76")
+    tab.click("Save")
+    expect tab.texts(css(".field-error"))
+      == ["{number_rule} 2 entries are in the way, such as Yusuf's Al-Mulk 30 to Al-Qalam 52."]
+  })
+}
+
+test "an entry that's struck out is still listed once its chapters have changed places" {
+  play(() => {
+    school = school_with([68])
+    school.teacher.send(Server.entries.strike_out(hear(school, 67, 30, 68, 5), ""))
+    moved = Chapter { number: 76, name: "Al-Mulk", verse_count: 3 }
+    expect correct(school, 67, moved, confirmed_entries: 1) is none
+    expect school.yusuf.open_tab("/").texts(css(".what")) == ["Al-Mulk 30 to Al-Qalam 5"]
   })
 }
