@@ -52,6 +52,16 @@ pub fn lay_out(entered: fn(ChapterNumber) -> (Text, Chapter)?) -> Line {
   Line { chapters }
 }
 
+// Returns none unless these verses can be recorded as one entry.
+pub fn Line.recitation(self, first_id: Str, first: Verse, last_id: Str, last: Verse) -> Span? {
+  (opening, closing) = (try @chapters.get(first_id), try @chapters.get(last_id))
+  if first > opening.chapter.verse_count or last > closing.chapter.verse_count { return none }
+  (from, to) = (opening.chapter.number, closing.chapter.number)
+  entered = @chapters.count((_, placed) => from < placed.chapter.number <= to)
+  if entered != to - from or closing.position(last) < opening.position(first) { return none }
+  Span { first: opening.position(first), last: closing.position(last) }
+}
+
 pub fn Line.whole_chapters(self, stretches: [Span]) -> Int {
   @chapters.count((_, placed) => placed.is_whole_in(stretches))
 }

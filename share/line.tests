@@ -52,3 +52,18 @@ test "the longest chapters that can be entered fit on the line" {
   line = lay_out(number => ("{number}", Chapter { number, name: "Long", verse_count: 300 }))
   expect between(line, 1, 1, 114, 300).length() == 34_200
 }
+
+test "a recitation runs forward, between verses, through chapters that have been entered" {
+  line = line_of([67, 68, 69, 71])
+  expect line.recitation("67", 30, "69", 1) == between(line, 67, 30, 69, 1)
+  expect line.recitation("67", 30, "67", 30) == between(line, 67, 30, 67, 30)
+  (first_id, first, last_id, last) = each(
+    ("67", 9, "67", 8),
+    ("68", 1, "67", 30),
+    ("67", 31, "68", 1),
+    ("67", 1, "68", 53),
+    ("69", 52, "71", 1),
+    ("69", 52, "70", 1),
+  )
+  expect line.recitation(first_id, first, last_id, last) is none
+}

@@ -57,7 +57,13 @@ export mutation record(
 }
 
 // Whether both ends are verses, it runs forward, and every chapter on the way has been entered.
-pub spec fn can_be_recorded(db: State, first_id: Text, first: Int, last_id: Text, last: Int) -> Bool {
+pub spec fn can_be_recorded(
+  db: State,
+  first_id: Text,
+  first: Int,
+  last_id: Text,
+  last: Int,
+) -> Bool {
   opening = db.chapters.row(first_id) else return false
   closing = db.chapters.row(last_id) else return false
   first <= opening.verse_count

@@ -2,7 +2,7 @@
 // worked out by hand.
 import calls { Edit, Seen }
 import test_tabs { BrowserTab, css }
-import server/scenarios
+import server/scenarios { wait }
 import ../share/quran { Chapter, Verse }
 import ../share/standard_chapters { standard_chapter }
 import ./chapters { ListedChapter, ya_sin }
@@ -193,6 +193,112 @@ test "a recitation runs forward, between verses, through chapters that have been
 test "a recitation doesn't run on from An-Nas into Al-Fatihah" {
   play(() => {
     expect hear(full_school(), 114, 6, 1, 1) fails e and e.field == "last_chapter_id"
+  })
+}
+
+// ## The form
+
+test "a listener records into a later chapter, and is shown its length and its joins first" {
+  play(() => {
+    school = school_with([69])
+    _ = hear(school, 67, 1, 67, 29)
+    _ = hear(school, 69, 2, 69, 5)
+    tab = school.bilal.open_tab("/students/{school.yusuf_id}")
+    for label in ["Record a recitation", "It ends in a later chapter"] { tab.click(label) }
+    expect tab.is_focused("To chapter")
+    for (label, typed) in [("Chapter", "mulk"), ("To chapter", "haqqah")] {
+      tab.type(label, typed)
+      tab.press("enter")
+    }
+
+    expect tab.texts(css(".last-verse")) == ["Its last verse is 30.", "Its last verse is 52."]
+    tab.type("From verse", "30")
+    tab.type("To verse", "1")
+    expect tab.texts(css(".effect p")) == []
+    tab.click("Record")
+    expect tab.texts(css(".field-error"))
+      == ["Chapter 68 is on the way, and a teacher hasn't entered it yet."]
+
+    _ = school.teacher.send(Server.chapters.add(standard_chapter(68)))
+    wait(5s)
+    expect tab.texts(css(".effect p")) == [
+      "Al-Mulk 30 to Al-Haqqah 1 is 54 verses.",
+      "This begins a new stretch.",
+      "The join from Al-Mulk 29 into Al-Mulk 30 stays unheard.",
+      "The join from Al-Haqqah 1 into Al-Haqqah 2 stays unheard.",
+    ]
+    tab.click("Record")
+    expect tab.is_visible("Recorded Al-Mulk 30 to Al-Haqqah 1 for Yusuf.")
+    expect school.stretches() == ["Al-Mulk 1-29", "Al-Mulk 30 to Al-Haqqah 1", "Al-Haqqah 2-5"]
+  })
+}
+
+test "recording within one chapter takes the same keys as it did" {
+  play(() => {
+    school = school_with([68])
+    tab = school.bilal.open_tab("/students/{school.yusuf_id}")
+    tab.click("Record a recitation")
+    expect tab.is_focused("Chapter")
+    for key in ["6", "8", "enter", "tab", "3", "tab", "9", "enter"] { tab.press(key) }
+    expect school.stretches() == ["Al-Qalam 3-9"]
+  })
+}
+
+test "a later chapter only counts while its box is ticked" {
+  play(() => {
+    school = school_with([68])
+    hear_each(school, school.yusuf_id, [67, 68])
+    tab = school.bilal.open_tab("/students/{school.yusuf_id}")
+    tab.click("I heard this")
+    expect tab.is_focused("From verse")
+    for _ in 0..2 { tab.click("It ends in a later chapter") }
+    expect tab.value("To chapter") == "68 Al-Qalam"
+    tab.click("It ends in a later chapter")
+    tab.type("To verse", "30")
+    expect tab.texts(css(".effect p")) == [
+      "This is revision within 1–30.",
+      "The join from Al-Mulk 30 into Al-Qalam 1 stays unheard.",
+    ]
+    tab.click("Record")
+    expect tab.texts(css(".what"))[0] == "Al-Mulk 30"
+  })
+}
+
+test "the whole Quran, heard a chapter at a time, is made one stretch by one entry" {
+  set_time_limit(2m)
+  play(() => {
+    school = full_school()
+    hear_each(school, school.yusuf_id, List.filled_by(114, i => i + 1))
+    tab = school.bilal.open_tab("/students/{school.yusuf_id}")
+    expect totals(tab) == ["6,236", "113", "286 verses", "114"]
+    expect suggestion(tab) == "Al-Baqarah 286 to Al Imran 1"
+
+    tab.click("Record a recitation")
+    for (typed, picked, last) in [
+      ("yasin", "36 Ya-Sin", 83),
+      ("naziat", "79 An-Nazi'at", 46),
+      ("ya sin", "36 Ya-Sin", 83),
+      ("qaf", "50 Qaf", 45),
+      ("fatihah", "1 Al-Fatihah", 7),
+    ] {
+      tab.type("Chapter", typed)
+      tab.press("enter")
+      expect tab.value("Chapter") == picked and tab.is_visible("Its last verse is {last}.")
+    }
+
+    tab.type("From verse", "1")
+    tab.click("It ends in a later chapter")
+    tab.type("To chapter", "nas")
+    tab.press("enter")
+    tab.type("To verse", "6")
+    expect tab.is_visible("This unites 114 stretches into Al-Fatihah 1 to An-Nas 6.")
+    tab.click("Record")
+    expect totals(tab) == ["6,236", "0", "6,236 verses", "114"]
+    expect school.stretches() == ["Al-Fatihah 1 to An-Nas 6"]
+
+    school.teacher.send(Server.people.set_closed(school.yusuf_id, true))
+    tab.reload()
+    expect tab.has_text(css("main"), "This student's account is closed")
   })
 }
 

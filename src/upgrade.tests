@@ -1,13 +1,14 @@
 // Today's server, on the data of a release that didn't keep who gave each code, that let two
 // chapters have one name, and whose entries each lay within one chapter.
 import calls { Edit }
+import test_tabs { css }
 import client/new_token
 import server/members
 import server/password_reset
 import server/private_rows { Private }
 import server/rules
 import server/saved_state { Tx }
-import server/scenarios { run_command, start }
+import server/scenarios { kill, run_command, start }
 import server/store
 import ../share/quran { Chapter }
 import ../share/standard_chapters { standard_chapter }
@@ -19,6 +20,7 @@ import ./main
 import ./people
 import ./register
 import ./roles { Role }
+import ./run_on { suggestion, totals }
 import ./state
 
 with scenarios
@@ -205,5 +207,29 @@ test "entries that an earlier release saved stay as they were, and can be struck
     expect teacher.send(Server.register.of_student(id, "114", "")).entries
         .map(it => it.strike?.by_name)
       == [some("Teacher")]
+  })
+}
+
+test "chapters that an earlier release recorded separately have unheard joins between them"
+    with test_tabs {
+  play_with_entries(id => {
+    tab = signed_in("teacher").open_tab("/students/{id}")
+    expect totals(tab) == ["15", "2", "6 verses", "3"]
+    expect suggestion(tab) == "Al-Falaq 5 to An-Nas 1"
+    tab.click("I heard this")
+    expect ["Chapter", "From verse", "To chapter", "To verse"].map(label => tab.value(label))
+      == ["113 Al-Falaq", "5", "114 An-Nas", "1"]
+    expect tab.is_visible("This unites Al-Falaq 1–5 and An-Nas 1–6.")
+    tab.click("Record")
+
+    for _ in 0..2 {
+      tab.visit("/students/{id}")
+      expect totals(tab) == ["15", "1", "11 verses", "3"]
+      expect suggestion(tab) == "Al-Ikhlas 4 to Al-Falaq 1"
+      tab.visit("/")
+      expect tab.texts(css("td")) == ["Yusuf", "Al-Ikhlas 4 to Al-Falaq 1", "now", "1", "15", "3"]
+      kill()
+      start([])
+    }
   })
 }

@@ -4,8 +4,8 @@ import editing { Draft }
 import widgets/combobox
 import widgets/dialog
 import widgets/toasts
-import ../../share/citations { Citation }
-import ../../share/line { Line }
+import ../../share/citations { Citation, Place }
+import ../../share/line { Line, Placed }
 import ../../share/quran { Verse }
 import ../../share/stretches { Span }
 import ../../src/chapters { ListedChapter }
@@ -19,32 +19,41 @@ import ./wording
 // What the form starts with.
 pub data Prefill { chapter_id: Text? = none, verses: Citation? = none }
 
+// This is none unless it runs on.
+fn Prefill.last_chapter_id(self) -> Text? {
+  verses = try @verses
+  if verses.runs_on() { verses.to.chapter_id } else { none }
+}
+
 pub fn prefill_for(line: Line, span: Span) -> Prefill {
   verses = line.cite(span)
   Prefill { chapter_id: verses.from.chapter_id, verses }
 }
 
-data Heard { chapter_id: Text?, first: Verse, last: Verse }
+data Heard { chapter_id: Text?, first: Verse, runs_on: Bool, last_chapter_id: Text?, last: Verse }
+
+// The chapter in which it ends.
+fn Heard.last_id(self) -> Text? { if @runs_on { @last_chapter_id } else { @chapter_id } }
 
 pub view RecordingDialog(record: Record, prefill: Prefill, on.close) {
-  live chapters =
-    record.line.chapters.map((id, placed) => ListedChapter { id, chapter: placed.chapter })
   var draft = Draft<Heard>.blank().preset((edit new) => {
     new.chapter_id.set(prefill.chapter_id)
+    new.runs_on.set(prefill.last_chapter_id() is not none)
+    new.last_chapter_id.set(prefill.last_chapter_id())
     if prefill.verses is some(verses) {
       new.first.set(verses.from.verse)
       new.last.set(verses.to.verse)
     }
   })
+  live runs_on = @draft.runs_on.value() == true
 
   action save(heard: Heard) {
     skip if running
 
-    listed = @chapters.first_where(it => it.id == heard.chapter_id)
-      else fail calls.invalid("Choose a chapter.")
-    _ = await Server.entries.record(record.student_id, listed.id, heard.first, heard.last)
-    count = wording.verses(heard.last - heard.first + 1)
-    toasts.show("Recorded {count} of {listed.chapter.name} for {record.name}.", kind: :success)
+    from = place(record.line, heard.chapter_id, heard.first)
+    to = place(record.line, heard.last_id(), heard.last)
+    _ = await Server.entries.record(record.student_id, from.chapter_id, from.verse, to.verse, to.chapter_id)
+    toasts.show("Recorded {what(Citation { from, to })} for {record.name}.", kind: :success)
     await on.close()
   }
 
@@ -54,12 +63,12 @@ pub view RecordingDialog(record: Record, prefill: Prefill, on.close) {
         <h2>"{record.name} recited"</h2>
         <p>"Record only what you heard in one go, from memory and without a slip."</p>
       </hgroup>
-      <ChapterField
-        chapters={@chapters}
-        initial_id={prefill.chapter_id}
-        chosen={edit @draft.chapter_id}
-      />
-      <div class="verse-range">
+      <div class="verse-range" class.runs-on={@runs_on}>
+        <ChapterField
+          label="Chapter"
+          line={record.line}
+          chosen={edit @draft.chapter_id}
+        />
         <Field
           label="From verse"
           inputmode="numeric"
@@ -67,8 +76,18 @@ pub view RecordingDialog(record: Record, prefill: Prefill, on.close) {
           required
           autofocus={prefill.chapter_id is not none}
         />
+        if @runs_on {
+          <ChapterField
+            label="To chapter"
+            line={record.line}
+            chosen={edit @draft.last_chapter_id}
+            autofocus={prefill.last_chapter_id() is none}
+          />
+        }
         <Field label="To verse" inputmode="numeric" value={edit @draft.last} required/>
       </div>
+      // This comes last, so that it's not in the way of a recitation within one chapter.
+      <label><input type="checkbox" checked={edit @draft.runs_on}/> "It ends in a later chapter"</label>
       <div class="stack effect" role="status">
         if @draft.value() is some(heard) {
           <Effect record={record} heard={heard}/>
@@ -82,23 +101,41 @@ pub view RecordingDialog(record: Record, prefill: Prefill, on.close) {
   </dialog.Dialog>
 }
 
-view ChapterField(chapters: [ListedChapter], initial_id: Text?, edit chosen: Draft<Text?>) {
-  var search = ""
+fn place(line: Line, chapter_id: Text?, verse: Verse) -> Place {
+  placed = find(line, chapter_id) else fail calls.invalid("Choose a chapter.")
+  Place { chapter_id: placed.id, chapter_name: placed.chapter.name, verse }
+}
 
-  <div>
+fn find(line: Line, chapter_id: Text?) -> Placed? { copy line.chapters.get(try chapter_id) }
+
+fn what(verses: Citation) -> Text {
+  if verses.runs_on() { return verses.text() }
+  "{wording.verses(verses.to.verse - verses.from.verse + 1)} of {verses.from.chapter_name}"
+}
+
+view ChapterField(label: Str, line: Line, edit chosen: Draft<Text?>, autofocus: Bool = false) {
+  var search = ""
+  live chapters = line.chapters.map((id, placed) => ListedChapter { id, chapter: placed.chapter })
+  live picked = @chapters.first_where(it => it.id == @chosen.value())
+
+  <div class="chapter-field">
     <label>
-      "Chapter"
+      {label}
       <combobox.SelectField
         value={edit @chosen}
-        options={chapter_search.matches(chapters, @search).map(option_for)}
-        saved={chapters.first_where(it => it.id == initial_id).map(option_for)}
+        options={chapter_search.matches(@chapters, @search).map(option_for)}
+        saved={@picked.map(option_for)}
         mode={:auto_highlight}
         on.search={@search = value}
         style.width="100%"
         placeholder="Type its name or number"
         required
+        autofocus={autofocus}
       />
     </label>
+    <small class="muted last-verse" aria-live="polite">
+      if @picked is some(listed) { "Its last verse is {listed.chapter.verse_count}." }
+    </small>
   </div>
 }
 
@@ -107,13 +144,14 @@ fn option_for(listed: ListedChapter) -> combobox.Option {
 }
 
 view Effect(record: Record, heard: Heard) {
-  placed = record.line.chapters.get(heard.chapter_id else return) else return
+  (some(first_id), some(last_id)) = (heard.chapter_id, heard.last_id()) else return
+  span = record.line.recitation(first_id, heard.first, last_id, heard.last) else return
 
-  if heard.first <= heard.last <= placed.chapter.verse_count {
-    span = Span { first: placed.position(heard.first), last: placed.position(heard.last) }
-    <p class="alert success">{effect.describe(record.line, record.stretches, span)}</p>
-    for warning in effect.missed_joins(record.line, record.stretches, span) {
-      <p class="alert warning">{warning}</p>
-    }
+  if first_id != last_id {
+    <p>"{record.line.cite(span).text()} is {wording.verses(span.length())}."</p>
+  }
+  <p class="alert success">{effect.describe(record.line, record.stretches, span)}</p>
+  for warning in effect.missed_joins(record.line, record.stretches, span) {
+    <p class="alert warning">{warning}</p>
   }
 }
