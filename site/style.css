@@ -24,6 +24,14 @@ h1, h2, h3 { font-family: var(--font-heading); overflow-wrap: anywhere }
 hgroup > p:first-child { margin-block-end: 0.4rem }
 .columns { --column-width: 18rem }
 
+/* A line breaks between a passage's two ends before it breaks within a chapter's name. */
+.place { display: inline-block }
+.struck .place { display: inline }  /* The line through an entry would skip a block. */
+.badge:has(.place) { white-space: normal }
+
+.neighbors { --gap: 0.25rem 1.25rem }
+.neighbors:empty { display: none }
+
 .brand { font-family: var(--font-heading); font-size: 1.2rem }
 .brand svg { flex: none; width: 2.2em; height: 1em }
 

@@ -196,6 +196,91 @@ test "a recitation doesn't run on from An-Nas into Al-Fatihah" {
   })
 }
 
+// ## What a record shows
+
+test "a record shows the stretches that run on, and how each chapter stands with those beside it" {
+  play(() => {
+    school = school_with([66, 68, 69, 70, 71, 73])
+    hear_each(school, school.yusuf_id, [66, 73])
+    for (from, first, to, last) in [(67, 1, 67, 6), (67, 21, 69, 52), (70, 44, 71, 3)] {
+      _ = hear(school, from, first, to, last)
+    }
+
+    tab = school.yusuf.open_tab("/")
+    expect tab.texts(css(".across div")) == ["Al-Mulk 21 to Al-Haqqah 52", "Al-Ma'arij 44 to Nuh 3"]
+    expect tab.texts(css(".across small")) == ["114 verses", "4 verses"]
+    expect tab.texts(css(".ranges")) == ["1–6 · 21–30", "44", "1–3"]
+    expect tab.texts(css(".chapter .neighbor")) == [
+      "Unheard join from At-Tahrim", "Joined to Al-Qalam", "Not joined to Al-Haqqah",
+      "Joined to Nuh", "Joined to Al-Ma'arij",
+    ]
+    expect tab.attribute(css(".mark"), "style") == "left: 0%;"
+
+    expect tab.texts(css(".whole-chapters a"))
+      == ["At-Tahrim", "Al-Qalam", "Al-Haqqah", "Al-Muzzammil"]
+    expect tab.texts(css(".whole-chapters .neighbor")) == [
+      "Unheard join into Al-Mulk",
+      "Joined to Al-Mulk",
+      "Joined to Al-Haqqah",
+      "Joined to Al-Qalam",
+      "Not joined to Al-Ma'arij",
+    ]
+    expect tab.texts(css("li > .joined + a")) == ["Al-Qalam", "Al-Haqqah"]
+    expect tab.texts(css("li > a:has(+ .joined)")) == ["Al-Qalam"]
+    expect tab.texts(css("li > a:has(+ .open)")) == ["At-Tahrim"]
+    expect tab.texts(css(".apart a")) == ["At-Tahrim", "Al-Haqqah", "Al-Muzzammil"]
+
+    tab.visit("/students/{school.yusuf_id}/{school.mulk}")
+    expect tab.is_visible("16 of 30 verses heard, in 2 stretches")
+    expect tab.texts(css(".neighbor")) == ["Unheard join from At-Tahrim", "Joined to Al-Qalam"]
+    expect tab.texts(css(".in-open")) == ["1"] and tab.texts(css(".out-joined")).last() == "30"
+    expect tab.texts(css(".open-joins strong")) == ["At-Tahrim 12 into Al-Mulk 1"]
+  })
+}
+
+test "a long list of stretches that run on is cut short until it's asked for" {
+  play(() => {
+    school = full_school()
+    for number in 100..110 {
+      _ = hear(school, number, standard_chapter(number).verse_count, number + 1, 1)
+    }
+
+    tab = school.yusuf.open_tab("/")
+    expect tab.count(css(".across li")) == 8
+    tab.click("Show all 10 stretches")
+    expect tab.count(css(".across li")) == 10
+  })
+}
+
+test "a record with 113 unheard joins fits a phone's width, and a few of its screens" {
+  set_time_limit(2m)
+  play(() => {
+    school = full_school()
+    hear_each(school, school.yusuf_id, List.filled_by(114, i => i + 1))
+    tab = school.bilal.open_tab("/students/{school.yusuf_id}")
+    tab.resize(360, 800)
+    expect tab.count(css(".open-joins li")) == 8 and tab.is_visible("Show all 113")
+    expect tab.bounding_box(css("main")).height < 5.0 * 800.0
+    expect tab.bounding_boxes(css("main :is(a, button, .bank, .place)"))
+      .all(it => it.x + it.width <= 360.0)
+  })
+}
+
+test "a passage that runs on reads from its start to its end, though its chapters' names are Arabic" {
+  play(() => {
+    school = school_with([68])
+    for (number, name) in [(67, "الملك"), (68, "القلم")] {
+      expect correct(school, number, Chapter { ..standard_chapter(number), name }) is none
+    }
+
+    _ = hear(school, 67, 21, 68, 5)
+    tab = school.bilal.open_tab("/register")
+    names = tab.bounding_boxes(css(".place bdi")).map(it => it.x.round())
+    expect names == tab.bounding_boxes(css(".place")).map(it => it.x.round())
+    expect names.size == 2 and names[0] < names[1]
+  })
+}
+
 // ## The form
 
 test "a listener records into a later chapter, and is shown its length and its joins first" {

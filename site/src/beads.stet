@@ -3,16 +3,7 @@
 import ../../share/line { Placed }
 import ../../share/quran { Verse }
 import ../../share/stretches { Span }
-
-// What lies between a verse and the next.
-type Thread = joined | open | missing
-
-fn is_heard(stretches: [Span], position: Int) -> Bool { stretches.any(it => it.has(position)) }
-
-fn thread_after(stretches: [Span], position: Int) -> Thread {
-  if stretches.any(it => it.has(position) and it.has(position + 1)) { return :joined }
-  if is_heard(stretches, position) and is_heard(stretches, position + 1) { :open } else { :missing }
-}
+import ./threads { is_heard, thread_after }
 
 // A listener picks a range by pressing its two ends, in either order.
 pub view Beads(placed: Placed, stretches: [Span], may_pick: Bool, on.pick: Span) {

@@ -2,6 +2,7 @@
 import ../../share/joins { Join, verses_heard }
 import ../../share/line { Placed }
 import ../../src/students { Record }
+import ./threads { Neighbors }
 import ./wording
 
 // `open_joins` is all of the record's.
@@ -33,6 +34,7 @@ pub view ChapterStrip(record: Record, placed: Placed, open_joins: [Join]) {
       }
     </div>
     <small class="muted ranges">{@parts.map(it => wording.range(placed, it)).join(" · ")}</small>
+    <div class="row neighbors"><Neighbors record={record} placed={placed}/></div>
   </a>
 }
 

@@ -20,25 +20,32 @@
   text-transform: uppercase;
 }
 
-.bridge { --stone: clamp(1.9rem, 5vw, 2.75rem); display: flex; align-items: center }
+.bridge { --stone: clamp(1.9rem, 5vw, 2.75rem); display: grid; grid-template-columns: 1fr 1fr; align-items: end }
 
-/* A stretch is a thick thread, with its range written above. */
+/* A stretch is a thick thread, with its range written above. Each has half of the width, for its
+   chapters' names, and the crossing covers the two where they meet. */
 .bank {
-  flex: 1;
-  padding-block-end: 2.75rem;
-  background: linear-gradient(var(--heard) 0 0) center / 100% 0.5rem no-repeat;
+  grid-row: 1;
+  grid-column: 2;
+  padding: 0 0.4rem calc(var(--stone) + 0.2rem);
+  background: linear-gradient(var(--heard) 0 0) left 0 bottom calc(var(--stone) / 2 - 0.25rem) / 100% 0.5rem no-repeat;
   font-size: 0.875rem;
   font-weight: 600;
   text-align: center;
-  white-space: nowrap;
+  overflow-wrap: anywhere;
 }
 
+.bank:first-child { grid-column: 1 }
+
 .crossing {
+  z-index: 1;
+  grid-area: 1 / 1 / 2 / 3;
+  justify-self: center;
   display: flex;
   justify-content: space-between;
   gap: 0.3rem;
   min-width: calc(var(--stone) * 3.2);
-  background: repeating-linear-gradient(90deg, var(--open-join) 0 5px, transparent 0 9px) center / 100% 4px no-repeat;
+  background: repeating-linear-gradient(90deg, var(--open-join) 0 5px, transparent 0 9px) center / 100% 4px no-repeat var(--open-join-wash);
 }
 
 .stone {
@@ -59,4 +66,5 @@
 .suggestion button { border: 1px solid var(--open-join); background: var(--card) }
 
 .open-joins li { flex-wrap: nowrap }
+.open-joins small { white-space: normal }
 .open-joins button { flex: none }

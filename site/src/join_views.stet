@@ -68,9 +68,11 @@ pub view OpenJoins(line: Line, joins: [Join], may_record: Bool, on.record: Join)
       <li>
         <div>
           <strong>
-            <bdi>{bridge.from.chapter_name}</bdi> " {bridge.from.verse} into "
-            if bridge.runs_on() { <bdi>{bridge.to.chapter_name}</bdi> " " }
-            "{bridge.to.verse}"
+            if bridge.runs_on() {
+              <Passage citation={bridge} between="into"/>
+            } else {
+              <bdi>{bridge.from.chapter_name}</bdi> " {bridge.from.verse} into {bridge.to.verse}"
+            }
           </strong>
           <small>"Unites {before} and {after}"</small>
         </div>

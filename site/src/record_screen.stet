@@ -1,6 +1,8 @@
 // One student's record, as they and their listeners see it.
 import icons { Icon }
 import ../../share/joins { Join, open_joins, suggest, verses_heard }
+import ../../share/line { Line }
+import ../../share/stretches { Span }
 import ../../src/account
 import ../../src/register
 import ../../src/students { Record }
@@ -9,7 +11,8 @@ import ./entry_list { EntryList }
 import ./join_views { OpenJoins, Suggestion }
 import ./layout { ClosedNotice, Shell }
 import ./recording_dialog { Prefill, RecordingDialog, prefill_for }
-import ./wording
+import ./threads { WholeChapters }
+import ./wording { Passage }
 
 view RecordScreen(student_id: Text, edit cursor: Text = "") at "/students/{student_id}" in Shell {
   live record = await Server.students.record(student_id)
@@ -81,10 +84,10 @@ view Totals(record: Record, join_count: Int) {
   </dl>
 }
 
-// Whole chapters take little room, since a student may have a hundred of them.
 view Chapters(record: Record, joins: [Join]) {
   live begun =
     record.line.chapters.values().filter(it => not it.parts_of(record.stretches).is_empty())
+  live across = record.stretches.filter(it => wording.only_chapter(record.line, it) is none)
   live whole = @begun.filter(it => it.is_whole_in(record.stretches))
 
   <h2>"Unbroken stretches"</h2>
@@ -93,18 +96,36 @@ view Chapters(record: Record, joins: [Join]) {
       "Nothing has been heard yet. The first clean recitation begins the first stretch."
     </p>
   }
+  if not @across.is_empty() {
+    <AcrossChapters line={record.line} stretches={@across}/>
+    if @whole.size < @begun.size { <h3>"Chapters that aren't whole yet"</h3> }
+  }
   for placed in @begun if not placed.is_whole_in(record.stretches) {
     <ChapterStrip record={record} placed={placed} open_joins={joins}/>
   }
   if not @whole.is_empty() {
     <h3>"Joined from first verse to last"</h3>
-    <div class="row whole-chapters">
-      for placed in @whole {
-        <a class="button small" href="/students/{record.student_id}/{placed.id}">
-          <Icon name={icons.check} class="success"/>
-          {placed.chapter.name}
-        </a>
-      }
-    </div>
+    <WholeChapters record={record} whole={@whole}/>
+  }
+}
+
+const stretches_at_first = 8
+
+// The stretches that run from one chapter into another, in the Quran's order.
+view AcrossChapters(line: Line, stretches: [Span]) {
+  var shows_all = false
+  live shown = if @shows_all { stretches.size } else { min(stretches.size, stretches_at_first) }
+
+  <h3>"Across chapters"</h3>
+  <ul class="list across">
+    for stretch in stretches[..@shown] key stretch.first {
+      <li>
+        <div><Passage citation={line.cite(stretch)}/></div>
+        <small class="muted">{wording.verses(stretch.length())}</small>
+      </li>
+    }
+  </ul>
+  if @shown < stretches.size {
+    <button on.click={@shows_all = true}>"Show all {stretches.size} stretches"</button>
   }
 }

@@ -33,7 +33,9 @@ pub fn prefill_for(line: Line, span: Span) -> Prefill {
 data Heard { chapter_id: Text?, first: Verse, runs_on: Bool, last_chapter_id: Text?, last: Verse }
 
 // The chapter in which it ends.
-fn Heard.last_id(self) -> Text? { if @runs_on { @last_chapter_id } else { @chapter_id } }
+fn Heard.last_id(self) -> Text? {
+  if @runs_on { @last_chapter_id } else { @chapter_id }
+}
 
 pub view RecordingDialog(record: Record, prefill: Prefill, on.close) {
   var draft = Draft<Heard>.blank().preset((edit new) => {
@@ -45,6 +47,7 @@ pub view RecordingDialog(record: Record, prefill: Prefill, on.close) {
       new.last.set(verses.to.verse)
     }
   })
+
   live runs_on = @draft.runs_on.value() == true
 
   action save(heard: Heard) {
@@ -52,7 +55,9 @@ pub view RecordingDialog(record: Record, prefill: Prefill, on.close) {
 
     from = place(record.line, heard.chapter_id, heard.first)
     to = place(record.line, heard.last_id(), heard.last)
-    _ = await Server.entries.record(record.student_id, from.chapter_id, from.verse, to.verse, to.chapter_id)
+    _ = await Server.entries.record(
+      record.student_id, from.chapter_id, from.verse, to.verse, to.chapter_id,
+    )
     toasts.show("Recorded {what(Citation { from, to })} for {record.name}.", kind: :success)
     await on.close()
   }
@@ -64,11 +69,7 @@ pub view RecordingDialog(record: Record, prefill: Prefill, on.close) {
         <p>"Record only what you heard in one go, from memory and without a slip."</p>
       </hgroup>
       <div class="verse-range" class.runs-on={@runs_on}>
-        <ChapterField
-          label="Chapter"
-          line={record.line}
-          chosen={edit @draft.chapter_id}
-        />
+        <ChapterField label="Chapter" line={record.line} chosen={edit @draft.chapter_id}/>
         <Field
           label="From verse"
           inputmode="numeric"
@@ -87,7 +88,9 @@ pub view RecordingDialog(record: Record, prefill: Prefill, on.close) {
         <Field label="To verse" inputmode="numeric" value={edit @draft.last} required/>
       </div>
       // This comes last, so that it's not in the way of a recitation within one chapter.
-      <label><input type="checkbox" checked={edit @draft.runs_on}/> "It ends in a later chapter"</label>
+      <label>
+        <input type="checkbox" checked={edit @draft.runs_on}/> "It ends in a later chapter"
+      </label>
       <div class="stack effect" role="status">
         if @draft.value() is some(heard) {
           <Effect record={record} heard={heard}/>

@@ -11,6 +11,7 @@ import ./entry_list { EntryList }
 import ./join_views { OpenJoins }
 import ./layout { ClosedNotice, Shell }
 import ./recording_dialog { Prefill, RecordingDialog, prefill_for }
+import ./threads { Neighbors }
 import ./wording
 
 view VersesScreen(
@@ -46,6 +47,7 @@ view VersesScreen(
   <div class="columns">
     <section class="wide">
       <h2>"Verse by verse"</h2>
+      <div class="row neighbors"><Neighbors record={@record} placed={placed}/></div>
       <Beads
         placed={placed}
         stretches={@record.stretches}

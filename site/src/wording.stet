@@ -1,5 +1,5 @@
 // How verses are written on every screen.
-import ../../share/citations { Citation }
+import ../../share/citations { Citation, Place }
 import ../../share/line { Line, Placed }
 import ../../share/stretches { Span }
 
@@ -25,15 +25,15 @@ pub fn verses(count: Int) -> Text { count.with_noun("verse", "verses") }
 
 // A citation's text, for the eye. After any Arabic, whether that's the chapter's name or what comes
 // before it, a range would otherwise be drawn as "13–12".
-pub view Passage(citation: Citation) {
+pub view Passage(citation: Citation, between: Str = "to") {
   Citation { from, to } = citation
-
   <span dir="ltr">
-    <bdi>{from.chapter_name}</bdi>
     if citation.runs_on() {
-      " {from.verse} to " <bdi>{to.chapter_name}</bdi> " {to.verse}"
+      <End place={from}/> " {between} " <End place={to}/>
     } else {
-      " {citations.range(from.verse, to.verse)}"
+      <bdi>{from.chapter_name}</bdi> " {citations.range(from.verse, to.verse)}"
     }
   </span>
 }
+
+view End(place: Place) {<span class="place"><bdi>{place.chapter_name}</bdi> " {place.verse}"</span>}
