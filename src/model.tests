@@ -4,6 +4,7 @@ import concurrency_check { Timing }
 import tasks
 import server/scenarios
 import ../share/quran { Chapter }
+import ../share/standard_chapters { standard_chapter }
 import ./account
 import ./chapters { al_mulk }
 import ./entries { School }
@@ -19,6 +20,7 @@ type FirstEntry = Int where 0 <= it < 3
 
 type Action =
   | record(student: Person, first: LateVerse, last: LateVerse)
+  | run_on(student: Person, first: LateVerse)  // to Al-Qalam 1
   | strike_out(FirstEntry)
   | set_senior(Person, Bool)
   | cut_to_28_verses
@@ -26,6 +28,7 @@ type Action =
 data Step { caller: Person, action: Action }
 type Steps = List<Step> where it.size <= 12
 
+// Al-Qalam 1 counts here as the verse after Al-Mulk's last.
 data Heard { listener: Person, student: Person, first: Int, last: Int, stands: Bool = true }
 
 const first_entries: List<Heard> = [
@@ -50,6 +53,11 @@ fn Model.apply(edit self, step: Step) -> Bool {
       if last < first or last > @verse_count { return false }
       @entries.push(Heard { listener: step.caller, student, first, last })
     }
+    :run_on(student, first) => {
+      if not is_listener or student == step.caller or student is :teacher { return false }
+      if first > @verse_count { return false }
+      @entries.push(Heard { listener: step.caller, student, first, last: @verse_count + 1 })
+    }
     :strike_out(at) => {
       is_allowed = is_teacher or (is_listener and @entries[at].listener == step.caller)
       if not is_allowed or not @entries[at].stands { return false }
@@ -72,7 +80,7 @@ fn Model.apply(edit self, step: Step) -> Bool {
 fn Model.stretches(self, student: Person) -> List<(Int, Int)> {
   theirs = @entries.filter(it => it.stands and it.student == student)
   var stretches = List<(Int, Int)>()
-  for verse in 1..=30 {
+  for verse in 1..=31 {
     if theirs.any(it => it.first < verse <= it.last) {
       stretches[stretches.size - 1].1 = verse
     } else if theirs.any(it => it.first == verse) {
@@ -84,11 +92,13 @@ fn Model.stretches(self, student: Person) -> List<(Int, Int)> {
 }
 
 // Returns whether the step was accepted.
-fn send(school: School, ids: [Text], entry_ids: [Text], step: Step) -> Bool {
+fn send(school: School, qalam: Str, ids: [Text], entry_ids: [Text], step: Step) -> Bool {
   client = client_of(school, step.caller)
   reply = match step.action {
     :record(student, first, last) =>
       client.post_call(Server.entries.record(ids[Int(student)], school.mulk, first, last))
+    :run_on(student, first) =>
+      client.post_call(Server.entries.record(ids[Int(student)], school.mulk, first, 1, qalam))
     :strike_out(at) => client.post_call(Server.entries.strike_out(entry_ids[at], ""))
     :set_senior(person, is_senior) =>
       client.post_call(Server.people.set_senior(ids[Int(person)], is_senior))
@@ -119,6 +129,7 @@ test "whatever three computers send at once, the server agrees with the model" (
 ) with scenarios {
   play(() => {
     school = School()
+    qalam = school.teacher.send(Server.chapters.add(standard_chapter(68)))
     ids = [school.teacher.send(Server.account.me()).id, copy school.bilal_id, copy school.yusuf_id]
     entry_ids =
       first_entries.map(it => school.hear(client_of(school, it.listener), it.first, it.last))
@@ -126,15 +137,14 @@ test "whatever three computers send at once, the server agrees with the model" (
       concurrency_check.call(
         Event.step(step),
         Timing { gaps: [0ms, 1ms, 5ms] },
-        _ => send(school, ids, entry_ids, step),
+        _ => send(school, qalam, ids, entry_ids, step),
       )
     })))
 
     history.push([Person.bilal, :yusuf].map(student => {
       record = client_of(school, student).send(Server.students.record(ids[Int(student)]))
-      stretches = record.stretches
-        .map(it => record.line.cite(it))
-        .map(it => (Int(it.from.verse), Int(it.to.verse)))
+      mulk = record.line.chapters[school.mulk]
+      stretches = record.stretches.map(it => (mulk.verse_at(it.first), mulk.verse_at(it.last)))
       concurrency_check.call(Event.ends_with(student, stretches), Timing { gaps: [1s] }, _ => true)
     }))
 

@@ -1,0 +1,218 @@
+// Compares the server with a plain model of NOTES.md, in which an entry is a list of its verses.
+import calls { Edit, Seen }
+import server/scenarios { Reply }
+import ../share/citations { Citation }
+import ../share/quran { Chapter }
+import ./chapters { ListedChapter }
+import ./entries { School }
+import ./main { play }
+import ./register
+import ./roster
+import ./students
+
+// With so few chapters and verses, entries often touch. A step picks a chapter or an entry by
+// counting round the list.
+type Number = Int where 1 <= it <= 6
+type Few = Int where 1 <= it <= 4
+type Pick = Int where 0 <= it < 6
+
+type Step =
+  | add(Number, verse_count: Few)
+  | correct(Pick, Number?, verse_count: Few?)
+  | remove(Pick)
+  | record(from: Pick, first: Few, to: Pick, last: Few)
+  | record_short(from: Pick, length: Few)
+  | record_suggestion
+  | strike_out(Pick)
+
+type Steps = List<Step> where it.size <= 16
+
+data Spot { id: Text, verse: Int }
+data Heard { id: Text, spots: List<Spot>, stands: Bool = true }
+
+fn Heard.has_chapter(self, id: Str) -> Bool { @spots.any(it => it.id == id) }
+
+data Model { chapters: List<ListedChapter> = [], entries: List<Heard> = [] }
+
+fn Model.chapter(self, id: Str) -> Chapter {
+  copy @chapters.first_where(it => it.id == id)?.chapter else panic("it's been entered")
+}
+
+fn Model.spots(self) -> List<Spot> {
+  @chapters.flat_map(it => List.filled_by(it.chapter.verse_count, i => Spot {
+    id: it.id,
+    verse: i + 1,
+  }))
+}
+
+fn Model.next(self, spot: Spot) -> Spot? {
+  chapter = @chapter(spot.id)
+  if spot.verse < chapter.verse_count { return Spot { ..spot, verse: spot.verse + 1 } }
+  following = try @chapters.first_where(it => it.chapter.number == chapter.number + 1)
+  Spot { id: following.id, verse: 1 }
+}
+
+// Every verse from one to the other, or none if reciting on doesn't get there.
+fn Model.walk(self, from: Spot, to: Spot) -> List<Spot>? {
+  if not @spots().has(from) { return none }
+  var walked: List<Spot> = [copy from]
+  while walked.last() != to { walked.push(try @next(walked[walked.size - 1])) }
+  walked
+}
+
+fn Model.stretches(self) -> List<List<Spot>> {
+  standing = @entries.filter(it => it.stands)
+  var stretches = List<List<Spot>>()
+  for spot in @spots() {
+    if standing.any(it => it.spots[1..].has(spot)) {
+      stretches[stretches.size - 1].push(spot)
+    } else if standing.any(it => it.spots.has(spot)) {
+      stretches.push([spot])
+    }
+  }
+
+  stretches
+}
+
+// For each pair of stretches that five verses would unite, those verses and how many the two have.
+fn Model.bridges(self) -> List<(List<Spot>, Int)> {
+  stretches = @stretches()
+  var bridges = List<(List<Spot>, Int)>()
+  for i in 1..stretches.size {
+    (before, after) = (stretches[i - 1], stretches[i])
+    walked = @walk(before[before.size - 1], after[0]) else continue
+    if walked.size <= 5 { bridges.push((walked, before.size + after.size)) }
+  }
+
+  bridges
+}
+
+fn Model.suggestion(self) -> List<Spot>? {
+  copy @bridges().sorted_by(((spots, heard)) => (spots.size > 2, -heard)).first()?.0
+}
+
+fn was_saved(reply: Reply) -> Bool {
+  expect reply.status() is 200 | 400
+  reply.status() == 200
+}
+
+fn Model.record(edit self, school: School, from: Spot, to: Spot) {
+  reply = school.bilal.post_call(
+    Server.entries.record(school.yusuf_id, from.id, from.verse, to.verse, to.id)
+  )
+  walked = @walk(from, to)
+  expect was_saved(reply) == (walked is not none)
+  if walked is some(spots) { @entries.push(Heard { id: reply.text_at(""), spots }) }
+}
+
+// Takes the step on the server too.
+fn Model.play(edit self, school: School, step: Step) {
+  teacher = school.teacher
+  match step {
+    :add(number, verse_count) => {
+      chapter = Chapter { number, name: "Chapter {Random.below(1 << 40)}", verse_count }
+      reply = teacher.post_call(Server.chapters.add(chapter))
+      expect was_saved(reply) == @chapters.all(it => it.chapter.number != number)
+      if was_saved(reply) {
+        @chapters.push(ListedChapter { id: reply.text_at(""), chapter })
+      }
+    }
+    :correct(pick, number, verse_count) => {
+      at = pick % @chapters.size
+      ListedChapter { id, chapter: was } = copy @chapters[at]
+      now = Chapter {
+        ..was,
+        number: number else was.number,
+        verse_count: verse_count else was.verse_count,
+      }
+
+      count = @entries.count(it => it.has_chapter(id))
+      reply = teacher.post_call(Server.chapters.update(id, Edit.of(was, now), count))
+
+      // It's refused just if it would harm an entry, as the model finds by walking each one again.
+      var after = copy self
+      after.chapters[at].chapter = now
+      is_harmless = @entries.all(
+        it => not it.stands or after.walk(it.spots[0], it.spots[it.spots.size - 1]) == it.spots
+      )
+      is_free = @chapters.all(it => it.id == id or it.chapter.number != now.number)
+      expect was_saved(reply) == (is_free and is_harmless)
+      if was_saved(reply) { self = after }
+    }
+    :remove(pick) => if @chapters.size > 1 {
+      at = pick % @chapters.size
+      reply = teacher.post_call(Server.chapters.remove(Seen.of(@chapters[at])))
+      expect was_saved(reply) == not @entries.any(it => it.has_chapter(@chapters[at].id))
+      if was_saved(reply) { _ = @chapters.remove(at) }
+    }
+    :record(from, first, to, last) => {
+      start = Spot { id: @chapters[from % @chapters.size].id, verse: first }
+      end = Spot { id: @chapters[to % @chapters.size].id, verse: last }
+      @record(school, start, end)
+    }
+    :record_short(from, length) => {
+      spots = @spots()
+      at = from * 3 % spots.size
+      @record(school, spots[at], spots[min(at + length, spots.size) - 1])
+    }
+    :record_suggestion => if @suggestion() is some(spots) {
+      count = @stretches().size
+      @record(school, spots[0], spots[spots.size - 1])
+      expect @stretches().size == count - 1
+    }
+    :strike_out(pick) => if not @entries.is_empty() and @entries[pick % @entries.size].stands {
+      edit entry = @entries[pick % @entries.size]
+      teacher.send(Server.entries.strike_out(entry.id, ""))
+      entry.stands = false
+    }
+  }
+
+  @chapters.sort_by(it => it.chapter.number)
+}
+
+fn ends(spots: [Spot]) -> (Spot, Spot) { (spots[0], spots[spots.size - 1]) }
+
+fn cited_ends(cited: Citation) -> (Spot, Spot) {
+  (
+    Spot { id: cited.from.chapter_id, verse: cited.from.verse },
+    Spot { id: cited.to.chapter_id, verse: cited.to.verse },
+  )
+}
+
+fn Model.compare(self, school: School) {
+  (record, stretches) = (school.yusuf.send(Server.students.record(school.yusuf_id)), @stretches())
+  expect record.stretches.map(it => (cited_ends(record.line.cite(it)), it.length()))
+    == stretches.map(it => (ends(it), Int(it.size)))
+
+  summaries = school.bilal.send(Server.roster.summaries(Set.of([school.yusuf_id])))
+  expect summaries[0].verses_heard == stretches.sum(it => it.size)
+  expect summaries[0].open_joins == @bridges().count(((spots, _)) => spots.size == 2)
+  expect summaries[0].suggestion.map(cited_ends) == @suggestion().map(it => ends(it))
+  expect summaries[0].whole_chapters == @chapters.count(listed => {
+    stretches.any(spots => spots.count(it => it.id == listed.id) == listed.chapter.verse_count)
+  })
+}
+
+test "whatever is recorded and corrected, the server agrees with the model" (steps: Steps)
+    with scenarios {
+  set_time_limit(3m)
+  play(() => {
+    school = School()
+    for listed in school.teacher.send(Server.chapters.list()) {
+      school.teacher.send(Server.chapters.remove(Seen.of(listed)))
+    }
+
+    var model = Model {}
+    for step in [Step.add(1, 3), :add(2, 2), :add(3, 4), :add(5, 3)] + steps {
+      model.play(school, step)
+      model.compare(school)
+    }
+
+    for listed in model.chapters {
+      page = school.yusuf.send(Server.register.of_student(school.yusuf_id, listed.id, ""))
+      theirs = model.entries.filter(it => it.has_chapter(listed.id)).reversed()
+      expect page.entries.map(it => cited_ends(it.verses))
+        == theirs[..min(theirs.size, 10)].map(it => ends(it.spots))
+    }
+  })
+}
