@@ -1,7 +1,7 @@
 #!/usr/bin/env python3
 """Has each student recite the whole Quran to the built server, ten verses at a time, and checks
-the listeners' list. It then corrects the busiest chapter, and closes the account of the teacher who
-gave every code. To try a larger school, set STUDENTS."""
+the listeners' list. It then corrects the busiest chapter, has each recite it all in one go, and
+closes the account of the teacher who gave every code. To try a larger school, set STUDENTS."""
 import http.client
 import json
 import os
@@ -19,7 +19,7 @@ class Client:
         self.connection = http.client.HTTPConnection("127.0.0.1", PORT, timeout=60)
         self.cookie = cookie
 
-    def call(self, export, **arguments):
+    def call(self, export, status=200, **arguments):
         headers = {
             "content-type": "application/json",
             "origin": f"http://127.0.0.1:{PORT}",
@@ -28,7 +28,7 @@ class Client:
         self.connection.request("POST", f"/_calls/{export}", json.dumps(arguments), headers)
         reply = self.connection.getresponse()
         body = reply.read()
-        assert reply.status == 200, (export, reply.status, body)
+        assert reply.status == status, (export, reply.status, body)
         self.cookie = self.cookie or reply.getheader("set-cookie").split(";")[0]
         return json.loads(body)
 
@@ -83,6 +83,22 @@ def check_school(teacher):
     assert entry_count == 29 * STUDENTS, entry_count
     change = {"was": baqarah["chapter"], "now": baqarah["chapter"] | {"name": "Al-Baqara"}}
     teacher.call("chapters/update", id=baqarah["id"], change=change, confirmed_entries=entry_count)
+
+    chapters = teacher.call("chapters/list")
+    whole = {"chapter_id": chapters[0]["id"], "first": 1, "last_chapter_id": chapters[-1]["id"], "last": 6}
+    started = time.monotonic()
+    for student_id in ids:
+        teacher.call("entries/record", student_id=student_id, **whole)
+    print(f"{STUDENTS} entries of 114 chapters were recorded in {time.monotonic() - started:.3f} s")
+    summaries = teacher.call("roster/summaries", ids=ids)
+    figures = [(row["verses_heard"], row["open_joins"], row["whole_chapters"]) for row in summaries]
+    assert figures == [(6236, 0, 114)] * STUDENTS, figures
+
+    started = time.monotonic()
+    change = {"was": change["now"], "now": change["now"] | {"verse_count": 287}}
+    refusal = teacher.call("chapters/update", status=400, id=baqarah["id"], change=change)
+    print(f"a correction was refused in {time.monotonic() - started:.3f} s")
+    assert f"{STUDENTS} entries are in the way" in json.dumps(refusal), refusal
 
     started = time.monotonic()
     assert len(teacher.call("people/losing_codes", id=hamid_id)) == STUDENTS
