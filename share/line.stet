@@ -2,8 +2,8 @@
 // chapter or between two. A number that hasn't been entered leaves a hole as wide as a chapter can
 // be. Positions move when a chapter is added or corrected, so they're never saved.
 import ./citations { Citation, Place }
-import ./quran { Chapter, ChapterNumber, Verse, max_verses }
-import ./stretches { Position, Span, last_position, one_has }
+import ./quran { Chapter, Verse, max_verses }
+import ./stretches { Position, Span, are_in_order, last_position, one_has }
 
 pub type Offset = Int where 0 <= it <= last_position - max_verses
 
@@ -20,6 +20,17 @@ pub fn Placed.span(self) -> Span {
 
 // The part of each stretch that's in this chapter.
 pub fn Placed.parts_of(self, stretches: [Span]) -> List<Span> {
+  claim every from: Int, to: Int {
+    if from <= to {
+      one_has(result, from, to)
+        == (one_has(stretches, from, to)
+          and @offset < from
+          and to <= @offset + @chapter.verse_count)
+    }
+  }
+
+  claim if are_in_order(stretches) { are_in_order(result) }
+
   whole = @span()
   stretches
     .filter(it => it.overlaps(whole))
@@ -37,19 +48,63 @@ pub fn Placed.is_whole_in(self, stretches: [Span]) -> Bool {
 // `chapters` is by id, in the Quran's order.
 pub data Line { chapters: Map<Text, Placed> }
 
-// `entered` gives the id and the chapter that have a number, if any do.
-pub fn lay_out(entered: fn(ChapterNumber) -> (Text, Chapter)?) -> Line {
-  var chapters = Map<Text, Placed>(), offset = 0
-  for number in 1..=114 {
-    if entered(number) is some((id, chapter)) {
-      chapters[id] = Placed { id, chapter, offset }
-      offset += chapter.verse_count
-    } else {
-      offset += max_verses
+// Whether positions follow the chapters' numbers, with nothing between one chapter and the next
+// number's, and a wide hole wherever a number is missing.
+pub spec fn Line.is_laid_out(self) -> Bool {
+  every id, a in @chapters {
+    a.id == id and every other_id, b in @chapters {
+      (from, to) = (a.chapter.number, b.chapter.number)
+      between = b.offset - a.offset - a.chapter.verse_count
+      (from != to or id == other_id)
+        and (from >= to or between >= 0)
+        and (from + 1 != to or between == 0)
+        and every number in from + 1..to { between >= max_verses or @has_number(number) }
+    }
+  }
+}
+
+pub spec fn Line.has_number(self, number: Int) -> Bool {
+  any _, placed in @chapters { placed.chapter.number == number }
+}
+
+// `entered` has each chapter once, with its id, in the Quran's order.
+pub fn lay_out(entered: [(Text, Chapter)]) -> Line {
+  proved require every j in 0..entered.size {
+    every i in 0..j {
+      entered[i].1.number < entered[j].1.number and entered[i].0 != entered[j].0
     }
   }
 
-  Line { chapters }
+  claim result.is_laid_out()
+  claim result.chapters.values().map(it => (it.id, it.chapter)) == entered
+  claim every (id, chapter) in entered { result.chapters.get(id)?.chapter == chapter }
+  claim every id, placed in result.chapters { entered.has((id, placed.chapter)) }
+
+  var line = Line { chapters: Map() }, offset = 0, previous = 0
+  for done, (id, chapter) in entered {
+    invariant line.is_laid_out()
+    invariant previous == if done == 0 { 0 } else { entered[done - 1].1.number }
+    invariant 0 <= offset <= previous * max_verses
+    invariant line.chapters.values().map(it => (it.id, it.chapter)) == entered[..done]
+    invariant every i in 0..done { line.chapters.get(entered[i].0)?.chapter == entered[i].1 }
+    invariant every key, placed in line.chapters { entered[..done].has((key, placed.chapter)) }
+    invariant every _, placed in line.chapters {
+      after = offset - placed.offset - placed.chapter.verse_count
+      placed.chapter.number <= previous
+        and after >= 0
+        and (placed.chapter.number != previous or after == 0)
+        and every number in placed.chapter.number + 1..=previous {
+          after >= max_verses or line.has_number(number)
+        }
+    }
+
+    offset += (chapter.number - previous - 1) * max_verses
+    line.chapters[id] = Placed { id, chapter, offset }
+    offset += chapter.verse_count
+    previous = chapter.number
+  }
+
+  line
 }
 
 // Returns none unless these verses can be recorded as one entry.
@@ -95,5 +150,7 @@ pub spec fn Line.is_at(self, place: Place, position: Int) -> Bool {
 }
 
 pub fn Line.cite(self, span: Span) -> Citation {
+  claim @is_at(result.from, span.first) and @is_at(result.to, span.last)
+
   Citation { from: @place(span.first), to: @place(span.last) }
 }

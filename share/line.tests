@@ -2,7 +2,7 @@ import ./standard_chapters { standard_chapter }
 
 // The standard chapters that have these numbers, each with its number for an id.
 pub fn line_of(numbers: [Int]) -> Line {
-  lay_out(number => if numbers.has(number) { ("{number}", standard_chapter(number)) } else { none })
+  lay_out(numbers.map(number => ("{number}", standard_chapter(number))))
 }
 
 pub fn whole_quran() -> Line { line_of(List.filled_by(114, i => i + 1)) }
@@ -49,7 +49,9 @@ test "a chapter is whole only if one stretch includes all of it" {
 }
 
 test "the longest chapters that can be entered fit on the line" {
-  line = lay_out(number => ("{number}", Chapter { number, name: "Long", verse_count: 300 }))
+  line = lay_out(
+    List.filled_by(114, i => ("{i + 1}", Chapter { number: i + 1, name: "Long", verse_count: 300 }))
+  )
   expect between(line, 1, 1, 114, 300).length() == 34_200
 }
 

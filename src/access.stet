@@ -71,10 +71,18 @@ pub fn standing_in(db: State, user: User, chapter_id: Str) -> List<(Text, Range)
   }
 
   rows = db.entries.all_with_key(it => it.chapter, chapter_id).values()
-  rows.filter_map(stored => {
+  var standing = List<(Text, Range)>()
+  for done, stored in rows {
+    invariant every row in rows[..done] {
+      open(user, row) is some(entry)
+        and (entry.strike is not none or standing.has((row.owner, entry.verses)))
+    }
+
     entry = open(user, stored) else fail calls.forbidden("You can only see your own record.")
-    if entry.strike is none { (stored.owner, entry.verses) } else { none }
-  })
+    if entry.strike is none { standing.push((stored.owner, entry.verses)) }
+  }
+
+  standing
 }
 
 // The page asks this too, so it offers only what the server would allow. `account` is the

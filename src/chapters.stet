@@ -96,6 +96,25 @@ export mutation update(
     }
   }
 
+  // No entry that stands gains or loses a verse, or has its run broken.
+  claim if succeeds {
+    (old db).chapters.row(id) is some(was) and every entry_id: Text {
+      if db.saved_entry(entry_id) is some((_, entry))
+          and entry.strike is none
+          and entry.verses.chapter_ids.has(id) {
+        state.survives(entry.verses, id, was, result)
+      }
+    }
+  }
+
+  // The same of the index's rows, which is how `State.rules` finds them.
+  claim if succeeds {
+    (old db).chapters.row(id) is some(was)
+      and every _, row in db.entries.rows_with(it => it.chapter, id) {
+        state.is_unharmed(row, id, was, result)
+      }
+  }
+
   saved = find(db, id)
   chapter = change.over(saved)
   standing = access.standing_in(db, User.of_staff(staff), id)

@@ -75,6 +75,13 @@ pub spec fn can_be_recorded(
 }
 
 fn range_between(db: State, first_id: Text, first: Verse, last_id: Text, last: Verse) -> Range {
+  claim succeeds == can_be_recorded(db, first_id, first, last_id, last)
+  claim if succeeds {
+    db.has_verses(result)
+      and (result.first_id(), result.first) == (first_id, first)
+      and (result.last_id(), result.last) == (last_id, last)
+  }
+
   (opening, closing) = (chapters.find(db, first_id), chapters.find(db, last_id))
   if closing.number < opening.number {
     fail calls.invalid(
@@ -97,10 +104,19 @@ fn range_between(db: State, first_id: Text, first: Verse, last_id: Text, last: V
 
   var chapter_ids = List<Text>()
   for number in opening.number..=closing.number {
-    (id, _) = db.chapters.find(it => it.number, number) else fail calls.invalid(
-      "Chapter {number} is on the way, and a teacher hasn't entered it yet.",
-      field: "last_chapter_id",
-    )
+    invariant chapter_ids.size == number - opening.number
+    invariant every at, id in chapter_ids { db.chapters.row(id)?.number == opening.number + at }
+    invariant if not chapter_ids.is_empty() { chapter_ids[0] == first_id }
+    invariant if number > closing.number { chapter_ids[chapter_ids.size - 1] == last_id }
+
+    (id, _) = db.chapters.find(it => it.number, number) else {
+      prove every id: Text { db.chapters.row(id)?.number != number }
+      prove opening.number < number < closing.number
+      fail calls.invalid(
+        "Chapter {number} is on the way, and a teacher hasn't entered it yet.",
+        field: "last_chapter_id",
+      )
+    }
 
     chapter_ids.push(id)
   }

@@ -1,9 +1,48 @@
 // Stretches are never saved. They're worked out from the entries at each read, so can't go stale.
-import ../share/line { Line, lay_out }
+part progress_proofs
+
+import ../share/citations { Citation }
+import ../share/joins { Join, is_the_suggestion }
+import ../share/line { Line, Placed, lay_out }
+import ../share/quran { Chapter }
 import ../share/stretches { Span, are_in_order, one_has, stretches_of }
+import ./entries { can_be_recorded }
 import ./state { Entry, Range, State }
 
-pub fn line_of(db: State) -> Line { lay_out(number => db.chapters.find(it => it.number, number)) }
+// Whether it has every chapter as the teacher entered it, and no other, in the Quran's order.
+pub spec fn is_line_of(line: Line, db: State) -> Bool {
+  listed = line.chapters.values()
+  line.is_laid_out()
+    and (every id: Text { line.chapters.get(id)?.chapter == db.chapters.row(id) })
+    and every j in 0..listed.size {
+      every i in 0..j { listed[i].chapter.number < listed[j].chapter.number }
+    }
+}
+
+pub fn line_of(db: State) -> Line {
+  claim is_line_of(result, db)
+
+  var entered = List<(Text, Chapter)>()
+  for number in 1..=114 {
+    invariant every (id, chapter) in entered {
+      db.chapters.row(id) == chapter and chapter.number < number
+    }
+
+    invariant every j in 0..entered.size {
+      every i in 0..j { entered[i].1.number < entered[j].1.number }
+    }
+
+    invariant every id: Text {
+      if db.chapters.row(id) is some(chapter) and chapter.number < number {
+        entered.has((id, chapter))
+      }
+    }
+
+    if db.chapters.find(it => it.number, number) is some(found) { entered.push(found) }
+  }
+
+  lay_out(entered)
+}
 
 fn span_of(line: Line, verses: Range) -> Span {
   Span {

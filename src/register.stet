@@ -62,6 +62,7 @@ export query of_student(
   }
 
   page = rows.reversed().page(cursor, 10, (key, row) => some((copy key, copy row)))
+  prove every (_, row) in page.items { row.owner == student_id }
   shown_page(db, user, page)
 }
 

@@ -4,6 +4,7 @@ import server/backend { User }
 import ../share/citations { Citation }
 import ../share/joins { open_joins, suggest, verses_heard }
 import ../share/line { Line }
+import ../share/stretches { Span }
 import ./access
 import ./progress { line_of, stretches_from }
 import ./roles
@@ -53,33 +54,48 @@ export query summaries(user: User, db: State, ids: Set<Text>) -> List<Summary> {
 
 // Whether a line of the list agrees with the record that its link leads to.
 spec fn sums_up_their_record(summary: Summary, db: State, user: User) -> Bool {
-  record = students.record(user, db, summary.id) catch _ { return false }
   standing = db.saved_for(summary.id).filter(entry => entry.strike is none)
-  summary.name == record.name
-    and summary.verses_heard == verses_heard(record.stretches)
-    and summary.whole_chapters == record.line.whole_chapters(record.stretches)
-    and summary.open_joins == open_joins(record.stretches).size
-    and summary.suggestion == suggest(record.stretches).map(it => record.line.cite(it.bridge()))
-    and match summary.last_heard {
-      some(at) => standing.any(entry => entry.heard_at == at)
-      none => standing.is_empty()
+  access.may_read(db, user, summary.id)
+    and if students.record(user, db, summary.id) returns record {
+      summary.name == record.name
+        and summary.verses_heard == verses_heard(record.stretches)
+        and summary.whole_chapters == record.line.whole_chapters(record.stretches)
+        and summary.open_joins == open_joins(record.stretches).size
+        and summary.suggestion == cite_suggestion(record.line, record.stretches)
+        and match summary.last_heard {
+          some(at) => standing.any(entry => entry.heard_at == at)
+          none => standing.is_empty()
+        }
     }
 }
 
 fn summarize(db: State, line: Line, user: User, id: Str) -> Summary {
-  proved require line == line_of(db)
+  proved require identical(line, line_of(db))
   claim succeeds == access.may_read(db, user, id)
   claim if succeeds { result.id == id and sums_up_their_record(result, db, user) }
 
   entries = access.entries_of(db, user, id)
   stretches = stretches_from(line, entries)
+  prove if students.record(user, db, id) returns record { identical(record.line, line) }
+  prove if students.record(user, db, id) returns record { identical(record.stretches, stretches) }
   Summary {
     id,
     name: db.name_of(id),
     verses_heard: verses_heard(stretches),
     whole_chapters: line.whole_chapters(stretches),
     open_joins: open_joins(stretches).size,
-    suggestion: suggest(stretches).map(join => line.cite(join.bridge())),
+    suggestion: cite_suggestion(line, stretches),
     last_heard: entries.last_where(entry => entry.strike is none)?.heard_at,
   }
+}
+
+fn cite_suggestion(line: Line, stretches: [Span]) -> Citation? {
+  claim match suggest(stretches) {
+    some(join) => result is some(cited)
+      and line.is_at(cited.from, join.before.last)
+      and line.is_at(cited.to, join.after.first)
+    none => result is none
+  }
+
+  line.cite((try suggest(stretches)).bridge())
 }

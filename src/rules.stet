@@ -53,17 +53,26 @@ fn entries_fit_their_chapters(before: State, after: State) -> Bool {
   after.entries.all_new_values(
     before.entries,
     row => copy inside(row).verses,
-    verses => after.has_verses(verses),
+    verses => fits(after, verses),
   )
 }
 
 // Whether its chapters follow one another, and have the verses at its two ends.
-pub fn State.has_verses(self, verses: Range) -> Bool {
-  opening = @chapters.get(verses.first_id()) else return false
-  closing = @chapters.get(verses.last_id()) else return false
+pub spec fn State.has_verses(self, verses: Range) -> Bool {
+  @chapters.row(verses.first_id()) is some(opening)
+    and @chapters.row(verses.last_id()) is some(closing)
+    and verses.first <= opening.verse_count
+    and verses.last <= closing.verse_count
+    and every at, id in verses.chapter_ids { @chapters.row(id)?.number == opening.number + at }
+}
+
+fn fits(db: State, verses: Range) -> Bool {
+  claim result == db.has_verses(verses)
+
+  opening = db.chapters.get(verses.first_id()) else return false
+  closing = db.chapters.get(verses.last_id()) else return false
   for at, id in verses.chapter_ids {
-    chapter = @chapters.get(id) else return false
-    if chapter.number != opening.number + at { return false }
+    if db.chapters.get(id)?.number != opening.number + at { return false }
   }
 
   verses.first <= opening.verse_count and verses.last <= closing.verse_count
@@ -79,8 +88,12 @@ fn chapters_keep_their_verses(before: State, after: State) -> Bool {
   })
 }
 
+pub spec fn is_unharmed(row: Private<Entry>, id: Text, was: Chapter, now: Chapter) -> Bool {
+  inside(row).strike is not none or survives(inside(row).verses, id, was, now)
+}
+
 // Whether it has the same verses, in one run, after one of its chapters is corrected.
-fn survives(verses: Range, chapter_id: Str, was: Chapter, now: Chapter) -> Bool {
+pub fn survives(verses: Range, chapter_id: Str, was: Chapter, now: Chapter) -> Bool {
   if verses.runs_on() and now.number != was.number { return false }
   if chapter_id == verses.last_id() {
     verses.last <= now.verse_count
@@ -123,6 +136,27 @@ pub spec fn State.is_valid(self) -> Bool {
       verses = inside(row).verses
       (every chapter_id in verses.chapter_ids { @chapters.row(chapter_id) is not none })
         and (inside(row).strike is not none or @has_verses(verses))
+    }
+  }
+}
+
+// Whether this verse of this chapter is one of the range's.
+pub spec fn State.includes(self, verses: Range, chapter_id: Text, verse: Int) -> Bool {
+  verses.chapter_ids.has(chapter_id)
+    and @chapters.row(chapter_id) is some(chapter)
+    and 1 <= verse <= chapter.verse_count
+    and (chapter_id != verses.first_id() or verse >= verses.first)
+    and (chapter_id != verses.last_id() or verse <= verses.last)
+}
+
+// Whether each entry that still stands has gained no verse, and lost none.
+spec fn entries_keep_their_verses(before: State, after: State) -> Bool {
+  every id: Text, chapter_id: Text, verse: Int {
+    if before.entries.row(id) is some(was)
+        and after.entries.row(id) is some(now)
+        and inside(now).strike is none {
+      before.includes(inside(was).verses, chapter_id, verse)
+        == after.includes(inside(now).verses, chapter_id, verse)
     }
   }
 }

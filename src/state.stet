@@ -90,10 +90,31 @@ pub data EntryIndexes {
 
 pub EntryIndexes is store.Indexes<Text, Private<Entry>> {
   fn add_keys(edit self, _id: Text, stored: Private<Entry>) {
+    spec chapter_ids = stored.read_for_index(old @chapter).verses.chapter_ids
+    claim every id: Text {
+      @student.has(id) == ((old @student).has(id) or id == stored.owner)
+    }
+
+    claim every id: Text {
+      @chapter.has(id) == ((old @chapter).has(id) or chapter_ids.has(id))
+    }
+
+    claim every key: (Text, Text) {
+      @student_and_chapter.has(key)
+        == ((old @student_and_chapter).has(key)
+          or (key.0 == stored.owner and chapter_ids.has(key.1)))
+    }
+
     entry = stored.read_for_index(@chapter)
     @student.add(stored.owner)
     @listener.add(entry.listener_id)
-    for chapter_id in entry.verses.chapter_ids {
+    for done, chapter_id in entry.verses.chapter_ids {
+      invariant every key: (Text, Text) {
+        @student_and_chapter.has(key)
+          == ((old @student_and_chapter).has(key)
+            or (key.0 == stored.owner and chapter_ids[..done].has(key.1)))
+      }
+
       @chapter.add(chapter_id)
       @student_and_chapter.add((stored.owner, chapter_id))
     }
@@ -238,9 +259,11 @@ pub State is saved_state.Stored {
     )
     proved require kept_dated
 
-    // Those rules look only at what changed. This says that they leave no way to a bad entry.
+    // Those rules look only at what changed. This says that they leave no way to a bad entry, or
+    // to one whose verses change under it.
     if not tx.skips_proof {
       proved require if before.is_valid() { after.is_valid() }
+      proved require if before.is_valid() { entries_keep_their_verses(before, after) }
     }
   }
 }

@@ -4,7 +4,7 @@ import server/backend { User }
 import ../share/line { Line }
 import ../share/stretches { Span }
 import ./access
-import ./progress { is_record_of, line_of, stretches_from }
+import ./progress { is_line_of, is_record_of, line_of, stretches_from }
 import ./roles
 import ./state { database, State }
 
@@ -22,7 +22,7 @@ export query record(user: User, db: State, student_id: Text) -> Record {
     is_record_of(result.stretches, result.line, db.saved_for(student_id))
   }
 
-  claim if succeeds { result.line == line_of(db) }
+  claim if succeeds { is_line_of(result.line, db) }
 
   entries = access.entries_of(db, user, student_id)
   line = line_of(db)

@@ -3,11 +3,7 @@ import ../../share/quran { Chapter }
 import ../../share/stretches { span }
 
 // With only chapter 1 on it, each verse's position is its number.
-const one = lay_out(number => if number == 1 {
-  ("1", Chapter { number, name: "First", verse_count: 30 })
-} else {
-  none
-})
+const one = lay_out([("1", Chapter { number: 1, name: "First", verse_count: 30 })])
 
 const known = [span(1, 5), span(6, 10), span(15, 20)]
 

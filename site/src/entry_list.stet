@@ -72,6 +72,7 @@ view StrikeDialog(entry: ShownEntry, on.close) {
     <form
       key={entry.id}
       on.submit={
+        // allow(unchecked-edit): the reason starts blank, and an entry is only struck out once.
         await Server.entries.strike_out(entry.id, form)
         on.close()
       }

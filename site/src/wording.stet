@@ -27,6 +27,7 @@ pub fn verses(count: Int) -> Text { count.with_noun("verse", "verses") }
 // before it, a range would otherwise be drawn as "13–12".
 pub view Passage(citation: Citation, between: Str = "to") {
   Citation { from, to } = citation
+
   <span dir="ltr">
     if citation.runs_on() {
       <End place={from}/> " {between} " <End place={to}/>
@@ -36,4 +37,6 @@ pub view Passage(citation: Citation, between: Str = "to") {
   </span>
 }
 
-view End(place: Place) {<span class="place"><bdi>{place.chapter_name}</bdi> " {place.verse}"</span>}
+view End(place: Place) {
+  <span class="place"><bdi>{place.chapter_name}</bdi> " {place.verse}"</span>
+}
