@@ -14,6 +14,10 @@ pub fn Placed.position(self, verse: Verse) -> Position { @offset + verse }
 
 pub fn Placed.verse_at(self, position: Int) -> Int { position - @offset }
 
+pub fn Placed.place(self, verse: Verse) -> Place {
+  Place { chapter_id: @id, chapter_name: @chapter.name, verse }
+}
+
 pub fn Placed.span(self) -> Span {
   Span { first: @position(1), last: @position(@chapter.verse_count) }
 }
@@ -133,11 +137,7 @@ pub fn Line.place(self, position: Position) -> Place {
   claim @is_at(result, position)
 
   placed = @chapter_at(position) else panic("a stretch begins and ends at a verse")
-  Place {
-    chapter_id: placed.id,
-    chapter_name: placed.chapter.name,
-    verse: placed.verse_at(position),
-  }
+  placed.place(placed.verse_at(position))
 }
 
 pub spec fn Line.is_at(self, place: Place, position: Int) -> Bool {

@@ -349,6 +349,38 @@ test "a later chapter only counts while its box is ticked" {
   })
 }
 
+test "an open record and its form carry on when the chapters are corrected under them" {
+  play(() => {
+    school = school_with([68])
+    hear_each(school, school.yusuf_id, [67, 68])
+    tab = school.bilal.open_tab("/students/{school.yusuf_id}")
+    tab.click("I heard this")
+    tab.type("To chapter", "qalam")
+    tab.press("enter")
+
+    // Adding an earlier chapter moves every position.
+    _ = school.teacher.send(Server.chapters.add(standard_chapter(1)))
+    renamed = Chapter { number: 68, name: "Nun", verse_count: 53 }
+    expect correct(school, 68, renamed, confirmed_entries: 1) is none
+    wait(each(0s, 5s))
+    tab.click("Record")
+    expect school.stretches() == ["Al-Mulk 1 to Nun 52"]
+    expect tab.texts(css(".across div")) == ["Al-Mulk 1 to Nun 52"]
+  })
+}
+
+test "a bead that was pressed before its chapter was shortened isn't taken for one in the next" {
+  play(() => {
+    school = school_with([68])
+    tab = school.bilal.open_tab("/students/{school.yusuf_id}/{school.mulk}")
+    tab.click("Verse 30")
+    expect correct(school, 67, Chapter { ..standard_chapter(67), verse_count: 28 }) is none
+    wait(5s)
+    for label in ["Verse 5", "Record"] { tab.click(label) }
+    expect tab.is_visible("Al-Mulk ends at verse 28.") and school.stretches().is_empty()
+  })
+}
+
 test "the whole Quran, heard a chapter at a time, is made one stretch by one entry" {
   set_time_limit(2m)
   play(() => {

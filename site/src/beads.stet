@@ -1,12 +1,13 @@
 // A chapter as a string of beads. Each verse is a bead, and a thread runs between two that are
 // joined.
+import ../../share/citations { Citation }
 import ../../share/line { Placed }
 import ../../share/quran { Verse }
 import ../../share/stretches { Span }
 import ./threads { is_heard, thread_after }
 
 // A listener picks a range by pressing its two ends, in either order.
-pub view Beads(placed: Placed, stretches: [Span], may_pick: Bool, on.pick: Span) {
+pub view Beads(placed: Placed, stretches: [Span], may_pick: Bool, on.pick: Citation) {
   // A thread may also lead in from the chapter before, or out to the next.
   live near =
     stretches.filter(it => it.last >= placed.offset and it.first <= placed.span().last + 1)
@@ -15,10 +16,7 @@ pub view Beads(placed: Placed, stretches: [Span], may_pick: Bool, on.pick: Span)
   fn press(verse: Verse) {
     if @start is some(other) {
       @start = none
-      on.pick(Span {
-        first: placed.position(min(verse, other)),
-        last: placed.position(max(verse, other)),
-      })
+      on.pick(Citation { from: placed.place(min(verse, other)), to: placed.place(max(verse, other)) })
     } else {
       @start = verse
     }

@@ -106,7 +106,7 @@ pub view RecordingDialog(record: Record, prefill: Prefill, on.close) {
 
 fn place(line: Line, chapter_id: Text?, verse: Verse) -> Place {
   placed = find(line, chapter_id) else fail calls.invalid("Choose a chapter.")
-  Place { chapter_id: placed.id, chapter_name: placed.chapter.name, verse }
+  placed.place(verse)
 }
 
 fn find(line: Line, chapter_id: Text?) -> Placed? { copy line.chapters.get(try chapter_id) }

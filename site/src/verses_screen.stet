@@ -52,7 +52,7 @@ view VersesScreen(
         placed={placed}
         stretches={@record.stretches}
         may_pick={@may_record}
-        on.pick={@recording = prefill_for(@record.line, value)}
+        on.pick={@recording = Prefill { chapter_id, verses: value }}
       />
     </section>
     <section>
