@@ -53,7 +53,8 @@ Nobody joins by themselves, and someone who isn't signed in sees nothing. A seni
 
 ## Other rules
 - An entry that runs on is shown as "Al-Mulk 21 to Al-Qalam 5". The register and the record list it once, and each of its chapters lists it too. It's struck out whole.
-- A record shows where each stretch that crosses chapters begins and ends, and each chapter shows whether it's joined to those beside it. The totals, the list of students and the form's preview all count the joins between chapters.
+- The form only asks for a second chapter once "It ends in a later chapter" is ticked, and its preview then gives the number of verses.
+- A record shows where each stretch that crosses chapters begins and ends, and each chapter shows whether it's joined to those beside it. The totals, the list of students and the form's preview all count the joins between chapters. A record lists eight such stretches, and eight unheard joins, until the rest are asked for.
 - An entry is dated when it's saved, and can't be backdated. Striking it out is final, and the student sees who did it and any reason.
 - A senior whose appointment ends can no longer strike out their entries, which still stand.
 - A student can be recorded before they've ever signed in, but not once their account is closed, and the page doesn't offer it. They then leave the list of students, and their record stays, with a link from People, and says that their account is closed.

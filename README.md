@@ -1,20 +1,20 @@
 # Joining the Passages
 
-A boarding school's record of Quran memorization, which tracks the joins between passages as carefully as the passages themselves. Teachers and appointed seniors record each range of verses that they hear without a slip. Students see their unbroken stretches, the joins that nobody has heard, and the short recitation that would unite the most. NOTES.md has the rules.
+A boarding school's record of Quran memorization, which tracks the joins between passages as carefully as the passages themselves. Teachers and appointed seniors record each range of verses that they hear without a slip, which may run on into later chapters. Students see their unbroken stretches, the joins that nobody has heard, and the short recitation that would unite the most. NOTES.md has the rules.
 
 ## Starting it
     TEACHER_USERNAME=ustadh TEACHER_PASSWORD='a long password' stet run --watch
 
 Open http://127.0.0.1:8081 and sign in. Enter the chapters, or add a whole juz at once, and then add your students. Each gets a slip with a code for choosing their password, so nobody needs email. That command and the tests need Node 22.15 or later, and the tests also need Chromium.
 
-The server is in src/, the page in site/, and the working out of stretches and joins in share/. Begin with share/stretches.stet, src/state.stet and src/access.stet. To check a change, run `stet prove --thorough` and `stet test --thorough --scripts`.
+The server is in src/, the page in site/, and the working out of stretches and joins in share/. Begin with share/line.stet, share/stretches.stet, src/state.stet and src/access.stet. To check a change, run `stet prove --thorough` and `stet test --thorough --scripts`.
 
 ## What's proved
 These take Stet's store and its accounts on trust, including who is signed in and with what role. They say nothing of a call that panics, which saves nothing.
 
 ### Of every mutation, even one that's added later
 - **Entries.** Nobody records their own recitation. Only a teacher or a senior records one, under their own name and the time. An entry never changes, but to be struck out once, and the strike says who did that and when. Only a teacher strikes out another listener's entry.
-- **Chapters.** Only a teacher changes one, and none is given the name of another. Starting from an empty school, every entry's chapter exists, and an entry that stands never has a verse that its chapter lacks. Data that's restored or edited outside the app isn't checked.
+- **Chapters.** Only a teacher changes one, and none is given the name of another. Starting from an empty school, every entry's chapters exist. Those of an entry that stands follow one another by number and have all of its verses, and no change adds a verse to it or takes one away. Data that's restored or edited outside the app isn't checked, and upgrading older entries is only tested.
 - **Accounts.** Only a teacher adds a person, makes or ends a senior's appointment, gives a code, or closes or reopens an account. Nobody closes their own. A teacher can't be made a senior or a student, or be given a code once they have a password, and nobody's role is raised to teacher after they've been added. The proof stops at the calls to Stet's accounts, in src/account_changes.stet, and leaves out the teacher who comes from the settings.
 - **Codes.** Each is saved with the teacher who gave it. Closing an account marks as ended every unused code that its owner gave, and if they're a teacher, every one whose giver isn't known. It marks no other, but for their own. That a marked code is then refused, and stays so, is only tested.
 - **Names.** Only a teacher gives one. Nobody is given the name of another open account, and no account reopens while another that's open has its name. Which spellings count as the same name, for people or for chapters, is only tested.
@@ -22,34 +22,35 @@ These take Stet's store and its accounts on trust, including who is signed in an
 ### Of the exports that it has today
 A query that's added later needs a sign-in too, but could still give away how many entries a student has. Only the tests look for that.
 - **Who sees what.** Every export needs a sign-in, but for signing in or out and using a code. A student's record and entries go to that student, seniors and teachers, and are refused to anyone else. The register and the list of students go only to listeners, and the list of people only to teachers.
-- **A valid entry or strike is accepted,** and no other is. It's saved as it was sent, and changes no other entry. Only a student whose account is open can be recorded.
+- **A valid entry or strike is accepted,** and no other is. An entry is valid if it runs forward, from a verse to a verse, and every chapter on the way has been entered. It's saved as it was sent, with those chapters, and changes no other entry. Only a student whose account is open can be recorded.
 - **A chapter's entries keep their number and name** when it's corrected, unless the call confirms exactly as many entries as it has, struck out or not. Adding a chapter or a juz changes none that's there. That the page only confirms once the teacher has agreed is only tested.
-- **A record** is worked out from all of that student's saved entries, and nobody else's. A verse is heard exactly if one that stands has it, and is joined to the next exactly if a single one has both. Each chapter that's been begun is there once, in order.
+- **A record** is worked out from all of that student's saved entries, and nobody else's. A verse is heard exactly if one that stands has it, and is joined to the next exactly if a single one has both, within a chapter or between two. A stretch has nothing but verses of chapters that have been entered. Those two rest on the rule for chapters above. Each chapter is there once, in order.
 - **The list of students** has a line for each one that the page asks for, whose totals and suggestion are those of their record. Choosing whom to ask for is only tested. "Last heard" is the time of an entry of theirs that stands, and that it's the latest is only tested.
-- **A listed entry** has the student, chapter, verses, listener, times and reason that were saved. Who struck it out, the names shown, the order, the filters and that no entry is left out are only tested.
+- **A listed entry** has the student, first and last chapter and verse, listener, times and reason that were saved. Who struck it out, the names shown, the order, the filters and that no entry is left out are only tested.
 
 ### Of stretches and joins
 - **An unheard join** is found exactly where two neighboring verses are heard but not joined, and just once.
-- **A chapter's totals** count each heard verse once, and call it whole exactly if one stretch runs from its first verse to its last.
-- **There's a suggestion** exactly if five verses or fewer would unite two neighboring stretches. It's the best such pair: those that touch come first, then the longest two, then the earlier chapter and verse. A recitation unites the pair exactly if it includes the suggested verses.
+- **The totals** count each heard verse once, in the record and in a chapter. A chapter is called whole exactly if one stretch includes its first verse and its last.
+- **There's a suggestion** exactly if five verses or fewer would unite two neighboring stretches. It's the best such pair: those that touch come first, then the longest two, then the earlier chapter and verse. A recitation unites the pair exactly if it includes the suggested verses. Those are always a valid entry, so they never cross a chapter that hasn't been entered.
 
 ## What's checked as it runs
 - Each rule in `State.rules` is also checked at every change, which isn't saved if one is broken.
 - The store refuses two chapters with one number, and the types refuse a number, a count or a name that's out of range.
 
 ## What's only tested
-- Everything on the page, including how it adds up and draws what's proved above, which chapter its picker finds, and whom it offers to record.
+- Everything on the page, including how it adds up and draws what's proved above, which chapter its picker finds, its preview of an entry, whom it offers to record, and whose account it says is closed.
 - What a code, a password and a closed account do, and how long codes and sessions last. Generated orders of giving, using, closing, reopening and restarting are compared with a plain model, which also checks who is named before a closing and who then needs a new code. So are generated changes to the chapters.
-- Starting on an earlier release's data, with codes whose giver isn't known and chapters that share a name.
+- Which missing chapter a refusal gives, how many entries it says are in a correction's way, and whose it names. Generated recordings, strikes and corrections are compared with a model that walks verse by verse, in src/run_on_model.tests, which also checks that no harmless correction is refused.
+- Starting on an earlier release's data, with codes whose giver isn't known, chapters that share a name, and entries that each lie in one chapter.
 - That a teacher's valid change to a chapter or a person is accepted and does what was asked, such as appointing a senior, and that a teacher from the settings gets a name of their own.
 - That no reply or refusal tells a student whether another was heard, in what, or by whom. That doesn't cover timing, or the counter in an entry's id, which hints at how busy the whole school has been.
 - Races, each in over a hundred orders, and generated calls from three computers at once, against a plain model in src/model.tests.
 - Lost replies, crashes and restarts.
 - The standard verse counts, but only by their totals for the Quran and its last two juz.
-- Size. With `STUDENTS=300`, test/large_school.py makes 200,000 entries. The server took 90 MB, and 0.2 s to list the students.
+- Size. With `STUDENTS=300`, test/large_school.py makes 200,000 entries. The server took about 100 MB, and 0.2 s to list the students.
 
 ## Stet's parts
-Tables are extra/data_table, and the dialogs, menus, toasts and chapter picker are Stet's widgets. Entries are a plain list and not a data table, since they have just one order and are paged by a cursor, which new entries can't shift. The beads have a legend in place of tooltips, which need a pointer or a keyboard.
+Tables are extra/data_table, and the dialogs, menus, toasts and chapter picker are Stet's widgets. Entries are a plain list and not a data table, since they have just one order and are paged by a cursor, which new entries can't shift. The beads and the threads between chapters have a legend in place of tooltips, which need a pointer or a keyboard.
 
 ## Putting it online
 Stet's pages are experimental, and `stet doc KNOWN.pages` lists their known bugs.
@@ -62,4 +63,4 @@ For a hosting service, run `stet release --verify --target x86_64-linux-gnu` and
 
 Teachers hand out the codes for choosing a password, so could sign in as a student, a senior or a teacher who hasn't used their code yet. Any teacher can close another's account, which ends the unused codes that they gave. A password that was already chosen stays, and nobody can tell who really chose it. So a teacher who used a code before they left can still sign in as that person. If in doubt, give a student or a senior a new code, or close that teacher's account too.
 
-A release from before codes had givers refuses the data once a code has been given or ended, so back it up before you upgrade.
+A release from before recitations ran on refuses the data once this one has saved any entry, so back it up before you upgrade. Chapters that were recorded separately then show an unheard join between them.

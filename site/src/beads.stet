@@ -16,7 +16,10 @@ pub view Beads(placed: Placed, stretches: [Span], may_pick: Bool, on.pick: Citat
   fn press(verse: Verse) {
     if @start is some(other) {
       @start = none
-      on.pick(Citation { from: placed.place(min(verse, other)), to: placed.place(max(verse, other)) })
+      on.pick(Citation {
+        from: placed.place(min(verse, other)),
+        to: placed.place(max(verse, other)),
+      })
     } else {
       @start = verse
     }
