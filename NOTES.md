@@ -10,8 +10,8 @@ There are none.
 | See their own record | yes | yes | has none |
 | See other students' records, and the register | | yes | yes |
 | Record someone else's recitation | | yes | yes |
-| Strike out an entry that they made | | yes | yes |
-| Strike out another listener's entry | | | yes |
+| Strike out or move an entry that they made | | yes | yes |
+| Strike out or move another listener's entry | | | yes |
 | Enter and correct chapters | | | yes |
 | Add people, appoint seniors and close accounts | | | yes |
 
@@ -26,10 +26,14 @@ Nobody joins by themselves, and someone who isn't signed in sees nothing. A seni
 - A code from an earlier release, whose giver isn't known, ends when any teacher's account is closed. If one is already closed when the upgraded server first starts, it ends then, and nobody is asked first.
 
 ### Entries
-- Nobody records their own recitation.
+- Nobody records their own recitation. So an entry is never moved to its own listener, even by a teacher.
 - Only a teacher or an appointed senior records one, and it carries their name and the time.
-- Only a teacher can strike out another listener's entry.
-- An entry is never rewritten or erased. It can be struck out once, and then says who did that, and when.
+- Only a teacher can strike out or move another listener's entry.
+- An entry is never erased, and its verses, its listener and the time when it was heard never change. It can be struck out once, and then says who did that, and when.
+- Until then it can be moved to another student, any number of times, and counts for exactly one. It says who moved it last, and when.
+- An entry isn't moved to the student who has it, to a teacher or to a closed account. It may come from a closed student's record.
+- A move or a strike is refused if the entry has been moved or struck out since its dialog was opened, even if it has been moved back. The refusal says who did that.
+- A move that's refused changes nothing.
 - A recitation may end in a later chapter, and is then one entry with every verse on the way. It runs forward, by chapter number, and 114 doesn't lead to 1. If a chapter on the way hasn't been entered, it's refused, with the first missing number.
 - A recording goes by the chapters as they are when it's saved. A listener isn't stopped if one is corrected while they're filling in the form.
 - An entry that stands has only verses that its chapters have.
@@ -56,7 +60,12 @@ Nobody joins by themselves, and someone who isn't signed in sees nothing. A seni
 - The form only asks for a second chapter once "It ends in a later chapter" is ticked, and its preview then gives the number of verses.
 - A record shows where each stretch that crosses chapters begins and ends, and each chapter shows whether it's joined to those beside it. The totals, the list of students and the form's preview all count the joins between chapters. A record lists eight such stretches, and eight unheard joins, until the rest are asked for.
 - An entry is dated when it's saved, and can't be backdated. Striking it out is final, and the student sees who did it and any reason.
-- A senior whose appointment ends can no longer strike out their entries, which still stand.
+- "Wrong student" is beside every "Strike out". It offers only the students whom the entry can go to, including those who have never signed in. Enter picks the one whose name was typed, and else one whose name begins that way, before any whose name only contains those letters.
+- Every list places a moved entry by when it was last moved. "Last heard" goes by when each recitation was heard, and the register's list for one listener by who heard it.
+- A moved entry doesn't say whose record it came from, and that record no longer lists it.
+- Someone's own move, from another tab, makes their open dialog out of date just as anyone else's does.
+- Under "Joins nobody has heard", the small line keeps each chapter's name with its verses, unless they're wider than the line.
+- A senior whose appointment ends can no longer strike out or move their entries, which still stand.
 - A student can be recorded before they've ever signed in, but not once their account is closed, and the page doesn't offer it. They then leave the list of students, and their record stays, with a link from People, and says that their account is closed.
 - Each chapter has its own number, from 1 to 114, and up to 300 verses. Adding a juz uses the Kufan counts (Hafs), and leaves alone any chapter that's already there. If it would repeat a name, it adds nothing, and names a chapter that's in the way.
 - The question before a chapter is corrected gives its old and new number and name, and how many entries go with it, and says to add a different chapter instead. Even a change of case asks. Declining saves nothing, and leaves the form open. If another entry is made while the page is asking, it asks again.
