@@ -266,6 +266,28 @@ test "a record with 113 unheard joins fits a phone's width, and a few of its scr
   })
 }
 
+test "a join's small line keeps each name whole and with its verses, at any width" {
+  set_time_limit(2m)
+  play(() => {
+    school = full_school()
+    hear_each(school, school.yusuf_id, [111, 112])
+    _ = hear(school, 113, 1, 114, 6)
+    tab = school.bilal.open_tab("/students/{school.yusuf_id}")
+    expect tab.texts(css(".open-joins small")) == [
+      "Unites Al-Ikhlas 1–4 and Al-Falaq 1 to An-Nas 6",
+      "Unites Al-Masad 1–5 and Al-Ikhlas 1–4",
+    ]
+    places = css(".open-joins small .place")
+    expect tab.texts(places)
+      == ["Al-Ikhlas 1–4", "Al-Falaq 1", "An-Nas 6", "Al-Masad 1–5", "Al-Ikhlas 1–4"]
+
+    for width in 260..=420 by 20 {
+      tab.resize(width, 800)
+      expect tab.bounding_boxes(places).all(it => it.height < 25.0)  // That's one line.
+    }
+  })
+}
+
 test "a passage that runs on reads from its start to its end, though its chapters' names are Arabic" {
   play(() => {
     school = school_with([68])

@@ -2,6 +2,7 @@
 import icons { Icon }
 import ../../share/joins { Join }
 import ../../share/line { Line }
+import ../../share/stretches { Span }
 import ./wording { Passage, only_chapter, part }
 
 pub view Suggestion(line: Line, join: Join, may_record: Bool, on.record: Join) {
@@ -32,7 +33,7 @@ pub view Suggestion(line: Line, join: Join, may_record: Bool, on.record: Join) {
 
 // The two stretches, and between them a bead for each verse to recite.
 view Bridge(line: Line, join: Join) {
-  (before, after) = sides(line, join)
+  (before, after) = (part(line, join.before, join.united()), part(line, join.after, join.united()))
 
   <div class="bridge" role="img" aria-label="It unites {before} and {after}">
     <span class="bank">{before}</span>
@@ -45,10 +46,6 @@ view Bridge(line: Line, join: Join) {
     </span>
     <span class="bank">{after}</span>
   </div>
-}
-
-fn sides(line: Line, join: Join) -> (Text, Text) {
-  (part(line, join.before, join.united()), part(line, join.after, join.united()))
 }
 
 const joins_at_first = 8
@@ -64,7 +61,6 @@ pub view OpenJoins(line: Line, joins: [Join], may_record: Bool, on.record: Join)
   <ul class="list open-joins">
     for join in @in_order[..@shown] key join.before.last {
       bridge = line.cite(join.bridge())
-      (before, after) = sides(line, join)
       <li>
         <div>
           <strong>
@@ -74,7 +70,10 @@ pub view OpenJoins(line: Line, joins: [Join], may_record: Bool, on.record: Join)
               <bdi>{bridge.from.chapter_name}</bdi> " {bridge.from.verse} into {bridge.to.verse}"
             }
           </strong>
-          <small>"Unites {before} and {after}"</small>
+          <small>
+            "Unites " <Side line={line} span={join.before} whole={join.united()}/>
+            " and " <Side line={line} span={join.after} whole={join.united()}/>
+          </small>
         </div>
         if may_record {
           <button class="small" aria-label="Record {bridge.text()}" on.click={on.record(join)}>
@@ -87,5 +86,14 @@ pub view OpenJoins(line: Line, joins: [Join], may_record: Bool, on.record: Join)
   </ul>
   if @shown < joins.size {
     <button on.click={@shows_all = true}>"Show all {joins.size}"</button>
+  }
+}
+
+// One of the stretches that a join would unite. Each chapter's name stays with its verses.
+view Side(line: Line, span: Span, whole: Span) {
+  if only_chapter(line, span) is none {
+    <Passage citation={line.cite(span)}/>
+  } else {
+    <span class="place" dir="ltr">{part(line, span, whole)}</span>
   }
 }
