@@ -92,6 +92,10 @@ pub fn check_may_record(user_id: Str, rank: Int, student_id: Str, account: Membe
     fail calls.forbidden(reason)
   }
 
+  check_is_open_student(account)
+}
+
+pub fn check_is_open_student(account: Member?) {
   student = account else fail calls.not_found("There's no such student.")
   if roles.is_teacher(student.role) { fail calls.invalid("Only students have a record.") }
   if student.disabled {
@@ -105,29 +109,35 @@ table record_rules(role: roles.Role, is_their_own: Bool) -> Str? {
   :senior or :teacher | false => none
 }
 
-// Returns why this person can't strike the entry out, or none if they can. The lists ask this too,
-// so the page offers only what the server would allow.
-pub fn strike_refusal(user_id: Str, rank: Int, entry: Entry) -> Str? {
-  // The rules would all hold if every strike were refused, so this says exactly when one isn't.
-  claim (result is none)
+// Those who may strike an entry out may move it too. The lists ask this, so the page offers only
+// what the server would allow.
+pub fn may_correct(user_id: Str, rank: Int, entry: Entry) -> Bool {
+  // The rules would all hold if every correction were refused, so this says exactly when one isn't.
+  claim result
     == (roles.with_rank(rank) is :teacher
       or (roles.with_rank(rank) is :senior and entry.listener_id == user_id))
 
-  strike_rules(roles.with_rank(rank), is_its_listener: entry.listener_id == user_id)
+  correction_rules(roles.with_rank(rank), is_its_listener: entry.listener_id == user_id)
 }
 
-table strike_rules(role: roles.Role, is_its_listener: Bool) -> Str? {
-  :teacher | _     => none
-  :senior  | true  => none
-  :senior  | false => "Only a teacher can strike out another listener's entry."
-  :student | _     => "Only a teacher can strike that entry out."
+table correction_rules(role: roles.Role, is_its_listener: Bool) -> Bool {
+  :teacher | _    => true
+  :senior  | true => true
+  _        | _    => false
+}
+
+// Each has what a senior is told about another listener's entry, and a student about their own.
+pub table Correction | to_a_senior: Str                                    | to_a_student: Str {
+  strike             | "Only a teacher can strike out another listener's entry." | "Only a teacher can strike that entry out."
+  move               | "Only a teacher can move another listener's entry." | "Only a teacher can move that entry."
 }
 
 // Returns the student's id too.
-pub fn entry_to_strike(db: State, user: User, tx: Tx, id: Str) -> (Text, Entry) {
+pub fn entry_to(correction: Correction, db: State, user: User, tx: Tx, id: Str) -> (Text, Entry) {
   if db.entries.get(id) is some(stored) and open(user, stored) is some(entry) {
-    if strike_refusal(tx.user_id, tx.role, entry) is some(reason) { fail calls.forbidden(reason) }
-    return (stored.owner, entry)
+    if may_correct(tx.user_id, tx.role, entry) { return (stored.owner, entry) }
+    if roles.is_listener(tx.role) { fail calls.forbidden(correction.to_a_senior) }
+    fail calls.forbidden(correction.to_a_student)
   }
 
   fail calls.not_found("That entry isn't one that you can see.")

@@ -1,12 +1,14 @@
-// Recording the recitations that were heard without a slip, and striking them out.
+// Recording the recitations that were heard without a slip, striking them out, and moving them to
+// the student who really recited.
 import calls
 import server/backend { Tx, User }
+import server/members { Member }
 import server/private_rows { Private }
 import ../share/quran { Verse }
 import ./access
 import ./chapters
 import ./roles
-import ./state { Entry, Range, State, Strike }
+import ./state { Entry, Move, Range, State, Strike }
 
 pub type Reason = state.Reason
 
@@ -22,14 +24,11 @@ export mutation record(
   last_chapter_id: Text? = none,
 ) -> Text {
   // The rules would all hold if every entry were refused, so this says exactly when one isn't.
-  spec is_a_student = (old tx).members.get(student_id) is some(student)
-    and not student.disabled
-    and roles.with_rank(student.role) is not :teacher
   spec last_id = last_chapter_id else chapter_id
   claim succeeds
     == (roles.with_rank(tx.role) is not :student
       and student_id != tx.user_id
-      and is_a_student
+      and is_an_open_student((old tx).members.get(student_id))
       and can_be_recorded(old db, chapter_id, first, last_id, last))
 
   // It's saved as it was sent, and no other entry changes.
@@ -44,6 +43,7 @@ export mutation record(
       and saved.listener_id == tx.user_id
       and saved.heard_at == tx.now
       and saved.strike is none
+      and saved.last_move is none
   }
 
   claim if succeeds { db.entries.differs_only_at((old db).entries, result) }
@@ -54,6 +54,12 @@ export mutation record(
   entry = Entry { verses, listener_id: tx.user_id, heard_at: tx.now }
   db.entries.insert(id, Private(student_id, entry))
   id
+}
+
+spec fn is_an_open_student(account: Member?) -> Bool {
+  account is some(student)
+    and not student.disabled
+    and roles.with_rank(student.role) is not :teacher
 }
 
 // Whether both ends are verses, it runs forward, and every chapter on the way has been entered.
@@ -124,16 +130,19 @@ fn range_between(db: State, first_id: Text, first: Verse, last_id: Text, last: V
   Range { chapter_ids, first, last }
 }
 
-// An entry's verses never change, so its id is enough to say what the person saw.
-export mutation strike_out(user: User, edit db: State, edit tx: Tx, id: Text, reason: Reason) {
-  // A teacher can strike out any entry that stands, and a senior any of their own. The prover
-  // doesn't know that `user` and `tx` are the same caller.
-  spec role = roles.with_rank(user.role)
+// An entry's verses never change, so its id and that of its last move, if it has had one, are
+// enough to say what the person saw.
+export mutation strike_out(
+  user: User,
+  edit db: State,
+  edit tx: Tx,
+  id: Text,
+  reason: Reason,
+  seen_move_id: Text? = none,
+) {
+  // The prover doesn't know that `user` and `tx` are the same caller.
   claim if user.id == tx.user_id and user.role == tx.role {
-    succeeds
-      == ((old db).saved_entry(id) is some((_, saved))
-        and saved.strike is none
-        and (role is :teacher or (role is :senior and saved.listener_id == user.id)))
+    succeeds == can_be_corrected(old db, user, id, seen_move_id)
   }
 
   // That entry is struck out, with the reason that was given, and no other changes.
@@ -143,11 +152,78 @@ export mutation strike_out(user: User, edit db: State, edit tx: Tx, id: Text, re
 
   claim db.entries.differs_only_at((old db).entries, id)
 
-  (student_id, entry) = access.entry_to_strike(db, user, tx, id)
+  (student_id, entry) = access.entry_to(:strike, db, user, tx, id)
+  check_is_as_seen(db, student_id, entry, seen_move_id)
+  strike = Strike { by_id: tx.user_id, at: tx.now, reason }
+  db.entries.put(id, Private(student_id, Entry { ..entry, strike }))
+}
+
+export mutation move(
+  user: User,
+  edit db: State,
+  edit tx: Tx,
+  id: Text,
+  student_id: Text,
+  seen_move_id: Text? = none,
+) {
+  claim if user.id == tx.user_id and user.role == tx.role {
+    succeeds
+      == (can_be_corrected(old db, user, id, seen_move_id)
+        and is_an_open_student((old tx).members.get(student_id))
+        and (old db).saved_entry(id) is some((owner, saved))
+        and student_id != owner
+        and student_id != saved.listener_id)
+  }
+
+  // The student who was chosen has it, as it was heard, and no other entry changes.
+  claim if succeeds {
+    (old db).saved_entry(id) is some((_, was))
+      and db.saved_entry(id) is some((owner, now))
+      and owner == student_id
+      and (now.verses, now.listener_id, now.heard_at) == (was.verses, was.listener_id, was.heard_at)
+      and now.strike is none
+      and now.last_move?.by_id == tx.user_id
+      and now.last_move?.at == tx.now
+  }
+
+  claim db.entries.differs_only_at((old db).entries, id)
+  claim if fails { identical(db, old db) }
+
+  (from_id, entry) = access.entry_to(:move, db, user, tx, id)
+  check_is_as_seen(db, from_id, entry, seen_move_id)
+  if student_id == from_id {
+    fail calls.invalid("It's already in {db.name_of(from_id)}'s record.")
+  }
+
+  access.check_is_open_student(tx.members.get(student_id))
+  if student_id == entry.listener_id {
+    fail calls.invalid(
+      "{db.name_of(student_id)} was its listener, and nobody records their own recitation."
+    )
+  }
+
+  last_move = Move { id: tx.new_id(), by_id: tx.user_id, at: tx.now }
+  db.entries.put(id, Private(student_id, Entry { ..entry, last_move }))
+}
+
+// A teacher can strike out or move any entry that stands, and a senior any of their own, unless it
+// has been moved since they saw it.
+spec fn can_be_corrected(db: State, user: User, id: Text, seen_move_id: Text?) -> Bool {
+  (_, saved) = db.saved_entry(id) else return false
+  role = roles.with_rank(user.role)
+  saved.strike is none
+    and saved.last_move?.id == seen_move_id
+    and (role is :teacher or (role is :senior and saved.listener_id == user.id))
+}
+
+fn check_is_as_seen(db: State, student_id: Str, entry: Entry, seen_move_id: Text?) {
   if entry.strike is some(earlier) {
     fail calls.invalid("{db.name_of(earlier.by_id)} has already struck that entry out.")
   }
 
-  strike = Strike { by_id: tx.user_id, at: tx.now, reason }
-  db.entries.put(id, Private(student_id, Entry { ..entry, strike }))
+  if entry.last_move?.id == seen_move_id { return }
+  latest = entry.last_move else fail calls.invalid("That entry has never been moved.")
+  fail calls.invalid(
+    "{db.name_of(latest.by_id)} has moved that entry to {db.name_of(student_id)} since you opened this."
+  )
 }

@@ -9,6 +9,7 @@ import ./state { Entry, State }
 
 pub data Named { id: Text, name: Text }
 pub data ShownStrike { by_name: Text, at: Moment, reason: Text }
+pub data ShownMove { id: Text, by_name: Text, at: Moment }
 
 pub data ShownEntry {
   key id: Text,
@@ -17,7 +18,8 @@ pub data ShownEntry {
   listener: Named,
   heard_at: Moment,
   strike: ShownStrike?,
-  may_strike: Bool,
+  last_move: ShownMove?,
+  may_correct: Bool,  // whether the reader may strike it out or move it
 }
 
 // `next` is the cursor for the following page, if there is one. The first page's is "".
@@ -82,6 +84,8 @@ spec fn is_shown_as_saved(listed: ShownEntry, db: State) -> Bool {
     and listed.heard_at == entry.heard_at
     and listed.strike?.at == entry.strike?.at
     and listed.strike?.reason == entry.strike?.reason
+    and listed.last_move?.id == entry.last_move?.id
+    and listed.last_move?.at == entry.last_move?.at
 }
 
 fn shown(db: State, user: User, id: Str, stored: Private<Entry>) -> ShownEntry? {
@@ -97,6 +101,11 @@ fn shown(db: State, user: User, id: Str, stored: Private<Entry>) -> ShownEntry? 
       at: it.at,
       reason: it.reason,
     }),
-    may_strike: entry.strike is none and access.strike_refusal(user.id, user.role, entry) is none,
+    last_move: entry.last_move.map(it => ShownMove {
+      id: it.id,
+      by_name: db.name_of(it.by_id),
+      at: it.at,
+    }),
+    may_correct: entry.strike is none and access.may_correct(user.id, user.role, entry),
   }
 }

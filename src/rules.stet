@@ -36,8 +36,8 @@ fn new_chapter_names_are_free(before: State, after: State) -> Bool {
 fn nobody_records_themselves(before: State, after: State, tx: Tx) -> Bool {
   after.entries.all_new_values(
     before.entries,
-    row => row.owner,
-    student_id => student_id != tx.user_id,
+    row => (row.owner, inside(row).listener_id),
+    ((student_id, listener_id)) => student_id != tx.user_id and student_id != listener_id,
   )
 }
 
@@ -102,21 +102,46 @@ pub fn survives(verses: Range, chapter_id: Str, was: Chapter, now: Chapter) -> B
   }
 }
 
-fn entries_are_only_struck(before: State, after: State) -> Bool {
+fn entries_are_only_moved_or_struck(before: State, after: State) -> Bool {
   after.entries.all_changes(before.entries, (_, old_row, new_row) => {
     previous = old_row else return true
     current = new_row else return false
-    current.owner == previous.owner
-      and Entry { ..inside(current), strike: none } == inside(previous)
+    if current.owner == previous.owner {
+      return Entry { ..inside(current), strike: none } == inside(previous)
+    }
+
+    inside(previous).strike is none
+      and Entry { ..inside(current), last_move: inside(previous).last_move } == inside(previous)
   })
+}
+
+fn moves_are_allowed(before: State, after: State, tx: Tx) -> Bool {
+  after.entries.all_changes(before.entries, (_, old_row, new_row) => {
+    (some(previous), some(current)) = (old_row, new_row) else return true
+    current.owner == previous.owner or may_correct(tx, inside(previous))
+  })
+}
+
+fn moves_are_signed(before: State, after: State, tx: Tx) -> Bool {
+  after.entries.all_changes(before.entries, (_, old_row, new_row) => {
+    current = new_row else return true
+    previous = old_row else return inside(current).last_move is none
+    current.owner == previous.owner
+      or (inside(current).last_move is some(move)
+        and move.by_id == tx.user_id
+        and move.at == tx.now)
+  })
+}
+
+fn may_correct(tx: Tx, entry: Entry) -> Bool {
+  roles.is_teacher(tx.role) or (roles.is_listener(tx.role) and entry.listener_id == tx.user_id)
 }
 
 fn strikes_are_allowed(before: State, after: State, tx: Tx) -> Bool {
   after.entries.all_changes(before.entries, (_, _, new_row) => {
     row = new_row else return true
     strike = inside(row).strike else return true
-    is_their_entry = roles.is_listener(tx.role) and inside(row).listener_id == tx.user_id
-    strike.by_id == tx.user_id and (roles.is_teacher(tx.role) or is_their_entry)
+    strike.by_id == tx.user_id and may_correct(tx, inside(row))
   })
 }
 

@@ -14,19 +14,19 @@ import ./register
 with scenarios, test_tabs
 
 // A school that has entered the whole Quran.
-fn full_school() -> School {
+pub fn full_school() -> School {
   school = School()
   school.teacher.send(Server.chapters.add_portion(:whole))
   school
 }
 
-fn id_of(school: School, number: Int) -> Text {
+pub fn id_of(school: School, number: Int) -> Text {
   listed = school.teacher.send(Server.chapters.list())
   copy listed.first_where(it => it.chapter.number == number)?.id else panic("it's been entered")
 }
 
 // Has the teacher record each of these chapters from its first verse to its last.
-fn hear_each(school: School, student_id: Str, numbers: [Int]) {
+pub fn hear_each(school: School, student_id: Str, numbers: [Int]) {
   for listed in school.teacher.send(Server.chapters.list()) {
     if numbers.has(listed.chapter.number) {
       _ = school.teacher.send(
@@ -37,7 +37,7 @@ fn hear_each(school: School, student_id: Str, numbers: [Int]) {
 }
 
 // Has Bilal record Yusuf from a verse of one chapter to a verse of another.
-fn hear(school: School, from: Int, first: Verse, to: Int, last: Verse) -> Text {
+pub fn hear(school: School, from: Int, first: Verse, to: Int, last: Verse) -> Text {
   (first_id, last_id) = (id_of(school, from), id_of(school, to))
   school.bilal.send(Server.entries.record(school.yusuf_id, first_id, first, last, last_id))
 }

@@ -36,6 +36,9 @@ pub type Reason = Text where it.char_count() <= 200, "Keep the reason to 200 cha
 
 pub data Strike { by_id: Text, at: Moment, reason: Reason }
 
+// Its id is made as an entry's is, so the two sort together.
+pub data Move { id: Text, by_id: Text, at: Moment }
+
 // Every verse from `first`, in the first of these chapters, to `last`, in the last of them. It
 // lists those on the way too, since they may be renumbered once its entry is struck out.
 pub data Range { chapter_ids: List<Text>, first: Verse, last: Verse }
@@ -48,8 +51,14 @@ pub fn Range.first_id(self) -> Str { @chapter_ids[0] }
 pub fn Range.last_id(self) -> Str { @chapter_ids[@chapter_ids.size - 1] }
 
 // One recitation that was heard without a slip. Its row's owner is the student who recited. It
-// *stands* until it's struck out.
-pub data Entry { verses: Range, listener_id: Text, heard_at: Moment, strike: Strike? = none }
+// *stands* until it's struck out. A move gives that row another owner, so it never has two.
+pub data Entry {
+  verses: Range,
+  listener_id: Text,
+  heard_at: Moment,
+  strike: Strike? = none,
+  last_move: Move? = none,
+}
 
 pub Entry is store.Row {
   version = 2
@@ -242,10 +251,22 @@ pub State is saved_state.Stored {
     proved require kept_verses
 
     kept_history = tx.keeps_rule(
-      "an entry never changes, but to be struck out once",
-      entries_are_only_struck(before, after),
+      "an entry never changes, but to be moved or struck out while it stands",
+      entries_are_only_moved_or_struck(before, after),
     )
     proved require kept_history
+
+    kept_movers = tx.keeps_rule(
+      "only a teacher moves another listener's entry",
+      moves_are_allowed(before, after, tx),
+    )
+    proved require kept_movers
+
+    kept_moves = tx.keeps_rule(
+      "an entry says who moved it last, and when",
+      moves_are_signed(before, after, tx),
+    )
+    proved require kept_moves
 
     kept_strikes = tx.keeps_rule(
       "only a teacher strikes out another listener's entry",

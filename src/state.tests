@@ -171,16 +171,11 @@ fn struck_by(by_id: Str) -> Entry {
   Entry { ..heard_by("bilal"), strike: Strike { by_id, at: Moment.epoch(), reason: "" } }
 }
 
-test "an entry never changes, but to be struck out once" {
-  rule = "an entry never changes, but to be struck out once"
+test "an entry never changes, but to be moved or struck out while it stands" {
+  rule = "an entry never changes, but to be moved or struck out while it stands"
   expect broken_rule("idris", :teacher, db => db.entries.remove("old")) == rule
   expect broken_rule("idris", :teacher, db => db.put_for_yusuf("old", heard_by("bilal", last: 11)))
     == rule
-  expect broken_rule(
-    "idris",
-    :teacher,
-    db => db.entries.put("old", Private("zayd", heard_by("bilal"))),
-  ) == rule
   expect broken_rule("idris", :teacher, db => db.put_for_yusuf("struck", heard_by("bilal"))) == rule
   expect broken_rule("idris", :teacher, db => db.put_for_yusuf("struck", struck_by("idris")))
     == rule
@@ -204,4 +199,49 @@ test "a strike carries the time that it was made" {
   id = each("old", "new")
   expect broken_rule("bilal", each(:senior, :teacher), db => db.put_for_yusuf(id, misdated))
     == "a strike carries the time that it was made"
+}
+
+// ## Moves
+
+fn moved_by(by_id: Str, at: Moment = Moment.epoch()) -> Entry {
+  Entry { ..heard_by("bilal"), last_move: Move { id: "move", by_id, at } }
+}
+
+fn State.put_for_zayd(edit self, id: Str, entry: Entry) { @entries.put(id, Private("zayd", entry)) }
+
+test "a move changes nothing else, and an entry that's struck out stays where it is" {
+  (moved, strike) = (moved_by("idris"), struck_by("bilal").strike)
+  (id, student_id, entry) = each(
+    ("old", "zayd", Entry { ..moved, verses: heard_by("bilal", last: 11).verses }),
+    ("old", "zayd", Entry { ..moved, listener_id: "idris" }),
+    ("old", "zayd", Entry { ..moved, strike }),
+    ("old", "yusuf", moved),
+    ("struck", "zayd", moved),
+    ("struck", "zayd", Entry { ..moved, strike }),
+  )
+  expect broken_rule("idris", :teacher, db => db.entries.put(id, Private(student_id, entry)))
+    == "an entry never changes, but to be moved or struck out while it stands"
+}
+
+test "an entry isn't moved to its own listener" {
+  expect broken_rule(
+    "idris",
+    :teacher,
+    db => db.entries.put("old", Private("bilal", moved_by("idris"))),
+  ) == "nobody records their own recitation"
+}
+
+test "only a teacher moves another listener's entry" {
+  expect broken_rule("idris", :teacher, db => db.put_for_zayd("old", moved_by("idris"))) is none
+  expect broken_rule("bilal", :senior, db => db.put_for_zayd("old", moved_by("bilal"))) is none
+  (user_id, role) = each(("umar", Role.senior), ("bilal", Role.student), ("yusuf", Role.student))
+  expect broken_rule(user_id, role, db => db.put_for_zayd("old", moved_by(user_id)))
+    == "only a teacher moves another listener's entry"
+}
+
+test "an entry says who moved it last, and when" {
+  rule = "an entry says who moved it last, and when"
+  entry = each(heard_by("bilal"), moved_by("bilal"), moved_by("idris", at: Moment.epoch() + 1ms))
+  expect broken_rule("idris", :teacher, db => db.put_for_zayd("old", entry)) == rule
+  expect broken_rule("bilal", :senior, db => db.put_for_zayd("new", moved_by("bilal"))) == rule
 }

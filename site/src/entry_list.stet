@@ -55,7 +55,7 @@ view EntryRow(entry: ShownEntry, is_register: Bool, on.strike) {
         </small>
       }
     </div>
-    if entry.may_strike {
+    if entry.may_correct {
       <button
         class="ghost small"
         aria-label="Strike out {entry.verses.text()}"
@@ -73,7 +73,7 @@ view StrikeDialog(entry: ShownEntry, on.close) {
       key={entry.id}
       on.submit={
         // allow(unchecked-edit): the reason starts blank, and an entry is only struck out once.
-        await Server.entries.strike_out(entry.id, form)
+        await Server.entries.strike_out(entry.id, form, seen_move_id: entry.last_move?.id)
         on.close()
       }
     >

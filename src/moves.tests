@@ -1,0 +1,124 @@
+// Moving an entry to the student who really recited.
+import test_tabs { css }
+import server/scenarios { TestClient, anonymous }
+import ./entries { School }
+import ./main { play }
+import ./people { enrolled }
+import ./register { ShownEntry }
+import ./roster
+import ./run_on { full_school, hear }
+
+with scenarios, test_tabs
+
+// The school's newest entry, as a list shows it now.
+fn newest(school: School) -> ShownEntry {
+  copy school.teacher.send(Server.register.of_school(none, "")).entries[0]
+}
+
+fn move(mover: TestClient, seen: ShownEntry, student_id: Str) {
+  mover.send(Server.entries.move(seen.id, student_id, seen.last_move?.id))
+}
+
+fn strike(striker: TestClient, seen: ShownEntry) {
+  striker.send(Server.entries.strike_out(seen.id, "", seen.last_move?.id))
+}
+
+fn verses_of(school: School, ids: [Text]) -> List<Int> {
+  school.teacher.send(Server.roster.summaries(Set.of(ids))).map(it => it.verses_heard)
+}
+
+test "only those who may strike an entry out can move it" {
+  play(() => {
+    (school, (umar, _), (idris, idris_id)) =
+      (full_school(), enrolled("Umar", :senior), enrolled("Idris"))
+    _ = hear(school, 105, 1, 105, 5)
+    entry = newest(school)
+    expect move(umar, entry, idris_id) fails e
+      and e.message == "Only a teacher can move another listener's entry."
+    expect move(school.yusuf, entry, idris_id) fails e
+      and e.message == "Only a teacher can move that entry."
+    expect move(idris, entry, idris_id) fails e and e.kind is :not_found
+    expect move(anonymous(), entry, idris_id) fails e and e.kind is :signed_out
+    school.teacher.send(Server.people.set_senior(school.bilal_id, false))
+    expect move(school.bilal, entry, idris_id) fails e and e.kind is :not_found
+    expect newest(school) == entry and verses_of(school, [school.yusuf_id, idris_id]) == [5, 0]
+  })
+}
+
+test "an entry goes only to another student whose account is open, though it may come from a closed one" {
+  play(() => {
+    (school, (_, zayd_id), (_, idris_id)) = (full_school(), enrolled("Zayd"), enrolled("Idris"))
+    (_, hamid_id) = enrolled("Hamid", :teacher)
+    _ = hear(school, 105, 1, 105, 5)
+    (teacher, entry) = (school.teacher, newest(school))
+    teacher.send(Server.people.set_closed(idris_id, true))
+    expect move(teacher, entry, school.yusuf_id) fails e
+      and e.message == "It's already in Yusuf's record."
+    expect move(teacher, entry, idris_id) fails e
+      and e.message == "That student's account has been closed."
+    expect move(teacher, entry, hamid_id) fails e and e.message == "Only students have a record."
+    expect move(teacher, entry, "nobody") fails e and e.kind is :not_found
+    expect newest(school) == entry
+
+    teacher.send(Server.people.set_closed(school.yusuf_id, true))
+    move(teacher, entry, zayd_id)
+    expect verses_of(school, [school.yusuf_id, zayd_id]) == [0, 5]
+
+    strike(teacher, newest(school))
+    teacher.send(Server.people.set_closed(idris_id, false))
+    expect move(teacher, newest(school), idris_id) fails e
+      and e.message == "Teacher has already struck that entry out."
+    expect newest(school).student.name == "Zayd"
+      and verses_of(school, [zayd_id, idris_id]) == [0, 0]
+  })
+}
+
+test "an entry isn't moved to the senior who heard it, even by a teacher" {
+  play(() => {
+    school = School()
+    _ = school.hear(school.bilal, 1, 10)
+    entry = newest(school)
+    expect move(each(school.bilal, school.teacher), entry, school.bilal_id) fails e
+      and e.message == "Bilal was its listener, and nobody records their own recitation."
+    expect newest(school) == entry
+  })
+}
+
+test "a moved entry is still its listener's, to move back or to strike out once" {
+  play(() => {
+    (school, (umar, _), (_, zayd_id)) = (full_school(), enrolled("Umar", :senior), enrolled("Zayd"))
+    _ = hear(school, 114, 1, 114, 6)
+    first = newest(school)
+    scenarios.wait(1h)
+    move(school.teacher, first, zayd_id)
+    move(school.bilal, newest(school), school.yusuf_id)
+    back = newest(school)
+    expect verses_of(school, [school.yusuf_id, zayd_id]) == [6, 0]
+    expect back.last_move?.by_name == "Bilal" and ShownEntry { ..back, last_move: none } == first
+
+    expect strike(umar, back) fails e and e.kind is :forbidden
+    strike(school.bilal, back)
+    expect strike(school.bilal, back) fails e
+      and e.message == "Bilal has already struck that entry out."
+    expect verses_of(school, [school.yusuf_id, zayd_id]) == [0, 0]
+  })
+}
+
+test "an entry that has been moved since it was seen is left alone, even if it's back where it was" {
+  play(() => {
+    (school, (_, zayd_id), (_, idris_id)) = (School(), enrolled("Zayd"), enrolled("Idris"))
+    _ = school.hear(school.bilal, 1, 10)
+    var seen = [newest(school)].list()
+    for (name, id) in [("Zayd", zayd_id), ("Yusuf", school.yusuf_id), ("Zayd", zayd_id)] {
+      move(school.bilal, newest(school), id)
+      (now, why) = (newest(school), "Bilal has moved that entry to {name} since you opened this.")
+      for stale in seen {
+        expect move(school.teacher, stale, idris_id) fails e and e.message == why
+        expect strike(school.teacher, stale) fails e and e.message == why
+      }
+
+      expect newest(school) == now
+      seen.push(now)
+    }
+  })
+}
