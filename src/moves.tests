@@ -1,6 +1,7 @@
 // Moving an entry to the student who really recited.
 import test_tabs { css }
-import server/scenarios { TestClient, anonymous }
+import server/scenarios { TestClient, anonymous, wait }
+import ./account { signed_in }
 import ./entries { School }
 import ./main { play }
 import ./people { enrolled }
@@ -89,7 +90,7 @@ test "a moved entry is still its listener's, to move back or to strike out once"
     (school, (umar, _), (_, zayd_id)) = (full_school(), enrolled("Umar", :senior), enrolled("Zayd"))
     _ = hear(school, 114, 1, 114, 6)
     first = newest(school)
-    scenarios.wait(1h)
+    wait(1h)
     move(school.teacher, first, zayd_id)
     move(school.bilal, newest(school), school.yusuf_id)
     back = newest(school)
@@ -120,5 +121,67 @@ test "an entry that has been moved since it was seen is left alone, even if it's
       expect newest(school) == now
       seen.push(now)
     }
+  })
+}
+
+// ## The lists
+
+test "a moved entry is listed by when it was moved, but Last heard goes by when it was heard" {
+  play(() => {
+    (school, (_, zayd_id)) = (School(), enrolled("Zayd"))
+    _ = school.hear(school.bilal, 1, 10)
+    mondays = newest(school)
+    wait(24h)
+    tuesdays = signed_in("Bilal").send(Server.entries.record(zayd_id, school.mulk, 21, 30))
+    wait(24h)
+    teacher = signed_in("teacher")
+    move(teacher, mondays, zayd_id)
+
+    tab = teacher.open_tab("/")
+    for address in [
+      "/students/{zayd_id}",
+      "/students/{zayd_id}/{school.mulk}",
+      "/register",
+      "/register?listener={school.bilal_id}",
+    ] {
+      tab.visit(address)
+      expect tab.texts(css(".entries small")) == [
+        "Heard by Bilal on Mar 1, 2027, 9:00 AM",
+        "Moved by Teacher on Mar 3, 2027, 9:00 AM",
+        "Heard by Bilal on Mar 2, 2027, 9:00 AM",
+      ]
+    }
+
+    for address in ["/students/{school.yusuf_id}", "/students/{school.yusuf_id}/{school.mulk}"] {
+      tab.visit(address)
+      expect tab.is_visible("There are no entries yet.")
+    }
+
+    tab.visit("/register")
+    tab.click("Only mine")
+    expect tab.is_visible("There are no entries yet.")
+
+    tab.visit("/")
+    expect tab.texts(css("td:nth-child(3)")) == ["Not yet", "Not yet", "1 day ago"]
+    teacher.send(Server.entries.strike_out(tuesdays, ""))
+    tab.reload()
+    expect tab.texts(css("td:nth-child(3)")) == ["Not yet", "Not yet", "2 days ago"]
+  })
+}
+
+test "a moved entry is on just one page of a long list, below what's recorded after the move" {
+  play(() => {
+    (school, (zayd, zayd_id)) = (School(), enrolled("Zayd"))
+    _ = school.hear(school.bilal, 1, 30)
+    oldest = newest(school)
+    for verse in 1..=12 {
+      _ = school.bilal.send(Server.entries.record(zayd_id, school.mulk, verse, verse))
+      if verse == 3 { move(school.bilal, oldest, zayd_id) }
+    }
+
+    tab = zayd.open_tab(each("/", "/students/{zayd_id}/{school.mulk}"))
+    expect tab.texts(css(".what"))[8..] == ["Al-Mulk 4", "Al-Mulk 1–30"]
+    tab.click("Older entries")
+    expect tab.texts(css(".what")) == ["Al-Mulk 3", "Al-Mulk 2", "Al-Mulk 1"]
   })
 }

@@ -1,4 +1,5 @@
-// Lists of entries, newest first. Those that have been struck out stay in them.
+// Lists of entries, with the last to be recorded or moved first. Those that have been struck out
+// stay in them.
 import server/backend { User }
 import server/private_rows { Private }
 import server/store
@@ -33,11 +34,9 @@ export query of_school(user: User, db: State, listener_id: Text?, cursor: Text) 
 
   access.check_is_listener(user)
   page = match listener_id {
-    some(id) => db.entries
-      .all_with_key(it => it.listener, id)
-      .reversed()
-      .page(cursor, 30, (key, row) => some((copy key, copy row)))
-    none => db.entries.all().reversed().page(cursor, 30, (key, row) => some((copy key, copy row)))
+    some(id) =>
+      db.entries.all_by(it => it.listener_list).under(id).reversed().page(cursor, 30, keyed)
+    none => db.entries.all_by(it => it.school_list).reversed().page(cursor, 30, keyed)
   }
 
   shown_page(db, user, page)
@@ -58,15 +57,21 @@ export query of_student(
   }
 
   access.check_may_see(db, user, student_id)
-  rows = match chapter_id {
-    some(id) => db.entries.all_with_key(it => it.student_and_chapter, (student_id, id))
-    none => db.entries.all_with_key(it => it.student, student_id)
+  page = match chapter_id {
+    some(id) => db.entries
+      .all_by(it => it.student_and_chapter_list)
+      .under((student_id, id))
+      .reversed()
+      .page(cursor, 10, keyed)
+    none =>
+      db.entries.all_by(it => it.student_list).under(student_id).reversed().page(cursor, 10, keyed)
   }
 
-  page = rows.reversed().page(cursor, 10, (key, row) => some((copy key, copy row)))
   prove every (_, row) in page.items { row.owner == student_id }
   shown_page(db, user, page)
 }
+
+fn keyed(id: Text, row: Private<Entry>) -> (Text, Private<Entry>)? { (id, row) }
 
 fn shown_page(db: State, user: User, page: store.Page<(Text, Private<Entry>)>) -> EntryPage {
   entries = page.items.filter_map(((id, stored)) => shown(db, user, id, stored))

@@ -90,15 +90,18 @@ pub EntryV1 is store.Row
 
 data VersesV1 { first: Verse, last: Verse } where first <= last
 
+// The lists' keys end with the id of the entry's last move, or else with its own.
 pub data EntryIndexes {
   student: store.Index<Text>,
   chapter: store.Index<Text>,
-  student_and_chapter: store.Index<(Text, Text)>,
-  listener: store.Index<Text>,
+  school_list: store.Index<Text>,
+  listener_list: store.Index<(Text, Text)>,
+  student_list: store.Index<(Text, Text)>,
+  student_and_chapter_list: store.Index<(Text, Text, Text)>,
 }
 
 pub EntryIndexes is store.Indexes<Text, Private<Entry>> {
-  fn add_keys(edit self, _id: Text, stored: Private<Entry>) {
+  fn add_keys(edit self, entry_id: Text, stored: Private<Entry>) {
     spec chapter_ids = stored.read_for_index(old @chapter).verses.chapter_ids
     claim every id: Text {
       @student.has(id) == ((old @student).has(id) or id == stored.owner)
@@ -108,24 +111,15 @@ pub EntryIndexes is store.Indexes<Text, Private<Entry>> {
       @chapter.has(id) == ((old @chapter).has(id) or chapter_ids.has(id))
     }
 
-    claim every key: (Text, Text) {
-      @student_and_chapter.has(key)
-        == ((old @student_and_chapter).has(key)
-          or (key.0 == stored.owner and chapter_ids.has(key.1)))
-    }
-
     entry = stored.read_for_index(@chapter)
+    place = entry.last_move?.id else entry_id
     @student.add(stored.owner)
-    @listener.add(entry.listener_id)
-    for done, chapter_id in entry.verses.chapter_ids {
-      invariant every key: (Text, Text) {
-        @student_and_chapter.has(key)
-          == ((old @student_and_chapter).has(key)
-            or (key.0 == stored.owner and chapter_ids[..done].has(key.1)))
-      }
-
+    @school_list.add(place)
+    @listener_list.add((entry.listener_id, place))
+    @student_list.add((stored.owner, place))
+    for chapter_id in entry.verses.chapter_ids {
       @chapter.add(chapter_id)
-      @student_and_chapter.add((stored.owner, chapter_id))
+      @student_and_chapter_list.add((stored.owner, chapter_id, place))
     }
   }
 }

@@ -48,6 +48,9 @@ view EntryRow(entry: ShownEntry, is_register: Bool, on.strike) {
         }
         " on {locale.date_time(entry.heard_at)}"
       </small>
+      if entry.last_move is some(move) {
+        <small>"Moved by {move.by_name} on {locale.date_time(move.at)}"</small>
+      }
       if entry.strike is some(strike) {
         <small class="strike">
           "Struck out by {strike.by_name} on {locale.moment_date(strike.at)}"
