@@ -60,7 +60,7 @@ Nobody joins by themselves, and someone who isn't signed in sees nothing. A seni
 - The form only asks for a second chapter once "It ends in a later chapter" is ticked, and its preview then gives the number of verses.
 - A record shows where each stretch that crosses chapters begins and ends, and each chapter shows whether it's joined to those beside it. The totals, the list of students and the form's preview all count the joins between chapters. A record lists eight such stretches, and eight unheard joins, until the rest are asked for.
 - An entry is dated when it's saved, and can't be backdated. Striking it out is final, and the student sees who did it and any reason.
-- "Wrong student" is beside every "Strike out". It offers only the students whom the entry can go to, including those who have never signed in. Enter picks the one whose name was typed, and else one whose name begins that way, before any whose name only contains those letters.
+- "Wrong student" is beside every "Strike out". It offers only the students whom the entry can go to, including those who have never signed in. Enter picks the one whose name was typed, and else one whose name begins that way, before any whose name only contains those letters. Only "Move it" confirms.
 - Every list places a moved entry by when it was last moved. "Last heard" goes by when each recitation was heard, and the register's list for one listener by who heard it.
 - A moved entry doesn't say whose record it came from, and that record no longer lists it.
 - Someone's own move, from another tab, makes their open dialog out of date just as anyone else's does.

@@ -29,6 +29,9 @@ hgroup > p:first-child { margin-block-end: 0.4rem }
 .struck .place { display: inline }  /* The line through an entry would skip a block. */
 .badge:has(.place) { white-space: normal }
 
+/* Two long names may differ only at their ends. */
+[role="option"] { white-space: normal; overflow-wrap: anywhere }
+
 .neighbors { --gap: 0.25rem 1.25rem }
 .neighbors:empty { display: none }
 

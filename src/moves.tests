@@ -1,13 +1,13 @@
 // Moving an entry to the student who really recited.
-import test_tabs { css }
-import server/scenarios { TestClient, anonymous, wait }
+import test_tabs { BrowserTab, css }
+import server/scenarios { TestClient, anonymous, becomes_true, kill, start, wait }
 import ./account { signed_in }
 import ./entries { School }
 import ./main { play }
 import ./people { enrolled }
 import ./register { ShownEntry }
 import ./roster
-import ./run_on { full_school, hear }
+import ./run_on { full_school, hear, hear_each, id_of, suggestion, totals }
 
 with scenarios, test_tabs
 
@@ -34,6 +34,11 @@ test "only those who may strike an entry out can move it" {
       (full_school(), enrolled("Umar", :senior), enrolled("Idris"))
     _ = hear(school, 105, 1, 105, 5)
     entry = newest(school)
+    for reader in [copy umar, copy school.yusuf] {
+      tab = reader.open_tab("/students/{school.yusuf_id}")
+      expect tab.texts(css(".what")) == ["Al-Fil 1–5"] and tab.count(css(".entries button")) == 0
+    }
+
     expect move(umar, entry, idris_id) fails e
       and e.message == "Only a teacher can move another listener's entry."
     expect move(school.yusuf, entry, idris_id) fails e
@@ -183,5 +188,159 @@ test "a moved entry is on just one page of a long list, below what's recorded af
     expect tab.texts(css(".what"))[8..] == ["Al-Mulk 4", "Al-Mulk 1–30"]
     tab.click("Older entries")
     expect tab.texts(css(".what")) == ["Al-Mulk 3", "Al-Mulk 2", "Al-Mulk 1"]
+  })
+}
+
+// ## Through the page
+
+fn choose(tab: BrowserTab, verses: Str, typed: Str) {
+  tab.click("Wrong student for {verses}")
+  tab.type("The right student", typed)
+  tab.press("enter")
+}
+
+test "a senior moves a join from the record that was still open, and it unites the right student's" {
+  play(() => {
+    (school, (zayd, zayd_id), _) = (full_school(), enrolled("Zayd"), enrolled("Idris"))
+    for (first, last) in [(1, 6), (7, 12)] {
+      _ = school.teacher.send(Server.entries.record(zayd_id, school.mulk, first, last))
+    }
+
+    _ = school.hear(school.bilal, 6, 7)
+    of_zayd = zayd.open_tab("/")
+    expect suggestion(of_zayd) == "Al-Mulk 6–7"
+    tab = school.bilal.open_tab("/students/{school.yusuf_id}")
+    choose(tab, "Al-Mulk 6–7", each("zay", "Zayd"))
+    expect newest(school).student.name == "Yusuf"  // Choosing isn't confirming.
+    tab.click("Move it")
+    expect tab.is_visible("Moved Al-Mulk 6–7 to Zayd.") and tab.count(css("dialog")) == 0
+    expect totals(tab) == ["0", "0", "0 verses", "0"] and tab.count(css(".what")) == 0
+
+    expect becomes_true(5s, () => totals(of_zayd) == ["12", "0", "12 verses", "0"])
+    expect suggestion(of_zayd) is none and not of_zayd.screen().contains("Yusuf")
+    tab.visit("/")
+    expect tab.texts(css("tr:nth-child(3) td"))
+      == ["Yusuf", "Nothing to join", "Not yet", "0", "0", "0"]
+  })
+}
+
+test "a teacher moves an entry that runs on from the register, and a restart changes nothing" {
+  play(() => {
+    (school, (_, zayd_id)) = (full_school(), enrolled("Zayd"))
+    hear_each(school, school.yusuf_id, [67, 68])
+    _ = hear(school, 67, 30, 68, 1)
+    chapter_ids = [id_of(school, 67), id_of(school, 68)]
+    wait(48h)
+    tab = signed_in("teacher").open_tab("/register")
+    choose(tab, "Al-Mulk 30 to Al-Qalam 1", "Zayd")
+    tab.click("Move it")
+
+    for _ in 0..2 {
+      tab.visit("/register")
+      expect tab.texts(css(".what"))
+        == ["Zayd · Al-Mulk 30 to Al-Qalam 1", "Yusuf · Al-Qalam 1–52", "Yusuf · Al-Mulk 1–30"]
+      tab.visit("/students/{school.yusuf_id}")
+      expect totals(tab) == ["82", "1", "52 verses", "2"]
+      expect suggestion(tab) == "Al-Mulk 30 to Al-Qalam 1"
+      tab.visit("/students/{zayd_id}")
+      expect totals(tab) == ["2", "0", "2 verses", "0"]
+      for chapter_id in chapter_ids {
+        tab.visit("/students/{zayd_id}/{chapter_id}")
+        expect tab.texts(css(".what")) == ["Al-Mulk 30 to Al-Qalam 1"]
+        expect tab.texts(css(".entries small"))
+          == ["Heard by Bilal on Mar 1, 2027, 9:00 AM", "Moved by Teacher on Mar 3, 2027, 9:00 AM"]
+      }
+
+      kill()
+      start([])
+    }
+  })
+}
+
+test "a dialog that was open while someone else moved the entry or struck it out is refused, and says why" {
+  (is_moving, was_moved) = (each(true, false), each(true, false))
+  play(() => {
+    (school, (_, zayd_id), (_, idris_id)) = (full_school(), enrolled("Zayd"), enrolled("Idris"))
+    _ = hear(school, 114, 1, 114, 6)
+    tab = school.teacher.open_tab(each("/register", "/students/{school.yusuf_id}"))
+    if is_moving { choose(tab, "An-Nas 1–6", "Idris") } else { tab.click("Strike out An-Nas 1–6") }
+    if was_moved {
+      move(school.bilal, newest(school), zayd_id)
+    } else {
+      strike(school.bilal, newest(school))
+    }
+
+    saved = newest(school)
+    wait(5s)  // The list behind the dialog follows.
+
+    for _ in 0..2 {
+      tab.click(if is_moving { "Move it" } else { "Strike it out" })
+      expect tab.is_visible(
+        if was_moved {
+          "Bilal has moved that entry to Zayd since you opened this."
+        } else {
+          "Bilal has already struck that entry out."
+        }
+      )
+    }
+
+    expect newest(school) == saved
+    expect verses_of(school, [school.yusuf_id, zayd_id, idris_id])
+      == [0, if was_moved { 6 } else { 0 }, 0]
+  })
+}
+
+test "from a chapter's screen, a moved entry can be moved again and then struck out" {
+  play(() => {
+    (school, (_, zayd_id)) = (School(), enrolled("Zayd"))
+    _ = school.hear(school.bilal, 1, 10)
+    move(school.teacher, newest(school), zayd_id)
+    tab = school.bilal.open_tab("/students/{zayd_id}/{school.mulk}")
+    choose(tab, "Al-Mulk 1–10", "Yusuf")
+    tab.click("Move it")
+    expect school.stretches() == ["Al-Mulk 1-10"]
+    tab.visit("/students/{school.yusuf_id}/{school.mulk}")
+    for label in ["Strike out Al-Mulk 1–10", "Strike it out"] { tab.click(label) }
+    expect school.stretches().is_empty() and tab.count(css(".entries button")) == 0
+  })
+}
+
+test "on a phone, an entry's buttons leave room for who heard it and who moved it" {
+  play(() => {
+    (school, (_, zayd_id)) = (School(), enrolled("Zayd"))
+    _ = school.hear(school.bilal, 1, 10)
+    move(school.teacher, newest(school), zayd_id)
+    tab = school.teacher.open_tab("/register")
+    tab.resize(360, 800)
+    expect tab.bounding_box(css(".entries li > div")).width > 300.0
+    expect tab.bounding_boxes(css(".entries button")).all(it => it.x + it.width <= 360.0)
+  })
+}
+
+test "the form offers just the students whom the entry can go to, with the name that was typed first" {
+  play(() => {
+    (school, (_, left_id), _) = (School(), enrolled("Idris"), enrolled("Hamid", :teacher))
+    school.teacher.send(Server.people.set_closed(left_id, true))
+    for i, name in ["Alim", "Abd al-Alim", "Alī", "Ali"] {
+      _ = school.teacher.send(Server.people.add(name, "student{i}", :student))
+    }
+
+    _ = school.hear(school.bilal, 1, 10)
+    tab = school.teacher.open_tab("/register")
+    tab.click("Wrong student for Al-Mulk 1–10")
+    expect tab.is_focused("The right student")
+    tab.type("The right student", "Ali")
+    expect tab.texts(css("[role=option]")) == ["Ali", "Alī", "Alim", "Abd al-Alim"]
+    for name in ["Yusuf", "Bilal", "Idris", "Hamid"] {
+      tab.type("The right student", name)
+      expect tab.count(css("[role=option]")) == 0
+    }
+
+    tab.click("Move it")
+    expect tab.is_visible("Choose one of the students.") and newest(school).last_move is none
+    tab.type("The right student", "alim")
+    tab.press("enter")
+    tab.click("Move it")
+    expect newest(school).student.name == "Alim"
   })
 }

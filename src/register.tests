@@ -30,10 +30,10 @@ test "a senior is offered only their own entries to strike out, and the join the
     school = School()
     for (first, last) in [(1, 10), (11, 20)] { _ = school.hear(school.teacher, first, last) }
     _ = school.hear(school.bilal, 10, 11)
-    expect school.teacher.open_tab("/register").count(css(".entries button")) == 3
+    expect school.teacher.open_tab("/register").count(css(".entries button")) == 6
 
     tab = school.bilal.open_tab("/students/{school.yusuf_id}")
-    expect tab.count(css(".entries button")) == 1
+    expect tab.texts(css(".entries button")) == ["Wrong student", "Strike out"]
     tab.click("Strike out Al-Mulk 10–11")
     tab.click("Strike it out")
     expect tab.texts(css(".open-joins strong")) == ["Al-Mulk 10 into 11"]

@@ -7,6 +7,7 @@ import ../share/line { Line }
 import ../share/stretches { Span }
 import ./access
 import ./progress { line_of, stretches_from }
+import ./register { Named }
 import ./roles
 import ./state { database, State }
 import ./students
@@ -31,6 +32,15 @@ export query student_ids(user: User) -> Set<Text> {
   access.check_is_listener(user)
   everyone = database.members().list().items
   Set.of(everyone.filter(it => not it.disabled and not roles.is_teacher(it.role)).map(it => it.id))
+}
+
+// The same students, for choosing one by name.
+export query names(user: User) -> List<Named> {
+  claim succeeds == (roles.with_rank(user.role) is not :student)
+
+  var named = List<Named>()
+  for id in student_ids(user) { named.push(Named { id, name: database.state().name_of(id) }) }
+  named
 }
 
 export query summaries(user: User, db: State, ids: Set<Text>) -> List<Summary> {

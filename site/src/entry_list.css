@@ -1,6 +1,9 @@
-li > div { overflow-wrap: anywhere }
+/* On a phone the buttons go below, so that there's room for who heard it and who moved it. */
+li > div { flex-basis: 16rem; overflow-wrap: anywhere }
+small { white-space: normal }
 .what { font-weight: 600 }
 .what a { color: inherit; text-decoration: none }
 .what a:hover { text-decoration: underline }
 .struck .what { color: var(--muted-foreground); text-decoration: line-through var(--destructive) }
 .strike { color: var(--destructive) }
+.corrections { --gap: 0.25rem }

@@ -1,20 +1,22 @@
-// A page of entries, from which those who may can strike one out.
+// A page of entries, from which those who may can strike one out or move it.
 import locale
 import widgets/dialog
 import ../../src/entries
 import ../../src/register { EntryPage, ShownEntry }
 import ./layout { Field }
+import ./move_dialog { MoveDialog }
 import ./wording { Passage }
 
 // The school's register names each student, and links to each listener's other entries.
 pub view EntryList(page: EntryPage, edit cursor: Text, is_register: Bool = false) {
-  // It's kept here, since newer entries may push its row off the page while the dialog is open.
+  // Each is the entry as it was when its dialog opened. Its row may change or go meanwhile.
   var striking: ShownEntry? = none
+  var moving: ShownEntry? = none
 
   if page.entries.is_empty() { <p class="empty">"There are no entries yet."</p> }
   <ul class="list entries">
     for entry in page.entries {
-      <EntryRow entry={entry} is_register={is_register} on.strike={@striking = entry}/>
+      <EntryRow entry={entry} is_register={is_register} on.strike={@striking = entry} on.move={@moving = entry}/>
     }
   </ul>
   <div class="row">
@@ -26,9 +28,12 @@ pub view EntryList(page: EntryPage, edit cursor: Text, is_register: Bool = false
   if @striking is some(entry) {
     <StrikeDialog entry={entry} on.close={@striking = none}/>
   }
+  if @moving is some(entry) {
+    <MoveDialog entry={entry} on.close={@moving = none}/>
+  }
 }
 
-view EntryRow(entry: ShownEntry, is_register: Bool, on.strike) {
+view EntryRow(entry: ShownEntry, is_register: Bool, on.strike, on.move) {
   <li tabindex="-1" class.struck={entry.strike is not none}>
     <div>
       <span class="what">
@@ -59,13 +64,22 @@ view EntryRow(entry: ShownEntry, is_register: Bool, on.strike) {
       }
     </div>
     if entry.may_correct {
-      <button
-        class="ghost small"
-        aria-label="Strike out {entry.verses.text()}"
-        on.click={on.strike()}
-      >
-        "Strike out"
-      </button>
+      <span class="row end corrections">
+        <button
+          class="ghost small"
+          aria-label="Wrong student for {entry.verses.text()}"
+          on.click={on.move()}
+        >
+          "Wrong student"
+        </button>
+        <button
+          class="ghost small"
+          aria-label="Strike out {entry.verses.text()}"
+          on.click={on.strike()}
+        >
+          "Strike out"
+        </button>
+      </span>
     }
   </li>
 }
