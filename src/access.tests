@@ -6,6 +6,7 @@ import ./chapters
 import ./entries { School }
 import ./main { play }
 import ./people { enrolled }
+import ./register
 import ./roster
 
 // This finds each export by itself, and fails if a student can see or change what's another's, or
@@ -65,6 +66,17 @@ test "a student can't tell whether another was heard, or had an entry struck out
   })
 }
 
+test "a student can't tell whether an entry was moved between two others" with scenarios {
+  set_time_limit(5m)
+  two_worlds.run(play, worlds => {
+    (school, (zayd, _), (_, idris_id)) = (School(), enrolled("Zayd"), enrolled("Idris"))
+    id = school.hear(school.bilal, 1, 10)
+    _ = worlds.secretly(owner: school.yusuf, outsiders: [zayd, anonymous()], () => {
+      school.bilal.post_call(Server.entries.move(id, idris_id))
+    })
+  })
+}
+
 const only_for_teachers =
   "/_calls/people/* /_calls/chapters/* except /_calls/chapters/list /_calls/chapters/one"
 
@@ -83,6 +95,13 @@ fn set_up_student(name: Str) -> Customer {
   }
 
   _ = teacher.send(Server.roster.summaries(Set.of([student_id, senior_id])))
+
+  // A move only works once, so these come last.
+  id = teacher.send(Server.entries.record(student_id, chapter_id, 2, 5))
+  for to_id in [copy senior_id, copy student_id] {
+    teacher.send(Server.entries.move(id, to_id, newest_move_id(teacher)))
+  }
+
   Customer {
     people: [student],
     staff: [copy teacher, copy senior],  // They may see every student's record.
@@ -94,4 +113,8 @@ fn set_up_student(name: Str) -> Customer {
     refused: [(signed_out, "/_calls/account/me"), (senior, only_for_teachers)],
     leavers: [(leaver, teacher.new_call(Server.people.set_closed(leaver_id, true)))],
   }
+}
+
+fn newest_move_id(teacher: scenarios.TestClient) -> Text? {
+  copy teacher.send(Server.register.of_school(none, "")).entries[0].last_move?.id
 }

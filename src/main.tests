@@ -12,6 +12,7 @@ import ./entries { School }
 import ./people { enrolled }
 import ./register
 import ./students { mid_term }
+import ./roster
 
 // Starts the server, which has one teacher, and runs a scene.
 pub fn play(scene: fn()) {
@@ -52,6 +53,23 @@ test "listeners who record at the same time all count, and only one of two strik
     entries = school.teacher.send(Server.register.of_school(none, "")).entries
     expect entries.filter_map(entry => copy entry.strike?.by_name)
       == [if replies[0].status() == 200 { "Teacher" } else { "Bilal" }]
+  })
+}
+
+test "of two moves and a strike at the same time, just one is saved" with scenarios {
+  play(() => {
+    (school, (_, zayd_id), (_, idris_id)) = (School(), enrolled("Zayd"), enrolled("Idris"))
+    id = school.hear(school.bilal, 1, 10)
+    replies = race(3, i => match i {
+      0 => school.teacher.post_call(Server.entries.strike_out(id, ""))
+      1 => school.bilal.post_call(Server.entries.move(id, zayd_id))
+      else => school.teacher.post_call(Server.entries.move(id, idris_id))
+    })
+
+    expect replies.map(reply => reply.status()).sorted() == [200, 400, 400]
+    ids = Set.of([copy school.yusuf_id, zayd_id, idris_id])
+    expect school.teacher.send(Server.roster.summaries(ids)).map(it => it.verses_heard)
+      == [0] + replies[1..].map(reply => if reply.status() == 200 { 10 } else { 0 })
   })
 }
 
@@ -186,6 +204,22 @@ test "a recitation is saved once, even if the server crashes or its disk fails" 
     )
     _ = school.hear(same_call, 1, 10)
     expect school.teacher.send(Server.register.of_school(none, "")).entries.size == 1
+  })
+}
+
+test "a move is saved, and isn't taken for someone else's, whatever the network does"
+    with scenarios, test_tabs {
+  play(() => {
+    (school, _) = (School(), enrolled("Zayd"))
+    _ = school.hear(school.bilal, 1, 10)
+    tab = school.bilal.open_tab("/register")
+    tab.click("Wrong student for Al-Mulk 1–10")
+    tab.type("The right student", "zay")
+    tab.press("enter")
+    tab.set_network(each(:lost_request(1), :lost_reply(1), :repeat(5s)), only: "entries/move")
+    tab.click("Move it")
+    wait(45s)
+    expect tab.texts(css(".what")) == ["Zayd · Al-Mulk 1–10"] and tab.count(css("dialog")) == 0
   })
 }
 

@@ -2,26 +2,28 @@
 import calls { Edit }
 import concurrency_check { Timing }
 import tasks
-import server/scenarios
+import server/scenarios { TestClient }
 import ../share/quran { Chapter }
 import ../share/standard_chapters { standard_chapter }
 import ./account
 import ./chapters { al_mulk }
 import ./entries { School }
 import ./main { play }
-import ./people
+import ./people { enrolled }
 import ./students
 
-type Person = teacher | bilal | yusuf
+type Person = teacher | bilal | yusuf | zayd
 
 // With so few verses, ranges often touch or overlap. Al-Mulk has no verse 31.
 type LateVerse = Int where 23 <= it <= 31
 type FirstEntry = Int where 0 <= it < 3
 
+// Each computer's lists are from the start, so it has seen none of the moves.
 type Action =
   | record(student: Person, first: LateVerse, last: LateVerse)
   | run_on(student: Person, first: LateVerse)  // to Al-Qalam 1
   | strike_out(FirstEntry)
+  | move(FirstEntry, student: Person)
   | set_senior(Person, Bool)
   | cut_to_28_verses
 
@@ -29,7 +31,14 @@ data Step { caller: Person, action: Action }
 type Steps = List<Step> where it.size <= 12
 
 // Al-Qalam 1 counts here as the verse after Al-Mulk's last.
-data Heard { listener: Person, student: Person, first: Int, last: Int, stands: Bool = true }
+data Heard {
+  listener: Person,
+  student: Person,
+  first: Int,
+  last: Int,
+  stands: Bool = true,
+  was_moved: Bool = false,
+}
 
 const first_entries: List<Heard> = [
   Heard { listener: :teacher, student: :yusuf, first: 23, last: 24 },
@@ -60,8 +69,19 @@ fn Model.apply(edit self, step: Step) -> Bool {
     }
     :strike_out(at) => {
       is_allowed = is_teacher or (is_listener and @entries[at].listener == step.caller)
-      if not is_allowed or not @entries[at].stands { return false }
+      if not is_allowed or not @entries[at].stands or @entries[at].was_moved { return false }
       @entries[at].stands = false
+    }
+    :move(at, student) => {
+      edit entry = @entries[at]
+      is_allowed = is_teacher or (is_listener and entry.listener == step.caller)
+      if not is_allowed or not entry.stands or entry.was_moved { return false }
+      if student == entry.student or student == entry.listener or student is :teacher {
+        return false
+      }
+
+      entry.student = student
+      entry.was_moved = true
     }
     :set_senior(person, is_senior) => {
       if not is_teacher or person is :teacher { return false }
@@ -92,14 +112,21 @@ fn Model.stretches(self, student: Person) -> List<(Int, Int)> {
 }
 
 // Returns whether the step was accepted.
-fn send(school: School, qalam: Str, ids: [Text], entry_ids: [Text], step: Step) -> Bool {
-  client = client_of(school, step.caller)
+fn send(
+  school: School,
+  client: TestClient,
+  qalam: Str,
+  ids: [Text],
+  entry_ids: [Text],
+  step: Step,
+) -> Bool {
   reply = match step.action {
     :record(student, first, last) =>
       client.post_call(Server.entries.record(ids[Int(student)], school.mulk, first, last))
     :run_on(student, first) =>
       client.post_call(Server.entries.record(ids[Int(student)], school.mulk, first, 1, qalam))
     :strike_out(at) => client.post_call(Server.entries.strike_out(entry_ids[at], ""))
+    :move(at, student) => client.post_call(Server.entries.move(entry_ids[at], ids[Int(student)]))
     :set_senior(person, is_senior) =>
       client.post_call(Server.people.set_senior(ids[Int(person)], is_senior))
     :cut_to_28_verses => client.post_call(
@@ -111,14 +138,6 @@ fn send(school: School, qalam: Str, ids: [Text], entry_ids: [Text], step: Step) 
   reply.status() == 200
 }
 
-fn client_of(school: School, person: Person) -> scenarios.TestClient {
-  match person {
-    :teacher => school.teacher
-    :bilal => school.bilal
-    :yusuf => school.yusuf
-  }
-}
-
 // The history ends with the stretches that each student is shown, which the model has to have too.
 type Event = step(Step) | ends_with(Person, List<(Int, Int)>)
 
@@ -128,21 +147,26 @@ test "whatever three computers send at once, the server agrees with the model" (
   c: Steps,
 ) with scenarios {
   play(() => {
-    school = School()
+    (school, (zayd, zayd_id)) = (School(), enrolled("Zayd"))
+    clients = [copy school.teacher, copy school.bilal, copy school.yusuf, zayd]
     qalam = school.teacher.send(Server.chapters.add(standard_chapter(68)))
-    ids = [school.teacher.send(Server.account.me()).id, copy school.bilal_id, copy school.yusuf_id]
-    entry_ids =
-      first_entries.map(it => school.hear(client_of(school, it.listener), it.first, it.last))
+    ids = [
+      school.teacher.send(Server.account.me()).id,
+      copy school.bilal_id,
+      copy school.yusuf_id,
+      zayd_id,
+    ]
+    entry_ids = first_entries.map(it => school.hear(clients[Int(it.listener)], it.first, it.last))
     var history = simulate(only: [], () => tasks.map([a, b, c], steps => steps.map(step => {
       concurrency_check.call(
         Event.step(step),
         Timing { gaps: [0ms, 1ms, 5ms] },
-        _ => send(school, qalam, ids, entry_ids, step),
+        _ => send(school, clients[Int(step.caller)], qalam, ids, entry_ids, step),
       )
     })))
 
-    history.push([Person.bilal, :yusuf].map(student => {
-      record = client_of(school, student).send(Server.students.record(ids[Int(student)]))
+    history.push([Person.bilal, :yusuf, :zayd].map(student => {
+      record = clients[Int(student)].send(Server.students.record(ids[Int(student)]))
       mulk = record.line.chapters[school.mulk]
       stretches = record.stretches.map(it => (mulk.verse_at(it.first), mulk.verse_at(it.last)))
       concurrency_check.call(Event.ends_with(student, stretches), Timing { gaps: [1s] }, _ => true)

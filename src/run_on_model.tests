@@ -1,11 +1,12 @@
 // Compares the server with a plain model of NOTES.md, in which an entry is a list of its verses.
 import calls { Edit, Seen }
-import server/scenarios { Reply }
+import server/scenarios { Reply, TestClient }
 import ../share/citations { Citation }
 import ../share/quran { Chapter }
 import ./chapters { ListedChapter }
 import ./entries { School }
 import ./main { play }
+import ./people { enrolled }
 import ./register
 import ./roster
 import ./students
@@ -24,15 +25,21 @@ type Step =
   | record_short(from: Pick, length: Few)
   | record_suggestion
   | strike_out(Pick)
+  | move(Pick)  // to the other of two students
 
 type Steps = List<Step> where it.size <= 16
 
 data Spot { id: Text, verse: Int }
-data Heard { id: Text, spots: List<Spot>, stands: Bool = true }
+data Heard { id: Text, student_id: Text, spots: List<Spot>, heard_at: Moment, stands: Bool = true }
 
 fn Heard.has_chapter(self, id: Str) -> Bool { @spots.any(it => it.id == id) }
 
+// Its entries are in the order that they were recorded or last moved.
 data Model { chapters: List<ListedChapter> = [], entries: List<Heard> = [] }
+
+fn Model.only(self, student_id: Str) -> Model {
+  Model { ..self, entries: @entries.filter(it => it.student_id == student_id) }
+}
 
 fn Model.chapter(self, id: Str) -> Chapter {
   copy @chapters.first_where(it => it.id == id)?.chapter else panic("it's been entered")
@@ -102,11 +109,23 @@ fn Model.record(edit self, school: School, from: Spot, to: Spot) {
   )
   walked = @walk(from, to)
   expect was_saved(reply) == (walked is not none)
-  if walked is some(spots) { @entries.push(Heard { id: reply.text_at(""), spots }) }
+  spots = walked else return
+  id = reply.text_at("")
+  @entries.push(Heard {
+    id,
+    student_id: school.yusuf_id,
+    spots,
+    heard_at: shown(school, id).heard_at,
+  })
+}
+
+fn shown(school: School, id: Str) -> register.ShownEntry {
+  page = school.teacher.send(Server.register.of_school(none, ""))
+  copy page.entries.first_where(it => it.id == id) else panic("they all fit on one page")
 }
 
 // Takes the step on the server too.
-fn Model.play(edit self, school: School, step: Step) {
+fn Model.play(edit self, school: School, zayd_id: Str, step: Step) {
   teacher = school.teacher
   match step {
     :add(number, verse_count) => {
@@ -155,15 +174,26 @@ fn Model.play(edit self, school: School, step: Step) {
       at = from * 3 % spots.size
       @record(school, spots[at], spots[min(at + length, spots.size) - 1])
     }
-    :record_suggestion => if @suggestion() is some(spots) {
-      count = @stretches().size
+    :record_suggestion => if @only(school.yusuf_id).suggestion() is some(spots) {
+      count = @only(school.yusuf_id).stretches().size
       @record(school, spots[0], spots[spots.size - 1])
-      expect @stretches().size == count - 1
+      expect @only(school.yusuf_id).stretches().size == count - 1
     }
     :strike_out(pick) => if not @entries.is_empty() and @entries[pick % @entries.size].stands {
       edit entry = @entries[pick % @entries.size]
-      teacher.send(Server.entries.strike_out(entry.id, ""))
+      teacher.send(Server.entries.strike_out(entry.id, "", shown(school, entry.id).last_move?.id))
       entry.stands = false
+    }
+    :move(pick) => if not @entries.is_empty() {
+      at = pick % @entries.size
+      entry = copy @entries[at]
+      student_id: Text = if entry.student_id == zayd_id { school.yusuf_id } else { zayd_id }
+      moving = Server.entries.move(entry.id, student_id, shown(school, entry.id).last_move?.id)
+      expect was_saved(teacher.post_call(moving)) == entry.stands
+      if entry.stands {
+        _ = @entries.remove(at)
+        @entries.push(Heard { ..entry, student_id })
+      }
     }
   }
 
@@ -179,12 +209,14 @@ fn cited_ends(cited: Citation) -> (Spot, Spot) {
   )
 }
 
-fn Model.compare(self, school: School) {
-  (record, stretches) = (school.yusuf.send(Server.students.record(school.yusuf_id)), @stretches())
+// The model has only this student's entries.
+fn Model.compare(self, school: School, student: TestClient, student_id: Str) {
+  (record, stretches) = (student.send(Server.students.record(student_id)), @stretches())
   expect record.stretches.map(it => (cited_ends(record.line.cite(it)), it.length()))
     == stretches.map(it => (ends(it), Int(it.size)))
 
-  summaries = school.bilal.send(Server.roster.summaries(Set.of([school.yusuf_id])))
+  summaries = school.bilal.send(Server.roster.summaries(Set.of([Text(student_id)])))
+  expect summaries[0].last_heard == @entries.filter(it => it.stands).map(it => it.heard_at).max()
   expect summaries[0].verses_heard == stretches.sum(it => it.size)
   expect summaries[0].open_joins == @bridges().count(((spots, _)) => spots.size == 2)
   expect summaries[0].suggestion.map(cited_ends) == @suggestion().map(it => ends(it))
@@ -193,26 +225,32 @@ fn Model.compare(self, school: School) {
   })
 }
 
-test "whatever is recorded and corrected, the server agrees with the model" (steps: Steps)
+test "whatever is recorded, moved and corrected, the server agrees with the model" (steps: Steps)
     with scenarios {
   set_time_limit(3m)
   play(() => {
-    school = School()
+    (school, (zayd, zayd_id)) = (School(), enrolled("Zayd"))
+    both = [(copy school.yusuf, copy school.yusuf_id), (zayd, copy zayd_id)]
     for listed in school.teacher.send(Server.chapters.list()) {
       school.teacher.send(Server.chapters.remove(Seen.of(listed)))
     }
 
     var model = Model {}
     for step in [Step.add(1, 3), :add(2, 2), :add(3, 4), :add(5, 3)] + steps {
-      model.play(school, step)
-      model.compare(school)
+      model.play(school, zayd_id, step)
+      for (student, id) in both { model.only(id).compare(school, student, id) }
     }
 
-    for listed in model.chapters {
-      page = school.yusuf.send(Server.register.of_student(school.yusuf_id, listed.id, ""))
-      theirs = model.entries.filter(it => it.has_chapter(listed.id)).reversed()
-      expect page.entries.map(it => cited_ends(it.verses))
-        == theirs[..min(theirs.size, 10)].map(it => ends(it.spots))
+    everyones = school.teacher.send(Server.register.of_school(none, "")).entries
+    expect everyones.reversed().map(it => (it.id, it.student.id, it.listener.id, it.heard_at))
+      == model.entries.map(it => (it.id, it.student_id, school.bilal_id, it.heard_at))
+    for (student, id) in both {
+      for listed in model.chapters {
+        page = student.send(Server.register.of_student(id, listed.id, ""))
+        theirs = model.only(id).entries.filter(it => it.has_chapter(listed.id)).reversed()
+        expect page.entries.map(it => cited_ends(it.verses))
+          == theirs[..min(theirs.size, 10)].map(it => ends(it.spots))
+      }
     }
   })
 }

@@ -210,6 +210,19 @@ test "entries that an earlier release saved stay as they were, and can be struck
   })
 }
 
+test "an entry that an earlier release saved can be moved" {
+  play_with_entries(id => {
+    (teacher, (zayd, zayd_id)) = (signed_in("teacher"), people.enrolled("Zayd"))
+    was = copy teacher.send(Server.register.of_student(id, "112", "")).entries[0]
+    teacher.send(Server.entries.move(was.id, zayd_id))
+    expect zayd.send(Server.register.of_student(zayd_id, "112", "")).entries
+        .map(it => (it.verses, it.listener, it.heard_at))
+      == [(was.verses, was.listener, was.heard_at)]
+    expect teacher.send(Server.register.of_school(none, "")).entries.map(it => it.verses.text())
+      == ["Al-Ikhlas 1–4", "Al-Masad 2–3", "An-Nas 1–6", "Al-Falaq 1–5"]
+  })
+}
+
 test "chapters that an earlier release recorded separately have unheard joins between them"
     with test_tabs {
   play_with_entries(id => {

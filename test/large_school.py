@@ -1,7 +1,8 @@
 #!/usr/bin/env python3
 """Has each student recite the whole Quran to the built server, ten verses at a time, and checks
-the listeners' list. It then corrects the busiest chapter, has each recite it all in one go, and
-closes the account of the teacher who gave every code. To try a larger school, set STUDENTS."""
+the listeners' list. It then corrects the busiest chapter, has each recite it all in one go, moves
+those entries to one student, and closes the account of the teacher who gave every code.
+To try a larger school, set STUDENTS."""
 import http.client
 import json
 import os
@@ -87,12 +88,21 @@ def check_school(teacher):
     chapters = teacher.call("chapters/list")
     whole = {"chapter_id": chapters[0]["id"], "first": 1, "last_chapter_id": chapters[-1]["id"], "last": 6}
     started = time.monotonic()
-    for student_id in ids:
-        teacher.call("entries/record", student_id=student_id, **whole)
+    whole_ids = [teacher.call("entries/record", student_id=student_id, **whole) for student_id in ids]
     print(f"{STUDENTS} entries of 114 chapters were recorded in {time.monotonic() - started:.3f} s")
     summaries = teacher.call("roster/summaries", ids=ids)
     figures = [(row["verses_heard"], row["open_joins"], row["whole_chapters"]) for row in summaries]
     assert figures == [(6236, 0, 114)] * STUDENTS, figures
+
+    assert len(teacher.call("roster/names")) == STUDENTS
+    started = time.monotonic()
+    for entry_id in reversed(whole_ids[1:]):
+        teacher.call("entries/move", id=entry_id, student_id=ids[0])
+    print(f"{STUDENTS - 1} entries of 114 chapters were moved in {time.monotonic() - started:.3f} s")
+    summaries = teacher.call("roster/summaries", ids=ids)
+    assert [row["open_joins"] for row in summaries] == [0] + [len(passages) - 1] * (STUDENTS - 1)
+    page = teacher.call("register/of_student", student_id=ids[0], chapter_id=baqarah["id"], cursor="")
+    assert [entry["id"] for entry in page["entries"]] == whole_ids[1:11], page
 
     started = time.monotonic()
     change = {"was": change["now"], "now": change["now"] | {"verse_count": 287}}

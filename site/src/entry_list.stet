@@ -16,7 +16,12 @@ pub view EntryList(page: EntryPage, edit cursor: Text, is_register: Bool = false
   if page.entries.is_empty() { <p class="empty">"There are no entries yet."</p> }
   <ul class="list entries">
     for entry in page.entries {
-      <EntryRow entry={entry} is_register={is_register} on.strike={@striking = entry} on.move={@moving = entry}/>
+      <EntryRow
+        entry={entry}
+        is_register={is_register}
+        on.strike={@striking = entry}
+        on.move={@moving = entry}
+      />
     }
   </ul>
   <div class="row">
