@@ -42,7 +42,7 @@ pub spec fn may_read(db: State, user: User, student_id: Str) -> Bool {
     and (student_id == user.id or roles.with_rank(user.role) is not :student)
 }
 
-// Gives the oldest first.
+// Gives them in the order that they were heard, which a move leaves alone.
 pub fn entries_of(db: State, user: User, student_id: Str) -> List<Entry> {
   claim succeeds == may_read(db, user, student_id)
   claim if succeeds {
@@ -92,10 +92,6 @@ pub fn check_may_record(user_id: Str, rank: Int, student_id: Str, account: Membe
     fail calls.forbidden(reason)
   }
 
-  check_is_open_student(account)
-}
-
-pub fn check_is_open_student(account: Member?) {
   student = account else fail calls.not_found("There's no such student.")
   if roles.is_teacher(student.role) { fail calls.invalid("Only students have a record.") }
   if student.disabled {

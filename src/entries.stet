@@ -172,6 +172,7 @@ export mutation move(
         and is_an_open_student((old tx).members.get(student_id))
         and (old db).saved_entry(id) is some((owner, saved))
         and student_id != owner
+        and student_id != user.id
         and student_id != saved.listener_id)
   }
 
@@ -195,13 +196,13 @@ export mutation move(
     fail calls.invalid("It's already in {db.name_of(from_id)}'s record.")
   }
 
-  access.check_is_open_student(tx.members.get(student_id))
   if student_id == entry.listener_id {
     fail calls.invalid(
       "{db.name_of(student_id)} was its listener, and nobody records their own recitation."
     )
   }
 
+  access.check_may_record(tx.user_id, tx.role, student_id, tx.members.get(student_id))
   last_move = Move { id: tx.new_id(), by_id: tx.user_id, at: tx.now }
   db.entries.put(id, Private(student_id, Entry { ..entry, last_move }))
 }

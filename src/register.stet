@@ -67,7 +67,11 @@ export query of_student(
       db.entries.all_by(it => it.student_list).under(student_id).reversed().page(cursor, 10, keyed)
   }
 
-  prove every (_, row) in page.items { row.owner == student_id }
+  // The indexes see to this, but a proof can't tell that from a walk in their order.
+  if not page.items.all(((_, row)) => row.owner == student_id) {
+    panic("a student's list has only their entries")
+  }
+
   shown_page(db, user, page)
 }
 
