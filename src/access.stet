@@ -122,18 +122,20 @@ table correction_rules(role: roles.Role, is_its_listener: Bool) -> Bool {
   _        | _    => false
 }
 
-// Each has what a senior is told about another listener's entry, and a student about their own.
-pub table Correction | to_a_senior: Str                                    | to_a_student: Str {
-  strike             | "Only a teacher can strike out another listener's entry." | "Only a teacher can strike that entry out."
-  move               | "Only a teacher can move another listener's entry." | "Only a teacher can move that entry."
+pub type Correction = strike | move
+
+table refusal(correction: Correction, is_listener: Bool) -> Str {
+  :strike | true  => "Only a teacher can strike out another listener's entry."
+  :strike | false => "Only a teacher can strike that entry out."
+  :move   | true  => "Only a teacher can move another listener's entry."
+  :move   | false => "Only a teacher can move that entry."
 }
 
 // Returns the student's id too.
 pub fn entry_to(correction: Correction, db: State, user: User, tx: Tx, id: Str) -> (Text, Entry) {
   if db.entries.get(id) is some(stored) and open(user, stored) is some(entry) {
     if may_correct(tx.user_id, tx.role, entry) { return (stored.owner, entry) }
-    if roles.is_listener(tx.role) { fail calls.forbidden(correction.to_a_senior) }
-    fail calls.forbidden(correction.to_a_student)
+    fail calls.forbidden(refusal(correction, is_listener: roles.is_listener(tx.role)))
   }
 
   fail calls.not_found("That entry isn't one that you can see.")
