@@ -1,6 +1,6 @@
 # Joining the Passages
 
-A boarding school's record of Quran memorization, which tracks the joins between passages as carefully as the passages themselves. Teachers and appointed seniors record each range of verses that they hear without a slip, which may run on into later chapters. Students see their unbroken stretches, the joins that nobody has heard, and the short recitation that would unite the most. NOTES.md has the rules.
+A boarding school's record of Quran memorization, which tracks the joins between passages as carefully as the passages themselves. Teachers and appointed seniors record each range of verses that they hear without a slip, which may run on into later chapters, and can move an entry that went on the wrong student's record. Students see their unbroken stretches, the joins that nobody has heard, and the short recitation that would unite the most. NOTES.md has the rules.
 
 ## Starting it
     TEACHER_USERNAME=ustadh TEACHER_PASSWORD='a long password' stet run --watch
@@ -13,7 +13,7 @@ The server is in src/, the page in site/, and the working out of stretches and j
 These take Stet's store and its accounts on trust, including who is signed in and with what role. They say nothing of a call that panics, which saves nothing.
 
 ### Of every mutation, even one that's added later
-- **Entries.** Nobody records their own recitation. Only a teacher or a senior records one, under their own name and the time. An entry never changes, but to be struck out once, and the strike says who did that and when. Only a teacher strikes out another listener's entry.
+- **Entries.** Nobody records their own recitation, and no entry is moved to its listener. Only a teacher or a senior records one, under their own name and the time. An entry is never erased, and has exactly one student. It never changes, but to be moved or struck out while it stands, so it keeps its verses, its listener and the time when it was heard. It says who struck it out and who moved it last, and when. Only a teacher strikes out or moves another listener's entry.
 - **Chapters.** Only a teacher changes one, and none is given the name of another. Starting from an empty school, every entry's chapters exist. Those of an entry that stands follow one another by number and have all of its verses, and no change adds a verse to it or takes one away. Data that's restored or edited outside the app isn't checked, and upgrading older entries is only tested.
 - **Accounts.** Only a teacher adds a person, makes or ends a senior's appointment, gives a code, or closes or reopens an account. Nobody closes their own. A teacher can't be made a senior or a student, or be given a code once they have a password, and nobody's role is raised to teacher after they've been added. The proof stops at the calls to Stet's accounts, in src/account_changes.stet, and leaves out the teacher who comes from the settings.
 - **Codes.** Each is saved with the teacher who gave it. Closing an account marks as ended every unused code that its owner gave, and if they're a teacher, every one whose giver isn't known. It marks no other, but for their own. That a marked code is then refused, and stays so, is only tested.
@@ -21,12 +21,14 @@ These take Stet's store and its accounts on trust, including who is signed in an
 
 ### Of the exports that it has today
 A query that's added later needs a sign-in too, but could still give away how many entries a student has. Only the tests look for that.
-- **Who sees what.** Every export needs a sign-in, but for signing in or out and using a code. A student's record and entries go to that student, seniors and teachers, and are refused to anyone else. The register and the list of students go only to listeners, and the list of people only to teachers.
+- **Who sees what.** Every export needs a sign-in, but for signing in or out and using a code. A student's record and entries go to that student, seniors and teachers, and are refused to anyone else. That a student's list of entries has nobody else's is checked on every call. The register, the list of students and their names go only to listeners, and the list of people only to teachers.
 - **A valid entry or strike is accepted,** and no other is. An entry is valid if it runs forward, from a verse to a verse, and every chapter on the way has been entered. It's saved as it was sent, with those chapters, and changes no other entry. Only a student whose account is open can be recorded.
+- **A valid move is accepted,** and no other is. It's by someone who may strike the entry out, and to another student whose account is open, who wasn't its listener. That student then has the entry in place of the other, and no other entry changes. A move that's refused changes nothing.
+- **A move or a strike is refused** if the entry has been struck out, or if the call doesn't name its last move. That the page names the one that it had when the dialog opened, and that each move has a new id, are only tested.
 - **A chapter's entries keep their number and name** when it's corrected, unless the call confirms exactly as many entries as it has, struck out or not. Adding a chapter or a juz changes none that's there. That the page only confirms once the teacher has agreed is only tested.
 - **A record** is worked out from all of that student's saved entries, and nobody else's. A verse is heard exactly if one that stands has it, and is joined to the next exactly if a single one has both, within a chapter or between two. A stretch has nothing but verses of chapters that have been entered. Those two rest on the rule for chapters above. Each chapter is there once, in order.
 - **The list of students** has a line for each one that the page asks for, whose totals and suggestion are those of their record. Choosing whom to ask for is only tested. "Last heard" is the time of an entry of theirs that stands, and that it's the latest is only tested.
-- **A listed entry** has the student, first and last chapter and verse, listener, times and reason that were saved. Who struck it out, the names shown, the order, the filters and that no entry is left out are only tested.
+- **A listed entry** has the student, first and last chapter and verse, listener, times and reason that were saved. Who struck it out or moved it, the names shown, the order, the filters and that no entry is left out are only tested.
 
 ### Of stretches and joins
 - **An unheard join** is found exactly where two neighboring verses are heard but not joined, and just once.
@@ -38,19 +40,19 @@ A query that's added later needs a sign-in too, but could still give away how ma
 - The store refuses two chapters with one number, and the types refuse a number, a count or a name that's out of range.
 
 ## What's only tested
-- Everything on the page, including how it adds up and draws what's proved above, which chapter its picker finds, its preview of an entry, whom it offers to record, and whose account it says is closed.
+- Everything on the page, including how it adds up and draws what's proved above, which chapter its picker finds, its preview of an entry, whom it offers to record or to move an entry to, and whose account it says is closed.
 - What a code, a password and a closed account do, and how long codes and sessions last. Generated orders of giving, using, closing, reopening and restarting are compared with a plain model, which also checks who is named before a closing and who then needs a new code. So are generated changes to the chapters.
-- Which missing chapter a refusal gives, how many entries it says are in a correction's way, and whose it names. Generated recordings, strikes and corrections are compared with a model that walks verse by verse, in src/run_on_model.tests, which also checks that no harmless correction is refused.
+- Which missing chapter a refusal gives, how many entries it says are in a correction's way, and whose it names. Generated recordings, moves, strikes and corrections are compared with a model that walks verse by verse, in src/run_on_model.tests, which also checks that no harmless correction is refused.
 - Starting on an earlier release's data, with codes whose giver isn't known, chapters that share a name, and entries that each lie in one chapter.
 - That a teacher's valid change to a chapter or a person is accepted and does what was asked, such as appointing a senior, and that a teacher from the settings gets a name of their own.
-- That no reply or refusal tells a student whether another was heard, in what, or by whom. That doesn't cover timing, or the counter in an entry's id, which hints at how busy the whole school has been.
+- That no reply or refusal tells a student whether another was heard, in what, or by whom, or had an entry moved. That doesn't cover timing, or the counter in an entry's or a move's id, which hints at how busy the whole school has been.
 - Races, each in over a hundred orders, and generated calls from three computers at once, against a plain model in src/model.tests.
 - Lost replies, crashes and restarts.
 - The standard verse counts, but only by their totals for the Quran and its last two juz.
-- Size. With `STUDENTS=300`, test/large_school.py makes 200,000 entries. The server took about 100 MB, and 0.2 s to list the students.
+- Size. With `STUDENTS=300`, test/large_school.py makes 200,000 entries. The server took about 150 MB, and 0.2 s to list the students.
 
 ## Stet's parts
-Tables are extra/data_table, and the dialogs, menus, toasts and chapter picker are Stet's widgets. Entries are a plain list and not a data table, since they have just one order and are paged by a cursor, which new entries can't shift. The beads and the threads between chapters have a legend in place of tooltips, which need a pointer or a keyboard.
+Tables are extra/data_table, and the dialogs, menus, toasts and the pickers for chapters and students are Stet's widgets. Entries are a plain list and not a data table, since they have just one order and are paged by a cursor, which new entries can't shift. The beads and the threads between chapters have a legend in place of tooltips, which need a pointer or a keyboard.
 
 ## Putting it online
 Stet's pages are experimental, and `stet doc KNOWN.pages` lists their known bugs.
@@ -63,4 +65,4 @@ For a hosting service, run `stet release --verify --target x86_64-linux-gnu` and
 
 Teachers hand out the codes for choosing a password, so could sign in as a student, a senior or a teacher who hasn't used their code yet. Any teacher can close another's account, which ends the unused codes that they gave. A password that was already chosen stays, and nobody can tell who really chose it. So a teacher who used a code before they left can still sign in as that person. If in doubt, give a student or a senior a new code, or close that teacher's account too.
 
-A release from before recitations ran on refuses the data once this one has saved any entry, so back it up before you upgrade. Chapters that were recorded separately then show an unheard join between them.
+A release from before entries could be moved refuses the data once this one has saved any entry, so back it up before you upgrade. If you're coming from before recitations ran on, chapters that were recorded separately then show an unheard join between them.
