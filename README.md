@@ -65,4 +65,4 @@ For a hosting service, run `stet release --verify --target x86_64-linux-gnu` and
 
 Teachers hand out the codes for choosing a password, so could sign in as a student, a senior or a teacher who hasn't used their code yet. Any teacher can close another's account, which ends the unused codes that they gave. A password that was already chosen stays, and nobody can tell who really chose it. So a teacher who used a code before they left can still sign in as that person. If in doubt, give a student or a senior a new code, or close that teacher's account too.
 
-A release from before entries could be moved refuses the data once this one has saved any entry, so back it up before you upgrade. If you're coming from before recitations ran on, chapters that were recorded separately then show an unheard join between them.
+The last release refuses the data once an entry has been moved, and one from before recitations ran on does once any has been saved. So back it up before you upgrade. Coming from that older one, chapters that were recorded separately then show an unheard join between them.
