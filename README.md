@@ -10,30 +10,33 @@ Open http://127.0.0.1:8081 and sign in. Enter the chapters, or add a whole juz a
 The server is in src/, the page in site/, and the working out of stretches and joins in share/. Begin with share/line.stet, share/stretches.stet, src/state.stet and src/access.stet. To check a change, run `stet prove --thorough` and `stet test --thorough --scripts`.
 
 ## What's proved
-These take Stet's store and its accounts on trust, including who is signed in and with what role. They say nothing of a call that panics, which saves nothing.
+A *listener* is a teacher or an appointed senior. An *entry* is one recorded recitation, and it *stands* until it's struck out.
 
-### Of every mutation, even one that's added later
-- **Entries.** Nobody records their own recitation, and no entry is moved to its listener. Only a teacher or a senior records one, under their own name and the time. An entry is never erased, and has exactly one student. It never changes, but to be moved or struck out while it stands, so it keeps its verses, its listener and the time when it was heard. It says who struck it out and who moved it last, and when. Only a teacher strikes out or moves another listener's entry.
-- **Chapters.** Only a teacher changes one, and none is given the name of another. Starting from an empty school, every entry's chapters exist. Those of an entry that stands follow one another by number and have all of its verses, and no change adds a verse to it or takes one away. Data that's restored or edited outside the app isn't checked, and upgrading older entries is only tested.
-- **Accounts.** Only a teacher adds a person, makes or ends a senior's appointment, gives a code, or closes or reopens an account. Nobody closes their own. A teacher can't be made a senior or a student, or be given a code once they have a password, and nobody's role is raised to teacher after they've been added. The proof stops at the calls to Stet's accounts, in src/account_changes.stet, and leaves out the teacher who comes from the settings.
-- **Codes.** Each is saved with the teacher who gave it. Closing an account marks as ended every unused code that its owner gave, and if they're a teacher, every one whose giver isn't known. It marks no other, but for their own. That a marked code is then refused, and stays so, is only tested.
+The proofs take Stet's store and its accounts on trust, including who is signed in and with what role. They say nothing of a call that panics, which saves nothing. Those about an entry's chapters and verses start from an empty school, so data that's restored or edited outside the app isn't checked, and upgrading older entries is only tested.
+
+### Of every change to the data, even by code that's added later
+- **Entries.** Nobody records their own recitation, and no entry is moved to its listener. Only a listener records one, under their own name and the time. An entry is never erased, and has exactly one student. While it stands it can be moved or struck out, and nothing else about it ever changes. It keeps who struck it out and who moved it last, and when. Only a teacher strikes out or moves another listener's entry.
+- **Chapters.** Only a teacher changes one, and none is given the name of another. Every entry's chapters exist. While an entry stands, its chapters follow one another by number and have all of its verses, and no change adds a verse to it or takes one away.
+- **Accounts.** Only a teacher adds a person, makes or ends a senior's appointment, gives a code, or closes or reopens an account. Nobody closes their own. A teacher stays a teacher, and nobody becomes one after they've been added. A teacher who has a password isn't given a code. The proof stops at the calls to Stet's accounts, in src/account_changes.stet, and leaves out the teacher who comes from the settings.
+- **Codes.** Each code for choosing a password is saved with the teacher who gave it. Closing a teacher's account marks as ended every unused code that they gave, and every one whose giver isn't known. A closing marks no other code, except the closed account's own. That a marked code is then refused, and stays so, is only tested.
 - **Names.** Only a teacher gives one. Nobody is given the name of another open account, and no account reopens while another that's open has its name. Which spellings count as the same name, for people or for chapters, is only tested.
 
-### Of the exports that it has today
-A query that's added later needs a sign-in too, but could still give away how many entries a student has. Only the tests look for that.
-- **Who sees what.** Every export needs a sign-in, but for signing in or out and using a code. A student's record and entries go to that student, seniors and teachers, and are refused to anyone else. That a student's list of entries has nobody else's is checked on every call. The register, the list of students and their names go only to listeners, and the list of people only to teachers.
-- **A valid entry or strike is accepted,** and no other is. An entry is valid if it runs forward, from a verse to a verse, and every chapter on the way has been entered. It's saved as it was sent, with those chapters, and changes no other entry. Only a student whose account is open can be recorded.
-- **A valid move is accepted,** and no other is. It's by someone who may strike the entry out, and to another student whose account is open, who wasn't its listener. That student then has the entry in place of the other, and no other entry changes. A move that's refused changes nothing.
-- **A move or a strike is refused** if the entry has been struck out, or if the call doesn't name its last move. That the page names the one that it had when the dialog opened, and that each move has a new id, are only tested.
+### Of the server's calls as they are today
+A query that's added later needs a sign-in too, but could still give away how many entries a student has, in which chapters, and who heard them. Only the tests look for that.
+- **Who sees what.** Every call needs a sign-in, except signing in or out and using a code. A student's record and entries go to that student, seniors and teachers, and are refused to anyone else. That a student's list of entries has nobody else's is checked on every call. The register, the list of students and their names go only to listeners, and the list of people only to teachers.
+- **A recitation is accepted** exactly if a listener records it for another student whose account is open, it runs forward between verses that exist, and every chapter on the way has been entered. It's saved as it was sent, and changes no other entry.
+- **A strike is accepted** exactly if it's by a teacher or by the senior who heard the entry, and the entry stands and hasn't been moved since they saw it. No other entry changes.
+- **A move is accepted** exactly if a strike would be, and it's to another student whose account is open and who wasn't the entry's listener. That student then has the entry in place of the other, and no other entry changes. A move that's refused changes nothing. Finding the student by name is only tested.
+- **"Since they saw it"** goes by the id of the entry's last move, which the page sends. That it sends the one from when the dialog opened, and that each move has a new id, are only tested.
 - **A chapter's entries keep their number and name** when it's corrected, unless the call confirms exactly as many entries as it has, struck out or not. Adding a chapter or a juz changes none that's there. That the page only confirms once the teacher has agreed is only tested.
-- **A record** is worked out from all of that student's saved entries, and nobody else's. A verse is heard exactly if one that stands has it, and is joined to the next exactly if a single one has both, within a chapter or between two. A stretch has nothing but verses of chapters that have been entered. Those two rest on the rule for chapters above. Each chapter is there once, in order.
+- **A record** is worked out from all of that student's saved entries, and nobody else's. A verse is heard exactly if an entry that stands has it. It's joined to the next exactly if a single such entry has both, within a chapter or between two. A stretch has only verses of chapters that have been entered, and each chapter is in the record once, in order.
 - **The list of students** has a line for each one that the page asks for, whose totals and suggestion are those of their record. Choosing whom to ask for is only tested. "Last heard" is the time of an entry of theirs that stands, and that it's the latest is only tested.
 - **A listed entry** has the student, first and last chapter and verse, listener, times and reason that were saved. Who struck it out or moved it, the names shown, the order, the filters and that no entry is left out are only tested.
 
 ### Of stretches and joins
 - **An unheard join** is found exactly where two neighboring verses are heard but not joined, and just once.
-- **The totals** count each heard verse once, in the record and in a chapter. A chapter is called whole exactly if one stretch includes its first verse and its last.
-- **There's a suggestion** exactly if five verses or fewer would unite two neighboring stretches. It's the best such pair: those that touch come first, then the longest two, then the earlier chapter and verse. A recitation unites the pair exactly if it includes the suggested verses. Those are always a valid entry, so they never cross a chapter that hasn't been entered.
+- **The totals** count each heard verse once, in the record and in a chapter. A chapter is called whole exactly if one stretch includes its first verse and its last. Counting the whole chapters and finding the longest stretch are only tested.
+- **There's a suggestion** exactly if five verses or fewer would unite two neighboring stretches. It's the best such pair: those that touch come first, then the longest two, then the earlier chapter and verse. A recitation unites the pair exactly if it includes the suggested verses. Those can always be recorded as one entry, so they never cross a chapter that hasn't been entered.
 
 ## What's checked as it runs
 - Each rule in `State.rules` is also checked at every change, which isn't saved if one is broken.
