@@ -9,6 +9,7 @@ There are none.
 |-|-|-|-|
 | See their own record | yes | yes | has none |
 | See other students' records, and the register | | yes | yes |
+| See whose record an entry came from or went to | | yes | yes |
 | Record someone else's recitation | | yes | yes |
 | Strike out or move an entry that they made | | yes | yes |
 | Strike out or move another listener's entry | | | yes |
@@ -30,7 +31,11 @@ Nobody joins by themselves, and someone who isn't signed in sees nothing. A seni
 - Only a teacher or an appointed senior records one, and it carries their name and the time.
 - Only a teacher can strike out or move another listener's entry.
 - An entry is never erased, and its verses, its listener and the time when it was heard never change. It can be struck out once, and then says who did that, and when.
-- Until then it can be moved to another student, any number of times, and counts for exactly one. It says who moved it last, and when.
+- Until then it can be moved to another student, any number of times, and counts for exactly one. It keeps every move: by whom, when, from whom and to whom.
+- An entry never leaves a record without a line that says who moved it, and when. While it's another student's, each record that it has left has one line for it. If it comes back, it takes the line's place.
+- That line counts for nothing, even in "Last heard", and can't be struck out or moved.
+- A student who isn't a senior never learns whose record an entry came from or went to. Their line shows nothing that happened after it left.
+- A move from an earlier release, which didn't keep whom it came from, leaves no line.
 - An entry isn't moved to the student who has it, to a teacher or to a closed account. It may come from a closed student's record.
 - A move or a strike is refused if the entry has been moved or struck out since its dialog was opened, even if it has been moved back. The refusal says who did that.
 - A move that's refused changes nothing.
@@ -62,7 +67,8 @@ Nobody joins by themselves, and someone who isn't signed in sees nothing. A seni
 - An entry is dated when it's saved, and can't be backdated. Striking it out is final, and the student sees who did it and any reason.
 - "Wrong student" is beside every "Strike out". It offers only the students whom the entry can go to, including those who have never signed in. Enter picks the one whose name was typed, and else one whose name begins that way, before any whose name only contains those letters. Only "Move it" confirms.
 - Every list places a moved entry by when it was last moved. "Last heard" goes by when each recitation was heard, and the register's list for one listener by who heard it.
-- A moved entry doesn't say whose record it came from, and that record no longer lists it.
+- The line for an entry that has left a record gives its verses, who heard them and when, and who last moved it away from that record, and when. It's placed by that move, on the record and on its screen for each of the entry's chapters. It shows no strike, even to a teacher. The register has no such lines, and lists an entry once.
+- Wherever an entry or its line is listed, teachers and seniors see every move, oldest first, with links to the two records. A student sees only who last moved an entry of theirs, and when.
 - Someone's own move, from another tab, makes their open dialog out of date just as anyone else's does.
 - Under "Joins nobody has heard", the small line keeps each chapter's name with its verses, unless they're wider than the line.
 - A senior whose appointment ends can no longer strike out or move their entries, which still stand.
