@@ -203,8 +203,9 @@ export mutation move(
   }
 
   access.check_may_record(tx.user_id, tx.role, student_id, tx.members.get(student_id))
-  last_move = Move { id: tx.new_id(), by_id: tx.user_id, at: tx.now }
-  db.entries.put(id, Private(student_id, Entry { ..entry, last_move }))
+  last_move = Move { id: tx.new_id(), by_id: tx.user_id, at: tx.now, from_id }
+  moved = Entry { ..entry, last_move, earlier_moves: entry.moves() }
+  db.entries.put(id, Private(student_id, moved))
 }
 
 // A teacher can strike out or move any entry that stands, and a senior any of their own, unless it

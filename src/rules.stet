@@ -110,8 +110,10 @@ fn entries_are_only_moved_or_struck(before: State, after: State) -> Bool {
       return Entry { ..inside(current), strike: none } == inside(previous)
     }
 
-    inside(previous).strike is none
-      and Entry { ..inside(current), last_move: inside(previous).last_move } == inside(previous)
+    was = inside(previous)
+    was.strike is none
+      and Entry { ..inside(current), last_move: was.last_move, earlier_moves: was.earlier_moves }
+        == was
   })
 }
 
@@ -125,11 +127,13 @@ fn moves_are_allowed(before: State, after: State, tx: Tx) -> Bool {
 fn moves_are_signed(before: State, after: State, tx: Tx) -> Bool {
   after.entries.all_changes(before.entries, (_, old_row, new_row) => {
     current = new_row else return true
-    previous = old_row else return inside(current).last_move is none
+    previous = old_row else return inside(current).moves().is_empty()
     current.owner == previous.owner
       or (inside(current).last_move is some(move)
         and move.by_id == tx.user_id
-        and move.at == tx.now)
+        and move.at == tx.now
+        and move.from_id == previous.owner
+        and inside(current).earlier_moves == inside(previous).moves())
   })
 }
 

@@ -36,8 +36,9 @@ pub type Reason = Text where it.char_count() <= 200, "Keep the reason to 200 cha
 
 pub data Strike { by_id: Text, at: Moment, reason: Reason }
 
-// Its id is made as an entry's is, so the two sort together.
-pub data Move { id: Text, by_id: Text, at: Moment }
+// Its id is made as an entry's is, so the two sort together. `from_id` is the student whose record
+// the entry left, which an earlier release didn't keep.
+pub data Move { id: Text, by_id: Text, at: Moment, from_id: Text? = none }
 
 // Every verse from `first`, in the first of these chapters, to `last`, in the last of them. It
 // lists those on the way too, since they may be renumbered once its entry is struck out.
@@ -58,6 +59,14 @@ pub data Entry {
   heard_at: Moment,
   strike: Strike? = none,
   last_move: Move? = none,
+  earlier_moves: List<Move> = [],
+}
+
+// Oldest first. Each took it to the student whom the next took it from, and the last to its owner.
+pub fn Entry.moves(self) -> List<Move> {
+  var moves = copy @earlier_moves
+  if @last_move is some(move) { moves.push(move) }
+  moves
 }
 
 pub Entry is store.Row {
@@ -257,7 +266,7 @@ pub State is saved_state.Stored {
     proved require kept_movers
 
     kept_moves = tx.keeps_rule(
-      "an entry says who moved it last, and when",
+      "an entry keeps every move, with who made it, when and from whom",
       moves_are_signed(before, after, tx),
     )
     proved require kept_moves

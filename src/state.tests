@@ -16,12 +16,14 @@ fn State.put_for_yusuf(edit self, id: Str, entry: Entry) {
 }
 
 // Returns the rule that this edit breaks, if any. Beforehand, Bilal has heard Yusuf twice,
-// and has struck out one of those entries. Yusuf's code has ended.
+// and has struck out one of those entries. He has moved a third to Yusuf, from Umar. Yusuf's code
+// has ended.
 fn broken_rule(user_id: Str, role: Role, make_edit: fn(edit State)) -> Text? {
   var before = State {}
   before.chapters.insert("mulk", al_mulk)
   before.put_for_yusuf("old", heard_by("bilal"))
   before.put_for_yusuf("struck", struck_by("bilal"))
+  before.put_for_yusuf("moved", moved_by("bilal", from_id: "umar"))
   before.codes.put("yusuf", :ended)
   var after = copy before, tx = saved_state.fake_tx(user_id, Moment.epoch(), role.rank())
   make_edit(edit after)
@@ -203,8 +205,8 @@ test "a strike carries the time that it was made" {
 
 // ## Moves
 
-fn moved_by(by_id: Str, at: Moment = Moment.epoch()) -> Entry {
-  Entry { ..heard_by("bilal"), last_move: Move { id: "move", by_id, at } }
+fn moved_by(by_id: Str, at: Moment = Moment.epoch(), from_id: Text? = "yusuf") -> Entry {
+  Entry { ..heard_by("bilal"), last_move: Move { id: "move", by_id, at, from_id } }
 }
 
 fn State.put_for_zayd(edit self, id: Str, entry: Entry) { @entries.put(id, Private("zayd", entry)) }
@@ -239,9 +241,33 @@ test "only a teacher moves another listener's entry" {
     == "only a teacher moves another listener's entry"
 }
 
-test "an entry says who moved it last, and when" {
-  rule = "an entry says who moved it last, and when"
-  entry = each(heard_by("bilal"), moved_by("bilal"), moved_by("idris", at: Moment.epoch() + 1ms))
+test "an entry says who moved it, when and from whom" {
+  rule = "an entry keeps every move, with who made it, when and from whom"
+  entry = each(
+    heard_by("bilal"),
+    moved_by("bilal"),
+    moved_by("idris", at: Moment.epoch() + 1ms),
+    moved_by("idris", from_id: none),
+    moved_by("idris", from_id: "umar"),
+  )
   expect broken_rule("idris", :teacher, db => db.put_for_zayd("old", entry)) == rule
   expect broken_rule("bilal", :senior, db => db.put_for_zayd("new", moved_by("bilal"))) == rule
+}
+
+test "no earlier move is dropped, changed or made up" {
+  rule = "an entry keeps every move, with who made it, when and from whom"
+  first = moved_by("bilal", from_id: "umar").moves()
+  again = Entry { ..moved_by("idris"), earlier_moves: first }
+  expect broken_rule("idris", :teacher, db => db.put_for_zayd("moved", again)) is none
+
+  earlier_moves = each(List<Move>(), moved_by("idris", from_id: "umar").moves(), first + first)
+  expect broken_rule("idris", :teacher, db => db.put_for_zayd("moved", Entry {
+    ..again,
+    earlier_moves,
+  })) == rule
+
+  made_up = Entry { ..heard_by("bilal"), earlier_moves: first }
+  expect broken_rule("bilal", :senior, db => db.put_for_yusuf("new", made_up)) == rule
+  expect broken_rule("bilal", :senior, db => db.put_for_yusuf("old", made_up))
+    == "an entry never changes, but to be moved or struck out while it stands"
 }
