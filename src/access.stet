@@ -5,7 +5,7 @@ import server/backend { Tx, User }
 import server/members { Member }
 import server/private_rows { Private }
 import ./roles
-import ./state { Entry, Range, State }
+import ./state { Entry, Move, Range, State }
 
 pub fn check_is_listener(user: User) {
   if not roles.is_listener(user.role) {
@@ -30,6 +30,13 @@ pub fn open(user: User, stored: Private<Entry>) -> read Entry? {
 
   if not may_see(user, stored.owner) { return none }
   stored.read(private_rows.read_as(stored.owner))
+}
+
+// A move names the student whom the entry left, so a student is given none, even of their own entry.
+pub fn moves_of(user: User, stored: Private<Entry>) -> List<Move> {
+  if not roles.is_listener(user.role) { return [] }
+  entry = open(user, stored) else panic("a listener sees every entry")
+  entry.moves()
 }
 
 pub fn check_may_see(db: State, user: User, student_id: Str) {

@@ -100,7 +100,9 @@ test "a moved entry is still its listener's, to move back or to strike out once"
     move(school.bilal, newest(school), school.yusuf_id)
     back = newest(school)
     expect verses_of(school, [school.yusuf_id, zayd_id]) == [6, 0]
-    expect back.last_move?.by_name == "Bilal" and ShownEntry { ..back, last_move: none } == first
+    expect back.transfers.map(it => it.by_name) == ["Teacher", "Bilal"]
+    expect back.last_move?.by_name == "Bilal"
+      and ShownEntry { ..back, last_move: none, transfers: [] } == first
 
     expect strike(umar, back) fails e and e.kind is :forbidden
     strike(school.bilal, back)
@@ -152,7 +154,7 @@ test "a moved entry is listed by when it was moved, but Last heard goes by when 
       tab.visit(address)
       expect tab.texts(css(".entries small")) == [
         "Heard by Bilal on Mar 1, 2027, 9:00 AM",
-        "Moved by Teacher on Mar 3, 2027, 9:00 AM",
+        "Moved by Teacher on Mar 3, 2027, 9:00 AM, from Yusuf to Zayd",
         "Heard by Bilal on Mar 2, 2027, 9:00 AM",
       ]
     }
@@ -188,6 +190,34 @@ test "a moved entry is on just one page of a long list, below what's recorded af
     expect tab.texts(css(".what"))[8..] == ["Al-Mulk 4", "Al-Mulk 1–30"]
     tab.click("Older entries")
     expect tab.texts(css(".what")) == ["Al-Mulk 3", "Al-Mulk 2", "Al-Mulk 1"]
+  })
+}
+
+test "a listener sees every move in order, and its student only who made the last" {
+  play(() => {
+    (school, (_, zayd_id), (idris, idris_id)) = (School(), enrolled("Zayd"), enrolled("Idris"))
+    (khalid, _) = enrolled("Khalid", :senior)
+    _ = school.hear(school.bilal, 1, 10)
+    move(school.bilal, newest(school), zayd_id)
+    wait(1h)
+    move(school.teacher, newest(school), idris_id)
+    heard = "Heard by Bilal on Mar 1, 2027, 9:00 AM"
+    for address in ["/register", "/students/{idris_id}", "/students/{idris_id}/{school.mulk}"] {
+      tab = khalid.open_tab(address)
+      expect tab.texts(css(".entries small")) == [
+        heard,
+        "Moved by Bilal on Mar 1, 2027, 9:00 AM, from Yusuf to Zayd",
+        "Moved by Teacher on Mar 1, 2027, 10:00 AM, from Zayd to Idris",
+      ]
+      tab.click("Yusuf")
+      expect tab.address() == "/students/{school.yusuf_id}"
+    }
+
+    own = idris.open_tab("/")
+    expect own.texts(css(".entries small")) == [heard, "Moved by Teacher on Mar 1, 2027, 10:00 AM"]
+    for secret in ["Yusuf", school.yusuf_id, "Zayd", zayd_id] {
+      expect not own.received_text().contains(secret)
+    }
   })
 }
 
@@ -247,8 +277,10 @@ test "a teacher moves an entry that runs on from the register, and a restart cha
       for chapter_id in chapter_ids {
         tab.visit("/students/{zayd_id}/{chapter_id}")
         expect tab.texts(css(".what")) == ["Al-Mulk 30 to Al-Qalam 1"]
-        expect tab.texts(css(".entries small"))
-          == ["Heard by Bilal on Mar 1, 2027, 9:00 AM", "Moved by Teacher on Mar 3, 2027, 9:00 AM"]
+        expect tab.texts(css(".entries small")) == [
+          "Heard by Bilal on Mar 1, 2027, 9:00 AM",
+          "Moved by Teacher on Mar 3, 2027, 9:00 AM, from Yusuf to Zayd",
+        ]
       }
 
       kill()

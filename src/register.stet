@@ -12,6 +12,9 @@ pub data Named { id: Text, name: Text }
 pub data ShownStrike { by_name: Text, at: Moment, reason: Text }
 pub data ShownMove { id: Text, by_name: Text, at: Moment }
 
+// A move as teachers and seniors see it. An earlier release didn't keep `from`.
+pub data Transfer { key id: Text, by_name: Text, at: Moment, from: Named?, to: Named }
+
 pub data ShownEntry {
   key id: Text,
   student: Named,
@@ -20,7 +23,8 @@ pub data ShownEntry {
   heard_at: Moment,
   strike: ShownStrike?,
   last_move: ShownMove?,
-  may_correct: Bool,  // whether the reader may strike it out or move it
+  transfers: List<Transfer>,  // every move, oldest first, or none if the reader is only a student
+  may_correct: Bool,          // whether the reader may strike it out or move it
 }
 
 // `next` is the cursor for the following page, if there is one. The first page's is "".
@@ -101,9 +105,9 @@ fn shown(db: State, user: User, id: Str, stored: Private<Entry>) -> ShownEntry? 
   entry = try access.open(user, stored)
   ShownEntry {
     id,
-    student: Named { id: stored.owner, name: db.name_of(stored.owner) },
+    student: named(db, stored.owner),
     verses: db.cite(entry.verses),
-    listener: Named { id: entry.listener_id, name: db.name_of(entry.listener_id) },
+    listener: named(db, entry.listener_id),
     heard_at: entry.heard_at,
     strike: entry.strike.map(it => ShownStrike {
       by_name: db.name_of(it.by_id),
@@ -115,6 +119,26 @@ fn shown(db: State, user: User, id: Str, stored: Private<Entry>) -> ShownEntry? 
       by_name: db.name_of(it.by_id),
       at: it.at,
     }),
+    transfers: transfers(db, user, stored),
     may_correct: entry.strike is none and access.may_correct(user.id, user.role, entry),
   }
 }
+
+fn transfers(db: State, user: User, stored: Private<Entry>) -> List<Transfer> {
+  moves = access.moves_of(user, stored)
+  var found = List<Transfer>()
+  for at, move in moves {
+    to_id = moves.get(at + 1)?.from_id else stored.owner
+    found.push(Transfer {
+      id: move.id,
+      by_name: db.name_of(move.by_id),
+      at: move.at,
+      from: move.from_id.map(id => named(db, id)),
+      to: named(db, to_id),
+    })
+  }
+
+  found
+}
+
+fn named(db: State, id: Str) -> Named { Named { id, name: db.name_of(id) } }

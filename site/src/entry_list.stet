@@ -2,7 +2,7 @@
 import locale
 import widgets/dialog
 import ../../src/entries
-import ../../src/register { EntryPage, ShownEntry }
+import ../../src/register { EntryPage, Named, ShownEntry, Transfer }
 import ./layout { Field }
 import ./move_dialog { MoveDialog }
 import ./wording { Passage }
@@ -42,9 +42,7 @@ view EntryRow(entry: ShownEntry, is_register: Bool, on.strike, on.move) {
   <li tabindex="-1" class.struck={entry.strike is not none}>
     <div>
       <span class="what">
-        if is_register {
-          <a href="/students/{entry.student.id}"><bdi>{entry.student.name}</bdi></a> " · "
-        }
+        if is_register { <StudentLink student={entry.student}/> " · " }
         <a href="/students/{entry.student.id}/{entry.verses.from.chapter_id}">
           <Passage citation={entry.verses}/>
         </a>
@@ -58,9 +56,10 @@ view EntryRow(entry: ShownEntry, is_register: Bool, on.strike, on.move) {
         }
         " on {locale.date_time(entry.heard_at)}"
       </small>
-      if entry.last_move is some(move) {
+      if entry.transfers.is_empty() and entry.last_move is some(move) {
         <small>"Moved by {move.by_name} on {locale.date_time(move.at)}"</small>
       }
+      for transfer in entry.transfers { <TransferNote transfer={transfer}/> }
       if entry.strike is some(strike) {
         <small class="strike">
           "Struck out by {strike.by_name} on {locale.moment_date(strike.at)}"
@@ -87,6 +86,18 @@ view EntryRow(entry: ShownEntry, is_register: Bool, on.strike, on.move) {
       </span>
     }
   </li>
+}
+
+view TransferNote(transfer: Transfer) {
+  <small>
+    "Moved by " <bdi>{transfer.by_name}</bdi> " on {locale.date_time(transfer.at)}, "
+    if transfer.from is some(from) { "from " <StudentLink student={from}/> " " }
+    "to " <StudentLink student={transfer.to}/>
+  </small>
+}
+
+view StudentLink(student: Named) {
+  <a href="/students/{student.id}"><bdi>{student.name}</bdi></a>
 }
 
 view StrikeDialog(entry: ShownEntry, on.close) {
