@@ -22,7 +22,7 @@ fn may_see(user: User, student_id: Str) -> Bool {
   student_id == user.id or roles.is_listener(user.role)
 }
 
-// This is the only way for an export to look inside an entry.
+// This and `trace_on` are the only ways for an export to look inside an entry.
 pub fn open(user: User, stored: Private<Entry>) -> read Entry? {
   from stored
   claim (result is not none)
@@ -30,6 +30,17 @@ pub fn open(user: User, stored: Private<Entry>) -> read Entry? {
 
   if not may_see(user, stored.owner) { return none }
   stored.read(private_rows.read_as(stored.owner))
+}
+
+// All that a record keeps of an entry that has left it.
+pub data Trace { verses: Range, listener_id: Text, heard_at: Moment, departure: Move }
+
+// It's none unless the entry has left this student's record, and is now another's.
+pub fn trace_on(user: User, student_id: Str, stored: Private<Entry>) -> Trace? {
+  if not may_see(user, student_id) or stored.owner == student_id { return none }
+  entry = try stored.read(private_rows.read_as(stored.owner))
+  departure = try entry.departure_from(student_id)
+  Trace { verses: entry.verses, listener_id: entry.listener_id, heard_at: entry.heard_at, departure }
 }
 
 // A move names the student whom the entry left, so a student is given none, even of their own entry.

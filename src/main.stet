@@ -20,8 +20,8 @@ import ./people
 import ./routes
 import ./state { database }
 
-// Only access.open and the rules can look inside a saved entry.
-claim never uses private_rows.read_as except [access.open, state.State.rules]
+// Only these can look inside a saved entry.
+claim never uses private_rows.read_as except [access.open, access.trace_on, state.State.rules]
 
 // Each change to an account goes through a function that only a teacher's change can call. The
 // exceptions are the teacher in the settings, and people choosing their own passwords.

@@ -12,19 +12,19 @@ import ./run_on { full_school, hear, hear_each, id_of, suggestion, totals }
 with scenarios, test_tabs
 
 // The school's newest entry, as a list shows it now.
-fn newest(school: School) -> ShownEntry {
+pub fn newest(school: School) -> ShownEntry {
   copy school.teacher.send(Server.register.of_school(none, "")).entries[0]
 }
 
-fn move(mover: TestClient, seen: ShownEntry, student_id: Str) {
+pub fn move(mover: TestClient, seen: ShownEntry, student_id: Str) {
   mover.send(Server.entries.move(seen.id, student_id, seen.last_move?.id))
 }
 
-fn strike(striker: TestClient, seen: ShownEntry) {
+pub fn strike(striker: TestClient, seen: ShownEntry) {
   striker.send(Server.entries.strike_out(seen.id, "", seen.last_move?.id))
 }
 
-fn verses_of(school: School, ids: [Text]) -> List<Int> {
+pub fn verses_of(school: School, ids: [Text]) -> List<Int> {
   school.teacher.send(Server.roster.summaries(Set.of(ids))).map(it => it.verses_heard)
 }
 
@@ -161,7 +161,11 @@ test "a moved entry is listed by when it was moved, but Last heard goes by when 
 
     for address in ["/students/{school.yusuf_id}", "/students/{school.yusuf_id}/{school.mulk}"] {
       tab.visit(address)
-      expect tab.is_visible("There are no entries yet.")
+      expect tab.texts(css(".entries small")) == [
+        "Heard by Bilal on Mar 1, 2027, 9:00 AM",
+        "Moved away by Teacher on Mar 3, 2027, 9:00 AM",
+        "Moved by Teacher on Mar 3, 2027, 9:00 AM, from Yusuf to Zayd",
+      ]
     }
 
     tab.visit("/register")
@@ -223,7 +227,7 @@ test "a listener sees every move in order, and its student only who made the las
 
 // ## Through the page
 
-fn choose(tab: BrowserTab, verses: Str, typed: Str) {
+pub fn choose(tab: BrowserTab, verses: Str, typed: Str) {
   tab.click("Wrong student for {verses}")
   tab.type("The right student", typed)
   tab.press("enter")
@@ -244,7 +248,8 @@ test "a senior moves a join from the record that was still open, and it unites t
     expect newest(school).student.name == "Yusuf"  // Choosing isn't confirming.
     tab.click("Move it")
     expect tab.is_visible("Moved Al-Mulk 6–7 to Zayd.") and tab.count(css("dialog")) == 0
-    expect totals(tab) == ["0", "0", "0 verses", "0"] and tab.count(css(".what")) == 0
+    expect totals(tab) == ["0", "0", "0 verses", "0"]
+    expect tab.texts(css(".what")) == ["Al-Mulk 6–7"] and tab.count(css(".moved-away")) == 1
 
     expect becomes_true(5s, () => totals(of_zayd) == ["12", "0", "12 verses", "0"])
     expect suggestion(of_zayd) is none and not of_zayd.screen().contains("Yusuf")

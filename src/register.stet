@@ -1,12 +1,11 @@
 // Lists of entries, with the last to be recorded or moved first. Those that have been struck out
-// stay in them.
+// stay in them, and a student's has a line for each that has been moved to someone else.
 import server/backend { User }
 import server/private_rows { Private }
-import server/store
 import ../share/citations { Citation }
 import ./access
 import ./roles
-import ./state { Entry, State }
+import ./state { Entry, Move, State }
 
 pub data Named { id: Text, name: Text }
 pub data ShownStrike { by_name: Text, at: Moment, reason: Text }
@@ -15,6 +14,8 @@ pub data ShownMove { id: Text, by_name: Text, at: Moment }
 // A move as teachers and seniors see it. An earlier release didn't keep `from`.
 pub data Transfer { key id: Text, by_name: Text, at: Moment, from: Named?, to: Named }
 
+// An entry, or the line that it left on `student`'s record. Only a line has `moved_away`, and it has
+// no `strike` or `last_move`.
 pub data ShownEntry {
   key id: Text,
   student: Named,
@@ -23,6 +24,7 @@ pub data ShownEntry {
   heard_at: Moment,
   strike: ShownStrike?,
   last_move: ShownMove?,
+  moved_away: ShownMove?,
   transfers: List<Transfer>,  // every move, oldest first, or none if the reader is only a student
   may_correct: Bool,          // whether the reader may strike it out or move it
 }
@@ -43,7 +45,8 @@ export query of_school(user: User, db: State, listener_id: Text?, cursor: Text) 
     none => db.entries.all_by(it => it.school_list).reversed().page(cursor, 30, keyed)
   }
 
-  shown_page(db, user, page)
+  entries = page.items.filter_map(((id, stored)) => shown(db, user, id, stored))
+  EntryPage { entries, next: page.next }
 }
 
 export query of_student(
@@ -71,20 +74,15 @@ export query of_student(
       db.entries.all_by(it => it.student_list).under(student_id).reversed().page(cursor, 10, keyed)
   }
 
-  // The indexes see to this, but a proof can't tell that from a walk in their order.
-  if not page.items.all(((_, row)) => row.owner == student_id) {
-    panic("a student's list has only their entries")
-  }
+  entries = page.items.filter_map(((id, stored)) => {
+    if stored.owner == student_id { return shown(db, user, id, stored) }
+    line_for(db, user, student_id, id, stored)
+  })
 
-  shown_page(db, user, page)
+  EntryPage { entries, next: page.next }
 }
 
 fn keyed(id: Text, row: Private<Entry>) -> (Text, Private<Entry>)? { (id, row) }
-
-fn shown_page(db: State, user: User, page: store.Page<(Text, Private<Entry>)>) -> EntryPage {
-  entries = page.items.filter_map(((id, stored)) => shown(db, user, id, stored))
-  EntryPage { entries, next: page.next }
-}
 
 spec fn is_shown_as_saved(listed: ShownEntry, db: State) -> Bool {
   (student_id, entry) = db.saved_entry(listed.id) else return false
@@ -114,14 +112,32 @@ fn shown(db: State, user: User, id: Str, stored: Private<Entry>) -> ShownEntry? 
       at: it.at,
       reason: it.reason,
     }),
-    last_move: entry.last_move.map(it => ShownMove {
-      id: it.id,
-      by_name: db.name_of(it.by_id),
-      at: it.at,
-    }),
+    last_move: entry.last_move.map(it => shown_move(db, it)),
+    moved_away: none,
     transfers: transfers(db, user, stored),
     may_correct: entry.strike is none and access.may_correct(user.id, user.role, entry),
   }
+}
+
+fn line_for(db: State, user: User, student_id: Str, id: Str, stored: Private<Entry>) -> ShownEntry {
+  trace = access.trace_on(user, student_id, stored)
+    else panic("a student's list has only their entries, and those that have left them")
+  ShownEntry {
+    id,
+    student: named(db, student_id),
+    verses: db.cite(trace.verses),
+    listener: named(db, trace.listener_id),
+    heard_at: trace.heard_at,
+    strike: none,
+    last_move: none,
+    moved_away: shown_move(db, trace.departure),
+    transfers: transfers(db, user, stored),
+    may_correct: false,
+  }
+}
+
+fn shown_move(db: State, move: Move) -> ShownMove {
+  ShownMove { id: move.id, by_name: db.name_of(move.by_id), at: move.at }
 }
 
 fn transfers(db: State, user: User, stored: Private<Entry>) -> List<Transfer> {

@@ -16,6 +16,7 @@ import ./students
 type Number = Int where 1 <= it <= 6
 type Few = Int where 1 <= it <= 4
 type Pick = Int where 0 <= it < 6
+type Other = Int where 0 <= it < 2  // which of the two students who don't have the entry
 
 type Step =
   | add(Number, verse_count: Few)
@@ -25,17 +26,42 @@ type Step =
   | record_short(from: Pick, length: Few)
   | record_suggestion
   | strike_out(Pick)
-  | move(Pick)  // to the other of two students
+  | move(Pick, to: Other)
 
 type Steps = List<Step> where it.size <= 16
 
 data Spot { id: Text, verse: Int }
-data Heard { id: Text, student_id: Text, spots: List<Spot>, heard_at: Moment, stands: Bool = true }
+
+data Heard {
+  id: Text,
+  student_id: Text,
+  spots: List<Spot>,
+  heard_at: Moment,
+  stands: Bool = true,
+  moves: List<(Text, Text)> = [],
+}
+
+// What a record lists. A move writes a line on the one that the entry leaves.
+data Listed { student_id: Text, entry_id: Text, is_line: Bool }
 
 fn Heard.has_chapter(self, id: Str) -> Bool { @spots.any(it => it.id == id) }
 
-// Its entries are in the order that they were recorded or last moved.
-data Model { chapters: List<ListedChapter> = [], entries: List<Heard> = [] }
+// Its entries are in the order that they were recorded or last moved, and `listed` is oldest first
+// too.
+data Model {
+  chapters: List<ListedChapter> = [],
+  entries: List<Heard> = [],
+  listed: List<Listed> = [],
+}
+
+fn Model.entry(self, id: Str) -> Heard {
+  copy @entries.first_where(it => it.id == id) else panic("it's been recorded")
+}
+
+fn Model.list(edit self, row: Listed) {
+  @listed.retain(it => (it.student_id, it.entry_id) != (row.student_id, row.entry_id))
+  @listed.push(row)
+}
 
 fn Model.only(self, student_id: Str) -> Model {
   Model { ..self, entries: @entries.filter(it => it.student_id == student_id) }
@@ -117,6 +143,8 @@ fn Model.record(edit self, school: School, from: Spot, to: Spot) {
     spots,
     heard_at: shown(school, id).heard_at,
   })
+
+  @list(Listed { student_id: school.yusuf_id, entry_id: id, is_line: false })
 }
 
 fn shown(school: School, id: Str) -> register.ShownEntry {
@@ -125,7 +153,7 @@ fn shown(school: School, id: Str) -> register.ShownEntry {
 }
 
 // Takes the step on the server too.
-fn Model.play(edit self, school: School, zayd_id: Str, step: Step) {
+fn Model.play(edit self, school: School, student_ids: [Text], step: Step) {
   teacher = school.teacher
   match step {
     :add(number, verse_count) => {
@@ -184,15 +212,22 @@ fn Model.play(edit self, school: School, zayd_id: Str, step: Step) {
       teacher.send(Server.entries.strike_out(entry.id, "", shown(school, entry.id).last_move?.id))
       entry.stands = false
     }
-    :move(pick) => if not @entries.is_empty() {
+    :move(pick, to) => if not @entries.is_empty() {
       at = pick % @entries.size
       entry = copy @entries[at]
-      student_id: Text = if entry.student_id == zayd_id { school.yusuf_id } else { zayd_id }
+      student_id = copy student_ids.filter(it => it != entry.student_id)[to]
       moving = Server.entries.move(entry.id, student_id, shown(school, entry.id).last_move?.id)
       expect was_saved(teacher.post_call(moving)) == entry.stands
       if entry.stands {
         _ = @entries.remove(at)
-        @entries.push(Heard { ..entry, student_id })
+        @entries.push(Heard {
+          ..entry,
+          student_id,
+          moves: entry.moves + [(entry.student_id, student_id)],
+        })
+
+        @list(Listed { student_id: entry.student_id, entry_id: entry.id, is_line: true })
+        @list(Listed { student_id, entry_id: entry.id, is_line: false })
       }
     }
   }
@@ -225,32 +260,64 @@ fn Model.compare(self, school: School, student: TestClient, student_id: Str) {
   })
 }
 
+fn routes(shown: register.ShownEntry) -> List<(Text, Text)> {
+  shown.transfers.map(it => (it.from?.id else "unknown", it.to.id))
+}
+
+// Compares the first page of a student's entries, as they see it and as a senior does.
+fn Model.compare_list(
+  self,
+  school: School,
+  student: TestClient,
+  student_id: Str,
+  chapter_id: Text?,
+) {
+  theirs = @listed.reversed().filter(it => {
+    it.student_id == student_id
+      and (chapter_id is not some(id) or @entry(it.entry_id).has_chapter(id))
+  })
+
+  own = student.send(Server.register.of_student(student_id, chapter_id, "")).entries
+  seniors = school.bilal.send(Server.register.of_student(student_id, chapter_id, "")).entries
+  expect own == seniors.map(it => register.ShownEntry { ..it, transfers: [], may_correct: false })
+  expect seniors.map(it => Listed {
+    student_id: it.student.id,
+    entry_id: it.id,
+    is_line: it.moved_away is not none,
+  }) == theirs[..min(theirs.size, 10)]
+
+  for row in seniors {
+    (entry, is_line) = (@entry(row.id), row.moved_away is not none)
+    expect (cited_ends(row.verses), row.heard_at, routes(row))
+      == (ends(entry.spots), entry.heard_at, entry.moves)
+    expect (row.strike is not none) == (not is_line and not entry.stands)
+    expect row.may_correct == (not is_line and entry.stands)
+  }
+}
+
 test "whatever is recorded, moved and corrected, the server agrees with the model" (steps: Steps)
     with scenarios {
   set_time_limit(3m)
   play(() => {
-    (school, (zayd, zayd_id)) = (School(), enrolled("Zayd"))
-    both = [(copy school.yusuf, copy school.yusuf_id), (zayd, copy zayd_id)]
+    school = School()
+    all = [(copy school.yusuf, copy school.yusuf_id), enrolled("Zayd"), enrolled("Idris")]
     for listed in school.teacher.send(Server.chapters.list()) {
       school.teacher.send(Server.chapters.remove(Seen.of(listed)))
     }
 
     var model = Model {}
     for step in [Step.add(1, 3), :add(2, 2), :add(3, 4), :add(5, 3)] + steps {
-      model.play(school, zayd_id, step)
-      for (student, id) in both { model.only(id).compare(school, student, id) }
+      model.play(school, all.map(it => it.1), step)
+      for (student, id) in all { model.only(id).compare(school, student, id) }
     }
 
     everyones = school.teacher.send(Server.register.of_school(none, "")).entries
     expect everyones.reversed().map(it => (it.id, it.student.id, it.listener.id, it.heard_at))
       == model.entries.map(it => (it.id, it.student_id, school.bilal_id, it.heard_at))
-    for (student, id) in both {
-      for listed in model.chapters {
-        page = student.send(Server.register.of_student(id, listed.id, ""))
-        theirs = model.only(id).entries.filter(it => it.has_chapter(listed.id)).reversed()
-        expect page.entries.map(it => cited_ends(it.verses))
-          == theirs[..min(theirs.size, 10)].map(it => ends(it.spots))
-      }
+    expect everyones.reversed().map(routes) == model.entries.map(it => it.moves)
+    for (student, id) in all {
+      model.compare_list(school, student, id, none)
+      for listed in model.chapters { model.compare_list(school, student, id, listed.id) }
     }
   })
 }

@@ -69,6 +69,11 @@ pub fn Entry.moves(self) -> List<Move> {
   moves
 }
 
+// The last move that took it from this student's record.
+pub fn Entry.departure_from(self, student_id: Str) -> Move? {
+  copy @moves().last_where(it => it.from_id == student_id)
+}
+
 pub Entry is store.Row {
   version = 2
 
@@ -99,7 +104,8 @@ pub EntryV1 is store.Row
 
 data VersesV1 { first: Verse, last: Verse } where first <= last
 
-// The lists' keys end with the id of the entry's last move, or else with its own.
+// The lists' keys end with the id of the entry's last move, or else with its own. It's also in the
+// lists of each student whom it has left, under the last move that took it from them.
 pub data EntryIndexes {
   student: store.Index<Text>,
   chapter: store.Index<Text>,
@@ -125,10 +131,19 @@ pub EntryIndexes is store.Indexes<Text, Private<Entry>> {
     @student.add(stored.owner)
     @school_list.add(place)
     @listener_list.add((entry.listener_id, place))
-    @student_list.add((stored.owner, place))
-    for chapter_id in entry.verses.chapter_ids {
-      @chapter.add(chapter_id)
-      @student_and_chapter_list.add((stored.owner, chapter_id, place))
+    for chapter_id in entry.verses.chapter_ids { @chapter.add(chapter_id) }
+
+    var places = Map<Text, Text>()  // by student
+    for move in entry.moves() {
+      if move.from_id is some(from_id) { places[from_id] = move.id }
+    }
+
+    places[stored.owner] = place
+    for student_id, their_place in places {
+      @student_list.add((student_id, their_place))
+      for chapter_id in entry.verses.chapter_ids {
+        @student_and_chapter_list.add((student_id, chapter_id, their_place))
+      }
     }
   }
 }

@@ -1,0 +1,175 @@
+// The line that an entry leaves on a record when it's moved away. A scene starts on a Monday.
+import calls { Edit }
+import test_tabs { BrowserTab, css }
+import server/scenarios { kill, start, wait }
+import ../share/quran { Chapter }
+import ../share/standard_chapters { standard_chapter }
+import ./account { signed_in }
+import ./chapters
+import ./entries { School }
+import ./main { play }
+import ./moves { move, newest, strike, verses_of }
+import ./people { enrolled }
+import ./register
+import ./roster
+import ./run_on { full_school, hear, id_of, suggestion, totals }
+
+with scenarios, test_tabs
+
+const heard_on_monday = "Heard by Bilal on Mar 1, 2027, 9:00 AM"
+
+fn notes(tab: BrowserTab) -> List<Text> { tab.texts(css(".entries small")) }
+
+fn was_sent(tab: BrowserTab, secrets: [Str]) -> Bool {
+  secrets.any(secret => tab.received_text().contains(secret))
+}
+
+test "a record that an entry has left keeps a line, which counts for nothing and names no student" {
+  play(() => {
+    (school, (_, zayd_id)) = (full_school(), enrolled("Zayd"))
+
+    // Everyone is sent the chapters, and the twelfth is called Yusuf too.
+    twelfth = standard_chapter(12)
+    renaming = Edit.of(twelfth, Chapter { ..twelfth, name: "Joseph" })
+    _ = school.teacher.send(Server.chapters.update(id_of(school, 12), renaming))
+
+    for (first, last) in [(1, 10), (11, 20)] { _ = school.hear(school.bilal, first, last) }
+    entry = newest(school)
+    wait(24h)
+    move(signed_in("Bilal"), entry, zayd_id)
+    moved_away = "Moved away by Bilal on Mar 2, 2027, 9:00 AM"
+    route = "Moved by Bilal on Mar 2, 2027, 9:00 AM, from Yusuf to Zayd"
+    record = "/students/{school.yusuf_id}"
+
+    for _ in 0..2 {
+      (yusuf, zayd) = (signed_in("Yusuf").open_tab("/"), signed_in("Zayd").open_tab("/"))
+      expect totals(yusuf) == ["10", "0", "10 verses", "0"] and suggestion(yusuf) is none
+      for _ in 0..2 {
+        expect yusuf.texts(css(".what")) == ["Al-Mulk 11–20", "Al-Mulk 1–10"]
+        expect notes(yusuf) == [heard_on_monday, moved_away, heard_on_monday]
+        yusuf.click("Al-Mulk 11–20")
+        expect yusuf.address() == "{record}/{school.mulk}"
+      }
+
+      expect notes(zayd) == [heard_on_monday, "Moved by Bilal on Mar 2, 2027, 9:00 AM"]
+      expect not was_sent(yusuf, ["Zayd", zayd_id])
+        and not was_sent(zayd, ["Yusuf", school.yusuf_id])
+
+      for listener in ["teacher", "Bilal"] {
+        tab = signed_in(listener).open_tab(record)
+        expect notes(tab) == [heard_on_monday, moved_away, route, heard_on_monday]
+        expect tab.count(css(".moved-away button")) == 0 and tab.count(css(".entries button")) == 2
+        tab.click("Zayd")
+        expect tab.title() == "Zayd" and notes(tab) == [heard_on_monday, route]
+        tab.click("Register")
+        expect tab.texts(css(".what")) == ["Zayd · Al-Mulk 11–20", "Yusuf · Al-Mulk 1–10"]
+        expect notes(tab) == [heard_on_monday, route, heard_on_monday]
+      }
+
+      kill()
+      start([])
+    }
+  })
+}
+
+test "a student's line shows nothing that happened after the entry left" {
+  play(() => {
+    (school, (_, zayd_id), (_, idris_id)) = (full_school(), enrolled("Zayd"), enrolled("Idris"))
+    _ = enrolled("Khalid", :senior)
+    id = hear(school, 67, 30, 68, 1)
+    chapter_ids = [none, some(id_of(school, 67)), some(id_of(school, 68))]
+    wait(24h)
+    signed_in("Bilal").send(Server.entries.move(id, zayd_id))
+    on_tuesday = signed_in("Yusuf").send(Server.register.of_student(school.yusuf_id, none, ""))
+    wait(24h)
+    wednesday = School { ..school, teacher: signed_in("teacher") }
+    move(wednesday.teacher, newest(wednesday), idris_id)
+    wednesday.teacher.send(
+      Server.entries.strike_out(id, "He was prompted.", newest(wednesday).last_move?.id)
+    )
+
+    expect verses_of(wednesday, [school.yusuf_id, zayd_id, idris_id]) == [0, 0, 0]
+    for chapter_id in chapter_ids {
+      expect signed_in("Yusuf").send(Server.register.of_student(school.yusuf_id, chapter_id, ""))
+        == on_tuesday
+    }
+
+    for (name, moved_away) in [
+      ("Yusuf", "Moved away by Bilal on Mar 2, 2027, 9:00 AM"),
+      ("Zayd", "Moved away by Teacher on Mar 3, 2027, 9:00 AM"),
+    ] {
+      tab = signed_in(name).open_tab("/")
+      expect tab.texts(css(".what")) == ["Al-Mulk 30 to Al-Qalam 1"]
+      expect notes(tab) == [heard_on_monday, moved_away] and tab.count(css(".struck")) == 0
+      expect not was_sent(tab, ["prompted", "Idris", idris_id])
+    }
+
+    khalid = signed_in("Khalid").open_tab("/")
+    expect khalid.texts(css("td:nth-child(3)")) == List.filled(5, "Not yet")
+    khalid.click("Register")
+    expect khalid.texts(css(".what")) == ["Idris · Al-Mulk 30 to Al-Qalam 1"]
+    expect notes(khalid) == [
+      heard_on_monday,
+      "Moved by Bilal on Mar 2, 2027, 9:00 AM, from Yusuf to Zayd",
+      "Moved by Teacher on Mar 3, 2027, 9:00 AM, from Zayd to Idris",
+      "Struck out by Teacher on Mar 3, 2027: He was prompted.",
+    ]
+  })
+}
+
+test "an entry that comes back takes its line's place, and one that leaves again has one line" {
+  play(() => {
+    (school, (zayd, zayd_id)) = (full_school(), enrolled("Zayd"))
+    _ = hear(school, 114, 1, 114, 6)
+    move(school.teacher, newest(school), zayd_id)
+    wait(1h)
+    move(school.bilal, newest(school), school.yusuf_id)
+    expect move(school.teacher, newest(school), school.bilal_id) fails e and e.kind is :invalid
+    (of_yusuf, of_zayd) = (school.yusuf.open_tab("/"), zayd.open_tab("/"))
+    expect verses_of(school, [school.yusuf_id, zayd_id]) == [6, 0]
+    expect notes(of_yusuf) == [heard_on_monday, "Moved by Bilal on Mar 1, 2027, 10:00 AM"]
+    expect notes(of_zayd) == [heard_on_monday, "Moved away by Bilal on Mar 1, 2027, 10:00 AM"]
+    expect school.bilal.send(Server.register.of_student(school.bilal_id, none, "")).entries
+      .is_empty()
+
+    wait(1h)
+    move(school.teacher, newest(school), zayd_id)
+    wait(5s)
+    expect notes(of_yusuf) == [heard_on_monday, "Moved away by Teacher on Mar 1, 2027, 11:00 AM"]
+    expect notes(of_zayd) == [heard_on_monday, "Moved by Teacher on Mar 1, 2027, 11:00 AM"]
+    expect notes(school.teacher.open_tab("/register"))[1..] == [
+      "Moved by Teacher on Mar 1, 2027, 9:00 AM, from Yusuf to Zayd",
+      "Moved by Bilal on Mar 1, 2027, 10:00 AM, from Zayd to Yusuf",
+      "Moved by Teacher on Mar 1, 2027, 11:00 AM, from Yusuf to Zayd",
+    ]
+  })
+}
+
+test "a line can't be struck out or moved, and its student isn't told where the entry is" {
+  play(() => {
+    (school, (_, zayd_id), (_, idris_id)) = (School(), enrolled("Zayd"), enrolled("Idris"))
+    _ = school.hear(school.bilal, 1, 10)
+    move(school.bilal, newest(school), zayd_id)
+    saved = newest(school)
+    line = copy school.yusuf.send(Server.register.of_student(school.yusuf_id, none, "")).entries[0]
+    expect strike(school.teacher, line) fails e and e.kind is :invalid
+    expect move(school.teacher, line, idris_id) fails e and e.kind is :invalid
+    hidden = "That entry isn't one that you can see."
+    expect strike(school.yusuf, line) fails e and e.message == hidden
+    expect move(school.yusuf, line, zayd_id) fails e and e.message == hidden
+    expect newest(school) == saved
+  })
+}
+
+test "a senior sees where an entry of their own went, until their appointment ends" {
+  play(() => {
+    (school, (khalid, khalid_id)) = (School(), enrolled("Khalid", :senior))
+    _ = school.bilal.send(Server.entries.record(khalid_id, school.mulk, 1, 10))
+    move(school.bilal, newest(school), school.yusuf_id)
+    tab = khalid.open_tab("/students/{khalid_id}")
+    expect notes(tab).last() == "Moved by Bilal on Mar 1, 2027, 9:00 AM, from Khalid to Yusuf"
+    school.teacher.send(Server.people.set_senior(khalid_id, false))
+    tab.reload()
+    expect notes(tab) == [heard_on_monday, "Moved away by Bilal on Mar 1, 2027, 9:00 AM"]
+  })
+}
