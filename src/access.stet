@@ -40,10 +40,16 @@ pub fn trace_on(user: User, student_id: Str, stored: Private<Entry>) -> Trace? {
   if not may_see(user, student_id) or stored.owner == student_id { return none }
   entry = try stored.read(private_rows.read_as(stored.owner))
   departure = try entry.departure_from(student_id)
-  Trace { verses: entry.verses, listener_id: entry.listener_id, heard_at: entry.heard_at, departure }
+  Trace {
+    verses: entry.verses,
+    listener_id: entry.listener_id,
+    heard_at: entry.heard_at,
+    departure,
+  }
 }
 
-// A move names the student whom the entry left, so a student is given none, even of their own entry.
+// A move names the student whom the entry left, so a student is given none, even of their own
+// entry.
 pub fn moves_of(user: User, stored: Private<Entry>) -> List<Move> {
   if not roles.is_listener(user.role) { return [] }
   entry = open(user, stored) else panic("a listener sees every entry")

@@ -77,6 +77,51 @@ test "a student can't tell whether an entry was moved between two others" with s
   })
 }
 
+test "a student can't tell whose record their entry went to, or came from" with scenarios {
+  set_time_limit(5m)
+  is_leaving = each(true, false)
+  two_worlds.run(play, worlds => {
+    (school, (_, zayd_id), (_, idris_id)) = (School(), enrolled("Zayd"), enrolled("Idris"))
+    _ = worlds.secretly_either(
+      owner: school.bilal,
+      outsiders: [copy school.yusuf],
+      () => move_between(school, zayd_id, is_leaving),
+      () => move_between(school, idris_id, is_leaving),
+    )
+  })
+}
+
+// Has Bilal record an entry and move it, from Yusuf to the other student or the other way round.
+fn move_between(school: School, other_id: Text, is_leaving: Bool) -> scenarios.Reply {
+  (from_id, to_id) = if is_leaving {
+    (school.yusuf_id, other_id)
+  } else {
+    (other_id, school.yusuf_id)
+  }
+
+  id = school.bilal.send(Server.entries.record(from_id, school.mulk, 1, 10))
+  school.bilal.post_call(Server.entries.move(id, to_id))
+}
+
+test "a student can't tell whether an entry was moved again or struck out after it left them"
+    with scenarios {
+  set_time_limit(5m)
+  is_a_strike = each(false, true)
+  two_worlds.run(play, worlds => {
+    (school, (zayd, zayd_id), (_, idris_id)) = (School(), enrolled("Zayd"), enrolled("Idris"))
+    id = school.hear(school.bilal, 1, 10)
+    school.bilal.send(Server.entries.move(id, zayd_id))
+    seen = newest_move_id(school.teacher)
+    _ = worlds.secretly(owner: zayd, outsiders: [copy school.yusuf], () => {
+      if is_a_strike {
+        return school.teacher.post_call(Server.entries.strike_out(id, "He was prompted.", seen))
+      }
+
+      school.teacher.post_call(Server.entries.move(id, idris_id, seen))
+    })
+  })
+}
+
 const only_for_teachers =
   "/_calls/people/* /_calls/chapters/* except /_calls/chapters/list /_calls/chapters/one"
 

@@ -70,6 +70,12 @@ test "of two moves and a strike at the same time, just one is saved" with scenar
     ids = Set.of([copy school.yusuf_id, zayd_id, idris_id])
     expect school.teacher.send(Server.roster.summaries(ids)).map(it => it.verses_heard)
       == [0] + replies[1..].map(reply => if reply.status() == 200 { 10 } else { 0 })
+
+    movers = [none, some("Bilal"), some("Teacher")]
+    winner = replies.find_where(reply => reply.status() == 200) else panic("one was saved")
+    left = school.teacher.send(Server.register.of_student(school.yusuf_id, none, "")).entries
+    expect left.map(it => (it.moved_away?.by_name, it.transfers.size))
+      == [(movers[winner], min(winner, 1))]
   })
 }
 

@@ -11,7 +11,6 @@ import ./main { play }
 import ./moves { move, newest, strike, verses_of }
 import ./people { enrolled }
 import ./register
-import ./roster
 import ./run_on { full_school, hear, id_of, suggestion, totals }
 
 with scenarios, test_tabs

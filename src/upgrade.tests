@@ -246,3 +246,97 @@ test "chapters that an earlier release recorded separately have unheard joins be
     }
   })
 }
+
+// ## An entry from when a move didn't keep whom it came from
+
+data EarlierMove { id: Text, by_id: Text, at: Moment }
+
+data MovedEntry {
+  verses: state.Range,
+  listener_id: Text,
+  heard_at: Moment,
+  strike: state.Strike? = none,
+  last_move: EarlierMove? = none,
+}
+
+MovedEntry is store.Row {
+  version = 2
+
+  fn upgrade(take _old: EarlierEntry) -> MovedEntry { panic("that release starts with no data") }
+}
+
+type StateWithMoves {
+  names: store.Table<Text, Text> = store.Table(),
+  chapters: store.Table<Text, Chapter> = store.Table(),
+  entries: store.Table<Text, Private<MovedEntry>> = store.Table(),
+}
+
+StateWithMoves is store.Tables
+
+StateWithMoves is saved_state.Stored {
+  keeps_members = true
+
+  fn rules(_before: StateWithMoves, _after: StateWithMoves, edit _tx: Tx) {}
+}
+
+// Bilal has recorded Al-Fil 1–5 for Yusuf, and moved it to Zayd.
+fn release_with_a_move() -> u8 {
+  earlier = saved_state.Database<StateWithMoves>.new()
+  with saved_state.Store = earlier.open(state.store_options) {
+    password = members.hash_password("a-password", earlier)
+    earlier.change(rules.no_caller(), (edit db, edit tx) => {
+      var ids = Map<Text, Text>()
+      for name in ["Bilal", "Yusuf", "Zayd"] {
+        ids[name] = members.add_account(edit tx, name, password, earlier).id
+        db.names.put(ids[name], name)
+      }
+
+      for number in 1..=114 { db.chapters.put("{number}", standard_chapter(number)) }
+      id = tx.new_id()
+      entry = MovedEntry {
+        verses: state.Range { chapter_ids: ["105"], first: 1, last: 5 },
+        listener_id: ids["Bilal"],
+        heard_at: Moment.epoch() + 1h,
+        last_move: EarlierMove { id: tx.new_id(), by_id: ids["Bilal"], at: Moment.epoch() + 2h },
+      }
+
+      db.entries.insert(id, Private(ids["Zayd"], entry))
+    }) catch e {
+      panic("{e}")
+    }
+  }
+
+  0
+}
+
+test "a move that an earlier release saved leaves no line, and doesn't say whom it came from"
+    with test_tabs {
+  scenarios.run(
+    main.main,
+    autostart: false,
+    settings: ["TEACHER_USERNAME=teacher", "TEACHER_PASSWORD=a-password"],
+    other_programs: _ => release_with_a_move(),
+    () => {
+      _ = run_command("", program: "earlier")
+      start([])
+      (teacher, (_, idris_id)) = (signed_in("teacher"), people.enrolled("Idris"))
+      (yusuf, zayd) = (signed_in("Yusuf").open_tab("/"), signed_in("Zayd").open_tab("/"))
+      (heard, moved) =
+        ("Heard by Bilal on Jan 1, 1970, 1:00 AM", "Moved by Bilal on Jan 1, 1970, 2:00 AM")
+      expect totals(zayd)[0] == "5" and zayd.texts(css(".entries small")) == [heard, moved]
+      expect yusuf.is_visible("There are no entries yet.")
+
+      entry = copy teacher.send(Server.register.of_school(none, "")).entries[0]
+      teacher.send(Server.entries.move(entry.id, idris_id, entry.last_move?.id))
+      for tab in [yusuf, zayd] { tab.reload() }
+      expect yusuf.is_visible("There are no entries yet.")
+      expect zayd.texts(css(".entries small"))
+        == [heard, "Moved away by Teacher on Mar 1, 2027, 9:00 AM"]
+      expect teacher.open_tab("/register").texts(css(".entries small")) == [
+        heard,
+        "{moved}, to Zayd",
+        "Moved by Teacher on Mar 1, 2027, 9:00 AM, from Zayd to Idris",
+      ]
+    },
+  )
+}

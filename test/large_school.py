@@ -1,8 +1,8 @@
 #!/usr/bin/env python3
 """Has each student recite the whole Quran to the built server, ten verses at a time, and checks
 the listeners' list. It then corrects the busiest chapter, has each recite it all in one go, moves
-those entries to one student, and closes the account of the teacher who gave every code.
-To try a larger school, set STUDENTS."""
+those entries to one student, passes one of them round the whole school, and closes
+the account of the teacher who gave every code. To try a larger school, set STUDENTS."""
 import http.client
 import json
 import os
@@ -103,6 +103,20 @@ def check_school(teacher):
     assert [row["open_joins"] for row in summaries] == [0] + [len(passages) - 1] * (STUDENTS - 1)
     page = teacher.call("register/of_student", student_id=ids[0], chapter_id=baqarah["id"], cursor="")
     assert [entry["id"] for entry in page["entries"]] == whole_ids[1:11], page
+
+    def first_listed(student_id):
+        return teacher.call("register/of_student", student_id=student_id, chapter_id=baqarah["id"], cursor="")["entries"][0]
+
+    route, seen = ids + ids[:1], None
+    for student_id in route[1:]:
+        started = time.monotonic()
+        teacher.call("entries/move", id=whole_ids[0], student_id=student_id, seen_move_id=seen)
+        seen = first_listed(student_id)["last_move"]["id"]
+    print(f"an entry of 114 chapters was moved past {STUDENTS - 1} lines in {time.monotonic() - started:.3f} s")
+    for number, student_id in enumerate(ids[1:], 1):
+        line = first_listed(student_id)
+        assert [(move["from"]["id"], move["to"]["id"]) for move in line["transfers"]] == list(zip(route, route[1:]))
+        assert line["moved_away"]["id"] == line["transfers"][number]["id"], line
 
     started = time.monotonic()
     change = {"was": change["now"], "now": change["now"] | {"verse_count": 287}}
