@@ -1,5 +1,6 @@
 // Moving an entry to the student who really recited.
 import test_tabs { BrowserTab, css }
+import unicode
 import server/scenarios { TestClient, anonymous, becomes_true, kill, start, wait }
 import ./account { signed_in }
 import ./entries { School }
@@ -379,5 +380,33 @@ test "the form offers just the students whom the entry can go to, with the name 
     tab.press("enter")
     tab.click("Move it")
     expect newest(school).student.name == "Alim"
+  })
+}
+
+test "Enter picks the student whose name was typed, however it's spaced there or where it's saved" {
+  play(() => {
+    school = full_school()
+    names = [
+      ("Abdul  Rahman", "Abdul Rahman"),
+      (" Umar", "Umar"),
+      ("Hasan ", "Hasan"),
+      ("Abdul Rahman Khan", "Abdul Rahman Khan"),
+      ("Umar Farooq", "Umar Farooq"),
+      ("Hasán", "Hasán"),
+    ]
+    for i, (saved, _) in names {
+      _ = school.teacher.send(Server.people.add(saved, "student{i}", :student))
+    }
+
+    tab = school.teacher.open_tab("/students/{school.yusuf_id}")
+    for (saved, name) in names {
+      for typed in [Text(name), unicode.lower(name), name.replace(" ", "  ")] {
+        _ = hear(school, 114, 1, 114, 6)
+        tab.reload()
+        choose(tab, "An-Nas 1–6", typed)
+        tab.click("Move it")
+        expect newest(school).student.name == saved
+      }
+    }
   })
 }
