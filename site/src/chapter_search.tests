@@ -1,3 +1,5 @@
+import ./spellings { Quirks, similar_names, spelled }
+
 fn numbers_found(typed: Str) -> List<Int> {
   chapters = [
     Chapter { number: 15, name: "الحجر", verse_count: 99 },
@@ -39,4 +41,16 @@ test "a name that's typed in full still comes first" {
   expect names_found(["An-Nasr", "An Nas"], each("annas", "nas", "an-nas")) == ["An Nas", "An-Nasr"]
   expect names_found(["Al-Alaq", "Al-A'la"], "ala") == ["Al-A'la", "Al-Alaq"]
   expect names_found(["Al-Mulk", "Al Mulk"], "al mulk") == ["Al Mulk", "Al-Mulk"]
+}
+
+test "a chapter's whole name puts it first, however it was saved and however it's typed" (
+  saved: Quirks,
+  others: Quirks,
+  typed: Quirks,
+) {
+  for wanted in similar_names {
+    names = similar_names.map(name => spelled(name, if name == wanted { saved } else { others }))
+    expect names_found(names.map(it => it[..]), spelled(wanted, typed)).first()
+      == spelled(wanted, saved)
+  }
 }
