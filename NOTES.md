@@ -19,7 +19,8 @@ There are none.
 Nobody joins by themselves, and someone who isn't signed in sees nothing. A senior sees every student's record.
 
 ### Names
-- No two open accounts have the same name, whatever its case, its spacing or any characters that aren't drawn. Nobody is given a name that has nothing to see. An account isn't reopened until its name is free. Namesakes who are already saved stay until a teacher renames one. Accents and vowel marks tell names apart, and so do different letters that look alike, such as the Arabic and Persian yeh.
+- No two open accounts have the same name, whatever its case, its spacing or any characters that aren't drawn. Nobody is given a name that has nothing to see. An account isn't reopened until its name is free. Namesakes who are already saved stay until a teacher renames one. Accents and vowel marks tell names apart, and so do different letters that look alike, such as the Arabic and Persian yeh, an apostrophe's shape and a stretched letter.
+- If a student's or a chapter's whole name is typed, Enter picks that one, if it can be chosen. Whatever doesn't tell two names apart makes no difference to that, in the saved name or the typed one.
 
 ### Codes
 - No code works once the account of the teacher who gave it has been closed, whoever it was for. It's refused in the same words as any wrong code, and reopening the account doesn't bring it back.

@@ -3,10 +3,11 @@ import calls { Edit, Seen }
 import fields
 import server/backend { Staff, Tx, User }
 import ../share/citations { isolated }
+import ../share/names { as_seen }
 import ../share/quran { Chapter }
 import ../share/standard_chapters { Portion, standard_chapter }
 import ./access
-import ./state { as_seen, Range, State }
+import ./state { Range, State }
 
 pub data ListedChapter { key id: Text, chapter: Chapter }
 

@@ -410,3 +410,18 @@ test "Enter picks the student whose name was typed, however it's spaced there or
     }
   })
 }
+
+test "a name that's typed as it's shown can be confirmed without Enter, however it's spaced where it's saved" {
+  play(() => {
+    school = School()
+    saved = each("Abu Bakr", " Abu  Bakr ")
+    _ = school.teacher.send(Server.people.add(saved, "abubakr", :student))
+    _ = school.hear(school.bilal, 1, 10)
+    tab = school.teacher.open_tab("/register")
+    tab.click("Wrong student for Al-Mulk 1–10")
+    tab.type("The right student", "Abu Bakr")
+    tab.press("tab")
+    tab.click("Move it")
+    expect newest(school).student.name == saved
+  })
+}

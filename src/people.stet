@@ -4,10 +4,11 @@ import calls { Edit }
 import fields
 import server/backend { ShownOnce, Staff, Tx }
 import server/members { Member, Members }
+import ../share/names { as_seen }
 import ./access
 import ./account_changes
 import ./roles { Role }
-import ./state { as_seen, database, State }
+import ./state { database, State }
 
 pub type Name = state.Name
 

@@ -2,29 +2,18 @@
 // synced to a log on disk before the reply is sent.
 part rules
 
-import unicode
 import server/members
 import server/private_rows { Private }
 import server/saved_state { Tx }
 import server/store
 import ../share/citations { Citation, Place }
+import ../share/names { as_seen }
 import ../share/quran { Chapter, Verse }
 import ./roles { Role }
 
 // A form shows the message that follows each `where`.
 pub type Name = Text
   where not it.is_blank() and it.char_count() <= 100, "Enter a name of up to 100 characters."
-
-// What a listener has to go by. It's the same for names that differ only in case, in spacing, in
-// characters that aren't drawn, or in how their letters are encoded.
-pub fn as_seen(name: Str) -> Text {
-  var drawn = ""
-  for character in name.chars {
-    if not unicode.is_default_ignorable(character) { drawn.push_char(character) }
-  }
-
-  unicode.name_key(unicode.words(unicode.nfkc(drawn)).join(" "))
-}
 
 pub data ChapterIndexes { number: store.Index<Int> }
 

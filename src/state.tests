@@ -48,12 +48,6 @@ test "nobody is given the name of an open account" {
     == "nobody is given the name of an open account"
 }
 
-// Arabic that's copied from a PDF often has a character for each shape of a letter.
-expect as_seen("\u{fef3}\u{feee}\u{feb3}\u{fed2}") == as_seen("يوسف")
-
-expect as_seen(each("Abdal Aziz", "Abd Alaziz", "Abd al-Aziz", "Abd al Azīz"))
-  != as_seen("Abd al Aziz")
-
 test "a code carries the name of the teacher who gave it" {
   rule = "a code carries the name of the teacher who gave it"
   expect broken_rule("idris", :teacher, db => db.codes.put("yusuf", :given_by("idris"))) is none

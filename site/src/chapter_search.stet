@@ -1,5 +1,6 @@
 // Finding a chapter by what a listener types.
 import text_search
+import ../../share/names { as_seen }
 import ../../share/quran { Chapter }
 import ../../src/chapters { ListedChapter }
 
@@ -13,27 +14,30 @@ pub fn matches(chapters: [ListedChapter], typed: Str) -> List<ListedChapter> {
   found.sorted_by(it => distance(it.chapter, typed))
 }
 
-// Two chapters' names may differ only in what's ignored, so the very spelling comes first.
+// Two chapters' names may differ only in what's ignored, so the very name comes first.
 fn distance(chapter: Chapter, typed: Str) -> Int {
-  if text_search.fold(typed.trim()) == text_search.fold(chapter.name.trim()) { return 0 }
+  if as_seen(typed) == as_seen(chapter.name) { return 0 }
+  if folded(typed) == folded(chapter.name) { return 1 }
   (wanted, name) = (letters(typed), words(chapter.name))
-  if wanted == name.join("") or wanted == "{chapter.number}" { return 1 }
+  if wanted == name.join("") or wanted == "{chapter.number}" { return 2 }
   for skipped in 1..name.size {
-    if wanted == name[skipped..].join("") { return 2 }  // It was typed without its article.
+    if wanted == name[skipped..].join("") { return 3 }  // It was typed without its article.
   }
 
-  3
+  4
 }
+
+fn folded(text: Str) -> Text { text_search.fold(as_seen(text)) }
 
 fn letters(text: Str) -> Text { words(text).join("") }
 
 // A phone curls an apostrophe as it's typed, and a pasted name may have a scholar's ʿ or ʾ.
 fn words(text: Str) -> List<Text> {
   var spaced = ""
-  for character in text_search.fold(text).chars {
+  for character in folded(text).chars {
     match character {
       '\'' | '`' | '‘' | '’' | 'ʼ' | 'ʻ' | 'ʿ' | 'ʾ' => {}
-      '-' | '‐' | '‑' | '–' | '\u{a0}' => spaced.push(' ')
+      '-' | '‐' | '–' => spaced.push(' ')
       else => spaced.push_char(character)
     }
   }

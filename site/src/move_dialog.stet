@@ -1,10 +1,12 @@
 // The form in which an entry is moved to the student who really recited.
 import locale
 import text_search
+import unicode
 import widgets/combobox
 import widgets/dialog
 import widgets/toasts
 import ../../share/citations { isolated }
+import ../../share/names { as_seen }
 import ../../src/entries
 import ../../src/register { Named, ShownEntry }
 import ../../src/roster
@@ -60,15 +62,22 @@ pub view MoveDialog(entry: ShownEntry, on.close) {
   </dialog.Dialog>
 }
 
-// Enter picks the first, so Ali comes before Alim, and both come before Abd al-Alim.
+// Enter picks the first, so Ali comes before Alī and Alim, and they come before Abd al-Alim.
+// Namesakes that an earlier release saved can still be told apart by their very spelling.
 fn options_for(entry: ShownEntry, students: [Named], typed: Str) -> List<combobox.Option> {
-  wanted = typed.trim()
+  wanted = as_seen(typed)
   students
     .filter(it => it.id != entry.student.id and it.id != entry.listener.id)
-    .filter(it => text_search.contains(it.name, wanted))
+    .filter(it => text_search.contains(as_seen(it.name), wanted))
     .sorted_by(it => {
-      folded = text_search.fold(it.name)
-      (it.name != wanted, not folded.starts_with(text_search.fold(wanted)), folded)
+      name = as_seen(it.name)
+      folded = text_search.fold(name)
+      (
+        name != wanted,
+        it.name != typed.trim(),
+        not folded.starts_with(text_search.fold(wanted)),
+        folded,
+      )
     })
-    .map(it => combobox.Option { value: it.id, label: it.name })
+    .map(it => combobox.Option { value: it.id, label: unicode.words(it.name).join(" ") })
 }
