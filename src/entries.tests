@@ -1,9 +1,11 @@
 import test_tabs { css }
 import server/scenarios { TestClient, anonymous }
+import ../share/quran { Chapter }
 import ./account { signed_in }
 import ./chapters { al_mulk, ya_sin }
 import ./main { play }
 import ./people { enrolled }
+import ./register
 import ./roles { Role }
 import ./roster
 import ./students
@@ -282,5 +284,28 @@ test "Enter picks each chapter of the Quran by its number, its name, or its name
     }
 
     expect mistaken == []
+  })
+}
+
+test "Enter picks a chapter by its Arabic name, with or without the article, or by its number"
+    with test_tabs {
+  play(() => {
+    (teacher, (_, yusuf_id)) = (signed_in("teacher"), enrolled("Yusuf"))
+    hijr = teacher.send(Server.chapters.add(Chapter { number: 15, name: "الحجر", verse_count: 99 }))
+    hajj = teacher.send(Server.chapters.add(Chapter { number: 22, name: "الحج", verse_count: 78 }))
+    tab = teacher.open_tab("/students/{yusuf_id}")
+    for (id, spellings) in [(hajj, ["حج", "الحج", "22"]), (hijr, ["حجر", "الحجر", "15"])] {
+      for typed in spellings {
+        tab.click("Record a recitation")
+        tab.type("Chapter", typed)
+        tab.press("enter")
+        tab.type("From verse", "1")
+        tab.type("To verse", "5")
+        tab.click("Record")
+        expect tab.count(css("dialog")) == 0
+        expect teacher.send(Server.register.of_school(none, "")).entries[0].verses.from.chapter_id
+          == id
+      }
+    }
   })
 }
