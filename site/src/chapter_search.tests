@@ -54,3 +54,36 @@ test "a chapter's whole name puts it first, however it was saved and however it'
       == spelled(wanted, saved)
   }
 }
+
+const arabic_names: List<Text> = [
+  "الفاتحة", "البقرة", "آل عمران", "النساء", "المائدة", "الأنعام", "الأعراف", "الأنفال", "التوبة",
+  "يونس", "هود", "يوسف", "الرعد", "إبراهيم", "الحجر", "النحل", "الإسراء", "الكهف",
+  "مريم", "طه", "الأنبياء", "الحج", "المؤمنون", "النور", "الفرقان", "الشعراء", "النمل",
+  "القصص", "العنكبوت", "الروم", "لقمان", "السجدة", "الأحزاب", "سبأ", "فاطر", "يس",
+  "الصافات", "ص", "الزمر", "غافر", "فصلت", "الشورى", "الزخرف", "الدخان", "الجاثية",
+  "الأحقاف", "محمد", "الفتح", "الحجرات", "ق", "الذاريات", "الطور", "النجم", "القمر",
+  "الرحمن", "الواقعة", "الحديد", "المجادلة", "الحشر", "الممتحنة", "الصف", "الجمعة", "المنافقون",
+  "التغابن", "الطلاق", "التحريم", "الملك", "القلم", "الحاقة", "المعارج", "نوح", "الجن",
+  "المزمل", "المدثر", "القيامة", "الإنسان", "المرسلات", "النبأ", "النازعات", "عبس", "التكوير",
+  "الانفطار", "المطففين", "الانشقاق", "البروج", "الطارق", "الأعلى", "الغاشية", "الفجر", "البلد",
+  "الشمس", "الليل", "الضحى", "الشرح", "التين", "العلق", "القدر", "البينة", "الزلزلة",
+  "العاديات", "القارعة", "التكاثر", "العصر", "الهمزة", "الفيل", "قريش", "الماعون", "الكوثر",
+  "الكافرون", "النصر", "المسد", "الإخلاص", "الفلق", "الناس",
+]
+
+// In one order or the other, each name comes after any that has its letters.
+test "every Arabic name puts its chapter first, with or without its article, however that's written" {
+  article = each("ال", "الْ", "ٱلْ", "ال ")
+  (title, is_reversed) = (each("", "سورة "), each(false, true))
+  saved = arabic_names.map(name => match name.strip_prefix("ال") {
+    some(rest) => "{title}{article}{rest}"
+    none => "{title}{name}"
+  })
+
+  listed = if is_reversed { saved.reversed() } else { copy saved }
+  for i, name in arabic_names {
+    for typed in [name[..], name.strip_prefix("ال") else name] {
+      expect names_found(listed.map(it => it[..]), typed).first() == saved[i]
+    }
+  }
+}
