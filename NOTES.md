@@ -76,7 +76,7 @@ Nobody joins by themselves, and someone who isn't signed in sees nothing. A seni
 - A student can be recorded before they've ever signed in, but not once their account is closed, and the page doesn't offer it. They then leave the list of students, and their record stays, with a link from People, and says that their account is closed.
 - Each chapter has its own number, from 1 to 114, and up to 300 verses. Adding a juz uses the Kufan counts (Hafs), and leaves alone any chapter that's already there. If it would repeat a name, it adds nothing, and names a chapter that's in the way.
 - The question before a chapter is corrected gives its old and new number and name, and how many entries go with it, and says to add a different chapter instead. Even a change of case asks. Declining saves nothing, and leaves the form open. If another entry is made while the page is asking, it asks again.
-- In the form for recording, Enter picks the chapter whose number or name was typed, with or without its article, before any whose name only contains those letters. It ignores hyphens, spaces and apostrophes. The form shows each chosen chapter's last verse.
+- In the form for recording, Enter picks the chapter whose number or name was typed, with or without its article, before any whose name only contains those letters. It ignores hyphens, spaces and apostrophes. In Arabic the article is `ال`, which may have an alif wasla. The form shows each chosen chapter's last verse.
 - A teacher's role never changes, and a student doesn't become a teacher.
 - If the server's settings add a teacher while someone is called "Teacher", the new one is "Teacher 2", and so on.
 - Codes go on paper, and a teacher whose account is open is trusted with them.

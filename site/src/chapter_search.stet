@@ -38,9 +38,11 @@ fn words(text: Str) -> List<Text> {
     match character {
       '\'' | '`' | '‘' | '’' | 'ʼ' | 'ʻ' | 'ʿ' | 'ʾ' => {}
       '-' | '‐' | '–' => spaced.push(' ')
+      'ٱ' => spaced.push_char('ا')  // The Quran spells the article with an alif wasla.
       else => spaced.push_char(character)
     }
   }
 
-  spaced.words().list().map(word => Text(word))
+  // Arabic writes the article as part of the next word.
+  " {spaced}".replace(" ال", " ال ").words().list().map(word => Text(word))
 }
