@@ -278,3 +278,34 @@ test "with no settings, the server starts and nobody can get in" with scenarios,
     expect tab.is_visible("Those details don't match an account.")
   })
 }
+
+test "an open dialog is printed by itself, and the screen is printed once it's closed"
+    with scenarios, test_tabs {
+  set_time_limit(2m)
+  play(() => {
+    school = mid_term()
+    record = "/students/{school.yusuf_id}"
+    tab = school.teacher.open_tab("/")
+    for (address, labels) in [
+      ("/people", ["Manage Yusuf", "Give a new code", "Make a code"].list()),
+      ("/people", ["Manage Yusuf", "Close account"].list()),
+      ("/people", ["Add a person"].list()),
+      ("/register", ["Strike out Ya-Sin 1–6"].list()),
+      (record, ["Wrong student for Ya-Sin 1–6"].list()),
+      (record, ["Record a recitation"].list()),
+    ] {
+      tab.visit(address)
+      tab.set_printing(true)
+      expect tab.bounding_boxes(css("h1")).size == 1
+      tab.set_printing(false)
+      for label in labels { tab.click(label) }
+
+      // Whatever took up room behind it could run on to another sheet.
+      tab.set_printing(true)
+      dialog = tab.bounding_box(css("dialog"))
+      expect tab.bounding_boxes(css("html, main")).all(it => it.height <= dialog.height)
+      expect tab.bounding_boxes(css("h1, table, .entries, .brand")).is_empty()
+      tab.set_printing(false)
+    }
+  })
+}
