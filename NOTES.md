@@ -86,4 +86,5 @@ Nobody joins by themselves, and someone who isn't signed in sees nothing. A seni
 - A code that ended at the upgrade is refused like any wrong one, except that a password that's too short is refused first.
 - Someone whose code has only run out still shows as waiting to use it, and is named when its giver's account is closed.
 - A slip stays on People until the teacher closes it, signs out or reloads the page. Several are shown in turn.
+- A slip prints on one sheet, of A4 or Letter, with nothing of the screen behind it. Any other open dialog is printed by itself too.
 - A session lasts twelve hours, since computers are shared.

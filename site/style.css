@@ -44,3 +44,11 @@ hgroup > p:first-child { margin-block-end: 0.4rem }
 .sign-in-again[open] { display: grid; gap: 1rem }
 .sign-in-again > .row { order: -1 }
 .sign-in-again::backdrop { background: var(--background) }
+
+/* The look prints a dialog over a white cover. What's under that would still take up sheets, and
+   would be in a PDF. */
+@media print {
+  body:has(dialog:modal) :not(dialog:modal, dialog:modal *, :has(dialog:modal)) {
+    display: none !important;
+  }
+}

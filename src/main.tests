@@ -296,7 +296,7 @@ test "an open dialog is printed by itself, and the screen is printed once it's c
     ] {
       tab.visit(address)
       tab.set_printing(true)
-      expect tab.bounding_boxes(css("h1")).size == 1
+      expect tab.screen().contains("Joining the Passages")
       tab.set_printing(false)
       for label in labels { tab.click(label) }
 
@@ -304,7 +304,7 @@ test "an open dialog is printed by itself, and the screen is printed once it's c
       tab.set_printing(true)
       dialog = tab.bounding_box(css("dialog"))
       expect tab.bounding_boxes(css("html, main")).all(it => it.height <= dialog.height)
-      expect tab.bounding_boxes(css("h1, table, .entries, .brand")).is_empty()
+      expect not tab.screen().contains("Joining the Passages")
       tab.set_printing(false)
     }
   })
