@@ -425,3 +425,24 @@ test "a name that's typed as it's shown can be confirmed without Enter, however 
     expect newest(school).student.name == saved
   })
 }
+
+test "an older page whose only entry is moved says that there are no older ones" {
+  play(() => {
+    (school, _, (_, idris_id)) = (full_school(), enrolled("Zayd"), enrolled("Idris"))
+    for verse in 1..=11 { _ = school.hear(school.bilal, verse, verse) }
+    tab = school.teacher.open_tab("/students/{school.yusuf_id}{each("", "/{school.mulk}")}")
+    tab.click("Older entries")
+    choose(tab, "Al-Mulk 1", "Zayd")
+    tab.click("Move it")
+    for _ in 0..2 {
+      expect tab.is_visible("There are no older entries.")
+      tab.reload()
+    }
+
+    tab.click("Newest entries")
+    expect tab.texts(css(".what"))[..2] == ["Al-Mulk 1", "Al-Mulk 11"]
+    expect tab.texts(css(".moved-away .what")) == ["Al-Mulk 1"]
+    tab.visit("/students/{idris_id}")
+    expect tab.is_visible("There are no entries yet.")
+  })
+}
