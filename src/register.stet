@@ -14,8 +14,8 @@ pub data ShownMove { id: Text, by_name: Text, at: Moment }
 // A move as teachers and seniors see it. An earlier release didn't keep `from`.
 pub data Transfer { key id: Text, by_name: Text, at: Moment, from: Named?, to: Named }
 
-// An entry, or the line that it left on `student`'s record. Only a line has `moved_away`, and it has
-// no `strike` or `last_move`.
+// An entry, or the line that it left on `student`'s record. Only a line has `moved_away`, and it
+// has no `strike` or `last_move`.
 pub data ShownEntry {
   key id: Text,
   student: Named,

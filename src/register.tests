@@ -91,3 +91,29 @@ test "the register reads from student to chapter to verses, though the student's
     expect student.x < tab.bounding_box(css(".what bdi", text: "Al-Mulk")).x
   })
 }
+
+test "a list only says that it has no entries if it has none, on whichever page it's emptied" {
+  play(() => {
+    (school, (_, zayd_id)) = (School(), people.enrolled("Zayd"))
+    (address, page_size) = each(
+      ("/students/{school.yusuf_id}", 10),
+      ("/students/{school.yusuf_id}/{school.mulk}", 10),
+      ("/register", 30),
+      ("/register?listener={school.bilal_id}", 30),
+    )
+    tab = school.teacher.open_tab(address)
+    expect tab.is_visible("There are no entries yet.") and not tab.is_visible("Newest entries")
+
+    page = each(1, 2)
+    ids = List.filled_by(page * page_size + 2, _ => school.hear(school.bilal, 1, 10))
+    tab.reload()
+    for _ in 0..page { tab.click("Older entries") }
+    for left in [1, 0] {
+      school.bilal.send(Server.entries.move(ids[left], zayd_id))
+      wait(5s)
+      expect tab.count(css(".entries li")) == left and tab.is_visible("Newest entries")
+      expect not tab.is_visible("There are no entries yet.")
+      expect tab.is_visible("There are no older entries.") == (left == 0)
+    }
+  })
+}
