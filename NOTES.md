@@ -70,6 +70,7 @@ Nobody joins by themselves, and someone who isn't signed in sees nothing. A seni
 - Every list places a moved entry by when it was last moved. "Last heard" goes by when each recitation was heard, and the register's list for one listener by who heard it.
 - The line for an entry that has left a record gives its verses, who heard them and when, and who last moved it away from that record, and when. It's placed by that move, on the record and on its screen for each of the entry's chapters. It shows no strike, even to a teacher. The register has no such lines, and lists an entry once.
 - Wherever an entry or its line is listed, teachers and seniors see every move, oldest first, with links to the two records. A student sees only who last moved an entry of theirs, and when.
+- An older page of a list that has become empty says "There are no older entries.", and still offers "Newest entries".
 - Someone's own move, from another tab, makes their open dialog out of date just as anyone else's does.
 - Under "Joins nobody has heard", the small line keeps each chapter's name with its verses, unless they're wider than the line.
 - A senior whose appointment ends can no longer strike out or move their entries, which still stand.

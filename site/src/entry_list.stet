@@ -13,7 +13,11 @@ pub view EntryList(page: EntryPage, edit cursor: Text, is_register: Bool = false
   var striking: ShownEntry? = none
   var moving: ShownEntry? = none
 
-  if page.entries.is_empty() { <p class="empty">"There are no entries yet."</p> }
+  if page.entries.is_empty() {
+    <p class="empty">
+      if @cursor == "" { "There are no entries yet." } else { "There are no older entries." }
+    </p>
+  }
   <ul class="list entries">
     for entry in page.entries {
       <EntryRow
