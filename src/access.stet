@@ -37,6 +37,11 @@ pub data Trace { verses: Range, listener_id: Text, heard_at: Moment, departure: 
 
 // It's none unless the entry has left this student's record, and is now another's.
 pub fn trace_on(user: User, student_id: Str, stored: Private<Entry>) -> Trace? {
+  claim if result is some(trace) {
+    trace.departure.from_id == student_id
+      and (student_id == user.id or roles.with_rank(user.role) is not :student)
+  }
+
   if not may_see(user, student_id) or stored.owner == student_id { return none }
   entry = try stored.read(private_rows.read_as(stored.owner))
   departure = try entry.departure_from(student_id)

@@ -44,6 +44,7 @@ export mutation record(
       and saved.heard_at == tx.now
       and saved.strike is none
       and saved.last_move is none
+      and saved.earlier_moves.is_empty()
   }
 
   claim if succeeds { db.entries.differs_only_at((old db).entries, result) }
@@ -178,13 +179,15 @@ export mutation move(
 
   // The student who was chosen has it, as it was heard, and no other entry changes.
   claim if succeeds {
-    (old db).saved_entry(id) is some((_, was))
+    (old db).saved_entry(id) is some((former_owner, was))
       and db.saved_entry(id) is some((owner, now))
       and owner == student_id
       and (now.verses, now.listener_id, now.heard_at) == (was.verses, was.listener_id, was.heard_at)
       and now.strike is none
       and now.last_move?.by_id == tx.user_id
       and now.last_move?.at == tx.now
+      and now.last_move?.from_id == former_owner
+      and now.earlier_moves == was.history()
   }
 
   claim db.entries.differs_only_at((old db).entries, id)

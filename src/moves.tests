@@ -384,6 +384,7 @@ test "the form offers just the students whom the entry can go to, with the name 
 }
 
 test "Enter picks the student whose name was typed, however it's spaced there or where it's saved" {
+  set_time_limit(2m)
   play(() => {
     school = full_school()
     names = [

@@ -35,7 +35,7 @@ pub data EntryPage { entries: List<ShownEntry>, next: Text? }
 export query of_school(user: User, db: State, listener_id: Text?, cursor: Text) -> EntryPage {
   claim succeeds == (roles.with_rank(user.role) is not :student)
   claim if succeeds {
-    every entry in result.entries { is_shown_as_saved(entry, db) }
+    every entry in result.entries { is_shown_as_saved(entry, db) and has_every_move(entry, db) }
   }
 
   access.check_is_listener(user)
@@ -59,7 +59,18 @@ export query of_student(
   claim succeeds == access.may_read(db, user, student_id)
   claim if succeeds {
     every entry in result.entries {
-      is_shown_as_saved(entry, db) and entry.student.id == student_id
+      entry.student.id == student_id and (is_shown_as_saved(entry, db) or is_a_line(entry, db))
+    }
+  }
+
+  // A student is told of no other record, and everyone else is told of each.
+  claim if succeeds {
+    every entry in result.entries {
+      if roles.with_rank(user.role) is :student {
+        entry.transfers.is_empty()
+      } else {
+        has_every_move(entry, db)
+      }
     }
   }
 
@@ -87,16 +98,50 @@ fn keyed(id: Text, row: Private<Entry>) -> (Text, Private<Entry>)? { (id, row) }
 spec fn is_shown_as_saved(listed: ShownEntry, db: State) -> Bool {
   (student_id, entry) = db.saved_entry(listed.id) else return false
   listed.student.id == student_id
-    and listed.verses.from.chapter_id == entry.verses.first_id()
+    and is_shown_as_heard(listed, entry)
+    and listed.strike?.at == entry.strike?.at
+    and listed.strike?.reason == entry.strike?.reason
+    and listed.last_move?.id == entry.last_move?.id
+    and listed.last_move?.at == entry.last_move?.at
+    and listed.moved_away is none
+}
+
+// Whether the entry has left that record, and this says when, and nothing of what came after.
+spec fn is_a_line(listed: ShownEntry, db: State) -> Bool {
+  (owner_id, entry) = db.saved_entry(listed.id) else return false
+  departure = entry.departure_from(listed.student.id) else return false
+  listed.student.id != owner_id
+    and is_shown_as_heard(listed, entry)
+    and listed.moved_away?.id == departure.id
+    and listed.moved_away?.at == departure.at
+    and listed.strike is none
+    and listed.last_move is none
+    and not listed.may_correct
+}
+
+spec fn is_shown_as_heard(listed: ShownEntry, entry: Entry) -> Bool {
+  listed.verses.from.chapter_id == entry.verses.first_id()
     and listed.verses.from.verse == entry.verses.first
     and listed.verses.to.chapter_id == entry.verses.last_id()
     and listed.verses.to.verse == entry.verses.last
     and listed.listener.id == entry.listener_id
     and listed.heard_at == entry.heard_at
-    and listed.strike?.at == entry.strike?.at
-    and listed.strike?.reason == entry.strike?.reason
-    and listed.last_move?.id == entry.last_move?.id
-    and listed.last_move?.at == entry.last_move?.at
+}
+
+spec fn has_every_move(listed: ShownEntry, db: State) -> Bool {
+  (owner_id, entry) = db.saved_entry(listed.id) else return false
+  are_transfers_of(listed.transfers, entry.history(), owner_id)
+}
+
+spec fn are_transfers_of(listed: [Transfer], moves: [Move], owner_id: Text) -> Bool {
+  listed.size == moves.size
+    and (every i, it in listed {
+      (it.id, it.at, it.from?.id) == (moves[i].id, moves[i].at, moves[i].from_id)
+    })
+    and (every i in 1..moves.size {
+      if moves[i].from_id is some(id) { listed[i - 1].to.id == id }
+    })
+    and if listed.last() is some(last) { last.to.id == owner_id }
 }
 
 fn shown(db: State, user: User, id: Str, stored: Private<Entry>) -> ShownEntry? {
@@ -141,6 +186,13 @@ fn shown_move(db: State, move: Move) -> ShownMove {
 }
 
 fn transfers(db: State, user: User, stored: Private<Entry>) -> List<Transfer> {
+  claim if roles.with_rank(user.role) is :student {
+    result.is_empty()
+  } else {
+    access.open(user, stored) is some(entry)
+      and are_transfers_of(result, entry.history(), stored.owner)
+  }
+
   moves = access.moves_of(user, stored)
   var found = List<Transfer>()
   for at, move in moves {

@@ -53,14 +53,21 @@ pub data Entry {
 
 // Oldest first. Each took it to the student whom the next took it from, and the last to its owner.
 pub fn Entry.moves(self) -> List<Move> {
+  claim result == @history()
+
   var moves = copy @earlier_moves
   if @last_move is some(move) { moves.push(move) }
   moves
 }
 
+pub spec fn Entry.history(self) -> [Move] {
+  if @last_move is some(move) { @earlier_moves + [move] } else { @earlier_moves }
+}
+
 // The last move that took it from this student's record.
 pub fn Entry.departure_from(self, student_id: Str) -> Move? {
-  copy @moves().last_where(it => it.from_id == student_id)
+  if @last_move?.from_id == student_id { return @last_move }
+  copy @earlier_moves.last_where(it => it.from_id == student_id)
 }
 
 pub Entry is store.Row {
@@ -287,11 +294,12 @@ pub State is saved_state.Stored {
     )
     proved require kept_dated
 
-    // Those rules look only at what changed. This says that they leave no way to a bad entry, or
-    // to one whose verses change under it.
+    // Those rules look only at what changed. This says that they leave no way to a bad entry, to
+    // one whose verses change under it, or to one that leaves a record without a word.
     if not tx.skips_proof {
       proved require if before.is_valid() { after.is_valid() }
       proved require if before.is_valid() { entries_keep_their_verses(before, after) }
+      proved require entries_leave_a_trace(before, after, tx)
     }
   }
 }

@@ -43,7 +43,11 @@ pub view EntryList(page: EntryPage, edit cursor: Text, is_register: Bool = false
 }
 
 view EntryRow(entry: ShownEntry, is_register: Bool, on.strike, on.move) {
-  <li tabindex="-1" class.struck={entry.strike is not none} class.moved-away={entry.moved_away is not none}>
+  <li
+    tabindex="-1"
+    class.struck={entry.strike is not none}
+    class.moved-away={entry.moved_away is not none}
+  >
     <div>
       <span class="what">
         if is_register { <StudentLink student={entry.student}/> " · " }
@@ -61,7 +65,9 @@ view EntryRow(entry: ShownEntry, is_register: Bool, on.strike, on.move) {
         " on {locale.date_time(entry.heard_at)}"
       </small>
       if entry.moved_away is some(move) {
-        <small class="departure">"Moved away by {move.by_name} on {locale.date_time(move.at)}"</small>
+        <small class="departure">
+          "Moved away by {move.by_name} on {locale.date_time(move.at)}"
+        </small>
       }
       if entry.transfers.is_empty() and entry.last_move is some(move) {
         <small>"Moved by {move.by_name} on {locale.date_time(move.at)}"</small>

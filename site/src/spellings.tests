@@ -28,14 +28,14 @@ pub fn spelled(name: Str, quirks: Quirks) -> Text {
 }
 
 table with_quirk(name: Str, quirk: Quirk) -> Text {
-  _ | :space_before => " {name}"
-  _ | :space_after => "{name} "
-  _ | :doubled_spaces => name.replace(" ", "  ")
-  _ | :no_break_spaces => name.replace(" ", "\u{a0}")
-  _ | :upper_case => unicode.upper(name)
-  _ | :lower_case => unicode.lower(name)
+  _ | :space_before      => " {name}"
+  _ | :space_after       => "{name} "
+  _ | :doubled_spaces    => name.replace(" ", "  ")
+  _ | :no_break_spaces   => name.replace(" ", "\u{a0}")
+  _ | :upper_case        => unicode.upper(name)
+  _ | :lower_case        => unicode.lower(name)
   _ | :mark_of_direction => "\u{200f}{name}"
-  _ | :soft_hyphen => name.replace("l", "l\u{ad}")
-  _ | :separate_accents => unicode.nfd(name)
-  _ | :shaped_letters => name.replace("ل", "\u{fee0}").replace("S", "\u{ff33}")
+  _ | :soft_hyphen       => name.replace("l", "l\u{ad}")
+  _ | :separate_accents  => unicode.nfd(name)
+  _ | :shaped_letters    => name.replace("ل", "\u{fee0}").replace("S", "\u{ff33}")
 }
