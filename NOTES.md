@@ -19,7 +19,7 @@ There are none.
 Nobody joins by themselves, and someone who isn't signed in sees nothing. A senior sees every student's record.
 
 ### Names
-- No two open accounts have the same name, whatever its case, its spacing or any characters that aren't drawn. Nobody is given a name that has nothing to see. An account isn't reopened until its name is free. Namesakes who are already saved stay until a teacher renames one. Accents and vowel marks tell names apart, and so do different letters that look alike, such as the Arabic and Persian yeh, an apostrophe's shape and a stretched letter.
+- No two open accounts have the same name, whatever its case, its spacing or any characters that aren't drawn. Nobody is given a name that has nothing to see. An account isn't reopened until its name is free. A new person may take a closed account's name. Namesakes who are already saved stay until a teacher renames one. Accents and vowel marks tell names apart, and so do different letters that look alike, such as the Arabic and Persian yeh, an apostrophe's shape and a stretched letter.
 - If a student's or a chapter's whole name is typed, Enter picks that one, if it can be chosen. Whatever doesn't tell two names apart makes no difference to that, in the saved name or the typed one.
 
 ### Codes
@@ -82,7 +82,7 @@ Nobody joins by themselves, and someone who isn't signed in sees nothing. A seni
 - If the server's settings add a teacher while someone is called "Teacher", the new one is "Teacher 2", and so on.
 - Codes go on paper, and a teacher whose account is open is trusted with them.
 - A code works once, within a week. A new code ends the old one, and the person's password.
-- Before a teacher's account is closed, the page names the other open accounts whose codes will end. A code that's given while it's asking ends too, and doesn't hold up the closing.
+- Before a teacher's account is closed, the page names the other open accounts whose codes will end, and not the accounts that they added. A code that's given while it's asking ends too, and doesn't hold up the closing.
 - Someone whose code was ended by a closing shows as "Needs a new code" until any teacher gives one, and can still be recorded. That includes someone whose own account was closed and reopened before they used their code.
 - A code that ended at the upgrade is refused like any wrong one, except that a password that's too short is refused first.
 - Someone whose code has only run out still shows as waiting to use it, and is named when its giver's account is closed.
