@@ -48,7 +48,7 @@ hgroup > p:first-child { margin-block-end: 0.4rem }
 /* The look prints a dialog over a white cover. What's under that would still take up sheets, and
    would be in a PDF. */
 @media print {
-  body:has(dialog:modal) :not(dialog:modal, dialog:modal *, :has(dialog:modal)) {
+  :has(dialog:modal) > :not(dialog:modal, :has(dialog:modal)) {
     display: none !important;
   }
 }
