@@ -1,12 +1,10 @@
 import server/access_test { Customer }
 import server/scenarios { anonymous }
 import server/two_worlds
-import ./account { signed_in }
 import ./chapters
-import ./entries { School }
-import ./main { play }
-import ./people { enrolled }
-import ./register
+import ./entries
+import ./helpers { School, enrolled, in_mulk, move, newest, play, signed_in }
+import ./people
 import ./roster
 
 // This finds each export by itself, and fails if a student can see or change what's another's, or
@@ -55,7 +53,7 @@ test "a student can't tell whether another was heard, or had an entry struck out
   two_worlds.run(play, worlds => {
     (school, (zayd, zayd_id)) = (School(), enrolled("Zayd"))
     _ = school.bilal.send(Server.entries.record(zayd_id, school.mulk, 1, 10))
-    earlier = school.hear(school.bilal, 1, 10)
+    earlier = school.hear(school.bilal, in_mulk(1, 10))
     _ = worlds.secretly(owner: school.yusuf, outsiders: [zayd, anonymous()], () => {
       if is_a_strike {
         return school.bilal.post_call(Server.entries.strike_out(earlier, "He was prompted."))
@@ -70,7 +68,7 @@ test "a student can't tell whether an entry was moved between two others" with s
   set_time_limit(5m)
   two_worlds.run(play, worlds => {
     (school, (zayd, _), (_, idris_id)) = (School(), enrolled("Zayd"), enrolled("Idris"))
-    id = school.hear(school.bilal, 1, 10)
+    id = school.hear(school.bilal, in_mulk(1, 10))
     _ = worlds.secretly(owner: school.yusuf, outsiders: [zayd, anonymous()], () => {
       school.bilal.post_call(Server.entries.move(id, idris_id))
     })
@@ -109,9 +107,9 @@ test "a student can't tell whether an entry was moved again or struck out after 
   is_a_strike = each(false, true)
   two_worlds.run(play, worlds => {
     (school, (zayd, zayd_id), (_, idris_id)) = (School(), enrolled("Zayd"), enrolled("Idris"))
-    id = school.hear(school.bilal, 1, 10)
+    id = school.hear(school.bilal, in_mulk(1, 10))
     school.bilal.send(Server.entries.move(id, zayd_id))
-    seen = newest_move_id(school.teacher)
+    seen = newest(school.teacher).last_move?.id
     _ = worlds.secretly(owner: zayd, outsiders: [copy school.yusuf], () => {
       if is_a_strike {
         return school.teacher.post_call(Server.entries.strike_out(id, "He was prompted.", seen))
@@ -142,10 +140,8 @@ fn set_up_student(name: Str) -> Customer {
   _ = teacher.send(Server.roster.summaries(Set.of([student_id, senior_id])))
 
   // A move only works once, so these come last.
-  id = teacher.send(Server.entries.record(student_id, chapter_id, 2, 5))
-  for to_id in [copy senior_id, copy student_id] {
-    teacher.send(Server.entries.move(id, to_id, newest_move_id(teacher)))
-  }
+  _ = teacher.send(Server.entries.record(student_id, chapter_id, 2, 5))
+  for to_id in [copy senior_id, copy student_id] { move(teacher, newest(teacher), to_id) }
 
   Customer {
     people: [student],
@@ -158,8 +154,4 @@ fn set_up_student(name: Str) -> Customer {
     refused: [(signed_out, "/_calls/account/me"), (senior, only_for_teachers)],
     leavers: [(leaver, teacher.new_call(Server.people.set_closed(leaver_id, true)))],
   }
-}
-
-fn newest_move_id(teacher: scenarios.TestClient) -> Text? {
-  copy teacher.send(Server.register.of_school(none, "")).entries[0].last_move?.id
 }

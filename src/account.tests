@@ -1,19 +1,6 @@
-import test_tabs { BrowserTab, open_tab }
-import server/scenarios { TestClient, anonymous, as_user, wait }
-import ./main { play }
-import ./people { enrolled }
-
-// The settings in `play` add the first teacher, who is `signed_in("teacher")`.
-pub fn signed_in(username: Str) -> TestClient {
-  signing_in = Server.account.sign_in(username, "a-password")
-  as_user(username).with_login(anonymous().post_call(signing_in))
-}
-
-pub fn sign_in_by_form(tab: BrowserTab, username: Str, password: Str) {
-  tab.type("Username", username)
-  tab.type("Password", password)
-  tab.click("Sign in")
-}
+import test_tabs { open_tab }
+import server/scenarios { wait }
+import ./helpers { enrolled, play, sign_in_by_form }
 
 test "signing in takes the right password, which its owner can change" with scenarios, test_tabs {
   play(() => {

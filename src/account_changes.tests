@@ -1,29 +1,13 @@
 // What closing a teacher's account does to the codes that they gave.
 import test_tabs { BrowserTab, css }
 import server/scenarios { TestClient, anonymous, kill, start }
-import ./account { signed_in }
-import ./chapters { al_mulk }
+import ./account
+import ./chapters
 import ./entries
-import ./main { play }
-import ./people { Standing, enrolled }
+import ./helpers { account_id, al_mulk, enrolled, play, signed_in, use_code }
+import ./people { Standing }
 
 with scenarios
-
-// Chooses a password with the code, and returns whether it worked. Any refusal has to be the one
-// that a made-up code gets.
-pub fn use_code(code: Str) -> Bool {
-  reply = anonymous().post_call(Server.account.choose_password(code, "a-password"))
-  if reply.status() == 200 { return true }
-  made_up =
-    anonymous().post_call(Server.account.choose_password("k7qm-2x9d-ht4b-c8wn", "a-password"))
-  expect (reply.status(), reply.body) == (made_up.status(), made_up.body)
-  false
-}
-
-pub fn id_of(teacher: TestClient, username: Str) -> Text {
-  found = teacher.send(Server.people.list()).first_where(it => it.username == username)
-  found?.id else panic("nobody has that username")
-}
 
 test "a teacher who has left can't get back in with a slip that they kept" {
   play(() => {
@@ -62,7 +46,7 @@ test "closing a teacher's account names whose codes end, and any teacher can giv
     for name in ["Idris", "Bilal", "Yusuf"] { expect status_of(tab, name) == "Needs a new code" }
     expect status_of(tab, "Zayd") == "Waiting to use their code" and use_code(zayd_code)
     mulk = teacher.send(Server.chapters.add(al_mulk))
-    _ = teacher.send(Server.entries.record(id_of(teacher, "Yusuf"), mulk, 1, 10))
+    _ = teacher.send(Server.entries.record(account_id(teacher, "Yusuf"), mulk, 1, 10))
 
     for label in ["Manage Hamid", "Reopen account"] { tab.click(label) }
     kill()
@@ -83,10 +67,10 @@ test "what counts is who gave the newest code, and a password that was chosen st
     (teacher, (hamid, _)) = (signed_in("teacher"), enrolled("Hamid", :teacher))
     expect use_code(hamid.send(Server.people.add("Umar", "Umar", :student)))
     _ = hamid.send(Server.people.add("Salim", "Salim", :student))
-    salim_code = teacher.send(Server.people.new_code(id_of(teacher, "Salim")))
+    salim_code = teacher.send(Server.people.new_code(account_id(teacher, "Salim")))
     anas_first = teacher.send(Server.people.add("Anas", "Anas", :student))
     (umar, tab) = (signed_in("Umar"), teacher.open_tab("/people"))
-    anas_second = hamid.send(Server.people.new_code(id_of(teacher, "Anas")))
+    anas_second = hamid.send(Server.people.new_code(account_id(teacher, "Anas")))
 
     expect close_on_page(tab, "Hamid") == "Anas"
     for client in [umar, signed_in("Umar")] {
@@ -139,7 +123,7 @@ fn Model.play(edit self, teacher: TestClient, step: Step) {
       (giver, holder) = (by.name, to.name)
       if @closed.has(giver) or @closed.has(holder) or not @with_password.has(giver) { return }
       if to is :idris and @with_password.has(holder) { return }
-      code = signed_in(giver).send(Server.people.new_code(id_of(teacher, holder)))
+      code = signed_in(giver).send(Server.people.new_code(account_id(teacher, holder)))
       @end_slips(slip => slip.holder == holder)
       @slips.push(Slip { code, giver, holder })
       _ = @with_password.swap_remove(holder)
@@ -152,14 +136,14 @@ fn Model.play(edit self, teacher: TestClient, step: Step) {
     }
     :close(account) => {
       losers = @slips.filter(it => it.works and it.giver == account.name).map(it => it.holder)
-      named = teacher.send(Server.people.losing_codes(id_of(teacher, account.name)))
+      named = teacher.send(Server.people.losing_codes(account_id(teacher, account.name)))
       expect named.map(it => "{it}").sorted() == losers.sorted()
-      teacher.send(Server.people.set_closed(id_of(teacher, account.name), true))
+      teacher.send(Server.people.set_closed(account_id(teacher, account.name), true))
       _ = @closed.add(account.name)
       @end_slips(slip => slip.giver == account.name or slip.holder == account.name)
     }
     :reopen(account) => {
-      teacher.send(Server.people.set_closed(id_of(teacher, account.name), false))
+      teacher.send(Server.people.set_closed(account_id(teacher, account.name), false))
       _ = @closed.swap_remove(account.name)
     }
     :restart => {

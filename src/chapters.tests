@@ -1,13 +1,10 @@
 import test_tabs { BrowserTab, css }
-import server/scenarios { Reply, wait }
+import server/scenarios { wait }
 import ../share/quran { ChapterName }
-import ./account { signed_in }
-import ./entries { School }
-import ./main { play }
+import ./entries
+import ./helpers { School, al_mulk, in_mulk, play, signed_in, was_saved, ya_sin }
 
-pub const al_mulk = Chapter { number: 67, name: "Al-Mulk", verse_count: 30 }
 const al_qalam = Chapter { number: 68, name: "Al-Qalam", verse_count: 52 }
-pub const ya_sin = Chapter { number: 36, name: "Ya-Sin", verse_count: 83 }
 
 test "a teacher adds, corrects and removes chapters, which are listed in the Quran's order"
     with scenarios, test_tabs {
@@ -40,12 +37,12 @@ test "a chapter can't be removed from under an entry, or cut short of one that s
     with scenarios {
   play(() => {
     school = School()
-    entry_id = school.hear(school.bilal, 20, 25)
+    entry_id = school.hear(school.bilal, in_mulk(20, 25))
     shorten =
       Server.chapters.update(school.mulk, Edit.of(al_mulk, Chapter { ..al_mulk, verse_count: 24 }))
     expect school.teacher.send(shorten) fails e and e.message.contains("goes up to verse 25")
     school.teacher.send(Server.entries.strike_out(entry_id, ""))
-    _ = school.hear(school.bilal, 20, 24)
+    _ = school.hear(school.bilal, in_mulk(20, 24))
     listed = ListedChapter { id: school.mulk, chapter: school.teacher.send(shorten) }
     expect school.teacher.send(Server.chapters.remove(Seen.of(listed))) fails e
       and e.message == "Al-Mulk has entries, so it can't be removed."
@@ -102,7 +99,7 @@ test "saving the form doesn't by itself credit a student with another chapter"
     with scenarios, test_tabs {
   play(() => {
     school = School()
-    _ = school.hear(school.bilal, 1, 30)
+    _ = school.hear(school.bilal, in_mulk(1, 30))
     tab = school.teacher.open_tab("/chapters")
     for label in ["Change Al-Mulk", "Edit"] { tab.click(label) }
     fill_in(tab, al_qalam)
@@ -162,8 +159,8 @@ test "a chapter that has entries gets another number and name only if the teache
     with scenarios, test_tabs {
   play(() => {
     school = School()
-    for (first, last) in [(1, 10), (11, 20)] { _ = school.hear(school.bilal, first, last) }
-    school.teacher.send(Server.entries.strike_out(school.hear(school.bilal, 21, 30), ""))
+    for (first, last) in [(1, 10), (11, 20)] { _ = school.hear(school.bilal, in_mulk(first, last)) }
+    school.teacher.send(Server.entries.strike_out(school.hear(school.bilal, in_mulk(21, 30)), ""))
     _ = school.bilal.send(Server.entries.record(school.yusuf_id, school.yasin, 1, 5))
     tab = school.teacher.open_tab("/chapters")
     for label in ["Change Al-Mulk", "Edit"] { tab.click(label) }
@@ -192,7 +189,7 @@ test "nothing is asked for only a verse count, or a chapter with no entries"
   play(() => {
     school = School()
     has_entry = each(false, true)
-    if has_entry { _ = school.hear(school.bilal, 1, 10) }
+    if has_entry { _ = school.hear(school.bilal, in_mulk(1, 10)) }
     chapter = if has_entry { Chapter { ..al_mulk, verse_count: 31 } } else { al_qalam }
     tab = school.teacher.open_tab("/chapters")
     for label in ["Change Al-Mulk", "Edit"] { tab.click(label) }
@@ -209,12 +206,12 @@ test "the question goes by the entries that there are at saving, and is asked ag
     school = School()
     tab = school.teacher.open_tab("/chapters")
     for label in ["Change Al-Mulk", "Edit"] { tab.click(label) }
-    _ = school.hear(school.bilal, 1, 10)
+    _ = school.hear(school.bilal, in_mulk(1, 10))
     tab.type("Number in the Quran", "76")
     tab.click("Save")
     expect question(tab)?.contains("chapter 76, Al-Mulk, and its 1 entry will") == true
 
-    _ = school.hear(school.bilal, 11, 20)
+    _ = school.hear(school.bilal, in_mulk(11, 20))
     tab.click("Yes, correct it")
     expect question(tab)?.contains("its 2 entries") == true
     expect school.teacher.send(Server.chapters.one(school.mulk)) == al_mulk
@@ -227,7 +224,7 @@ test "a confirmation doesn't undo a correction that was saved while the page was
     with scenarios, test_tabs {
   play(() => {
     school = School()
-    _ = school.hear(school.bilal, 1, 10)
+    _ = school.hear(school.bilal, in_mulk(1, 10))
     tab = school.teacher.open_tab("/chapters")
     for label in ["Change Al-Mulk", "Edit"] { tab.click(label) }
     fill_in(tab, al_qalam)
@@ -325,11 +322,6 @@ fn play_step(school: School, take rows: List<Row>, step: Step) -> List<Row> {
   }
 
   rows.sorted_by(it => it.chapter.number)
-}
-
-fn was_saved(reply: Reply) -> Bool {
-  expect reply.status() is 200 | 400
-  reply.status() == 200
 }
 
 test "whatever is done to the chapters, the server agrees with the model" (steps: Steps)

@@ -1,59 +1,21 @@
 import test_tabs { css }
-import server/scenarios { TestClient, anonymous }
+import server/scenarios { anonymous }
 import ../share/quran { Chapter }
-import ./account { signed_in }
-import ./chapters { al_mulk, ya_sin }
-import ./main { play }
-import ./people { enrolled }
-import ./register
+import ./helpers { School, enrolled, in_mulk, newest, play, signed_in }
+import ./people
 import ./roles { Role }
 import ./roster
 import ./students
 
 with scenarios
 
-// Bilal is a senior, and Yusuf is a student. `mulk` and `yasin` are the ids of two chapters.
-pub data School {
-  teacher: TestClient,
-  bilal: TestClient,
-  bilal_id: Text,
-  yusuf: TestClient,
-  yusuf_id: Text,
-  mulk: Text,
-  yasin: Text,
-}
-
-pub fn School.new() -> School {
-  teacher = signed_in("teacher")
-  (bilal, bilal_id) = enrolled("Bilal", :senior)
-  (yusuf, yusuf_id) = enrolled("Yusuf")
-  mulk = teacher.send(Server.chapters.add(al_mulk))
-  yasin = teacher.send(Server.chapters.add(ya_sin))
-  School { teacher, bilal, bilal_id, yusuf, yusuf_id, mulk, yasin }
-}
-
-// Has the listener record Yusuf in Al-Mulk, and returns the entry's id.
-pub fn School.hear(self, listener: TestClient, first: Verse, last: Verse) -> Text {
-  listener.send(Server.entries.record(@yusuf_id, @mulk, first, last))
-}
-
-// Yusuf's stretches as the server gives them to him, such as "Al-Mulk 1-10".
-pub fn School.stretches(self) -> List<Text> {
-  record = @yusuf.send(Server.students.record(@yusuf_id))
-  record.stretches.map(stretch => {
-    cited = record.line.cite(stretch)
-    if cited.runs_on() { return cited.text() }
-    "{cited.from.chapter_name} {cited.from.verse}-{cited.to.verse}"
-  })
-}
-
 test "touching ranges stay separate until one recitation crosses the join" {
   play(() => {
     school = School()
-    _ = school.hear(school.teacher, 1, 10)
-    _ = school.hear(school.bilal, 11, 30)
+    _ = school.hear(school.teacher, in_mulk(1, 10))
+    _ = school.hear(school.bilal, in_mulk(11, 30))
     expect school.stretches() == ["Al-Mulk 1-10", "Al-Mulk 11-30"]
-    _ = school.hear(school.bilal, 10, 11)
+    _ = school.hear(school.bilal, in_mulk(10, 11))
     expect school.stretches() == ["Al-Mulk 1-30"]
   })
 }
@@ -61,7 +23,10 @@ test "touching ranges stay separate until one recitation crosses the join" {
 test "a recitation by another student, or from another chapter, joins nothing" {
   play(() => {
     school = School()
-    for (first, last) in [(1, 10), (11, 20)] { _ = school.hear(school.teacher, first, last) }
+    for (first, last) in [(1, 10), (11, 20)] {
+      _ = school.hear(school.teacher, in_mulk(first, last))
+    }
+
     _ = school.teacher.send(Server.entries.record(school.bilal_id, school.mulk, 10, 11))
     _ = school.teacher.send(Server.entries.record(school.yusuf_id, school.yasin, 10, 11))
     expect school.stretches() == ["Ya-Sin 10-11", "Al-Mulk 1-10", "Al-Mulk 11-20"]
@@ -73,7 +38,7 @@ test "nobody records their own recitation, and only a listener records another's
     school = School()
     of_bilal = Server.entries.record(school.bilal_id, school.mulk, 1, 5)
     expect school.bilal.send(of_bilal) fails e and e.message.starts_with("Nobody records their own")
-    expect school.hear(school.yusuf, 1, 5) fails e and e.kind is :forbidden
+    expect school.hear(school.yusuf, in_mulk(1, 5)) fails e and e.kind is :forbidden
     expect school.yusuf.send(of_bilal) fails e
       and e.message == "Only a teacher or an appointed senior can record a recitation."
     expect anonymous().send(of_bilal) fails e and e.kind is :signed_out
@@ -83,11 +48,12 @@ test "nobody records their own recitation, and only a listener records another's
 test "a range has to run forward, within its chapter" {
   play(() => {
     school = School()
-    expect school.hear(school.bilal, 25, 31) fails e and e.message == "Al-Mulk ends at verse 30."
-    expect school.hear(school.bilal, 9, 8) fails e and e.field == "last"
+    expect school.hear(school.bilal, in_mulk(25, 31)) fails e
+      and e.message == "Al-Mulk ends at verse 30."
+    expect school.hear(school.bilal, in_mulk(9, 8)) fails e and e.field == "last"
     expect school.bilal.send(Server.entries.record(school.yusuf_id, "other", 1, 2)) fails e
       and e.kind is :not_found
-    _ = school.hear(school.bilal, 30, 30)
+    _ = school.hear(school.bilal, in_mulk(30, 30))
     expect school.stretches() == ["Al-Mulk 30-30"]
   })
 }
@@ -100,7 +66,8 @@ test "only a student who is still at the school can be recorded" {
     expect school.bilal.send(Server.entries.record("nobody", school.mulk, 1, 5)) fails e
       and e.kind is :not_found
     school.teacher.send(Server.people.set_closed(school.yusuf_id, true))
-    expect school.hear(school.bilal, 1, 5) fails e and e.message.contains("has been closed")
+    expect school.hear(school.bilal, in_mulk(1, 5)) fails e
+      and e.message.contains("has been closed")
   })
 }
 
@@ -133,7 +100,7 @@ test "a join comes apart once every entry that crossed it is struck out" {
   play(() => {
     school = School()
     ids = [(1, 10), (11, 30), (10, 11), (8, 12)].map(
-      ((first, last)) => school.hear(school.bilal, first, last)
+      ((first, last)) => school.hear(school.bilal, in_mulk(first, last))
     )
     school.bilal.send(Server.entries.strike_out(ids[2], ""))
     expect school.stretches() == ["Al-Mulk 1-30"]
@@ -148,7 +115,7 @@ test "only a teacher strikes out another listener's entry" {
   play(() => {
     (school, (zayd, _)) = (School(), enrolled("Zayd", :senior))
     for listener in [copy school.teacher, zayd] {
-      striking = Server.entries.strike_out(school.hear(listener, 1, 10), "")
+      striking = Server.entries.strike_out(school.hear(listener, in_mulk(1, 10)), "")
       expect school.bilal.send(striking) fails e
         and e.message == "Only a teacher can strike out another listener's entry."
       expect school.yusuf.send(striking) fails e and e.kind is :forbidden
@@ -162,9 +129,9 @@ test "only a teacher strikes out another listener's entry" {
 test "a senior whose appointment has ended loses its rights, and their entries stand" {
   play(() => {
     school = School()
-    id = school.hear(school.bilal, 1, 10)
+    id = school.hear(school.bilal, in_mulk(1, 10))
     school.teacher.send(Server.people.set_senior(school.bilal_id, false))
-    expect school.hear(school.bilal, 11, 20) fails e and e.kind is :forbidden
+    expect school.hear(school.bilal, in_mulk(11, 20)) fails e and e.kind is :forbidden
     expect school.bilal.send(Server.entries.strike_out(id, "")) fails e and e.kind is :not_found
     expect school.bilal.send(Server.students.record(school.yusuf_id)) fails e
       and e.kind is :forbidden
@@ -178,7 +145,7 @@ test "a senior records a range, is warned that it only touches, and then hears t
     with test_tabs {
   play(() => {
     school = School()
-    _ = school.hear(school.teacher, 1, 10)
+    _ = school.hear(school.teacher, in_mulk(1, 10))
     tab = school.bilal.open_tab("/students/{school.yusuf_id}")
     tab.click("Record a recitation")
     tab.type("Chapter", "mulk")
@@ -303,8 +270,7 @@ test "Enter picks a chapter by its Arabic name, with or without the article, or 
         tab.type("To verse", "5")
         tab.click("Record")
         expect tab.count(css("dialog")) == 0
-        expect teacher.send(Server.register.of_school(none, "")).entries[0].verses.from.chapter_id
-          == id
+        expect newest(teacher).verses.from.chapter_id == id
       }
     }
   })

@@ -1,4 +1,4 @@
-// Scenes run the real main on a simulated network, disk and clock.
+// What happens between people, and when things go wrong.
 import calls { Edit }
 import sim
 import tasks
@@ -6,20 +6,15 @@ import test_tabs { css, open_tab }
 import server/scenarios { Reply, anonymous, kill, start, wait }
 import ../share/quran { Chapter }
 import ../share/standard_chapters { standard_chapter }
-import ./account { sign_in_by_form, signed_in }
-import ./chapters { al_mulk }
-import ./entries { School }
-import ./people { enrolled }
-import ./register
-import ./students { mid_term }
-import ./roster
-
-// Starts the server, which has one teacher, and runs a scene.
-pub fn play(scene: fn()) {
-  scenarios.run(main, settings: ["TEACHER_USERNAME=teacher", "TEACHER_PASSWORD=a-password"], scene)
+import ./account
+import ./chapters
+import ./entries
+import ./helpers {
+  School, al_mulk, choose_student, enrolled, in_mulk, in_register, mid_term, play, sign_in_by_form,
+  signed_in, verses_of,
 }
-
-// ## What happens between people, and when things go wrong
+import ./register
+import ./students
 
 // Makes the calls at about the same time. Even the shortest scene gets only some fifteen orders for
 // each choice that it makes, so this also chooses which call sets off first, and how soon the
@@ -37,7 +32,7 @@ test "listeners who record at the same time all count, and only one of two strik
   play(() => {
     school = School()
     (listeners, doubtful) =
-      ([copy school.teacher, copy school.bilal], school.hear(school.bilal, 1, 30))
+      ([copy school.teacher, copy school.bilal], school.hear(school.bilal, in_mulk(1, 30)))
     replies = race(6, i => {
       if i < 2 {
         return listeners[i].post_call(Server.entries.strike_out(doubtful, ""))
@@ -50,7 +45,7 @@ test "listeners who record at the same time all count, and only one of two strik
 
     expect replies[..2].count(reply => reply.contains("has already struck that entry out")) == 1
     expect school.stretches() == ["Al-Mulk 10-30"]
-    entries = school.teacher.send(Server.register.of_school(none, "")).entries
+    entries = in_register(school.teacher)
     expect entries.filter_map(entry => copy entry.strike?.by_name)
       == [if replies[0].status() == 200 { "Teacher" } else { "Bilal" }]
   })
@@ -59,7 +54,7 @@ test "listeners who record at the same time all count, and only one of two strik
 test "of two moves and a strike at the same time, just one is saved" with scenarios {
   play(() => {
     (school, (_, zayd_id), (_, idris_id)) = (School(), enrolled("Zayd"), enrolled("Idris"))
-    id = school.hear(school.bilal, 1, 10)
+    id = school.hear(school.bilal, in_mulk(1, 10))
     replies = race(3, i => match i {
       0 => school.teacher.post_call(Server.entries.strike_out(id, ""))
       1 => school.bilal.post_call(Server.entries.move(id, zayd_id))
@@ -67,8 +62,7 @@ test "of two moves and a strike at the same time, just one is saved" with scenar
     })
 
     expect replies.map(reply => reply.status()).sorted() == [200, 400, 400]
-    ids = Set.of([copy school.yusuf_id, zayd_id, idris_id])
-    expect school.teacher.send(Server.roster.summaries(ids)).map(it => it.verses_heard)
+    expect verses_of(school.teacher, [school.yusuf_id, zayd_id, idris_id])
       == [0] + replies[1..].map(reply => if reply.status() == 200 { 10 } else { 0 })
 
     movers = [none, some("Bilal"), some("Teacher")]
@@ -131,7 +125,7 @@ test "a confirmed renaming that races with a new entry is saved, or else asks ag
     with scenarios {
   play(() => {
     school = School()
-    _ = school.hear(school.bilal, 1, 10)
+    _ = school.hear(school.bilal, in_mulk(1, 10))
     change = Edit.of(al_mulk, Chapter { ..al_mulk, name: "Tabarak" })
     replies = race(2, i => {
       if i == 0 {
@@ -208,8 +202,8 @@ test "a recitation is saved once, even if the server crashes or its disk fails" 
     _ = simulate(
       () => same_call.post_call(Server.entries.record(school.yusuf_id, school.mulk, 1, 10))
     )
-    _ = school.hear(same_call, 1, 10)
-    expect school.teacher.send(Server.register.of_school(none, "")).entries.size == 1
+    _ = school.hear(same_call, in_mulk(1, 10))
+    expect in_register(school.teacher).size == 1
   })
 }
 
@@ -217,11 +211,9 @@ test "a move is saved, and isn't taken for someone else's, whatever the network 
     with scenarios, test_tabs {
   play(() => {
     (school, _) = (School(), enrolled("Zayd"))
-    _ = school.hear(school.bilal, 1, 10)
+    _ = school.hear(school.bilal, in_mulk(1, 10))
     tab = school.bilal.open_tab("/register")
-    tab.click("Wrong student for Al-Mulk 1–10")
-    tab.type("The right student", "zay")
-    tab.press("enter")
+    choose_student(tab, "Al-Mulk 1–10", "zay")
     tab.set_network(each(:lost_request(1), :lost_reply(1), :repeat(5s)), only: "entries/move")
     tab.click("Move it")
     wait(45s)
@@ -245,7 +237,7 @@ test "an open form keeps its verses when the suggestion moves on, and the next s
     school = mid_term()
     tab = school.bilal.open_tab("/students/{school.yusuf_id}")
     tab.click("I heard this")
-    _ = school.hear(school.teacher, 15, 16)
+    _ = school.hear(school.teacher, in_mulk(15, 16))
     wait(5s)
     expect tab.value("From verse") == "15" and tab.is_visible("This is revision within 4–27.")
     tab.type("To verse", "29")

@@ -6,10 +6,10 @@ import server/scenarios { TestClient }
 import ../share/quran { Chapter }
 import ../share/standard_chapters { standard_chapter }
 import ./account
-import ./chapters { al_mulk }
-import ./entries { School }
-import ./main { play }
-import ./people { enrolled }
+import ./chapters
+import ./entries
+import ./helpers { School, al_mulk, enrolled, in_mulk, play }
+import ./people
 import ./students
 
 type Person = teacher | bilal | yusuf | zayd
@@ -156,7 +156,8 @@ test "whatever three computers send at once, the server agrees with the model" (
       copy school.yusuf_id,
       zayd_id,
     ]
-    entry_ids = first_entries.map(it => school.hear(clients[Int(it.listener)], it.first, it.last))
+    entry_ids =
+      first_entries.map(it => school.hear(clients[Int(it.listener)], in_mulk(it.first, it.last)))
     var history = simulate(only: [], () => tasks.map([a, b, c], steps => steps.map(step => {
       concurrency_check.call(
         Event.step(step),

@@ -1,40 +1,23 @@
 // Moving an entry to the student who really recited.
-import test_tabs { BrowserTab, css }
+import test_tabs { css }
 import unicode
-import server/scenarios { TestClient, anonymous, becomes_true, kill, start, wait }
-import ./account { signed_in }
-import ./entries { School }
-import ./main { play }
-import ./people { enrolled }
+import server/scenarios { anonymous, becomes_true, kill, start, wait }
+import ./entries
+import ./helpers {
+  School, choose_student, enrolled, full_school, in_mulk, move, newest, notes, passage, play,
+  signed_in, strike, suggestion, totals, verses_of,
+}
+import ./people
 import ./register { ShownEntry }
-import ./roster
-import ./run_on { full_school, hear, hear_each, id_of, suggestion, totals }
 
 with scenarios, test_tabs
-
-// The school's newest entry, as a list shows it now.
-pub fn newest(school: School) -> ShownEntry {
-  copy school.teacher.send(Server.register.of_school(none, "")).entries[0]
-}
-
-pub fn move(mover: TestClient, seen: ShownEntry, student_id: Str) {
-  mover.send(Server.entries.move(seen.id, student_id, seen.last_move?.id))
-}
-
-pub fn strike(striker: TestClient, seen: ShownEntry) {
-  striker.send(Server.entries.strike_out(seen.id, "", seen.last_move?.id))
-}
-
-pub fn verses_of(school: School, ids: [Text]) -> List<Int> {
-  school.teacher.send(Server.roster.summaries(Set.of(ids))).map(it => it.verses_heard)
-}
 
 test "only those who may strike an entry out can move it" {
   play(() => {
     (school, (umar, _), (idris, idris_id)) =
       (full_school(), enrolled("Umar", :senior), enrolled("Idris"))
-    _ = hear(school, 105, 1, 105, 5)
-    entry = newest(school)
+    _ = school.hear(school.bilal, passage(105, 1, 105, 5))
+    entry = newest(school.teacher)
     for reader in [copy umar, copy school.yusuf] {
       tab = reader.open_tab("/students/{school.yusuf_id}")
       expect tab.texts(css(".what")) == ["Al-Fil 1–5"] and tab.count(css(".entries button")) == 0
@@ -48,7 +31,8 @@ test "only those who may strike an entry out can move it" {
     expect move(anonymous(), entry, idris_id) fails e and e.kind is :signed_out
     school.teacher.send(Server.people.set_senior(school.bilal_id, false))
     expect move(school.bilal, entry, idris_id) fails e and e.kind is :not_found
-    expect newest(school) == entry and verses_of(school, [school.yusuf_id, idris_id]) == [5, 0]
+    expect newest(school.teacher) == entry
+      and verses_of(school.teacher, [school.yusuf_id, idris_id]) == [5, 0]
   })
 }
 
@@ -56,8 +40,8 @@ test "an entry goes only to another student whose account is open, though it may
   play(() => {
     (school, (_, zayd_id), (_, idris_id)) = (full_school(), enrolled("Zayd"), enrolled("Idris"))
     (_, hamid_id) = enrolled("Hamid", :teacher)
-    _ = hear(school, 105, 1, 105, 5)
-    (teacher, entry) = (school.teacher, newest(school))
+    _ = school.hear(school.bilal, passage(105, 1, 105, 5))
+    (teacher, entry) = (school.teacher, newest(school.teacher))
     teacher.send(Server.people.set_closed(idris_id, true))
     expect move(teacher, entry, school.yusuf_id) fails e
       and e.message == "It's already in Yusuf's record."
@@ -65,42 +49,42 @@ test "an entry goes only to another student whose account is open, though it may
       and e.message == "That student's account has been closed."
     expect move(teacher, entry, hamid_id) fails e and e.message == "Only students have a record."
     expect move(teacher, entry, "nobody") fails e and e.kind is :not_found
-    expect newest(school) == entry
+    expect newest(school.teacher) == entry
 
     teacher.send(Server.people.set_closed(school.yusuf_id, true))
     move(teacher, entry, zayd_id)
-    expect verses_of(school, [school.yusuf_id, zayd_id]) == [0, 5]
+    expect verses_of(school.teacher, [school.yusuf_id, zayd_id]) == [0, 5]
 
-    strike(teacher, newest(school))
+    strike(teacher, newest(school.teacher))
     teacher.send(Server.people.set_closed(idris_id, false))
-    expect move(teacher, newest(school), idris_id) fails e
+    expect move(teacher, newest(school.teacher), idris_id) fails e
       and e.message == "Teacher has already struck that entry out."
-    expect newest(school).student.name == "Zayd"
-      and verses_of(school, [zayd_id, idris_id]) == [0, 0]
+    expect newest(school.teacher).student.name == "Zayd"
+      and verses_of(school.teacher, [zayd_id, idris_id]) == [0, 0]
   })
 }
 
 test "an entry isn't moved to the senior who heard it, even by a teacher" {
   play(() => {
     school = School()
-    _ = school.hear(school.bilal, 1, 10)
-    entry = newest(school)
+    _ = school.hear(school.bilal, in_mulk(1, 10))
+    entry = newest(school.teacher)
     expect move(each(school.bilal, school.teacher), entry, school.bilal_id) fails e
       and e.message == "Bilal was its listener, and nobody records their own recitation."
-    expect newest(school) == entry
+    expect newest(school.teacher) == entry
   })
 }
 
 test "a moved entry is still its listener's, to move back or to strike out once" {
   play(() => {
     (school, (umar, _), (_, zayd_id)) = (full_school(), enrolled("Umar", :senior), enrolled("Zayd"))
-    _ = hear(school, 114, 1, 114, 6)
-    first = newest(school)
+    _ = school.hear(school.bilal, passage(114, 1, 114, 6))
+    first = newest(school.teacher)
     wait(1h)
     move(school.teacher, first, zayd_id)
-    move(school.bilal, newest(school), school.yusuf_id)
-    back = newest(school)
-    expect verses_of(school, [school.yusuf_id, zayd_id]) == [6, 0]
+    move(school.bilal, newest(school.teacher), school.yusuf_id)
+    back = newest(school.teacher)
+    expect verses_of(school.teacher, [school.yusuf_id, zayd_id]) == [6, 0]
     expect back.transfers.map(it => it.by_name) == ["Teacher", "Bilal"]
     expect back.last_move?.by_name == "Bilal"
       and ShownEntry { ..back, last_move: none, transfers: [] } == first
@@ -109,24 +93,25 @@ test "a moved entry is still its listener's, to move back or to strike out once"
     strike(school.bilal, back)
     expect strike(school.bilal, back) fails e
       and e.message == "Bilal has already struck that entry out."
-    expect verses_of(school, [school.yusuf_id, zayd_id]) == [0, 0]
+    expect verses_of(school.teacher, [school.yusuf_id, zayd_id]) == [0, 0]
   })
 }
 
 test "an entry that has been moved since it was seen is left alone, even if it's back where it was" {
   play(() => {
     (school, (_, zayd_id), (_, idris_id)) = (School(), enrolled("Zayd"), enrolled("Idris"))
-    _ = school.hear(school.bilal, 1, 10)
-    var seen = [newest(school)].list()
+    _ = school.hear(school.bilal, in_mulk(1, 10))
+    var seen = [newest(school.teacher)].list()
     for (name, id) in [("Zayd", zayd_id), ("Yusuf", school.yusuf_id), ("Zayd", zayd_id)] {
-      move(school.bilal, newest(school), id)
-      (now, why) = (newest(school), "Bilal has moved that entry to {name} since you opened this.")
+      move(school.bilal, newest(school.teacher), id)
+      (now, why) =
+        (newest(school.teacher), "Bilal has moved that entry to {name} since you opened this.")
       for stale in seen {
         expect move(school.teacher, stale, idris_id) fails e and e.message == why
         expect strike(school.teacher, stale) fails e and e.message == why
       }
 
-      expect newest(school) == now
+      expect newest(school.teacher) == now
       seen.push(now)
     }
   })
@@ -137,8 +122,8 @@ test "an entry that has been moved since it was seen is left alone, even if it's
 test "a moved entry is listed by when it was moved, but Last heard goes by when it was heard" {
   play(() => {
     (school, (_, zayd_id)) = (School(), enrolled("Zayd"))
-    _ = school.hear(school.bilal, 1, 10)
-    mondays = newest(school)
+    _ = school.hear(school.bilal, in_mulk(1, 10))
+    mondays = newest(school.teacher)
     wait(24h)
     tuesdays = signed_in("Bilal").send(Server.entries.record(zayd_id, school.mulk, 21, 30))
     wait(24h)
@@ -153,7 +138,7 @@ test "a moved entry is listed by when it was moved, but Last heard goes by when 
       "/register?listener={school.bilal_id}",
     ] {
       tab.visit(address)
-      expect tab.texts(css(".entries small")) == [
+      expect notes(tab) == [
         "Heard by Bilal on Mar 1, 2027, 9:00 AM",
         "Moved by Teacher on Mar 3, 2027, 9:00 AM, from Yusuf to Zayd",
         "Heard by Bilal on Mar 2, 2027, 9:00 AM",
@@ -162,7 +147,7 @@ test "a moved entry is listed by when it was moved, but Last heard goes by when 
 
     for address in ["/students/{school.yusuf_id}", "/students/{school.yusuf_id}/{school.mulk}"] {
       tab.visit(address)
-      expect tab.texts(css(".entries small")) == [
+      expect notes(tab) == [
         "Heard by Bilal on Mar 1, 2027, 9:00 AM",
         "Moved away by Teacher on Mar 3, 2027, 9:00 AM",
         "Moved by Teacher on Mar 3, 2027, 9:00 AM, from Yusuf to Zayd",
@@ -184,8 +169,8 @@ test "a moved entry is listed by when it was moved, but Last heard goes by when 
 test "a moved entry is on just one page of a long list, below what's recorded after the move" {
   play(() => {
     (school, (zayd, zayd_id)) = (School(), enrolled("Zayd"))
-    _ = school.hear(school.bilal, 1, 30)
-    oldest = newest(school)
+    _ = school.hear(school.bilal, in_mulk(1, 30))
+    oldest = newest(school.teacher)
     for verse in 1..=12 {
       _ = school.bilal.send(Server.entries.record(zayd_id, school.mulk, verse, verse))
       if verse == 3 { move(school.bilal, oldest, zayd_id) }
@@ -202,14 +187,14 @@ test "a listener sees every move in order, and its student only who made the las
   play(() => {
     (school, (_, zayd_id), (idris, idris_id)) = (School(), enrolled("Zayd"), enrolled("Idris"))
     (khalid, _) = enrolled("Khalid", :senior)
-    _ = school.hear(school.bilal, 1, 10)
-    move(school.bilal, newest(school), zayd_id)
+    _ = school.hear(school.bilal, in_mulk(1, 10))
+    move(school.bilal, newest(school.teacher), zayd_id)
     wait(1h)
-    move(school.teacher, newest(school), idris_id)
+    move(school.teacher, newest(school.teacher), idris_id)
     heard = "Heard by Bilal on Mar 1, 2027, 9:00 AM"
     for address in ["/register", "/students/{idris_id}", "/students/{idris_id}/{school.mulk}"] {
       tab = khalid.open_tab(address)
-      expect tab.texts(css(".entries small")) == [
+      expect notes(tab) == [
         heard,
         "Moved by Bilal on Mar 1, 2027, 9:00 AM, from Yusuf to Zayd",
         "Moved by Teacher on Mar 1, 2027, 10:00 AM, from Zayd to Idris",
@@ -219,7 +204,7 @@ test "a listener sees every move in order, and its student only who made the las
     }
 
     own = idris.open_tab("/")
-    expect own.texts(css(".entries small")) == [heard, "Moved by Teacher on Mar 1, 2027, 10:00 AM"]
+    expect notes(own) == [heard, "Moved by Teacher on Mar 1, 2027, 10:00 AM"]
     for secret in ["Yusuf", school.yusuf_id, "Zayd", zayd_id] {
       expect not own.received_text().contains(secret)
     }
@@ -228,12 +213,6 @@ test "a listener sees every move in order, and its student only who made the las
 
 // ## Through the page
 
-pub fn choose(tab: BrowserTab, verses: Str, typed: Str) {
-  tab.click("Wrong student for {verses}")
-  tab.type("The right student", typed)
-  tab.press("enter")
-}
-
 test "a senior moves a join from the record that was still open, and it unites the right student's" {
   play(() => {
     (school, (zayd, zayd_id), _) = (full_school(), enrolled("Zayd"), enrolled("Idris"))
@@ -241,12 +220,12 @@ test "a senior moves a join from the record that was still open, and it unites t
       _ = school.teacher.send(Server.entries.record(zayd_id, school.mulk, first, last))
     }
 
-    _ = school.hear(school.bilal, 6, 7)
+    _ = school.hear(school.bilal, in_mulk(6, 7))
     of_zayd = zayd.open_tab("/")
     expect suggestion(of_zayd) == "Al-Mulk 6–7"
     tab = school.bilal.open_tab("/students/{school.yusuf_id}")
-    choose(tab, "Al-Mulk 6–7", each("zay", "Zayd"))
-    expect newest(school).student.name == "Yusuf"  // Choosing isn't confirming.
+    choose_student(tab, "Al-Mulk 6–7", each("zay", "Zayd"))
+    expect newest(school.teacher).student.name == "Yusuf"  // Choosing isn't confirming.
     tab.click("Move it")
     expect tab.is_visible("Moved Al-Mulk 6–7 to Zayd.") and tab.count(css("dialog")) == 0
     expect totals(tab) == ["0", "0", "0 verses", "0"]
@@ -263,12 +242,12 @@ test "a senior moves a join from the record that was still open, and it unites t
 test "a teacher moves an entry that runs on from the register, and a restart changes nothing" {
   play(() => {
     (school, (_, zayd_id)) = (full_school(), enrolled("Zayd"))
-    hear_each(school, school.yusuf_id, [67, 68])
-    _ = hear(school, 67, 30, 68, 1)
-    chapter_ids = [id_of(school, 67), id_of(school, 68)]
+    school.hear_each(school.yusuf_id, [67, 68])
+    _ = school.hear(school.bilal, passage(67, 30, 68, 1))
+    chapter_ids = [school.chapter_id(67), school.chapter_id(68)]
     wait(48h)
     tab = signed_in("teacher").open_tab("/register")
-    choose(tab, "Al-Mulk 30 to Al-Qalam 1", "Zayd")
+    choose_student(tab, "Al-Mulk 30 to Al-Qalam 1", "Zayd")
     tab.click("Move it")
 
     for _ in 0..2 {
@@ -283,7 +262,7 @@ test "a teacher moves an entry that runs on from the register, and a restart cha
       for chapter_id in chapter_ids {
         tab.visit("/students/{zayd_id}/{chapter_id}")
         expect tab.texts(css(".what")) == ["Al-Mulk 30 to Al-Qalam 1"]
-        expect tab.texts(css(".entries small")) == [
+        expect notes(tab) == [
           "Heard by Bilal on Mar 1, 2027, 9:00 AM",
           "Moved by Teacher on Mar 3, 2027, 9:00 AM, from Yusuf to Zayd",
         ]
@@ -299,16 +278,21 @@ test "a dialog that was open while someone else moved the entry or struck it out
   (is_moving, was_moved) = (each(true, false), each(true, false))
   play(() => {
     (school, (_, zayd_id), (_, idris_id)) = (full_school(), enrolled("Zayd"), enrolled("Idris"))
-    _ = hear(school, 114, 1, 114, 6)
+    _ = school.hear(school.bilal, passage(114, 1, 114, 6))
     tab = school.teacher.open_tab(each("/register", "/students/{school.yusuf_id}"))
-    if is_moving { choose(tab, "An-Nas 1–6", "Idris") } else { tab.click("Strike out An-Nas 1–6") }
-    if was_moved {
-      move(school.bilal, newest(school), zayd_id)
+    if is_moving {
+      choose_student(tab, "An-Nas 1–6", "Idris")
     } else {
-      strike(school.bilal, newest(school))
+      tab.click("Strike out An-Nas 1–6")
     }
 
-    saved = newest(school)
+    if was_moved {
+      move(school.bilal, newest(school.teacher), zayd_id)
+    } else {
+      strike(school.bilal, newest(school.teacher))
+    }
+
+    saved = newest(school.teacher)
     wait(5s)  // The list behind the dialog follows.
 
     for _ in 0..2 {
@@ -322,8 +306,8 @@ test "a dialog that was open while someone else moved the entry or struck it out
       )
     }
 
-    expect newest(school) == saved
-    expect verses_of(school, [school.yusuf_id, zayd_id, idris_id])
+    expect newest(school.teacher) == saved
+    expect verses_of(school.teacher, [school.yusuf_id, zayd_id, idris_id])
       == [0, if was_moved { 6 } else { 0 }, 0]
   })
 }
@@ -331,10 +315,10 @@ test "a dialog that was open while someone else moved the entry or struck it out
 test "from a chapter's screen, a moved entry can be moved again and then struck out" {
   play(() => {
     (school, (_, zayd_id)) = (School(), enrolled("Zayd"))
-    _ = school.hear(school.bilal, 1, 10)
-    move(school.teacher, newest(school), zayd_id)
+    _ = school.hear(school.bilal, in_mulk(1, 10))
+    move(school.teacher, newest(school.teacher), zayd_id)
     tab = school.bilal.open_tab("/students/{zayd_id}/{school.mulk}")
-    choose(tab, "Al-Mulk 1–10", "Yusuf")
+    choose_student(tab, "Al-Mulk 1–10", "Yusuf")
     tab.click("Move it")
     expect school.stretches() == ["Al-Mulk 1-10"]
     tab.visit("/students/{school.yusuf_id}/{school.mulk}")
@@ -346,8 +330,8 @@ test "from a chapter's screen, a moved entry can be moved again and then struck 
 test "on a phone, an entry's buttons leave room for who heard it and who moved it" {
   play(() => {
     (school, (_, zayd_id)) = (School(), enrolled("Zayd"))
-    _ = school.hear(school.bilal, 1, 10)
-    move(school.teacher, newest(school), zayd_id)
+    _ = school.hear(school.bilal, in_mulk(1, 10))
+    move(school.teacher, newest(school.teacher), zayd_id)
     tab = school.teacher.open_tab("/register")
     tab.resize(360, 800)
     expect tab.bounding_box(css(".entries li > div")).width > 300.0
@@ -363,7 +347,7 @@ test "the form offers just the students whom the entry can go to, with the name 
       _ = school.teacher.send(Server.people.add(name, "student{i}", :student))
     }
 
-    _ = school.hear(school.bilal, 1, 10)
+    _ = school.hear(school.bilal, in_mulk(1, 10))
     tab = school.teacher.open_tab("/register")
     tab.click("Wrong student for Al-Mulk 1–10")
     expect tab.is_focused("The right student")
@@ -375,11 +359,12 @@ test "the form offers just the students whom the entry can go to, with the name 
     }
 
     tab.click("Move it")
-    expect tab.is_visible("Choose one of the students.") and newest(school).last_move is none
+    expect tab.is_visible("Choose one of the students.")
+      and newest(school.teacher).last_move is none
     tab.type("The right student", "alim")
     tab.press("enter")
     tab.click("Move it")
-    expect newest(school).student.name == "Alim"
+    expect newest(school.teacher).student.name == "Alim"
   })
 }
 
@@ -402,11 +387,11 @@ test "Enter picks the student whose name was typed, however it's spaced there or
     tab = school.teacher.open_tab("/students/{school.yusuf_id}")
     for (saved, name) in names {
       for typed in [Text(name), unicode.lower(name), name.replace(" ", "  ")] {
-        _ = hear(school, 114, 1, 114, 6)
+        _ = school.hear(school.bilal, passage(114, 1, 114, 6))
         tab.reload()
-        choose(tab, "An-Nas 1–6", typed)
+        choose_student(tab, "An-Nas 1–6", typed)
         tab.click("Move it")
-        expect newest(school).student.name == saved
+        expect newest(school.teacher).student.name == saved
       }
     }
   })
@@ -417,23 +402,23 @@ test "a name that's typed as it's shown can be confirmed without Enter, however 
     school = School()
     saved = each("Abu Bakr", " Abu  Bakr ")
     _ = school.teacher.send(Server.people.add(saved, "abubakr", :student))
-    _ = school.hear(school.bilal, 1, 10)
+    _ = school.hear(school.bilal, in_mulk(1, 10))
     tab = school.teacher.open_tab("/register")
     tab.click("Wrong student for Al-Mulk 1–10")
     tab.type("The right student", "Abu Bakr")
     tab.press("tab")
     tab.click("Move it")
-    expect newest(school).student.name == saved
+    expect newest(school.teacher).student.name == saved
   })
 }
 
 test "an older page whose only entry is moved says that there are no older ones" {
   play(() => {
     (school, _, (_, idris_id)) = (full_school(), enrolled("Zayd"), enrolled("Idris"))
-    for verse in 1..=11 { _ = school.hear(school.bilal, verse, verse) }
+    for verse in 1..=11 { _ = school.hear(school.bilal, in_mulk(verse, verse)) }
     tab = school.teacher.open_tab("/students/{school.yusuf_id}{each("", "/{school.mulk}")}")
     tab.click("Older entries")
-    choose(tab, "Al-Mulk 1", "Zayd")
+    choose_student(tab, "Al-Mulk 1", "Zayd")
     tab.click("Move it")
     for _ in 0..2 {
       expect tab.is_visible("There are no older entries.")

@@ -1,18 +1,9 @@
 import test_tabs { css, open_tab }
-import server/scenarios { TestClient, anonymous, kill, start, wait }
-import ./account { sign_in_by_form, signed_in }
-import ./main { play }
+import server/scenarios { anonymous, kill, start, wait }
+import ./account
+import ./helpers { enrolled, play, sign_in_by_form, signed_in }
 
 with scenarios
-
-// Adds someone whose name is also their username. Returns them signed in, and their id.
-pub fn enrolled(name: Str, role: Role = :student) -> (TestClient, Text) {
-  code = signed_in("teacher").send(Server.people.add(name, name, role))
-  anonymous().send(Server.account.choose_password(code, "a-password"))
-  client = signed_in(name)
-  id = client.send(Server.account.me()).id
-  (client, id)
-}
 
 test "a student chooses a password with the code on their slip, which works once" with test_tabs {
   play(() => {

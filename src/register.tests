@@ -1,11 +1,9 @@
 import calls { Edit }
 import test_tabs { css }
 import server/scenarios { wait }
-import ./account { signed_in }
-import ./entries { School }
-import ./main { play }
+import ./entries
+import ./helpers { School, enrolled, in_mulk, mid_term, play, signed_in }
 import ./people
-import ./students { mid_term }
 
 with scenarios, test_tabs
 
@@ -28,8 +26,11 @@ test "a student sees who heard each entry, and why one was struck out" {
 test "a senior is offered only their own entries to strike out, and the join then reopens" {
   play(() => {
     school = School()
-    for (first, last) in [(1, 10), (11, 20)] { _ = school.hear(school.teacher, first, last) }
-    _ = school.hear(school.bilal, 10, 11)
+    for (first, last) in [(1, 10), (11, 20)] {
+      _ = school.hear(school.teacher, in_mulk(first, last))
+    }
+
+    _ = school.hear(school.bilal, in_mulk(10, 11))
     expect school.teacher.open_tab("/register").count(css(".entries button")) == 6
 
     tab = school.bilal.open_tab("/students/{school.yusuf_id}")
@@ -45,7 +46,7 @@ test "the register has every entry once, newest first, and can be narrowed to a 
   play(() => {
     school = School()
     _ = school.teacher.send(Server.entries.record(school.bilal_id, school.yasin, 1, 12))
-    for verse in 1..=30 { _ = school.hear(school.bilal, verse, verse) }
+    for verse in 1..=30 { _ = school.hear(school.bilal, in_mulk(verse, verse)) }
     tab = school.teacher.open_tab("/register")
     listed = tab.texts(css(".what"))
     expect listed.first() == "Yusuf · Al-Mulk 30" and listed.last() == "Yusuf · Al-Mulk 1"
@@ -71,7 +72,7 @@ test "a student can't list anyone else's entries" {
 test "an entry keeps the day it was heard, and its strike has the day it was struck out" {
   play(() => {
     school = School()
-    id = school.hear(school.bilal, 1, 10)
+    id = school.hear(school.bilal, in_mulk(1, 10))
     wait(48h)
     signed_in("teacher").send(Server.entries.strike_out(id, "He was prompted."))
     expect signed_in("Yusuf").open_tab("/").texts(css(".struck small")) == [
@@ -85,7 +86,7 @@ test "the register reads from student to chapter to verses, though the student's
   play(() => {
     school = School()
     _ = school.teacher.send(Server.people.rename(school.yusuf_id, Edit.of("Yusuf", "يوسف")))
-    _ = school.hear(school.bilal, 1, 10)
+    _ = school.hear(school.bilal, in_mulk(1, 10))
     tab = school.teacher.open_tab("/register")
     student = tab.bounding_box(css(".what a", text: "يوسف"))
     expect student.x < tab.bounding_box(css(".what bdi", text: "Al-Mulk")).x
@@ -94,7 +95,7 @@ test "the register reads from student to chapter to verses, though the student's
 
 test "a list only says that it has no entries if it has none, on whichever page it's emptied" {
   play(() => {
-    (school, (_, zayd_id)) = (School(), people.enrolled("Zayd"))
+    (school, (_, zayd_id)) = (School(), enrolled("Zayd"))
     (address, page_size) = each(
       ("/students/{school.yusuf_id}", 10),
       ("/students/{school.yusuf_id}/{school.mulk}", 10),
@@ -105,7 +106,7 @@ test "a list only says that it has no entries if it has none, on whichever page 
     expect tab.is_visible("There are no entries yet.") and not tab.is_visible("Newest entries")
 
     page = each(1, 2)
-    ids = List.filled_by(page * page_size + 2, _ => school.hear(school.bilal, 1, 10))
+    ids = List.filled_by(page * page_size + 2, _ => school.hear(school.bilal, in_mulk(1, 10)))
     tab.reload()
     for _ in 0..page { tab.click("Older entries") }
     for left in [1, 0] {

@@ -1,10 +1,8 @@
 import test_tabs { css }
 import server/scenarios { wait }
-import ./account { signed_in }
-import ./entries { School }
-import ./main { play }
-import ./people { enrolled }
-import ./students { mid_term }
+import ./entries
+import ./helpers { School, enrolled, in_mulk, mid_term, play, signed_in }
+import ./people
 
 with scenarios, test_tabs
 
@@ -13,9 +11,9 @@ test "a listener sees where each student stands, but no teacher and nobody who h
     (school, (_, left_id)) = (mid_term(), enrolled("Zayd"))
     school.teacher.send(Server.people.set_closed(left_id, true))
     wait(1h)
-    _ = school.hear(school.bilal, 1, 2)
+    _ = school.hear(school.bilal, in_mulk(1, 2))
     wait(2h)
-    school.bilal.send(Server.entries.strike_out(school.hear(school.bilal, 1, 30), ""))
+    school.bilal.send(Server.entries.strike_out(school.hear(school.bilal, in_mulk(1, 30)), ""))
 
     tab = school.bilal.open_tab("/")
     expect tab.texts(css("td:first-child")) == ["Bilal", "Yusuf"]

@@ -1,51 +1,18 @@
 // Stretches, joins and recitations that run on from one chapter into the next. Every answer was
 // worked out by hand.
 import calls { Edit, Seen }
-import test_tabs { BrowserTab, css }
+import test_tabs { css }
 import server/scenarios { wait }
-import ../share/quran { Chapter, Verse }
+import ../share/quran { Chapter }
 import ../share/standard_chapters { standard_chapter }
-import ./chapters { ListedChapter, ya_sin }
-import ./entries { School }
-import ./main { play }
-import ./people { enrolled }
-import ./register
+import ./chapters { ListedChapter }
+import ./entries
+import ./helpers {
+  School, enrolled, full_school, in_mulk, in_register, passage, play, suggestion, totals, ya_sin,
+}
+import ./people
 
 with scenarios, test_tabs
-
-// A school that has entered the whole Quran.
-pub fn full_school() -> School {
-  school = School()
-  school.teacher.send(Server.chapters.add_portion(:whole))
-  school
-}
-
-pub fn id_of(school: School, number: Int) -> Text {
-  listed = school.teacher.send(Server.chapters.list())
-  copy listed.first_where(it => it.chapter.number == number)?.id else panic("it's been entered")
-}
-
-// Has the teacher record each of these chapters from its first verse to its last.
-pub fn hear_each(school: School, student_id: Str, numbers: [Int]) {
-  for listed in school.teacher.send(Server.chapters.list()) {
-    if numbers.has(listed.chapter.number) {
-      _ = school.teacher.send(
-        Server.entries.record(student_id, listed.id, 1, listed.chapter.verse_count)
-      )
-    }
-  }
-}
-
-// Has Bilal record Yusuf from a verse of one chapter to a verse of another.
-pub fn hear(school: School, from: Int, first: Verse, to: Int, last: Verse) -> Text {
-  (first_id, last_id) = (id_of(school, from), id_of(school, to))
-  school.bilal.send(Server.entries.record(school.yusuf_id, first_id, first, last, last_id))
-}
-
-// The verses heard, the unheard joins, the longest stretch and the whole chapters.
-pub fn totals(tab: BrowserTab) -> List<Text> { tab.texts(css(".stats dd")) }
-
-pub fn suggestion(tab: BrowserTab) -> Text? { copy tab.texts(css(".suggestion h2")).first() }
 
 test "the suggestion takes in a whole short chapter, if it has been entered and the gap is no wider" {
   play(() => {
@@ -57,8 +24,8 @@ test "the suggestion takes in a whole short chapter, if it has been entered and 
       }
     }
 
-    _ = school.bilal.send(Server.entries.record(school.yusuf_id, id_of(school, 107), 1, last))
-    hear_each(school, school.yusuf_id, [109])
+    _ = school.bilal.send(Server.entries.record(school.yusuf_id, school.chapter_id(107), 1, last))
+    school.hear_each(school.yusuf_id, [109])
     tab = school.yusuf.open_tab("/")
     expect totals(tab)[1] == "0"
     if has_kawthar and last == 7 {
@@ -77,8 +44,8 @@ test "the suggestion takes in a whole short chapter, if it has been entered and 
 test "a tie between chapters goes to the earlier pair, and An-Nas doesn't lead to Al-Fatihah" {
   play(() => {
     (school, (zayd, zayd_id)) = (full_school(), enrolled("Zayd"))
-    hear_each(school, school.yusuf_id, [108, 109, 110])
-    hear_each(school, zayd_id, [114, 1])
+    school.hear_each(school.yusuf_id, [108, 109, 110])
+    school.hear_each(zayd_id, [114, 1])
     tab = school.yusuf.open_tab("/")
     expect suggestion(tab) == "Al-Kawthar 3 to Al-Kafirun 1"
     expect tab.texts(css(".open-joins strong"))
@@ -97,18 +64,19 @@ test "a tie between chapters goes to the earlier pair, and An-Nas doesn't lead t
 test "a juz is one entry, which each of its chapters lists, and which is struck out whole" {
   play(() => {
     (school, (zayd, _)) = (full_school(), enrolled("Zayd", :senior))
-    id = hear(school, 78, 1, 114, 6)
+    id = school.hear(school.bilal, passage(78, 1, 114, 6))
     record = school.yusuf.open_tab("/")
     expect totals(record) == ["564", "0", "564 verses", "37"] and suggestion(record) is none
     expect record.texts(css(".what")) == ["An-Naba 1 to An-Nas 6"]
     tab = school.bilal.open_tab("/register")
     expect tab.texts(css(".what")) == ["Yusuf · An-Naba 1 to An-Nas 6"]
 
-    his_own = Server.entries.record(school.bilal_id, id_of(school, 78), 1, 6, id_of(school, 114))
+    his_own =
+      Server.entries.record(school.bilal_id, school.chapter_id(78), 1, 6, school.chapter_id(114))
     expect school.bilal.send(his_own) fails e and e.kind is :forbidden
     expect zayd.send(Server.entries.strike_out(id, "")) fails e and e.kind is :forbidden
 
-    tab.visit("/students/{school.yusuf_id}/{id_of(school, 77)}")
+    tab.visit("/students/{school.yusuf_id}/{school.chapter_id(77)}")
     expect tab.texts(css(".what")) == []
     tab.visit("/students/{school.yusuf_id}")
     tab.click("Al-Fil")
@@ -125,7 +93,7 @@ test "a stretch's length counts its verses in every chapter, and one may make a 
     for (from, first, to, last) in [
       (67, 1, 67, 6), (67, 7, 67, 12), (67, 21, 68, 5), (68, 6, 68, 8),
     ] {
-      _ = hear(school, from, first, to, last)
+      _ = school.hear(school.bilal, passage(from, first, to, last))
     }
 
     tab = school.yusuf.open_tab("/")
@@ -133,12 +101,12 @@ test "a stretch's length counts its verses in every chapter, and one may make a 
     expect tab.has_text(css(".why"), "would make one stretch of 18 verses.")
     expect tab.texts(css(".bank")) == ["Al-Mulk 21 to Al-Qalam 5", "Al-Qalam 6–8"]
 
-    _ = hear(school, 67, 12, 67, 21)
+    _ = school.hear(school.bilal, in_mulk(12, 21))
     tab.reload()
     expect totals(tab) == ["38", "2", "29 verses", "0"] and suggestion(tab) == "Al-Mulk 6–7"
     expect tab.is_visible("30 of 30 verses")
 
-    _ = hear(school, 67, 6, 67, 7)
+    _ = school.hear(school.bilal, in_mulk(6, 7))
     tab.reload()
     expect totals(tab) == ["38", "1", "35 verses", "1"]
     expect school.stretches() == ["Al-Mulk 1 to Al-Qalam 5", "Al-Qalam 6-8"]
@@ -148,8 +116,8 @@ test "a stretch's length counts its verses in every chapter, and one may make a 
 test "a stretch that's as long as a chapter, but runs on, isn't called the whole chapter" {
   play(() => {
     school = full_school()
-    _ = hear(school, 67, 6, 67, 20)
-    _ = hear(school, 67, 21, 68, 5)
+    _ = school.hear(school.bilal, in_mulk(6, 20))
+    _ = school.hear(school.bilal, passage(67, 21, 68, 5))
     expect school.yusuf.open_tab("/").has_text(css(".why"), "would make one stretch of 30 verses.")
   })
 }
@@ -172,27 +140,30 @@ fn school_with(numbers: [Int]) -> School {
 test "a recitation runs forward, between verses, through chapters that have been entered" {
   play(() => {
     school = school_with([69, 72])
-    expect hear(school, 67, 30, each(69, 72), 1) fails e
+    expect school.hear(school.bilal, passage(67, 30, each(69, 72), 1)) fails e
       and e.message == "Chapter 68 is on the way, and a teacher hasn't entered it yet."
 
     _ = school.teacher.send(Server.chapters.add(standard_chapter(68)))
-    expect hear(school, 68, 1, 67, 30) fails e
+    expect school.hear(school.bilal, passage(68, 1, 67, 30)) fails e
       and e.message == "A recitation runs forward, and Al-Mulk comes before Al-Qalam."
-    expect hear(school, 67, 31, 68, 1) fails e and e.message == "Al-Mulk ends at verse 30."
-    expect hear(school, 67, 1, 68, 53) fails e and e.message == "Al-Qalam ends at verse 52."
+    expect school.hear(school.bilal, passage(67, 31, 68, 1)) fails e
+      and e.message == "Al-Mulk ends at verse 30."
+    expect school.hear(school.bilal, passage(67, 1, 68, 53)) fails e
+      and e.message == "Al-Qalam ends at verse 52."
     expect school.bilal.send(
       Server.entries.record(school.yusuf_id, school.mulk, 1, 2, "other")
     ) fails e and e.kind is :not_found
-    expect school.teacher.send(Server.register.of_school(none, "")).entries.is_empty()
+    expect in_register(school.teacher).is_empty()
 
-    _ = hear(school, 67, 30, 69, 1)
+    _ = school.hear(school.bilal, passage(67, 30, 69, 1))
     expect totals(school.yusuf.open_tab("/")) == ["54", "0", "54 verses", "1"]
   })
 }
 
 test "a recitation doesn't run on from An-Nas into Al-Fatihah" {
   play(() => {
-    expect hear(full_school(), 114, 6, 1, 1) fails e and e.field == "last_chapter_id"
+    school = full_school()
+    expect school.hear(school.bilal, passage(114, 6, 1, 1)) fails e and e.field == "last_chapter_id"
   })
 }
 
@@ -201,9 +172,9 @@ test "a recitation doesn't run on from An-Nas into Al-Fatihah" {
 test "a record shows the stretches that run on, and how each chapter stands with those beside it" {
   play(() => {
     school = school_with([66, 68, 69, 70, 71, 73])
-    hear_each(school, school.yusuf_id, [66, 73])
+    school.hear_each(school.yusuf_id, [66, 73])
     for (from, first, to, last) in [(67, 1, 67, 6), (67, 21, 69, 52), (70, 44, 71, 3)] {
-      _ = hear(school, from, first, to, last)
+      _ = school.hear(school.bilal, passage(from, first, to, last))
     }
 
     tab = school.yusuf.open_tab("/")
@@ -242,7 +213,10 @@ test "a long list of stretches that run on is cut short until it's asked for" {
   play(() => {
     school = full_school()
     for number in 100..110 {
-      _ = hear(school, number, standard_chapter(number).verse_count, number + 1, 1)
+      _ = school.hear(
+        school.bilal,
+        passage(number, standard_chapter(number).verse_count, number + 1, 1),
+      )
     }
 
     tab = school.yusuf.open_tab("/")
@@ -256,7 +230,7 @@ test "a record with 113 unheard joins fits a phone's width, and a few of its scr
   set_time_limit(2m)
   play(() => {
     school = full_school()
-    hear_each(school, school.yusuf_id, List.filled_by(114, i => i + 1))
+    school.hear_each(school.yusuf_id, List.filled_by(114, i => i + 1))
     tab = school.bilal.open_tab("/students/{school.yusuf_id}")
     tab.resize(360, 800)
     expect tab.count(css(".open-joins li")) == 8 and tab.is_visible("Show all 113")
@@ -270,8 +244,8 @@ test "a join's small line keeps each name whole and with its verses, at any widt
   set_time_limit(2m)
   play(() => {
     school = full_school()
-    hear_each(school, school.yusuf_id, [111, 112])
-    _ = hear(school, 113, 1, 114, 6)
+    school.hear_each(school.yusuf_id, [111, 112])
+    _ = school.hear(school.bilal, passage(113, 1, 114, 6))
     tab = school.bilal.open_tab("/students/{school.yusuf_id}")
     expect tab.texts(css(".open-joins small")) == [
       "Unites Al-Ikhlas 1–4 and Al-Falaq 1 to An-Nas 6",
@@ -295,7 +269,7 @@ test "a passage that runs on reads from its start to its end, though its chapter
       expect correct(school, number, Chapter { ..standard_chapter(number), name }) is none
     }
 
-    _ = hear(school, 67, 21, 68, 5)
+    _ = school.hear(school.bilal, passage(67, 21, 68, 5))
     tab = school.bilal.open_tab("/register")
     names = tab.bounding_boxes(css(".place bdi")).map(it => it.x.round())
     expect names == tab.bounding_boxes(css(".place")).map(it => it.x.round())
@@ -308,8 +282,8 @@ test "a passage that runs on reads from its start to its end, though its chapter
 test "a listener records into a later chapter, and is shown its length and its joins first" {
   play(() => {
     school = school_with([69])
-    _ = hear(school, 67, 1, 67, 29)
-    _ = hear(school, 69, 2, 69, 5)
+    _ = school.hear(school.bilal, in_mulk(1, 29))
+    _ = school.hear(school.bilal, passage(69, 2, 69, 5))
     tab = school.bilal.open_tab("/students/{school.yusuf_id}")
     for label in ["Record a recitation", "It ends in a later chapter"] { tab.click(label) }
     expect tab.is_focused("To chapter")
@@ -354,7 +328,7 @@ test "recording within one chapter takes the same keys as it did" {
 test "a later chapter only counts while its box is ticked" {
   play(() => {
     school = school_with([68])
-    hear_each(school, school.yusuf_id, [67, 68])
+    school.hear_each(school.yusuf_id, [67, 68])
     tab = school.bilal.open_tab("/students/{school.yusuf_id}")
     tab.click("I heard this")
     expect tab.is_focused("From verse")
@@ -374,7 +348,7 @@ test "a later chapter only counts while its box is ticked" {
 test "an open record and its form carry on when the chapters are corrected under them" {
   play(() => {
     school = school_with([68])
-    hear_each(school, school.yusuf_id, [67, 68])
+    school.hear_each(school.yusuf_id, [67, 68])
     tab = school.bilal.open_tab("/students/{school.yusuf_id}")
     tab.click("I heard this")
     tab.type("To chapter", "qalam")
@@ -407,7 +381,7 @@ test "the whole Quran, heard a chapter at a time, is made one stretch by one ent
   set_time_limit(2m)
   play(() => {
     school = full_school()
-    hear_each(school, school.yusuf_id, List.filled_by(114, i => i + 1))
+    school.hear_each(school.yusuf_id, List.filled_by(114, i => i + 1))
     tab = school.bilal.open_tab("/students/{school.yusuf_id}")
     expect totals(tab) == ["6,236", "113", "286 verses", "114"]
     expect suggestion(tab) == "Al-Baqarah 286 to Al Imran 1"
@@ -445,7 +419,7 @@ test "the whole Quran, heard a chapter at a time, is made one stretch by one ent
 
 // Returns why the correction was refused, or none if it was saved.
 fn correct(school: School, was: Int, now: Chapter, confirmed_entries: Int = 0) -> Text? {
-  id = id_of(school, was)
+  id = school.chapter_id(was)
   change = Edit.of(school.teacher.send(Server.chapters.one(id)), now)
   _ = school.teacher.send(Server.chapters.update(id, change, confirmed_entries)) catch e {
     expect e.kind is :invalid
@@ -462,7 +436,7 @@ const asks_first = "That chapter has entries, so confirm the change."
 test "an entry that runs on holds its chapters' numbers and counts, until it's struck out" {
   play(() => {
     school = school_with([68, 69])
-    id = hear(school, 67, 30, 69, 2)
+    id = school.hear(school.bilal, passage(67, 30, 69, 2))
     in_the_way = "1 entry is in the way: Yusuf's Al-Mulk 30 to Al-Haqqah 2."
     for was in 67..=69 {
       for (number, confirmed) in [(76, 0), (76, 1), (if was == 67 { 68 } else { 67 }, 1)] {
@@ -484,7 +458,7 @@ test "an entry that runs on holds its chapters' numbers and counts, until it's s
     expect correct(school, 69, Chapter { ..haqqah, verse_count: 1 })
       == "An entry goes up to verse 2. If it's wrong, strike it out first."
     expect correct(school, 68, Chapter { ..qalam, name: "Nun" }) == asks_first
-    expect school.teacher.send(Server.chapters.entry_count(id_of(school, 68))) == 1
+    expect school.teacher.send(Server.chapters.entry_count(school.chapter_id(68))) == 1
     expect school.stretches() == ["Al-Mulk 30 to Al-Haqqah 2"]
 
     school.teacher.send(Server.entries.strike_out(id, ""))
@@ -493,7 +467,7 @@ test "an entry that runs on holds its chapters' numbers and counts, until it's s
     expect correct(school, 68, moved) == asks_first
     expect correct(school, 68, moved, confirmed_entries: 1) is none
     removal =
-      Server.chapters.remove(Seen.of(ListedChapter { id: id_of(school, 76), chapter: moved }))
+      Server.chapters.remove(Seen.of(ListedChapter { id: school.chapter_id(76), chapter: moved }))
     expect school.teacher.send(removal) fails e
       and e.message == "Al-Qalam has entries, so it can't be removed."
 
@@ -501,7 +475,7 @@ test "an entry that runs on holds its chapters' numbers and counts, until it's s
     expect school.teacher.send(Server.chapters.entry_count(added)) == 0
     tab = school.yusuf.open_tab("/students/{school.yusuf_id}/{added}")
     expect tab.texts(css(".what")) == []
-    tab.visit("/students/{school.yusuf_id}/{id_of(school, 76)}")
+    tab.visit("/students/{school.yusuf_id}/{school.chapter_id(76)}")
     expect tab.texts(css(".what")) == ["Al-Mulk 30 to Al-Haqqah 2"]
   })
 }
@@ -509,9 +483,11 @@ test "an entry that runs on holds its chapters' numbers and counts, until it's s
 test "the form says how many entries are in the way, and leaves out those that aren't" {
   play(() => {
     school = school_with([68, 69])
-    school.teacher.send(Server.entries.strike_out(hear(school, 67, 1, 69, 1), ""))
+    school.teacher.send(
+      Server.entries.strike_out(school.hear(school.bilal, passage(67, 1, 69, 1)), "")
+    )
     for (from, first, to, last) in [(68, 1, 68, 52), (67, 30, 68, 52), (68, 50, 69, 3)] {
-      _ = hear(school, from, first, to, last)
+      _ = school.hear(school.bilal, passage(from, first, to, last))
     }
 
     tab = school.teacher.open_tab("/chapters")
@@ -530,7 +506,9 @@ test "the form says how many entries are in the way, and leaves out those that a
 test "an entry that's struck out is still listed once its chapters have changed places" {
   play(() => {
     school = school_with([68])
-    school.teacher.send(Server.entries.strike_out(hear(school, 67, 30, 68, 5), ""))
+    school.teacher.send(
+      Server.entries.strike_out(school.hear(school.bilal, passage(67, 30, 68, 5)), "")
+    )
     moved = Chapter { number: 76, name: "Al-Mulk", verse_count: 3 }
     expect correct(school, 67, moved, confirmed_entries: 1) is none
     expect school.yusuf.open_tab("/").texts(css(".what")) == ["Al-Mulk 30 to Al-Qalam 5"]

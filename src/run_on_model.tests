@@ -1,12 +1,11 @@
 // Compares the server with a plain model of NOTES.md, in which an entry is a list of its verses.
 import calls { Edit, Seen }
-import server/scenarios { Reply, TestClient }
+import server/scenarios { TestClient }
 import ../share/citations { Citation }
 import ../share/quran { Chapter }
 import ./chapters { ListedChapter }
-import ./entries { School }
-import ./main { play }
-import ./people { enrolled }
+import ./entries
+import ./helpers { School, enrolled, in_register, play, strike, suggestion, was_saved }
 import ./register
 import ./roster
 import ./students
@@ -124,11 +123,6 @@ fn Model.suggestion(self) -> List<Spot>? {
   copy @bridges().sorted_by(((spots, heard)) => (spots.size > 2, -heard)).first()?.0
 }
 
-fn was_saved(reply: Reply) -> Bool {
-  expect reply.status() is 200 | 400
-  reply.status() == 200
-}
-
 fn Model.record(edit self, school: School, from: Spot, to: Spot) {
   reply = school.bilal.post_call(
     Server.entries.record(school.yusuf_id, from.id, from.verse, to.verse, to.id)
@@ -148,8 +142,8 @@ fn Model.record(edit self, school: School, from: Spot, to: Spot) {
 }
 
 fn shown(school: School, id: Str) -> register.ShownEntry {
-  page = school.teacher.send(Server.register.of_school(none, ""))
-  copy page.entries.first_where(it => it.id == id) else panic("they all fit on one page")
+  copy in_register(school.teacher).first_where(it => it.id == id)
+    else panic("they all fit on one page")
 }
 
 // Takes the step on the server too.
@@ -209,7 +203,7 @@ fn Model.play(edit self, school: School, student_ids: [Text], step: Step) {
     }
     :strike_out(pick) => if not @entries.is_empty() and @entries[pick % @entries.size].stands {
       edit entry = @entries[pick % @entries.size]
-      teacher.send(Server.entries.strike_out(entry.id, "", shown(school, entry.id).last_move?.id))
+      strike(teacher, shown(school, entry.id))
       entry.stands = false
     }
     :move(pick, to) => if not @entries.is_empty() {
@@ -311,7 +305,7 @@ test "whatever is recorded, moved and corrected, the server agrees with the mode
       for (student, id) in all { model.only(id).compare(school, student, id) }
     }
 
-    everyones = school.teacher.send(Server.register.of_school(none, "")).entries
+    everyones = in_register(school.teacher)
     expect everyones.reversed().map(it => (it.id, it.student.id, it.listener.id, it.heard_at))
       == model.entries.map(it => (it.id, it.student_id, school.bilal_id, it.heard_at))
     expect everyones.reversed().map(routes) == model.entries.map(it => it.moves)

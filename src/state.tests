@@ -1,7 +1,7 @@
 // These tests break each rule in `State.rules` on purpose. The mutations never do, so nothing else
 // would notice if a rule were weakened or removed.
 import ../share/standard_chapters { standard_chapter }
-import ./chapters { al_mulk }
+import ./helpers { al_mulk }
 
 fn heard_by(listener_id: Str, last: Int = 10) -> Entry {
   Entry {

@@ -2,40 +2,19 @@
 import calls { Edit }
 import test_tabs { css }
 import server/scenarios { becomes_true }
-import ./entries { School }
-import ./main { play }
-import ../share/standard_chapters { standard_chapter }
 import ../share/quran { Chapter }
-import ./chapters { al_mulk }
-import ./people { enrolled }
+import ./entries
+import ./helpers { School, al_mulk, enrolled, in_mulk, mid_term, play, suggestion, totals }
+import ./people
+import ./chapters
 
 with scenarios, test_tabs
-
-// Yusuf has Ya-Sin 1–6, 7–12 and 40–60, Al-Mulk 1–3, 4–15 and 16–27, and all of Al-Ikhlas. An
-// entry that crossed from Al-Mulk 15 into 16 has been struck out.
-pub fn mid_term() -> School {
-  school = School()
-  ikhlas = school.teacher.send(Server.chapters.add(standard_chapter(112)))
-  _ = school.teacher.send(Server.entries.record(school.yusuf_id, ikhlas, 1, 4))
-  for (first, last) in [(1, 6), (7, 12), (40, 60)] {
-    _ = school.teacher.send(Server.entries.record(school.yusuf_id, school.yasin, first, last))
-  }
-
-  for (first, last) in [(16, 27), (1, 3), (4, 10), (8, 15)] {
-    _ = school.hear(school.bilal, first, last)
-  }
-
-  school.teacher.send(
-    Server.entries.strike_out(school.hear(school.bilal, 14, 30), "He was prompted.")
-  )
-  school
-}
 
 test "a student sees their stretches, their unheard joins and what to recite next" {
   play(() => {
     school = mid_term()
     tab = school.yusuf.open_tab("/students/{school.yusuf_id}")
-    expect tab.texts(css(".stats dd")) == ["64", "3", "21 verses", "1"]
+    expect totals(tab) == ["64", "3", "21 verses", "1"]
     expect tab.texts(css(".chapter h3")) == ["36 Ya-Sin", "67 Al-Mulk"]
     expect tab.texts(css(".chapter small"))
       == ["33 of 83 verses", "1–6 · 7–12 · 40–60", "27 of 30 verses", "1–3 · 4–15 · 16–27"]
@@ -44,7 +23,7 @@ test "a student sees their stretches, their unheard joins and what to recite nex
       == ["Al-Mulk 15 into 16", "Al-Mulk 3 into 4", "Ya-Sin 6 into 7"]
     expect tab.texts(css(".open-joins small"))[0] == "Unites 4–15 and 16–27"
 
-    expect tab.texts(css(".suggestion h2")) == ["Al-Mulk 15–16"]
+    expect suggestion(tab) == "Al-Mulk 15–16"
     expect tab.is_visible(
       "These 2 verses, in one clean recitation, would make one stretch of 24 verses."
     )
@@ -56,11 +35,11 @@ test "the record and the list of students both suggest the gap between the longe
   play(() => {
     school = School()
     for (first, last) in [(1, 4), (8, 11), (20, 24), (26, 29)] {
-      _ = school.hear(school.bilal, first, last)
+      _ = school.hear(school.bilal, in_mulk(first, last))
     }
 
     tab = school.yusuf.open_tab("/")
-    expect tab.texts(css(".suggestion h2")) == ["Al-Mulk 24–26"]
+    expect suggestion(tab) == "Al-Mulk 24–26"
     expect tab.has_text(css(".why"), "one stretch of 10 verses. That takes learning 1 new verse.")
     expect school.bilal.open_tab("/").texts(css("td .badge")) == ["Al-Mulk 24–26"]
   })
@@ -69,7 +48,7 @@ test "the record and the list of students both suggest the gap between the longe
 test "a long list of joins is cut short until it's asked for" {
   play(() => {
     school = School()
-    for verse in 1..=11 { _ = school.hear(school.bilal, verse, verse) }
+    for verse in 1..=11 { _ = school.hear(school.bilal, in_mulk(verse, verse)) }
     tab = school.yusuf.open_tab("/")
     expect tab.count(css(".open-joins li")) == 8
     tab.click("Show all 10")
@@ -80,7 +59,7 @@ test "a long list of joins is cut short until it's asked for" {
 test "a chapter's strip is drawn to scale" {
   play(() => {
     school = School()
-    for (first, last) in [(4, 15), (16, 18)] { _ = school.hear(school.bilal, first, last) }
+    for (first, last) in [(4, 15), (16, 18)] { _ = school.hear(school.bilal, in_mulk(first, last)) }
     tab = school.yusuf.open_tab("/students/{school.yusuf_id}")
     expect tab.attribute(css(".bar:first-child"), "style") == "left: 10%; width: 40%;"
     expect tab.attribute(css(".mark"), "style") == "left: 50%;"
@@ -91,9 +70,9 @@ test "an open record follows what's heard, from nothing to a whole chapter" {
   play(() => {
     school = School()
     tab = school.yusuf.open_tab("/students/{school.yusuf_id}")
-    expect tab.texts(css(".stats dd")) == ["0", "0", "0 verses", "0"]
+    expect totals(tab) == ["0", "0", "0 verses", "0"]
 
-    for (first, last) in [(1, 10), (13, 30)] { _ = school.hear(school.bilal, first, last) }
+    for (first, last) in [(1, 10), (13, 30)] { _ = school.hear(school.bilal, in_mulk(first, last)) }
     expect becomes_true(5s, () => tab.is_visible("Al-Mulk 10–13"))
     expect tab.has_text(
       css(".why"),
@@ -101,8 +80,8 @@ test "an open record follows what's heard, from nothing to a whole chapter" {
     )
     expect tab.texts(css(".stone.new")) == ["11", "12"]
 
-    _ = school.hear(school.bilal, 10, 13)
-    expect becomes_true(5s, () => tab.texts(css(".stats dd")) == ["30", "0", "30 verses", "1"])
+    _ = school.hear(school.bilal, in_mulk(10, 13))
+    expect becomes_true(5s, () => totals(tab) == ["30", "0", "30 verses", "1"])
     expect tab.count(css(".suggestion")) == 0
   })
 }
@@ -111,7 +90,7 @@ test "a chapter's beads show which verses are heard, and which are joined" {
   play(() => {
     school = School()
     for (first, last) in [(1, 3), (4, 5), (7, 7), (29, 30)] {
-      _ = school.hear(school.bilal, first, last)
+      _ = school.hear(school.bilal, in_mulk(first, last))
     }
 
     _ = school.teacher.send(Server.entries.record(school.yusuf_id, school.yasin, 1, 12))
@@ -173,7 +152,7 @@ test "every screen draws a chapter's name and then its verses, whichever names a
     _ = school.teacher.send(Server.chapters.update(school.mulk, renamed))
     _ = school.teacher.send(Server.people.rename(school.yusuf_id, Edit.of("Yusuf", student)))
     _ = school.teacher.send(Server.people.rename(school.bilal_id, Edit.of("Bilal", "بلال")))
-    for (first, last) in [(1, 10), (11, 20)] { _ = school.hear(school.bilal, first, last) }
+    for (first, last) in [(1, 10), (11, 20)] { _ = school.hear(school.bilal, in_mulk(first, last)) }
 
     (tab, record) = (school.teacher.open_tab("/"), "/students/{school.yusuf_id}")
     for (address, count) in [

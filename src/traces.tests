@@ -4,20 +4,18 @@ import test_tabs { BrowserTab, css }
 import server/scenarios { kill, start, wait }
 import ../share/quran { Chapter }
 import ../share/standard_chapters { standard_chapter }
-import ./account { signed_in }
 import ./chapters
-import ./entries { School }
-import ./main { play }
-import ./moves { move, newest, strike, verses_of }
-import ./people { enrolled }
+import ./entries
+import ./helpers {
+  School, enrolled, full_school, in_mulk, move, newest, notes, passage, play, signed_in, strike,
+  suggestion, totals, verses_of,
+}
+import ./people
 import ./register
-import ./run_on { full_school, hear, id_of, suggestion, totals }
 
 with scenarios, test_tabs
 
 const heard_on_monday = "Heard by Bilal on Mar 1, 2027, 9:00 AM"
-
-fn notes(tab: BrowserTab) -> List<Text> { tab.texts(css(".entries small")) }
 
 fn was_sent(tab: BrowserTab, secrets: [Str]) -> Bool {
   secrets.any(secret => tab.received_text().contains(secret))
@@ -30,10 +28,10 @@ test "a record that an entry has left keeps a line, which counts for nothing and
     // Everyone is sent the chapters, and the twelfth is called Yusuf too.
     twelfth = standard_chapter(12)
     renaming = Edit.of(twelfth, Chapter { ..twelfth, name: "Joseph" })
-    _ = school.teacher.send(Server.chapters.update(id_of(school, 12), renaming))
+    _ = school.teacher.send(Server.chapters.update(school.chapter_id(12), renaming))
 
-    for (first, last) in [(1, 10), (11, 20)] { _ = school.hear(school.bilal, first, last) }
-    entry = newest(school)
+    for (first, last) in [(1, 10), (11, 20)] { _ = school.hear(school.bilal, in_mulk(first, last)) }
+    entry = newest(school.teacher)
     wait(24h)
     move(signed_in("Bilal"), entry, zayd_id)
     moved_away = "Moved away by Bilal on Mar 2, 2027, 9:00 AM"
@@ -75,19 +73,17 @@ test "a student's line shows nothing that happened after the entry left" {
   play(() => {
     (school, (_, zayd_id), (_, idris_id)) = (full_school(), enrolled("Zayd"), enrolled("Idris"))
     _ = enrolled("Khalid", :senior)
-    id = hear(school, 67, 30, 68, 1)
-    chapter_ids = [none, some(id_of(school, 67)), some(id_of(school, 68))]
+    id = school.hear(school.bilal, passage(67, 30, 68, 1))
+    chapter_ids = [none, some(school.chapter_id(67)), some(school.chapter_id(68))]
     wait(24h)
     signed_in("Bilal").send(Server.entries.move(id, zayd_id))
     on_tuesday = signed_in("Yusuf").send(Server.register.of_student(school.yusuf_id, none, ""))
     wait(24h)
-    wednesday = School { ..school, teacher: signed_in("teacher") }
-    move(wednesday.teacher, newest(wednesday), idris_id)
-    wednesday.teacher.send(
-      Server.entries.strike_out(id, "He was prompted.", newest(wednesday).last_move?.id)
-    )
+    teacher = signed_in("teacher")
+    move(teacher, newest(teacher), idris_id)
+    teacher.send(Server.entries.strike_out(id, "He was prompted.", newest(teacher).last_move?.id))
 
-    expect verses_of(wednesday, [school.yusuf_id, zayd_id, idris_id]) == [0, 0, 0]
+    expect verses_of(teacher, [school.yusuf_id, zayd_id, idris_id]) == [0, 0, 0]
     for chapter_id in chapter_ids {
       expect signed_in("Yusuf").send(Server.register.of_student(school.yusuf_id, chapter_id, ""))
         == on_tuesday
@@ -119,20 +115,21 @@ test "a student's line shows nothing that happened after the entry left" {
 test "an entry that comes back takes its line's place, and one that leaves again has one line" {
   play(() => {
     (school, (zayd, zayd_id)) = (full_school(), enrolled("Zayd"))
-    _ = hear(school, 114, 1, 114, 6)
-    move(school.teacher, newest(school), zayd_id)
+    _ = school.hear(school.bilal, passage(114, 1, 114, 6))
+    move(school.teacher, newest(school.teacher), zayd_id)
     wait(1h)
-    move(school.bilal, newest(school), school.yusuf_id)
-    expect move(school.teacher, newest(school), school.bilal_id) fails e and e.kind is :invalid
+    move(school.bilal, newest(school.teacher), school.yusuf_id)
+    expect move(school.teacher, newest(school.teacher), school.bilal_id) fails e
+      and e.kind is :invalid
     (of_yusuf, of_zayd) = (school.yusuf.open_tab("/"), zayd.open_tab("/"))
-    expect verses_of(school, [school.yusuf_id, zayd_id]) == [6, 0]
+    expect verses_of(school.teacher, [school.yusuf_id, zayd_id]) == [6, 0]
     expect notes(of_yusuf) == [heard_on_monday, "Moved by Bilal on Mar 1, 2027, 10:00 AM"]
     expect notes(of_zayd) == [heard_on_monday, "Moved away by Bilal on Mar 1, 2027, 10:00 AM"]
     expect school.bilal.send(Server.register.of_student(school.bilal_id, none, "")).entries
       .is_empty()
 
     wait(1h)
-    move(school.teacher, newest(school), zayd_id)
+    move(school.teacher, newest(school.teacher), zayd_id)
     wait(5s)
     expect notes(of_yusuf) == [heard_on_monday, "Moved away by Teacher on Mar 1, 2027, 11:00 AM"]
     expect notes(of_zayd) == [heard_on_monday, "Moved by Teacher on Mar 1, 2027, 11:00 AM"]
@@ -147,16 +144,16 @@ test "an entry that comes back takes its line's place, and one that leaves again
 test "a line can't be struck out or moved, and its student isn't told where the entry is" {
   play(() => {
     (school, (_, zayd_id), (_, idris_id)) = (School(), enrolled("Zayd"), enrolled("Idris"))
-    _ = school.hear(school.bilal, 1, 10)
-    move(school.bilal, newest(school), zayd_id)
-    saved = newest(school)
+    _ = school.hear(school.bilal, in_mulk(1, 10))
+    move(school.bilal, newest(school.teacher), zayd_id)
+    saved = newest(school.teacher)
     line = copy school.yusuf.send(Server.register.of_student(school.yusuf_id, none, "")).entries[0]
     expect strike(school.teacher, line) fails e and e.kind is :invalid
     expect move(school.teacher, line, idris_id) fails e and e.kind is :invalid
     hidden = "That entry isn't one that you can see."
     expect strike(school.yusuf, line) fails e and e.message == hidden
     expect move(school.yusuf, line, zayd_id) fails e and e.message == hidden
-    expect newest(school) == saved
+    expect newest(school.teacher) == saved
   })
 }
 
@@ -164,7 +161,7 @@ test "a senior sees where an entry of their own went, until their appointment en
   play(() => {
     (school, (khalid, khalid_id)) = (School(), enrolled("Khalid", :senior))
     _ = school.bilal.send(Server.entries.record(khalid_id, school.mulk, 1, 10))
-    move(school.bilal, newest(school), school.yusuf_id)
+    move(school.bilal, newest(school.teacher), school.yusuf_id)
     tab = khalid.open_tab("/students/{khalid_id}")
     expect notes(tab).last() == "Moved by Bilal on Mar 1, 2027, 9:00 AM, from Khalid to Yusuf"
     school.teacher.send(Server.people.set_senior(khalid_id, false))

@@ -12,15 +12,16 @@ import server/scenarios { kill, run_command, start }
 import server/store
 import ../share/quran { Chapter }
 import ../share/standard_chapters { standard_chapter }
-import ./account { signed_in }
-import ./account_changes { id_of, use_code }
 import ./chapters
 import ./entries
+import ./helpers {
+  account_id, enrolled, in_register, move, newest, notes, signed_in, suggestion, teacher_settings,
+  totals, use_code,
+}
 import ./main
 import ./people
 import ./register
 import ./roles { Role }
-import ./run_on { suggestion, totals }
 import ./state
 
 with scenarios
@@ -87,7 +88,7 @@ fn play_upgrade(closed_before: Str, scene: fn(Str)) {
   scenarios.run(
     main.main,
     autostart: false,
-    settings: ["TEACHER_USERNAME=teacher", "TEACHER_PASSWORD=a-password"],
+    settings: teacher_settings,
     other_programs: name => earlier_release(name),
     () => {
       code = run_command("", program: closed_before).stdout
@@ -101,9 +102,9 @@ test "a code whose giver isn't known ends when a teacher's account is closed, bu
   leaver = each("Hamid", "Bilal")
   play_upgrade("nobody", code => {
     teacher = signed_in("teacher")
-    expect teacher.send(Server.people.losing_codes(id_of(teacher, leaver))).has("Yusuf")
+    expect teacher.send(Server.people.losing_codes(account_id(teacher, leaver))).has("Yusuf")
       == (leaver == "Hamid")
-    teacher.send(Server.people.set_closed(id_of(teacher, leaver), true))
+    teacher.send(Server.people.set_closed(account_id(teacher, leaver), true))
     expect use_code(code) == (leaver == "Bilal")
   })
 }
@@ -113,7 +114,7 @@ test "a code whose giver isn't known ends if a teacher's account was closed befo
   play_upgrade(leaver, code => {
     if each(false, true) {
       teacher = signed_in("teacher")
-      teacher.send(Server.people.set_closed(id_of(teacher, leaver), false))
+      teacher.send(Server.people.set_closed(account_id(teacher, leaver), false))
       start([])
     }
 
@@ -183,7 +184,7 @@ fn play_with_entries(scene: fn(Str)) {
   scenarios.run(
     main.main,
     autostart: false,
-    settings: ["TEACHER_USERNAME=teacher", "TEACHER_PASSWORD=a-password"],
+    settings: teacher_settings,
     other_programs: _ => release_with_entries(),
     () => {
       id = run_command("", program: "earlier").stdout
@@ -212,13 +213,13 @@ test "entries that an earlier release saved stay as they were, and can be struck
 
 test "an entry that an earlier release saved can be moved" {
   play_with_entries(id => {
-    (teacher, (zayd, zayd_id)) = (signed_in("teacher"), people.enrolled("Zayd"))
+    (teacher, (zayd, zayd_id)) = (signed_in("teacher"), enrolled("Zayd"))
     was = copy teacher.send(Server.register.of_student(id, "112", "")).entries[0]
     teacher.send(Server.entries.move(was.id, zayd_id))
     expect zayd.send(Server.register.of_student(zayd_id, "112", "")).entries
         .map(it => (it.verses, it.listener, it.heard_at))
       == [(was.verses, was.listener, was.heard_at)]
-    expect teacher.send(Server.register.of_school(none, "")).entries.map(it => it.verses.text())
+    expect in_register(teacher).map(it => it.verses.text())
       == ["Al-Ikhlas 1–4", "Al-Masad 2–3", "An-Nas 1–6", "Al-Falaq 1–5"]
   })
 }
@@ -314,25 +315,24 @@ test "a move that an earlier release saved leaves no line, and doesn't say whom 
   scenarios.run(
     main.main,
     autostart: false,
-    settings: ["TEACHER_USERNAME=teacher", "TEACHER_PASSWORD=a-password"],
+    settings: teacher_settings,
     other_programs: _ => release_with_a_move(),
     () => {
       _ = run_command("", program: "earlier")
       start([])
-      (teacher, (_, idris_id)) = (signed_in("teacher"), people.enrolled("Idris"))
+      (teacher, (_, idris_id)) = (signed_in("teacher"), enrolled("Idris"))
       (yusuf, zayd) = (signed_in("Yusuf").open_tab("/"), signed_in("Zayd").open_tab("/"))
       (heard, moved) =
         ("Heard by Bilal on Jan 1, 1970, 1:00 AM", "Moved by Bilal on Jan 1, 1970, 2:00 AM")
-      expect totals(zayd)[0] == "5" and zayd.texts(css(".entries small")) == [heard, moved]
+      expect totals(zayd)[0] == "5" and notes(zayd) == [heard, moved]
       expect yusuf.is_visible("There are no entries yet.")
 
-      entry = copy teacher.send(Server.register.of_school(none, "")).entries[0]
-      teacher.send(Server.entries.move(entry.id, idris_id, entry.last_move?.id))
+      entry = newest(teacher)
+      move(teacher, entry, idris_id)
       for tab in [yusuf, zayd] { tab.reload() }
       expect yusuf.is_visible("There are no entries yet.")
-      expect zayd.texts(css(".entries small"))
-        == [heard, "Moved away by Teacher on Mar 1, 2027, 9:00 AM"]
-      expect teacher.open_tab("/register").texts(css(".entries small")) == [
+      expect notes(zayd) == [heard, "Moved away by Teacher on Mar 1, 2027, 9:00 AM"]
+      expect notes(teacher.open_tab("/register")) == [
         heard,
         "{moved}, to Zayd",
         "Moved by Teacher on Mar 1, 2027, 9:00 AM, from Zayd to Idris",
