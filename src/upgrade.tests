@@ -1,9 +1,11 @@
-// Today's server, on the data of a release that didn't keep who gave each code, that let two
-// chapters have one name, and whose entries each lay within one chapter.
+// Today's server, on the data of earlier releases. There are three sets of it, with a section each:
+// codes whose giver isn't known and chapters that share a name, entries that each lie within one
+// chapter, and a move that doesn't say whom it came from.
 import calls { Edit }
+import error
 import test_tabs { css }
 import client/new_token
-import server/members
+import server/members { PasswordHash }
 import server/password_reset
 import server/private_rows { Private }
 import server/rules
@@ -26,6 +28,49 @@ import ./state
 
 with scenarios
 
+type EarlierData = code_and_namesakes(closed_username: Text) | entries_in_one_chapter | one_move
+
+// Has an earlier release save that data, and starts today's server on it. The scene gets the text
+// that the data's function returned.
+fn play_upgrade(earlier: EarlierData, scene: fn(Str)) {
+  scenarios.run(
+    main.main,
+    autostart: false,
+    settings: teacher_settings,
+    other_programs: _ => {
+      Console.print(save(earlier) catch e { panic("{e}") })
+      0
+    },
+    () => {
+      returned = run_command("", program: "earlier").stdout
+      start([])
+      scene(returned.trim())
+    },
+  )
+}
+
+fn save(earlier: EarlierData) -> Text {
+  match earlier {
+    :code_and_namesakes(closed) => save_as(before_running_on, (edit db, edit tx, password) => {
+      add_code_and_namesakes(edit db, edit tx, password, closed)
+    })
+    :entries_in_one_chapter => save_as(before_running_on, add_entries)
+    :one_move => save_as(before_lines, add_a_move)
+  }
+}
+
+// Opens that release's store, and fills it in one change.
+fn save_as<S: saved_state.Stored>(
+  release: saved_state.Database<S>,
+  fill: fn(edit S, edit Tx, PasswordHash) -> Text fails error.Error,
+) -> Text {
+  with saved_state.Store = release.open(state.store_options) {
+    password = members.hash_password("a-password", release)
+    release.change(rules.no_caller(), (edit db, edit tx) => fill(edit db, edit tx, password))
+  }
+}
+
+// What was saved before a recitation could run on. The next two sections both use it.
 data EarlierVerses { first: Int, last: Int }
 
 data EarlierEntry {
@@ -50,57 +95,41 @@ EarlierState is saved_state.Stored {
   fn rules(_before: EarlierState, _after: EarlierState, edit _tx: Tx) {}
 }
 
-// Saves what that release would have: Hamid is a teacher, Bilal a senior, and Yusuf is waiting with
-// a code, which this prints. Two chapters are called Al-Qalam.
-fn earlier_release(closed_username: Str) -> u8 {
-  earlier = saved_state.Database<EarlierState>.new()
-  with saved_state.Store = earlier.open(state.store_options) {
-    password = members.hash_password("a-password", earlier)
-    Console.print(earlier.change(rules.no_caller(), (edit db, edit tx) => {
-      for (name, role) in [("Hamid", Role.teacher), ("Bilal", :senior)] {
-        id = copy members.add_account(edit tx, name, password, earlier).id
-        members.set_role(edit tx, id, role.rank(), members.allowed_by_app(), earlier)
-        if name == closed_username {
-          members.disable(edit tx, id, members.allowed_by_app(), earlier)
-        }
+const before_running_on = saved_state.Database<EarlierState>.new()
 
-        db.names.put(id, name)
-      }
+// ## Codes whose giver isn't known, and chapters that share a name
 
-      for number in 68..=69 {
-        db.chapters.put("{number}", Chapter { number, name: "Al-Qalam", verse_count: 52 })
-      }
-
-      (yusuf, code) =
-        password_reset.invite_by_hand(edit tx, "Yusuf", members.allowed_by_app(), earlier)
-      db.names.put(yusuf.id, "Yusuf")
-      new_token.any_token_text(code)
-    })) catch e {
-      panic("{e}")
+// Hamid is a teacher, Bilal a senior, and Yusuf is waiting with a code, which this returns. Two
+// chapters are called Al-Qalam.
+fn add_code_and_namesakes(
+  edit db: EarlierState,
+  edit tx: Tx,
+  password: PasswordHash,
+  closed_username: Str,
+) -> Text {
+  for (name, role) in [("Hamid", Role.teacher), ("Bilal", :senior)] {
+    id = copy members.add_account(edit tx, name, password, before_running_on).id
+    members.set_role(edit tx, id, role.rank(), members.allowed_by_app(), before_running_on)
+    if name == closed_username {
+      members.disable(edit tx, id, members.allowed_by_app(), before_running_on)
     }
+
+    db.names.put(id, name)
   }
 
-  0
-}
+  for number in 68..=69 {
+    db.chapters.put("{number}", Chapter { number, name: "Al-Qalam", verse_count: 52 })
+  }
 
-// Starts today's server on that data, and gives the scene Yusuf's code.
-fn play_upgrade(closed_before: Str, scene: fn(Str)) {
-  scenarios.run(
-    main.main,
-    autostart: false,
-    settings: teacher_settings,
-    other_programs: name => earlier_release(name),
-    () => {
-      code = run_command("", program: closed_before).stdout
-      start([])
-      scene(code.trim())
-    },
-  )
+  (yusuf, code) =
+    password_reset.invite_by_hand(edit tx, "Yusuf", members.allowed_by_app(), before_running_on)
+  db.names.put(yusuf.id, "Yusuf")
+  new_token.any_token_text(code)
 }
 
 test "a code whose giver isn't known ends when a teacher's account is closed, but not a senior's" {
   leaver = each("Hamid", "Bilal")
-  play_upgrade("nobody", code => {
+  play_upgrade(:code_and_namesakes("nobody"), code => {
     teacher = signed_in("teacher")
     expect teacher.send(Server.people.losing_codes(account_id(teacher, leaver))).has("Yusuf")
       == (leaver == "Hamid")
@@ -111,7 +140,7 @@ test "a code whose giver isn't known ends when a teacher's account is closed, bu
 
 test "a code whose giver isn't known ends if a teacher's account was closed before the upgrade" {
   leaver = each("Hamid", "Bilal")
-  play_upgrade(leaver, code => {
+  play_upgrade(:code_and_namesakes(leaver), code => {
     if each(false, true) {
       teacher = signed_in("teacher")
       teacher.send(Server.people.set_closed(account_id(teacher, leaver), false))
@@ -125,7 +154,7 @@ test "a code whose giver isn't known ends if a teacher's account was closed befo
 }
 
 test "chapters that already share a name stay, and can still be corrected" {
-  play_upgrade("nobody", _ => {
+  play_upgrade(:code_and_namesakes("nobody"), _ => {
     teacher = signed_in("teacher")
     expect teacher.send(Server.chapters.list()).map(it => it.chapter.number) == [68, 69]
     was = teacher.send(Server.chapters.one("69"))
@@ -145,57 +174,33 @@ test "chapters that already share a name stay, and can still be corrected" {
 // ## Entries from when a recitation lay within one chapter
 
 // Hamid has heard Yusuf in each of the last three chapters, and has struck out a fourth entry.
-fn release_with_entries() -> u8 {
-  earlier = saved_state.Database<EarlierState>.new()
-  with saved_state.Store = earlier.open(state.store_options) {
-    password = members.hash_password("a-password", earlier)
-    Console.print(earlier.change(rules.no_caller(), (edit db, edit tx) => {
-      id = copy members.add_account(edit tx, "Yusuf", password, earlier).id
-      db.names.put(id, "Yusuf")
-      db.names.put("hamid", "Hamid")
-      for number in 1..=114 { db.chapters.put("{number}", standard_chapter(number)) }
-      for (number, first, last) in [(112, 1, 4), (113, 1, 5), (114, 1, 6), (111, 2, 3)] {
-        entry = EarlierEntry {
-          chapter_id: "{number}",
-          verses: EarlierVerses { first, last },
-          listener_id: "hamid",
-          heard_at: Moment.epoch() + 1h,
-          strike: if number == 111 {
-            state.Strike { by_id: "hamid", at: Moment.epoch() + 2h, reason: "Prompted" }
-          } else {
-            none
-          },
-        }
-
-        db.entries.insert(tx.new_id(), Private(id, entry))
-      }
-
-      id
-    })) catch e {
-      panic("{e}")
+// Returns Yusuf's id.
+fn add_entries(edit db: EarlierState, edit tx: Tx, password: PasswordHash) -> Text {
+  id = copy members.add_account(edit tx, "Yusuf", password, before_running_on).id
+  db.names.put(id, "Yusuf")
+  db.names.put("hamid", "Hamid")
+  for number in 1..=114 { db.chapters.put("{number}", standard_chapter(number)) }
+  for (number, first, last) in [(112, 1, 4), (113, 1, 5), (114, 1, 6), (111, 2, 3)] {
+    entry = EarlierEntry {
+      chapter_id: "{number}",
+      verses: EarlierVerses { first, last },
+      listener_id: "hamid",
+      heard_at: Moment.epoch() + 1h,
+      strike: if number == 111 {
+        state.Strike { by_id: "hamid", at: Moment.epoch() + 2h, reason: "Prompted" }
+      } else {
+        none
+      },
     }
+
+    db.entries.insert(tx.new_id(), Private(id, entry))
   }
 
-  0
-}
-
-// Starts today's server on that data, and gives the scene Yusuf's id.
-fn play_with_entries(scene: fn(Str)) {
-  scenarios.run(
-    main.main,
-    autostart: false,
-    settings: teacher_settings,
-    other_programs: _ => release_with_entries(),
-    () => {
-      id = run_command("", program: "earlier").stdout
-      start([])
-      scene(id.trim())
-    },
-  )
+  id
 }
 
 test "entries that an earlier release saved stay as they were, and can be struck out" {
-  play_with_entries(id => {
+  play_upgrade(:entries_in_one_chapter, id => {
     teacher = signed_in("teacher")
     entries = teacher.send(Server.register.of_student(id, none, "")).entries
     expect entries.map(it => it.verses.text())
@@ -212,7 +217,7 @@ test "entries that an earlier release saved stay as they were, and can be struck
 }
 
 test "an entry that an earlier release saved can be moved" {
-  play_with_entries(id => {
+  play_upgrade(:entries_in_one_chapter, id => {
     (teacher, (zayd, zayd_id)) = (signed_in("teacher"), enrolled("Zayd"))
     was = copy teacher.send(Server.register.of_student(id, "112", "")).entries[0]
     teacher.send(Server.entries.move(was.id, zayd_id))
@@ -226,7 +231,7 @@ test "an entry that an earlier release saved can be moved" {
 
 test "chapters that an earlier release recorded separately have unheard joins between them"
     with test_tabs {
-  play_with_entries(id => {
+  play_upgrade(:entries_in_one_chapter, id => {
     tab = signed_in("teacher").open_tab("/students/{id}")
     expect totals(tab) == ["15", "2", "6 verses", "3"]
     expect suggestion(tab) == "Al-Falaq 5 to An-Nas 1"
@@ -280,63 +285,45 @@ StateWithMoves is saved_state.Stored {
   fn rules(_before: StateWithMoves, _after: StateWithMoves, edit _tx: Tx) {}
 }
 
-// Bilal has recorded Al-Fil 1–5 for Yusuf, and moved it to Zayd.
-fn release_with_a_move() -> u8 {
-  earlier = saved_state.Database<StateWithMoves>.new()
-  with saved_state.Store = earlier.open(state.store_options) {
-    password = members.hash_password("a-password", earlier)
-    earlier.change(rules.no_caller(), (edit db, edit tx) => {
-      var ids = Map<Text, Text>()
-      for name in ["Bilal", "Yusuf", "Zayd"] {
-        ids[name] = members.add_account(edit tx, name, password, earlier).id
-        db.names.put(ids[name], name)
-      }
+const before_lines = saved_state.Database<StateWithMoves>.new()
 
-      for number in 1..=114 { db.chapters.put("{number}", standard_chapter(number)) }
-      id = tx.new_id()
-      entry = MovedEntry {
-        verses: state.Range { chapter_ids: ["105"], first: 1, last: 5 },
-        listener_id: ids["Bilal"],
-        heard_at: Moment.epoch() + 1h,
-        last_move: EarlierMove { id: tx.new_id(), by_id: ids["Bilal"], at: Moment.epoch() + 2h },
-      }
-
-      db.entries.insert(id, Private(ids["Zayd"], entry))
-    }) catch e {
-      panic("{e}")
-    }
+// Bilal has recorded Al-Fil 1–5 for Yusuf, and moved it to Zayd. Returns the entry's id.
+fn add_a_move(edit db: StateWithMoves, edit tx: Tx, password: PasswordHash) -> Text {
+  var ids = Map<Text, Text>()
+  for name in ["Bilal", "Yusuf", "Zayd"] {
+    ids[name] = members.add_account(edit tx, name, password, before_lines).id
+    db.names.put(ids[name], name)
   }
 
-  0
+  for number in 1..=114 { db.chapters.put("{number}", standard_chapter(number)) }
+  id = tx.new_id()
+  entry = MovedEntry {
+    verses: state.Range { chapter_ids: ["105"], first: 1, last: 5 },
+    listener_id: ids["Bilal"],
+    heard_at: Moment.epoch() + 1h,
+    last_move: EarlierMove { id: tx.new_id(), by_id: ids["Bilal"], at: Moment.epoch() + 2h },
+  }
+
+  db.entries.insert(id, Private(ids["Zayd"], entry))
+  id
 }
 
 test "a move that an earlier release saved leaves no line, and doesn't say whom it came from"
     with test_tabs {
-  scenarios.run(
-    main.main,
-    autostart: false,
-    settings: teacher_settings,
-    other_programs: _ => release_with_a_move(),
-    () => {
-      _ = run_command("", program: "earlier")
-      start([])
-      (teacher, (_, idris_id)) = (signed_in("teacher"), enrolled("Idris"))
-      (yusuf, zayd) = (signed_in("Yusuf").open_tab("/"), signed_in("Zayd").open_tab("/"))
-      (heard, moved) =
-        ("Heard by Bilal on Jan 1, 1970, 1:00 AM", "Moved by Bilal on Jan 1, 1970, 2:00 AM")
-      expect totals(zayd)[0] == "5" and notes(zayd) == [heard, moved]
-      expect yusuf.is_visible("There are no entries yet.")
+  play_upgrade(:one_move, _ => {
+    (teacher, (_, idris_id)) = (signed_in("teacher"), enrolled("Idris"))
+    (yusuf, zayd) = (signed_in("Yusuf").open_tab("/"), signed_in("Zayd").open_tab("/"))
+    (heard, moved) =
+      ("Heard by Bilal on Jan 1, 1970, 1:00 AM", "Moved by Bilal on Jan 1, 1970, 2:00 AM")
+    expect totals(zayd)[0] == "5" and notes(zayd) == [heard, moved]
+    expect yusuf.is_visible("There are no entries yet.")
 
-      entry = newest(teacher)
-      move(teacher, entry, idris_id)
-      for tab in [yusuf, zayd] { tab.reload() }
-      expect yusuf.is_visible("There are no entries yet.")
-      expect notes(zayd) == [heard, "Moved away by Teacher on Mar 1, 2027, 9:00 AM"]
-      expect notes(teacher.open_tab("/register")) == [
-        heard,
-        "{moved}, to Zayd",
-        "Moved by Teacher on Mar 1, 2027, 9:00 AM, from Zayd to Idris",
-      ]
-    },
-  )
+    entry = newest(teacher)
+    move(teacher, entry, idris_id)
+    for tab in [yusuf, zayd] { tab.reload() }
+    expect yusuf.is_visible("There are no entries yet.")
+    expect notes(zayd) == [heard, "Moved away by Teacher on Mar 1, 2027, 9:00 AM"]
+    expect notes(teacher.open_tab("/register"))
+      == [heard, "{moved}, to Zayd", "Moved by Teacher on Mar 1, 2027, 9:00 AM, from Zayd to Idris"]
+  })
 }
