@@ -1,6 +1,6 @@
 import test_tabs { open_tab }
 import server/scenarios { wait }
-import ./helpers { enrolled, play, sign_in_by_form }
+import ./helpers { School, enrolled, in_register, play, sign_in_by_form, signed_in }
 
 test "signing in takes the right password, which its owner can change" with scenarios, test_tabs {
   play(() => {
@@ -35,5 +35,24 @@ test "a session ends after twelve hours" with scenarios {
     expect bilal.send(Server.account.me()).name == "Bilal"
     wait(2m)
     expect bilal.send(Server.account.me()) fails e and e.kind is :signed_out
+  })
+}
+
+test "a session that ends under a form hides the screen, and the form is saved after signing in again"
+    with scenarios, test_tabs {
+  set_time_limit(2m)
+  play(() => {
+    school = School()
+    tab = school.bilal.open_tab("/students/{school.yusuf_id}/{school.mulk}")
+    for label in ["Verse 3", "Verse 9"] { tab.click(label) }
+    wait(12h + 1m)
+    expect tab.is_visible("Your session has ended.") and tab.title() == "Sign in again"
+    expect not tab.screen().contains("Yusuf")
+
+    sign_in_by_form(tab, "Bilal", "a-password")
+    expect (tab.value("From verse"), tab.value("To verse")) == ("3", "9")
+    tab.click("Record")
+    expect in_register(signed_in("teacher")).map(it => (it.student.name, it.verses.text()))
+      == [("Yusuf", "Al-Mulk 3–9")]
   })
 }

@@ -33,6 +33,18 @@ test "a teacher adds, corrects and removes chapters, which are listed in the Qur
   })
 }
 
+test "a senior sees the chapters, but no way to add, edit or remove one" with scenarios, test_tabs {
+  play(() => {
+    tab = School().bilal.open_tab("/chapters")
+    expect tab.is_visible("2 chapters, with 113 verses")
+    for label in ["Add a chapter", "Add several", "Change Ya-Sin", "Change Al-Mulk"] {
+      expect not tab.is_visible(label)
+    }
+
+    expect tab.count(css("main > header button, tbody button")) == 0
+  })
+}
+
 test "a chapter can't be removed from under an entry, or cut short of one that stands"
     with scenarios {
   play(() => {

@@ -1,7 +1,7 @@
 import test_tabs { css }
 import server/scenarios { anonymous }
 import ../share/quran { Chapter }
-import ./helpers { School, enrolled, in_mulk, newest, play, signed_in }
+import ./helpers { School, enrolled, in_mulk, newest, notes, play, signed_in, verses_of }
 import ./people
 import ./roles { Role }
 import ./roster
@@ -126,6 +126,27 @@ test "only a teacher strikes out another listener's entry" {
   })
 }
 
+test "a strike's reason may have 200 characters, however many bytes they take" with test_tabs {
+  play(() => {
+    school = School()
+    _ = school.hear(school.bilal, in_mulk(1, 10))
+    tab = school.bilal.open_tab("/students/{school.yusuf_id}")
+    label = "Reason, which the student will see (optional)"
+    tab.click("Strike out Al-Mulk 1–10")
+    tab.type(label, "a".repeat(201))
+    tab.click("Strike it out")
+    expect tab.is_visible("Keep the reason to 200 characters.")
+    tab.click("Keep it")
+    expect verses_of(school.teacher, [school.yusuf_id]) == [10]
+
+    tab.click("Strike out Al-Mulk 1–10")
+    tab.type(label, "ب".repeat(200))
+    tab.click("Strike it out")
+    expect verses_of(school.teacher, [school.yusuf_id]) == [0]
+    expect notes(tab).last() == "Struck out by Bilal on Mar 1, 2027: {"ب".repeat(200)}"
+  })
+}
+
 test "a senior whose appointment has ended loses its rights, and their entries stand" {
   play(() => {
     school = School()
@@ -166,6 +187,18 @@ test "a senior records a range, is warned that it only touches, and then hears t
     expect tab.texts(css(".effect p")) == ["This unites 1–10 and 11–20."]
     tab.click("Record")
     expect school.stretches() == ["Al-Mulk 1-20"] and tab.count(css("dialog")) == 0
+  })
+}
+
+test "verses can be typed in Arabic digits" with test_tabs {
+  play(() => {
+    school = School()
+    tab = school.bilal.open_tab("/students/{school.yusuf_id}/{school.mulk}")
+    tab.click("Record a recitation")
+    tab.type("From verse", "١١")
+    tab.type("To verse", "٢٠")
+    tab.click("Record")
+    expect school.stretches() == ["Al-Mulk 11-20"]
   })
 }
 

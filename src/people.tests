@@ -1,7 +1,7 @@
 import test_tabs { css, open_tab }
 import server/scenarios { anonymous, kill, start, wait }
 import ./account
-import ./helpers { enrolled, play, sign_in_by_form, signed_in }
+import ./helpers { School, enrolled, play, sign_in_by_form, signed_in }
 
 with scenarios
 
@@ -197,6 +197,26 @@ test "a username isn't given twice, even before its code has been used" {
     _ = teacher.send(Server.people.add("Yusuf Diallo", username, :student))
     expect teacher.send(Server.people.add("Yusuf Khan", username.upper_ascii(), :student)) fails e
       and e.message == "Someone already has that username."
+  })
+}
+
+test "a username has no spaces, and a name has up to 100 characters" with test_tabs {
+  play(() => {
+    tab = School().teacher.open_tab("/people")
+    tab.click("Add a person")
+    for (name, username, refusal) in [
+      (Text("Musa"), "musa k", "Enter a short username, with no spaces or slashes."),
+      ("M".repeat(101), "musa", "Enter a name of up to 100 characters."),
+    ] {
+      tab.type("Full name", name)
+      tab.type("Username to sign in with", username)
+      tab.click("Add")
+      expect tab.texts(css(".field-error")) == [refusal] and tab.count(css(".slip")) == 0
+    }
+
+    tab.type("Full name", "M".repeat(100))
+    tab.click("Add")
+    expect tab.texts(css(".slip h2")) == ["For {"M".repeat(100)}"]
   })
 }
 

@@ -59,6 +59,20 @@ test "the register has every entry once, newest first, and can be narrowed to a 
   })
 }
 
+test "pressing a listener's name narrows the register to their entries, until everyone's are asked for" {
+  play(() => {
+    school = School()
+    _ = school.hear(school.bilal, in_mulk(1, 10))
+    _ = school.hear(school.teacher, in_mulk(11, 20))
+    tab = school.teacher.open_tab("/register")
+    tab.click("Bilal")
+    expect tab.is_visible("Only the entries by Bilal")
+    expect tab.texts(css(".what")) == ["Yusuf · Al-Mulk 1–10"]
+    tab.click("Show everyone's")
+    expect tab.texts(css(".what")) == ["Yusuf · Al-Mulk 11–20", "Yusuf · Al-Mulk 1–10"]
+  })
+}
+
 test "a student can't list anyone else's entries" {
   play(() => {
     school = School()

@@ -1,12 +1,12 @@
 // These read back what a student's record shows. Every answer was worked out by hand.
-import calls { Edit }
+import calls { Edit, Seen }
 import test_tabs { css }
 import server/scenarios { becomes_true }
 import ../share/quran { Chapter }
+import ./chapters { ListedChapter }
 import ./entries
-import ./helpers { School, al_mulk, enrolled, in_mulk, mid_term, play, suggestion, totals }
+import ./helpers { School, al_mulk, enrolled, in_mulk, mid_term, play, suggestion, totals, ya_sin }
 import ./people
-import ./chapters
 
 with scenarios, test_tabs
 
@@ -28,6 +28,34 @@ test "a student sees their stretches, their unheard joins and what to recite nex
       "These 2 verses, in one clean recitation, would make one stretch of 24 verses."
     )
     expect tab.texts(css(".bank")) == ["4–15", "16–27"] and tab.texts(css(".stone")) == ["15", "16"]
+  })
+}
+
+test "a senior's links lead to their own record, which says that nothing has been heard yet" {
+  play(() => {
+    tab = School().bilal.open_tab("/")
+    expect tab.texts(css("nav a")) == ["Students", "Register", "My record"]
+    tab.click("My record")
+    expect tab.title() == "Bilal"
+    expect tab.is_visible("What you've recited from memory, without a slip")
+    expect tab.is_visible(
+      "Nothing has been heard yet. The first clean recitation begins the first stretch."
+    )
+  })
+}
+
+test "a record's screen says so once its chapter is removed, or if there's no such student" {
+  play(() => {
+    school = School()
+    tab = school.bilal.open_tab("/students/{school.yusuf_id}/{school.yasin}")
+    expect tab.title() == "Ya-Sin · Yusuf"
+    listed = ListedChapter { id: school.yasin, chapter: ya_sin }
+    school.teacher.send(Server.chapters.remove(Seen.of(listed)))
+    expect becomes_true(5s, () => tab.is_visible("That chapter has been removed."))
+    expect tab.is_visible("Go to the first page")
+
+    tab.visit("/students/nobody")
+    expect tab.is_visible("There's no such student.")
   })
 }
 

@@ -169,3 +169,25 @@ test "a senior sees where an entry of their own went, until their appointment en
     expect notes(tab) == [heard_on_monday, "Moved away by Bilal on Mar 1, 2027, 9:00 AM"]
   })
 }
+
+test "a line follows a chapter or a listener that's renamed, and isn't counted as a second entry" {
+  play(() => {
+    (school, (_, zayd_id)) = (School(), enrolled("Zayd"))
+    _ = school.hear(school.bilal, in_mulk(1, 10))
+    move(school.bilal, newest(school.teacher), zayd_id)
+    office = school.teacher.open_tab("/chapters")
+    for label in ["Change Al-Mulk", "Edit"] { office.click(label) }
+    office.type("Name", "Tabarak")
+    office.click("Save")
+    expect office.has_text(css("dialog p"), "and its 1 entry will go with it")
+    office.click("Yes, correct it")
+    _ = school.teacher.send(Server.people.rename(school.bilal_id, Edit.of("Bilal", "Bilal Said")))
+
+    tab = school.yusuf.open_tab("/")
+    expect totals(tab)[0] == "0" and tab.texts(css(".what")) == ["Tabarak 1–10"]
+    expect notes(tab) == [
+      "Heard by Bilal Said on Mar 1, 2027, 9:00 AM",
+      "Moved away by Bilal Said on Mar 1, 2027, 9:00 AM",
+    ]
+  })
+}
