@@ -5,7 +5,7 @@ import server/backend { Tx, User }
 import server/members { Member }
 import server/private_rows { Private }
 import ./roles
-import ./state { Entry, Move, Range, State }
+import ./state { Entry, Move, Range, Recitation, State }
 
 pub fn check_is_listener(user: User) {
   if not roles.is_listener(user.role) {
@@ -33,7 +33,7 @@ pub fn open(user: User, stored: Private<Entry>) -> read Entry? {
 }
 
 // All that a record keeps of an entry that has left it.
-pub data Trace { verses: Range, listener_id: Text, heard_at: Moment, departure: Move }
+pub data Trace { heard: Recitation, departure: Move }
 
 // It's none unless the entry has left this student's record, and is now another's.
 pub fn trace_on(user: User, student_id: Str, stored: Private<Entry>) -> Trace? {
@@ -45,18 +45,13 @@ pub fn trace_on(user: User, student_id: Str, stored: Private<Entry>) -> Trace? {
   if not may_see(user, student_id) or stored.owner == student_id { return none }
   entry = try stored.read(private_rows.read_as(stored.owner))
   departure = try entry.departure_from(student_id)
-  Trace {
-    verses: entry.verses,
-    listener_id: entry.listener_id,
-    heard_at: entry.heard_at,
-    departure,
-  }
+  Trace { heard: entry.recitation(), departure }
 }
 
-// A move names the student whom the entry left, so a student is given none, even of their own
-// entry.
-pub fn moves_of(user: User, stored: Private<Entry>) -> List<Move> {
-  if not roles.is_listener(user.role) { return [] }
+// A move names the student whom the entry left, so a student gets no list, even of their own
+// entry's.
+pub fn moves_of(user: User, stored: Private<Entry>) -> List<Move>? {
+  if not roles.is_listener(user.role) { return none }
   entry = open(user, stored) else panic("a listener sees every entry")
   entry.moves()
 }

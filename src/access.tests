@@ -109,7 +109,7 @@ test "a student can't tell whether an entry was moved again or struck out after 
     (school, (zayd, zayd_id), (_, idris_id)) = (School(), enrolled("Zayd"), enrolled("Idris"))
     id = school.hear(school.bilal, in_mulk(1, 10))
     school.bilal.send(Server.entries.move(id, zayd_id))
-    seen = newest(school.teacher).last_move?.id
+    seen = newest(school.teacher).moves.last()?.id
     _ = worlds.secretly(owner: zayd, outsiders: [copy school.yusuf], () => {
       if is_a_strike {
         return school.teacher.post_call(Server.entries.strike_out(id, "He was prompted.", seen))

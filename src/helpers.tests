@@ -8,7 +8,7 @@ import ./chapters
 import ./entries
 import ./main
 import ./people
-import ./register { ShownEntry }
+import ./register { Listing, ShownStrike }
 import ./roles { Role }
 import ./roster
 import ./students
@@ -156,18 +156,22 @@ pub fn verses_of(listener: TestClient, ids: [Text]) -> List<Int> {
 }
 
 // The register's first page, newest first.
-pub fn in_register(listener: TestClient) -> List<ShownEntry> {
-  listener.send(Server.register.of_school(none, "")).entries
+pub fn in_register(listener: TestClient) -> List<Listing> {
+  listener.send(Server.register.of_school(none, "")).listings
 }
 
-pub fn newest(listener: TestClient) -> ShownEntry { copy in_register(listener)[0] }
+pub fn newest(listener: TestClient) -> Listing { copy in_register(listener)[0] }
 
-pub fn move(mover: TestClient, seen: ShownEntry, student_id: Str) {
-  mover.send(Server.entries.move(seen.id, student_id, seen.last_move?.id))
+pub fn strike_of(listed: Listing) -> ShownStrike? {
+  if listed.kind is :struck_out(shown) { copy shown } else { none }
 }
 
-pub fn strike(striker: TestClient, seen: ShownEntry) {
-  striker.send(Server.entries.strike_out(seen.id, "", seen.last_move?.id))
+pub fn move(mover: TestClient, seen: Listing, student_id: Str) {
+  mover.send(Server.entries.move(seen.id, student_id, seen.moves.last()?.id))
+}
+
+pub fn strike(striker: TestClient, seen: Listing) {
+  striker.send(Server.entries.strike_out(seen.id, "", seen.moves.last()?.id))
 }
 
 // ## The page

@@ -11,7 +11,7 @@ import ./chapters
 import ./entries
 import ./helpers {
   School, al_mulk, choose_student, enrolled, in_mulk, in_register, mid_term, play, sign_in_by_form,
-  signed_in, verses_of,
+  signed_in, strike_of, verses_of,
 }
 import ./register
 import ./students
@@ -46,7 +46,7 @@ test "listeners who record at the same time all count, and only one of two strik
     expect replies[..2].count(reply => reply.contains("has already struck that entry out")) == 1
     expect school.stretches() == ["Al-Mulk 10-30"]
     entries = in_register(school.teacher)
-    expect entries.filter_map(entry => copy entry.strike?.by_name)
+    expect entries.filter_map(entry => strike_of(entry)?.by_name)
       == [if replies[0].status() == 200 { "Teacher" } else { "Bilal" }]
   })
 }
@@ -67,9 +67,9 @@ test "of two moves and a strike at the same time, just one is saved" with scenar
 
     movers = [none, some("Bilal"), some("Teacher")]
     winner = replies.find_where(reply => reply.status() == 200) else panic("one was saved")
-    left = school.teacher.send(Server.register.of_student(school.yusuf_id, none, "")).entries
-    expect left.map(it => (it.moved_away?.by_name, it.transfers.size))
-      == [(movers[winner], min(winner, 1))]
+    left = school.teacher.send(Server.register.of_student(school.yusuf_id, none, "")).listings
+    expect left.map(it => it.moves.size) == [min(winner, 1)]
+    expect movers[winner] == if left[0].kind is :line(taken) { some(taken.by_name) } else { none }
   })
 }
 

@@ -8,7 +8,7 @@ import ./helpers {
   signed_in, strike, suggestion, totals, verses_of,
 }
 import ./people
-import ./register { ShownEntry }
+import ./register { Listing }
 
 with scenarios, test_tabs
 
@@ -85,9 +85,8 @@ test "a moved entry is still its listener's, to move back or to strike out once"
     move(school.bilal, newest(school.teacher), school.yusuf_id)
     back = newest(school.teacher)
     expect verses_of(school.teacher, [school.yusuf_id, zayd_id]) == [6, 0]
-    expect back.transfers.map(it => it.by_name) == ["Teacher", "Bilal"]
-    expect back.last_move?.by_name == "Bilal"
-      and ShownEntry { ..back, last_move: none, transfers: [] } == first
+    expect back.moves.map(it => it.by_name) == ["Teacher", "Bilal"]
+    expect Listing { ..back, moves: [] } == first
 
     expect strike(umar, back) fails e and e.kind is :forbidden
     strike(school.bilal, back)
@@ -359,8 +358,7 @@ test "the form offers just the students whom the entry can go to, with the name 
     }
 
     tab.click("Move it")
-    expect tab.is_visible("Choose one of the students.")
-      and newest(school.teacher).last_move is none
+    expect tab.is_visible("Choose one of the students.") and newest(school.teacher).moves.is_empty()
     tab.type("The right student", "alim")
     tab.press("enter")
     tab.click("Move it")

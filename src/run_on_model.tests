@@ -6,7 +6,7 @@ import ../share/quran { Chapter }
 import ./chapters { ListedChapter }
 import ./entries
 import ./helpers { School, enrolled, in_register, play, strike, suggestion, was_saved }
-import ./register
+import ./register { Listing, ShownMove }
 import ./roster
 import ./students
 
@@ -141,7 +141,7 @@ fn Model.record(edit self, school: School, from: Spot, to: Spot) {
   @list(Listed { student_id: school.yusuf_id, entry_id: id, is_line: false })
 }
 
-fn shown(school: School, id: Str) -> register.ShownEntry {
+fn shown(school: School, id: Str) -> Listing {
   copy in_register(school.teacher).first_where(it => it.id == id)
     else panic("they all fit on one page")
 }
@@ -210,7 +210,7 @@ fn Model.play(edit self, school: School, student_ids: [Text], step: Step) {
       at = pick % @entries.size
       entry = copy @entries[at]
       student_id = copy student_ids.filter(it => it != entry.student_id)[to]
-      moving = Server.entries.move(entry.id, student_id, shown(school, entry.id).last_move?.id)
+      moving = Server.entries.move(entry.id, student_id, shown(school, entry.id).moves.last()?.id)
       expect was_saved(teacher.post_call(moving)) == entry.stands
       if entry.stands {
         _ = @entries.remove(at)
@@ -254,8 +254,19 @@ fn Model.compare(self, school: School, student: TestClient, student_id: Str) {
   })
 }
 
-fn routes(shown: register.ShownEntry) -> List<(Text, Text)> {
-  shown.transfers.map(it => (it.from?.id else "unknown", it.to.id))
+fn routes(shown: Listing) -> List<(Text, Text)> {
+  shown.moves.map(it => (it.route?.from?.id else "unknown", it.route?.to.id else "unknown"))
+}
+
+// What a student should get, where a senior gets this.
+fn for_its_student(seniors: Listing) -> Listing {
+  if seniors.kind is :line(_) { return Listing { ..seniors, moves: [] } }
+  last = seniors.moves[max(seniors.moves.size - 1, 0)..]
+  Listing {
+    ..seniors,
+    kind: if seniors.kind is :standing(_) { :standing(may_correct: false) } else { seniors.kind },
+    moves: last.map(it => ShownMove { ..it, route: none }),
+  }
 }
 
 // Compares the first page of a student's entries, as they see it and as a senior does.
@@ -271,21 +282,21 @@ fn Model.compare_list(
       and (chapter_id is not some(id) or @entry(it.entry_id).has_chapter(id))
   })
 
-  own = student.send(Server.register.of_student(student_id, chapter_id, "")).entries
-  seniors = school.bilal.send(Server.register.of_student(student_id, chapter_id, "")).entries
-  expect own == seniors.map(it => register.ShownEntry { ..it, transfers: [], may_correct: false })
+  own = student.send(Server.register.of_student(student_id, chapter_id, "")).listings
+  seniors = school.bilal.send(Server.register.of_student(student_id, chapter_id, "")).listings
+  expect own == seniors.map(for_its_student)
   expect seniors.map(it => Listed {
     student_id: it.student.id,
     entry_id: it.id,
-    is_line: it.moved_away is not none,
+    is_line: it.kind is :line(_),
   }) == theirs[..min(theirs.size, 10)]
 
   for row in seniors {
-    (entry, is_line) = (@entry(row.id), row.moved_away is not none)
+    (entry, is_line) = (@entry(row.id), row.kind is :line(_))
     expect (cited_ends(row.verses), row.heard_at, routes(row))
       == (ends(entry.spots), entry.heard_at, entry.moves)
-    expect (row.strike is not none) == (not is_line and not entry.stands)
-    expect row.may_correct == (not is_line and entry.stands)
+    expect (row.kind is :struck_out(_)) == (not is_line and not entry.stands)
+    expect (row.kind == :standing(may_correct: true)) == (not is_line and entry.stands)
   }
 }
 

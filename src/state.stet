@@ -51,6 +51,13 @@ pub data Entry {
   earlier_moves: List<Move> = [],
 }
 
+// The part of an entry that never changes.
+pub data Recitation { verses: Range, listener_id: Text, at: Moment }
+
+pub fn Entry.recitation(self) -> Recitation {
+  Recitation { verses: @verses, listener_id: @listener_id, at: @heard_at }
+}
+
 // Oldest first. Each took it to the student whom the next took it from, and the last to its owner.
 pub fn Entry.moves(self) -> List<Move> {
   claim result == @history()

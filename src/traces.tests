@@ -81,7 +81,9 @@ test "a student's line shows nothing that happened after the entry left" {
     wait(24h)
     teacher = signed_in("teacher")
     move(teacher, newest(teacher), idris_id)
-    teacher.send(Server.entries.strike_out(id, "He was prompted.", newest(teacher).last_move?.id))
+    teacher.send(
+      Server.entries.strike_out(id, "He was prompted.", newest(teacher).moves.last()?.id)
+    )
 
     expect verses_of(teacher, [school.yusuf_id, zayd_id, idris_id]) == [0, 0, 0]
     for chapter_id in chapter_ids {
@@ -125,7 +127,7 @@ test "an entry that comes back takes its line's place, and one that leaves again
     expect verses_of(school.teacher, [school.yusuf_id, zayd_id]) == [6, 0]
     expect notes(of_yusuf) == [heard_on_monday, "Moved by Bilal on Mar 1, 2027, 10:00 AM"]
     expect notes(of_zayd) == [heard_on_monday, "Moved away by Bilal on Mar 1, 2027, 10:00 AM"]
-    expect school.bilal.send(Server.register.of_student(school.bilal_id, none, "")).entries
+    expect school.bilal.send(Server.register.of_student(school.bilal_id, none, "")).listings
       .is_empty()
 
     wait(1h)
@@ -147,7 +149,7 @@ test "a line can't be struck out or moved, and its student isn't told where the 
     _ = school.hear(school.bilal, in_mulk(1, 10))
     move(school.bilal, newest(school.teacher), zayd_id)
     saved = newest(school.teacher)
-    line = copy school.yusuf.send(Server.register.of_student(school.yusuf_id, none, "")).entries[0]
+    line = copy school.yusuf.send(Server.register.of_student(school.yusuf_id, none, "")).listings[0]
     expect strike(school.teacher, line) fails e and e.kind is :invalid
     expect move(school.teacher, line, idris_id) fails e and e.kind is :invalid
     hidden = "That entry isn't one that you can see."

@@ -17,8 +17,8 @@ import ../share/standard_chapters { standard_chapter }
 import ./chapters
 import ./entries
 import ./helpers {
-  account_id, enrolled, in_register, move, newest, notes, signed_in, suggestion, teacher_settings,
-  totals, use_code,
+  account_id, enrolled, in_register, move, newest, notes, signed_in, strike_of, suggestion,
+  teacher_settings, totals, use_code,
 }
 import ./main
 import ./people
@@ -202,16 +202,16 @@ fn add_entries(edit db: EarlierState, edit tx: Tx, password: PasswordHash) -> Te
 test "entries that an earlier release saved stay as they were, and can be struck out" {
   play_upgrade(:entries_in_one_chapter, id => {
     teacher = signed_in("teacher")
-    entries = teacher.send(Server.register.of_student(id, none, "")).entries
+    entries = teacher.send(Server.register.of_student(id, none, "")).listings
     expect entries.map(it => it.verses.text())
       == ["Al-Masad 2–3", "An-Nas 1–6", "Al-Falaq 1–5", "Al-Ikhlas 1–4"]
     expect entries.all(it => it.listener.name == "Hamid" and it.heard_at == Moment.epoch() + 1h)
-    expect entries.filter_map(it => copy it.strike)
+    expect entries.filter_map(strike_of)
       == [register.ShownStrike { by_name: "Hamid", at: Moment.epoch() + 2h, reason: "Prompted" }]
 
     teacher.send(Server.entries.strike_out(entries[1].id, ""))
-    expect teacher.send(Server.register.of_student(id, "114", "")).entries
-        .map(it => it.strike?.by_name)
+    expect teacher.send(Server.register.of_student(id, "114", "")).listings
+        .map(it => strike_of(it)?.by_name)
       == [some("Teacher")]
   })
 }
@@ -219,9 +219,9 @@ test "entries that an earlier release saved stay as they were, and can be struck
 test "an entry that an earlier release saved can be moved" {
   play_upgrade(:entries_in_one_chapter, id => {
     (teacher, (zayd, zayd_id)) = (signed_in("teacher"), enrolled("Zayd"))
-    was = copy teacher.send(Server.register.of_student(id, "112", "")).entries[0]
+    was = copy teacher.send(Server.register.of_student(id, "112", "")).listings[0]
     teacher.send(Server.entries.move(was.id, zayd_id))
-    expect zayd.send(Server.register.of_student(zayd_id, "112", "")).entries
+    expect zayd.send(Server.register.of_student(zayd_id, "112", "")).listings
         .map(it => (it.verses, it.listener, it.heard_at))
       == [(was.verses, was.listener, was.heard_at)]
     expect in_register(teacher).map(it => it.verses.text())

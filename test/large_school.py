@@ -102,21 +102,22 @@ def check_school(teacher):
     summaries = teacher.call("roster/summaries", ids=ids)
     assert [row["open_joins"] for row in summaries] == [0] + [len(passages) - 1] * (STUDENTS - 1)
     page = teacher.call("register/of_student", student_id=ids[0], chapter_id=baqarah["id"], cursor="")
-    assert [entry["id"] for entry in page["entries"]] == whole_ids[1:11], page
+    assert [entry["id"] for entry in page["listings"]] == whole_ids[1:11], page
 
     def first_listed(student_id):
-        return teacher.call("register/of_student", student_id=student_id, chapter_id=baqarah["id"], cursor="")["entries"][0]
+        return teacher.call("register/of_student", student_id=student_id, chapter_id=baqarah["id"], cursor="")["listings"][0]
 
     route, seen = ids + ids[:1], None
     for student_id in route[1:]:
         started = time.monotonic()
         teacher.call("entries/move", id=whole_ids[0], student_id=student_id, seen_move_id=seen)
-        seen = first_listed(student_id)["last_move"]["id"]
+        seen = first_listed(student_id)["moves"][-1]["id"]
     print(f"an entry of 114 chapters was moved past {STUDENTS - 1} lines in {time.monotonic() - started:.3f} s")
     for number, student_id in enumerate(ids[1:], 1):
         line = first_listed(student_id)
-        assert [(move["from"]["id"], move["to"]["id"]) for move in line["transfers"]] == list(zip(route, route[1:]))
-        assert line["moved_away"]["id"] == line["transfers"][number]["id"], line
+        routes = [move["route"] for move in line["moves"]]
+        assert [(it["from"]["id"], it["to"]["id"]) for it in routes] == list(zip(route, route[1:]))
+        assert line["kind"]["line"]["id"] == line["moves"][number]["id"], line
 
     started = time.monotonic()
     change = {"was": change["now"], "now": change["now"] | {"verse_count": 287}}

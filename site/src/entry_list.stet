@@ -2,7 +2,7 @@
 import locale
 import widgets/dialog
 import ../../src/entries
-import ../../src/register { EntryPage, Named, ShownEntry, Transfer }
+import ../../src/register { EntryPage, Listing, Named, ShownMove }
 import ./layout { Field }
 import ./move_dialog { MoveDialog }
 import ./wording { Passage }
@@ -10,21 +10,21 @@ import ./wording { Passage }
 // The school's register names each student, and links to each listener's other entries.
 pub view EntryList(page: EntryPage, edit cursor: Text, is_register: Bool = false) {
   // Each is the entry as it was when its dialog opened. Its row may change or go meanwhile.
-  var striking: ShownEntry? = none
-  var moving: ShownEntry? = none
+  var striking: Listing? = none
+  var moving: Listing? = none
 
-  if page.entries.is_empty() {
+  if page.listings.is_empty() {
     <p class="empty">
       if @cursor == "" { "There are no entries yet." } else { "There are no older entries." }
     </p>
   }
   <ul class="list entries">
-    for entry in page.entries {
-      <EntryRow
-        entry={entry}
+    for listed in page.listings {
+      <ListingRow
+        listed={listed}
         is_register={is_register}
-        on.strike={@striking = entry}
-        on.move={@moving = entry}
+        on.strike={@striking = listed}
+        on.move={@moving = listed}
       />
     }
   </ul>
@@ -42,56 +42,53 @@ pub view EntryList(page: EntryPage, edit cursor: Text, is_register: Bool = false
   }
 }
 
-view EntryRow(entry: ShownEntry, is_register: Bool, on.strike, on.move) {
+view ListingRow(listed: Listing, is_register: Bool, on.strike, on.move) {
   <li
     tabindex="-1"
-    class.struck={entry.strike is not none}
-    class.moved-away={entry.moved_away is not none}
+    class.struck={listed.kind is :struck_out(_)}
+    class.moved-away={listed.kind is :line(_)}
   >
     <div>
       <span class="what">
-        if is_register { <StudentLink student={entry.student}/> " · " }
-        <a href="/students/{entry.student.id}/{entry.verses.from.chapter_id}">
-          <Passage citation={entry.verses}/>
+        if is_register { <StudentLink student={listed.student}/> " · " }
+        <a href="/students/{listed.student.id}/{listed.verses.from.chapter_id}">
+          <Passage citation={listed.verses}/>
         </a>
       </span>
       <small>
         "Heard by "
         if is_register {
-          <a href="/register?listener={entry.listener.id}">{entry.listener.name}</a>
+          <a href="/register?listener={listed.listener.id}">{listed.listener.name}</a>
         } else {
-          {entry.listener.name}
+          {listed.listener.name}
         }
-        " on {locale.date_time(entry.heard_at)}"
+        " on {locale.date_time(listed.heard_at)}"
       </small>
-      if entry.moved_away is some(move) {
+      if listed.kind is :line(move) {
         <small class="departure">
           "Moved away by {move.by_name} on {locale.date_time(move.at)}"
         </small>
       }
-      if entry.transfers.is_empty() and entry.last_move is some(move) {
-        <small>"Moved by {move.by_name} on {locale.date_time(move.at)}"</small>
-      }
-      for transfer in entry.transfers { <TransferNote transfer={transfer}/> }
-      if entry.strike is some(strike) {
+      for move in listed.moves { <MoveNote move={move}/> }
+      if listed.kind is :struck_out(strike) {
         <small class="strike">
           "Struck out by {strike.by_name} on {locale.moment_date(strike.at)}"
           if not strike.reason.is_blank() { ": " <bdi>{strike.reason}</bdi> }
         </small>
       }
     </div>
-    if entry.may_correct {
+    if listed.kind is :standing(may_correct) and may_correct {
       <span class="row end corrections">
         <button
           class="ghost small"
-          aria-label="Wrong student for {entry.verses.text()}"
+          aria-label="Wrong student for {listed.verses.text()}"
           on.click={on.move()}
         >
           "Wrong student"
         </button>
         <button
           class="ghost small"
-          aria-label="Strike out {entry.verses.text()}"
+          aria-label="Strike out {listed.verses.text()}"
           on.click={on.strike()}
         >
           "Strike out"
@@ -101,11 +98,15 @@ view EntryRow(entry: ShownEntry, is_register: Bool, on.strike, on.move) {
   </li>
 }
 
-view TransferNote(transfer: Transfer) {
+view MoveNote(move: ShownMove) {
   <small>
-    "Moved by " <bdi>{transfer.by_name}</bdi> " on {locale.date_time(transfer.at)}, "
-    if transfer.from is some(from) { "from " <StudentLink student={from}/> " " }
-    "to " <StudentLink student={transfer.to}/>
+    if move.route is some(route) {
+      "Moved by " <bdi>{move.by_name}</bdi> " on {locale.date_time(move.at)}, "
+      if route.from is some(from) { "from " <StudentLink student={from}/> " " }
+      "to " <StudentLink student={route.to}/>
+    } else {
+      "Moved by {move.by_name} on {locale.date_time(move.at)}"
+    }
   </small>
 }
 
@@ -113,13 +114,13 @@ view StudentLink(student: Named) {
   <a href="/students/{student.id}"><bdi>{student.name}</bdi></a>
 }
 
-view StrikeDialog(entry: ShownEntry, on.close) {
+view StrikeDialog(entry: Listing, on.close) {
   <dialog.Dialog aria-label="Strike out an entry" on.close={on.close()}>
     <form
       key={entry.id}
       on.submit={
         // allow(unchecked-edit): the reason starts blank, and an entry is only struck out once.
-        await Server.entries.strike_out(entry.id, form, seen_move_id: entry.last_move?.id)
+        await Server.entries.strike_out(entry.id, form, seen_move_id: entry.moves.last()?.id)
         on.close()
       }
     >

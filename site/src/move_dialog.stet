@@ -8,11 +8,11 @@ import widgets/toasts
 import ../../share/citations { isolated }
 import ../../share/names { as_seen }
 import ../../src/entries
-import ../../src/register { Named, ShownEntry }
+import ../../src/register { Listing, Named }
 import ../../src/roster
 import ./wording { Passage }
 
-pub view MoveDialog(entry: ShownEntry, on.close) {
+pub view MoveDialog(entry: Listing, on.close) {
   var search = ""
   live students = Server.roster.names()
   live options = @students.map(all => options_for(entry, all, @search))
@@ -21,7 +21,7 @@ pub view MoveDialog(entry: ShownEntry, on.close) {
     skip if running
 
     name = @students?.first_where(it => it.id == student_id)?.name else "that student"
-    await Server.entries.move(entry.id, student_id, entry.last_move?.id)
+    await Server.entries.move(entry.id, student_id, entry.moves.last()?.id)
     toasts.show("Moved {entry.verses.text()} to {isolated(name)}.", kind: :success)
     await on.close()
   }
@@ -64,7 +64,7 @@ pub view MoveDialog(entry: ShownEntry, on.close) {
 
 // Enter picks the first, so Ali comes before Alī and Alim, and they come before Abd al-Alim.
 // Namesakes that an earlier release saved can still be told apart by their very spelling.
-fn options_for(entry: ShownEntry, students: [Named], typed: Str) -> List<combobox.Option> {
+fn options_for(entry: Listing, students: [Named], typed: Str) -> List<combobox.Option> {
   wanted = as_seen(typed)
   students
     .filter(it => it.id != entry.student.id and it.id != entry.listener.id)

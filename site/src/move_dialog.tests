@@ -1,19 +1,16 @@
 import ../../share/citations { Citation, Place }
 import ./spellings { Quirks, similar_names, spelled }
 
-fn entry_of_another() -> ShownEntry {
+fn entry_of_another() -> Listing {
   place = Place { chapter_id: "nas", chapter_name: "An-Nas", verse: 1 }
-  ShownEntry {
+  Listing {
     id: "entry",
     student: Named { id: "yusuf", name: "Yusuf" },
     verses: Citation { from: place, to: place },
     listener: Named { id: "bilal", name: "Bilal" },
     heard_at: Moment.epoch(),
-    strike: none,
-    last_move: none,
-    moved_away: none,
-    transfers: [],
-    may_correct: true,
+    kind: :standing(may_correct: true),
+    moves: [],
   }
 }
 

@@ -14,7 +14,7 @@ view RegisterScreen(listener: Text? = none, edit cursor: Text = "") at "/registe
       <h1>"Register"</h1>
       if listener is none {
         <p>"Every entry in the school, newest first"</p>
-      } else if @page.entries.first() is some(newest) {
+      } else if @page.listings.first() is some(newest) {
         <p>"Only the entries by {newest.listener.name}"</p>
       }
     </hgroup>
