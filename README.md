@@ -11,7 +11,7 @@ Two limits:
 
 Open http://127.0.0.1:8081 and sign in. Enter the chapters, or add a whole juz at once, and then add your students. Each gets a slip with a code for choosing their password, so nobody needs email. That command and the tests need Node 22.15 or later, and the tests also need Chromium and Python.
 
-The server is in src/, the page in site/, and the working out of stretches and joins in share/. Begin with share/line.stet, share/stretches.stet, src/state.stet and src/access.stet. To check a change, run `stet prove --thorough` and `stet test --thorough --scripts`.
+The server is in src/, the page in site/, and the working out of stretches and joins in share/. Begin with share/chain.stet, share/stretches.stet, src/state.stet and src/access.stet. To check a change, run `stet prove --thorough` and `stet test --thorough --scripts`.
 
 ## What's proved
 A *listener* is a teacher or an appointed senior. An *entry* is one recorded recitation, and it *stands* until it's struck out. A *line* is what a record keeps of an entry that has been moved away.

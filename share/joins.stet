@@ -1,5 +1,5 @@
 // The joins between a student's stretches, and which of them to recite next.
-// Stretches are on the line of all the chapters, so a join between two is like any other.
+// Stretches are on the chain of all the chapters, so a join between two is like any other.
 import ./stretches {
   Span, are_in_order, last_position, lengths_add_up, one_has, stretches_of, verses_up_to,
 }
@@ -58,13 +58,13 @@ fn neighbors(stretches: [Span]) -> List<Join> {
 
 // The joins that nobody has heard yet.
 pub fn open_joins(stretches: [Span]) -> List<Join> {
-  // There's one exactly where two neighboring verses have both been heard, but aren't joined.
+  // There's one exactly where two neighboring positions have both been heard, but aren't joined.
   claim if are_in_order(stretches) {
-    every verse: Int {
-      (any join in result { join.before.last == verse })
-        == (one_has(stretches, verse, verse)
-          and one_has(stretches, verse + 1, verse + 1)
-          and not one_has(stretches, verse, verse + 1))
+    every position: Int {
+      (any join in result { join.before.last == position })
+        == (one_has(stretches, position, position)
+          and one_has(stretches, position + 1, position + 1)
+          and not one_has(stretches, position, position + 1))
     }
   }
 
@@ -133,18 +133,18 @@ pub proof fn only_the_bridge_unites(
   require stretches_of(recited).get(at) == join.before
   require stretches_of(recited).get(at + 1) == join.after
   claim (next.first <= join.bridge().first and join.bridge().last <= next.last)
-    == (every verse in join.before.first..join.after.last {
-      one_has(stretches_of(with_next), verse, verse + 1)
+    == (every position in join.before.first..join.after.last {
+      one_has(stretches_of(with_next), position, position + 1)
     })
 
   (earlier, edge) = (stretches_of(recited), join.before.last)
-  prove every verse: Int {
-    one_has(stretches_of(with_next), verse, verse + 1)
-      == (one_has(earlier, verse, verse + 1) or next.first <= verse < next.last)
+  prove every position: Int {
+    one_has(stretches_of(with_next), position, position + 1)
+      == (one_has(earlier, position, position + 1) or next.first <= position < next.last)
   }
 
-  prove every verse in join.before.first..join.after.last {
-    one_has(earlier, verse, verse + 1) == (verse < edge or verse >= join.after.first)
+  prove every position in join.before.first..join.after.last {
+    one_has(earlier, position, position + 1) == (position < edge or position >= join.after.first)
   }
 
   prove one_has(stretches_of(with_next), edge, edge + 1) == (next.first <= edge < next.last)

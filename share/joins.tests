@@ -1,7 +1,7 @@
-import ./line { between, line_of, whole_quran }
+import ./chain { between, standard_chain, whole_quran }
 import ./stretches { span }
 
-// Puts these verses of a chapter on the line of the whole Quran.
+// Puts these verses of a chapter on the chain of the whole Quran.
 fn in_chapter(number: Int, verses: [Span]) -> List<Span> {
   verses.map(it => between(whole_quran(), number, it.first, number, it.last))
 }
@@ -66,8 +66,8 @@ test "a gap may take in a whole short chapter, but not one that hasn't been ente
   expect suggested([in_chapter(107, [span(1, 7)]), kafirun]) == "Al-Ma'un 7 to Al-Kafirun 1"
   expect suggested([in_chapter(107, [span(1, 6)]), kafirun]) == "nothing"
 
-  line = line_of([107, 109])
-  expect suggest([between(line, 107, 1, 107, 7), between(line, 109, 1, 109, 6)]) is none
+  chain = standard_chain([107, 109])
+  expect suggest([between(chain, 107, 1, 107, 7), between(chain, 109, 1, 109, 6)]) is none
 }
 
 test "An-Nas doesn't lead to Al-Fatihah" {

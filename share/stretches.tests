@@ -21,11 +21,11 @@ type Small = Int where 1 <= it <= 12
 test "the stretches are those found by walking verse by verse" (ends: List<(Small, Small)>) {
   recited = ends.map(((a, b)) => span(min(a, b), max(a, b)))
   var expected = List<Span>()
-  for verse in 1..=12 {
-    if recited.any(it => it.first < verse and verse <= it.last) {
-      expected[expected.size - 1].last = verse
-    } else if recited.any(it => it.first == verse) {
-      expected.push(span(verse, verse))
+  for position in 1..=12 {
+    if recited.any(it => it.first < position and position <= it.last) {
+      expected[expected.size - 1].last = position
+    } else if recited.any(it => it.first == position) {
+      expected.push(span(position, position))
     }
   }
 

@@ -144,7 +144,7 @@ pub fn School.hear_each(self, student_id: Str, numbers: [Int]) {
 pub fn School.stretches(self) -> List<Text> {
   record = @yusuf.send(Server.students.record(@yusuf_id))
   record.stretches.map(stretch => {
-    cited = record.line.cite(stretch)
+    cited = record.chain.cite(stretch)
     if cited.runs_on() { return cited.text() }
     "{cited.from.chapter_name} {cited.from.verse}-{cited.to.verse}"
   })

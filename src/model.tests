@@ -168,7 +168,7 @@ test "whatever three computers send at once, the server agrees with the model" (
 
     history.push([Person.bilal, :yusuf, :zayd].map(student => {
       record = clients[Int(student)].send(Server.students.record(ids[Int(student)]))
-      mulk = record.line.chapters[school.mulk]
+      mulk = record.chain.chapters[school.mulk]
       stretches = record.stretches.map(it => (mulk.verse_at(it.first), mulk.verse_at(it.last)))
       concurrency_check.call(Event.ends_with(student, stretches), Timing { gaps: [1s] }, _ => true)
     }))

@@ -3,10 +3,10 @@ import fields
 import server/backend { User }
 import ../share/citations { Citation }
 import ../share/joins { open_joins, suggest, verses_heard }
-import ../share/line { Line }
+import ../share/chain { Chain }
 import ../share/stretches { Span }
 import ./access
-import ./progress { line_of, stretches_from }
+import ./progress { chain_of, stretches_from }
 import ./register { Named }
 import ./roles
 import ./state { database, State }
@@ -56,22 +56,22 @@ export query summaries(user: User, db: State, ids: Set<Text>) -> List<Summary> {
   }
 
   access.check_is_listener(user)
-  line = line_of(db)
+  chain = chain_of(db)
   var found = List<Summary>()
-  for id in ids { found.push(summarize(db, line, user, id)) }
+  for id in ids { found.push(summarize(db, chain, user, id)) }
   found
 }
 
-// Whether a line of the list agrees with the record that its link leads to.
+// Whether a row of the list agrees with the record that its link leads to.
 spec fn sums_up_their_record(summary: Summary, db: State, user: User) -> Bool {
   standing = db.saved_for(summary.id).filter(entry => entry.strike is none)
   access.may_read(db, user, summary.id)
     and if students.record(user, db, summary.id) returns record {
       summary.name == record.name
         and summary.verses_heard == verses_heard(record.stretches)
-        and summary.whole_chapters == record.line.whole_chapters(record.stretches)
+        and summary.whole_chapters == record.chain.whole_chapters(record.stretches)
         and summary.open_joins == open_joins(record.stretches).size
-        and summary.suggestion == cite_suggestion(record.line, record.stretches)
+        and summary.suggestion == cite_suggestion(record.chain, record.stretches)
         and match summary.last_heard {
           some(at) => standing.any(entry => entry.heard_at == at)
           none => standing.is_empty()
@@ -79,33 +79,33 @@ spec fn sums_up_their_record(summary: Summary, db: State, user: User) -> Bool {
     }
 }
 
-fn summarize(db: State, line: Line, user: User, id: Str) -> Summary {
-  proved require identical(line, line_of(db))
+fn summarize(db: State, chain: Chain, user: User, id: Str) -> Summary {
+  proved require identical(chain, chain_of(db))
   claim succeeds == access.may_read(db, user, id)
   claim if succeeds { result.id == id and sums_up_their_record(result, db, user) }
 
   entries = access.entries_of(db, user, id)
-  stretches = stretches_from(line, entries)
-  prove if students.record(user, db, id) returns record { identical(record.line, line) }
+  stretches = stretches_from(chain, entries)
+  prove if students.record(user, db, id) returns record { identical(record.chain, chain) }
   prove if students.record(user, db, id) returns record { identical(record.stretches, stretches) }
   Summary {
     id,
     name: db.name_of(id),
     verses_heard: verses_heard(stretches),
-    whole_chapters: line.whole_chapters(stretches),
+    whole_chapters: chain.whole_chapters(stretches),
     open_joins: open_joins(stretches).size,
-    suggestion: cite_suggestion(line, stretches),
+    suggestion: cite_suggestion(chain, stretches),
     last_heard: entries.last_where(entry => entry.strike is none)?.heard_at,
   }
 }
 
-fn cite_suggestion(line: Line, stretches: [Span]) -> Citation? {
+fn cite_suggestion(chain: Chain, stretches: [Span]) -> Citation? {
   claim match suggest(stretches) {
     some(join) => result is some(cited)
-      and line.is_at(cited.from, join.before.last)
-      and line.is_at(cited.to, join.after.first)
+      and chain.is_at(cited.from, join.before.last)
+      and chain.is_at(cited.to, join.after.first)
     none => result is none
   }
 
-  line.cite((try suggest(stretches)).bridge())
+  chain.cite((try suggest(stretches)).bridge())
 }

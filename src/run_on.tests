@@ -240,7 +240,7 @@ test "a record with 113 unheard joins fits a phone's width, and a few of its scr
   })
 }
 
-test "a join's small line keeps each name whole and with its verses, at any width" {
+test "a join's small print keeps each name whole and with its verses, at any width" {
   set_time_limit(2m)
   play(() => {
     school = full_school()
@@ -257,7 +257,7 @@ test "a join's small line keeps each name whole and with its verses, at any widt
 
     for width in 260..=420 by 20 {
       tab.resize(width, 800)
-      expect tab.bounding_boxes(places).all(it => it.height < 25.0)  // That's one line.
+      expect tab.bounding_boxes(places).all(it => it.height < 25.0)  // None has wrapped.
     }
   })
 }
@@ -354,7 +354,7 @@ test "an open record and its form carry on when the chapters are corrected under
     tab.type("To chapter", "qalam")
     tab.press("enter")
 
-    // Adding an earlier chapter moves every position.
+    // Adding an earlier chapter shifts every position.
     _ = school.teacher.send(Server.chapters.add(standard_chapter(1)))
     renamed = Chapter { number: 68, name: "Nun", verse_count: 53 }
     expect correct(school, 68, renamed, confirmed_entries: 1) is none

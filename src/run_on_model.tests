@@ -241,7 +241,7 @@ fn cited_ends(cited: Citation) -> (Spot, Spot) {
 // The model has only this student's entries.
 fn Model.compare(self, school: School, student: TestClient, student_id: Str) {
   (record, stretches) = (student.send(Server.students.record(student_id)), @stretches())
-  expect record.stretches.map(it => (cited_ends(record.line.cite(it)), it.length()))
+  expect record.stretches.map(it => (cited_ends(record.chain.cite(it)), it.length()))
     == stretches.map(it => (ends(it), Int(it.size)))
 
   summaries = school.bilal.send(Server.roster.summaries(Set.of([Text(student_id)])))

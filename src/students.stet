@@ -1,15 +1,15 @@
 // A student's record.
 import calls
 import server/backend { User }
-import ../share/line { Line }
+import ../share/chain { Chain }
 import ../share/stretches { Span }
 import ./access
-import ./progress { is_line_of, is_record_of, line_of, stretches_from }
+import ./progress { is_chain_of, is_record_of, chain_of, stretches_from }
 import ./roles
 import ./state { database, State }
 
-// Stretches only make sense on the line that they were worked out on, so the two are sent together.
-pub data Record { student_id: Text, name: Text, line: Line, stretches: List<Span> }
+// Stretches only make sense on the chain that they were worked out on, so both are sent together.
+pub data Record { student_id: Text, name: Text, chain: Chain, stretches: List<Span> }
 
 export query record(user: User, db: State, student_id: Text) -> Record {
   claim succeeds == access.may_read(db, user, student_id)
@@ -19,15 +19,15 @@ export query record(user: User, db: State, student_id: Text) -> Record {
 
   // It's worked out from all of that student's entries, and nobody else's.
   claim if succeeds {
-    is_record_of(result.stretches, result.line, db.saved_for(student_id))
+    is_record_of(result.stretches, result.chain, db.saved_for(student_id))
   }
 
-  claim if succeeds { is_line_of(result.line, db) }
+  claim if succeeds { is_chain_of(result.chain, db) }
 
   entries = access.entries_of(db, user, student_id)
-  line = line_of(db)
-  stretches = stretches_from(line, entries)
-  Record { student_id, name: db.name_of(student_id), line, stretches }
+  chain = chain_of(db)
+  stretches = stretches_from(chain, entries)
+  Record { student_id, name: db.name_of(student_id), chain, stretches }
 }
 
 // A page polls a query that reads the accounts, so this is kept apart from `record`.

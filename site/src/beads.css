@@ -18,9 +18,9 @@
 /* Each verse draws half of the thread on either side of it, so a join shows across a row's end too. */
 li { display: flex; align-items: center; margin: 0 }
 li::before, li::after { content: ""; flex: 1; height: 0.45rem }
-.in-joined::before, .out-joined::after, .line { background: var(--heard) }
+.in-joined::before, .out-joined::after, .thread { background: var(--heard) }
 
-.in-open::before, .out-open::after, .line.open {
+.in-open::before, .out-open::after, .thread.open {
   background: linear-gradient(90deg, transparent 20%, var(--open-join) 0 80%, transparent 0) 0 / 9px round;
 }
 
@@ -42,4 +42,4 @@ button.bead:hover, .bead[aria-pressed=true] { outline: 2px solid var(--foregroun
 .legend { --gap: 0.5rem 1rem; margin-block-start: 0.75rem; font-size: 0.85rem }
 .legend span { display: flex; align-items: center; gap: 0.4rem }
 .dot { width: 0.9rem; height: 0.9rem }
-.line { width: 1.6rem; height: 0.35rem }
+.thread { width: 1.6rem; height: 0.35rem }

@@ -1,7 +1,7 @@
 // A chapter as a string of beads. Each verse is a bead, and a thread runs between two that are
 // joined.
 import ../../share/citations { Citation }
-import ../../share/line { Placed }
+import ../../share/chain { Placed }
 import ../../share/quran { Verse }
 import ../../share/stretches { Span }
 import ./threads { is_heard, thread_after }
@@ -65,7 +65,7 @@ view Legend() {
   <div class="row muted legend">
     <span><i class="dot heard"></i>"Heard"</span>
     <span><i class="dot"></i>"Not yet"</span>
-    <span><i class="line"></i>"Joined"</span>
-    <span><i class="line open"></i>"Unheard join"</span>
+    <span><i class="thread"></i>"Joined"</span>
+    <span><i class="thread open"></i>"Unheard join"</span>
   </div>
 }

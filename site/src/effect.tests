@@ -1,4 +1,4 @@
-import ../../share/line { between, lay_out, line_of }
+import ../../share/chain { between, lay_out, standard_chain }
 import ../../share/quran { Chapter }
 import ../../share/stretches { span }
 
@@ -19,7 +19,7 @@ expect missed_joins(one, known, span(11, 14))
 expect missed_joins(one, known, each(span(10, 15), span(12, 13))).is_empty()
 
 test "chapters are named when more than one is involved" {
-  three = line_of([112, 113, 114])
+  three = standard_chain([112, 113, 114])
   (ikhlas, nas) = (between(three, 112, 1, 112, 4), between(three, 114, 1, 114, 6))
   falaq = between(three, 113, 1, 113, 5)
   expect missed_joins(three, [ikhlas, nas], falaq) == [

@@ -1,20 +1,20 @@
 // The join that's suggested, and the list of those that nobody has heard.
 import icons { Icon }
 import ../../share/joins { Join }
-import ../../share/line { Line }
+import ../../share/chain { Chain }
 import ../../share/stretches { Span }
 import ./wording { Passage, only_chapter, part }
 
-pub view Suggestion(line: Line, join: Join, may_record: Bool, on.record: Join) {
+pub view Suggestion(chain: Chain, join: Join, may_record: Bool, on.record: Join) {
   <aside class="suggestion" aria-label="Recite next">
     <div class="stack">
       <hgroup>
         <p class="eyebrow">"Recite next"</p>
-        <h2><Passage citation={line.cite(join.bridge())}/></h2>
+        <h2><Passage citation={chain.cite(join.bridge())}/></h2>
       </hgroup>
       <p class="why">
         "These {wording.verses(join.bridge().length())}, in one clean recitation, would "
-        if only_chapter(line, join.united())?.span() == join.united() {
+        if only_chapter(chain, join.united())?.span() == join.united() {
           "make the whole chapter one stretch."
         } else {
           "make one stretch of {wording.verses(join.united().length())}."
@@ -27,20 +27,21 @@ pub view Suggestion(line: Line, join: Join, may_record: Bool, on.record: Join) {
         <div><button on.click={on.record(join)}>"I heard this"</button></div>
       }
     </div>
-    <Bridge line={line} join={join}/>
+    <Bridge chain={chain} join={join}/>
   </aside>
 }
 
 // The two stretches, and between them a bead for each verse to recite.
-view Bridge(line: Line, join: Join) {
-  (before, after) = (part(line, join.before, join.united()), part(line, join.after, join.united()))
+view Bridge(chain: Chain, join: Join) {
+  (before, after) =
+    (part(chain, join.before, join.united()), part(chain, join.after, join.united()))
 
   <div class="bridge" role="img" aria-label="It unites {before} and {after}">
     <span class="bank">{before}</span>
     <span class="crossing">
       for at in join.before.last..=join.after.first {
         <span class="stone" class.new={join.before.last < at < join.after.first}>
-          "{line.place(at).verse}"
+          "{chain.place(at).verse}"
         </span>
       }
     </span>
@@ -51,7 +52,7 @@ view Bridge(line: Line, join: Join) {
 const joins_at_first = 8
 
 // Those that would unite the most come first.
-pub view OpenJoins(line: Line, joins: [Join], may_record: Bool, on.record: Join) {
+pub view OpenJoins(chain: Chain, joins: [Join], may_record: Bool, on.record: Join) {
   live in_order = joins.sorted_by(join => -join.united().length())
   var shows_all = false
   live shown = if @shows_all { joins.size } else { min(joins.size, joins_at_first) }
@@ -60,7 +61,7 @@ pub view OpenJoins(line: Line, joins: [Join], may_record: Bool, on.record: Join)
   if joins.is_empty() { <p class="empty">"No join is waiting to be heard."</p> }
   <ul class="list open-joins">
     for join in @in_order[..@shown] key join.before.last {
-      bridge = line.cite(join.bridge())
+      bridge = chain.cite(join.bridge())
       <li>
         <div>
           <strong>
@@ -71,8 +72,8 @@ pub view OpenJoins(line: Line, joins: [Join], may_record: Bool, on.record: Join)
             }
           </strong>
           <small>
-            "Unites " <Side line={line} span={join.before} whole={join.united()}/>
-            " and " <Side line={line} span={join.after} whole={join.united()}/>
+            "Unites " <Side chain={chain} span={join.before} whole={join.united()}/>
+            " and " <Side chain={chain} span={join.after} whole={join.united()}/>
           </small>
         </div>
         if may_record {
@@ -90,10 +91,10 @@ pub view OpenJoins(line: Line, joins: [Join], may_record: Bool, on.record: Join)
 }
 
 // One of the stretches that a join would unite. Each chapter's name stays with its verses.
-view Side(line: Line, span: Span, whole: Span) {
-  if only_chapter(line, span) is none {
-    <Passage citation={line.cite(span)}/>
+view Side(chain: Chain, span: Span, whole: Span) {
+  if only_chapter(chain, span) is none {
+    <Passage citation={chain.cite(span)}/>
   } else {
-    <span class="place" dir="ltr">{part(line, span, whole)}</span>
+    <span class="place" dir="ltr">{part(chain, span, whole)}</span>
   }
 }

@@ -1,7 +1,7 @@
 // One student's record, as they and their listeners see it.
 import icons { Icon }
 import ../../share/joins { Join, open_joins, suggest, verses_heard }
-import ../../share/line { Line }
+import ../../share/chain { Chain }
 import ../../share/stretches { Span }
 import ../../src/account
 import ../../src/register
@@ -45,10 +45,10 @@ view RecordScreen(student_id: Text, edit cursor: Text = "") at "/students/{stude
   if @is_closed { <ClosedNotice/> }
   if suggest(@record.stretches) is some(join) {
     <Suggestion
-      line={@record.line}
+      chain={@record.chain}
       join={join}
       may_record={@may_record}
-      on.record={@recording = prefill_for(@record.line, value.bridge())}
+      on.record={@recording = prefill_for(@record.chain, value.bridge())}
     />
   }
   <Totals record={@record} join_count={@joins.size}/>
@@ -56,10 +56,10 @@ view RecordScreen(student_id: Text, edit cursor: Text = "") at "/students/{stude
     <section class="wide"><Chapters record={@record} joins={@joins}/></section>
     <section>
       <OpenJoins
-        line={@record.line}
+        chain={@record.chain}
         joins={@joins}
         may_record={@may_record}
-        on.record={@recording = prefill_for(@record.line, value.bridge())}
+        on.record={@recording = prefill_for(@record.chain, value.bridge())}
       />
     </section>
   </div>
@@ -80,14 +80,14 @@ view Totals(record: Record, join_count: Int) {
     <div><dt>"Verses heard"</dt><dd>{verses_heard(record.stretches).with_commas()}</dd></div>
     <div><dt>"Unheard joins"</dt><dd>"{join_count}"</dd></div>
     <div><dt>"Longest stretch"</dt><dd>{wording.verses(@longest)}</dd></div>
-    <div><dt>"Whole chapters"</dt><dd>"{record.line.whole_chapters(record.stretches)}"</dd></div>
+    <div><dt>"Whole chapters"</dt><dd>"{record.chain.whole_chapters(record.stretches)}"</dd></div>
   </dl>
 }
 
 view Chapters(record: Record, joins: [Join]) {
   live begun =
-    record.line.chapters.values().filter(it => not it.parts_of(record.stretches).is_empty())
-  live across = record.stretches.filter(it => wording.only_chapter(record.line, it) is none)
+    record.chain.chapters.values().filter(it => not it.parts_of(record.stretches).is_empty())
+  live across = record.stretches.filter(it => wording.only_chapter(record.chain, it) is none)
   live whole = @begun.filter(it => it.is_whole_in(record.stretches))
 
   <h2>"Unbroken stretches"</h2>
@@ -97,7 +97,7 @@ view Chapters(record: Record, joins: [Join]) {
     </p>
   }
   if not @across.is_empty() {
-    <AcrossChapters line={record.line} stretches={@across}/>
+    <AcrossChapters chain={record.chain} stretches={@across}/>
     if @whole.size < @begun.size { <h3>"Chapters that aren't whole yet"</h3> }
   }
   for placed in @begun if not placed.is_whole_in(record.stretches) {
@@ -112,7 +112,7 @@ view Chapters(record: Record, joins: [Join]) {
 const stretches_at_first = 8
 
 // The stretches that run from one chapter into another, in the Quran's order.
-view AcrossChapters(line: Line, stretches: [Span]) {
+view AcrossChapters(chain: Chain, stretches: [Span]) {
   var shows_all = false
   live shown = if @shows_all { stretches.size } else { min(stretches.size, stretches_at_first) }
 
@@ -120,7 +120,7 @@ view AcrossChapters(line: Line, stretches: [Span]) {
   <ul class="list across">
     for stretch in stretches[..@shown] key stretch.first {
       <li>
-        <div><Passage citation={line.cite(stretch)}/></div>
+        <div><Passage citation={chain.cite(stretch)}/></div>
         <small class="muted">{wording.verses(stretch.length())}</small>
       </li>
     }

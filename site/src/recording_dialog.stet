@@ -5,7 +5,7 @@ import widgets/combobox
 import widgets/dialog
 import widgets/toasts
 import ../../share/citations { Citation, Place }
-import ../../share/line { Line, Placed }
+import ../../share/chain { Chain, Placed }
 import ../../share/quran { Verse }
 import ../../share/stretches { Span }
 import ../../src/chapters { ListedChapter }
@@ -25,8 +25,8 @@ fn Prefill.last_chapter_id(self) -> Text? {
   if verses.runs_on() { verses.to.chapter_id } else { none }
 }
 
-pub fn prefill_for(line: Line, span: Span) -> Prefill {
-  verses = line.cite(span)
+pub fn prefill_for(chain: Chain, span: Span) -> Prefill {
+  verses = chain.cite(span)
   Prefill { chapter_id: verses.from.chapter_id, verses }
 }
 
@@ -53,8 +53,8 @@ pub view RecordingDialog(record: Record, prefill: Prefill, on.close) {
   action save(heard: Heard) {
     skip if running
 
-    from = place(record.line, heard.chapter_id, heard.first)
-    to = place(record.line, heard.last_id(), heard.last)
+    from = place(record.chain, heard.chapter_id, heard.first)
+    to = place(record.chain, heard.last_id(), heard.last)
     _ = await Server.entries.record(
       record.student_id, from.chapter_id, from.verse, to.verse, to.chapter_id,
     )
@@ -69,7 +69,7 @@ pub view RecordingDialog(record: Record, prefill: Prefill, on.close) {
         <p>"Record only what you heard in one go, from memory and without a slip."</p>
       </hgroup>
       <div class="verse-range" class.runs-on={@runs_on}>
-        <ChapterField label="Chapter" line={record.line} chosen={edit @draft.chapter_id}/>
+        <ChapterField label="Chapter" chain={record.chain} chosen={edit @draft.chapter_id}/>
         <Field
           label="From verse"
           inputmode="numeric"
@@ -80,7 +80,7 @@ pub view RecordingDialog(record: Record, prefill: Prefill, on.close) {
         if @runs_on {
           <ChapterField
             label="To chapter"
-            line={record.line}
+            chain={record.chain}
             chosen={edit @draft.last_chapter_id}
             autofocus={prefill.last_chapter_id() is none}
           />
@@ -104,21 +104,21 @@ pub view RecordingDialog(record: Record, prefill: Prefill, on.close) {
   </dialog.Dialog>
 }
 
-fn place(line: Line, chapter_id: Text?, verse: Verse) -> Place {
-  placed = find(line, chapter_id) else fail calls.invalid("Choose a chapter.")
+fn place(chain: Chain, chapter_id: Text?, verse: Verse) -> Place {
+  placed = find(chain, chapter_id) else fail calls.invalid("Choose a chapter.")
   placed.place(verse)
 }
 
-fn find(line: Line, chapter_id: Text?) -> Placed? { copy line.chapters.get(try chapter_id) }
+fn find(chain: Chain, chapter_id: Text?) -> Placed? { copy chain.chapters.get(try chapter_id) }
 
 fn what(verses: Citation) -> Text {
   if verses.runs_on() { return verses.text() }
   "{wording.verses(verses.to.verse - verses.from.verse + 1)} of {verses.from.chapter_name}"
 }
 
-view ChapterField(label: Str, line: Line, edit chosen: Draft<Text?>, autofocus: Bool = false) {
+view ChapterField(label: Str, chain: Chain, edit chosen: Draft<Text?>, autofocus: Bool = false) {
   var search = ""
-  live chapters = line.chapters.map((id, placed) => ListedChapter { id, chapter: placed.chapter })
+  live chapters = chain.chapters.map((id, placed) => ListedChapter { id, chapter: placed.chapter })
   live picked = @chapters.first_where(it => it.id == @chosen.value())
 
   <div class="chapter-field">
@@ -148,13 +148,13 @@ fn option_for(listed: ListedChapter) -> combobox.Option {
 
 view Effect(record: Record, heard: Heard) {
   (some(first_id), some(last_id)) = (heard.chapter_id, heard.last_id()) else return
-  span = record.line.recitation(first_id, heard.first, last_id, heard.last) else return
+  span = record.chain.recitation(first_id, heard.first, last_id, heard.last) else return
 
   if first_id != last_id {
-    <p>"{record.line.cite(span).text()} is {wording.verses(span.length())}."</p>
+    <p>"{record.chain.cite(span).text()} is {wording.verses(span.length())}."</p>
   }
-  <p class="alert success">{effect.describe(record.line, record.stretches, span)}</p>
-  for warning in effect.missed_joins(record.line, record.stretches, span) {
+  <p class="alert success">{effect.describe(record.chain, record.stretches, span)}</p>
+  for warning in effect.missed_joins(record.chain, record.stretches, span) {
     <p class="alert warning">{warning}</p>
   }
 }

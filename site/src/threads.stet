@@ -1,5 +1,5 @@
 // What lies between a verse and the next, and between a chapter and those beside it.
-import ../../share/line { Placed }
+import ../../share/chain { Placed }
 import ../../share/stretches { Span }
 import ../../src/students { Record }
 
@@ -16,10 +16,10 @@ pub fn thread_after(stretches: [Span], position: Int) -> Thread {
 pub view Neighbors(record: Record, placed: Placed) {
   Span { first, last } = placed.span()
 
-  if record.line.chapter_at(first - 1) is some(previous) {
+  if record.chain.chapter_at(first - 1) is some(previous) {
     <Neighbor thread={thread_after(record.stretches, first - 1)} way="from" other={previous}/>
   }
-  if record.line.chapter_at(last + 1) is some(next) {
+  if record.chain.chapter_at(last + 1) is some(next) {
     <Neighbor thread={thread_after(record.stretches, last)} way="into" other={next}/>
   }
 }

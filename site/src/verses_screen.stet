@@ -1,7 +1,7 @@
 // One chapter of one student's record, verse by verse.
 import icons { Icon }
 import ../../share/joins { open_joins, verses_heard }
-import ../../share/line { Placed }
+import ../../share/chain { Placed }
 import ../../share/stretches { Span }
 import ../../src/chapters
 import ../../src/register
@@ -27,7 +27,7 @@ view VersesScreen(
   var recording: Prefill? = none
 
   // If it has just been removed, the query for it is refused too.
-  placed = @record.line.chapters.get(chapter_id) else return
+  placed = @record.chain.chapters.get(chapter_id) else return
 
   <title>"{@chapter.name} · {@record.name}"</title>
   <header>
@@ -57,10 +57,10 @@ view VersesScreen(
     </section>
     <section>
       <OpenJoins
-        line={@record.line}
+        chain={@record.chain}
         joins={open_joins(@record.stretches).filter(it => it.bridge().overlaps(placed.span()))}
         may_record={@may_record}
-        on.record={@recording = prefill_for(@record.line, value.bridge())}
+        on.record={@recording = prefill_for(@record.chain, value.bridge())}
       />
     </section>
   </div>

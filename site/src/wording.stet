@@ -1,6 +1,6 @@
 // How verses are written on every screen.
 import ../../share/citations { Citation, Place }
-import ../../share/line { Line, Placed }
+import ../../share/chain { Chain, Placed }
 import ../../share/stretches { Span }
 
 // Such as "12–13", for a span that lies within the chapter.
@@ -9,15 +9,15 @@ pub fn range(placed: Placed, span: Span) -> Text {
 }
 
 // Names a part of `whole`. Its chapters go without saying if all of `whole` lies in one.
-pub fn part(line: Line, span: Span, whole: Span) -> Text {
-  match only_chapter(line, whole) {
+pub fn part(chain: Chain, span: Span, whole: Span) -> Text {
+  match only_chapter(chain, whole) {
     some(placed) => range(placed, span)
-    none => line.cite(span).text()
+    none => chain.cite(span).text()
   }
 }
 
-pub fn only_chapter(line: Line, span: Span) -> Placed? {
-  placed = try line.chapter_at(span.first)
+pub fn only_chapter(chain: Chain, span: Span) -> Placed? {
+  placed = try chain.chapter_at(span.first)
   if placed.span().includes(span) { placed } else { none }
 }
 

@@ -1,6 +1,6 @@
-// The chapters laid end to end, so that neighboring verses have neighboring positions, within a
-// chapter or between two. A number that hasn't been entered leaves a hole as wide as a chapter can
-// be. Positions move when a chapter is added or corrected, so they're never saved.
+// The *chain* is the chapters laid end to end, so that neighboring verses have neighboring
+// positions, within a chapter or between two. A number that hasn't been entered leaves a hole as
+// wide as a chapter can be. Adding or correcting a chapter shifts positions, so none is ever saved.
 import ./citations { Citation, Place }
 import ./quran { Chapter, Verse, max_verses }
 import ./stretches { Position, Span, are_in_order, last_position, one_has }
@@ -50,11 +50,11 @@ pub fn Placed.is_whole_in(self, stretches: [Span]) -> Bool {
 }
 
 // `chapters` is by id, in the Quran's order.
-pub data Line { chapters: Map<Text, Placed> }
+pub data Chain { chapters: Map<Text, Placed> }
 
 // Whether positions follow the chapters' numbers, with nothing between one chapter and the next
 // number's, and a wide hole wherever a number is missing.
-pub spec fn Line.is_laid_out(self) -> Bool {
+pub spec fn Chain.is_laid_out(self) -> Bool {
   every id, a in @chapters {
     a.id == id and every other_id, b in @chapters {
       (from, to) = (a.chapter.number, b.chapter.number)
@@ -67,12 +67,12 @@ pub spec fn Line.is_laid_out(self) -> Bool {
   }
 }
 
-pub spec fn Line.has_number(self, number: Int) -> Bool {
+pub spec fn Chain.has_number(self, number: Int) -> Bool {
   any _, placed in @chapters { placed.chapter.number == number }
 }
 
 // `entered` has each chapter once, with its id, in the Quran's order.
-pub fn lay_out(entered: [(Text, Chapter)]) -> Line {
+pub fn lay_out(entered: [(Text, Chapter)]) -> Chain {
   proved require every j in 0..entered.size {
     every i in 0..j {
       entered[i].1.number < entered[j].1.number and entered[i].0 != entered[j].0
@@ -84,35 +84,35 @@ pub fn lay_out(entered: [(Text, Chapter)]) -> Line {
   claim every (id, chapter) in entered { result.chapters.get(id)?.chapter == chapter }
   claim every id, placed in result.chapters { entered.has((id, placed.chapter)) }
 
-  var line = Line { chapters: Map() }, offset = 0, previous = 0
+  var chain = Chain { chapters: Map() }, offset = 0, previous = 0
   for done, (id, chapter) in entered {
-    invariant line.is_laid_out()
+    invariant chain.is_laid_out()
     invariant previous == if done == 0 { 0 } else { entered[done - 1].1.number }
     invariant 0 <= offset <= previous * max_verses
-    invariant line.chapters.values().map(it => (it.id, it.chapter)) == entered[..done]
-    invariant every i in 0..done { line.chapters.get(entered[i].0)?.chapter == entered[i].1 }
-    invariant every key, placed in line.chapters { entered[..done].has((key, placed.chapter)) }
-    invariant every _, placed in line.chapters {
+    invariant chain.chapters.values().map(it => (it.id, it.chapter)) == entered[..done]
+    invariant every i in 0..done { chain.chapters.get(entered[i].0)?.chapter == entered[i].1 }
+    invariant every key, placed in chain.chapters { entered[..done].has((key, placed.chapter)) }
+    invariant every _, placed in chain.chapters {
       after = offset - placed.offset - placed.chapter.verse_count
       placed.chapter.number <= previous
         and after >= 0
         and (placed.chapter.number != previous or after == 0)
         and every number in placed.chapter.number + 1..=previous {
-          after >= max_verses or line.has_number(number)
+          after >= max_verses or chain.has_number(number)
         }
     }
 
     offset += (chapter.number - previous - 1) * max_verses
-    line.chapters[id] = Placed { id, chapter, offset }
+    chain.chapters[id] = Placed { id, chapter, offset }
     offset += chapter.verse_count
     previous = chapter.number
   }
 
-  line
+  chain
 }
 
 // Returns none unless these verses can be recorded as one entry.
-pub fn Line.recitation(self, first_id: Str, first: Verse, last_id: Str, last: Verse) -> Span? {
+pub fn Chain.recitation(self, first_id: Str, first: Verse, last_id: Str, last: Verse) -> Span? {
   (opening, closing) = (try @chapters.get(first_id), try @chapters.get(last_id))
   if first > opening.chapter.verse_count or last > closing.chapter.verse_count { return none }
   (from, to) = (opening.chapter.number, closing.chapter.number)
@@ -121,11 +121,11 @@ pub fn Line.recitation(self, first_id: Str, first: Verse, last_id: Str, last: Ve
   Span { first: opening.position(first), last: closing.position(last) }
 }
 
-pub fn Line.whole_chapters(self, stretches: [Span]) -> Int {
+pub fn Chain.whole_chapters(self, stretches: [Span]) -> Int {
   @chapters.count((_, placed) => placed.is_whole_in(stretches))
 }
 
-pub fn Line.chapter_at(self, position: Int) -> Placed? {
+pub fn Chain.chapter_at(self, position: Int) -> Placed? {
   for _, placed in @chapters {
     if placed.span().has(position) { return placed }
   }
@@ -133,14 +133,14 @@ pub fn Line.chapter_at(self, position: Int) -> Placed? {
   none
 }
 
-pub fn Line.place(self, position: Position) -> Place {
+pub fn Chain.place(self, position: Position) -> Place {
   claim @is_at(result, position)
 
   placed = @chapter_at(position) else panic("a stretch begins and ends at a verse")
   placed.place(placed.verse_at(position))
 }
 
-pub spec fn Line.is_at(self, place: Place, position: Int) -> Bool {
+pub spec fn Chain.is_at(self, place: Place, position: Int) -> Bool {
   any _, placed in @chapters {
     placed.id == place.chapter_id
       and placed.chapter.name == place.chapter_name
@@ -149,7 +149,7 @@ pub spec fn Line.is_at(self, place: Place, position: Int) -> Bool {
   }
 }
 
-pub fn Line.cite(self, span: Span) -> Citation {
+pub fn Chain.cite(self, span: Span) -> Citation {
   claim @is_at(result.from, span.first) and @is_at(result.to, span.last)
 
   Citation { from: @place(span.first), to: @place(span.last) }
