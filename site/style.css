@@ -26,7 +26,7 @@ hgroup > p:first-child { margin-block-end: 0.4rem }
 
 /* A line breaks between a passage's two ends before it breaks within a chapter's name. */
 .place { display: inline-block }
-.struck .place { display: inline }  /* The line through an entry would skip a block. */
+.struck .place { display: inline }  /* A strike would skip a block. */
 .badge:has(.place) { white-space: normal }
 
 /* Two long names may differ only at their ends. */

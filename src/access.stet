@@ -22,7 +22,7 @@ fn may_see(user: User, student_id: Str) -> Bool {
   student_id == user.id or roles.is_listener(user.role)
 }
 
-// This and `trace_on` are the only ways for an export to look inside an entry.
+// This and `line_on` are the only ways for an export to look inside an entry.
 pub fn open(user: User, stored: Private<Entry>) -> read Entry? {
   from stored
   claim (result is not none)
@@ -32,20 +32,20 @@ pub fn open(user: User, stored: Private<Entry>) -> read Entry? {
   stored.read(private_rows.read_as(stored.owner))
 }
 
-// All that a record keeps of an entry that has left it.
-pub data Trace { heard: Recitation, departure: Move }
+// All that a record keeps of an entry that has left it. `move` is the last that took it from there.
+pub data Line { heard: Recitation, move: Move }
 
 // It's none unless the entry has left this student's record, and is now another's.
-pub fn trace_on(user: User, student_id: Str, stored: Private<Entry>) -> Trace? {
-  claim if result is some(trace) {
-    trace.departure.from_id == student_id
+pub fn line_on(user: User, student_id: Str, stored: Private<Entry>) -> Line? {
+  claim if result is some(line) {
+    line.move.from_id == student_id
       and (student_id == user.id or roles.with_rank(user.role) is not :student)
   }
 
   if not may_see(user, student_id) or stored.owner == student_id { return none }
   entry = try stored.read(private_rows.read_as(stored.owner))
-  departure = try entry.departure_from(student_id)
-  Trace { heard: entry.recitation(), departure }
+  move = try entry.last_move_from(student_id)
+  Line { heard: entry.recitation(), move }
 }
 
 // A move names the student whom the entry left, so a student gets no list, even of their own

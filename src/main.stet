@@ -21,7 +21,7 @@ import ./routes
 import ./state { database }
 
 // Only these can look inside a saved entry.
-claim never uses private_rows.read_as except [access.open, access.trace_on, state.State.rules]
+claim never uses private_rows.read_as except [access.open, access.line_on, state.State.rules]
 
 // Each change to an account goes through a function that only a teacher's change can call. The
 // exceptions are the teacher in the settings, and people choosing their own passwords.

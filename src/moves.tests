@@ -228,7 +228,7 @@ test "a senior moves a join from the record that was still open, and it unites t
     tab.click("Move it")
     expect tab.is_visible("Moved Al-Mulk 6–7 to Zayd.") and tab.count(css("dialog")) == 0
     expect totals(tab) == ["0", "0", "0 verses", "0"]
-    expect tab.texts(css(".what")) == ["Al-Mulk 6–7"] and tab.count(css(".moved-away")) == 1
+    expect tab.texts(css(".what")) == ["Al-Mulk 6–7"] and tab.count(css(".line")) == 1
 
     expect becomes_true(5s, () => totals(of_zayd) == ["12", "0", "12 verses", "0"])
     expect suggestion(of_zayd) is none and not of_zayd.screen().contains("Yusuf")
@@ -425,7 +425,7 @@ test "an older page whose only entry is moved says that there are no older ones"
 
     tab.click("Newest entries")
     expect tab.texts(css(".what"))[..2] == ["Al-Mulk 1", "Al-Mulk 11"]
-    expect tab.texts(css(".moved-away .what")) == ["Al-Mulk 1"]
+    expect tab.texts(css(".line .what")) == ["Al-Mulk 1"]
     tab.visit("/students/{idris_id}")
     expect tab.is_visible("There are no entries yet.")
   })

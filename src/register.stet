@@ -101,9 +101,9 @@ fn listing(db: State, user: User, student_id: Str, id: Str, stored: Private<Entr
     entry = try access.open(user, stored)
     (entry.recitation(), kind_of(db, user, entry))
   } else {
-    trace = access.trace_on(user, student_id, stored)
+    line = access.line_on(user, student_id, stored)
       else panic("a student's list has only their entries, and those that have left them")
-    (trace.heard, Kind.line(shown_move(db, trace.departure)))
+    (line.heard, Kind.line(shown_move(db, line.move)))
   }
 
   Listing {
@@ -168,7 +168,7 @@ spec fn is_the_entry(listed: Listing, db: State) -> Bool {
 // Whether the entry has left that record, and this says when.
 spec fn is_its_line(listed: Listing, db: State) -> Bool {
   (owner_id, entry) = db.saved_entry(listed.id) else return false
-  move = entry.departure_from(listed.student.id) else return false
+  move = entry.last_move_from(listed.student.id) else return false
   listed.student.id != owner_id
     and is_shown_as_heard(listed, entry)
     and listed.kind is :line(shown)

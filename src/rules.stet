@@ -192,15 +192,15 @@ spec fn entries_keep_their_verses(before: State, after: State) -> Bool {
 
 // Whether each entry that left a record says who took it from there, and when, and every other
 // record's line is as it was.
-spec fn entries_leave_a_trace(before: State, after: State, tx: Tx) -> Bool {
+spec fn entries_leave_a_line(before: State, after: State, tx: Tx) -> Bool {
   every id: Text, student_id: Text {
     if before.entries.row(id) is some(was) {
       after.entries.row(id) is some(now) and {
-        departure = inside(now).departure_from(student_id)
+        move = inside(now).last_move_from(student_id)
         if student_id == was.owner and student_id != now.owner {
-          departure?.by_id == tx.user_id and departure?.at == tx.now
+          move?.by_id == tx.user_id and move?.at == tx.now
         } else {
-          departure == inside(was).departure_from(student_id)
+          move == inside(was).last_move_from(student_id)
         }
       }
     }

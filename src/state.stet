@@ -41,7 +41,11 @@ pub fn Range.first_id(self) -> Str { @chapter_ids[0] }
 pub fn Range.last_id(self) -> Str { @chapter_ids[@chapter_ids.size - 1] }
 
 // One recitation that was heard without a slip. Its row's owner is the student who recited. It
-// *stands* until it's struck out. A move gives that row another owner, so it never has two.
+// *stands* until it's struck out. A move gives that row another owner, so it never has two, and
+// leaves a *line* on the record that it came from.
+//
+// An earlier release saved only `last_move`. The others are kept beside it, and not in one list
+// with it, so that its rows open with no upgrade. `moves` gives them all.
 pub data Entry {
   verses: Range,
   listener_id: Text,
@@ -71,8 +75,8 @@ pub spec fn Entry.history(self) -> [Move] {
   if @last_move is some(move) { @earlier_moves + [move] } else { @earlier_moves }
 }
 
-// The last move that took it from this student's record.
-pub fn Entry.departure_from(self, student_id: Str) -> Move? {
+// The last move that took it from this student's record, which is the one that their line gives.
+pub fn Entry.last_move_from(self, student_id: Str) -> Move? {
   if @last_move?.from_id == student_id { return @last_move }
   copy @earlier_moves.last_where(it => it.from_id == student_id)
 }
@@ -306,7 +310,7 @@ pub State is saved_state.Stored {
     if not tx.skips_proof {
       proved require if before.is_valid() { after.is_valid() }
       proved require if before.is_valid() { entries_keep_their_verses(before, after) }
-      proved require entries_leave_a_trace(before, after, tx)
+      proved require entries_leave_a_line(before, after, tx)
     }
   }
 }

@@ -6,6 +6,6 @@ small { white-space: normal }
 .what a:hover { text-decoration: underline }
 .struck .what { color: var(--muted-foreground); text-decoration: line-through var(--destructive) }
 .strike { color: var(--destructive) }
-.moved-away .what { color: var(--muted-foreground); font-weight: 400 }
-.departure { color: var(--foreground); font-weight: 600 }
+.line .what { color: var(--muted-foreground); font-weight: 400 }
+.line-move { color: var(--foreground); font-weight: 600 }
 .corrections { --gap: 0.25rem }

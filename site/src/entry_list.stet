@@ -46,7 +46,7 @@ view ListingRow(listed: Listing, is_register: Bool, on.strike, on.move) {
   <li
     tabindex="-1"
     class.struck={listed.kind is :struck_out(_)}
-    class.moved-away={listed.kind is :line(_)}
+    class.line={listed.kind is :line(_)}
   >
     <div>
       <span class="what">
@@ -65,7 +65,7 @@ view ListingRow(listed: Listing, is_register: Bool, on.strike, on.move) {
         " on {locale.date_time(listed.heard_at)}"
       </small>
       if listed.kind is :line(move) {
-        <small class="departure">
+        <small class="line-move">
           "Moved away by {move.by_name} on {locale.date_time(move.at)}"
         </small>
       }

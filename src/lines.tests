@@ -34,8 +34,8 @@ test "a record that an entry has left keeps a line, which counts for nothing and
     entry = newest(school.teacher)
     wait(24h)
     move(signed_in("Bilal"), entry, zayd_id)
-    moved_away = "Moved away by Bilal on Mar 2, 2027, 9:00 AM"
-    route = "Moved by Bilal on Mar 2, 2027, 9:00 AM, from Yusuf to Zayd"
+    line_note = "Moved away by Bilal on Mar 2, 2027, 9:00 AM"
+    move_note = "Moved by Bilal on Mar 2, 2027, 9:00 AM, from Yusuf to Zayd"
     record = "/students/{school.yusuf_id}"
 
     for _ in 0..2 {
@@ -43,7 +43,7 @@ test "a record that an entry has left keeps a line, which counts for nothing and
       expect totals(yusuf) == ["10", "0", "10 verses", "0"] and suggestion(yusuf) is none
       for _ in 0..2 {
         expect yusuf.texts(css(".what")) == ["Al-Mulk 11–20", "Al-Mulk 1–10"]
-        expect notes(yusuf) == [heard_on_monday, moved_away, heard_on_monday]
+        expect notes(yusuf) == [heard_on_monday, line_note, heard_on_monday]
         yusuf.click("Al-Mulk 11–20")
         expect yusuf.address() == "{record}/{school.mulk}"
       }
@@ -54,13 +54,13 @@ test "a record that an entry has left keeps a line, which counts for nothing and
 
       for listener in ["teacher", "Bilal"] {
         tab = signed_in(listener).open_tab(record)
-        expect notes(tab) == [heard_on_monday, moved_away, route, heard_on_monday]
-        expect tab.count(css(".moved-away button")) == 0 and tab.count(css(".entries button")) == 2
+        expect notes(tab) == [heard_on_monday, line_note, move_note, heard_on_monday]
+        expect tab.count(css(".line button")) == 0 and tab.count(css(".entries button")) == 2
         tab.click("Zayd")
-        expect tab.title() == "Zayd" and notes(tab) == [heard_on_monday, route]
+        expect tab.title() == "Zayd" and notes(tab) == [heard_on_monday, move_note]
         tab.click("Register")
         expect tab.texts(css(".what")) == ["Zayd · Al-Mulk 11–20", "Yusuf · Al-Mulk 1–10"]
-        expect notes(tab) == [heard_on_monday, route, heard_on_monday]
+        expect notes(tab) == [heard_on_monday, move_note, heard_on_monday]
       }
 
       kill()
@@ -91,13 +91,13 @@ test "a student's line shows nothing that happened after the entry left" {
         == on_tuesday
     }
 
-    for (name, moved_away) in [
+    for (name, line_note) in [
       ("Yusuf", "Moved away by Bilal on Mar 2, 2027, 9:00 AM"),
       ("Zayd", "Moved away by Teacher on Mar 3, 2027, 9:00 AM"),
     ] {
       tab = signed_in(name).open_tab("/")
       expect tab.texts(css(".what")) == ["Al-Mulk 30 to Al-Qalam 1"]
-      expect notes(tab) == [heard_on_monday, moved_away] and tab.count(css(".struck")) == 0
+      expect notes(tab) == [heard_on_monday, line_note] and tab.count(css(".struck")) == 0
       expect not was_sent(tab, ["prompted", "Idris", idris_id])
     }
 
