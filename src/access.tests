@@ -1,11 +1,15 @@
+// That nobody sees or changes what isn't theirs to.
+import test_tabs
 import server/access_test { Customer }
-import server/scenarios { anonymous }
+import server/scenarios { anonymous, wait }
 import server/two_worlds
 import ./chapters
 import ./entries
 import ./helpers { School, enrolled, in_mulk, move, newest, play, signed_in }
 import ./people
+import ./register
 import ./roster
+import ./students
 
 // This finds each export by itself, and fails if a student can see or change what's another's, or
 // if anyone can use what's only for a higher role.
@@ -154,4 +158,65 @@ fn set_up_student(name: Str) -> Customer {
     refused: [(signed_out, "/_calls/account/me"), (senior, only_for_teachers)],
     leavers: [(leaver, teacher.new_call(Server.people.set_closed(leaver_id, true)))],
   }
+}
+
+// ## Particular refusals
+
+test "a student can't see another's record" with scenarios {
+  play(() => {
+    school = School()
+    expect school.yusuf.send(Server.students.record(school.bilal_id)) fails e
+      and e.message == "You can only see your own record."
+  })
+}
+
+test "a student can't list anyone else's entries" with scenarios, test_tabs {
+  play(() => {
+    school = School()
+    expect school.yusuf.open_tab("/register")
+      .is_visible("That's only for teachers and appointed seniors.")
+    expect school.yusuf.send(Server.register.of_student(school.bilal_id, none, "")) fails e
+      and e.kind is :forbidden
+  })
+}
+
+test "a student isn't told that another's account is closed, nor a senior that a teacher's is"
+    with scenarios, test_tabs {
+  play(() => {
+    (school, (_, idris_id)) = (School(), enrolled("Idris", :teacher))
+    expect school.yusuf.send(Server.students.is_closed(school.bilal_id)) fails e
+      and e.kind is :forbidden
+    school.teacher.send(Server.people.set_closed(idris_id, true))
+    expect not school.bilal.send(Server.students.is_closed(idris_id))
+  })
+}
+
+test "a senior whose appointment has ended loses its rights, and their entries stand"
+    with scenarios {
+  play(() => {
+    school = School()
+    id = school.hear(school.bilal, in_mulk(1, 10))
+    school.teacher.send(Server.people.set_senior(school.bilal_id, false))
+    expect school.hear(school.bilal, in_mulk(11, 20)) fails e and e.kind is :forbidden
+    expect school.bilal.send(Server.entries.strike_out(id, "")) fails e and e.kind is :not_found
+    expect school.bilal.send(Server.students.record(school.yusuf_id)) fails e
+      and e.kind is :forbidden
+    expect school.stretches() == ["Al-Mulk 1-10"]
+  })
+}
+
+test "an entry that arrives after a senior's appointment has ended is refused"
+    with scenarios, test_tabs {
+  play(() => {
+    school = School()
+    tab = school.bilal.open_tab("/students/{school.yusuf_id}/{school.mulk}")
+    for label in ["Verse 3", "Verse 9"] { tab.click(label) }
+    tab.set_network(:late_request(2s), only: "entries/record")
+    tab.click("Record")
+    school.teacher.send(Server.people.set_senior(school.bilal_id, false))
+    wait(10s)
+    expect school.stretches().is_empty()
+    expect tab.is_visible("You can only see your own record.")
+      and not tab.screen().contains("Yusuf")
+  })
 }

@@ -1,3 +1,4 @@
+// Signing in and out, and how long a session lasts.
 import test_tabs { open_tab }
 import server/scenarios { wait }
 import ./helpers { School, enrolled, in_register, play, sign_in_by_form, signed_in }

@@ -2,7 +2,9 @@ import test_tabs { BrowserTab, css }
 import server/scenarios { wait }
 import ../share/quran { ChapterName }
 import ./entries
-import ./helpers { School, al_mulk, in_mulk, play, signed_in, was_saved, ya_sin }
+import ./helpers {
+  School, al_mulk, in_mulk, passage, play, school_with, signed_in, was_saved, ya_sin,
+}
 
 const al_qalam = Chapter { number: 68, name: "Al-Qalam", verse_count: 52 }
 
@@ -247,6 +249,97 @@ test "a confirmation doesn't undo a correction that was saved while the page was
     tab.click("Yes, correct it")
     expect school.teacher.send(Server.chapters.one(school.mulk)) == other
     expect tab.is_visible("Edit chapter")
+  })
+}
+
+// ## Correcting a chapter that an entry runs through
+
+const number_rule = "Its number can't change while an entry runs on into it or out of it."
+const count_rule = "Its verse count can't change while an entry runs on past its last verse."
+const asks_first = "That chapter has entries, so confirm the change."
+
+test "an entry that runs on holds its chapters' numbers and counts, until it's struck out"
+    with scenarios, test_tabs {
+  play(() => {
+    school = school_with([68, 69])
+    id = school.hear(school.bilal, passage(67, 30, 69, 2))
+    in_the_way = "1 entry is in the way: Yusuf's Al-Mulk 30 to Al-Haqqah 2."
+    for was in 67..=69 {
+      for (number, confirmed) in [(76, 0), (76, 1), (if was == 67 { 68 } else { 67 }, 1)] {
+        expect school.correct_chapter(was, Chapter { ..standard_chapter(was), number }, confirmed)
+          == "{number_rule} {in_the_way}"
+      }
+    }
+
+    for (was, verse_count) in [(67, 31), (68, 51), (68, 53)] {
+      expect school.correct_chapter(was, Chapter { ..standard_chapter(was), verse_count })
+        == "{count_rule} {in_the_way}"
+    }
+
+    (qalam, haqqah) = (standard_chapter(68), standard_chapter(69))
+    for verse_count in [60, 2] {
+      expect school.correct_chapter(69, Chapter { ..haqqah, verse_count }) is none
+    }
+
+    expect school.correct_chapter(69, Chapter { ..haqqah, verse_count: 1 })
+      == "An entry goes up to verse 2. If it's wrong, strike it out first."
+    expect school.correct_chapter(68, Chapter { ..qalam, name: "Nun" }) == asks_first
+    expect school.teacher.send(Server.chapters.entry_count(school.chapter_id(68))) == 1
+    expect school.stretches() == ["Al-Mulk 30 to Al-Haqqah 2"]
+
+    school.teacher.send(Server.entries.strike_out(id, ""))
+    expect school.correct_chapter(68, Chapter { ..qalam, verse_count: 51 }) is none
+    moved = Chapter { ..qalam, number: 76 }
+    expect school.correct_chapter(68, moved) == asks_first
+    expect school.correct_chapter(68, moved, confirmed_entries: 1) is none
+    removal =
+      Server.chapters.remove(Seen.of(ListedChapter { id: school.chapter_id(76), chapter: moved }))
+    expect school.teacher.send(removal) fails e
+      and e.message == "Al-Qalam has entries, so it can't be removed."
+
+    added = school.teacher.send(Server.chapters.add(Chapter { ..qalam, name: "Nun" }))
+    expect school.teacher.send(Server.chapters.entry_count(added)) == 0
+    tab = school.yusuf.open_tab("/students/{school.yusuf_id}/{added}")
+    expect tab.texts(css(".what")) == []
+    tab.visit("/students/{school.yusuf_id}/{school.chapter_id(76)}")
+    expect tab.texts(css(".what")) == ["Al-Mulk 30 to Al-Haqqah 2"]
+  })
+}
+
+test "the form says how many entries are in the way, and leaves out those that aren't"
+    with scenarios, test_tabs {
+  play(() => {
+    school = school_with([68, 69])
+    school.teacher.send(
+      Server.entries.strike_out(school.hear(school.bilal, passage(67, 1, 69, 1)), "")
+    )
+    for (from, first, to, last) in [(68, 1, 68, 52), (67, 30, 68, 52), (68, 50, 69, 3)] {
+      _ = school.hear(school.bilal, passage(from, first, to, last))
+    }
+
+    tab = school.teacher.open_tab("/chapters")
+    for label in ["Change Al-Qalam", "Edit"] { tab.click(label) }
+    tab.type("Verse count", "53")
+    tab.click("Save")
+    expect tab.texts(css(".field-error"))
+      == ["{count_rule} 1 entry is in the way: Yusuf's Al-Qalam 50 to Al-Haqqah 3."]
+    tab.type("Number in the Quran", "76")
+    tab.click("Save")
+    expect tab.texts(css(".field-error"))
+      == ["{number_rule} 2 entries are in the way, such as Yusuf's Al-Mulk 30 to Al-Qalam 52."]
+  })
+}
+
+test "an entry that's struck out is still listed once its chapters have changed places"
+    with scenarios, test_tabs {
+  play(() => {
+    school = school_with([68])
+    school.teacher.send(
+      Server.entries.strike_out(school.hear(school.bilal, passage(67, 30, 68, 5)), "")
+    )
+    moved = Chapter { number: 76, name: "Al-Mulk", verse_count: 3 }
+    expect school.correct_chapter(67, moved, confirmed_entries: 1) is none
+    expect school.yusuf.open_tab("/").texts(css(".what")) == ["Al-Mulk 30 to Al-Qalam 5"]
   })
 }
 

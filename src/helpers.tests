@@ -1,10 +1,11 @@
 // What the server's tests share. A helper that only one file needs stays in that file.
+import calls { Edit, Seen }
 import test_tabs { BrowserTab, css }
 import server/scenarios { Reply, TestClient, anonymous, as_user }
 import ../share/quran { Chapter, Verse }
 import ../share/standard_chapters { standard_chapter }
 import ./account
-import ./chapters
+import ./chapters { ListedChapter }
 import ./entries
 import ./main
 import ./people
@@ -89,6 +90,21 @@ pub fn full_school() -> School {
   school
 }
 
+// A school that has entered only Al-Mulk and these.
+pub fn school_with(numbers: [Int]) -> School {
+  school = School()
+  school.teacher.send(Server.chapters.remove(Seen.of(ListedChapter {
+    id: school.yasin,
+    chapter: ya_sin,
+  })))
+
+  for number in numbers {
+    _ = school.teacher.send(Server.chapters.add(standard_chapter(number)))
+  }
+
+  school
+}
+
 // Yusuf has Ya-Sin 1–6, 7–12 and 40–60, Al-Mulk 1–3, 4–15 and 16–27, and all of Al-Ikhlas. An
 // entry that crossed from Al-Mulk 15 into 16 has been struck out.
 pub fn mid_term() -> School {
@@ -111,6 +127,18 @@ pub fn mid_term() -> School {
 pub fn School.chapter_id(self, number: Int) -> Text {
   listed = @teacher.send(Server.chapters.list())
   copy listed.first_where(it => it.chapter.number == number)?.id else panic("it's been entered")
+}
+
+// Returns why the correction was refused, or none if it was saved.
+pub fn School.correct_chapter(self, was: Int, now: Chapter, confirmed_entries: Int = 0) -> Text? {
+  id = @chapter_id(was)
+  change = Edit.of(@teacher.send(Server.chapters.one(id)), now)
+  _ = @teacher.send(Server.chapters.update(id, change, confirmed_entries)) catch e {
+    expect e.kind is :invalid
+    return e.message
+  }
+
+  none
 }
 
 // ## Entries

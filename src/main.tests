@@ -231,38 +231,6 @@ test "entries and strikes last through a restart" with scenarios {
   })
 }
 
-test "an open form keeps its verses when the suggestion moves on, and the next starts afresh"
-    with scenarios, test_tabs {
-  play(() => {
-    school = mid_term()
-    tab = school.bilal.open_tab("/students/{school.yusuf_id}")
-    tab.click("I heard this")
-    _ = school.hear(school.teacher, in_mulk(15, 16))
-    wait(5s)
-    expect tab.value("From verse") == "15" and tab.is_visible("This is revision within 4–27.")
-    tab.type("To verse", "29")
-    tab.click("Cancel")
-    tab.click("I heard this")
-    expect (tab.value("From verse"), tab.value("To verse")) == ("3", "4")
-  })
-}
-
-test "an entry that arrives after a senior's appointment has ended is refused"
-    with scenarios, test_tabs {
-  play(() => {
-    school = School()
-    tab = school.bilal.open_tab("/students/{school.yusuf_id}/{school.mulk}")
-    for label in ["Verse 3", "Verse 9"] { tab.click(label) }
-    tab.set_network(:late_request(2s), only: "entries/record")
-    tab.click("Record")
-    school.teacher.send(Server.people.set_senior(school.bilal_id, false))
-    wait(10s)
-    expect school.stretches().is_empty()
-    expect tab.is_visible("You can only see your own record.")
-      and not tab.screen().contains("Yusuf")
-  })
-}
-
 test "with no settings, the server starts and nobody can get in" with scenarios, test_tabs {
   scenarios.run(main, () => {
     tab = open_tab("/")

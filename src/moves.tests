@@ -1,6 +1,5 @@
 // Moving an entry to the student who really recited.
 import test_tabs { css }
-import unicode
 import server/scenarios { anonymous, becomes_true, kill, start, wait }
 import ./entries
 import ./helpers {
@@ -323,110 +322,5 @@ test "from a chapter's screen, a moved entry can be moved again and then struck 
     tab.visit("/students/{school.yusuf_id}/{school.mulk}")
     for label in ["Strike out Al-Mulk 1–10", "Strike it out"] { tab.click(label) }
     expect school.stretches().is_empty() and tab.count(css(".entries button")) == 0
-  })
-}
-
-test "on a phone, an entry's buttons leave room for who heard it and who moved it" {
-  play(() => {
-    (school, (_, zayd_id)) = (School(), enrolled("Zayd"))
-    _ = school.hear(school.bilal, in_mulk(1, 10))
-    move(school.teacher, newest(school.teacher), zayd_id)
-    tab = school.teacher.open_tab("/register")
-    tab.resize(360, 800)
-    expect tab.bounding_box(css(".entries li > div")).width > 300.0
-    expect tab.bounding_boxes(css(".entries button")).all(it => it.x + it.width <= 360.0)
-  })
-}
-
-test "the form offers just the students whom the entry can go to, with the name that was typed first" {
-  play(() => {
-    (school, (_, left_id), _) = (School(), enrolled("Idris"), enrolled("Hamid", :teacher))
-    school.teacher.send(Server.people.set_closed(left_id, true))
-    for i, name in ["Alim", "Abd al-Alim", "Alī", "Ali"] {
-      _ = school.teacher.send(Server.people.add(name, "student{i}", :student))
-    }
-
-    _ = school.hear(school.bilal, in_mulk(1, 10))
-    tab = school.teacher.open_tab("/register")
-    tab.click("Wrong student for Al-Mulk 1–10")
-    expect tab.is_focused("The right student")
-    tab.type("The right student", "Ali")
-    expect tab.texts(css("[role=option]")) == ["Ali", "Alī", "Alim", "Abd al-Alim"]
-    for name in ["Yusuf", "Bilal", "Idris", "Hamid"] {
-      tab.type("The right student", name)
-      expect tab.count(css("[role=option]")) == 0
-    }
-
-    tab.click("Move it")
-    expect tab.is_visible("Choose one of the students.") and newest(school.teacher).moves.is_empty()
-    tab.type("The right student", "alim")
-    tab.press("enter")
-    tab.click("Move it")
-    expect newest(school.teacher).student.name == "Alim"
-  })
-}
-
-test "Enter picks the student whose name was typed, however it's spaced there or where it's saved" {
-  set_time_limit(2m)
-  play(() => {
-    school = full_school()
-    names = [
-      ("Abdul  Rahman", "Abdul Rahman"),
-      (" Umar", "Umar"),
-      ("Hasan ", "Hasan"),
-      ("Abdul Rahman Khan", "Abdul Rahman Khan"),
-      ("Umar Farooq", "Umar Farooq"),
-      ("Hasán", "Hasán"),
-    ]
-    for i, (saved, _) in names {
-      _ = school.teacher.send(Server.people.add(saved, "student{i}", :student))
-    }
-
-    tab = school.teacher.open_tab("/students/{school.yusuf_id}")
-    for (saved, name) in names {
-      for typed in [Text(name), unicode.lower(name), name.replace(" ", "  ")] {
-        _ = school.hear(school.bilal, passage(114, 1, 114, 6))
-        tab.reload()
-        choose_student(tab, "An-Nas 1–6", typed)
-        tab.click("Move it")
-        expect newest(school.teacher).student.name == saved
-      }
-    }
-  })
-}
-
-test "a name that's typed as it's shown can be confirmed without Enter, however it's spaced where it's saved" {
-  play(() => {
-    school = School()
-    saved = each("Abu Bakr", " Abu  Bakr ")
-    _ = school.teacher.send(Server.people.add(saved, "abubakr", :student))
-    _ = school.hear(school.bilal, in_mulk(1, 10))
-    tab = school.teacher.open_tab("/register")
-    tab.click("Wrong student for Al-Mulk 1–10")
-    tab.type("The right student", "Abu Bakr")
-    tab.press("tab")
-    tab.click("Move it")
-    expect newest(school.teacher).student.name == saved
-  })
-}
-
-test "an older page whose only entry is moved says that there are no older ones" {
-  play(() => {
-    (school, _, (_, idris_id)) = (full_school(), enrolled("Zayd"), enrolled("Idris"))
-    for verse in 1..=11 { _ = school.hear(school.bilal, in_mulk(verse, verse)) }
-    tab = school.teacher.open_tab("/students/{school.yusuf_id}{each("", "/{school.mulk}")}")
-    tab.click("Older entries")
-    choose_student(tab, "Al-Mulk 1", "Zayd")
-    tab.click("Move it")
-    for _ in 0..2 {
-      expect tab.is_visible("There are no older entries.")
-      tab.reload()
-    }
-
-    tab.click("Newest entries")
-    expect tab.texts(css(".what"))[..2] == ["Al-Mulk 1", "Al-Mulk 11"]
-    expect tab.texts(css(".line .what")) == ["Al-Mulk 1"]
-    tab.visit("/students/{idris_id}")
-    expect tab.is_visible("There are no entries yet.")
   })
 }

@@ -1,9 +1,8 @@
-import calls { Edit }
+// The lists of entries, in the register and on a record.
 import test_tabs { css }
 import server/scenarios { wait }
 import ./entries
-import ./helpers { School, enrolled, in_mulk, mid_term, play, signed_in }
-import ./people
+import ./helpers { School, choose_student, enrolled, full_school, in_mulk, mid_term, play }
 
 with scenarios, test_tabs
 
@@ -20,25 +19,6 @@ test "a student sees who heard each entry, and why one was struck out" {
     ]
     tab.click("Ya-Sin 1–6")
     expect tab.texts(css(".what")) == ["Ya-Sin 40–60", "Ya-Sin 7–12", "Ya-Sin 1–6"]
-  })
-}
-
-test "a senior is offered only their own entries to strike out, and the join then reopens" {
-  play(() => {
-    school = School()
-    for (first, last) in [(1, 10), (11, 20)] {
-      _ = school.hear(school.teacher, in_mulk(first, last))
-    }
-
-    _ = school.hear(school.bilal, in_mulk(10, 11))
-    expect school.teacher.open_tab("/register").count(css(".entries button")) == 6
-
-    tab = school.bilal.open_tab("/students/{school.yusuf_id}")
-    expect tab.texts(css(".entries button")) == ["Wrong student", "Strike out"]
-    tab.click("Strike out Al-Mulk 10–11")
-    tab.click("Strike it out")
-    expect tab.texts(css(".open-joins strong")) == ["Al-Mulk 10 into 11"]
-    expect tab.count(css(".entries button")) == 0
   })
 }
 
@@ -73,40 +53,6 @@ test "pressing a listener's name narrows the register to their entries, until ev
   })
 }
 
-test "a student can't list anyone else's entries" {
-  play(() => {
-    school = School()
-    expect school.yusuf.open_tab("/register")
-      .is_visible("That's only for teachers and appointed seniors.")
-    expect school.yusuf.send(Server.register.of_student(school.bilal_id, none, "")) fails e
-      and e.kind is :forbidden
-  })
-}
-
-test "an entry keeps the day it was heard, and its strike has the day it was struck out" {
-  play(() => {
-    school = School()
-    id = school.hear(school.bilal, in_mulk(1, 10))
-    wait(48h)
-    signed_in("teacher").send(Server.entries.strike_out(id, "He was prompted."))
-    expect signed_in("Yusuf").open_tab("/").texts(css(".struck small")) == [
-      "Heard by Bilal on Mar 1, 2027, 9:00 AM",
-      "Struck out by Teacher on Mar 3, 2027: He was prompted.",
-    ]
-  })
-}
-
-test "the register reads from student to chapter to verses, though the student's name is Arabic" {
-  play(() => {
-    school = School()
-    _ = school.teacher.send(Server.people.rename(school.yusuf_id, Edit.of("Yusuf", "يوسف")))
-    _ = school.hear(school.bilal, in_mulk(1, 10))
-    tab = school.teacher.open_tab("/register")
-    student = tab.bounding_box(css(".what a", text: "يوسف"))
-    expect student.x < tab.bounding_box(css(".what bdi", text: "Al-Mulk")).x
-  })
-}
-
 test "a list only says that it has no entries if it has none, on whichever page it's emptied" {
   play(() => {
     (school, (_, zayd_id)) = (School(), enrolled("Zayd"))
@@ -130,5 +76,26 @@ test "a list only says that it has no entries if it has none, on whichever page 
       expect not tab.is_visible("There are no entries yet.")
       expect tab.is_visible("There are no older entries.") == (left == 0)
     }
+  })
+}
+
+test "an older page whose only entry is moved says that there are no older ones" {
+  play(() => {
+    (school, _, (_, idris_id)) = (full_school(), enrolled("Zayd"), enrolled("Idris"))
+    for verse in 1..=11 { _ = school.hear(school.bilal, in_mulk(verse, verse)) }
+    tab = school.teacher.open_tab("/students/{school.yusuf_id}{each("", "/{school.mulk}")}")
+    tab.click("Older entries")
+    choose_student(tab, "Al-Mulk 1", "Zayd")
+    tab.click("Move it")
+    for _ in 0..2 {
+      expect tab.is_visible("There are no older entries.")
+      tab.reload()
+    }
+
+    tab.click("Newest entries")
+    expect tab.texts(css(".what"))[..2] == ["Al-Mulk 1", "Al-Mulk 11"]
+    expect tab.texts(css(".line .what")) == ["Al-Mulk 1"]
+    tab.visit("/students/{idris_id}")
+    expect tab.is_visible("There are no entries yet.")
   })
 }

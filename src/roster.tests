@@ -1,3 +1,4 @@
+// The listeners' list of students.
 import test_tabs { css }
 import server/scenarios { wait }
 import ./entries

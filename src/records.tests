@@ -1,11 +1,13 @@
-// These read back what a student's record shows. Every answer was worked out by hand.
-import calls { Edit, Seen }
+// What a student's record and its chapters' screens show. Every answer was worked out by hand.
+import calls { Seen }
 import test_tabs { css }
 import server/scenarios { becomes_true }
-import ../share/quran { Chapter }
+import ../share/standard_chapters { standard_chapter }
 import ./chapters { ListedChapter }
 import ./entries
-import ./helpers { School, al_mulk, enrolled, in_mulk, mid_term, play, suggestion, totals, ya_sin }
+import ./helpers {
+  School, full_school, in_mulk, mid_term, passage, play, school_with, suggestion, totals, ya_sin,
+}
 import ./people
 
 with scenarios, test_tabs
@@ -59,20 +61,6 @@ test "a record's screen says so once its chapter is removed, or if there's no su
   })
 }
 
-test "the record and the list of students both suggest the gap between the longest two" {
-  play(() => {
-    school = School()
-    for (first, last) in [(1, 4), (8, 11), (20, 24), (26, 29)] {
-      _ = school.hear(school.bilal, in_mulk(first, last))
-    }
-
-    tab = school.yusuf.open_tab("/")
-    expect suggestion(tab) == "Al-Mulk 24–26"
-    expect tab.has_text(css(".why"), "one stretch of 10 verses. That takes learning 1 new verse.")
-    expect school.bilal.open_tab("/").texts(css("td .badge")) == ["Al-Mulk 24–26"]
-  })
-}
-
 test "a long list of joins is cut short until it's asked for" {
   play(() => {
     school = School()
@@ -81,6 +69,63 @@ test "a long list of joins is cut short until it's asked for" {
     expect tab.count(css(".open-joins li")) == 8
     tab.click("Show all 10")
     expect tab.count(css(".open-joins li")) == 10
+  })
+}
+
+test "a record shows the stretches that run on, and how each chapter stands with those beside it" {
+  play(() => {
+    school = school_with([66, 68, 69, 70, 71, 73])
+    school.hear_each(school.yusuf_id, [66, 73])
+    for (from, first, to, last) in [(67, 1, 67, 6), (67, 21, 69, 52), (70, 44, 71, 3)] {
+      _ = school.hear(school.bilal, passage(from, first, to, last))
+    }
+
+    tab = school.yusuf.open_tab("/")
+    expect tab.texts(css(".across div")) == ["Al-Mulk 21 to Al-Haqqah 52", "Al-Ma'arij 44 to Nuh 3"]
+    expect tab.texts(css(".across small")) == ["114 verses", "4 verses"]
+    expect tab.texts(css(".ranges")) == ["1–6 · 21–30", "44", "1–3"]
+    expect tab.texts(css(".chapter .neighbor")) == [
+      "Unheard join from At-Tahrim", "Joined to Al-Qalam", "Not joined to Al-Haqqah",
+      "Joined to Nuh", "Joined to Al-Ma'arij",
+    ]
+    expect tab.attribute(css(".mark"), "style") == "left: 0%;"
+
+    expect tab.texts(css(".whole-chapters a"))
+      == ["At-Tahrim", "Al-Qalam", "Al-Haqqah", "Al-Muzzammil"]
+    expect tab.texts(css(".whole-chapters .neighbor")) == [
+      "Unheard join into Al-Mulk",
+      "Joined to Al-Mulk",
+      "Joined to Al-Haqqah",
+      "Joined to Al-Qalam",
+      "Not joined to Al-Ma'arij",
+    ]
+    expect tab.texts(css("li > .joined + a")) == ["Al-Qalam", "Al-Haqqah"]
+    expect tab.texts(css("li > a:has(+ .joined)")) == ["Al-Qalam"]
+    expect tab.texts(css("li > a:has(+ .open)")) == ["At-Tahrim"]
+    expect tab.texts(css(".apart a")) == ["At-Tahrim", "Al-Haqqah", "Al-Muzzammil"]
+
+    tab.visit("/students/{school.yusuf_id}/{school.mulk}")
+    expect tab.is_visible("16 of 30 verses heard, in 2 stretches")
+    expect tab.texts(css(".neighbor")) == ["Unheard join from At-Tahrim", "Joined to Al-Qalam"]
+    expect tab.texts(css(".in-open")) == ["1"] and tab.texts(css(".out-joined")).last() == "30"
+    expect tab.texts(css(".open-joins strong")) == ["At-Tahrim 12 into Al-Mulk 1"]
+  })
+}
+
+test "a long list of stretches that run on is cut short until it's asked for" {
+  play(() => {
+    school = full_school()
+    for number in 100..110 {
+      _ = school.hear(
+        school.bilal,
+        passage(number, standard_chapter(number).verse_count, number + 1, 1),
+      )
+    }
+
+    tab = school.yusuf.open_tab("/")
+    expect tab.count(css(".across li")) == 8
+    tab.click("Show all 10 stretches")
+    expect tab.count(css(".across li")) == 10
   })
 }
 
@@ -134,18 +179,6 @@ test "a chapter's beads show which verses are heard, and which are joined" {
   })
 }
 
-test "a listener records by pressing two beads, in either order" {
-  play(() => {
-    school = School()
-    tab = school.bilal.open_tab("/students/{school.yusuf_id}/{school.mulk}")
-    expect tab.is_visible("None of its 30 verses heard yet")
-    for label in ["Verse 9", "Start again", "Verse 1", "Verse 12", "Record"] { tab.click(label) }
-    expect school.stretches() == ["Al-Mulk 1-12"]
-    for label in ["Verse 30", "Verse 12", "Record"] { tab.click(label) }
-    expect tab.is_visible("All 30 verses, joined from first to last")
-  })
-}
-
 const closed_notice = "This student's account is closed, so nothing more can be recorded."
 
 test "a closed student's record says so, until their account is reopened" {
@@ -156,44 +189,6 @@ test "a closed student's record says so, until their account is reopened" {
     for is_closed in [true, false] {
       school.teacher.send(Server.people.set_closed(school.yusuf_id, is_closed))
       expect becomes_true(1m, () => tab.is_visible(closed_notice) == is_closed)
-    }
-  })
-}
-
-test "a student isn't told that another's account is closed, nor a senior that a teacher's is" {
-  play(() => {
-    (school, (_, idris_id)) = (School(), enrolled("Idris", :teacher))
-    expect school.yusuf.send(Server.students.is_closed(school.bilal_id)) fails e
-      and e.kind is :forbidden
-    school.teacher.send(Server.people.set_closed(idris_id, true))
-    expect not school.bilal.send(Server.students.is_closed(idris_id))
-  })
-}
-
-// Arabic turns around any numbers that follow it, so that verses 1–10 would read as "10–1".
-test "every screen draws a chapter's name and then its verses, whichever names are Arabic" {
-  set_time_limit(2m)
-  (student, chapter) = (each("Yusuf", "يوسف"), each("Al-Mulk", "الملك"))
-  play(() => {
-    school = School()
-    renamed = Edit.of(al_mulk, Chapter { ..al_mulk, name: chapter })
-    _ = school.teacher.send(Server.chapters.update(school.mulk, renamed))
-    _ = school.teacher.send(Server.people.rename(school.yusuf_id, Edit.of("Yusuf", student)))
-    _ = school.teacher.send(Server.people.rename(school.bilal_id, Edit.of("Bilal", "بلال")))
-    for (first, last) in [(1, 10), (11, 20)] { _ = school.hear(school.bilal, in_mulk(first, last)) }
-
-    (tab, record) = (school.teacher.open_tab("/"), "/students/{school.yusuf_id}")
-    for (address, count) in [
-      ("/", 1),
-      ("/register", 2),
-      (record, 4),
-      ("{record}/{school.mulk}", 3),
-    ] {
-      tab.visit(address)
-      passages = tab.bounding_boxes(css(":is(span, strong):has(> bdi)", showing: chapter))
-      names = tab.bounding_boxes(css(":is(span, strong) > bdi", text: chapter))
-      expect passages.size == count
-      expect names.map(it => it.x.round()) == passages.map(it => it.x.round())
     }
   })
 }
