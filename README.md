@@ -53,11 +53,11 @@ A query that's added later needs a sign-in too, but could still give away how ma
 - Everything on the page, including how it adds up and draws what's proved above, which chapter or student its pickers find, its preview of an entry, whom it offers to record or to move an entry to, and whose account it says is closed. The pickers are tried on generated spellings of names that are easily mixed up, and on every chapter's Arabic name.
 - That a slip takes one sheet, with nobody else's name. test/slips.py prints it in Chromium, and no other browser has been tried.
 - What a code, a password and a closed account do, and how long codes and sessions last. Generated orders of giving, using, closing, reopening and restarting are compared with a plain model, which also checks who is named before a closing and who then needs a new code. So are generated changes to the chapters.
-- Which missing chapter a refusal gives, how many entries it says are in a correction's way, and whose it names. Generated recordings, moves, strikes and corrections are compared with a model that walks verse by verse, in src/run_on_model.tests, which also checks that no harmless correction is refused, and what each record lists.
+- Which missing chapter a refusal gives, how many entries it says are in a correction's way, and whose it names. Generated recordings, moves, strikes and corrections are compared with a model that walks verse by verse, in src/entries_model.tests, which also checks that no harmless correction is refused, and what each record lists.
 - Starting on an earlier release's data, with codes whose giver isn't known, chapters that share a name, entries that each lie in one chapter, and a move that doesn't say whom it came from.
 - That a teacher's valid change to a chapter or a person is accepted and does what was asked, such as appointing a senior, and that a teacher from the settings gets a name of their own.
 - That no reply or refusal tells a student whether another was heard, in what, or by whom, or had an entry moved. Nor does one tell them whose record an entry of theirs came from or went to, or what became of it. That doesn't cover timing, or the counter in an entry's or a move's id, which hints at how busy the whole school has been.
-- Races, each in over a hundred orders, and generated calls from three computers at once, against a plain model in src/model.tests.
+- Races, each in over a hundred orders, and generated calls from three computers at once, against a plain model in src/races_model.tests.
 - Lost replies, crashes and restarts.
 - The standard verse counts, but only by their totals for the Quran and its last two juz.
 - Size. With `STUDENTS=300`, test/large_school.py makes 200,000 entries. The server took about 150 MB, and 0.2 s to list the students.

@@ -181,7 +181,7 @@ test "a student can't list anyone else's entries" with scenarios, test_tabs {
 }
 
 test "a student isn't told that another's account is closed, nor a senior that a teacher's is"
-    with scenarios, test_tabs {
+    with scenarios {
   play(() => {
     (school, (_, idris_id)) = (School(), enrolled("Idris", :teacher))
     expect school.yusuf.send(Server.students.is_closed(school.bilal_id)) fails e

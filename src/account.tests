@@ -2,6 +2,7 @@
 import test_tabs { open_tab }
 import server/scenarios { wait }
 import ./helpers { School, enrolled, in_register, play, sign_in_by_form, signed_in }
+import ./main
 
 test "signing in takes the right password, which its owner can change" with scenarios, test_tabs {
   play(() => {
@@ -55,5 +56,13 @@ test "a session that ends under a form hides the screen, and the form is saved a
     tab.click("Record")
     expect in_register(signed_in("teacher")).map(it => (it.student.name, it.verses.text()))
       == [("Yusuf", "Al-Mulk 3–9")]
+  })
+}
+
+test "with no settings, the server starts and nobody can get in" with scenarios, test_tabs {
+  scenarios.run(main.main, () => {
+    tab = open_tab("/")
+    sign_in_by_form(tab, "teacher", "a-password")
+    expect tab.is_visible("Those details don't match an account.")
   })
 }

@@ -62,7 +62,7 @@ test "a recitation runs forward, between verses, through chapters that have been
   })
 }
 
-test "a recitation doesn't run on from An-Nas into Al-Fatihah" with test_tabs {
+test "a recitation doesn't run on from An-Nas into Al-Fatihah" {
   play(() => {
     school = full_school()
     expect school.hear(school.bilal, passage(114, 6, 1, 1)) fails e and e.field == "last_chapter_id"

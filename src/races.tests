@@ -1,20 +1,21 @@
-// What happens between people, and when things go wrong.
+// Particular calls that are made at the same time. races_model.tests generates others.
 import calls { Edit }
 import sim
 import tasks
-import test_tabs { css, open_tab }
-import server/scenarios { Reply, anonymous, kill, start, wait }
+import server/scenarios { Reply, anonymous }
 import ../share/quran { Chapter }
 import ../share/standard_chapters { standard_chapter }
 import ./account
 import ./chapters
 import ./entries
 import ./helpers {
-  School, al_mulk, choose_student, enrolled, in_mulk, in_register, mid_term, play, sign_in_by_form,
-  signed_in, strike_of, verses_of,
+  School, al_mulk, enrolled, in_mulk, in_register, play, signed_in, strike_of, verses_of,
 }
+import ./people
 import ./register
 import ./students
+
+with scenarios
 
 // Makes the calls at about the same time. Even the shortest scene gets only some fifteen orders for
 // each choice that it makes, so this also chooses which call sets off first, and how soon the
@@ -27,8 +28,7 @@ fn race(count: Int, send: concurrent fn(Int) -> Reply) -> List<Reply> {
   }))
 }
 
-test "listeners who record at the same time all count, and only one of two strikes does"
-    with scenarios {
+test "listeners who record at the same time all count, and only one of two strikes does" {
   play(() => {
     school = School()
     (listeners, doubtful) =
@@ -51,7 +51,7 @@ test "listeners who record at the same time all count, and only one of two strik
   })
 }
 
-test "of two moves and a strike at the same time, just one is saved" with scenarios {
+test "of two moves and a strike at the same time, just one is saved" {
   play(() => {
     (school, (_, zayd_id), (_, idris_id)) = (School(), enrolled("Zayd"), enrolled("Idris"))
     id = school.hear(school.bilal, in_mulk(1, 10))
@@ -73,8 +73,7 @@ test "of two moves and a strike at the same time, just one is saved" with scenar
   })
 }
 
-test "if a chapter is shortened just as its last verse is recorded, one of the two is refused"
-    with scenarios {
+test "if a chapter is shortened just as its last verse is recorded, one of the two is refused" {
   play(() => {
     school = School()
     shorten =
@@ -94,8 +93,7 @@ test "if a chapter is shortened just as its last verse is recorded, one of the t
   })
 }
 
-test "a recitation that races with a correction on its way goes by the chapters as they are at saving"
-    with scenarios {
+test "a recitation that races with a correction on its way goes by the chapters as they are at saving" {
   play(() => {
     (school, qalam) = (School(), standard_chapter(68))
     qalam_id = school.teacher.send(Server.chapters.add(qalam))
@@ -121,8 +119,7 @@ test "a recitation that races with a correction on its way goes by the chapters 
   })
 }
 
-test "a confirmed renaming that races with a new entry is saved, or else asks again"
-    with scenarios {
+test "a confirmed renaming that races with a new entry is saved, or else asks again" {
   play(() => {
     school = School()
     _ = school.hear(school.bilal, in_mulk(1, 10))
@@ -141,7 +138,7 @@ test "a confirmed renaming that races with a new entry is saved, or else asks ag
   })
 }
 
-test "of three who take one name at the same time, just one gets it" with scenarios {
+test "of three who take one name at the same time, just one gets it" {
   play(() => {
     school = School()
     school.teacher.send(Server.people.set_closed(school.yusuf_id, true))
@@ -159,8 +156,7 @@ test "of three who take one name at the same time, just one gets it" with scenar
   })
 }
 
-test "a code that's used, or given, just as its giver's account is closed doesn't work afterward"
-    with scenarios {
+test "a code that's used, or given, just as its giver's account is closed doesn't work afterward" {
   play(() => {
     (teacher, (hamid, hamid_id)) = (signed_in("teacher"), enrolled("Hamid", :teacher))
     code = hamid.send(Server.people.add("Idris", "idris", :teacher))
@@ -179,93 +175,6 @@ test "a code that's used, or given, just as its giver's account is closed doesn'
       expect late_code.size == code.size
       expect anonymous().send(Server.account.choose_password(late_code, "a-password")) fails e
         and e.field == "code"
-    }
-  })
-}
-
-test "a recitation is saved once, whatever the network does" with scenarios, test_tabs {
-  play(() => {
-    school = School()
-    tab = school.bilal.open_tab("/students/{school.yusuf_id}/{school.mulk}")
-    for label in ["Verse 3", "Verse 9"] { tab.click(label) }
-    tab.set_network(each(:lost_request(1), :lost_reply(1), :repeat(5s)), only: "entries/record")
-    tab.click("Record")
-    wait(45s)
-    expect tab.texts(css(".what")) == ["Al-Mulk 3–9"] and tab.count(css("dialog")) == 0
-  })
-}
-
-test "a recitation is saved once, even if the server crashes or its disk fails" with scenarios {
-  play(() => {
-    school = School()
-    same_call = school.bilal.with_header("idempotency-key", "first-hearing")
-    _ = simulate(
-      () => same_call.post_call(Server.entries.record(school.yusuf_id, school.mulk, 1, 10))
-    )
-    _ = school.hear(same_call, in_mulk(1, 10))
-    expect in_register(school.teacher).size == 1
-  })
-}
-
-test "a move is saved, and isn't taken for someone else's, whatever the network does"
-    with scenarios, test_tabs {
-  play(() => {
-    (school, _) = (School(), enrolled("Zayd"))
-    _ = school.hear(school.bilal, in_mulk(1, 10))
-    tab = school.bilal.open_tab("/register")
-    choose_student(tab, "Al-Mulk 1–10", "zay")
-    tab.set_network(each(:lost_request(1), :lost_reply(1), :repeat(5s)), only: "entries/move")
-    tab.click("Move it")
-    wait(45s)
-    expect tab.texts(css(".what")) == ["Zayd · Al-Mulk 1–10"] and tab.count(css("dialog")) == 0
-  })
-}
-
-test "entries and strikes last through a restart" with scenarios {
-  play(() => {
-    school = mid_term()
-    before = school.teacher.send(Server.register.of_school(none, ""))
-    kill()
-    start([])
-    expect school.teacher.send(Server.register.of_school(none, "")) == before
-  })
-}
-
-test "with no settings, the server starts and nobody can get in" with scenarios, test_tabs {
-  scenarios.run(main, () => {
-    tab = open_tab("/")
-    sign_in_by_form(tab, "teacher", "a-password")
-    expect tab.is_visible("Those details don't match an account.")
-  })
-}
-
-test "an open dialog is printed by itself, and the screen is printed once it's closed"
-    with scenarios, test_tabs {
-  set_time_limit(2m)
-  play(() => {
-    school = mid_term()
-    record = "/students/{school.yusuf_id}"
-    tab = school.teacher.open_tab("/")
-    for (address, labels) in [
-      ("/people", ["Manage Yusuf", "Give a new code", "Make a code"].list()),
-      ("/people", ["Manage Yusuf", "Close account"].list()),
-      ("/people", ["Add a person"].list()),
-      ("/register", ["Strike out Ya-Sin 1–6"].list()),
-      (record, ["Wrong student for Ya-Sin 1–6"].list()),
-      (record, ["Record a recitation"].list()),
-    ] {
-      tab.visit(address)
-      tab.set_printing(true)
-      expect tab.screen().contains("Joining the Passages")
-      tab.set_printing(false)
-      for label in labels { tab.click(label) }
-
-      // Whatever took up room behind it could run on to another sheet.
-      tab.set_printing(true)
-      dialog = tab.bounding_box(css("dialog"))
-      expect tab.bounding_boxes(css("html, main")).all(it => it.height <= dialog.height)
-      expect not tab.screen().contains("Joining the Passages")
-      tab.set_printing(false)
     }
   })
 }

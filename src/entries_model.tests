@@ -1,4 +1,6 @@
-// Compares the server with a plain model of NOTES.md, in which an entry is a list of its verses.
+// Generates recordings, strikes, moves and corrections to the chapters, one after another. It
+// compares each record, and the entries and lines that it lists, with a plain model of NOTES.md, in
+// which an entry is a list of its verses.
 import calls { Edit, Seen }
 import server/scenarios { TestClient }
 import ../share/citations { Citation }

@@ -1,4 +1,5 @@
-// Compares the real server with a plain model of NOTES.md, which shares none of its code.
+// Makes generated calls from three computers at once, and compares the server with a plain model of
+// NOTES.md, which shares none of its code.
 import calls { Edit }
 import concurrency_check { Timing }
 import tasks
