@@ -184,10 +184,10 @@ test "a student isn't told that another's account is closed, nor a senior that a
     with scenarios {
   play(() => {
     (school, (_, idris_id)) = (School(), enrolled("Idris", :teacher))
-    expect school.yusuf.send(Server.students.is_closed(school.bilal_id)) fails e
+    expect school.yusuf.send(Server.students.status(school.bilal_id)) fails e
       and e.kind is :forbidden
     school.teacher.send(Server.people.set_closed(idris_id, true))
-    expect not school.bilal.send(Server.students.is_closed(idris_id))
+    expect not school.bilal.send(Server.students.status(idris_id)).is_closed
   })
 }
 

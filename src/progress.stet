@@ -1,9 +1,9 @@
 // Stretches are never saved. They're worked out from the entries at each read, so can't go stale.
 part progress_proofs
 
+import ../share/chain { Chain, Placed, lay_out }
 import ../share/citations { Citation }
 import ../share/joins { Join, is_the_suggestion }
-import ../share/chain { Chain, Placed, lay_out }
 import ../share/quran { Chapter }
 import ../share/stretches { Span, are_in_order, one_has, stretches_of }
 import ./entries { can_be_recorded }

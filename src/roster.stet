@@ -1,9 +1,9 @@
 // The listeners' list of students.
 import fields
 import server/backend { User }
+import ../share/chain { Chain }
 import ../share/citations { Citation }
 import ../share/joins { open_joins, suggest, verses_heard }
-import ../share/chain { Chain }
 import ../share/stretches { Span }
 import ./access
 import ./progress { chain_of, stretches_from }

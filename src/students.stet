@@ -1,6 +1,7 @@
 // A student's record.
 import calls
 import server/backend { User }
+import server/members { Member }
 import ../share/chain { Chain }
 import ../share/stretches { Span }
 import ./access
@@ -30,20 +31,24 @@ export query record(user: User, db: State, student_id: Text) -> Record {
   Record { student_id, name: db.name_of(student_id), chain, stretches }
 }
 
+// `may_record` is whether the reader may record this student. Whether a teacher's account is closed
+// is only for the list of people, so it's never said here.
+pub data Status { may_record: Bool, is_closed: Bool }
+
 // A page polls a query that reads the accounts, so this is kept apart from `record`.
-export query may_record(user: User, student_id: Text) -> Bool {
+export query status(user: User, student_id: Text) -> Status {
+  access.check_may_see(database.state(), user, student_id)
   account = database.members().get(student_id)
+  Status {
+    may_record: may_record(user, student_id, account),
+    is_closed: account is some(it) and it.disabled and not roles.is_teacher(it.role),
+  }
+}
+
+fn may_record(user: User, student_id: Str, account: Member?) -> Bool {
   access.check_may_record(user.id, user.role, student_id, account) catch calls.CallError(_) {
     return false
   }
 
   true
-}
-
-// This reads the accounts too. Whether a teacher's is closed is only for the list of people.
-export query is_closed(user: User, student_id: Text) -> Bool {
-  access.check_may_see(database.state(), user, student_id)
-  database.members().get(student_id) is some(account)
-    and account.disabled
-    and not roles.is_teacher(account.role)
 }

@@ -1,7 +1,7 @@
 // A chapter as a string of beads. Each verse is a bead, and a thread runs between two that are
 // joined.
-import ../../share/citations { Citation }
 import ../../share/chain { Placed }
+import ../../share/citations { Citation }
 import ../../share/quran { Verse }
 import ../../share/stretches { Span }
 import ./threads { is_heard, thread_after }

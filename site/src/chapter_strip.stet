@@ -1,6 +1,6 @@
 // A chapter drawn to scale, with a bar for each stretch and a mark at each unheard join.
-import ../../share/joins { Join, verses_heard }
 import ../../share/chain { Placed }
+import ../../share/joins { Join, verses_heard }
 import ../../src/students { Record }
 import ./threads { Neighbors }
 import ./wording

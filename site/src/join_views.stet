@@ -1,7 +1,7 @@
 // The join that's suggested, and the list of those that nobody has heard.
 import icons { Icon }
-import ../../share/joins { Join }
 import ../../share/chain { Chain }
+import ../../share/joins { Join }
 import ../../share/stretches { Span }
 import ./wording { Passage, only_chapter, part }
 

@@ -105,10 +105,6 @@ view Mark() {
   </svg>
 }
 
-pub view ClosedNotice() {
-  <p class="alert">"This student's account is closed, so nothing more can be recorded."</p>
-}
-
 // An input and its label. If what's typed is refused, Stet puts the reason after the label, inside
 // the div.
 pub view Field(label: Str, ...input) {<div><label>{label} <input .../></label></div>}

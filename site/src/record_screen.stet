@@ -1,31 +1,35 @@
 // One student's record, as they and their listeners see it.
-import icons { Icon }
-import ../../share/joins { Join, open_joins, suggest, verses_heard }
 import ../../share/chain { Chain }
+import ../../share/joins { Join, open_joins, suggest, verses_heard }
 import ../../share/stretches { Span }
 import ../../src/account
 import ../../src/register
 import ../../src/students { Record }
 import ./chapter_strip { ChapterStrip }
-import ./entry_list { EntryList }
 import ./join_views { OpenJoins, Suggestion }
-import ./layout { ClosedNotice, Shell }
-import ./recording_dialog { Prefill, RecordingDialog, prefill_for }
+import ./layout { Shell }
+import ./record_frame { RecordFrame }
+import ./recording_dialog { Prefill, prefill_for }
 import ./threads { WholeChapters }
 import ./wording { Passage }
 
 view RecordScreen(student_id: Text, edit cursor: Text = "") at "/students/{student_id}" in Shell {
   live record = await Server.students.record(student_id)
-  live may_record = await Server.students.may_record(student_id)
-  live is_closed = await Server.students.is_closed(student_id)
+  live status = await Server.students.status(student_id)
   live me = await Server.account.me()
   live page = await Server.register.of_student(student_id, none, @cursor)
   live joins = open_joins(@record.stretches)
   var recording: Prefill? = none
 
   <title>{@record.name}</title>
-  <header>
-    <hgroup>
+  <RecordFrame
+    record={@record}
+    status={@status}
+    page={@page}
+    cursor={edit @cursor}
+    recording={edit @recording}
+  >
+    view heading() {
       <h1>{@record.name}</h1>
       <p>
         if student_id == @me.id {
@@ -34,43 +38,29 @@ view RecordScreen(student_id: Text, edit cursor: Text = "") at "/students/{stude
           "Heard from memory, without a slip"
         }
       </p>
-    </hgroup>
-    if @may_record {
-      <button class="primary" on.click={@recording = Prefill {}}>
-        <Icon name={icons.ear}/>"Record a recitation"
-      </button>
     }
-  </header>
 
-  if @is_closed { <ClosedNotice/> }
-  if suggest(@record.stretches) is some(join) {
-    <Suggestion
-      chain={@record.chain}
-      join={join}
-      may_record={@may_record}
-      on.record={@recording = prefill_for(@record.chain, value.bridge())}
-    />
-  }
-  <Totals record={@record} join_count={@joins.size}/>
-  <div class="columns">
-    <section class="wide"><Chapters record={@record} joins={@joins}/></section>
-    <section>
-      <OpenJoins
+    if suggest(@record.stretches) is some(join) {
+      <Suggestion
         chain={@record.chain}
-        joins={@joins}
-        may_record={@may_record}
+        join={join}
+        may_record={@status.may_record}
         on.record={@recording = prefill_for(@record.chain, value.bridge())}
       />
-    </section>
-  </div>
-  <section>
-    <h2>"Entries"</h2>
-    <EntryList page={@page} cursor={edit @cursor}/>
-  </section>
-
-  if @recording is some(prefill) {
-    <RecordingDialog record={@record} prefill={prefill} on.close={@recording = none}/>
-  }
+    }
+    <Totals record={@record} join_count={@joins.size}/>
+    <div class="columns">
+      <section class="wide"><Chapters record={@record} joins={@joins}/></section>
+      <section>
+        <OpenJoins
+          chain={@record.chain}
+          joins={@joins}
+          may_record={@status.may_record}
+          on.record={@recording = prefill_for(@record.chain, value.bridge())}
+        />
+      </section>
+    </div>
+  </RecordFrame>
 }
 
 view Totals(record: Record, join_count: Int) {

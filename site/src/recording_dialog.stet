@@ -4,8 +4,8 @@ import editing { Draft }
 import widgets/combobox
 import widgets/dialog
 import widgets/toasts
-import ../../share/citations { Citation, Place }
 import ../../share/chain { Chain, Placed }
+import ../../share/citations { Citation, Place }
 import ../../share/quran { Verse }
 import ../../share/stretches { Span }
 import ../../src/chapters { ListedChapter }

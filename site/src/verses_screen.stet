@@ -1,16 +1,15 @@
 // One chapter of one student's record, verse by verse.
-import icons { Icon }
-import ../../share/joins { open_joins, verses_heard }
 import ../../share/chain { Placed }
+import ../../share/joins { open_joins, verses_heard }
 import ../../share/stretches { Span }
 import ../../src/chapters
 import ../../src/register
 import ../../src/students
 import ./beads { Beads }
-import ./entry_list { EntryList }
 import ./join_views { OpenJoins }
-import ./layout { ClosedNotice, Shell }
-import ./recording_dialog { Prefill, RecordingDialog, prefill_for }
+import ./layout { Shell }
+import ./record_frame { RecordFrame }
+import ./recording_dialog { Prefill, prefill_for }
 import ./threads { Neighbors }
 import ./wording
 
@@ -20,8 +19,7 @@ view VersesScreen(
   edit cursor: Text = "",
 ) at "/students/{student_id}/{chapter_id}" in Shell {
   live record = await Server.students.record(student_id)
-  live may_record = await Server.students.may_record(student_id)
-  live is_closed = await Server.students.is_closed(student_id)
+  live status = await Server.students.status(student_id)
   live page = await Server.register.of_student(student_id, chapter_id, @cursor)
   live chapter = await Server.chapters.one(chapter_id)
   var recording: Prefill? = none
@@ -30,48 +28,41 @@ view VersesScreen(
   placed = @record.chain.chapters.get(chapter_id) else return
 
   <title>"{@chapter.name} · {@record.name}"</title>
-  <header>
-    <hgroup>
+  <RecordFrame
+    record={@record}
+    status={@status}
+    page={@page}
+    cursor={edit @cursor}
+    recording={edit @recording}
+    chapter_id={chapter_id}
+  >
+    view heading() {
       <p><a href="/students/{student_id}">"← {@record.name}"</a></p>
       <h1>{@chapter.name}</h1>
       <p class="summary">{summary(placed, @record.stretches)}</p>
-    </hgroup>
-    if @may_record {
-      <button class="primary" on.click={@recording = Prefill { chapter_id }}>
-        <Icon name={icons.ear}/>"Record a recitation"
-      </button>
     }
-  </header>
 
-  if @is_closed { <ClosedNotice/> }
-  <div class="columns">
-    <section class="wide">
-      <h2>"Verse by verse"</h2>
-      <div class="row neighbors"><Neighbors record={@record} placed={placed}/></div>
-      <Beads
-        placed={placed}
-        stretches={@record.stretches}
-        may_pick={@may_record}
-        on.pick={@recording = Prefill { chapter_id, verses: value }}
-      />
-    </section>
-    <section>
-      <OpenJoins
-        chain={@record.chain}
-        joins={open_joins(@record.stretches).filter(it => it.bridge().overlaps(placed.span()))}
-        may_record={@may_record}
-        on.record={@recording = prefill_for(@record.chain, value.bridge())}
-      />
-    </section>
-  </div>
-  <section>
-    <h2>"Entries"</h2>
-    <EntryList page={@page} cursor={edit @cursor}/>
-  </section>
-
-  if @recording is some(prefill) {
-    <RecordingDialog record={@record} prefill={prefill} on.close={@recording = none}/>
-  }
+    <div class="columns">
+      <section class="wide">
+        <h2>"Verse by verse"</h2>
+        <div class="row neighbors"><Neighbors record={@record} placed={placed}/></div>
+        <Beads
+          placed={placed}
+          stretches={@record.stretches}
+          may_pick={@status.may_record}
+          on.pick={@recording = Prefill { chapter_id, verses: value }}
+        />
+      </section>
+      <section>
+        <OpenJoins
+          chain={@record.chain}
+          joins={open_joins(@record.stretches).filter(it => it.bridge().overlaps(placed.span()))}
+          may_record={@status.may_record}
+          on.record={@recording = prefill_for(@record.chain, value.bridge())}
+        />
+      </section>
+    </div>
+  </RecordFrame>
 }
 
 fn summary(placed: Placed, stretches: [Span]) -> Text {

@@ -1,6 +1,6 @@
 // How verses are written on every screen.
-import ../../share/citations { Citation, Place }
 import ../../share/chain { Chain, Placed }
+import ../../share/citations { Citation, Place }
 import ../../share/stretches { Span }
 
 // Such as "12–13", for a span that lies within the chapter.
