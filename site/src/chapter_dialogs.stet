@@ -11,6 +11,8 @@ pub view NewChapterDialog(on.close) {
   var draft = Draft<Chapter>.blank()
 
   <dialog.Dialog aria-label="New chapter" on.close={on.close()}>
+    // A form that edits a draft needs a key, and starts afresh when that changes. This one is only
+    // ever for one new chapter, so any constant will do.
     <form
       edits={edit @draft}
       key={1}

@@ -3,6 +3,7 @@ import icons { Icon }
 import ../../share/chain { Chain }
 import ../../share/joins { Join }
 import ../../share/stretches { Span }
+import ./short_list { ShortList }
 import ./wording { Passage, only_chapter, part }
 
 pub view Suggestion(chain: Chain, join: Join, may_record: Bool, on.record: Join) {
@@ -49,45 +50,47 @@ view Bridge(chain: Chain, join: Join) {
   </div>
 }
 
-const joins_at_first = 8
-
 // Those that would unite the most come first.
 pub view OpenJoins(chain: Chain, joins: [Join], may_record: Bool, on.record: Join) {
   live in_order = joins.sorted_by(join => -join.united().length())
-  var shows_all = false
-  live shown = if @shows_all { joins.size } else { min(joins.size, joins_at_first) }
 
   <h2>"Joins nobody has heard"</h2>
   if joins.is_empty() { <p class="empty">"No join is waiting to be heard."</p> }
-  <ul class="list open-joins">
-    for join in @in_order[..@shown] key join.before.last {
-      bridge = chain.cite(join.bridge())
-      <li>
-        <div>
-          <strong>
-            if bridge.runs_on() {
-              <Passage citation={bridge} between="into"/>
-            } else {
-              <bdi>{bridge.from.chapter_name}</bdi> " {bridge.from.verse} into {bridge.to.verse}"
-            }
-          </strong>
-          <small>
-            "Unites " <Side chain={chain} span={join.before} whole={join.united()}/>
-            " and " <Side chain={chain} span={join.after} whole={join.united()}/>
-          </small>
-        </div>
-        if may_record {
-          <button class="small" aria-label="Record {bridge.text()}" on.click={on.record(join)}>
-            <Icon name={icons.ear}/>
-            "Record"
-          </button>
+  <ShortList items={@in_order} show_all="Show all {joins.size}">
+    view list(shown) {
+      <ul class="list open-joins">
+        for join in shown key join.before.last {
+          <OpenJoin chain={chain} join={join} may_record={may_record} on.record={on.record(join)}/>
         }
-      </li>
+      </ul>
     }
-  </ul>
-  if @shown < joins.size {
-    <button on.click={@shows_all = true}>"Show all {joins.size}"</button>
-  }
+  </ShortList>
+}
+
+view OpenJoin(chain: Chain, join: Join, may_record: Bool, on.record) {
+  bridge = chain.cite(join.bridge())
+
+  <li>
+    <div>
+      <strong>
+        if bridge.runs_on() {
+          <Passage citation={bridge} between="into"/>
+        } else {
+          <bdi>{bridge.from.chapter_name}</bdi> " {bridge.from.verse} into {bridge.to.verse}"
+        }
+      </strong>
+      <small>
+        "Unites " <Side chain={chain} span={join.before} whole={join.united()}/>
+        " and " <Side chain={chain} span={join.after} whole={join.united()}/>
+      </small>
+    </div>
+    if may_record {
+      <button class="small" aria-label="Record {bridge.text()}" on.click={on.record()}>
+        <Icon name={icons.ear}/>
+        "Record"
+      </button>
+    }
+  </li>
 }
 
 // One of the stretches that a join would unite. Each chapter's name stays with its verses.

@@ -10,6 +10,7 @@ import ./join_views { OpenJoins, Suggestion }
 import ./layout { Shell }
 import ./record_frame { RecordFrame }
 import ./recording_dialog { Prefill, prefill_for }
+import ./short_list { ShortList }
 import ./threads { WholeChapters }
 import ./wording { Passage }
 
@@ -99,23 +100,19 @@ view Chapters(record: Record, joins: [Join]) {
   }
 }
 
-const stretches_at_first = 8
-
 // The stretches that run from one chapter into another, in the Quran's order.
 view AcrossChapters(chain: Chain, stretches: [Span]) {
-  var shows_all = false
-  live shown = if @shows_all { stretches.size } else { min(stretches.size, stretches_at_first) }
-
   <h3>"Across chapters"</h3>
-  <ul class="list across">
-    for stretch in stretches[..@shown] key stretch.first {
-      <li>
-        <div><Passage citation={chain.cite(stretch)}/></div>
-        <small class="muted">{wording.verses(stretch.length())}</small>
-      </li>
+  <ShortList items={stretches} show_all="Show all {stretches.size} stretches">
+    view list(shown) {
+      <ul class="list across">
+        for stretch in shown key stretch.first {
+          <li>
+            <div><Passage citation={chain.cite(stretch)}/></div>
+            <small class="muted">{wording.verses(stretch.length())}</small>
+          </li>
+        }
+      </ul>
     }
-  </ul>
-  if @shown < stretches.size {
-    <button on.click={@shows_all = true}>"Show all {stretches.size} stretches"</button>
-  }
+  </ShortList>
 }
