@@ -1,40 +1,39 @@
 // Finding a chapter by what a listener types.
-import text_search
-import ../../share/names { as_seen }
 import ../../share/quran { Chapter }
 import ../../src/chapters { ListedChapter }
+import ./closeness { Closeness, Spelling }
 
 pub fn label(chapter: Chapter) -> Text { "{chapter.number} {chapter.name}" }
 
-// Enter picks the first, so a chapter that's been named in full comes before any that only contain
-// those letters, as Al-Ahqaf does Qaf. The rest stay in their order.
+// The closest come first, so Qaf comes before Al-Ahqaf. Ties stay in their order.
 pub fn matches(chapters: [ListedChapter], typed: Str) -> List<ListedChapter> {
-  wanted = letters(typed)
-  found = chapters.filter(it => letters(label(it.chapter)).contains(wanted))
-  found.sorted_by(it => distance(it.chapter, typed))
+  wanted = Spelling(typed)
+  wanted_letters = letters(wanted)
+  found = chapters.filter(it => letters(Spelling(label(it.chapter))).contains(wanted_letters))
+  found.sorted_by(it => closeness_of(it.chapter, wanted).rank())
 }
 
-// Two chapters' names may differ only in what's ignored, so the very name comes first.
-fn distance(chapter: Chapter, typed: Str) -> Int {
-  if as_seen(typed) == as_seen(chapter.name) { return 0 }
-  if folded(typed) == folded(chapter.name) { return 1 }
-  (wanted, name) = (letters(typed), words(chapter.name))
-  if wanted == name.join("") or wanted == "{chapter.number}" { return 2 }
-  for skipped in 1..name.size {
-    if wanted == name[skipped..].join("") { return 3 }  // It was typed without its article.
+// Two chapters' names may differ only in what `letters` ignores, so the very name comes first.
+fn closeness_of(chapter: Chapter, typed: Spelling) -> Closeness {
+  name = Spelling(chapter.name)
+  if name.seen == typed.seen { return :same_name }
+  if name.folded == typed.folded { return :but_for_accents }
+  (wanted, parts) = (letters(typed), words(name))
+  if wanted == parts.join("") or wanted == "{chapter.number}" { return :same_letters }
+  for skipped in 1..parts.size {
+    if wanted == parts[skipped..].join("") { return :but_for_article }
   }
 
-  4
+  :contains
 }
 
-fn folded(text: Str) -> Text { text_search.fold(as_seen(text)) }
-
-fn letters(text: Str) -> Text { words(text).join("") }
+// It has no hyphens, spaces or apostrophes.
+fn letters(text: Spelling) -> Text { words(text).join("") }
 
 // A phone curls an apostrophe as it's typed, and a pasted name may have a scholar's ʿ or ʾ.
-fn words(text: Str) -> List<Text> {
+fn words(text: Spelling) -> List<Text> {
   var spaced = ""
-  for character in folded(text).chars {
+  for character in text.folded.chars {
     match character {
       '\'' | '`' | '‘' | '’' | 'ʼ' | 'ʻ' | 'ʿ' | 'ʾ' => {}
       '-' | '‐' | '–' => spaced.push(' ')

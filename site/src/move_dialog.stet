@@ -1,15 +1,13 @@
 // The form in which an entry is moved to the student who really recited.
 import locale
-import text_search
-import unicode
 import widgets/combobox
 import widgets/dialog
 import widgets/toasts
 import ../../share/citations { isolated }
-import ../../share/names { as_seen }
 import ../../src/entries
 import ../../src/register { Listing, Named }
 import ../../src/roster
+import ./student_search
 import ./wording { Passage }
 
 pub view MoveDialog(entry: Listing, on.close) {
@@ -62,22 +60,9 @@ pub view MoveDialog(entry: Listing, on.close) {
   </dialog.Dialog>
 }
 
-// Enter picks the first, so Ali comes before Alī and Alim, and they come before Abd al-Alim.
-// Namesakes that an earlier release saved can still be told apart by their very spelling.
+// An entry can't go to the student who has it, or to its listener.
 fn options_for(entry: Listing, students: [Named], typed: Str) -> List<combobox.Option> {
-  wanted = as_seen(typed)
-  students
-    .filter(it => it.id != entry.student.id and it.id != entry.listener.id)
-    .filter(it => text_search.contains(as_seen(it.name), wanted))
-    .sorted_by(it => {
-      name = as_seen(it.name)
-      folded = text_search.fold(name)
-      (
-        name != wanted,
-        it.name != typed.trim(),
-        not folded.starts_with(text_search.fold(wanted)),
-        folded,
-      )
-    })
-    .map(it => combobox.Option { value: it.id, label: unicode.words(it.name).join(" ") })
+  others = students.filter(it => it.id != entry.student.id and it.id != entry.listener.id)
+  student_search.matches(others, typed)
+    .map(it => combobox.Option { value: it.id, label: student_search.label(it) })
 }
