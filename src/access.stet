@@ -82,28 +82,33 @@ pub fn entries_of(db: State, user: User, student_id: Str) -> List<Entry> {
   rows.filter_map(stored => copy open(user, stored))
 }
 
-// The student's id and the verses of each entry that stands and includes a chapter, oldest first.
-pub fn standing_in(db: State, user: User, chapter_id: Str) -> List<(Text, Range)> {
+pub data StandingEntry { student_id: Text, verses: Range }
+
+// Each entry that stands and includes a chapter, oldest first.
+pub fn standing_in(db: State, user: User, chapter_id: Str) -> List<StandingEntry> {
   claim if succeeds {
     every id: Text {
       if db.saved_entry(id) is some((student_id, entry))
           and entry.verses.chapter_ids.has(chapter_id)
           and entry.strike is none {
-        result.has((student_id, entry.verses))
+        result.has(StandingEntry { student_id, verses: entry.verses })
       }
     }
   }
 
   rows = db.entries.all_with_key(it => it.chapter, chapter_id).values()
-  var standing = List<(Text, Range)>()
+  var standing = List<StandingEntry>()
   for done, stored in rows {
     invariant every row in rows[..done] {
       open(user, row) is some(entry)
-        and (entry.strike is not none or standing.has((row.owner, entry.verses)))
+        and (entry.strike is not none
+          or standing.has(StandingEntry { student_id: row.owner, verses: entry.verses }))
     }
 
     entry = open(user, stored) else fail calls.forbidden("You can only see your own record.")
-    if entry.strike is none { standing.push((stored.owner, entry.verses)) }
+    if entry.strike is none {
+      standing.push(StandingEntry { student_id: stored.owner, verses: entry.verses })
+    }
   }
 
   standing

@@ -6,8 +6,8 @@ import ../share/citations { isolated }
 import ../share/names { as_seen }
 import ../share/quran { Chapter }
 import ../share/standard_chapters { Portion, standard_chapter }
-import ./access
-import ./state { Range, State }
+import ./access { StandingEntry }
+import ./state { State }
 
 pub data ListedChapter { key id: Text, chapter: Chapter }
 
@@ -47,7 +47,7 @@ export mutation add_portion(_: Staff, edit db: State, edit tx: Tx, portion: Port
 
     if db.chapters.find(it => it.number, number) is not none { continue }
     chapter = standard_chapter(number)
-    if called(db, chapter.name) is some(other) {
+    if chapter_named(db, chapter.name) is some(other) {
       fail calls.invalid(
         "Nothing was added, because chapter {other.number} is already called {other.name}. Correct its number or its name first."
       )
@@ -119,56 +119,66 @@ export mutation update(
   saved = find(db, id)
   chapter = change.over(saved)
   standing = access.standing_in(db, User.of_staff(staff), id)
-  if chapter.number != saved.number {
-    in_the_way = standing.filter(((_, verses)) => verses.runs_on())
-    check_none(
-      db,
-      in_the_way,
-      "Its number can't change while an entry runs on into it or out of it.",
-      "number",
-    )
-  }
+  is_renumbered = chapter.number != saved.number
 
-  if chapter.verse_count != saved.verse_count {
-    in_the_way = standing.filter(((_, verses)) => verses.last_id() != id)
-    check_none(
-      db,
-      in_the_way,
-      "Its verse count can't change while an entry runs on past its last verse.",
-      "verse_count",
-    )
-  }
-
+  // If several rules are broken, the teacher is told of the first.
+  if is_renumbered { check_no_entry_runs_on(db, standing) }
+  if chapter.verse_count != saved.verse_count { check_no_entry_runs_past(db, id, standing) }
   check_number_is_free(db, id, chapter)
   if as_seen(chapter.name) != as_seen(saved.name) { check_name_is_free(db, chapter.name) }
-  ending_here = standing.filter(((_, verses)) => verses.last_id() == id)
-  last_heard = ending_here.map(((_, verses)) => Int(verses.last)).max() else 0
-  if chapter.verse_count < last_heard {
-    fail calls.invalid(
-      "An entry goes up to verse {last_heard}. If it's wrong, strike it out first.",
-      field: "verse_count",
-    )
-  }
-
-  count = entry_count(staff, db, id)
-  is_relabeled = chapter.number != saved.number or chapter.name != saved.name
-  if is_relabeled and count > 0 and count != confirmed_entries {
-    fail calls.invalid("That chapter has entries, so confirm the change.").with_code("unconfirmed")
+  check_keeps_heard_verses(id, chapter, standing)
+  if is_renumbered or chapter.name != saved.name {
+    check_entries_are_confirmed(entry_count(staff, db, id), confirmed_entries)
   }
 
   db.chapters.put(id, chapter)
   chapter
 }
 
-fn check_none(db: State, in_the_way: [(Text, Range)], rule: Str, field: Str) {
-  (student_id, verses) = in_the_way.first() else return
-  example = "{isolated(db.name_of(student_id))}'s {db.cite(verses).text()}"
-  how_many = match in_the_way.size {
-    1 => "1 entry is in the way:"
-    count => "{count} entries are in the way, such as"
-  }
+fn check_no_entry_runs_on(db: State, standing: [StandingEntry]) {
+  in_the_way = standing.filter(it => it.verses.runs_on())
+  if in_the_way.is_empty() { return }
+  fail calls.invalid(
+    "Its number can't change while an entry runs on into it or out of it. {describe(db, in_the_way)}",
+    field: "number",
+  )
+}
 
-  fail calls.invalid("{rule} {how_many} {example}.", field: field)
+fn check_no_entry_runs_past(db: State, id: Str, standing: [StandingEntry]) {
+  in_the_way = standing.filter(it => it.verses.last_id() != id)
+  if in_the_way.is_empty() { return }
+  fail calls.invalid(
+    "Its verse count can't change while an entry runs on past its last verse. {describe(db, in_the_way)}",
+    field: "verse_count",
+  )
+}
+
+// A sentence that says how many entries are in the way, and gives the first.
+fn describe(db: State, in_the_way: [StandingEntry]) -> Text {
+  StandingEntry { student_id, verses } = in_the_way[0]
+  example = "{isolated(db.name_of(student_id))}'s {db.cite(verses).text()}"
+  match in_the_way.size {
+    1 => "1 entry is in the way: {example}."
+    count => "{count} entries are in the way, such as {example}."
+  }
+}
+
+fn check_keeps_heard_verses(id: Str, chapter: Chapter, standing: [StandingEntry]) {
+  ending_here = standing.filter(it => it.verses.last_id() == id)
+  last_heard = ending_here.map(it => Int(it.verses.last)).max() else return
+  if chapter.verse_count < last_heard {
+    fail calls.invalid(
+      "An entry goes up to verse {last_heard}. If it's wrong, strike it out first.",
+      field: "verse_count",
+    )
+  }
+}
+
+// The page knows this refusal by its code, and then asks the teacher.
+fn check_entries_are_confirmed(count: Int, confirmed: Int) {
+  if count > 0 and count != confirmed {
+    fail calls.invalid("That chapter has entries, so confirm the change.").with_code("unconfirmed")
+  }
 }
 
 spec fn label(db: State, id: Text) -> (Int, Text)? {
@@ -200,12 +210,12 @@ fn check_number_is_free(db: State, id: Str, chapter: Chapter) {
 }
 
 fn check_name_is_free(db: State, name: Str) {
-  other = called(db, name) else return
+  other = chapter_named(db, name) else return
   fail calls.invalid("Chapter {other.number} is already called {other.name}.", field: "name")
 }
 
 // A chapter whose name a listener would take for this one.
-fn called(db: State, name: Str) -> Chapter? {
+fn chapter_named(db: State, name: Str) -> Chapter? {
   seen = as_seen(name)
   db.chapters.all().values().first_where(it => as_seen(it.name) == seen)
 }
